@@ -25,7 +25,17 @@ fn seat_conflict(member: Int, seat: Seat) -> Conflict? {
   }
 }
 
+pub spec fn is_consistent(seat: Seat) -> Bool {
+  if seat.presence == :absent {
+    seat.mention is :unnamed | :named(:no_vote)
+  } else {
+    seat.mention != :named_twice
+  }
+}
+
 fn seat_conflicts(seats: [Seat]) -> List<Conflict> {
+  claim result.is_empty() == every seat in seats { is_consistent(seat) }
+
   var found = List<Conflict>()
   for member, seat in seats {
     if seat_conflict(member, seat) is some(conflict) { found.push(conflict) }
