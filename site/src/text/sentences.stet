@@ -1,0 +1,95 @@
+// Splits the minutes into numbered sentences, which is what every vote cites.
+import unicode
+
+// Sentences are numbered from 1.
+pub data Sentence { key number: Int, paragraph: Int, text: Text }
+
+const abbreviations: List<Text> = [
+  "Mr", "Mrs", "Ms", "Dr", "Cllr", "Cllrs", "Coun", "Hon", "No", "Nos", "Art", "Sec", "St",
+]
+
+// A shorter line that ends with no stop is taken for a heading, and a longer one for wrapped text.
+const wrapped_line_size = 60
+
+pub fn split_sentences(minutes: Str) -> List<Sentence> {
+  var sentences = List<Sentence>()
+  for paragraph, paragraph_text in join_wrapped_lines(minutes) {
+    for text in split_paragraph(paragraph_text) {
+      sentences.push(Sentence { number: sentences.size + 1, paragraph, text })
+    }
+  }
+
+  sentences
+}
+
+// Text that's copied from a PDF has line breaks in the middle of its sentences.
+fn join_wrapped_lines(minutes: Str) -> List<Text> {
+  var paragraphs = List<Text>(), previous = ""
+  for untrimmed in minutes.lines() {
+    line = unicode.trim(untrimmed)
+    if continues(previous, line) and edit paragraphs.last() is some(paragraph) {
+      if not previous.ends_with("-") { paragraph.add(" ") }
+      paragraph.add(line)
+    } else if not line.is_empty() {
+      paragraphs.push(line)
+    }
+
+    previous = line
+  }
+
+  paragraphs
+}
+
+fn continues(previous: Str, line: Str) -> Bool {
+  if previous.is_empty() or line.is_empty() { return false }
+  if previous.ends_with(",") or previous.ends_with(" and") or starts_in_lower_case(line) {
+    return true
+  }
+
+  if has_final_stop(previous) or starts_with_label(line) { return false }
+  previous.ends_with(":")
+    or (previous.size >= wrapped_line_size and not is_numbered_heading(previous))
+}
+
+// A label is a few words and a colon, as in "Absent: Wu". The colon in "10:20" doesn't count.
+fn starts_with_label(line: Str) -> Bool {
+  (label, rest) = line.cut_text(": ")
+  (rest is not none or line.ends_with(":")) and unicode.words(label).size <= 4
+}
+
+fn is_numbered_heading(line: Str) -> Bool {
+  unicode.words(line).first_items(3).any(word => {
+    number = word.strip_suffix(":") else word.strip_suffix(".") else return false
+    number.to_int() is not none
+  })
+}
+
+fn split_paragraph(paragraph: Str) -> List<Text> {
+  words: List<Text> = unicode.words(paragraph).map(word => "{word}")
+  var sentences = List<Text>(), start = 0
+  for at in 0..words.size {
+    if at + 1 == words.size or is_whole_sentence(words[start..=at], words[at + 1]) {
+      sentences.push(words[start..=at].join(" "))
+      start = at + 1
+    }
+  }
+
+  sentences
+}
+
+fn is_whole_sentence(words: [Text], next: Str) -> Bool {
+  last = words.last() else return false
+  if not has_final_stop(last) or starts_in_lower_case(next) { return false }
+
+  stem = last.trim_suffix(".")
+  is_initial = stem.size == 1 and stem[0] is 'A'..='Z'
+  is_item_number = words.size <= 2 and stem.to_int() is not none and not words[0].ends_with(":")
+  not (abbreviations.has(stem) or is_initial or is_item_number)
+}
+
+fn has_final_stop(text: Str) -> Bool {
+  bare = unicode.split_suffix_where(text, c => c is '"' | '\'' | '”' | '’' | ')').0
+  bare.char_list().last() is some('.' | '?' | '!' | '。')
+}
+
+fn starts_in_lower_case(text: Str) -> Bool { text.first_chars(1).char_list().any(unicode.is_lower) }
