@@ -1,0 +1,9 @@
+// A small council for the tests of reading. Its members are numbered from 0.
+import ../text/phrases { Phrasebook }
+import ../text/roster { parse_roster }
+import ./lexicon { Lexicon }
+
+pub const small_roster =
+  "Lin Mei-hua (林美華)\nWu Tsung-han\nChen Li-fen\nChen Kuan-yu\nKao Shu-chen"
+
+pub fn small_lexicon() -> Lexicon { Lexicon(parse_roster(small_roster).members, Phrasebook()) }

@@ -1,0 +1,52 @@
+// Finds the members' names and the recognized phrases among a sentence's tokens.
+import ../text/cues { Cue }
+import ../text/phrases { Phrasebook }
+import ../text/roster { Member }
+import ../text/tokens { Token, phrase_key }
+
+pub type Entry = members(List<Int>) | cue(Cue)
+
+pub type Lexicon {
+  entries: Map<Text, Entry> = Map(),
+  family_names: Map<Text, List<Int>> = Map(),
+  longest_key: Int = 0,
+}
+
+pub fn Lexicon.new(members: [Member], phrasebook: Phrasebook) -> Lexicon {
+  var lexicon = Lexicon { family_names: index_members(members, member => member.short_keys()) }
+  for cue in Cue.all {
+    for phrase in phrasebook.phrases(cue) { lexicon.entries[phrase_key(phrase)] = :cue(cue) }
+  }
+
+  for key, found in index_members(members, member => member.full_keys()) {
+    lexicon.entries[key] = :members(found)
+  }
+
+  lexicon.longest_key = lexicon.entries.keys().map(key => key.size).max() else 0
+  lexicon
+}
+
+fn index_members(members: [Member], keys_of: fn(Member) -> List<Text>) -> Map<Text, List<Int>> {
+  var index = Map<Text, List<Int>>()
+  for place, member in members {
+    for key in Set.of(keys_of(member)) { index.get_or_insert(key, []).push(place) }
+  }
+
+  index
+}
+
+// Returns the longest name or phrase that these tokens begin with, and how many of them it covers.
+pub fn Lexicon.longest_match(self, tokens: [Token]) -> (Entry, Int)? {
+  var key = "", longest: (Entry, Int)? = none
+  for at, token in tokens {
+    key.add(token.key)
+    if key.size > @longest_key { break }
+    if @entries.get(key) is some(entry) { longest = (entry, at + 1) }
+  }
+
+  longest
+}
+
+pub fn Lexicon.with_family_name(self, key: Str) -> List<Int> {
+  if @family_names.get(key) is some(found) { found } else { [] }
+}

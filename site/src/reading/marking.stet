@@ -1,0 +1,169 @@
+// Turns a sentence into pieces.
+import ../text/numbers
+import ../text/roster { is_chinese }
+import ../text/tokens { Token, tokenize }
+import ./lexicon { Lexicon }
+import ./pieces { Clause, Kind, Piece, Score, Who }
+
+// These have a capital only because they open a sentence, so they're no part of a name.
+const openers: List<Text> = [
+  "the", "a", "at", "on", "with", "later", "then", "after", "afterward", "before", "when", "while",
+  "only", "both", "meanwhile", "also", "those", "others", "it", "vote", "votes", "voted", "voting",
+]
+
+type Marker { text: Str, tokens: [Token], lexicon: read Lexicon }
+
+// What was found at some token, and the place of the token after it.
+type Found { kind: Kind, end: Int }
+
+pub fn mark_pieces(text: Str, lexicon: Lexicon) -> List<Piece> {
+  tokens = tokenize(text)
+  marker = Marker { text, tokens, lexicon }
+  var pieces = List<Piece>(), at = 0
+  while at < tokens.size {
+    Found { kind, end } = marker.piece_at(at)
+    key = tokens[at..end].map(token => token.key).join(" ")
+    pieces.push(Piece { kind, key, start: tokens[at].start, end: tokens[end - 1].end })
+    at = end
+  }
+
+  mark_strangers(text, Clause { pieces })
+}
+
+fn Marker.key(self, at: Int) -> Text { @tokens.get(at)?.key else "" }
+
+fn Marker.piece_at(self, at: Int) -> Found {
+  if (@quantified_at(at) else @score_at(at) else @known_at(at)) is some(found) { return found }
+  if @count_at(at) is some((count, end)) { return Found { kind: :count(count), end } }
+  if @key(at) is "he" | "she" | "they" { return Found { kind: :name(:someone), end: at + 1 } }
+  if not openers.has(@key(at)) and @capitalized_at(at, has_title: false) is some(found) {
+    return found
+  }
+
+  Found { kind: if @tokens[at].is_word { :word } else { :mark }, end: at + 1 }
+}
+
+// Finds "all members", and the uses of "no" that aren't a vote: "no abstentions" and "No. 3".
+fn Marker.quantified_at(self, at: Int) -> Found? {
+  if @key(at) is not "all" | "no" { return none }
+  next = @lexicon.longest_match(@tokens[at + 1..])
+  match (@key(at), @key(at + 1), next) {
+    ("all", _, some((:cue(:title), size))) => Found { kind: :name(:everyone), end: at + 1 + size }
+    ("no", ".", _) if at + 2 < @tokens.size => Found { kind: :word, end: at + 2 }
+    ("no", "one", _) => Found { kind: :count(0), end: at + 2 }
+    ("no", "votes", _) if @key(at + 2) is "against" | "in" | "for" => Found {
+      kind: :count(0),
+      end: at + 1,
+    }
+    ("no", _, some((:cue(:abstain | :no | :title), _))) => Found { kind: :count(0), end: at + 1 }
+    else => none
+  }
+}
+
+fn Marker.known_at(self, at: Int) -> Found? {
+  (entry, size) = try @lexicon.longest_match(@tokens[at..])
+  end = at + size
+  match entry {
+    :members(members) => Found { kind: :name(one_of(members)), end }
+    :cue(:title) => @titled_at(end) else Found { kind: :name(:someone), end }
+    :cue(:official) => Found { kind: :name(:outsider), end: @capitalized_end(end) }
+    :cue(cue) => Found { kind: :cue(cue), end }
+  }
+}
+
+// Finds the name that follows a title, after any further titles.
+fn Marker.titled_at(self, from: Int) -> Found? {
+  var at = from
+  loop {
+    match @lexicon.longest_match(@tokens[at..]) {
+      some((:cue(:title), size)) => at += size
+      some((:members(members), size)) => return Found {
+        kind: :name(one_of(members)),
+        end: at + size,
+      }
+      else => return @capitalized_at(at, has_title: true)
+    }
+  }
+}
+
+fn Marker.capitalized_end(self, from: Int) -> Int {
+  var end = from
+  while @tokens.get(end) is some(token) and (token.is_capitalized or is_chinese(token.key)) {
+    if @lexicon.longest_match(@tokens[end..]) is not none { break }
+    end += 1
+  }
+
+  end
+}
+
+// A family name stands for a member only when it's alone. "Lin Wei" is not the member Lin Mei-hua.
+fn Marker.capitalized_at(self, at: Int, has_title: Bool) -> Found? {
+  end = @capitalized_end(at)
+  if end == at { return none }
+
+  words = @tokens[at..end]
+  namesakes = words.flat_map(word => @lexicon.with_family_name(word.key))
+  if words.size == 1 and not namesakes.is_empty() {
+    return Found { kind: :name(one_of(namesakes)), end }
+  }
+
+  spelling = @text[words[0].start..@tokens[end - 1].end]
+  is_person = has_title or not namesakes.is_empty() or (words.size > 1 and spelling.has('-'))
+  Found { kind: if is_person { :name(:stranger(spelling)) } else { :proper }, end }
+}
+
+fn one_of(members: [Int]) -> Who {
+  if members is [only] { :member(only) } else { :one_of(members) }
+}
+
+fn Marker.count_at(self, at: Int) -> (u16, Int)? {
+  value = try numbers.value_of(@key(at))
+  units_at = if @key(at + 1) == "-" { at + 2 } else { at + 1 }
+  if numbers.compound_value(@key(at), @key(units_at)) is some(sum) { return (sum, units_at + 1) }
+  (value, at + 1)
+}
+
+fn Marker.score_at(self, at: Int) -> Found? {
+  (first, first_end) = try @count_at(at)
+  (second, second_end) = try @joined_count_at(first_end)
+  third = @joined_count_at(second_end)
+  Found { kind: :score(Score { first, second, third: third?.0 }), end: third?.1 else second_end }
+}
+
+// Finds the "to two" of "nine to two", the "votes to two" of "nine votes to two", or the "-2" of
+// "9-2".
+fn Marker.joined_count_at(self, from: Int) -> (u16, Int)? {
+  at = if @key(from) is "vote" | "votes" { from + 1 } else { from }
+  if @key(at) is "to" | "-" { @count_at(at + 1) } else { none }
+}
+
+// Capitalized words are taken for a name if they stand where one would, so that a member who is
+// misspelled, or missing from the roster, isn't silently passed over.
+fn mark_strangers(text: Str, sentence: Clause) -> List<Piece> {
+  var pieces = sentence.pieces
+  for at, piece in sentence.pieces {
+    if piece.kind == :proper and stands_as_name(sentence, at) {
+      is_department = sentence.at(at + 1).kind == :name(:outsider)
+      pieces[at].kind =
+        :name(if is_department { :outsider } else { :stranger(text[piece.start..piece.end]) })
+    }
+  }
+
+  pieces
+}
+
+fn stands_as_name(sentence: Clause, at: Int) -> Bool {
+  before =
+    sentence.at(sentence.skip(at, -1, piece => piece.key is "," | "and" or piece.kind == :proper))
+  after = sentence.at(
+    sentence.skip(
+      at,
+      1,
+      piece => piece.key is "and" | "was" | "voted" or (piece.key == "," and at > 0),
+    )
+  )
+  before.is_name()
+    or before.key == ":"
+    or (after.is_name() and sentence.at(at + 1).kind is not :name(:member(_)))
+    or after.cue()?.topic is some(:attendance | :voting)
+}

@@ -1,0 +1,60 @@
+// A piece is a part of a sentence that means one thing, such as a name, a count or a phrase.
+import ../counting/evidence { Choice }
+import ../text/cues { Cue }
+
+// `one_of` is a name that several members share, and `someone` is a word such as "she".
+pub type Who = member(Int) | one_of(List<Int>) | stranger(Text) | someone | everyone | outsider
+
+// Counts with no word to say which is which, as in "nine to two" or "9-2-1".
+pub data Score { first: u16, second: u16, third: u16? = none }
+
+// `proper` is for capitalized words that don't look like anyone's name.
+pub type Kind = name(Who) | cue(Cue) | count(u16) | score(Score) | proper | word | mark
+
+// `start` and `end` are bytes of the sentence.
+pub data Piece { kind: Kind, key: Text, start: Int, end: Int }
+
+pub fn Piece.cue(self) -> Cue? {
+  if @kind is :cue(cue) { cue } else { none }
+}
+
+pub fn Piece.who(self) -> Who? {
+  if @kind is :name(who) { who } else { none }
+}
+
+pub fn Piece.count(self) -> u16? {
+  if @kind is :count(count) { count } else { none }
+}
+
+pub fn Piece.is_name(self) -> Bool { @kind is :name(_) }
+pub fn Piece.is_question(self) -> Bool { @kind is :cue(:motion | :amendment) }
+pub fn Piece.is_outcome(self) -> Bool { @kind is :cue(:passed | :failed | :withdrawn) }
+pub fn Piece.is_vote_word(self) -> Bool { @key is "vote" | "votes" | "voted" | "voting" }
+
+pub fn Piece.choice(self) -> Choice? {
+  match @kind {
+    :cue(:yes) => :yes
+    :cue(:no) => :no
+    :cue(:abstain) => :abstain
+    :cue(:no_vote) => :no_vote
+    else => none
+  }
+}
+
+pub data Clause { pieces: List<Piece> }
+
+// Beyond either end there's a mark with an empty key, so a rule can look around without checking.
+pub fn Clause.at(self, at: Int) -> Piece {
+  if @pieces.get(at) is some(piece) {
+    piece
+  } else {
+    Piece { kind: :mark, key: "", start: 0, end: 0 }
+  }
+}
+
+// Returns the nearest place in the direction of `step` whose piece isn't one to skip.
+pub fn Clause.skip(self, from: Int, step: Int, is_skipped: fn(Piece) -> Bool) -> Int {
+  var at = from + step
+  while 0 <= at < @pieces.size and is_skipped(@pieces[at]) { at += step }
+  at
+}
