@@ -1,0 +1,77 @@
+// Splits a sentence's pieces into clauses, each of which is about one question at most.
+import ./pieces { Clause, Piece }
+
+pub fn split_clauses(pieces: [Piece]) -> List<Clause> {
+  sentence = Clause { pieces }
+  var clauses = List<Clause>(), start = 0
+  for at in 0..pieces.size {
+    if starts_new_clause(sentence, start, at) {
+      clauses.push(Clause { pieces: pieces[start..at] })
+      start = at + 1
+    }
+  }
+
+  clauses + [Clause { pieces: pieces[start..] }]
+}
+
+fn starts_new_clause(sentence: Clause, start: Int, at: Int) -> Bool {
+  match sentence.at(at).key {
+    // A semicolon with only names after it is a part of a list.
+    ";" => {
+      next = sentence.at(sentence.skip(at, 1, piece => piece.is_name() or piece.key is "," | "and"))
+      next.kind != :mark or next.key is ":" | "-" | "'"
+    }
+    "," | "and" | "but" => {
+      has_business =
+        sentence.pieces[start..at].any(piece => piece.is_outcome() or piece.cue() == :moved)
+      has_business and sentence.at(sentence.skip(at, 1, leads_to_outcome)).is_outcome()
+    }
+    else => false
+  }
+}
+
+fn leads_to_outcome(piece: Piece) -> Bool {
+  piece.is_question()
+    or piece.count() is not none
+    or piece.key is "," | "and" | "the" | "it" | "which" | "was" | "then"
+}
+
+// Takes out the brackets that follow names, as in "Wu (on leave), Lin", so that the list is whole.
+// Each is returned as a clause of its own, which begins with its name.
+pub fn take_asides(edit clause: Clause) -> List<Clause> {
+  var asides = List<Clause>(), at = 1
+  while at < clause.pieces.size {
+    is_aside = clause.at(at).key == "(" and clause.at(at - 1).is_name()
+    if is_aside and clause.pieces[at..].find_where(piece => piece.key == ")") is some(size) {
+      asides.push(Clause { pieces: [clause.at(at - 1)] + clause.pieces[at + 1..at + size] })
+      clause.pieces.remove_range(at, at + size + 1)
+    } else {
+      at += 1
+    }
+  }
+
+  asides
+}
+
+// Takes out and returns what someone only said, which is no record of what happened.
+pub fn take_talk(edit clause: Clause) -> Clause {
+  verb = clause.pieces.find_where(piece => piece.cue() == :speech) else return Clause { pieces: [] }
+  take_quoted(edit clause, verb + 1)
+}
+
+// Quoted words run to the end, or until the speaker does something else, as in "and walked out".
+pub fn take_quoted(edit clause: Clause, start: Int) -> Clause {
+  var end = start
+  while end < clause.pieces.size and not resumes_action(clause, end) { end += 1 }
+
+  quoted = Clause { pieces: clause.pieces[start..end] }
+  clause.pieces.remove_range(start, end)
+  quoted
+}
+
+fn resumes_action(clause: Clause, at: Int) -> Bool {
+  next = clause.at(clause.skip(at, 1, piece => piece.key == "then"))
+  is_action =
+    next.key == "voted" or next.cue() is some(:left | :moved | :abstain | :no_vote | :withdrawn)
+  is_action and clause.at(at).key is "and" | "but" | "then"
+}
