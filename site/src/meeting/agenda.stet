@@ -1,0 +1,135 @@
+// Keeps the questions before the council, and attaches each amendment to its motion.
+
+pub table QuestionKind | label: Str {
+  motion               | "Motion"
+  amendment            | "Amendment"
+  procedure            | "Procedural motion"
+}
+
+// How a sentence points to a question, as in "the motion", "Motion 2" or "Wu's amendment".
+// `is_main` rules out a procedural motion, which "the motion" could otherwise mean.
+pub data Reference {
+  kind: QuestionKind,
+  number: Text? = none,
+  mover: Int? = none,
+  motion_number: Text? = none,
+  is_main: Bool = false,
+}
+
+// `target` is what an amendment says that it amends.
+pub data Proposal {
+  kind: QuestionKind,
+  title: Text,
+  number: Text? = none,
+  mover: Int? = none,
+  target: Reference? = none,
+  is_heading: Bool = false,
+}
+
+// A question is known by its place in the agenda. `root` is the main motion that it comes under.
+pub data Question {
+  proposal: Proposal,
+  sentence: Int,
+  parent: Int?,
+  root: Int,
+  is_open: Bool = true,
+}
+
+pub fn Question.name(self) -> Text {
+  if @proposal.number is some(number) {
+    "{@proposal.kind.label} {number}"
+  } else {
+    @proposal.kind.label
+  }
+}
+
+// `floor` is the main motion that's being discussed.
+pub type Agenda { pub readonly questions: List<Question> = [], floor: Int? = none }
+  // An amendment is only ever attached to a question that came before it.
+  claim every id, question in @questions {
+    if question.parent is some(parent) { 0 <= parent < id }
+  }
+
+pub fn Agenda.new() -> Agenda { Agenda {} }
+
+// Returns a name such as "Amendment 1 to Motion 2".
+pub fn Agenda.full_name(self, id: Int) -> Text {
+  var name = @questions[id].name(), at = id
+  while @questions[at].parent is some(parent) {
+    link = if @questions[at].proposal.kind == :amendment { "to" } else { "on" }
+    name.add(" {link} {@questions[parent].name()}")
+    at = parent
+  }
+
+  name
+}
+
+pub fn Agenda.propose(edit self, take proposal: Proposal, sentence: Int) -> Int {
+  if @already_listed(proposal) is some(id) {
+    if proposal.mover is not none { @questions[id].proposal.mover = proposal.mover }
+    @questions[id].proposal.is_heading = proposal.is_heading
+    @floor = @questions[id].root
+    return id
+  }
+
+  id = @questions.size
+  parent = @parent_for(proposal)
+  if proposal.kind == :amendment and proposal.number is none {
+    siblings =
+      @questions.count(other => other.parent == parent and other.proposal.kind == :amendment)
+    proposal.number = "{siblings + 1}"
+  }
+
+  root = if parent is some(above) { @questions[above].root } else { id }
+  @questions.push(Question { proposal, sentence, parent, root })
+  @floor = root
+  id
+}
+
+// A heading and the sentence that then moves it are the same question.
+fn Agenda.already_listed(self, proposal: Proposal) -> Int? {
+  if proposal.number is not none {
+    return @find_open(Reference { kind: proposal.kind, number: proposal.number })
+  }
+
+  last = try @questions.last()
+  is_waiting = last.is_open and last.proposal.is_heading and last.proposal.kind == proposal.kind
+  if is_waiting and not proposal.is_heading { @questions.size - 1 } else { none }
+}
+
+fn Agenda.parent_for(self, proposal: Proposal) -> Int? {
+  if proposal.kind == :motion { return none }
+  target = proposal.target else Reference { kind: :motion }
+  @find_open(Reference { ..target, is_main: true })
+}
+
+// With no reference, this finds the latest undecided question under the motion on the floor.
+pub fn Agenda.find_open(self, reference: Reference?) -> Int? {
+  @questions.find_last_where(question => question.is_open and @matches(question, reference))
+}
+
+pub fn Agenda.matches(self, question: Question, reference: Reference?) -> Bool {
+  wanted = reference else return question.root == @floor
+  kind = question.proposal.kind
+  if kind != wanted.kind
+      and (kind, wanted.kind, wanted.is_main) is not (:procedure, :motion, false) {
+    return false
+  }
+
+  if wanted.number is not none and wanted.number != question.proposal.number { return false }
+  if (wanted.mover, question.proposal.mover) is (some(a), some(b)) and a != b { return false }
+  if wanted.motion_number is not none {
+    return wanted.motion_number == @questions[question.root].proposal.number
+  }
+
+  question.root == @floor or (kind == :motion and wanted.number is not none)
+}
+
+pub fn Agenda.close(edit self, id: Int) {
+  @questions[id].is_open = false
+  @floor = @questions[id].root
+}
+
+pub fn Agenda.close_all(edit self) {
+  @questions = @questions.map(question => Question { ..question, is_open: false })
+}

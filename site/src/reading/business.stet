@@ -1,0 +1,165 @@
+// Reads which question a clause proposes or refers to.
+import unicode
+
+import ../meeting/agenda { Proposal, QuestionKind, Reference }
+import ../text/numbers
+import ./pieces { Clause, Piece }
+
+// `at` is the phrase that proposes it, and its own wording runs from the piece `wording_at`.
+pub data Proposed { proposal: Proposal, at: Int, wording_at: Int }
+
+pub fn read_proposal(text: Str, clause: Clause) -> Proposed? {
+  read_heading(text, clause) else read_move(text, clause)
+}
+
+// Reads "Motion 2: Bus fares". If a result follows the colon, there's nothing new to propose.
+fn read_heading(text: Str, clause: Clause) -> Proposed? {
+  at = clause.skip(-1, 1, piece => piece.kind is :mark | :count(_) or piece.key == "agenda")
+  if not clause.at(at).is_question() { return none }
+
+  mark = clause.skip(
+    at,
+    1,
+    piece => is_number(piece) or piece.is_question() or piece.key is "no ." | "#" | "to",
+  )
+  if clause.at(mark).key is not ":" | "." | "-" or clause.at(mark + 1).is_outcome() { return none }
+
+  reference = reference_at(clause, at)
+  proposal = Proposal {
+    ..implied_proposal(reference, wording(text, clause, mark + 1)),
+    is_heading: true,
+  }
+
+  Proposed { proposal, at, wording_at: mark + 1 }
+}
+
+// Reads "Lin moved that…", "Wu proposed an amendment to…" and "An amendment was moved by Wu".
+fn read_move(text: Str, clause: Clause) -> Proposed? {
+  at = try clause.pieces.find_where(piece => piece.cue() == :moved)
+  wording_at =
+    clause.skip(at, 1, piece => piece.key is not "that" | "to" | ":" and piece.cue() != :procedure)
+  opening = clause.pieces[..wording_at]
+  if opening.any(piece => piece.is_outcome()) { return none }
+
+  has_mover = opening.any(piece => piece.is_name())
+  if not opening.any(piece => piece.is_question())
+      and not (has_mover and (wording_at == at + 1 or clause.at(at + 1).key == "by")) {
+    return none
+  }
+
+  kind_at = find_kind(clause, wording_at)
+  named = opening.find_where(piece => piece.is_question()).map(noun => reference_at(clause, noun))
+  proposal = Proposal {
+    kind: if kind_at is some(place) { kind_of(clause.at(place)) } else { :motion },
+    title: wording(text, clause, if wording_at + 1 < clause.pieces.size { wording_at } else { 0 }),
+    number: named?.number,
+    mover: mover_in(opening),
+    target: if kind_at is some(place) { target_after(clause, place) } else { none },
+  }
+
+  Proposed { proposal, at, wording_at }
+}
+
+// "To amend the bylaws" is a motion of its own, but that can't be told from the words alone.
+fn find_kind(clause: Clause, wording_at: Int) -> Int? {
+  clause.pieces.first_items(wording_at + 5)
+    .find_where(piece => piece.cue() is some(:amendment | :procedure))
+}
+
+fn kind_of(piece: Piece) -> QuestionKind {
+  match piece.cue() {
+    some(:amendment) => :amendment
+    some(:procedure) => :procedure
+    else => :motion
+  }
+}
+
+fn mover_in(pieces: [Piece]) -> Int? {
+  first = try pieces.first_where(piece => piece.is_name())
+  if first.kind is :name(:member(member)) { member } else { none }
+}
+
+// Returns the clause's own words from a piece on, as a title.
+pub fn wording(text: Str, clause: Clause, from: Int) -> Text {
+  first = clause.skip(from - 1, 1, piece => piece.key is ":" | "which")
+  if first >= clause.pieces.size { return "" }
+
+  words = text[clause.at(first).start..clause.at(clause.pieces.size - 1).end].trim_suffix(".")
+  initial = words.first_chars(1)
+  unicode.upper(initial) + words[initial.size..]
+}
+
+// Makes a question for a result whose proposal the minutes never gave.
+pub fn implied_proposal(reference: Reference, title: Str) -> Proposal {
+  target = reference.motion_number.map(number => Reference { kind: :motion, number })
+  Proposal { kind: reference.kind, title, number: reference.number, mover: reference.mover, target }
+}
+
+// Returns the question that a clause is about, which is the one nearest before its result.
+pub fn read_reference(clause: Clause) -> Reference? {
+  outcome = clause.pieces.find_where(piece => piece.is_outcome()) else 0
+  var best: Int? = none
+  for at, piece in clause.pieces {
+    if not piece.is_question() { continue }
+    if best is none or (at < outcome and not is_modifier(clause, at)) { best = at }
+  }
+
+  reference_at(clause, try best)
+}
+
+// Whether this only says more about an earlier question, as in "the amendment to Motion 2".
+fn is_modifier(clause: Clause, at: Int) -> Bool {
+  previous =
+    clause.at(clause.skip(at, -1, piece => piece.key is "the" | "an" or piece.count() is not none))
+  clause.at(at).key == "as amended"
+    or previous.key is "to" | "with" | "without" | "including" | "amend"
+    or previous.cue() == :procedure
+}
+
+fn reference_at(clause: Clause, at: Int) -> Reference {
+  // A "motion to amend" is an amendment, and a "motion to postpone" is procedural.
+  next = clause.skip(at, 1, piece => piece.key == "to")
+  kind_at = if clause.at(next).key == "amend" or clause.at(next).cue() == :procedure {
+    next
+  } else {
+    at
+  }
+
+  target_at = target_place(clause, kind_at)
+  is_possessive = clause.at(at - 1).key == "s" and at >= 3
+  Reference {
+    kind: kind_of(clause.at(kind_at)),
+    number: number_of(clause, at),
+    mover: if is_possessive { mover_in(clause.pieces[at - 3..at]) } else { none },
+    motion_number: if clause.at(target_at).cue() == :motion {
+      number_of(clause, target_at)
+    } else {
+      none
+    },
+    is_main: clause.pieces.any(piece => piece.key is "main motion" | "as amended"),
+  }
+}
+
+fn target_place(clause: Clause, at: Int) -> Int {
+  clause.skip(at, 1, piece => is_number(piece) or piece.key is "to" | "the")
+}
+
+fn target_after(clause: Clause, at: Int) -> Reference? {
+  target_at = target_place(clause, at)
+  if clause.at(target_at).is_question() { reference_at(clause, target_at) } else { none }
+}
+
+// Reads the number of "Motion 2", "Proposal No. 11203" or "the second amendment".
+fn number_of(clause: Clause, at: Int) -> Text? {
+  next = clause.at(clause.skip(at, 1, piece => piece.key is "no ." | "#"))
+  if is_number(next) and clause.at(at).key != "as amended" {
+    return if next.count() is some(count) { "{count}" } else { next.key }
+  }
+
+  if clause.at(at).cue() != :amendment { return none }
+  "{try numbers.ordinal_value(clause.at(at - 1).key)}"
+}
+
+fn is_number(piece: Piece) -> Bool {
+  piece.count() is not none or (piece.kind == :word and piece.key.get(0) is some('0'..='9'))
+}
