@@ -1,9 +1,30 @@
 // A statement is one fact that a clause gives.
-import ../counting/evidence { Presence }
+import ../counting/evidence { Choice, Presence }
+import ../meeting/agenda { Proposal }
 import ../meeting/room { Change }
-import ./pieces { Who }
+import ./pieces { Score, Who }
+import ./subjects { Subject }
 
-pub type Statement = attendance(Change, List<Who>) | headcount(Presence, u16) | adjourned
+pub table Outcome | label: Str {
+  passed          | "Passed"
+  failed          | "Failed"
+  withdrawn       | "Withdrawn or put off"
+}
+
+pub type VoteFact =
+  | outcome(Outcome)
+  | score(Score)
+  | counted(Choice, u16)
+  | unanimous
+  | consent
+  | named(Choice, Subject)
+
+pub type Statement =
+  | attendance(Change, List<Who>)
+  | headcount(Presence, u16)
+  | adjourned
+  | proposed(Proposal)
+  | vote(VoteFact)
 
 // `at` is the place in the clause of the phrase that gave the statement.
 pub data Finding { statement: Statement, at: Int }

@@ -1,0 +1,148 @@
+// Reads what a clause says about a vote: its result, its tally and the members who are named.
+import ../counting/evidence { Choice }
+import ./pieces { Clause, Piece }
+import ./statements { Finding, VoteFact }
+import ./subjects { colon_after, find_subject, has_other_object, is_helping_word }
+
+pub fn read_voting(clause: Clause) -> List<Finding> {
+  var findings = List<Finding>()
+  for at in 0..clause.pieces.size {
+    for fact in tally_facts(clause, at) { findings.push(Finding { statement: :vote(fact), at }) }
+  }
+
+  has_tally = not findings.is_empty()
+  for at in 0..clause.pieces.size {
+    if outcome_at(clause, at, has_tally) is some(fact) {
+      findings.push(Finding { statement: :vote(fact), at })
+    }
+  }
+
+  findings
+}
+
+// "Wu opposed the motion" may only be debate, but "Wu voted against it" and "Noes: Wu" can't be.
+pub fn is_surely_a_vote(clause: Clause, findings: [Finding]) -> Bool {
+  if findings.count(finding => finding.statement is :vote(:counted(_, _))) > 1 { return true }
+  findings.any(finding => match finding.statement {
+    :vote(:named(:yes | :no, _) | :counted(:yes | :no, _)) => is_worded_as_vote(clause, finding.at)
+    :vote(_) => true
+    else => false
+  })
+}
+
+fn is_worded_as_vote(clause: Clause, at: Int) -> Bool {
+  clause.at(at - 1).is_vote_word()
+    or colon_after(clause, at) is not none
+    or clause.at(at).key is "ayes" | "noes" | "yeas" | "nays" | "yes" | "no"
+}
+
+fn tally_facts(clause: Clause, at: Int) -> List<VoteFact> {
+  if clause.at(at).choice() is some(choice) { return choice_facts(clause, at, choice) }
+  match clause.at(at).kind {
+    :score(score) if is_about_a_decision(clause) and stands_as_tally(clause, at) => [:score(score)]
+    :cue(:unanimous) if is_about_a_decision(clause) and not is_qualified(clause, at) => [:unanimous]
+    :cue(:consent) if is_about_a_decision(clause) => [:consent]
+    else => []
+  }
+}
+
+fn is_about_a_decision(clause: Clause) -> Bool {
+  clause.pieces.any(
+    piece => piece.is_outcome() or piece.is_vote_word() or piece.key is "tally" | "result"
+  )
+}
+
+fn is_qualified(clause: Clause, at: Int) -> Bool {
+  clause.at(at - 1).key is "not" | "never" | "almost" | "nearly" | "be" | "the"
+}
+
+// Tells "passed 9 to 2" from "open from 9 to 5" and "for 2-3 years".
+fn stands_as_tally(clause: Clause, at: Int) -> Bool {
+  (previous, next) = (clause.at(at - 1), clause.at(at + 1))
+  opens = previous.kind is :mark | :cue(:unanimous)
+    or previous.is_outcome()
+    or previous.is_vote_word()
+    or previous.key is "by" | "a" | "an" | "was" | "it"
+    or (previous.key == "of" and clause.at(at - 2).key is "vote" | "margin" | "majority" | "tally")
+    or (previous.is_question() and clause.pieces[..at].any(piece => piece.is_outcome()))
+  closes = next.kind != :word
+    or next.key is "vote" | "votes" | "majority" | "margin" | "with" | "and" | "on" | "in" | "by"
+      | "to" | "after" | "before" | "at"
+  opens and closes
+}
+
+fn choice_facts(clause: Clause, at: Int, choice: Choice) -> List<VoteFact> {
+  previous = clause.at(at - 1)
+  if previous.key is "spoke" | "speaking" | "called" or previous.kind is :score(_) { return [] }
+
+  count = if counts_follow(clause) { count_after(clause, at) } else { count_before(clause, at) }
+  is_among_counts = count is not none and clause.at(at + 1).count() is not none
+  may_be_debate = choice is :yes | :no and not previous.is_vote_word() and not is_among_counts
+  if may_be_debate and has_other_object(clause, at) { return [] }
+
+  var facts = List<VoteFact>()
+  if count is some(number) { facts.push(:counted(choice, number)) }
+  if find_subject(clause, at) is some(subject) and (count is none or subject.people != [:someone]) {
+    facts.push(:named(choice, subject))
+  }
+
+  facts
+}
+
+// "Ayes 9 noes 2" and "9 ayes 2 noes" can only be told apart by how they begin.
+fn counts_follow(clause: Clause) -> Bool {
+  for at, piece in clause.pieces {
+    if piece.choice() is none { continue }
+    if count_before(clause, at) is not none { return false }
+    if count_after(clause, at) is not none { return true }
+  }
+
+  false
+}
+
+fn count_before(clause: Clause, at: Int) -> u16? {
+  place = clause.skip(at, -1, piece => is_helping_word(piece) or piece.who() == :someone)
+  if clause.at(place - 1).is_question() { none } else { clause.at(place).count() }
+}
+
+fn count_after(clause: Clause, at: Int) -> u16? {
+  place = clause.skip(at, 1, piece => piece.key is ":" | "(" | "-")
+  next = clause.at(place + 1)
+  if next.kind == :word and next.key is not "vote" | "votes" | "and" {
+    none
+  } else {
+    clause.at(place).count()
+  }
+}
+
+fn outcome_at(clause: Clause, at: Int, has_tally: Bool) -> VoteFact? {
+  fact: VoteFact = match clause.at(at).kind {
+    :cue(:passed) => :outcome(:passed)
+    :cue(:failed) => :outcome(:failed)
+    :cue(:withdrawn) => :outcome(:withdrawn)
+    else => return none
+  }
+
+  is_supposed = clause.pieces[..at].any(piece => piece.key is "if" | "unless" | "whether")
+  if is_supposed or is_qualified(clause, at) { return none }
+  if has_tally or is_said_of_a_question(clause, at) { fact } else { none }
+}
+
+// Tells "the motion was lost" from "the motion restores the routes lost last year".
+fn is_said_of_a_question(clause: Clause, at: Int) -> Bool {
+  subject = clause.at(clause.skip(at, -1, precedes_outcome))
+  if subject.is_question() or subject.key is "" | ":" | "it" | "which" { return true }
+
+  object = clause.at(clause.skip(at, 1, piece => piece.key is "the" | "his" | "her"))
+  if object.is_question() {
+    return subject.key == "council" or clause.at(at).cue() == :withdrawn
+  }
+
+  clause.at(at + 1).kind == :mark and clause.pieces[..at].any(piece => piece.is_question())
+}
+
+fn precedes_outcome(piece: Piece) -> Bool {
+  is_helping_word(piece)
+    or piece.count() is not none
+    or piece.key is "," | "and" | "therefore" | "declared" | "duly" | "narrowly"
+}
