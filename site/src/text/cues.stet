@@ -90,6 +90,7 @@ fn usual_list(cue: Cue) -> Str {
     :official =>
       "Mayor, Magistrate, Secretary, Secretary-General, Director, Commissioner, Chief, Clerk"
     :speech => "said, argued, asked, noted, recalled, warned, explained, replied, complained, urged"
-    :ignored => "left the chair, arrived at a compromise"
+    :ignored =>
+      "left the chair, arrived at a compromise, member of the public, members of the public"
   }
 }

@@ -1,0 +1,100 @@
+// Reads one sentence, without regard to those around it.
+import ../text/sentences { Sentence }
+import ../meeting/agenda { Reference }
+import ./attendance { read_attendance }
+import ./business { read_proposal, read_reference, wording }
+import ./clauses { split_clauses, take_asides, take_quoted, take_talk }
+import ./lexicon { Lexicon }
+import ./marking { mark_pieces }
+import ./pieces { Clause, Piece, Who }
+import ./statements { Finding, Statement }
+import ./subjects { Subject }
+import ./voting { is_surely_a_vote, read_voting }
+
+// A clause, and what was found in it, in the order in which that takes effect.
+pub data Passage {
+  clause: Clause,
+  wording: Text,
+  reference: Reference?,
+  findings: List<Finding>,
+  is_surely_a_vote: Bool,
+}
+
+pub data Reading { sentence: Sentence, passages: List<Passage> }
+
+pub fn Reading.statements(self) -> List<Statement> {
+  @passages.flat_map(passage => passage.findings.map(finding => finding.statement))
+}
+
+pub fn Passage.has_word(self, words: [Text]) -> Bool {
+  @clause.pieces.any(piece => words.has(piece.key))
+}
+
+pub fn read_sentence(take sentence: Sentence, lexicon: Lexicon) -> Reading {
+  var passages = List<Passage>()
+  for whole in split_clauses(mark_pieces(sentence.text, lexicon)) {
+    var clause = whole
+    asides = take_asides(edit clause)
+    passages.push(read_clause(sentence.text, clause))
+    for aside in asides { passages.push(read_aside(sentence.text, aside)) }
+  }
+
+  Reading { sentence, passages }
+}
+
+fn read_clause(text: Str, take clause: Clause) -> Passage {
+  whole_wording = wording(text, clause, 0)
+  talk = take_talk(edit clause)
+  var findings = List<Finding>()
+  if read_proposal(text, clause) is some(proposed) {
+    _ = take_quoted(edit clause, proposed.wording_at)
+    findings.push(Finding { statement: :proposed(proposed.proposal), at: proposed.at })
+  }
+
+  findings += read_attendance(clause, :narrative) + read_voting(clause)
+  findings += unexplained_exceptions(clause, findings)
+  findings.sort_by(finding => (not describes_the_room(finding.statement), finding.at))
+
+  // The talk goes back at the end, so that what was found in it has a piece to point to.
+  (reference, is_vote) = (read_reference(clause), is_surely_a_vote(clause, findings))
+  for finding in read_attendance(talk, :talk) {
+    findings.push(Finding { ..finding, at: finding.at + clause.pieces.size })
+  }
+
+  clause.pieces += talk.pieces
+  Passage { clause, wording: whole_wording, reference, findings, is_surely_a_vote: is_vote }
+}
+
+fn read_aside(text: Str, take clause: Clause) -> Passage {
+  findings = read_attendance(clause, :aside) + read_voting(clause)
+  Passage {
+    wording: wording(text, clause, 0),
+    clause,
+    reference: none,
+    findings,
+    is_surely_a_vote: true,
+  }
+}
+
+// In "It passed, with Wu absent", the absence comes before the vote though it's written after.
+fn describes_the_room(statement: Statement) -> Bool {
+  statement is :attendance(:present | :absent | :all_present, _)
+}
+
+// In "It passed unanimously, apart from Wu", something is being said about Wu's vote.
+fn unexplained_exceptions(clause: Clause, findings: [Finding]) -> List<Finding> {
+  at = findings.first_where(finding => finding.statement == :vote(:unanimous))?.at else return []
+  explained = findings.flat_map(finding => people_in(finding.statement))
+  people =
+    clause.pieces[at..].filter_map(piece => piece.who()).filter(who => not explained.has(who))
+  if people.is_empty() { return [] }
+  [Finding { statement: :vote(:named(:no_vote, Subject { people, footing: :unclear })), at }]
+}
+
+pub fn people_in(statement: Statement) -> List<Who> {
+  match statement {
+    :attendance(_, people) => people
+    :vote(:named(_, subject)) => subject.people
+    else => []
+  }
+}

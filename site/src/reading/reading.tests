@@ -1,0 +1,23 @@
+import ./council { small_lexicon }
+
+fn said(text: Str) -> List<Statement> {
+  read_sentence(Sentence { number: 1, paragraph: 0, text }, small_lexicon()).statements()
+}
+
+expect said("It passed, with Wu absent.")
+  == [:attendance(:absent, [:member(1)]), :vote(:outcome(:passed))]
+
+expect said("It passed, and Wu left.")
+  == [:vote(:outcome(:passed)), :attendance(:left, [:member(1)])]
+
+expect said("Lin recalled that a similar motion failed 4 to 7, with Wu opposed.") == []
+expect said("Lin moved that the motion passed 9 to 2 last year be reviewed.") is [:proposed(_)]
+expect said("Lin moved to adjourn, which failed.") is [:proposed(_), :vote(:outcome(:failed))]
+
+expect said("Present: Lin, Wu (on leave).")
+  == [:attendance(:present, [:member(0), :member(1)]), :attendance(:absent, [:member(1)])]
+
+expect said("Lin (yes), Wu (no)") is [:vote(:named(:yes, _)), :vote(:named(:no, _))]
+
+expect said("It passed unanimously, apart from Wu.").last()
+  == :vote(:named(:no_vote, Subject { people: [:member(1)], footing: :unclear }))
