@@ -1,0 +1,83 @@
+// Gathers what the minutes say about one vote, which may be spread over several sentences.
+import json { Json }
+
+import ../counting/evidence { Choice, Counts, Tally }
+import ../reading/pieces { Score }
+import ../reading/statements { Outcome }
+import ./flags { Flag }
+import ./room { Room }
+
+// How to read "failed seven to four". A motion that needs two thirds can fail with seven in favor.
+pub type LosingOrder = unsettled | larger_is_against | first_is_in_favor
+pub LosingOrder is Json
+
+pub data Naming { member: Int, choice: Choice, sentence: Int, is_in_full_list: Bool = false }
+
+pub type Figure = score(Score) | counted(Choice, u16) | unanimous
+
+// `sentence` is the first to give a result or a figure, and `room` is as it was then.
+pub data Taken { sentence: Int, room: Room }
+
+pub data Record {
+  question: Int,
+  taken: Taken? = none,
+  outcome: Outcome? = none,
+  is_by_consent: Bool = false,
+  figures: List<(Figure, Int)> = [],
+  namings: List<Naming> = [],
+  // Sentences that give a vote to someone with no name, such as "the Speaker".
+  nameless: List<Int> = [],
+  sentences: List<Int> = [],
+  doubts: List<Flag> = [],
+}
+
+// Puts the figures together as they're written, and adds a flag for any that can't be.
+pub fn Record.tally(self, order: LosingOrder, edit flags: List<Flag>) -> Tally {
+  var counts = Map<Choice, u16>()
+  for (figure, sentence) in @figures {
+    sides = @sides_of(figure, order)
+    if figure is :score(score) and sides.is_empty() {
+      flags.push(Flag { problem: :unclear_order(score), sentence })
+    }
+
+    for (choice, count) in sides {
+      if counts.get_or_insert(choice, count) != count {
+        flags.push(Flag { problem: :two_tallies, sentence })
+      }
+    }
+  }
+
+  is_only_unanimous =
+    not @figures.is_empty() and @figures.all(((figure, _)) => figure == :unanimous)
+  match @outcome {
+    some(:passed) if is_only_unanimous and not @is_by_consent => :all_in_favor
+    some(:failed) if is_only_unanimous and not @is_by_consent => :all_against
+    else =>
+      :counted(Counts { yes: counts.get(:yes), no: counts.get(:no), abstain: counts.get(:abstain) })
+  }
+}
+
+fn Record.sides_of(self, figure: Figure, order: LosingOrder) -> List<(Choice, u16)> {
+  match (figure, @outcome) {
+    (:counted(choice, count), _) => [(choice, count)]
+    (:unanimous, some(:passed)) => [(:no, 0)]
+    (:unanimous, some(:failed)) => [(:yes, 0)]
+    (:unanimous, _) => []
+    (:score(score), _) => {
+      (yes, no) = yes_and_no(score, @outcome, order) else return []
+      var sides: List<(Choice, u16)> = [(:yes, yes), (:no, no)]
+      if score.third is some(abstain) { sides.push((:abstain, abstain)) }
+      sides
+    }
+  }
+}
+
+fn yes_and_no(score: Score, outcome: Outcome?, order: LosingOrder) -> (u16, u16)? {
+  as_written = (score.first, score.second)
+  if (try outcome) == :passed or score.first <= score.second { return as_written }
+  match order {
+    :unsettled => none
+    :larger_is_against => (score.second, score.first)
+    :first_is_in_favor => as_written
+  }
+}

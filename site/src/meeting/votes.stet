@@ -1,0 +1,108 @@
+// Settles a vote from its record: each member's ballot, what it cites, and what's wrong with it.
+import ../counting/ballots { Ballot, Reckoning, reckon }
+import ../counting/evidence { Mention, Seat, Tally, counted_choices }
+import ./flags { Flag, Problem }
+import ./record { LosingOrder, Naming, Record, Taken }
+import ./room { Room }
+
+// Votes are numbered from 1, in the order in which they were taken. `sentence` has the tally.
+pub type Vote {
+  pub readonly number: Int,
+  pub readonly sentence: Int,
+  pub readonly record: Record,
+  pub readonly room: Room,
+  pub readonly reckoning: Reckoning,
+  pub readonly flags: List<Flag>,
+}
+  claim @reckoning.ballots.size == @room.places.size
+  // Whoever was out of the room is credited with no vote, recorded or deduced.
+  claim every member, place in @room.places {
+    if place.whereabouts == :outside { @reckoning.ballots[member] is :absent | :unknown }
+  }
+
+pub fn settle(number: Int, take record: Record, taken: Taken, order: LosingOrder) -> Vote {
+  sentence = record.figures.first()?.1 else taken.sentence
+  seats =
+    List.filled_by(taken.room.places.size, member => seat_of(member, taken.room, record.namings))
+  var flags = copy record.doubts
+  tally = record.tally(order, edit flags)
+  flags += check_lists(record, tally) + check_result(record, tally, sentence)
+
+  reckoning = reckon(seats, tally, flags.any(flag => flag.problem.severity != :note))
+  for conflict in reckoning.conflicts {
+    flags.push(Flag { problem: :conflict(conflict), sentence })
+  }
+
+  Vote { number, sentence, record, room: taken.room, reckoning, flags: Set.of(flags).keys() }
+}
+
+fn seat_of(member: Int, room: Room, namings: [Naming]) -> Seat {
+  choices = namings.filter(naming => naming.member == member).map(naming => naming.choice)
+  mention: Mention = match choices.first() {
+    some(choice) => if choices.all(other => other == choice) {
+      :named(choice)
+    } else {
+      :named_twice
+    }
+    // A chair who doesn't vote may still be named as breaking a tie.
+    none => if room.places[member].whereabouts == :chairing { :named(:no_vote) } else { :unnamed }
+  }
+
+  Seat { presence: room.presence(member), mention }
+}
+
+// Finds the sides that have fewer names than votes. `reckon` finds those that have more.
+fn check_lists(record: Record, tally: Tally) -> List<Flag> {
+  counted_choices.filter_map(choice => {
+    counted = Int(try tally.count(choice))
+    namings = record.namings.filter(naming => naming.choice == choice)
+    named = Set.of(namings.map(naming => naming.member)).size
+    is_explained =
+      record.doubts.any(doubt => namings.any(naming => naming.sentence == doubt.sentence))
+    if named == 0 or named >= counted or is_explained { return none }
+
+    is_full = namings.any(naming => naming.is_in_full_list)
+    problem: Problem = if is_full {
+      :short_list(choice, named, counted)
+    } else {
+      :partial_list(choice, named, counted)
+    }
+
+    Flag { problem, sentence: namings[0].sentence }
+  })
+}
+
+fn check_result(record: Record, tally: Tally, sentence: Int) -> List<Flag> {
+  if tally.unanimous_choice() is not none {
+    return record.nameless.map(cited => Flag { problem: :unclear_voters, sentence: cited })
+  }
+
+  (some(yes), some(no)) = (tally.count(:yes), tally.count(:no)) else return []
+  if record.outcome == :passed and yes <= no {
+    [Flag { problem: :passed_without_majority, sentence }]
+  } else {
+    []
+  }
+}
+
+pub fn Vote.ballot(self, member: Int) -> Ballot { @reckoning.ballots[member] }
+
+pub fn Vote.is_contradicted(self) -> Bool {
+  @flags.any(flag => flag.problem.severity == :contradiction)
+}
+
+// Returns the sentences that a member's ballot rests on, with the chief one first.
+pub fn Vote.citations(self, member: Int) -> List<Int> {
+  named_in =
+    @record.namings.filter(naming => naming.member == member).map(naming => naming.sentence)
+  placed_in = @room.places[member..=member].filter_map(place => place.sentence)
+  cited = match @ballot(member) {
+    :recorded(_) => if named_in.is_empty() { placed_in } else { named_in }
+    :absent => placed_in
+    :unknown => named_in + [@sentence] + placed_in
+    :deduced(_) =>
+      [@sentence] + (@record.sentences + @room.places.filter_map(place => place.sentence)).sorted()
+  }
+
+  Set.of(cited).keys()
+}
