@@ -94,6 +94,7 @@ fn unexplained_exceptions(clause: Clause, findings: [Finding]) -> List<Finding> 
 pub fn people_in(statement: Statement) -> List<Who> {
   match statement {
     :attendance(_, people) => people
+    :headcount(_, _) | :vote(:counted(_, _)) => [:someone]
     :vote(:named(_, subject)) => subject.people
     else => []
   }

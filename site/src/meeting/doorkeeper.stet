@@ -1,0 +1,78 @@
+// Applies what's read about attendance to the room, and remembers what makes the room doubtful.
+import ../counting/evidence { Presence }
+import ../reading/pieces { Who }
+import ./flags { Flag, Problem }
+import ./room { Change, Room, uncertain }
+
+pub data Movement { member: Int, change: Change, sentence: Int }
+
+pub type Doorkeeper {
+  pub readonly room: Room,
+  pub readonly movements: List<Movement> = [],
+  pub readonly flags: List<Flag> = [],
+  // An unknown name could be any member misspelled, and a wrong headcount could hide anyone's
+  // coming or going. So these last until the meeting ends.
+  lasting_doubts: List<Flag> = [],
+}
+
+pub fn Doorkeeper.new(member_count: Size) -> Doorkeeper { Doorkeeper { room: Room(member_count) } }
+
+pub fn Doorkeeper.note(edit self, change: Change, people: [Who], sentence: Int) {
+  if change is :chair | :silent_chair { @room.relieve_chair() }
+
+  everyone = List.filled_by(@room.places.size, member => member)
+  for who in people {
+    match who {
+      :member(member) => @move(change, [member], sentence)
+      :everyone => if change == :all_present { @move(change, everyone, sentence) }
+      :one_of(members) => @move(uncertain(change), members, sentence, :shared_name(members))
+      :someone => if change is :arrived | :left | :absent {
+        @move(uncertain(change), everyone, sentence)
+      }
+      :stranger(name) => @doubt(Flag { problem: :unknown_name(name), sentence })
+      :outsider => {}
+    }
+  }
+}
+
+// `problem` is flagged if the change leaves anyone's whereabouts in question.
+fn Doorkeeper.move(
+  edit self,
+  change: Change,
+  members: [Int],
+  sentence: Int,
+  problem: Problem = :unclear_attendance,
+) {
+  for member in members {
+    before = copy @room.places[member]
+    @room.apply(change, member, sentence)
+    if @room.places[member] == before { continue }
+
+    @movements.push(Movement { member, change, sentence })
+    flag = Flag { problem, sentence }
+    if @room.places[member].whereabouts == :in_question and not @flags.has(flag) {
+      @flags.push(flag)
+    }
+  }
+}
+
+fn Doorkeeper.doubt(edit self, flag: Flag) {
+  @flags.push(flag)
+  @lasting_doubts.push(flag)
+}
+
+pub fn Doorkeeper.check_headcount(edit self, presence: Presence, stated: Int, sentence: Int) {
+  if @room.allows_headcount(presence, stated) { return }
+  @doubt(Flag { problem: :headcount(presence, stated, @room.count(presence)), sentence })
+}
+
+// Returns the reasons that the room can't be trusted just now.
+pub fn Doorkeeper.doubts(self) -> List<Flag> {
+  unsettled = @room.places.filter(place => place.whereabouts == :in_question)
+  @lasting_doubts + @flags.filter(flag => unsettled.any(place => place.sentence == flag.sentence))
+}
+
+pub fn Doorkeeper.clear_room(edit self) {
+  @room = Room(@room.places.size)
+  @lasting_doubts.clear()
+}

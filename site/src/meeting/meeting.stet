@@ -1,0 +1,151 @@
+// Goes through the minutes in order, and returns all that can be reconstructed from them.
+import ../reading/lexicon { Lexicon }
+import ../reading/reading { Passage, Reading, read_sentence }
+import ../reading/statements { VoteFact }
+import ../text/phrases { Phrasebook }
+import ../text/roster { Member }
+import ../text/sentences { split_sentences }
+import ./agenda { Agenda }
+import ./doorkeeper { Doorkeeper, Movement }
+import ./flags { Flag }
+import ./hindsight { apply_hindsight }
+import ./record { LosingOrder, Record, Taken }
+import ./teller { Teller, add_fact }
+import ./votes { Vote, settle }
+
+pub data Meeting {
+  members: List<Member>,
+  readings: List<Reading>,
+  movements: List<Movement>,
+  agenda: Agenda,
+  votes: List<Vote>,
+  withdrawn: List<Int>,
+  flags: List<Flag>,
+}
+
+pub fn Meeting.sentence_text(self, number: Int) -> Str { @readings[number - 1].sentence.text }
+
+pub fn Meeting.vote_on(self, question: Int) -> read Vote? {
+  @votes.first_where(vote => vote.record.question == question)
+}
+
+type Clerk { doorkeeper: Doorkeeper, agenda: Agenda = Agenda(), teller: Teller = Teller() }
+
+pub fn reconstruct(
+  minutes: Str,
+  members: [Member],
+  phrasebook: Phrasebook = Phrasebook(),
+  order: LosingOrder = :unsettled,
+) -> Meeting {
+  lexicon = Lexicon(members, phrasebook)
+  readings = split_sentences(minutes).map(sentence => read_sentence(sentence, lexicon))
+  var clerk = Clerk { doorkeeper: Doorkeeper(members.size) }
+  for reading in readings {
+    for passage in reading.passages { clerk.follow(reading, passage) }
+    clerk.look_back(reading)
+  }
+
+  records = clerk.teller.records.values()
+  votes = settle_all(records, order)
+  withdrawn = records.filter(record => record.outcome == :withdrawn).map(record => record.question)
+  flags = clerk.doorkeeper.flags + votes.flat_map(vote => vote.flags) + clerk.loose_ends()
+  Meeting {
+    members,
+    readings,
+    movements: clerk.doorkeeper.movements,
+    agenda: clerk.agenda,
+    votes,
+    withdrawn,
+    flags: Set.of(flags).keys().sorted_by(flag => (Int(flag.problem.severity), flag.sentence)),
+  }
+}
+
+fn Clerk.follow(edit self, reading: Reading, passage: Passage) {
+  number = reading.sentence.number
+  has_vote = passage.findings.any(finding => finding.statement is :vote(_))
+  if not has_vote
+      and passage.reference is not none
+      and @agenda.find_open(passage.reference) is not none {
+    @teller.move_on()
+  }
+
+  var question: Int? = none
+  for finding in passage.findings {
+    match finding.statement {
+      :attendance(change, people) => @doorkeeper.note(change, people, number)
+      :headcount(presence, count) => @doorkeeper.check_headcount(presence, count, number)
+      :adjourned => @adjourn()
+      :proposed(proposal) => {
+        _ = @agenda.propose(proposal, number)
+        @teller.move_on()
+      }
+      :vote(fact) => {
+        if question is none {
+          question = @teller.choose_question(edit @agenda, passage, reading.sentence)
+        }
+
+        @note_vote(question else continue, fact, number)
+      }
+    }
+  }
+}
+
+fn Clerk.adjourn(edit self) {
+  @doorkeeper.clear_room()
+  @agenda.close_all()
+  @teller.move_on()
+}
+
+fn Clerk.note_vote(edit self, question: Int, fact: VoteFact, sentence: Int) {
+  edit record = @teller.records.get_or_insert(question, Record { question })
+  add_fact(edit record, fact, sentence)
+  if record.taken is none and fact is not :named(_, _) {
+    record.taken = Taken { sentence, room: @doorkeeper.room }
+    record.doubts += @doorkeeper.doubts()
+  }
+
+  if fact is :outcome(_) { @agenda.close(question) }
+}
+
+// Events are taken in the order in which they're written. This deals with the sentences that say
+// something about the room during a vote that has already been described.
+fn Clerk.look_back(edit self, reading: Reading) {
+  sentence = reading.sentence.number
+  if reading.statements().any(statement => statement is :attendance(:untimed, _)) {
+    for _, edit record in @teller.records {
+      record.doubts.push(Flag { problem: :unclear_timing, sentence })
+    }
+  }
+
+  for passage in reading.passages {
+    question = @teller.just_described(@agenda, passage, reading.sentence) else continue
+    if edit @teller.records.get(question) is some(record) {
+      apply_hindsight(edit record, reading, passage, @doorkeeper.doubts())
+    }
+  }
+}
+
+fn settle_all(records: [Record], order: LosingOrder) -> List<Vote> {
+  var votes = List<Vote>()
+  for record in records.sorted_by(record => record.taken?.sentence else 0) {
+    taken = record.taken else continue
+    if record.outcome == :withdrawn and record.figures.is_empty() { continue }
+    votes.push(settle(votes.size + 1, record, taken, order))
+  }
+
+  votes
+}
+
+fn Clerk.loose_ends(self) -> List<Flag> {
+  var flags = List<Flag>()
+  for id, question in @agenda.questions {
+    sentence = question.sentence
+    if question.proposal.kind == :amendment and question.parent is none {
+      flags.push(Flag { problem: :no_motion, sentence })
+    }
+
+    if @teller.records.get(id)?.taken is none { flags.push(Flag { problem: :no_result, sentence }) }
+  }
+
+  flags
+}

@@ -1,0 +1,103 @@
+import ../counting/ballots { Ballot }
+import ../reading/council { small_roster }
+import ../text/roster { parse_roster }
+import ./flags { Problem }
+
+// The members are Lin, Wu, Chen Li-fen, Chen Kuan-yu and Kao.
+fn meeting_of(business: Str) -> Meeting {
+  reconstruct("All members were present.\n{business}", parse_roster(small_roster).members)
+}
+
+// A recorded vote is a capital, and a deduced one is in lower case.
+pub table letter(ballot: Ballot) -> Text {
+  :recorded(:yes)     => "Y"
+  :recorded(:no)      => "N"
+  :recorded(:abstain) => "A"
+  :recorded(:no_vote) => "X"
+  :deduced(:yes)      => "y"
+  :deduced(:no)       => "n"
+  :deduced(:abstain)  => "a"
+  :deduced(:no_vote)  => "x"
+  :absent             => "-"
+  :unknown            => "?"
+}
+
+pub fn letters(meeting: Meeting) -> List<Text> {
+  meeting.votes.map(vote => vote.reckoning.ballots.map(letter).join(""))
+}
+
+fn ballots(business: Str) -> List<Text> { letters(meeting_of(business)) }
+fn problems(business: Str) -> List<Problem> { meeting_of(business).flags.map(flag => flag.problem) }
+
+expect ballots("The motion passed three to two, with Lin and Wu opposed.") == ["NNyyy"]
+expect ballots("The motion passed three to one, with Lin opposed.") == ["N????"]
+expect ballots("The motion passed without objection.") == ["?????"]
+expect ballots("The motion was rejected unanimously, with Wu abstaining.") == ["nAnnn"]
+expect ballots("Ayes: Lin, Wu. The vote was 2 to 3. The motion failed.") == ["YYnnn"]
+
+expect ballots("It passed 4-1. Wu opposed the motion. The Speaker declared it adopted.")
+  == ["yNyyy"]
+
+expect ballots("Motion 1: Fares. Wu opposed the motion. It passed 4-1.") == ["?????"]
+
+expect ballots("Wu left. Motion 1 passed 4-0. Wu returned. Motion 2 passed 5-0.")
+  == ["y-yyy", "yyyyy"]
+
+expect ballots("The meeting adjourned. The motion passed unanimously.") == ["?????"]
+
+test "an absence counts for the vote wherever it's written" {
+  business = each(
+    "After Wu left, the motion passed unanimously.",
+    "The motion passed unanimously, with Wu absent.",
+    "The motion passed unanimously.\nAbsent: Wu",
+    "The motion passed unanimously. Wu left before the vote.",
+    "Wu said it was a farce and walked out. The motion passed unanimously.",
+  )
+  expect ballots(business) == ["y-yyy"] and problems(business) == []
+}
+
+test "nothing is deduced while it's unclear who was there" {
+  (business, problem) = each(
+    ("Councilor Chen left. The motion passed 5-0.", Problem.shared_name([2, 3])),
+    ("Councilor Woo left. The motion passed unanimously.", Problem.unknown_name("Woo")),
+    ("One member left the room. The motion passed 5-0.", Problem.unclear_attendance),
+    ("The motion passed unanimously after Wu left.", Problem.unclear_timing),
+    ("The motion passed unanimously. Wu had left earlier.", Problem.unclear_timing),
+    ("The motion passed unanimously. The Speaker did not vote.", Problem.unclear_voters),
+    ("With four members present, it passed unanimously.", Problem.headcount(:present, 4, 5)),
+    ("It passed unanimously, with one member absent.", Problem.headcount(:absent, 1, 0)),
+    ("It passed unanimously. Four members were present.", Problem.headcount(:present, 4, 5)),
+  )
+  expect ballots(business) == ["?????"] and problems(business) == [problem]
+}
+
+test "a member who has left gets no vote, even by name" {
+  business = "Wu left the chamber. The motion passed 4-1, with Wu opposed."
+  expect ballots(business) == ["?????"]
+    and problems(business) == [:conflict(:named_while_absent(1))]
+}
+
+test "a silent chair can break a tie, and votes once someone else presides" {
+  business = """
+    Kao presided without a vote. Motion 1 passed 4-0.
+    Motion 2 passed 3-2, with Lin and Wu opposed and Kao voting in favor.
+    Lin took the chair. Motion 3 passed 5-0.
+    """
+  expect ballots(business) == ["yyyyX", "NNyyY", "yyyyy"]
+}
+
+test "names go to the amendment or the motion that they're written with" {
+  meeting = meeting_of("""
+    Motion 7: Fares
+    Wu moved to amend it. The amendment failed 1-4, with Wu in favor, and the motion passed 4-1.
+    Noes: Lin
+    """)
+  expect letters(meeting) == ["nYnnn", "Nyyyy"]
+  expect meeting.votes.map(vote => meeting.agenda.full_name(vote.record.question))
+    == ["Amendment 1 to Motion 7", "Motion 7"]
+}
+
+test "loose ends are noted" {
+  expect problems("Motion 1: Fares. Motion 2: Parks. It was withdrawn.") == [:no_result]
+  expect problems("The amendment failed.") == [:no_motion]
+}

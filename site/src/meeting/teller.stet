@@ -1,0 +1,123 @@
+// Works out which vote each passage is about, and adds what it says to that vote's record.
+import ../counting/evidence { Choice }
+import ../reading/business { implied_proposal }
+import ../reading/reading { Passage }
+import ../reading/statements { Outcome, VoteFact }
+import ../reading/subjects { Subject }
+import ../text/sentences { Sentence }
+import ./agenda { Agenda, Reference }
+import ./flags { Flag }
+import ./record { Naming, Record }
+
+// The vote that the minutes were last describing, and where.
+type Current { question: Int, sentence: Int, paragraph: Int }
+
+// The records are kept by their question.
+pub type Teller { pub records: Map<Int, Record> = Map(), current: Current? = none }
+
+pub fn Teller.new() -> Teller { Teller {} }
+
+pub fn Teller.move_on(edit self) { @current = none }
+
+// Returns the question of the vote that this passage directly follows, unless it names another.
+pub fn Teller.just_described(self, agenda: Agenda, passage: Passage, sentence: Sentence) -> Int? {
+  current = try @current
+  is_same = passage.reference is none
+    or agenda.matches(agenda.questions[current.question], passage.reference)
+  if is_same and sentence.number - current.sentence <= 1 { current.question } else { none }
+}
+
+// Returns none if the passage is only debate.
+pub fn Teller.choose_question(
+  edit self,
+  edit agenda: Agenda,
+  passage: Passage,
+  sentence: Sentence,
+) -> Int? {
+  described = @just_described(agenda, passage, sentence)
+  if described is none and not passage.is_surely_a_vote { return none }
+
+  known = match outcome_of(passage) {
+    some(outcome) => if @is_restated(described, passage, outcome) {
+      described
+    } else {
+      agenda.find_open(passage.reference)
+    }
+    none => if described is none {
+      @question_of_detail(agenda, passage, sentence)
+    } else {
+      described
+    }
+  }
+
+  reference = passage.reference else Reference { kind: :motion }
+  question =
+    known else agenda.propose(implied_proposal(reference, passage.wording), sentence.number)
+  @current = Current { question, sentence: sentence.number, paragraph: sentence.paragraph }
+  question
+}
+
+fn outcome_of(passage: Passage) -> Outcome? {
+  for finding in passage.findings {
+    if finding.statement is :vote(:outcome(outcome)) { return outcome }
+  }
+
+  none
+}
+
+// "The Speaker declared the motion adopted" is no second vote.
+fn Teller.is_restated(self, described: Int?, passage: Passage, outcome: Outcome) -> Bool {
+  record = @records.get(described else return false) else return false
+  record.outcome == outcome
+    and passage.has_word(["declared", "announced", "therefore", "resolution"])
+}
+
+// A tally or a list of names that has no result beside it may come before the result, or after.
+fn Teller.question_of_detail(self, agenda: Agenda, passage: Passage, sentence: Sentence) -> Int? {
+  open = agenda.find_open(passage.reference)
+  current = @current else return open
+  if passage.reference is none and current.paragraph == sentence.paragraph {
+    return current.question
+  }
+
+  if open is none and agenda.matches(agenda.questions[current.question], passage.reference) {
+    return current.question
+  }
+
+  open
+}
+
+pub fn add_fact(edit record: Record, fact: VoteFact, sentence: Int) {
+  if not record.sentences.has(sentence) { record.sentences.push(sentence) }
+  match fact {
+    :outcome(outcome) => {
+      if record.outcome is some(earlier) and earlier != outcome {
+        record.doubts.push(Flag { problem: :two_tallies, sentence })
+      }
+
+      record.outcome = record.outcome else outcome
+    }
+    :consent => record.is_by_consent = true
+    :score(score) => record.figures.push((:score(score), sentence))
+    :counted(choice, count) => record.figures.push((:counted(choice, count), sentence))
+    :unanimous => record.figures.push((:unanimous, sentence))
+    :named(choice, subject) => add_names(edit record, choice, subject, sentence)
+  }
+}
+
+fn add_names(edit record: Record, choice: Choice, subject: Subject, sentence: Int) {
+  if subject.footing == :unclear {
+    return record.doubts.push(Flag { problem: :unclear_voters, sentence })
+  }
+
+  is_in_full_list = subject.footing == :labeled
+  for who in subject.people {
+    match who {
+      :member(member) => record.namings.push(Naming { member, choice, sentence, is_in_full_list })
+      :one_of(members) => record.doubts.push(Flag { problem: :shared_name(members), sentence })
+      :stranger(name) => record.doubts.push(Flag { problem: :unknown_name(name), sentence })
+      :someone => record.nameless.push(sentence)
+      :everyone | :outsider => {}
+    }
+  }
+}
