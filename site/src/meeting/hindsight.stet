@@ -16,8 +16,9 @@ pub fn apply_hindsight(edit record: Record, reading: Reading, passage: Passage, 
         backdate_absence(edit record, people, sentence)
         record.doubts.extend(doubts)
       }
-      :attendance(:arrived | :left | :maybe_left, _) if may_be_out_of_order(reading, record) =>
-        record.doubts.push(Flag { problem: :unclear_timing, sentence })
+      :attendance(:arrived | :left | :maybe_left, _)
+        if is_in_past(passage, finding.at) or may_be_out_of_order(reading, record) =>
+          record.doubts.push(Flag { problem: :unclear_timing, sentence })
       else => {}
     }
   }
@@ -31,12 +32,15 @@ fn backdate_absence(edit record: Record, people: [Who], sentence: Int) {
   }
 }
 
-// "After Wu left, it passed" is in order. "It passed after Wu left" and "Wu had left" may not be.
+// Finds "Wu had left" and "Wu having already left".
+fn is_in_past(passage: Passage, at: Int) -> Bool {
+  passage.clause.pieces[..at].last_items(2).any(piece => piece.key is "had" | "having")
+}
+
+// "After Wu left, it passed" is in order, but "It passed after Wu left" is not.
 fn may_be_out_of_order(reading: Reading, record: Record) -> Bool {
   keys = reading.passages.flat_map(passage => passage.clause.pieces.map(piece => piece.key))
-  if keys.any(key => key is "before" | "prior" | "earlier" | "during" | "had" | "having") {
-    return true
-  }
+  if keys.any(key => key is "before" | "prior" | "earlier" | "during") { return true }
 
   record.taken?.sentence == reading.sentence.number and keys[1..].has("after")
 }

@@ -1,29 +1,11 @@
-import ../counting/ballots { Ballot }
 import ../reading/council { small_roster }
 import ../text/roster { parse_roster }
 import ./flags { Problem }
+import ./shorthand { letters }
 
 // The members are Lin, Wu, Chen Li-fen, Chen Kuan-yu and Kao.
 fn meeting_of(business: Str) -> Meeting {
   reconstruct("All members were present.\n{business}", parse_roster(small_roster).members)
-}
-
-// A recorded vote is a capital, and a deduced one is in lower case.
-pub table letter(ballot: Ballot) -> Text {
-  :recorded(:yes)     => "Y"
-  :recorded(:no)      => "N"
-  :recorded(:abstain) => "A"
-  :recorded(:no_vote) => "X"
-  :deduced(:yes)      => "y"
-  :deduced(:no)       => "n"
-  :deduced(:abstain)  => "a"
-  :deduced(:no_vote)  => "x"
-  :absent             => "-"
-  :unknown            => "?"
-}
-
-pub fn letters(meeting: Meeting) -> List<Text> {
-  meeting.votes.map(vote => vote.reckoning.ballots.map(letter).join(""))
 }
 
 fn ballots(business: Str) -> List<Text> { letters(meeting_of(business)) }
