@@ -21,3 +21,14 @@
 .tone-tally { --tone: #d9a400 }
 .tone-yes { --tone: var(--yes) }
 .tone-no { --tone: var(--no) }
+
+.page { display: grid; grid-template: auto minmax(0, 1fr) / minmax(0, 1fr) }
+@media screen { .page { height: 100dvh } }
+
+.masthead { display: flex; align-items: center; gap: 0.7rem; padding: 0.6rem 1.25rem; background: #123f3a; color: #f6f1e4 }
+.masthead h1 { margin: 0; font-size: 1.3rem; line-height: 1.1; color: inherit }
+.masthead p { margin: 0; color: #b9d2cc }
+.masthead > svg { width: 1.4rem; height: 1.4rem; flex: none }
+
+.panel { display: flex; flex-direction: column; gap: 1rem; padding: 1rem 1.25rem 2rem; overflow: auto; position: relative }
+.panel > * { flex: none; margin: 0 }

@@ -9,3 +9,35 @@ test "the words that were used are marked, and talk is not" {
   expect tab.has_text(css("#sentence-6"), "failed five to six")
     and tab.count(css("#sentence-6 mark")) == 0
 }
+
+test "a vote shows its tally, its names and its reasoning" {
+  tab = open_tab("/")
+  expect tab.texts(css("#vote-1 .tally")) == ["Passed: 9 in favor, 2 against §7"]
+  expect tab.texts(css("#vote-1 dt"))
+    == ["Yes, deduced (9)", "No, recorded (2)", "Did not vote, recorded (1)", "Absent (1)"]
+  expect tab.texts(css("#vote-1 dd"))[1..]
+    == ["Wu Tsung-han, Chang Hui-ju", "Kao Shu-chen", "Chou Yi-chun"]
+  expect tab.texts(css("#vote-3 .reasoning")) == [
+    "The tally has 8 in favor without a name, and 9 other members could have voted. That leaves more than one possibility.",
+  ]
+}
+
+test "each seat is drawn as its member voted" {
+  tab = open_tab("/")
+  expect tab.count(css("#vote-2 .chamber .basis-deduced.tone-no")) == 7
+  expect tab.count(css("#vote-2 .chamber .basis-recorded.tone-yes")) == 5
+  expect tab.attribute(css("#vote-3 .chamber g:has(> .absent)"), "data-tip")
+    == "Yang Po-sheng: Absent"
+}
+
+test "amendments are drawn inside their motions" {
+  tab = open_tab("/")
+  expect tab.count(css(".motion")) == 6
+  expect tab.texts(css(".motion:has(#vote-3) hgroup b")) == ["Motion 2", "Amendment 1 to Motion 2"]
+}
+
+test "a citation leads to its sentence" {
+  tab = open_tab("/")
+  tab.click("Show sentence 7")
+  expect tab.has_text(css(".cited"), "passed nine to two") and tab.is_focused(css("#sentence-7"))
+}

@@ -1,4 +1,5 @@
 // Goes through the minutes in order, and returns all that can be reconstructed from them.
+import ../counting/ballots { Ballot }
 import ../reading/lexicon { Lexicon }
 import ../reading/reading { Passage, Reading, read_sentence }
 import ../reading/statements { VoteFact }
@@ -27,6 +28,15 @@ pub fn Meeting.sentence_text(self, number: Int) -> Str { @readings[number - 1].s
 
 pub fn Meeting.vote_on(self, question: Int) -> read Vote? {
   @votes.first_where(vote => vote.record.question == question)
+}
+
+pub fn Meeting.names_with(self, vote: Vote, ballot: Ballot) -> List<Text> {
+  var names = List<Text>()
+  for place, member in @members {
+    if vote.reckoning.ballots.get(place) == ballot { names.push(member.name) }
+  }
+
+  names
 }
 
 type Clerk { doorkeeper: Doorkeeper, agenda: Agenda = Agenda(), teller: Teller = Teller() }
