@@ -32,3 +32,15 @@
 
 .panel { display: flex; flex-direction: column; gap: 1rem; padding: 1rem 1.25rem 2rem; overflow: auto; position: relative }
 .panel > * { flex: none; margin: 0 }
+.panel h2 { font-size: 1.15rem }
+
+.masthead .row { margin-inline-start: auto }
+.masthead .ghost { color: inherit }
+.masthead .ghost:hover { background: #ffffff22 }
+
+.half { display: grid; grid-template: auto minmax(0, 1fr) / minmax(0, 1fr); height: 100% }
+.half > [role=tablist] { padding: 0.35rem 1.25rem 0; margin: 0 }
+.sources { background: var(--paper) }
+.sources textarea { width: 100%; max-width: none; max-height: none }
+#minutes-text { min-height: 55vh; font: 1rem/1.6 var(--font-minutes) }
+#roster-text { min-height: 10rem }

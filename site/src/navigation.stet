@@ -2,18 +2,29 @@
 
 pub table Source | label: Str {
   minutes        | "Minutes"
+  roster         | "Roster"
 }
 
 pub var source = Source.minutes
+pub var is_editing = false
 pub var cited: Int? = none
 
 pub fn open_source(chosen: Source) { @source = chosen }
 
+// An edit may renumber the sentences, so the citation is dropped.
+pub fn edit_minutes() {
+  (@is_editing, @cited) = (true, none)
+  open_source(:minutes)
+  Window.focus("minutes-text")
+}
+
+pub fn stop_editing() { (@is_editing, @cited) = (false, none) }
+
 pub action show_sentence(number: Int) {
   restart if running
 
-  @source = :minutes
-  @cited = number
+  (@is_editing, @cited) = (false, number)
+  open_source(:minutes)
   await next_draw()
   Window.focus("sentence-{number}")
   Window.scroll_into_view("sentence-{number}")

@@ -1,6 +1,7 @@
 // What the volunteer has entered, which is kept in the browser, and all that follows from it.
 import json { Json }
 import storage
+import widgets/toasts
 
 import ./meeting/meeting { reconstruct }
 import ./meeting/record { LosingOrder }
@@ -27,3 +28,29 @@ pub live council = parse_roster(@inputs.roster_text)
 
 pub live found =
   reconstruct(@inputs.minutes, @council.members, @inputs.phrasebook, @inputs.losing_order)
+
+pub live is_sample = @inputs.minutes == sample.minutes and @inputs.roster_text == sample.roster_text
+
+pub fn set_minutes(text: Str) { @saved.change(it => it.minutes = text) }
+pub fn set_roster(text: Str) { @saved.change(it => it.roster_text = text) }
+
+// The roster is kept for the council's next meeting, unless it's the sample's.
+pub fn start_afresh() {
+  kept = if @inputs.roster_text == sample.roster_text { "" } else { copy @inputs.roster_text }
+  replace_texts("", kept, "The minutes were cleared.")
+}
+
+pub fn load_sample() {
+  replace_texts(sample.minutes, sample.roster_text, "The sample was loaded.")
+}
+
+// Only the latest replacement can be undone, or Undo could bring back an older text than expected.
+pub action replace_texts(minutes: Text, roster_text: Text, notice: Text) {
+  restart if running
+
+  before = copy @inputs
+  @saved.change(it => (it.minutes, it.roster_text) = (minutes, roster_text))
+  if await toasts.show_with_button(notice, "Undo") {
+    @saved.change(it => (it.minutes, it.roster_text) = (before.minutes, before.roster_text))
+  }
+}
