@@ -44,3 +44,9 @@
 .sources textarea { width: 100%; max-width: none; max-height: none }
 #minutes-text { min-height: 55vh; font: 1rem/1.6 var(--font-minutes) }
 #roster-text { min-height: 10rem }
+
+.voting-table td { padding-block: 0.15rem; height: auto }
+.voting-table .ballot-cell { text-align: center; padding-inline: 0.25rem }
+.panel .vote-key { padding-inline-start: 1.8rem; font-size: 0.86rem; line-height: 1.6 }
+.quoted { margin: 0; padding: 0.5rem 0.8rem; border: 0; border-radius: 6px; background: var(--paper); color: inherit; font: 1rem/1.6 var(--font-minutes) }
+.quoted small { font: 600 0.75rem var(--font-sans); color: var(--muted-foreground) }

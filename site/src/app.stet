@@ -4,7 +4,7 @@ import widgets/toasts
 import widgets/tooltips
 
 import ./navigation
-import ./views/motions { Motions }
+import ./views/results { Results }
 import ./views/sources { Sources }
 import ./workspace
 
@@ -22,7 +22,7 @@ view Page() {
           if index == 0 {
             <Sources/>
           } else {
-            <div class="panel"><Motions/></div>
+            <Results/>
           }
         }
       </Panes>

@@ -5,10 +5,18 @@ pub table Source | label: Str {
   roster         | "Roster"
 }
 
+pub table Stage | label: Str {
+  motions       | "Motions"
+  ballots       | "Voting table"
+  download      | "Export"
+}
+
+pub var stage = Stage.motions
 pub var source = Source.minutes
 pub var is_editing = false
 pub var cited: Int? = none
 
+pub fn open_stage(chosen: Stage) { @stage = chosen }
 pub fn open_source(chosen: Source) { @source = chosen }
 
 // An edit may renumber the sentences, so the citation is dropped.

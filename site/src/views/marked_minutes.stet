@@ -6,9 +6,7 @@ import ../workspace
 
 pub view MarkedMinutes() {
   <article class="minutes" aria-label="The minutes, as they were read">
-    for paragraph, readings in workspace.found.readings.group_by(
-      reading => reading.sentence.paragraph
-    ) {
+    for _, readings in workspace.found.readings.group_by(reading => reading.sentence.paragraph) {
       <p>
         for reading in readings key reading.sentence.number {
           <MarkedSentence reading={reading}/> " "
