@@ -6,7 +6,9 @@ pub table Source | label: Str {
 }
 
 pub table Stage | label: Str {
+  attendance    | "Attendance"
   motions       | "Motions"
+  flags         | "Flags"
   ballots       | "Voting table"
   download      | "Export"
 }

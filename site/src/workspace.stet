@@ -7,7 +7,7 @@ import ./meeting/meeting { reconstruct }
 import ./meeting/record { LosingOrder }
 import ./sample
 import ./text/phrases { Phrasebook }
-import ./text/roster { parse_roster }
+import ./text/roster { parse_roster, with_member, with_spelling }
 
 pub data Inputs {
   minutes: Text = "",
@@ -33,6 +33,12 @@ pub live is_sample = @inputs.minutes == sample.minutes and @inputs.roster_text =
 
 pub fn set_minutes(text: Str) { @saved.change(it => it.minutes = text) }
 pub fn set_roster(text: Str) { @saved.change(it => it.roster_text = text) }
+
+pub fn add_member(name: Str) { set_roster(with_member(@inputs.roster_text, name)) }
+
+pub fn add_spelling(name: Str, spelling: Str) {
+  set_roster(with_spelling(@inputs.roster_text, name, spelling))
+}
 
 // The roster is kept for the council's next meeting, unless it's the sample's.
 pub fn start_afresh() {

@@ -7,6 +7,8 @@ import ../workspace
 import ./download { Download }
 import ./marks { BallotIcon }
 import ./motions { Motions }
+import ./review { Review }
+import ./timeline { Timeline }
 import ./voting_table { VotingTable }
 
 pub view Results() {
@@ -18,7 +20,12 @@ pub view Results() {
       selected={navigation.stage}
       on.select={navigation.open_stage(value)}
     >
-      view label(stage) { {stage.label} }
+      view label(stage) {
+        {stage.label}
+        if stage == :flags and not workspace.found.flags.is_empty() {
+          " " <span class="badge danger">"{workspace.found.flags.size}"</span>
+        }
+      }
     </tabs.Tabs>
     <tabs.Panel id="stages" class="panel" key={navigation.stage}>
       if workspace.found.readings.is_empty() {
@@ -51,7 +58,9 @@ view CurrentStage() {
   }
 
   match navigation.stage {
+    :attendance => <Timeline/>
     :motions => <Motions/>
+    :flags => <Review/>
     :ballots => <VotingTable/>
     :download => <Download/>
   }

@@ -44,3 +44,47 @@ test "a download has every row, whatever the preview shows" {
   expect files[0].text().lines().size == 105
   expect files[1].text().count(`"basis":"deduced"`) == 27
 }
+
+test "the timeline follows each arrival and departure" {
+  tab = open_tab("/")
+  tab.click("Attendance")
+  expect tab.texts(css("#track-12 button")) == ["§3", "§13", "§22"]
+  expect tab.attribute(css("#track-12 .is-outside"), "aria-label") == "Absent: votes 3 to 5"
+  expect tab.texts(css(".movements li > div"))[3..] == [
+    "Arrived: Chou Yi-chun",
+    "Left: Yang Po-sheng",
+    "Arrived: Yang Po-sheng",
+    "Left: Tsai Ya-ting",
+  ]
+  tab.click("Absent: votes 6 to 8")
+  expect tab.has_text(css(".cited"), "Tsai Ya-ting left")
+}
+
+test "contradictions are listed, and their tallies stay as written" {
+  tab = open_tab("/")
+  expect tab.texts(css("#vote-6 .tally")) == ["Passed: 9 in favor, 2 against §26"]
+  tab.click("Flags 3")
+  expect tab.texts(css(".flag")) == [
+    "Contradiction. The tally has 2 against, but the minutes name 3. §26",
+    "Contradiction. The tally leaves 9 votes without a name, but only 8 other members could have voted. §26",
+    "Contradiction. Tsai Ya-ting is named as voting while recorded as absent. §28",
+  ]
+}
+
+test "unknown names hold back a deduction until they're identified" {
+  tab = open_tab("/")
+  tab.click("Paste new minutes")
+  tab.type(
+    "Text of the minutes",
+    "Present: Ho, Su, Pan Yi-ting. It passed 2-1, with Councilor Soo opposed.",
+  )
+  tab.click("Roster")
+  tab.type("Members, one to a line", "Ho An-an\nSu Wei")
+  tab.click("Flags 3")  // There are two names, and a tally that two members can't fill.
+  tab.type("Who is Soo?", "Su Wei")
+  tab.click(css("button:not(:disabled)", text: "Add the spelling"))
+  tab.click("Add as a new member")
+  expect tab.is_visible("Nothing is flagged")
+  tab.click("Motions")
+  expect tab.texts(css("#vote-1 dd")) == ["Ho An-an, Pan Yi-ting", "Su Wei"]
+}

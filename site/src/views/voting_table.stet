@@ -67,7 +67,7 @@ pub view VotingTable() {
   }
 }
 
-pub view VoteKey() {
+view VoteKey() {
   <ol class="vote-key" aria-label="What each vote was on">
     for vote in workspace.found.votes key vote.number {
       <li>
