@@ -3,6 +3,7 @@
 pub table Source | label: Str {
   minutes        | "Minutes"
   roster         | "Roster"
+  phrases        | "Phrases"
 }
 
 pub table Stage | label: Str {

@@ -6,6 +6,7 @@ import widgets/toasts
 import ./meeting/meeting { reconstruct }
 import ./meeting/record { LosingOrder }
 import ./sample
+import ./text/cues { Cue }
 import ./text/phrases { Phrasebook }
 import ./text/roster { parse_roster, with_member, with_spelling }
 
@@ -58,5 +59,19 @@ pub action replace_texts(minutes: Text, roster_text: Text, notice: Text) {
   @saved.change(it => (it.minutes, it.roster_text) = (minutes, roster_text))
   if await toasts.show_with_button(notice, "Undo") {
     @saved.change(it => (it.minutes, it.roster_text) = (before.minutes, before.roster_text))
+  }
+}
+
+pub fn set_losing_order(order: LosingOrder) { @saved.change(it => it.losing_order = order) }
+pub fn set_phrases(cue: Cue, chosen: [Text]) { @saved.change(it => it.phrasebook.set(cue, chosen)) }
+pub fn teach(cue: Cue, phrase: Str) { @saved.change(it => it.phrasebook.teach(cue, phrase)) }
+
+pub action reset_phrases() {
+  restart if running
+
+  before = copy @inputs.phrasebook
+  @saved.change(it => it.phrasebook = Phrasebook())
+  if await toasts.show_with_button("The phrases were reset.", "Undo") {
+    @saved.change(it => it.phrasebook = before)
   }
 }

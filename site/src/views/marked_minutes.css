@@ -1,7 +1,10 @@
 .minutes { font-family: var(--font-minutes); font-size: 1.02rem; line-height: 1.75; overflow-wrap: anywhere }
 .minutes p { margin: 0 0 0.7em }
 
-.sentence { border-radius: 3px; scroll-margin: 30vh; outline: none }
+.sentence { border-radius: 3px; scroll-margin: 30vh; cursor: pointer }
+.sentence:hover { background: color-mix(in srgb, var(--highlighter) 35%, transparent) }
+.sentence.missed { text-decoration: underline dotted var(--neutral); text-underline-offset: 0.25em }
+.has-flag sup { padding: 0.1em 0.35em; border-radius: 1em; background: var(--destructive-fill); color: var(--destructive-foreground) }
 .sentence.cited { background: var(--highlighter); box-shadow: 0 0 0 4px var(--highlighter) }
 sup { font: 600 0.65rem/0 var(--font-sans); color: var(--muted-foreground); margin-inline-end: 0.3em }
 

@@ -2,28 +2,43 @@
 import ../navigation
 import ../reading/reading { Reading }
 import ../report/highlights { runs_of }
+import ../report/paraphrase { may_be_missed }
 import ../workspace
+import ./inspector { Inspector }
 
 pub view MarkedMinutes() {
+  var inspected: Int? = none
+  live paragraphs = workspace.found.readings.group_by(reading => reading.sentence.paragraph)
+
   <article class="minutes" aria-label="The minutes, as they were read">
-    for _, readings in workspace.found.readings.group_by(reading => reading.sentence.paragraph) {
+    for _, readings in @paragraphs {
       <p>
         for reading in readings key reading.sentence.number {
-          <MarkedSentence reading={reading}/> " "
+          <MarkedSentence reading={reading} on.open={@inspected = reading.sentence.number}/> " "
         }
       </p>
     }
   </article>
+  if @inspected is some(number) and workspace.found.readings.get(number - 1) is some(reading) {
+    <Inspector reading={reading} on.close={@inspected = none}/>
+  }
 }
 
-view MarkedSentence(reading: Reading) {
+// A real button can't wrap over several lines of a paragraph.
+view MarkedSentence(reading: Reading, on.open) {
   number = reading.sentence.number
 
   <span
     class="sentence"
     class.cited={navigation.cited == number}
+    class.missed={may_be_missed(reading)}
+    class.has-flag={workspace.found.flags.any(flag => flag.sentence == number)}
     id="sentence-{number}"
-    tabindex="-1"
+    role="button"
+    tabindex="0"
+    on.click={on.open()}
+    on.keydown.enter.prevent={on.open()}
+    on.keydown.space.prevent={on.open()}
   >
     <sup>"{number}"</sup>
     <MarkedWords reading={reading}/>

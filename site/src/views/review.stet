@@ -1,7 +1,8 @@
 // Everything that's flagged, with a way to mend what can be mended here.
+import ../report/paraphrase { may_be_missed }
 import ../workspace
 import ./marked_minutes { MarkedWords }
-import ./marks { FlagLine }
+import ./marks { Citation, FlagLine }
 
 pub view Review() {
   if workspace.found.flags.is_empty() {
@@ -23,6 +24,23 @@ pub view Review() {
       </blockquote>
       if flag.problem is :unknown_name(spelling) { <Identify spelling={spelling} key={spelling}/> }
     </div>
+  }
+
+  <Missed/>
+}
+
+view Missed() {
+  missed = workspace.found.readings.filter(may_be_missed)
+
+  if missed.is_empty() { return }
+  <h2>"Worth a second look"</h2>
+  <p class="muted">
+    "These sentences name a member, but nothing was taken from them. If one tells of a departure or a vote, click it in the minutes and add its phrase."
+  </p>
+  for reading in missed key reading.sentence.number {
+    <blockquote class="quoted second-look">
+      <Citation sentence={reading.sentence.number}/> " {reading.sentence.text}"
+    </blockquote>
   }
 }
 

@@ -7,6 +7,7 @@ import widgets/toasts
 import ../navigation { Source }
 import ../workspace
 import ./marked_minutes { MarkedMinutes }
+import ./phrase_editor { PhraseEditor }
 import ./roster_editor { RosterEditor }
 
 pub view Sources() {
@@ -24,6 +25,7 @@ pub view Sources() {
       match navigation.source {
         :minutes => <Minutes/>
         :roster => <RosterEditor/>
+        :phrases => <PhraseEditor/>
       }
     </tabs.Panel>
   </section>
@@ -72,7 +74,7 @@ view Minutes() {
     <small class="muted">"Everything stays in this browser."</small>
   } else {
     <div class="row">
-      <small class="muted">"The marked words are the ones that were used."</small>
+      <small class="muted">"Click a sentence to see how it was read."</small>
       <button class="small end" on.click={navigation.edit_minutes()}>
         <Icon name={icons.pencil}/>"Edit"
       </button>

@@ -38,3 +38,45 @@ test "a text file replaces the minutes, and any other file leaves them" {
   tab.type(css("input[type=file]"), "minutes.txt")
   expect tab.value("Text of the minutes") == "The motion failed."
 }
+
+test "a phrase that's taught from a sentence changes the votes, and is kept" {
+  tab = open_tab("/")
+  tab.click("Edit")
+  tab.type("Text of the minutes", "Councilor Wu slipped away. The motion passed 12-0.")
+  tab.click("Done")
+  expect tab.texts(css("#vote-1 dt")) == ["Unknown (13)"]
+  tab.click("Flags")
+  expect tab.texts(css(".second-look")) == ["§1 Councilor Wu slipped away."]
+
+  tab.click(css(".sentence.missed"))
+  tab.type("Words that were missed or misread", "ran off")
+  expect tab.is_disabled("Add the phrase")
+    and tab.is_visible("Those words aren’t in this sentence.")
+  tab.type("Words that were missed or misread", "slipped away")
+  tab.click("Add the phrase")
+  expect tab.texts(css(".meanings li")) == ["Left: Wu Tsung-han"]
+  tab.reload()
+  expect tab.texts(css("#vote-1 dt")) == ["Yes, deduced (12)", "Absent (1)"]
+}
+
+test "a phrase can be given another meaning, and reset" {
+  tab = open_tab("/")
+  tab.click("Phrases")
+  tab.type(css("#phrases-consent"), "unanimously")
+  tab.press("enter")
+  expect tab.texts(css("#vote-4 dt")).has("Unknown (11)")
+  tab.click("Reset the phrases")
+  expect tab.texts(css("#vote-4 dt")).has("Yes, deduced (11)")
+  tab.click("Undo")
+  expect tab.texts(css("#vote-4 dt")).has("Unknown (11)")
+}
+
+test "the volunteer says how a losing tally is written" {
+  tab = open_tab("/")
+  tab.click("Edit")
+  tab.type("Text of the minutes", "The motion was defeated seven to four.")
+  expect tab.texts(css(".tally")) == ["Failed: tally unclear §1"]
+  tab.click("Phrases")
+  tab.type(css("#losing-order"), "Seven were against")
+  expect tab.texts(css(".tally")) == ["Failed: 4 in favor, 7 against §1"]
+}

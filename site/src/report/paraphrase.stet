@@ -1,0 +1,52 @@
+// Says in plain words what a sentence was taken to mean.
+import ../reading/pieces { Who }
+import ../reading/reading { Reading }
+import ../reading/statements { Statement, VoteFact }
+import ../text/roster { Member }
+
+pub fn paraphrase(statement: Statement, members: [Member]) -> Text {
+  match statement {
+    :attendance(change, people) => "{change.label}: {list_people(people, members)}"
+    :headcount(presence, count) => "Number {presence.name}: {count}"
+    :adjourned => "The meeting ends"
+    :proposed(proposal) => "{proposal.kind.label}: {proposal.title}"
+    :vote(fact) => paraphrase_fact(fact, members)
+  }
+}
+
+fn paraphrase_fact(fact: VoteFact, members: [Member]) -> Text {
+  match fact {
+    :outcome(outcome) => "Result: {outcome.label}"
+    :score(score) =>
+      "Tally: {score.first} to {score.second}{score.third.map(third => " to {third}") else ""}"
+    :counted(choice, count) => "Tally: {count} {choice.phrase}"
+    :unanimous => "Tally: unanimous"
+    :consent => "No vote was counted"
+    :named(_, subject) if subject.footing == :unclear =>
+      "Unclear vote: {list_people(subject.people, members)}"
+    :named(choice, subject) => "Named as {choice.phrase}: {list_people(subject.people, members)}"
+  }
+}
+
+fn list_people(people: [Who], members: [Member]) -> Text {
+  people.map(who => name_of(who, members)).join(", ")
+}
+
+fn name_of(who: Who, members: [Member]) -> Text {
+  match who {
+    :member(member) => members[member].name
+    :one_of(sharers) => sharers.map(member => members[member].name).join(" or ")
+    :stranger(name) => "{name} (not on the roster)"
+    :someone => "someone unnamed"
+    :everyone => "all members"
+    :outsider => "someone who isn’t a member"
+  }
+}
+
+// A sentence that names a member, with no phrase that's known, may hide a departure or a vote.
+pub fn may_be_missed(reading: Reading) -> Bool {
+  pieces = reading.passages.flat_map(passage => passage.clause.pieces)
+  reading.statements().is_empty()
+    and pieces.any(piece => piece.kind is :name(:member(_) | :one_of(_)))
+    and not pieces.any(piece => piece.kind is :cue(:speech | :ignored))
+}
