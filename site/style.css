@@ -50,3 +50,16 @@
 .panel .vote-key { padding-inline-start: 1.8rem; font-size: 0.86rem; line-height: 1.6 }
 .quoted { margin: 0; padding: 0.5rem 0.8rem; border: 0; border-radius: 6px; background: var(--paper); color: inherit; font: 1rem/1.6 var(--font-minutes) }
 .quoted small { font: 600 0.75rem var(--font-sans); color: var(--muted-foreground) }
+
+@media (max-width: 860px) {
+  .masthead { padding-inline: 0.75rem }
+  .masthead h1 { font-size: 1.05rem }
+  .masthead .row { flex-wrap: nowrap; gap: 0.2rem }
+  .masthead button { padding-inline: 0.5rem; font-size: 0.8rem; white-space: nowrap }
+  .masthead svg, .tagline { display: none }
+  .half > [role=tablist], .panel { padding-inline: 0.75rem }
+  .half > [role=tablist] { gap: 0.7rem }
+  .half [role=tab] { font-size: 0.85rem }
+  .halves { display: flex; width: auto; margin: 0.4rem 0.75rem }
+  .halves button { flex: 1 }
+}

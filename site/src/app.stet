@@ -13,22 +13,53 @@ const layout = [
   Pane { label: "Results", least: 480 },
 ]
 
+const narrow_screen = "(max-width: 860px)"
+
+var is_narrow = Window.matches_media(narrow_screen)
+
+task follow_width {
+  loop {
+    await Window.wait_for(["resize"])
+    @is_narrow = Window.matches_media(narrow_screen)
+  }
+}
+
 view Page() {
   <div class="page">
     <Masthead/>
-    <main>
-      <Panes panes={layout}>
-        view pane(index) {
-          if index == 0 {
-            <Sources/>
-          } else {
-            <Results/>
-          }
-        }
-      </Panes>
-    </main>
+    if @is_narrow { <OneHalf/> } else { <BothHalves/> }
     <toasts.ToastList/>
     <tooltips.Tooltips/>
+  </div>
+}
+
+view BothHalves() {
+  <main>
+    <Panes panes={layout}>
+      view pane(index) {
+        if index == 0 { <Sources/> } else { <Results/> }
+      }
+    </Panes>
+  </main>
+}
+
+view OneHalf() {
+  <main>
+    if navigation.shows_sources { <Sources/> } else { <Results/> }
+  </main>
+  <div class="segmented halves" role="group" aria-label="What to show">
+    <button
+      aria-pressed={navigation.shows_sources}
+      on.click={navigation.open_source(navigation.source)}
+    >
+      "Sources"
+    </button>
+    <button
+      aria-pressed={not navigation.shows_sources}
+      on.click={navigation.open_stage(navigation.stage)}
+    >
+      "Results"
+    </button>
   </div>
 }
 
@@ -36,7 +67,7 @@ view Masthead() {
   <header class="masthead">
     <Icon name={icons.landmark}/>
     <h1>"Council Minutes to Votes"</h1>
-    <p>"Who voted how, and how we know."</p>
+    <p class="tagline">"Who voted how, and how we know."</p>
     <div class="row">
       if not workspace.is_sample {
         <button

@@ -41,3 +41,18 @@ test "a citation leads to its sentence" {
   tab.click("Show sentence 7")
   expect tab.has_text(css(".cited"), "passed nine to two") and tab.is_focused(css("#sentence-7"))
 }
+
+test "a phone shows one half, and a citation crosses to the other" {
+  tab = open_tab("/")
+  tab.resize(390, 800)
+  expect not tab.overflows_horizontally(css("html")) and tab.count(css(".sentence")) == 0
+  tab.click("Show sentence 7")
+  expect tab.is_focused(css("#sentence-7")) and tab.count(css(".motion")) == 0
+  tab.click("Results")
+  expect tab.count(css(".motion")) == 6
+}
+
+test "random use never breaks the page" {
+  set_time_limit(120s)
+  open_tab("/").run_random_steps(60)
+}

@@ -16,11 +16,14 @@ pub table Stage | label: Str {
 
 pub var stage = Stage.motions
 pub var source = Source.minutes
+
+// A phone has room for the sources or the results, but not both.
+pub var shows_sources = false
 pub var is_editing = false
 pub var cited: Int? = none
 
-pub fn open_stage(chosen: Stage) { @stage = chosen }
-pub fn open_source(chosen: Source) { @source = chosen }
+pub fn open_stage(chosen: Stage) { (@stage, @shows_sources) = (chosen, false) }
+pub fn open_source(chosen: Source) { (@source, @shows_sources) = (chosen, true) }
 
 // An edit may renumber the sentences, so the citation is dropped.
 pub fn edit_minutes() {

@@ -4,9 +4,9 @@
 
 p, h3, dl, dd { margin: 0 }
 hgroup p { font-size: 0.82rem; color: var(--muted-foreground) }
-hgroup b { color: var(--business) }
-h3 { font-size: 1.3rem; line-height: 1.3; overflow-wrap: anywhere }
-.amendment h3 { font-size: 1.1rem }
+hgroup b, .main-question { font-size: 0.82rem; font-weight: 700; color: var(--business) }
+h3 { font: 700 1.4rem/1.3 var(--font-minutes); overflow-wrap: anywhere }
+.amendment h3 { font-size: 1.2rem }
 
 .vote { display: grid; grid-template-columns: 12.5rem 1fr; gap: 0.75rem 1.5rem; align-items: center }
 .chamber { width: 100%; max-width: 15rem; justify-self: center }
@@ -17,6 +17,7 @@ h3 { font-size: 1.3rem; line-height: 1.3; overflow-wrap: anywhere }
 
 .names { display: grid; grid-template-columns: max-content 1fr; gap: 0.3rem 0.9rem; font-size: 0.84rem; align-items: start }
 .names dt { display: flex; gap: 0.45rem; align-items: center; font-weight: 600; color: var(--foreground) }
+.names span { white-space: nowrap }
 
 @container (width < 38rem) { .vote { grid-template-columns: 1fr } }
 @container (width < 24rem) {

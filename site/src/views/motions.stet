@@ -25,6 +25,9 @@ pub view Motions() {
         if other.root != id or child == id { continue }
         <section class="amendment"><Heading id={child}/><Decision id={child}/></section>
       }
+      if questions.any(other => other.parent == id) {
+        <p class="main-question">"{question.name()} itself"</p>
+      }
       <Decision id={id}/>
     </article>
   }
@@ -91,7 +94,11 @@ view Names(vote: Vote) {
       names = workspace.found.names_with(vote, ballot)
       if names.is_empty() { continue }
       <dt><BallotIcon ballot={ballot}/> "{ballot_label(ballot)} ({names.size})"</dt>
-      <dd>{names.join(", ")}</dd>
+      <dd>
+        for at, name in names key at {
+          if at > 0 { ", " } <span>{name}</span>
+        }
+      </dd>
     }
   </dl>
 }
