@@ -25,11 +25,17 @@ expect ballots("Motion 1: Fares. Wu opposed the motion. It passed 4-1.") == ["??
 expect ballots("Wu left. Motion 1 passed 4-0. Wu returned. Motion 2 passed 5-0.")
   == ["y-yyy", "yyyyy"]
 
+expect ballots("Neither Lin nor Wu was present. It passed unanimously.") == ["--yyy"]
+expect ballots("The council voted 4-1 to approve it, with Wu dissenting.") == ["yNyyy"]
+expect ballots("Motion 1: The fare plan passed 4-1, with Wu opposed.") == ["yNyyy"]
 expect ballots("The meeting adjourned. The motion passed unanimously.") == ["?????"]
 
 test "an absence counts for the vote wherever it's written" {
   business = each(
     "After Wu left, the motion passed unanimously.",
+    "Wu left to attend a funeral. The motion passed unanimously.",
+    "Wu was no longer present. The motion passed unanimously.",
+    "In the absence of Councilor Wu, the motion passed unanimously.",
     "The motion passed unanimously, with Wu absent.",
     "The motion passed unanimously.\nAbsent: Wu",
     "The motion passed unanimously. Wu left before the vote.",
@@ -42,6 +48,8 @@ test "nothing is deduced while it's unclear who was there" {
   (business, problem) = each(
     ("Councilor Chen left. The motion passed 5-0.", Problem.shared_name([2, 3])),
     ("Councilor Woo left. The motion passed unanimously.", Problem.unknown_name("Woo")),
+    ("Wu left and returned after the vote. It passed 5-0.", Problem.unclear_attendance),
+    ("Wu left. Wu was present earlier. It passed 5-0.", Problem.unclear_attendance),
     ("One member left the room. The motion passed 5-0.", Problem.unclear_attendance),
     ("The motion passed unanimously after Wu left.", Problem.unclear_timing),
     ("The motion passed unanimously. Wu had left earlier.", Problem.unclear_timing),

@@ -36,28 +36,47 @@ fn statements_at(clause: Clause, at: Int, cue: Cue, setting: Setting) -> List<St
   }
 
   change = change_for(cue) else return []
-  var statements = List<Statement>()
   headcount = headcount_at(clause, at, change)
+  var statements = List<Statement>()
   if find_subject(clause, at) is some(subject)
       and (headcount is none or subject.people != [:someone]) {
-    is_sure = setting != :talk and subject.footing != :unclear and not has_other_object(clause, at)
-    if change == :present and clause.pieces[..at].any(piece => piece.who() == :everyone) {
-      if setting == :narrative and clause.at(at - 1).key is "were" | "being" {
-        statements = all_present_except(clause)
-      }
-    } else {
-      statements.push(:attendance(qualified(change, subject, setting, is_sure), subject.people))
-    }
+    statements = about_subject(clause, at, change, subject, setting)
   }
 
   if headcount is some(statement) and setting == :narrative { statements.push(statement) }
   statements
 }
 
-fn qualified(change: Change, subject: Subject, setting: Setting, is_sure: Bool) -> Change {
-  is_listed_apart = setting == :aside or subject.footing == :labeled
-  if change is :arrived | :left and is_listed_apart { return :untimed }
-  if is_sure { change } else { uncertain(change) }
+fn about_subject(
+  clause: Clause,
+  at: Int,
+  change: Change,
+  subject: Subject,
+  setting: Setting,
+) -> List<Statement> {
+  earlier = clause.pieces[..at]
+  if change == :present and earlier.any(piece => piece.who() == :everyone) {
+    is_stated = setting == :narrative and clause.at(at - 1).key is "were" | "being"
+    return if is_stated { all_present_except(clause) } else { [] }
+  }
+
+  if change == :present and earlier.find_where(piece => piece.key == "neither") is some(start) {
+    return [:attendance(:absent, earlier[start..].filter_map(piece => piece.who()))]
+  }
+
+  // "Wu left at ten and returned at eleven" doesn't say which votes came in between.
+  is_round_trip = change == :arrived
+    and earlier.count(piece => piece.is_name()) == subject.people.size
+    and earlier.any(piece => piece.cue() == :left)
+  is_listed_apart =
+    change is :arrived | :left and (setting == :aside or subject.footing == :labeled)
+  if is_round_trip or is_listed_apart { return [:attendance(:untimed, subject.people)] }
+
+  is_unsure = setting == :talk
+    or subject.footing == :unclear
+    or has_other_object(clause, at)
+    or (change == :present and clause.at(at + 1).key is "earlier" | "before")
+  [:attendance(if is_unsure { uncertain(change) } else { change }, subject.people)]
 }
 
 fn all_present_except(clause: Clause) -> List<Statement> {

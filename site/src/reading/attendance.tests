@@ -12,7 +12,7 @@ expect said("Present (2): Lin and Wu.")
 expect said("At 10:20 Councilor Wu left the chamber.") == [:attendance(:left, [:member(1)])]
 
 expect said("Wu left and returned at noon.")
-  == [:attendance(:left, [:member(1)]), :attendance(:arrived, [:member(1)])]
+  == [:attendance(:left, [:member(1)]), :attendance(:untimed, [:member(1)])]
 
 expect said("Speaker Kao presided without a vote.") == [:attendance(:silent_chair, [:member(4)])]
 expect said("Four of the five members were present.") == [:headcount(:present, 4)]

@@ -24,6 +24,9 @@ fn read_heading(text: Str, clause: Clause) -> Proposed? {
   )
   if clause.at(mark).key is not ":" | "." | "-" or clause.at(mark + 1).is_outcome() { return none }
 
+  outcome = clause.skip(mark, 1, piece => not piece.is_outcome())
+  if clause.at(outcome + 1).kind is :score(_) | :cue(:unanimous) { return none }
+
   reference = reference_at(clause, at)
   proposal = Proposal {
     ..implied_proposal(reference, wording(text, clause, mark + 1)),

@@ -8,7 +8,8 @@ import ./pieces { Clause, Kind, Piece, Score, Who }
 // These have a capital only because they open a sentence, so they're no part of a name.
 const openers: List<Text> = [
   "the", "a", "at", "on", "with", "later", "then", "after", "afterward", "before", "when", "while",
-  "only", "both", "meanwhile", "also", "those", "others", "it", "vote", "votes", "voted", "voting",
+  "only", "both", "meanwhile", "neither", "subsequently", "however", "also", "those", "others",
+  "it", "vote", "votes", "voted", "voting",
 ]
 
 type Marker { text: Str, tokens: [Token], lexicon: read Lexicon }

@@ -29,6 +29,11 @@ pub fn find_subject(clause: Clause, at: Int) -> Subject? {
     return subject_of(clause, try list_from(clause, colon + 1), :labeled)
   }
 
+  // A phrase such as "absence of" comes before its names.
+  if clause.at(at).key.ends_with(" of") {
+    return subject_of(clause, try list_from(clause, at + 1), :clear)
+  }
+
   before = subject_before(clause, at)
   if before is some(subject) and subject.people != [:someone] { return subject }
   if subject_after(clause, at) is some(subject) { return subject }
@@ -40,10 +45,12 @@ pub fn has_other_object(clause: Clause, at: Int) -> Bool {
   next = clause.at(at + 1)
   is_whole_phrase = clause.at(at).key.has(' ') and next.key != "of"
   if is_whole_phrase or colon_after(clause, at) is not none { return false }
+  if clause.at(at).cue() == :left and next.key == "to" { return false }
   if next.kind is :mark | :cue(_) or words_after_verb.has(next.key) { return false }
 
   object = clause.at(clause.skip(at, 1, piece => piece.key is "of" | "the" | "this"))
-  not (object.is_question() or object.key is "it" | "meeting" | "session" | "hall")
+  not (object.is_question()
+    or object.key is "it" | "meeting" | "session" | "hall" | "chamber" | "room")
 }
 
 // Finds the colon of "Ayes:", "Ayes (9):" or "Absent with notice:".

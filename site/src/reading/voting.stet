@@ -120,12 +120,25 @@ fn outcome_at(clause: Clause, at: Int, has_tally: Bool) -> VoteFact? {
     :cue(:passed) => :outcome(:passed)
     :cue(:failed) => :outcome(:failed)
     :cue(:withdrawn) => :outcome(:withdrawn)
-    else => return none
+    else => return outcome_after_tally(clause, at)
   }
 
   is_supposed = clause.pieces[..at].any(piece => piece.key is "if" | "unless" | "whether")
   if is_supposed or is_qualified(clause, at) { return none }
   if has_tally or is_said_of_a_question(clause, at) { fact } else { none }
+}
+
+// Reads the last word of "voted 9-2 to approve".
+fn outcome_after_tally(clause: Clause, at: Int) -> VoteFact? {
+  if clause.at(at - 1).key != "to" or clause.at(at - 2).kind is not :score(_) | :cue(:unanimous) {
+    return none
+  }
+
+  match clause.at(at).key {
+    "approve" | "adopt" | "pass" => :outcome(:passed)
+    "reject" | "defeat" => :outcome(:failed)
+    else => none
+  }
 }
 
 // Tells "the motion was lost" from "the motion restores the routes lost last year".

@@ -47,7 +47,7 @@ fn usual_list(cue: Cue) -> Str {
     :present => "present, in attendance, attended, attendees, answered the roll"
     :absent => """
       absent, not present, on leave, excused, apologies, did not attend, out of the room,
-      left before the vote
+      left before the vote, no longer present, absence of
       """
     :arrived => """
       arrived, returned, entered the chamber, entered the room, joined the meeting,
@@ -56,7 +56,7 @@ fn usual_list(cue: Cue) -> Str {
       """
     :left => """
       left, departed, left the chamber, left the meeting, left the room, walked out,
-      withdrew from the chamber
+      stepped out, withdrew from the chamber
       """
     :chair => "presided, presiding, took the chair, resumed the chair, in the chair"
     :silent_chair =>
