@@ -31,7 +31,7 @@
 .masthead > svg { width: 1.4rem; height: 1.4rem; flex: none }
 
 .panel { display: flex; flex-direction: column; gap: 1rem; padding: 1rem 1.25rem 2rem; overflow: auto; position: relative }
-.panel > * { flex: none; margin: 0 }
+.panel > :not(dialog) { flex: none; margin: 0 }
 .panel h2 { font-size: 1.15rem }
 
 .masthead .row { margin-inline-start: auto }
@@ -42,11 +42,11 @@
 .half > [role=tablist] { padding: 0.35rem 1.25rem 0; margin: 0 }
 .sources { background: var(--paper) }
 .sources textarea { width: 100%; max-width: none; max-height: none }
-#minutes-text { min-height: 55vh; font: 1rem/1.6 var(--font-minutes) }
+#minutes-text { flex: 1; field-sizing: fixed; resize: none; min-height: 10rem; font: 1rem/1.6 var(--font-minutes) }
 #roster-text { min-height: 10rem }
 
 .voting-table td { padding-block: 0.15rem; height: auto }
-.voting-table .ballot-cell { text-align: center; padding-inline: 0.25rem }
+.voting-table .ballot-cell, .voting-table th:nth-child(n + 3) { text-align: center; padding-inline: 0.25rem }
 .panel .vote-key { padding-inline-start: 1.8rem; font-size: 0.86rem; line-height: 1.6 }
 .quoted { margin: 0; padding: 0.5rem 0.8rem; border: 0; border-radius: 6px; background: var(--paper); color: inherit; font: 1rem/1.6 var(--font-minutes) }
 .quoted small { font: 600 0.75rem var(--font-sans); color: var(--muted-foreground) }

@@ -1,5 +1,5 @@
 // Settles a vote from its record: each member's ballot, what it cites, and what's wrong with it.
-import ../counting/ballots { Ballot, Reckoning, reckon }
+import ../counting/ballots { Ballot, Conflict, Reckoning, reckon }
 import ../counting/evidence { Mention, Seat, Tally, counted_choices }
 import ./flags { Flag, Problem }
 import ./record { LosingOrder, Naming, Record, Taken }
@@ -30,10 +30,22 @@ pub fn settle(number: Int, take record: Record, taken: Taken, order: LosingOrder
 
   reckoning = reckon(seats, tally, flags.any(flag => flag.problem.severity != :note))
   for conflict in reckoning.conflicts {
-    flags.push(Flag { problem: :conflict(conflict), sentence })
+    flags.push(Flag {
+      problem: :conflict(conflict),
+      sentence: naming_sentence(record, conflict) else sentence,
+    })
   }
 
   Vote { number, sentence, record, room: taken.room, reckoning, flags: Set.of(flags).keys() }
+}
+
+// A conflict over one member is flagged where that member is named.
+fn naming_sentence(record: Record, conflict: Conflict) -> Int? {
+  match conflict {
+    :named_while_absent(member) | :named_twice(member) =>
+      record.namings.last_where(naming => naming.member == member)?.sentence
+    else => none
+  }
 }
 
 fn seat_of(member: Int, room: Room, namings: [Naming]) -> Seat {

@@ -36,12 +36,7 @@ pub view Download() {
   <p class="muted">
     "Each file has all {@all_rows.size.with_noun("row", "rows")}, whatever is filtered below, along with the tallies, the flags and the supporting sentences’ numbers."
   </p>
-  <DataTable
-    table={@table}
-    label="Exported votes"
-    empty="There are no votes to export."
-    class="in-pane"
-  >
+  <DataTable table={@table} label="Exported votes" empty="There are no votes to export.">
     view cell(row, field) {
       if field == "sentence" { <Citation sentence={row.sentence_number}/> " " }
       "{@table.cell_text(row, field)}"

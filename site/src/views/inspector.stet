@@ -36,7 +36,7 @@ view Teach(text: Str, on.close) {
     }
   >
     <label>
-      "Words that were missed or misread" <input placeholder="stepped out" value={edit @phrase}/>
+      "Words that were missed or misread" <input placeholder="slipped away" value={edit @phrase}/>
     </label>
     if not @is_in_sentence {
       <small class="danger" role="status">"Those words aren’t in this sentence."</small>

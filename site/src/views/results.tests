@@ -67,7 +67,7 @@ test "contradictions are listed, and their tallies stay as written" {
   expect tab.texts(css(".flag")) == [
     "Contradiction. The tally has 2 against, but the minutes name 3. §26",
     "Contradiction. The tally leaves 9 votes without a name, but only 8 other members could have voted. §26",
-    "Contradiction. Tsai Ya-ting is named as voting while recorded as absent. §28",
+    "Contradiction. Tsai Ya-ting is named as voting while recorded as absent. §29",
   ]
 }
 

@@ -16,13 +16,17 @@ pub view Review() {
     </p>
   }
 
-  for i, flag in workspace.found.flags key i {
-    <div class="stack flagged" style.gap="0.4rem">
-      <FlagLine flag={flag}/>
+  for sentence, flags in workspace.found.flags.group_by(flag => flag.sentence) {
+    <div class="card stack" style.gap="0.5rem">
       <blockquote class="quoted">
-        <MarkedWords reading={workspace.found.readings[flag.sentence - 1]}/>
+        <MarkedWords reading={workspace.found.readings[sentence - 1]}/>
       </blockquote>
-      if flag.problem is :unknown_name(spelling) { <Identify spelling={spelling} key={spelling}/> }
+      for i, flag in flags key i {
+        <FlagLine flag={flag}/>
+        if flag.problem is :unknown_name(spelling) {
+          <Identify spelling={spelling} key={spelling}/>
+        }
+      }
     </div>
   }
 

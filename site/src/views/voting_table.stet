@@ -24,11 +24,15 @@ pub view VotingTable() {
     party: @members[id].party,
   })
 
-  live columns = [data_table.column("name", "Member"), data_table.column("party", "Party")]
+  live columns = [
+    data_table.column("name", "Member", width: 160),
+    data_table.column("party", "Party", width: 160),
+  ]
     + workspace.found.votes.map(
       vote => data_table.column(
         "{vote.number}",
-        "Vote {vote.number}",
+        "{vote.number}",
+        width: 48,
         cell_class: "ballot-cell",
         has_data: false,
       )
