@@ -56,3 +56,13 @@ test "random use never breaks the page" {
   set_time_limit(120s)
   open_tab("/").run_random_steps(60)
 }
+
+test "each question has its own title and mover" {
+  tab = open_tab("/")
+  expect tab.texts(css(".amendment hgroup p")) == [
+    "Amendment 1 to Motion 2 · moved by Yang Po-sheng §11",
+    "Amendment 1 to Motion 3 · moved by Chen Li-fen §16",
+  ]
+  expect tab.texts(css(".amendment h3"))
+    == ["To keep twenty stalls on Temple Street", "To spare the mangroves at the creek mouth"]
+}

@@ -88,3 +88,21 @@ test "unknown names hold back a deduction until they're identified" {
   tab.click("Motions")
   expect tab.texts(css("#vote-1 dd")) == ["Ho An-an, Pan Yi-ting", "Su Wei"]
 }
+
+test "each cell is drawn as its member voted" {
+  tab = open_tab("/")
+  tab.click("Voting table")
+  symbols = [
+    ".absent", ".basis-deduced.tone-no", ".basis-unknown", ".basis-deduced.tone-yes",
+    ".basis-recorded.abstain",
+  ]
+  for at, symbol in symbols {
+    expect tab.count(css("[aria-label^='Chou Yi-chun, vote {at + 1}:'] {symbol}")) == 1
+  }
+}
+
+test "a bar spans the votes that it covers" {
+  tab = open_tab("/")
+  tab.click("Attendance")
+  expect (tab.attribute(css("#track-12 .is-outside"), "style") else "").contains("3 / 6")
+}
