@@ -20,7 +20,7 @@ The brief leaves these open, and this is what the page does today.
 3. Go through the stages: **Attendance**, **Motions**, **Flags** and the **Voting table**, where each cell opens its evidence.
 4. **Export** a CSV or JSON file, with a row for each member in each vote. An absence is exported as the vote "absent", with the basis "recorded".
 
-The reader goes by phrases and a few rules of word order, and doesn't understand English. A departure in words that it doesn't know can lead to a wrong deduction, so it underlines the sentences that name a member and gave it nothing. An unknown or shared name, a wrong headcount or an unclear order of events holds back deduction until it's mended.
+The reader goes by phrases and a few rules of word order, and doesn't understand English. A departure in words that it doesn't know can lead to a wrong deduction, so it underlines the sentences that name a member and gave it nothing. Events are taken in the order in which they're written, and clock times aren't compared. An unknown or shared name, a wrong headcount or an unclear order of events holds back deduction until it's mended.
 
 ## The rules that it keeps
 
@@ -29,7 +29,7 @@ These are **proved**, for any attendance, names and tally that have been read:
 - **A vote is deduced only when attendance and the tally leave one possibility.** There is a way that the council could have voted, and in every such way that member voted as deduced. A member who is present may always have cast no vote, unless the vote was unanimous.
 - **Nobody is credited with a vote while recorded as absent,** even if they're named as voting.
 - **A tally that no way of voting can square with the names and the attendance is a conflict,** and then nothing is deduced. Any other tally is not. Comparing them changes neither the tally nor the names.
-- A vote is "recorded" exactly when it's given by name to a member who isn't absent.
+- A member who isn't absent has a recorded vote exactly when they're named with that vote and no other.
 
 These are **only tested**:
 
