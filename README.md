@@ -4,15 +4,6 @@ A web page that turns narrative council minutes, in English, into a voting table
 
 It's written in Stet, whose pages are experimental.
 
-## Open questions
-
-The brief leaves these open, and this is what the page does today.
-
-- **Is "unanimously" a tally?** It's taken to mean that everyone known to be in the room voted alike, apart from those named as abstaining or not voting. "Without objection" counts nobody. If your council uses the word loosely, add it to "No vote was counted" under Phrases.
-- **Does the chair vote?** Like any member, unless the minutes say something like "presided without a vote". If your chair never votes, add "presided" to "Chairs without voting".
-- **Who had seven in "failed seven to four"?** A motion that needs two thirds can fail with a majority, so this is flagged until you choose a reading under Phrases.
-- **Are too few names a contradiction?** In a list such as "Noes: …", yes. In running text it's only a note.
-
 ## Using it
 
 1. Click **Paste new minutes**, paste one meeting, and list the whole council under **Roster**.
@@ -21,6 +12,13 @@ The brief leaves these open, and this is what the page does today.
 4. **Export** a CSV or JSON file, with a row for each member in each vote. An absence is exported as the vote "absent", with the basis "recorded".
 
 The reader goes by phrases and a few rules of word order, and doesn't understand English. A departure in words that it doesn't know can lead to a wrong deduction, so it underlines the sentences that name a member and gave it nothing. Events are taken in the order in which they're written, and clock times aren't compared. An unknown or shared name, a wrong headcount or an unclear order of events holds back deduction until it's mended.
+
+## How it reads
+
+- **"Unanimously" is a tally.** It means that everyone known to be in the room voted alike, apart from those named as abstaining or not voting. "Without objection" counts nobody. If your council uses the word loosely, add it to "No vote was counted" under Phrases.
+- **The chair votes** like any member, unless the minutes say something like "presided without a vote". If your chair never votes, add "presided" to "Chairs without voting".
+- **"Failed seven to four" is flagged** until you choose a reading under Phrases, since a motion that needs two thirds can fail with a majority.
+- **Too few names are a contradiction** in a list such as "Noes: …". In running text they're only a note.
 
 ## The rules that it keeps
 
