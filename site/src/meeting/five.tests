@@ -1,0 +1,46 @@
+// A council of five whose family names all differ, for tests that go from minutes to votes.
+import ../text/roster { parse_roster }
+import ./flags { Problem }
+import ./meeting { Meeting, reconstruct }
+import ./shorthand { letters }
+
+pub const five = parse_roster("""
+  Lin Mei-hua | Harbor Alliance
+  Chen Kuan-yu | Harbor Alliance
+  Huang Chih-wei | Harbor Alliance
+  Tsai Ya-ting | Green Terrace
+  Wu Tsung-han | Green Terrace
+  """).members
+
+// The business that's given begins at sentence 3.
+pub fn meeting_on_fares(business: Str) -> Meeting {
+  reconstruct("All members were present.\nMotion 1: Bus fares\n{business}", five)
+}
+
+// The letters of each vote, and each flag's problem and sentence.
+pub fn answers(meeting: Meeting) -> (Text, List<(Problem, Int)>) {
+  (letters(meeting).join(" "), meeting.flags.map(flag => (flag.problem, flag.sentence)))
+}
+
+pub fn answers_on_fares(business: Str) -> (Text, List<(Problem, Int)>) {
+  answers(meeting_on_fares(business))
+}
+
+pub fn pick(choices: [Text], drawn: u8) -> Text { choices[Int(drawn) % choices.size] }
+
+// Returns the members for whom this is true.
+pub fn those(is_chosen: [Bool]) -> List<Int> {
+  [0, 1, 2, 3, 4].filter(member => is_chosen[member])
+}
+
+// Writes "Councilors Lin, Chen and Wu", with their titles or with their whole names.
+pub fn write_names(members: [Int], has_titles: Bool) -> Text {
+  names: List<Text> = members.map(member => {
+    name = five[member].name
+    if has_titles { "{name.cut(' ').0}" } else { name }
+  })
+
+  title = if not has_titles { "" } else if names.size == 1 { "Councilor " } else { "Councilors " }
+  if names.size == 1 { return "{title}{names[0]}" }
+  "{title}{names[..names.size - 1].join(", ")} and {names[names.size - 1]}"
+}
