@@ -1,6 +1,6 @@
 // A member whom a sentence excepts is never given what it says of the rest.
 import ../counting/evidence { Counts }
-import ./five { answers, answers_on_fares, five }
+import ./five { answers, answers_on_fares, five, pick, those, write_names }
 import ./meeting { Meeting, reconstruct }
 
 fn opened_with(opening: Str, business: Str) -> Meeting {
@@ -36,4 +36,71 @@ test "an exception to a vote is unclear" {
     "Everyone but Councilor Wu voted for it.",
   )
   expect answers_on_fares("The motion passed 4-1. {sentence}") == ("?????", [(:unclear_voters, 4)])
+}
+
+// These can stand anywhere in a sentence, and the last few only after those they except from.
+const free_words: List<Text> = [
+  "except", "except for", "excepting", "with the exception of", "with the sole exception of",
+  "apart from", "aside from", "other than", "excluding", "save for", "not counting",
+]
+
+const all_words = free_words + ["but", "but not", "save", "besides"]
+
+type Position = opening | middle | closing | closing_after_comma
+
+fn write_exception(whole: Str, names: Str, deed: Str, position: Position, words: u8) -> Text {
+  match position {
+    :opening => {
+      opener = pick(free_words, words)
+      "{opener[..1].upper_ascii()}{opener[1..]} {names}, {whole.lower_ascii()} {deed}."
+    }
+    :middle => "{whole} {pick(all_words, words)} {names} {deed}."
+    :closing => "{whole} {deed} {pick(all_words, words)} {names}."
+    :closing_after_comma => "{whole} {deed}, {pick(all_words, words)} {names}."
+  }
+}
+
+test "whoever is excepted from those present is absent, and the rest vote" (
+  is_excepted: [Bool; 5],
+  words: u8,
+  has_titles: Bool,
+) {
+  if those(is_excepted).is_empty() { return }
+  (whole, deed) = each(("All members", "were present"), ("Everyone", "was in attendance"))
+  position = each(Position.all)
+  names = write_names(those(is_excepted), has_titles)
+  opening = write_exception(whole, names, deed, position, words)
+  truth = is_excepted.map(is_absent => if is_absent { "-" } else { "y" }).join("")
+  expect answers(opened_with(opening, "The motion passed unanimously.")) == (truth, [])
+}
+
+test "whoever is excepted from a vote gets none, and the sentence is flagged" (
+  is_excepted: [Bool; 5],
+  words: u8,
+  whole: u8,
+  deed: u8,
+  has_titles: Bool,
+) {
+  if those(is_excepted).is_empty() { return }
+  sentence = write_exception(
+    pick(["All members", "Everyone", "All", "Every member", "All councilors present"], whole),
+    write_names(those(is_excepted), has_titles),
+    pick(["voted in favor", "voted for it", "voted yes", "voted against", "abstained"], deed),
+    each(Position.all),
+    words,
+  )
+  (ballots, flags) = answers_on_fares("The motion passed unanimously. {sentence}")
+  expect ballots == "?????" and flags.has((:unclear_voters, 4))
+}
+
+test "whoever is excepted from a unanimous result gets no vote" (
+  is_excepted: [Bool; 5],
+  words: u8,
+  has_titles: Bool,
+) {
+  if those(is_excepted).is_empty() { return }
+  names = write_names(those(is_excepted), has_titles)
+  position = each(Position.opening, Position.closing_after_comma)
+  sentence = write_exception("The motion", names, "passed unanimously", position, words)
+  expect answers_on_fares(sentence) == ("?????", [(:unclear_voters, 3)])
 }
