@@ -19,6 +19,7 @@ The reader goes by phrases and a few rules of word order, and doesn't understand
 - **The chair votes** like any member, unless the minutes say something like "presided without a vote". If your chair never votes, add "presided" to "Chairs without voting".
 - **"Failed seven to four" is flagged** until you choose a reading under Phrases, since a motion that needs two thirds can fail with a majority.
 - **Too few names are a contradiction** in a list such as "Noes: …". In running text they're only a note.
+- **A member whom a sentence excepts is never given what it says of the rest.** After "All members were present", whoever follows "except", "with the exception of", "apart from", "other than" or the like is absent. An exception to a vote, as in "Everyone but Wu voted for it", is flagged as unclear. "Not all members were present" puts nobody in the room, and is flagged if everyone was thought to be there.
 
 ## The rules that it keeps
 

@@ -24,7 +24,10 @@ pub fn Doorkeeper.note(edit self, change: Change, people: [Who], sentence: Int) 
   for who in people {
     match who {
       :member(member) => @move(change, [member], sentence)
-      :everyone => if change == :all_present { @move(change, everyone, sentence) }
+      :everyone if change == :all_present => @move(change, everyone, sentence)
+      :everyone => if change == :not_all_present and @room.count(:present) == everyone.size {
+        @move(:maybe_left, everyone, sentence)
+      }
       :one_of(members) => @move(uncertain(change), members, sentence, :shared_name(members))
       :someone => if change is :arrived | :left | :absent {
         @move(uncertain(change), everyone, sentence)

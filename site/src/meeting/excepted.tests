@@ -34,6 +34,8 @@ test "an exception to a vote is unclear" {
     "All members except Councilor Wu voted in favor.",
     "All members other than Councilor Wu voted in favor.",
     "Everyone but Councilor Wu voted for it.",
+    "All members (apart from Councilor Wu) voted in favor.",
+    "All members voted to approve it except Councilor Wu.",
   )
   expect answers_on_fares("The motion passed 4-1. {sentence}") == ("?????", [(:unclear_voters, 4)])
 }
@@ -104,3 +106,33 @@ test "whoever is excepted from a unanimous result gets no vote" (
   sentence = write_exception("The motion", names, "passed unanimously", position, words)
   expect answers_on_fares(sentence) == ("?????", [(:unclear_voters, 3)])
 }
+
+test "an exception is found across brackets, a colon or a reason" {
+  opening = each(
+    "All members (except Councilors Wu and Tsai) were present.",
+    "All members were present; except Wu and Tsai.",
+    "All members were present, with the exception of the following members: Wu, Tsai.",
+    "All members were present apart from Councilor Wu, who was ill, and Councilor Tsai.",
+    "All members were present apart from Wu and Tsai, and Councilor Lin opened the meeting.",
+  )
+  expect answers(opened_with(opening, "The motion passed unanimously.")) == ("yyy--", [])
+}
+
+test "words that look like an exception may be none" {
+  (business, ballots) = each(
+    ("All members were present but Wu abstained. It passed unanimously.", "yyyyA"),
+    ("All members were present, without exception. It passed unanimously.", "yyyyy"),
+    ("All members spoke, but Councilor Wu voted against. It passed 4-1.", "yyyyN"),
+    ("It passed 4-1. Nobody but Councilor Wu voted against.", "yyyyN"),
+    ("It passed 4-1. No one other than Councilor Wu voted against.", "yyyyN"),
+    ("It passed 3-2. Besides Councilor Wu, Councilor Tsai voted against.", "yyyNN"),
+    ("It passed unanimously, except for clause 4.", "yyyyy"),
+  )
+  expect answers_on_fares(business) == (ballots, [])
+}
+
+expect answers_on_fares("It passed unanimously, with the exception of Wu, who was absent.")
+  == ("yyyy-", [])
+
+expect answers_on_fares("Not all members were present. The motion passed unanimously.")
+  == ("?????", [(:unclear_attendance, 3)])

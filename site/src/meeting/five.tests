@@ -29,9 +29,7 @@ pub fn answers_on_fares(business: Str) -> (Text, List<(Problem, Int)>) {
 pub fn pick(choices: [Text], drawn: u8) -> Text { choices[Int(drawn) % choices.size] }
 
 // Returns the members for whom this is true.
-pub fn those(is_chosen: [Bool]) -> List<Int> {
-  [0, 1, 2, 3, 4].filter(member => is_chosen[member])
-}
+pub fn those(is_chosen: [Bool]) -> List<Int> { [0, 1, 2, 3, 4].filter(member => is_chosen[member]) }
 
 // Writes "Councilors Lin, Chen and Wu", with their titles or with their whole names.
 pub fn write_names(members: [Int], has_titles: Bool) -> Text {

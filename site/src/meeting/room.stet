@@ -10,17 +10,18 @@ pub table Whereabouts | label: Str                 | presence: Presence {
 }
 
 // `untimed` is for an arrival or a departure that's noted apart from the order of events.
-pub table Change | label: Str {
-  present        | "Present"
-  absent         | "Absent"
-  arrived        | "Arrived"
-  left           | "Left"
-  chair          | "In the chair"
-  silent_chair   | "In the chair, not voting"
-  all_present    | "Present"
-  maybe_arrived  | "May have arrived"
-  maybe_left     | "May have left"
-  untimed        | "Came or went, at no clear point"
+pub table Change  | label: Str {
+  present         | "Present"
+  absent          | "Absent"
+  arrived         | "Arrived"
+  left            | "Left"
+  chair           | "In the chair"
+  silent_chair    | "In the chair, not voting"
+  all_present     | "Present"
+  not_all_present | "Not everyone is present"
+  maybe_arrived   | "May have arrived"
+  maybe_left      | "May have left"
+  untimed         | "Came or went, at no clear point"
 }
 
 pub table uncertain(change: Change) -> Change {

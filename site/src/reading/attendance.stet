@@ -1,9 +1,10 @@
 // Reads what a clause says about who is in the room.
 import ../meeting/room { Change, uncertain }
 import ../text/cues { Cue }
-import ./pieces { Clause }
+import ./exceptions { find_exceptions, stands_for_all }
+import ./pieces { Clause, Who }
 import ./statements { Finding, Statement }
-import ./subjects { Subject, find_subject, has_other_object, is_helping_word, people_from }
+import ./subjects { Subject, find_subject, has_other_object, is_helping_word }
 
 // An aside is in brackets after a name, and talk is what someone said.
 pub type Setting = narrative | aside | talk
@@ -38,7 +39,11 @@ fn statements_at(clause: Clause, at: Int, cue: Cue, setting: Setting) -> List<St
   change = change_for(cue) else return []
   headcount = headcount_at(clause, at, change)
   var statements = List<Statement>()
-  if find_subject(clause, at) is some(subject)
+  if change == :present and about_everyone(clause, at, setting) is some(found) {
+    statements = found
+  } else if change == :absent and excepted_as_absent(clause, at) is some(people) {
+    statements = [:attendance(if setting == :talk { :maybe_left } else { :absent }, people)]
+  } else if find_subject(clause, at) is some(subject)
       and (headcount is none or subject.people != [:someone]) {
     statements = about_subject(clause, at, change, subject, setting)
   }
@@ -55,11 +60,6 @@ fn about_subject(
   setting: Setting,
 ) -> List<Statement> {
   earlier = clause.pieces[..at]
-  if change == :present and earlier.any(piece => piece.who() == :everyone) {
-    is_stated = setting == :narrative and clause.at(at - 1).key is "were" | "being"
-    return if is_stated { all_present_except(clause) } else { [] }
-  }
-
   if change == :present and earlier.find_where(piece => piece.key == "neither") is some(start) {
     return [:attendance(:absent, earlier[start..].filter_map(piece => piece.who()))]
   }
@@ -79,11 +79,45 @@ fn about_subject(
   [:attendance(if is_unsure { uncertain(change) } else { change }, subject.people)]
 }
 
-fn all_present_except(clause: Clause) -> List<Statement> {
-  everyone = Statement.attendance(:all_present, [:everyone])
-  word = clause.pieces.find_where(piece => piece.key == "except") else return [everyone]
-  missing = people_from(clause, clause.skip(word, 1, piece => piece.key == "for"))
-  [:attendance(:absent, if missing.is_empty() { [:someone] } else { missing }), everyone]
+// Reads "All members were present", with its exceptions. Returns none if it's about particular
+// people.
+fn about_everyone(clause: Clause, at: Int, setting: Setting) -> List<Statement>? {
+  earlier = clause.pieces[..at]
+  is_stated = setting == :narrative
+    and clause.at(at - 1).key is "were" | "was" | "being"
+    and clause.at(at - 2).key != "who"
+  whole = earlier.find_where(
+    piece => piece.who() == :everyone or (is_stated and piece.key is "everyone" | "everybody")
+  )
+  if whole is none {
+    // "All were present except Wu" may not be about the whole council, but it is about Wu.
+    missing = if is_stated and earlier.any(stands_for_all) { those_missing(clause, at) } else { [] }
+    return if missing.is_empty() { none } else { missing }
+  }
+
+  if not is_stated { return [] }
+  is_denied = clause.at((try whole) - 1).key is "not" | "quite" | "almost" | "nearly"
+  those_missing(clause, at)
+    + [:attendance(if is_denied { :not_all_present } else { :all_present }, [:everyone])]
+}
+
+// In "all were present and voted in favor, except Wu", the exception may be only to the vote.
+fn those_missing(clause: Clause, at: Int) -> List<Statement> {
+  find_exceptions(clause).filter_map(exception => {
+    between = clause.pieces[min(at, exception.at) + 1..max(at, exception.at)]
+    if at < exception.at and between.any(stands_for_all) { return none }
+
+    is_unsure =
+      between.any(piece => piece.is_outcome() or piece.is_vote_word() or piece.cue() == :left)
+    Statement.attendance(if is_unsure { :maybe_left } else { :absent }, exception.people(clause))
+  })
+}
+
+// Finds Wu in "except Wu, who was absent".
+fn excepted_as_absent(clause: Clause, at: Int) -> List<Who>? {
+  if clause.at(at - 2).key != "who" { return none }
+  last = clause.skip(at - 2, -1, piece => piece.key == ",")
+  find_exceptions(clause).first_where(exception => exception.names?.last == last)?.people(clause)
 }
 
 // Finds "Twelve members were present" and "Present (12)".

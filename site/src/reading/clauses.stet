@@ -1,4 +1,5 @@
 // Splits a sentence's pieces into clauses, each of which is about one question at most.
+import ./exceptions { exception_at }
 import ./pieces { Clause, Piece }
 
 pub fn split_clauses(pieces: [Piece]) -> List<Clause> {
@@ -16,10 +17,11 @@ pub fn split_clauses(pieces: [Piece]) -> List<Clause> {
 
 fn starts_new_clause(sentence: Clause, start: Int, at: Int) -> Bool {
   match sentence.at(at).key {
-    // A semicolon with only names after it is a part of a list.
+    // A semicolon with only names after it is a part of a list, and an exception needs what it
+    // follows.
     ";" => {
       next = sentence.at(sentence.skip(at, 1, piece => piece.is_name() or piece.key is "," | "and"))
-      next.kind != :mark or next.key is ":" | "-" | "'"
+      (next.kind != :mark or next.key is ":" | "-" | "'") and exception_at(sentence, at + 1) is none
     }
     "," | "and" | "but" => {
       has_business =
@@ -37,11 +39,12 @@ fn leads_to_outcome(piece: Piece) -> Bool {
 }
 
 // Takes out the brackets that follow names, as in "Wu (on leave), Lin", so that the list is whole.
-// Each is returned as a clause of its own, which begins with its name.
+// Each is returned as a clause of its own, which begins with its name. The brackets of
+// "all members (except Wu)" stay, since they're a part of what's said.
 pub fn take_asides(edit clause: Clause) -> List<Clause> {
   var asides = List<Clause>(), at = 1
   while at < clause.pieces.size {
-    is_aside = clause.at(at).key == "(" and clause.at(at - 1).is_name()
+    is_aside = clause.at(at).key == "(" and clause.at(at - 1).who() is not (none | some(:everyone))
     if is_aside and clause.pieces[at..].find_where(piece => piece.key == ")") is some(size) {
       asides.push(Clause { pieces: [clause.at(at - 1)] + clause.pieces[at + 1..at + size] })
       clause.pieces.remove_range(at, at + size + 1)

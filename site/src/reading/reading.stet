@@ -1,9 +1,11 @@
 // Reads one sentence, without regard to those around it.
+import ../counting/evidence { Choice }
 import ../text/sentences { Sentence }
 import ../meeting/agenda { Reference }
 import ./attendance { read_attendance }
 import ./business { read_proposal, read_reference, wording }
 import ./clauses { split_clauses, take_asides, take_quoted, take_talk }
+import ./exceptions { find_exceptions, stands_for_all }
 import ./lexicon { Lexicon }
 import ./marking { mark_pieces }
 import ./pieces { Clause, Piece, Who }
@@ -52,6 +54,7 @@ fn read_clause(text: Str, take clause: Clause) -> Passage {
   }
 
   findings += read_attendance(clause, :narrative) + read_voting(clause)
+  findings += unexplained_names(clause, findings)
   findings += unexplained_exceptions(clause, findings)
   findings.sort_by(finding => (not describes_the_room(finding.statement), finding.at))
 
@@ -81,14 +84,42 @@ fn describes_the_room(statement: Statement) -> Bool {
   statement is :attendance(:present | :absent | :all_present, _)
 }
 
-// In "It passed unanimously, apart from Wu", something is being said about Wu's vote.
-fn unexplained_exceptions(clause: Clause, findings: [Finding]) -> List<Finding> {
+// In "It passed unanimously, despite Wu", something is being said about Wu's vote.
+fn unexplained_names(clause: Clause, findings: [Finding]) -> List<Finding> {
   at = findings.first_where(finding => finding.statement == :vote(:unanimous))?.at else return []
   explained = findings.flat_map(finding => people_in(finding.statement))
-  people =
-    clause.pieces[at..].filter_map(piece => piece.who()).filter(who => not explained.has(who))
+  people = clause.pieces[at..].filter_map(piece => piece.who())
+  unclear_vote(people.filter(who => not explained.has(who)), :no_vote, at)
+}
+
+// Whoever is excepted from a vote did something else, and only another vote or an absence says
+// what.
+fn unexplained_exceptions(clause: Clause, findings: [Finding]) -> List<Finding> {
+  is_about_all = clause.pieces.any(stands_for_all)
+  excepted = find_exceptions(clause)
+    .filter(exception => is_about_all or exception.names is not none)
+    .flat_map(exception => exception.people(clause))
+  explained = findings
+    .filter(finding => finding.statement is :vote(_) | :attendance(:absent, _))
+    .flat_map(finding => people_in(finding.statement).filter(who => who != :someone))
+  vote_at = findings.first_where(finding => finding.statement is :vote(_))?.at
+  at = vote_at else choice_of_all(clause) else return []
+  people = excepted.filter(who => who != :outsider and not explained.has(who))
+  unclear_vote(people, clause.at(at).choice() else :no_vote, at)
+}
+
+// Finds the vote in "All voted to approve it, except Wu", which names nobody as casting it.
+fn choice_of_all(clause: Clause) -> Int? {
+  whole = try clause.pieces.find_where(stands_for_all)
+  whole
+    + (try clause.pieces[whole..].find_where(
+      piece => piece.key == "voted" or (piece.choice() is not none and piece.key != "for")
+    ))
+}
+
+fn unclear_vote(people: [Who], choice: Choice, at: Int) -> List<Finding> {
   if people.is_empty() { return [] }
-  [Finding { statement: :vote(:named(:no_vote, Subject { people, footing: :unclear })), at }]
+  [Finding { statement: :vote(:named(choice, Subject { people, footing: :unclear })), at }]
 }
 
 pub fn people_in(statement: Statement) -> List<Who> {

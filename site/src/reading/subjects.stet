@@ -1,4 +1,5 @@
 // Finds the people that a phrase such as "left" or "opposed" is about.
+import ./exceptions { is_excepted }
 import ./pieces { Clause, Piece, Who }
 
 // A `labeled` list follows a colon, and so is meant to be complete. With an `unclear` one, the
@@ -8,7 +9,11 @@ pub type Footing = labeled | clear | unclear
 pub data Subject { people: List<Who>, footing: Footing }
 
 // The pieces from `first` to `last` are names, and the commas and "and"s between them.
-type NameList { first: Int, last: Int }
+pub data NameList { first: Int, last: Int }
+
+pub fn NameList.people(self, clause: Clause) -> List<Who> {
+  clause.pieces[@first..=@last].filter_map(piece => piece.who())
+}
 
 const helping_words: List<Text> = [
   "was", "were", "is", "are", "had", "has", "been", "being", "having", "then", "also", "both",
@@ -63,17 +68,18 @@ pub fn colon_after(clause: Clause, at: Int) -> Int? {
   if clause.at(next).key == ":" and next - at <= 4 { next } else { none }
 }
 
+// Every subject is made here, so no phrase is ever surely about someone who is excepted from it.
 fn subject_of(clause: Clause, list: NameList, footing: Footing) -> Subject {
-  Subject {
-    people: clause.pieces[list.first..=list.last].filter_map(piece => piece.who()),
-    footing,
-  }
+  is_left_out = is_excepted(clause, list.first) or is_excepted(clause, list.last)
+  Subject { people: list.people(clause), footing: if is_left_out { :unclear } else { footing } }
 }
 
 fn subject_before(clause: Clause, at: Int) -> Subject? {
   last = clause.skip(at, -1, piece => is_helping_word(piece) or piece.key is ":" | "-")
   list = try list_up_to(clause, last)
-  if not is_object(clause, list) { return subject_of(clause, list, :clear) }
+  if not is_object(clause, list) and not is_excepted(clause, list.first) {
+    return subject_of(clause, list, :clear)
+  }
 
   // In "After a remark by Lin, Wu left", the comma parts the object from the subject.
   names = clause.pieces[list.first..=list.last]
@@ -123,8 +129,20 @@ fn distant_subject(clause: Clause, at: Int) -> Subject? {
 
 fn is_separator(piece: Piece) -> Bool { piece.key is "," | ";" | "and" | "the" }
 
-pub fn people_from(clause: Clause, from: Int) -> List<Who> {
-  subject_of(clause, list_from(clause, from) else return [], :clear).people
+// Finds the list that ends a phrase, without the subject of what comes next. That's "all members"
+// in "apart from Wu, all members voted", and Lin in "except Wu, and Lin presided".
+pub fn trailing_list(clause: Clause, from: Int) -> NameList? {
+  list = try list_from(clause, from)
+  names = clause.pieces[list.first..=list.last]
+  var size = names.find_where(piece => piece.who() == :everyone) else names.size
+  if names.find_where(piece => piece.key == ",") is some(comma)
+      and names[comma + 1].key == "and"
+      and clause.at(list.last + 1).kind != :mark {
+    size = min(size, comma)
+  }
+
+  last = try names[..size].find_last_where(piece => piece.is_name())
+  NameList { first: list.first, last: list.first + last }
 }
 
 fn list_from(clause: Clause, from: Int) -> NameList? {
