@@ -20,6 +20,9 @@ The reader goes by phrases and a few rules of word order, and doesn't understand
 - **"Failed seven to four" is flagged** until you choose a reading under Phrases, since a motion that needs two thirds can fail with a majority.
 - **Too few names are a contradiction** in a list such as "Noes: …". In running text they're only a note.
 - **A member whom a sentence excepts is never given what it says of the rest.** After "All members were present", whoever follows "except", "with the exception of", "apart from", "other than" or the like is absent. An exception to a vote, as in "Everyone but Wu voted for it", is flagged as unclear. "Not all members were present" puts nobody in the room, and is flagged if everyone was thought to be there.
+- **A result that a sentence gives to a committee is no vote of the council,** and leaves the motion undecided. The council's own vote on a committee's report, or on a referral, counts. Names and figures that directly follow a committee's result are taken for the committee's, until the council or another result is mentioned. An abstention there might be from either vote, so it's flagged.
+  - The sentence has to say "committee" or "subcommittee", and give it the result. A "panel" or a "commission" isn't recognized, and "was reviewed in committee and passed" counts as the council's.
+  - In the minutes of a committee's own meeting, "The committee approved it" gives no vote, and the motion is noted as having no result. "The motion passed" counts there as anywhere. To get all of its votes, list its members as the roster, and replace "committee" with "council" in the text.
 
 ## The rules that it keeps
 

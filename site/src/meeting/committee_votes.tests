@@ -103,3 +103,33 @@ test "the council's vote counts, whatever its sentence says of a committee" (dra
   meeting = meeting_on_fares(business)
   expect (answers(meeting), questions(meeting)) == (("yyyNN", []), ["Motion 1"])
 }
+
+test "a committee's vote may have no phrase for its result" {
+  result = each(
+    "The Finance Committee recommended approval by a vote of 3-0.",
+    "The committee did not approve the proposal; the vote was 1-2.",
+    "The committee approved the proposal. The vote was unanimous.",
+    "Councilor Lin voted against it in committee.",
+  )
+  expect answers_on_fares("{result} {council_vote}") == ("yyyNN", [])
+}
+
+test "the council's names and figures aren't taken for the committee's" {
+  business = each(
+    "The committee approved it 2-1. The vote was 4-1, with Wu opposed. The motion passed.",
+    "The committee approved it 2-1. The motion passed 4-1. Councilor Wu voted against.",
+    "The motion passed 4-1, having been rejected in committee. Councilor Wu voted against.",
+    "The motion passed 4-1. Committee Chair Wu voted against.",
+  )
+  expect answers_on_fares(business) == ("yyyyN", [])
+}
+
+test "an abstention or an absence beside a committee's result may be the council's too" {
+  expect answers_on_fares("The committee approved it. Wu recused himself. It passed unanimously.")
+    == ("?????", [(:unclear_voters, 4)])
+  expect answers_on_fares("The committee approved it, with Wu absent. It passed unanimously.")
+    == ("?????", [(:unclear_attendance, 3)])
+}
+
+expect questions(meeting_on_fares("Wu's amendment, which the committee rejected, passed 5-0."))
+  == ["Amendment 1 to Motion 1"]

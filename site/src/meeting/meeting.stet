@@ -3,6 +3,7 @@ import ../counting/ballots { Ballot }
 import ../reading/lexicon { Lexicon }
 import ../reading/reading { Passage, Reading, read_sentence }
 import ../reading/statements { VoteFact }
+import ../reading/subjects { Subject }
 import ../text/phrases { Phrasebook }
 import ../text/roster { Member }
 import ../text/sentences { split_sentences }
@@ -79,6 +80,7 @@ fn Clerk.follow(edit self, reading: Reading, passage: Passage) {
     @teller.move_on()
   }
 
+  is_committees = has_vote and @teller.stays_with_committee(passage, number)
   var question: Int? = none
   for finding in passage.findings {
     match finding.statement {
@@ -89,7 +91,12 @@ fn Clerk.follow(edit self, reading: Reading, passage: Passage) {
         _ = @agenda.propose(proposal, number)
         @teller.move_on()
       }
-      :vote(fact) => {
+      :committee_vote(has_tally) => if not reading.statements()
+          .any(statement => statement is :vote(_)) {
+        @teller.hear_of_committee(number, has_tally)
+      }
+      :vote(stated) => {
+        fact = if is_committees { doubt_for_council(stated) else continue } else { stated }
         if question is none {
           question = @teller.choose_question(edit @agenda, passage, reading.sentence)
         }
@@ -97,6 +104,15 @@ fn Clerk.follow(edit self, reading: Reading, passage: Passage) {
         @note_vote(question else continue, fact, number)
       }
     }
+  }
+}
+
+// "Wu recused himself" may be about the council's coming vote, even just after a committee's.
+fn doubt_for_council(fact: VoteFact) -> VoteFact? {
+  match fact {
+    :named(choice, subject) if choice is :abstain | :no_vote =>
+      :named(choice, Subject { ..subject, footing: :unclear })
+    else => none
   }
 }
 

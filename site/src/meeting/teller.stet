@@ -1,6 +1,7 @@
 // Works out which vote each passage is about, and adds what it says to that vote's record.
 import ../counting/evidence { Choice }
 import ../reading/business { implied_proposal }
+import ../reading/committees { is_council }
 import ../reading/reading { Passage }
 import ../reading/statements { Outcome, VoteFact }
 import ../reading/subjects { Subject }
@@ -12,12 +13,35 @@ import ./record { Naming, Record }
 // The vote that the minutes were last describing, and where.
 type Current { question: Int, sentence: Int, paragraph: Int }
 
+// A committee's vote that the minutes were last describing, and where.
+type CommitteeVote { sentence: Int, has_tally: Bool }
+
 // The records are kept by their question.
-pub type Teller { pub records: Map<Int, Record> = Map(), current: Current? = none }
+pub type Teller {
+  pub records: Map<Int, Record> = Map(),
+  current: Current? = none,
+  committee: CommitteeVote? = none,
+}
 
 pub fn Teller.new() -> Teller { Teller {} }
 
 pub fn Teller.move_on(edit self) { @current = none }
+
+pub fn Teller.hear_of_committee(edit self, sentence: Int, has_tally: Bool) {
+  @committee = CommitteeVote { sentence, has_tally }
+}
+
+// Whether these are the names or figures of a committee's vote that has just been described.
+pub fn Teller.stays_with_committee(edit self, passage: Passage, sentence: Int) -> Bool {
+  CommitteeVote { sentence: last, has_tally } = @committee.take() else return false
+  gives_tally = passage.findings.any(finding => finding.statement is :vote(:score(_) | :unanimous))
+  is_theirs = sentence - last <= 1
+    and outcome_of(passage) is none
+    and not (has_tally and gives_tally)
+    and not passage.clause.pieces.any(is_council)
+  if is_theirs { @hear_of_committee(sentence, has_tally or gives_tally) }
+  is_theirs
+}
 
 // Returns the question of the vote that this passage directly follows, unless it names another.
 pub fn Teller.just_described(self, agenda: Agenda, passage: Passage, sentence: Sentence) -> Int? {

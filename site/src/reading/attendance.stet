@@ -23,7 +23,10 @@ pub fn read_attendance(clause: Clause, setting: Setting) -> List<Finding> {
   var findings = List<Finding>()
   for at, piece in clause.pieces {
     cue = piece.cue() else continue
-    for statement in statements_at(clause, at, cue, setting) {
+
+    // Whoever missed a committee's vote may or may not be in the council's room.
+    is_hearsay = piece.is_committees and cue is not :arrived | :left
+    for statement in statements_at(clause, at, cue, if is_hearsay { :talk } else { setting }) {
       findings.push(Finding { statement, at })
     }
   }

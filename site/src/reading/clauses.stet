@@ -24,9 +24,17 @@ fn starts_new_clause(sentence: Clause, start: Int, at: Int) -> Bool {
       (next.kind != :mark or next.key is ":" | "-" | "'") and exception_at(sentence, at + 1) is none
     }
     "," | "and" | "but" => {
-      has_business =
-        sentence.pieces[start..at].any(piece => piece.is_outcome() or piece.cue() == :moved)
-      has_business and sentence.at(sentence.skip(at, 1, leads_to_outcome)).is_outcome()
+      outcome = sentence.skip(at, 1, leads_to_outcome)
+      if not sentence.at(outcome).is_outcome() { return false }
+
+      // "Motion 2, approved in committee, passed" is about one question.
+      has_subject = sentence.pieces[at..outcome].any(
+        piece => piece.is_question() or piece.key is "it" | "which"
+      )
+      sentence.pieces[start..at].any(
+        piece => piece.cue() == :moved
+          or (piece.is_outcome() and (has_subject or not piece.is_committees))
+      )
     }
     else => false
   }

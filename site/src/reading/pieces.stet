@@ -11,8 +11,9 @@ pub data Score { first: u16, second: u16, third: u16? = none }
 // `proper` is for capitalized words that don't look like anyone's name.
 pub type Kind = name(Who) | cue(Cue) | count(u16) | score(Score) | proper | word | mark
 
-// `start` and `end` are bytes of the sentence.
-pub data Piece { kind: Kind, key: Text, start: Int, end: Int }
+// `start` and `end` are bytes of the sentence. `is_committees` says that the piece tells of a
+// committee's vote, and not the council's.
+pub data Piece { kind: Kind, key: Text, start: Int, end: Int, is_committees: Bool = false }
 
 pub fn Piece.cue(self) -> Cue? {
   if @kind is :cue(cue) { cue } else { none }
@@ -29,6 +30,7 @@ pub fn Piece.count(self) -> u16? {
 pub fn Piece.is_name(self) -> Bool { @kind is :name(_) }
 pub fn Piece.is_question(self) -> Bool { @kind is :cue(:motion | :amendment) }
 pub fn Piece.is_outcome(self) -> Bool { @kind is :cue(:passed | :failed | :withdrawn) }
+pub fn Piece.is_tally(self) -> Bool { @kind is :score(_) | :cue(:unanimous) }
 pub fn Piece.is_vote_word(self) -> Bool { @key is "vote" | "votes" | "voted" | "voting" }
 
 pub fn Piece.choice(self) -> Choice? {
@@ -49,6 +51,17 @@ pub fn Clause.at(self, at: Int) -> Piece {
     piece
   } else {
     Piece { kind: :mark, key: "", start: 0, end: 0 }
+  }
+}
+
+// Returns the clause with a blank for each piece that tells of a committee's vote.
+pub fn Clause.without_committee(self) -> Clause {
+  Clause {
+    pieces: @pieces.map(piece => if piece.is_committees {
+      Piece { ..piece, kind: :mark, key: "" }
+    } else {
+      piece
+    }),
   }
 }
 

@@ -5,6 +5,7 @@ import ../meeting/agenda { Reference }
 import ./attendance { read_attendance }
 import ./business { read_proposal, read_reference, wording }
 import ./clauses { split_clauses, take_asides, take_quoted, take_talk }
+import ./committees { mark_committee_votes }
 import ./exceptions { find_exceptions, stands_for_all }
 import ./lexicon { Lexicon }
 import ./marking { mark_pieces }
@@ -34,7 +35,7 @@ pub fn Passage.has_word(self, words: [Text]) -> Bool {
 
 pub fn read_sentence(take sentence: Sentence, lexicon: Lexicon) -> Reading {
   var passages = List<Passage>()
-  for whole in split_clauses(mark_pieces(sentence.text, lexicon)) {
+  for whole in split_clauses(mark_committee_votes(mark_pieces(sentence.text, lexicon))) {
     var clause = whole
     asides = take_asides(edit clause)
     passages.push(read_clause(sentence.text, clause))
@@ -48,18 +49,19 @@ fn read_clause(text: Str, take clause: Clause) -> Passage {
   whole_wording = wording(text, clause, 0)
   talk = take_talk(edit clause)
   var findings = List<Finding>()
-  if read_proposal(text, clause) is some(proposed) {
+  if read_proposal(text, clause.without_committee()) is some(proposed) {
     _ = take_quoted(edit clause, proposed.wording_at)
     findings.push(Finding { statement: :proposed(proposed.proposal), at: proposed.at })
   }
 
-  findings += read_attendance(clause, :narrative) + read_voting(clause)
-  findings += unexplained_names(clause, findings)
-  findings += unexplained_exceptions(clause, findings)
+  councils = clause.without_committee()
+  findings += read_attendance(clause, :narrative) + read_voting(councils) + committee_vote(clause)
+  findings += unexplained_names(councils, findings)
+  findings += unexplained_exceptions(councils, findings)
   findings.sort_by(finding => (not describes_the_room(finding.statement), finding.at))
 
   // The talk goes back at the end, so that what was found in it has a piece to point to.
-  (reference, is_vote) = (read_reference(clause), is_surely_a_vote(clause, findings))
+  (reference, is_vote) = (read_reference(councils), is_surely_a_vote(councils, findings))
   for finding in read_attendance(talk, :talk) {
     findings.push(Finding { ..finding, at: finding.at + clause.pieces.size })
   }
@@ -69,7 +71,7 @@ fn read_clause(text: Str, take clause: Clause) -> Passage {
 }
 
 fn read_aside(text: Str, take clause: Clause) -> Passage {
-  findings = read_attendance(clause, :aside) + read_voting(clause)
+  findings = read_attendance(clause, :aside) + read_voting(clause.without_committee())
   Passage {
     wording: wording(text, clause, 0),
     clause,
@@ -77,6 +79,15 @@ fn read_aside(text: Str, take clause: Clause) -> Passage {
     findings,
     is_surely_a_vote: true,
   }
+}
+
+fn committee_vote(clause: Clause) -> List<Finding> {
+  at = clause.pieces.find_where(
+    piece => piece.is_committees
+      and (piece.is_outcome() or piece.is_tally() or piece.is_vote_word())
+  ) else return []
+  has_tally = clause.pieces.any(piece => piece.is_committees and piece.is_tally())
+  [Finding { statement: :committee_vote(has_tally), at }]
 }
 
 // In "It passed, with Wu absent", the absence comes before the vote though it's written after.

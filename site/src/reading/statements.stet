@@ -25,6 +25,7 @@ pub type Statement =
   | adjourned
   | proposed(Proposal)
   | vote(VoteFact)
+  | committee_vote(has_tally: Bool)
 
 // `at` is the place in the clause of the phrase that gave the statement.
 pub data Finding { statement: Statement, at: Int }

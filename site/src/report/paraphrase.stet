@@ -10,6 +10,7 @@ pub fn paraphrase(statement: Statement, members: [Member]) -> Text {
     :headcount(presence, count) => "Number {presence.name}: {count}"
     :adjourned => "The meeting ends"
     :proposed(proposal) => "{proposal.kind.label}: {proposal.title}"
+    :committee_vote(_) => "A committee’s vote, which isn’t the council’s"
     :vote(fact) => paraphrase_fact(fact, members)
   }
 }
