@@ -1,5 +1,5 @@
 // Nobody who walked out, or who may have, is given a vote.
-import ./five { answers, answers_on_fares, meeting_on_fares }
+import ./five { answers, answers_on_fares, meeting_on_fares, pick, those, write_names }
 import ./flags { Problem }
 
 const unanimous = "The motion passed unanimously."
@@ -24,4 +24,87 @@ test "a caucus's departure is flagged, and an official's changes nothing" {
   expect answers_on_fares("The opposition caucus walked out in protest. {unanimous}")
     == ("?????", held_back)
   expect answers_on_fares("The Mayor left the chamber. {unanimous}") == ("yyyyy", [])
+}
+
+const leavings: List<Text> = [
+  "left",
+  "left the chamber",
+  "walked out",
+  "walked out in protest",
+  "left the meeting at 10:20",
+  "left before the vote",
+]
+
+const followings: List<Text> = [
+  ", followed by", " followed by", ", followed shortly by", " with", " together with",
+  ", along with", ", accompanied by", ", as did", ", and so did",
+]
+
+test "all who are said to leave together are absent, and the rest vote" (
+  follows: [Bool; 5],
+  first: u8,
+  leaving: u8,
+  has_titles: Bool,
+) {
+  leader = Int(first) % 5
+  followers = those(follows).filter(member => member != leader)
+  if followers.is_empty() { return }
+
+  (one, others) = (write_names([leader], has_titles), write_names(followers, has_titles))
+  departure = "{one} {pick(leavings, leaving)}{each(followings)} {others}."
+  truth = List.filled_by(5, at => if at == leader or follows[at] { "-" } else { "y" }).join("")
+  expect answers_on_fares("{departure} {unanimous}") == (truth, [])
+}
+
+// The words between the two names are any at all, so the test can't say whether Tsai went.
+const any_words: List<Text> = [
+  "with", "after", "and", ",", ";", "to", "see", "a word", "by", "behind", "then", "following",
+  "too", "for", "went", "him", "followed", "did", "as", "so", "also",
+]
+
+test "a member who is named after a departure is absent, or else it's flagged" (
+  before: [u8; 3],
+  size: u8,
+  after: u8?,
+  leaving: u8,
+) {
+  link = before[..Int(size) % 4].map(drawn => pick(any_words, drawn)).join(" ")
+  ending = after.map(drawn => pick(any_words, drawn)) else ""
+  departure = "Councilor Wu {pick(leavings, leaving)} {link} Councilor Tsai {ending}."
+  (ballots, flags) = answers_on_fares("{departure} {unanimous}")
+  expect (ballots, flags) == ("yyy--", []) or (not ballots.has('y') and flags == held_back)
+}
+
+const groups: List<Text> = [
+  "the opposition",
+  "the opposition caucus",
+  "the ruling party",
+  "the Green Party",
+  "the KMT caucus",
+  "the Harbor Alliance",
+  "Green Terrace",
+  "most of the opposition",
+  "both opposition parties",
+]
+
+const group_departures: List<Text> = [
+  "At noon GROUP LEFT.",
+  "At noon GROUP then LEFT.",
+  "At noon GROUP thanked the Mayor and LEFT.",
+  "The Mayor spoke, and GROUP LEFT.",
+  "At noon GROUP and Councilor Wu LEFT.",
+  "Councilor Wu and GROUP LEFT.",
+  "Councilor Wu LEFT, followed by GROUP.",
+  "Councilor Wu LEFT, and GROUP followed.",
+]
+
+test "a group's departure holds back deduction, as that of two unnamed members does" (
+  group: u8,
+  leaving: u8,
+) {
+  departure = each(group_departures)
+    .replace("GROUP", pick(groups, group))
+    .replace("LEFT", pick(leavings, leaving))
+  (ballots, flags) = answers_on_fares("{departure} Councilor Wu returned. {unanimous}")
+  expect (ballots, flags) == ("?????", held_back)
 }
