@@ -23,6 +23,10 @@ The reader goes by phrases and a few rules of word order, and doesn't understand
 - **A result that a sentence gives to a committee is no vote of the council,** and leaves the motion undecided. The council's own vote on a committee's report, or on a referral, counts. Names and figures that directly follow a committee's result are taken for the committee's, until the council or another result is mentioned. An abstention there might be from either vote, so it's flagged.
   - The sentence has to say "committee" or "subcommittee", and give it the result. A "panel" or a "commission" isn't recognized, and "was reviewed in committee and passed" counts as the council's.
   - In the minutes of a committee's own meeting, "The committee approved it" gives no vote, and the motion is noted as having no result. "The motion passed" counts there as anywhere. To get all of its votes, list its members as the roster, and replace "committee" with "council" in the text.
+- **Those who leave together are all absent,** as in "Wu left, followed by Tsai", "left with Tsai" or "as did Tsai". Arrivals, absences and named votes are read the same way. Any other member who is named after a departure in its sentence, as in "left after a word with Tsai", is flagged unless the sentence gives them something else to do. A departure by a caucus, a party or the opposition is flagged like one by two unnamed members, and so is its absence. An official's own departure changes nothing.
+  - A flagged member holds back deduction until the minutes place them again by name. After a group's departure that's every member, since the roster's parties aren't used to guess who went.
+  - A group is known by a word such as "caucus", "party", "bloc" or "the opposition", or by a party's name on the roster.
+  - "Tsai followed" in a sentence of its own isn't read, and is only underlined. Nor is a member who is named before the departure, as in "After a word with Tsai, Wu left", taken to have gone.
 
 ## The rules that it keeps
 

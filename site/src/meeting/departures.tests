@@ -108,3 +108,41 @@ test "a group's departure holds back deduction, as that of two unnamed members d
   (ballots, flags) = answers_on_fares("{departure} Councilor Wu returned. {unanimous}")
   expect (ballots, flags) == ("?????", held_back)
 }
+
+test "companions may be named before the phrase, or go with other phrases" {
+  (business, ballots) = each(
+    ("Councilor Wu, followed by Councilor Tsai, left the chamber.", "yyy--"),
+    ("Councilor Wu as well as Councilor Tsai left the chamber.", "yyy--"),
+    ("Wu left with Tsai at 10:20 a.m., followed by Lin.", "-yy--"),
+    ("The Mayor left the chamber with Councilor Tsai.", "yyy-y"),
+    ("Wu left with Tsai. Wu returned with Tsai.", "yyyyy"),
+    ("Wu was absent, as was Tsai.", "yyy--"),
+    ("Wu abstained, as did Tsai.", "yyyAA"),
+  )
+  expect answers_on_fares("{business} {unanimous}") == (ballots, [])
+}
+
+test "whoever plainly stayed isn't flagged" {
+  (business, ballots) = each(
+    ("Councilor Wu left the chamber, with Councilor Tsai presiding.", "yyyy-"),
+    ("Councilor Wu left, but Councilor Tsai stayed.", "yyyy-"),
+    ("Councilor Wu left because he was ill.", "yyyy-"),
+    ("After an exchange with Councilor Tsai, Councilor Wu left.", "yyyy-"),
+    ("The opposition objected and Councilor Wu left.", "yyyy-"),
+    ("Councilor Wu, the opposition leader, left.", "yyyy-"),
+    ("The Mayor left after answering Councilor Tsai.", "yyyyy"),
+    ("The Mayor, criticized by the opposition, left.", "yyyyy"),
+  )
+  expect answers_on_fares("{business} {unanimous}") == (ballots, [])
+}
+
+test "a companion who can't be identified is flagged" {
+  companion = each("two other members", "his caucus", "Tsay")
+  expect answers_on_fares("Wu left with {companion}. {unanimous}") == ("????-", held_back)
+}
+
+expect answers_on_fares("In the absence of opposition, it passed unanimously.") == ("yyyyy", [])
+expect answers_on_fares("Wu left to fetch Tsai for the motion. {unanimous}") == ("????-", held_back)
+
+expect answers_on_fares("{unanimous} The opposition left before the vote.")
+  == ("?????", [(:unclear_attendance, 4)])

@@ -1,6 +1,7 @@
 // Reads what a clause says about who is in the room.
 import ../meeting/room { Change, uncertain }
 import ../text/cues { Cue }
+import ./companions { is_about_a_group, with_companions }
 import ./exceptions { find_exceptions, stands_for_all }
 import ./pieces { Clause, Who }
 import ./statements { Finding, Statement }
@@ -41,14 +42,20 @@ fn statements_at(clause: Clause, at: Int, cue: Cue, setting: Setting) -> List<St
 
   change = change_for(cue) else return []
   headcount = headcount_at(clause, at, change)
+  found = find_subject(clause, at)
   var statements = List<Statement>()
-  if change == :present and about_everyone(clause, at, setting) is some(found) {
-    statements = found
+  if change == :present and about_everyone(clause, at, setting) is some(general) {
+    statements = general
   } else if change == :absent and excepted_as_absent(clause, at) is some(people) {
     statements = [:attendance(if setting == :talk { :maybe_left } else { :absent }, people)]
-  } else if find_subject(clause, at) is some(subject)
-      and (headcount is none or subject.people != [:someone]) {
-    statements = about_subject(clause, at, change, subject, setting)
+  } else if found is some(subject) and (headcount is none or subject.people != [:someone]) {
+    is_movement = change is :arrived | :left | :absent
+    whole = if is_movement { with_companions(clause, at, subject) } else { subject }
+    statements = about_subject(clause, at, change, whole, setting)
+  }
+
+  if change is :left | :absent and setting != :talk and is_about_a_group(clause, at, found) {
+    statements.push(:attendance(change, [:someone]))
   }
 
   if headcount is some(statement) and setting == :narrative { statements.push(statement) }

@@ -9,11 +9,13 @@ pub type Entry = members(List<Int>) | cue(Cue)
 pub type Lexicon {
   entries: Map<Text, Entry> = Map(),
   family_names: Map<Text, List<Int>> = Map(),
+  parties: Set<Text> = Set(),
   longest_key: Int = 0,
 }
 
 pub fn Lexicon.new(members: [Member], phrasebook: Phrasebook) -> Lexicon {
   var lexicon = Lexicon { family_names: index_members(members, member => member.short_keys()) }
+  lexicon.parties = Set.of(members.map(member => phrase_key(member.party)))
   for cue in Cue.all {
     for phrase in phrasebook.phrases(cue) { lexicon.entries[phrase_key(phrase)] = :cue(cue) }
   }
@@ -46,6 +48,8 @@ pub fn Lexicon.longest_match(self, tokens: [Token]) -> (Entry, Int)? {
 
   longest
 }
+
+pub fn Lexicon.is_party(self, key: Str) -> Bool { @parties.has(key) }
 
 pub fn Lexicon.with_family_name(self, key: Str) -> List<Int> {
   if @family_names.get(key) is some(found) { found } else { [] }

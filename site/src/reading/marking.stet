@@ -24,7 +24,8 @@ pub fn mark_pieces(text: Str, lexicon: Lexicon) -> List<Piece> {
   while at < tokens.size {
     Found { kind, end } = marker.piece_at(at)
     key = tokens[at..end].map(token => token.key).join(" ")
-    pieces.push(Piece { kind, key, start: tokens[at].start, end: tokens[end - 1].end })
+    is_group = kind is :word | :proper and marker.is_group(at, end)
+    pieces.push(Piece { kind, key, start: tokens[at].start, end: tokens[end - 1].end, is_group })
     at = end
   }
 
@@ -32,6 +33,17 @@ pub fn mark_pieces(text: Str, lexicon: Lexicon) -> List<Piece> {
 }
 
 fn Marker.key(self, at: Int) -> Text { @tokens.get(at)?.key else "" }
+
+// "The opposition" is a group, but the "opposition" of "there was no opposition" is not.
+fn Marker.is_group(self, at: Int, end: Int) -> Bool {
+  match @key(end - 1) {
+    "caucus" | "caucuses" | "party" | "parties" | "faction" | "bloc" | "coalition" => true
+    "opposition" | "minority" =>
+      @tokens[at].is_capitalized or @key(at - 1) is "the" | "whole" | "entire"
+    else => @tokens[at].is_capitalized
+      and @lexicon.is_party(@tokens[at..end].map(token => token.key).join(""))
+  }
+}
 
 fn Marker.piece_at(self, at: Int) -> Found {
   if (@quantified_at(at) else @score_at(at) else @known_at(at)) is some(found) { return found }
@@ -142,7 +154,9 @@ fn Marker.joined_count_at(self, from: Int) -> (u16, Int)? {
 // misspelled, or missing from the roster, isn't silently passed over.
 fn mark_strangers(text: Str, sentence: Clause) -> List<Piece> {
   var pieces = sentence.pieces
+  has_departure = pieces.any(piece => piece.is_departure())
   for at, piece in sentence.pieces {
+    if piece.is_group and has_departure { continue }
     if piece.kind == :proper and stands_as_name(sentence, at) {
       is_department = sentence.at(at + 1).kind == :name(:outsider)
       pieces[at].kind =

@@ -11,9 +11,17 @@ pub data Score { first: u16, second: u16, third: u16? = none }
 // `proper` is for capitalized words that don't look like anyone's name.
 pub type Kind = name(Who) | cue(Cue) | count(u16) | score(Score) | proper | word | mark
 
-// `start` and `end` are bytes of the sentence. `is_committees` says that the piece tells of a
-// committee's vote, and not the council's.
-pub data Piece { kind: Kind, key: Text, start: Int, end: Int, is_committees: Bool = false }
+// `start` and `end` are bytes of the sentence. `is_group` is for a caucus, a party or the
+// opposition, and `is_committees` says that the piece tells of a committee's vote, and not the
+// council's.
+pub data Piece {
+  kind: Kind,
+  key: Text,
+  start: Int,
+  end: Int,
+  is_group: Bool = false,
+  is_committees: Bool = false,
+}
 
 pub fn Piece.cue(self) -> Cue? {
   if @kind is :cue(cue) { cue } else { none }
@@ -32,6 +40,11 @@ pub fn Piece.is_question(self) -> Bool { @kind is :cue(:motion | :amendment) }
 pub fn Piece.is_outcome(self) -> Bool { @kind is :cue(:passed | :failed | :withdrawn) }
 pub fn Piece.is_tally(self) -> Bool { @kind is :score(_) | :cue(:unanimous) }
 pub fn Piece.is_vote_word(self) -> Bool { @key is "vote" | "votes" | "voted" | "voting" }
+
+// "Left before the vote" is an absence, and a departure too.
+pub fn Piece.is_departure(self) -> Bool {
+  @cue() == :left or (@cue() == :absent and @key.starts_with("left"))
+}
 
 pub fn Piece.choice(self) -> Choice? {
   match @kind {

@@ -6,6 +6,7 @@ import ./attendance { read_attendance }
 import ./business { read_proposal, read_reference, wording }
 import ./clauses { split_clauses, take_asides, take_quoted, take_talk }
 import ./committees { mark_committee_votes }
+import ./companions { possible_companions }
 import ./exceptions { find_exceptions, stands_for_all }
 import ./lexicon { Lexicon }
 import ./marking { mark_pieces }
@@ -38,14 +39,21 @@ pub fn read_sentence(take sentence: Sentence, lexicon: Lexicon) -> Reading {
   for whole in split_clauses(mark_committee_votes(mark_pieces(sentence.text, lexicon))) {
     var clause = whole
     asides = take_asides(edit clause)
-    passages.push(read_clause(sentence.text, clause))
+    passages.push(
+      read_clause(
+        sentence.text,
+        clause,
+        passages.flat_map(passage => leavers(passage.clause, passage.findings)),
+      )
+    )
     for aside in asides { passages.push(read_aside(sentence.text, aside)) }
   }
 
   Reading { sentence, passages }
 }
 
-fn read_clause(text: Str, take clause: Clause) -> Passage {
+// `gone` are those who left in the sentence's earlier clauses.
+fn read_clause(text: Str, take clause: Clause, gone: [Who]) -> Passage {
   whole_wording = wording(text, clause, 0)
   talk = take_talk(edit clause)
   var findings = List<Finding>()
@@ -56,6 +64,7 @@ fn read_clause(text: Str, take clause: Clause) -> Passage {
 
   councils = clause.without_committee()
   findings += read_attendance(clause, :narrative) + read_voting(councils) + committee_vote(clause)
+  findings += unexplained_companions(clause, findings, gone)
   findings += unexplained_names(councils, findings)
   findings += unexplained_exceptions(councils, findings)
   findings.sort_by(finding => (not describes_the_room(finding.statement), finding.at))
@@ -93,6 +102,32 @@ fn committee_vote(clause: Clause) -> List<Finding> {
 // In "It passed, with Wu absent", the absence comes before the vote though it's written after.
 fn describes_the_room(statement: Statement) -> Bool {
   statement is :attendance(:present | :absent | :all_present, _)
+}
+
+fn leavers(clause: Clause, findings: [Finding]) -> List<Who> {
+  findings
+    .filter(finding => clause.at(finding.at).is_departure())
+    .flat_map(finding => people_in(finding.statement))
+}
+
+// In "Wu left after a word with Tsai", and in "Wu left; Tsai followed", Tsai may have gone too.
+fn unexplained_companions(clause: Clause, findings: [Finding], gone: [Who]) -> List<Finding> {
+  // The "for" of "left to fetch Tsai for the motion" explains nothing.
+  sure = findings.filter(
+    finding => clause.at(finding.at).key != "for" or is_surely_a_vote(clause, [finding])
+  )
+  departure = sure.first_where(finding => clause.at(finding.at).is_departure())
+  if departure is none and (gone.is_empty() or not sure.is_empty()) { return [] }
+
+  at = departure?.at else 0
+  is_after_official = (leavers(clause, sure) + gone).all(who => who == :outsider)
+  explained = sure.flat_map(finding => people_in(finding.statement)) + gone
+  possible_companions(clause, at, is_after_official)
+    .filter(who => not explained.has(who))
+    .map(who => Finding {
+      statement: :attendance(if who == :someone { :left } else { :maybe_left }, [who]),
+      at,
+    })
 }
 
 // In "It passed unanimously, despite Wu", something is being said about Wu's vote.

@@ -24,7 +24,7 @@ const helping_words: List<Text> = [
 const words_after_verb: List<Text> = [
   "at", "before", "after", "during", "early", "late", "earlier", "later", "shortly", "briefly",
   "again", "in", "on", "from", "with", "without", "when", "while", "because", "and", "but", "was",
-  "were", "by", "vote", "votes",
+  "were", "by", "vote", "votes", "followed", "accompanied", "together", "along",
 ]
 
 pub fn is_helping_word(piece: Piece) -> Bool { helping_words.has(piece.key) }
@@ -92,7 +92,7 @@ fn subject_before(clause: Clause, at: Int) -> Subject? {
 }
 
 // Whether the list belongs to the words before it, as in "a question from Wu" or "thanked Wu".
-fn is_object(clause: Clause, list: NameList) -> Bool {
+pub fn is_object(clause: Clause, list: NameList) -> Bool {
   (earlier, previous) = (clause.at(list.first - 2), clause.at(list.first - 1))
   if previous.key == "with" { return earlier.kind == :word and not earlier.is_vote_word() }
   previous.key is "by" | "of" | "to" | "from" | "for" | "on" | "at" | "in" | "except" | "nor"

@@ -1,5 +1,6 @@
 // Reads what a clause says about a vote: its result, its tally and the members who are named.
 import ../counting/evidence { Choice }
+import ./companions { with_companions }
 import ./pieces { Clause, Piece }
 import ./statements { Finding, VoteFact }
 import ./subjects { colon_after, find_subject, has_other_object, is_helping_word }
@@ -83,7 +84,7 @@ fn choice_facts(clause: Clause, at: Int, choice: Choice) -> List<VoteFact> {
   var facts = List<VoteFact>()
   if count is some(number) { facts.push(:counted(choice, number)) }
   if find_subject(clause, at) is some(subject) and (count is none or subject.people != [:someone]) {
-    facts.push(:named(choice, subject))
+    facts.push(:named(choice, with_companions(clause, at, subject)))
   }
 
   facts
