@@ -1,6 +1,6 @@
 // Clerks use "dissenting" for either side of a question that failed.
 import ../counting/evidence { Counts }
-import ./five { answers, answers_on_fares, meeting_on_fares }
+import ./five { answers, answers_on_fares, meeting_on_fares, those, write_names }
 
 test "a dissent from a failed question records no vote" {
   meeting = meeting_on_fares("The motion failed 1-4, with Councilor Wu dissenting.")
@@ -9,3 +9,50 @@ test "a dissent from a failed question records no vote" {
 }
 
 expect answers_on_fares("The motion passed 4-1, with Councilor Wu dissenting.") == ("yyyyN", [])
+
+// RESULT has the outcome and the tally. The number is that of the sentence with the word in it.
+const layouts: List<(Text, Int)> = [
+  ("The motion RESULT, with NAMES DOING.", 3),
+  ("With NAMES DOING, the motion RESULT.", 3),
+  ("The motion RESULT; NAMES DID.", 3),
+  ("The motion RESULT. NAMES DID.", 4),
+  ("The motion RESULT.\nThose DOING: NAMES", 4),
+  ("Those DOING: NAMES\n\nThe motion RESULT.", 3),
+  ("The motion RESULT, with COUNT DOING (NAMES).", 3),
+]
+
+fn write_vote(layout: Str, result: Str, members: [Int], doing: Str, did: Str) -> Text {
+  layout
+    .replace("RESULT", result)
+    .replace("NAMES", write_names(members, true))
+    .replace("COUNT", "{members.size}")
+    .replace("DOING", doing)
+    .replace("DID", did)
+}
+
+test "a dissenter is never put on the winning side" (is_loser: [Bool; 5], has_passed: Bool) {
+  losers = those(is_loser).first_items(2)
+  if losers.is_empty() { return }
+
+  (layout, sentence) = each(layouts)
+  (few, many) = (losers.size, 5 - losers.size)
+  result = if has_passed { "passed {many}-{few}" } else { "failed {few}-{many}" }
+  meeting = meeting_on_fares(write_vote(layout, result, losers, "dissenting", "dissented"))
+  if has_passed {
+    truth = List.filled_by(5, member => if losers.has(member) { "N" } else { "y" }).join("")
+    expect answers(meeting) == (truth, [])
+  } else {
+    expect answers(meeting) == ("?????", [(:unclear_voters, sentence)])
+    expect meeting.votes[0].reckoning.tally == :counted(Counts { yes: u16(few), no: u16(many) })
+  }
+}
+
+test "“opposed” and “against” mean No when a question fails" (is_in_favor: [Bool; 5]) {
+  in_favor = those(is_in_favor).first_items(2)
+  opposed = [0, 1, 2, 3, 4].filter(member => not in_favor.has(member))
+  (doing, did) = each(("opposed", "were opposed"), ("against", "voted against"))
+  business =
+    write_vote(each(layouts).0, "failed {in_favor.size}-{opposed.size}", opposed, doing, did)
+  truth = List.filled_by(5, member => if opposed.has(member) { "N" } else { "y" }).join("")
+  expect answers_on_fares(business) == (truth, [])
+}
