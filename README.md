@@ -27,6 +27,7 @@ The reader goes by phrases and a few rules of word order, and doesn't understand
   - A flagged member holds back deduction until the minutes place them again by name. After a group's departure that's every member, since the roster's parties aren't used to guess who went.
   - A group is known by a word such as "caucus", "party", "bloc" or "the opposition", or by a party's name on the roster.
   - "Tsai followed" in a sentence of its own isn't read, and is only underlined. Nor is a member who is named before the departure, as in "After a word with Tsai, Wu left", taken to have gone.
+- **"Dissenting" and "dissented" record no vote on a question that failed,** since clerks use them for either side. The sentence is flagged as unclear, and nothing is deduced, even where the tally would show which side was meant. That covers a count such as "one dissenting" too. When the question passed, they mean No. If no result is stated, they mean No unless the tally is like 1-4 or 2-2. "Opposed" and "against" always mean No.
 
 ## The rules that it keeps
 

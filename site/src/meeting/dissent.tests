@@ -1,6 +1,8 @@
 // Clerks use "dissenting" for either side of a question that failed.
 import ../counting/evidence { Counts }
-import ./five { answers, answers_on_fares, meeting_on_fares, those, write_names }
+import ../text/phrases { Phrasebook }
+import ./five { answers, answers_on_fares, five, meeting_on_fares, those, write_names }
+import ./meeting { reconstruct }
 
 test "a dissent from a failed question records no vote" {
   meeting = meeting_on_fares("The motion failed 1-4, with Councilor Wu dissenting.")
@@ -55,4 +57,23 @@ test "“opposed” and “against” mean No when a question fails" (is_in_favo
     write_vote(each(layouts).0, "failed {in_favor.size}-{opposed.size}", opposed, doing, did)
   truth = List.filled_by(5, member => if opposed.has(member) { "N" } else { "y" }).join("")
   expect answers_on_fares(business) == (truth, [])
+}
+
+test "the result may come later, or show only in the tally" {
+  expect answers_on_fares("The vote was 1-4, with Wu dissenting. The motion failed.")
+    == ("?????", [(:unclear_voters, 3)])
+  expect answers_on_fares("The vote was 1-4, with Wu dissenting.").0 == "?????"
+  expect answers_on_fares("The vote was 4-1, with Wu dissenting.").0 == "????N"
+}
+
+test "a dissent holds back deduction, and leaves the other names as they are" {
+  business = "The motion failed 1-4, with Wu dissenting. Lin, Chen, Huang and Tsai voted against."
+  expect answers_on_fares(business) == ("NNNN?", [(:unclear_voters, 3)])
+}
+
+test "the rule holds for a volunteer who has changed the phrases for No" {
+  var phrasebook = Phrasebook()
+  phrasebook.teach(:no, "in dissent")
+  minutes = "The motion failed 1-4, with Wu {each("dissenting", "in dissent")}."
+  expect answers(reconstruct(minutes, five, phrasebook)) == ("?????", [(:unclear_voters, 1)])
 }

@@ -12,7 +12,7 @@ import ./doorkeeper { Doorkeeper, Movement }
 import ./flags { Flag }
 import ./hindsight { apply_hindsight }
 import ./record { LosingOrder, Record, Taken }
-import ./teller { Teller, add_fact }
+import ./teller { Teller, add_fact, read_dissents }
 import ./votes { Vote, settle }
 
 pub data Meeting {
@@ -55,6 +55,8 @@ pub fn reconstruct(
     for passage in reading.passages { clerk.follow(reading, passage) }
     clerk.look_back(reading)
   }
+
+  for _, edit record in clerk.teller.records { read_dissents(edit record) }
 
   records = clerk.teller.records.values()
   votes = settle_all(records, order)
@@ -125,7 +127,7 @@ fn Clerk.adjourn(edit self) {
 fn Clerk.note_vote(edit self, question: Int, fact: VoteFact, sentence: Int) {
   edit record = @teller.records.get_or_insert(question, Record { question })
   add_fact(edit record, fact, sentence)
-  if record.taken is none and fact is not :named(_, _) {
+  if record.taken is none and fact is not :named(_, _) | :dissent(:named(_, _)) {
     record.taken = Taken { sentence, room: @doorkeeper.room }
     record.doubts += @doorkeeper.doubts()
   }

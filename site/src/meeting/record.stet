@@ -3,7 +3,7 @@ import json { Json }
 
 import ../counting/evidence { Choice, Counts, Tally }
 import ../reading/pieces { Score }
-import ../reading/statements { Outcome }
+import ../reading/statements { Outcome, VoteFact }
 import ./flags { Flag }
 import ./room { Room }
 
@@ -27,6 +27,8 @@ pub data Record {
   namings: List<Naming> = [],
   // Sentences that give a vote to someone with no name, such as "the Speaker".
   nameless: List<Int> = [],
+  // What "dissenting" seems to say, and where. It waits here until the result is known.
+  dissents: List<(VoteFact, Int)> = [],
   sentences: List<Int> = [],
   doubts: List<Flag> = [],
 }

@@ -126,6 +126,24 @@ pub fn add_fact(edit record: Record, fact: VoteFact, sentence: Int) {
     :counted(choice, count) => record.figures.push((:counted(choice, count), sentence))
     :unanimous => record.figures.push((:unanimous, sentence))
     :named(choice, subject) => add_names(edit record, choice, subject, sentence)
+    :dissent(if_passed) => record.dissents.push((if_passed, sentence))
+  }
+}
+
+// When a question fails, clerks call either side the dissenters.
+pub fn read_dissents(edit record: Record) {
+  has_failed = if record.outcome is some(outcome) {
+    outcome == :failed
+  } else {
+    record.figures.any(((figure, _)) => figure is :score(score) and score.first <= score.second)
+  }
+
+  for (fact, sentence) in replace(edit record.dissents, []) {
+    if has_failed {
+      record.doubts.push(Flag { problem: :unclear_voters, sentence })
+    } else {
+      add_fact(edit record, fact, sentence)
+    }
   }
 }
 

@@ -13,7 +13,7 @@ import ./marking { mark_pieces }
 import ./pieces { Clause, Piece, Who }
 import ./statements { Finding, Statement }
 import ./subjects { Subject }
-import ./voting { is_surely_a_vote, read_voting }
+import ./voting { is_surely_a_vote, mark_dissents, read_voting }
 
 // A clause, and what was found in it, in the order in which that takes effect.
 pub data Passage {
@@ -76,11 +76,13 @@ fn read_clause(text: Str, take clause: Clause, gone: [Who]) -> Passage {
   }
 
   clause.pieces += talk.pieces
+  findings = mark_dissents(clause, findings)
   Passage { clause, wording: whole_wording, reference, findings, is_surely_a_vote: is_vote }
 }
 
 fn read_aside(text: Str, take clause: Clause) -> Passage {
-  findings = read_attendance(clause, :aside) + read_voting(clause.without_committee())
+  findings =
+    read_attendance(clause, :aside) + mark_dissents(clause, read_voting(clause.without_committee()))
   Passage {
     wording: wording(text, clause, 0),
     clause,
@@ -173,6 +175,7 @@ pub fn people_in(statement: Statement) -> List<Who> {
     :attendance(_, people) => people
     :headcount(_, _) | :vote(:counted(_, _)) => [:someone]
     :vote(:named(_, subject)) => subject.people
+    :vote(:dissent(fact)) => people_in(:vote(fact))
     else => []
   }
 }

@@ -11,6 +11,7 @@ pub table Outcome | label: Str {
   withdrawn       | "Withdrawn or put off"
 }
 
+// A `dissent` holds what the words mean if the question passed, which may not be known yet.
 pub type VoteFact =
   | outcome(Outcome)
   | score(Score)
@@ -18,6 +19,7 @@ pub type VoteFact =
   | unanimous
   | consent
   | named(Choice, Subject)
+  | dissent(VoteFact)
 
 pub type Statement =
   | attendance(Change, List<Who>)

@@ -31,6 +31,20 @@ pub fn is_surely_a_vote(clause: Clause, findings: [Finding]) -> Bool {
   })
 }
 
+// The word is told by its spelling, since a volunteer's saved phrases have it among those for No.
+pub fn mark_dissents(clause: Clause, findings: [Finding]) -> List<Finding> {
+  findings.map(finding => {
+    piece = clause.at(finding.at)
+    if piece.choice() == :no
+        and piece.key.contains("dissent")
+        and finding.statement is :vote(fact) {
+      Finding { ..finding, statement: :vote(:dissent(fact)) }
+    } else {
+      finding
+    }
+  })
+}
+
 fn is_worded_as_vote(clause: Clause, at: Int) -> Bool {
   clause.at(at - 1).is_vote_word()
     or colon_after(clause, at) is not none

@@ -42,6 +42,7 @@ fn tone_of(statement: Statement) -> Tone {
     :proposed(_) | :committee_vote(_) => :business
     :vote(:named(:yes, _) | :counted(:yes, _)) => :yes
     :vote(:named(:no, _) | :counted(:no, _)) => :no
+    :vote(:dissent(fact)) => tone_of(:vote(fact))
     :vote(_) => :tally
   }
 }

@@ -22,6 +22,7 @@ fn paraphrase_fact(fact: VoteFact, members: [Member]) -> Text {
       "Tally: {score.first} to {score.second}{score.third.map(third => " to {third}") else ""}"
     :counted(choice, count) => "Tally: {count} {choice.phrase}"
     :unanimous => "Tally: unanimous"
+    :dissent(if_passed) => "{paraphrase_fact(if_passed, members)}, unless the question failed"
     :consent => "No vote was counted"
     :named(_, subject) if subject.footing == :unclear =>
       "Unclear vote: {list_people(subject.people, members)}"
