@@ -1,5 +1,5 @@
 // A list of names gives the same votes and flags, whether it's on one line or several.
-import ./five { answers, five, meeting_on_fares }
+import ./five { answers, five, meeting_on_fares, pick, those, write_names }
 import ./meeting { Meeting, reconstruct }
 
 fn cites_name(meeting: Meeting, member: Int) -> Bool {
@@ -32,4 +32,93 @@ test "a list ends at the first line that holds anything but names" {
     Councilor Lin thanked the staff.
     """
   expect answers(reconstruct(minutes, five)) == ("yyyN-", [])
+}
+
+type Standing = yes | no | abstain | absent
+type Bullet = bare | dash | dot | number | bracket | letter
+
+data Layout {
+  bullet: Bullet,
+  has_titles: Bool,
+  starts_beside_label: Bool,
+  is_double_spaced: Bool,
+  ending: u8,
+}
+
+fn write_bullet(bullet: Bullet, place: Int) -> Text {
+  match bullet {
+    :bare => ""
+    :dash => "- "
+    :dot => "  •\t"
+    :number => "{place + 1}. "
+    :bracket => "({place + 1}) "
+    :letter => "{"abcdef"[place..=place]}) "
+  }
+}
+
+fn write_list(label: Str, names: [Text], layout: Layout, is_one_line: Bool) -> Text {
+  if names.is_empty() { return "" }
+  if is_one_line { return "{label} {names.join(", ")}\n" }
+
+  var text = "{label}"
+  for place, name in names {
+    if place == 0 and layout.starts_beside_label {
+      text.add(" {name}")
+      continue
+    }
+
+    text.add(if layout.is_double_spaced { "\n\n" } else { "\n" })
+    text.add(write_bullet(layout.bullet, place) + name)
+    if place + 1 < names.size { text.add(pick(["", "", ",", ";"], layout.ending)) }
+  }
+
+  "{text}\n"
+}
+
+// `stranger` is where a name that isn't on the roster is listed, and `miscount` spoils the tally.
+data Roll { standings: [Standing; 5], stranger: Standing?, miscount: Bool, afterword: u8 }
+
+fn write_roll(roll: Roll, layout: Layout, is_one_line: Bool) -> Text {
+  var lists = List<Text>()
+  for (label, standings) in [
+    ("Present:", [Standing.yes, :no, :abstain].list()),
+    ("Absent:", [Standing.absent].list()),
+    ("Ayes:", [Standing.yes].list()),
+    ("These members voted against:", [Standing.no].list()),
+    ("Abstaining:", [Standing.abstain].list()),
+  ] {
+    members = those(roll.standings.map(standing => standings.has(standing)))
+    var names = members.map(member => write_names([member], layout.has_titles))
+    if roll.stranger is some(standing) and standings.has(standing) { names.push("Kao Shu-chen") }
+    lists.push(write_list(label, names, layout, is_one_line))
+  }
+
+  yes = roll.standings.count(standing => standing == :yes) + if roll.miscount { 1 } else { 0 }
+  no = roll.standings.count(standing => standing == :no)
+  afterword = pick(["", "Councilor Lin thanked the staff.\n", "New Business\n"], roll.afterword)
+  result = "The motion {if yes > no { "passed" } else { "failed" }} {yes}-{no}.\n"
+  [
+    lists[0],
+    lists[1],
+    afterword,
+    "Motion 1: Fares\n",
+    result,
+    lists[2],
+    lists[3],
+    lists[4],
+    afterword,
+  ].join("")
+}
+
+test "a list reads the same on one line as on several" (roll: Roll, layout: Layout) {
+  meeting = reconstruct(write_roll(roll, layout, false), five)
+  expect answers(meeting) == answers(reconstruct(write_roll(roll, layout, true), five))
+
+  truth = roll.standings.map(standing => ["Y", "N", "A", "-"][Int(standing)]).join("")
+  expect answers(meeting).0 == truth
+  expect roll.miscount or roll.stranger is not none or meeting.flags == []
+  for member in 0..5 {
+    cited = meeting.sentence_text(meeting.votes[0].citations(member)[0])
+    expect cited.contains(write_names([member], layout.has_titles))
+  }
 }
