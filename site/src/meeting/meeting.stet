@@ -1,6 +1,7 @@
 // Goes through the minutes in order, and returns all that can be reconstructed from them.
 import ../counting/ballots { Ballot }
 import ../reading/lexicon { Lexicon }
+import ../reading/name_lists { join_name_lists }
 import ../reading/reading { Passage, Reading, read_sentence }
 import ../reading/statements { VoteFact }
 import ../reading/subjects { Subject }
@@ -49,7 +50,8 @@ pub fn reconstruct(
   order: LosingOrder = :unsettled,
 ) -> Meeting {
   lexicon = Lexicon(members, phrasebook)
-  readings = split_sentences(minutes).map(sentence => read_sentence(sentence, lexicon))
+  readings = split_sentences(join_name_lists(minutes, lexicon))
+    .map(sentence => read_sentence(sentence, lexicon))
   var clerk = Clerk { doorkeeper: Doorkeeper(members.size) }
   for reading in readings {
     for passage in reading.passages { clerk.follow(reading, passage) }

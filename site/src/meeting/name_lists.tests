@@ -122,3 +122,46 @@ test "a list reads the same on one line as on several" (roll: Roll, layout: Layo
     expect cited.contains(write_names([member], layout.has_titles))
   }
 }
+
+fn noes(lines: Str) -> Meeting { meeting_on_fares("The motion passed 3-2.\nNoes:{lines}") }
+
+test "other ways to set out a list" {
+  lines = each(
+    "\nTsai\nWu",
+    " 2\nTsai\nWu",
+    "\n1 Tsai.\n2 Wu.",
+    "\ni. Ms. Tsai; and\nii. Mr. Wu",
+    "\n一、Tsai\n二、Wu",
+    "\no Tsai (Green Terrace)\no Wu (Green Terrace)",
+    "\n2 (Tsai, Wu)",
+    "\nTsai\nWu\nBus Fares\nLin Mei-hua",
+    "\n1. Tsai\n2. Wu\n3. Councilor Lin thanked the staff.",
+  )
+  expect answers(noes(lines)) == ("yyyNN", [])
+}
+
+test "wrapped text is still joined" {
+  lines = each(
+    "\nTsai Ya-ting, Wu\nTsung-han",
+    " Tsai Ya-ting, Wu Tsung-\nhan",
+    " Tsai Ya-ting and\nWu Tsung-han. The meeting adjourned.",
+    " Councilor Tsai Ya-ting (of the Green Terrace party, ward 2)\nWu Tsung-han. It was noon.",
+  )
+  expect answers(noes(lines)) == ("yyyNN", [])
+}
+
+test "a name that isn't on the roster is flagged, and the list goes on" {
+  expect answers(noes(each("\nPanay Kacaw (Independent)\nTsai", "\nTsai\nPanay Kacaw")))
+    == ("???N?", [(:unknown_name("Panay Kacaw"), 4)])
+}
+
+expect answers(noes("\nCouncilor Lin thanked the staff.")) == ("?????", [])
+
+test "a number is no tally, even before a name that has more after it" {
+  expect answers(meeting_on_fares("It passed 4-0.\nAbsent:\n2. Wu, who was ill")) == ("yyyy-", [])
+}
+
+test "a list may be of exceptions" {
+  minutes = "All members were present, apart from:\n- Wu\n- Tsai\nThe motion passed unanimously."
+  expect answers(reconstruct(minutes, five)) == ("yyy--", [])
+}

@@ -87,9 +87,11 @@ fn is_whole_sentence(words: [Text], next: Str) -> Bool {
   not (abbreviations.has(stem) or is_initial or is_item_number)
 }
 
-fn has_final_stop(text: Str) -> Bool {
+pub fn has_final_stop(text: Str) -> Bool {
   bare = unicode.split_suffix_where(text, c => c is '"' | '\'' | '”' | '’' | ')').0
   bare.char_list().last() is some('.' | '?' | '!' | '。')
 }
 
-fn starts_in_lower_case(text: Str) -> Bool { text.first_chars(1).char_list().any(unicode.is_lower) }
+pub fn starts_in_lower_case(text: Str) -> Bool {
+  text.first_chars(1).char_list().any(unicode.is_lower)
+}

@@ -1,0 +1,178 @@
+// Puts a list that has a name on each line onto one line, so that it's read and cited as a whole.
+import unicode
+
+import ../text/sentences { has_final_stop, starts_in_lower_case }
+import ../text/tokens { tokenize }
+import ./exceptions { find_exceptions }
+import ./lexicon { Lexicon }
+import ./marking { mark_pieces }
+import ./pieces { Clause, Piece }
+
+// A line without its bullet or its number.
+type Item { text: Text, has_bullet: Bool, pieces: List<Piece> }
+
+// `last` is the latest names that were added to `line`, and is empty until there are some.
+type Joined { line: Text, last: Text, has_names_beside_label: Bool }
+
+pub fn join_name_lists(minutes: Str, lexicon: Lexicon) -> Text {
+  lines: List<Text> = minutes.lines().map(line => "{unicode.trim(line)}")
+  var output = List<Text>(), at = 0
+  while at < lines.size {
+    if open_list(lines.get(at - 1) else "", lines[at], lexicon) is some(opened) {
+      var list = opened
+      at += 1 + list.take_lines(lines[at + 1..], lexicon)
+      output.push(list.line)
+    } else {
+      output.push(lines[at])
+      at += 1
+    }
+  }
+
+  output.join("\n")
+}
+
+// Finds a label such as "Noes:", which may have a count or the first names beside it.
+fn open_list(previous: Str, line: Str, lexicon: Lexicon) -> Joined? {
+  if not line.has(':') and not line.contains("：") { return none }
+  colon = try tokenize(line).last_where(token => token.key == ":")
+  names = unicode.trim(line[colon.end..])
+  item = Item { text: names, has_bullet: false, pieces: mark_pieces(names, lexicon) }
+  is_empty = item.pieces is [] or (item.pieces is [only] and (only.count() else 0) > 0)
+  if not is_empty and (has_final_stop(names) or not item.is_only_names()) { return none }
+
+  wrapped = if starts_in_lower_case(line) { previous } else { "" }
+  label = Clause { pieces: mark_pieces("{wrapped} {line[..colon.end]}", lexicon) }
+  is_roll = label.pieces.any(piece => piece.cue()?.topic is some(:attendance | :voting))
+    or not find_exceptions(label).is_empty()
+  if not is_roll { return none }
+  Joined { line, last: if is_empty { "" } else { names }, has_names_beside_label: not is_empty }
+}
+
+// Adds the lines that belong to the list, and returns how many those are.
+fn Joined.take_lines(edit self, lines: [Text], lexicon: Lexicon) -> Int {
+  var taken = 0
+  for at, line in lines {
+    if line.is_empty() { continue }
+    item = read_item(line, lexicon)
+    is_wrapped = @is_wrapped_into(item, lexicon)
+
+    // After a list that began on its label's line, a few unknown words are likelier to be a title.
+    is_believed = not @has_names_beside_label
+      or is_wrapped
+      or item.has_bullet
+      or item.pieces.any(piece => piece.is_name())
+    if item.is_only_names() and is_believed {
+      @add(item, is_wrapped)
+      taken = at + 1
+      continue
+    }
+
+    if not is_wrapped and not @may_go_on(item) {
+      // A blank line keeps the next one from being taken for wrapped text.
+      @line.add("\n")
+    } else if @last.is_empty() and item.has_bullet and item.starts_with_people() {
+      // The "1." of "1. Wu, who was ill" is no count either.
+      @add(item, is_wrapped)
+      taken = at + 1
+    }
+
+    break
+  }
+
+  taken
+}
+
+// Takes off "-", "•", "1.", "(2)" or "b)". The numbers of "2 members" and "2 (Lin, Wu)" are counts.
+fn read_item(line: Str, lexicon: Lexicon) -> Item {
+  tokens = tokenize(line)
+  var at = tokens.find_where(token => token.is_word) else tokens.size
+  if tokens.get(at + 1) is some(next) and is_numbering(tokens[at].key, next.key) {
+    at += 1 + (tokens[at + 1..].find_where(token => token.is_word) else 0)
+  } else if line.starts_with("(") {
+    at = 0
+  }
+
+  text = line[tokens.get(at)?.start else 0..]
+  Item { text, has_bullet: text.size < line.size, pieces: mark_pieces(text, lexicon) }
+}
+
+// A word processor's hollow bullet is copied as the letter "o".
+fn is_numbering(key: Str, next: Str) -> Bool {
+  if key.to_int() is not none {
+    return next is not "(" | "member" | "members" | "councilors" | "councillors"
+  }
+
+  if key == "o" or (next == "," and "一二三四五六七八九十".contains(key)) { return true }
+  (key.size == 1 or key.bytes.all(c => c is 'i' | 'v' | 'x')) and next is "." | ")"
+}
+
+// A name may have a note in brackets. Capitalized words that aren't known are taken for a name, as
+// they would be on one line, so that a misspelled member is flagged and not passed over.
+fn Item.is_only_names(self) -> Bool {
+  var has_name = false, is_in_brackets = false
+  for at, piece in @pieces {
+    if is_in_brackets or piece.key == "(" {
+      is_in_brackets = piece.key != ")"
+    } else if piece.is_name() or piece.kind == :proper {
+      if is_heading(piece, @has_bullet) { return false }
+      has_name = true
+    } else if piece.key is not "," | ";" | "and" | "the"
+        and (piece.key, at + 1) != (".", @pieces.size) {
+      return false
+    }
+  }
+
+  has_name and not is_in_brackets
+}
+
+fn Item.starts_with_people(self) -> Bool {
+  @pieces.first() is some(first) and (first.is_name() or first.key == "none")
+}
+
+const heading_words: List<Text> = [
+  "agenda", "budget", "committee", "council", "debate", "hearing", "item", "meeting", "order",
+  "report", "result", "staff", "time", "vote",
+]
+
+// Finds "Public Hearing", "Adjournment", "New Business" and "Bus Fares".
+fn is_heading(piece: Piece, has_bullet: Bool) -> Bool {
+  if piece.kind is not :proper | :name(:stranger(_)) { return false }
+  word = piece.key.cut_last(' ').1 else piece.key
+  stem = word.trim_suffix("s")
+  heading_words.has(stem)
+    or ["tion", "sion", "ment", "nes"].any(ending => stem.ends_with(ending))
+    or (piece.kind == :proper and stem != word and not has_bullet)
+}
+
+// Whether the line was broken after "and", before a note, or inside a name, as in "Wu / Tsung-han".
+fn Joined.is_wrapped_into(self, item: Item, lexicon: Lexicon) -> Bool {
+  if @last.ends_with(" and") or item.text.starts_with("and ") { return true }
+  if item.has_bullet { return false }
+  (item.text.starts_with("(") and item.text.contains("),"))
+    or mark_pieces("{@last} {item.text}", lexicon)
+      .any(piece => piece.kind is :name(:member(_)) and piece.start < @last.size < piece.end)
+}
+
+fn Joined.add(edit self, item: Item, is_wrapped: Bool) {
+  if not is_wrapped and not @last.is_empty() {
+    @line.truncate(unicode.split_suffix_where(@line, c => c is ',' | ';' | '.' | '、').0.size)
+
+    // A comma would end the list after "Lin and Wu".
+    @line.add(if @last.contains(" and ") { ";" } else { "," })
+  }
+
+  @line.add(" {item.text}")
+  @last = item.text
+}
+
+// Whether a line that isn't only names may be the rest of the list's sentence.
+fn Joined.may_go_on(self, item: Item) -> Bool {
+  clause = Clause { pieces: item.pieces }
+  if not clause.at(0).is_name() { return @last.is_empty() or starts_in_lower_case(item.text) }
+
+  next = clause.at(clause.skip(0, 1, piece => piece.is_name() or piece.key is "," | "and"))
+  has_own_verb = next.cue() is some(:speech | :moved)
+    or next.key == "spoke"
+    or (next.kind == :word and next.key.ends_with("ed") and next.key != "voted")
+  not has_own_verb and (@last.is_empty() or @last.ends_with(",") or next.key == ".")
+}
