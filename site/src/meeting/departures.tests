@@ -115,6 +115,7 @@ test "companions may be named before the phrase, or go with other phrases" {
     ("Councilor Wu as well as Councilor Tsai left the chamber.", "yyy--"),
     ("Wu left with Tsai at 10:20 a.m., followed by Lin.", "-yy--"),
     ("The Mayor left the chamber with Councilor Tsai.", "yyy-y"),
+    ("The reporters left, followed by Councilor Tsai.", "yyy-y"),
     ("Wu left with Tsai. Wu returned with Tsai.", "yyyyy"),
     ("Wu was absent, as was Tsai.", "yyy--"),
     ("Wu abstained, as did Tsai.", "yyyAA"),
@@ -146,3 +147,8 @@ expect answers_on_fares("Wu left to fetch Tsai for the motion. {unanimous}") == 
 
 expect answers_on_fares("{unanimous} The opposition left before the vote.")
   == ("?????", [(:unclear_attendance, 4)])
+
+test "a companion may be given a party" {
+  companion = each("the opposition Councilor Tsai", "Green Terrace Councilor Tsai")
+  expect answers_on_fares("Wu left with {companion}. {unanimous}") == ("yyy--", [])
+}

@@ -2,6 +2,7 @@
 import ../counting/evidence { Choice }
 import ../reading/council { small_roster }
 import ../text/cues { Cue, usual_phrases }
+import ../text/phrases { Phrasebook }
 import ../text/roster { parse_roster }
 import ./meeting { reconstruct }
 
@@ -72,7 +73,9 @@ test "whatever is reconstructed is what really happened" (events: List<Event>) {
 const odd_words: List<Text> = [
   "Wu", "Chen", "Lin Mei-hua", "Hsieh", "Councilor", "all", "no", "No.", "and", "the", "with", "by",
   "to", "that", "except", "were", "she", "'s", ",", ";", ":", "(", ")", ".", "\n", "-", "2",
-  "nine to two", "Motion", "amendment", "moved", "passed",
+  "nine to two", "Motion", "amendment", "moved", "passed", "but", "other than", "not", "everyone",
+  "who", "committee", "council", "in", "of", "on", "which", "where", "voted", "it", "followed by",
+  "as did", "the opposition", "left", "dissenting", "Noes:\n", "\n1.", "林", "：",
 ]
 
 test "jumbled minutes never stop the reader" (picks: List<(Bool, u8)>) {
@@ -84,5 +87,15 @@ test "jumbled minutes never stop the reader" (picks: List<(Bool, u8)>) {
   })
 
   meeting = reconstruct(words.join(" "), members)
+  for flag in meeting.flags { expect 1 <= flag.sentence <= meeting.readings.size }
+}
+
+// The rules of word order look around each word, and a volunteer can give any word a meaning.
+test "a jumble of joining words never stops the reader" (picks: List<u8>, taught: Cue?) {
+  words = picks.map(pick => odd_words[Int(pick) % odd_words.size])
+  var phrasebook = Phrasebook()
+  if (taught, words.last()) is (some(cue), some(word)) { phrasebook.teach(cue, word) }
+
+  meeting = reconstruct(words.join(" "), members, phrasebook)
   for flag in meeting.flags { expect 1 <= flag.sentence <= meeting.readings.size }
 }

@@ -52,6 +52,10 @@ fn statements_at(clause: Clause, at: Int, cue: Cue, setting: Setting) -> List<St
     is_movement = change is :arrived | :left | :absent
     whole = if is_movement { with_companions(clause, at, subject) } else { subject }
     statements = about_subject(clause, at, change, whole, setting)
+  } else if change == :left {
+    // In "The reporters left, followed by Wu", only the companion is a member.
+    followers = with_companions(clause, at, Subject { people: [], footing: :clear })
+    if not followers.people.is_empty() { statements = about_subject(clause, at, change, followers, setting) }
   }
 
   if change is :left | :absent and setting != :talk and is_about_a_group(clause, at, found) {
@@ -114,7 +118,7 @@ fn about_everyone(clause: Clause, at: Int, setting: Setting) -> List<Statement>?
 // In "all were present and voted in favor, except Wu", the exception may be only to the vote.
 fn those_missing(clause: Clause, at: Int) -> List<Statement> {
   find_exceptions(clause).filter_map(exception => {
-    between = clause.pieces[min(at, exception.at) + 1..max(at, exception.at)]
+    between = clause.pieces[min(at, exception.at)..max(at, exception.at)]
     if at < exception.at and between.any(stands_for_all) { return none }
 
     is_unsure =

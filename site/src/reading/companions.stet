@@ -61,7 +61,7 @@ fn companions_after(clause: Clause, verb: Int, from: Int) -> NameList? {
   // These aren't "left after a word with Tsai", "left with Tsai presiding" or "sided with Tsai".
   is_with = clause.at(link).key == "with"
     and clause.at(verb).choice() is none
-    and clause.pieces[from + 1..link].all(piece => says_when(piece) or says_where(piece))
+    and (every at in from + 1..link { says_when(clause.at(at)) or says_where(clause.at(at)) })
     and (clause.at(link - 1).key != "," or next.key == "")
   if is_with and has_ended { list } else { none }
 }
@@ -90,7 +90,8 @@ fn is_event(piece: Piece) -> Bool {
 fn may_be_members(clause: Clause, at: Int) -> Bool {
   piece = clause.at(at)
   is_alone = clause.at(at - 1).key is "by" | "with" | "did" and clause.at(at + 1).kind == :mark
-  piece.is_name() or is_crowd(piece) or (piece.kind == :proper and is_alone)
+  is_party_of_next = clause.at(at + 1).is_name()
+  piece.is_name() or (is_crowd(piece) and not is_party_of_next) or (piece.kind == :proper and is_alone)
 }
 
 // These may be members, though none is named.
