@@ -55,7 +55,9 @@ fn statements_at(clause: Clause, at: Int, cue: Cue, setting: Setting) -> List<St
   } else if change == :left {
     // In "The reporters left, followed by Wu", only the companion is a member.
     followers = with_companions(clause, at, Subject { people: [], footing: :clear })
-    if not followers.people.is_empty() { statements = about_subject(clause, at, change, followers, setting) }
+    if not followers.people.is_empty() {
+      statements = about_subject(clause, at, change, followers, setting)
+    }
   }
 
   if change is :left | :absent and setting != :talk and is_about_a_group(clause, at, found) {

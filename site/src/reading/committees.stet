@@ -82,10 +82,8 @@ fn is_verb(sentence: Clause, last: Int, at: Int) -> Bool {
 
   // The "opposed" of "passed, with Wu opposed" goes with "passed".
   if piece.choice() is none or piece.key == "for" { return false }
-  lead = sentence.pieces[last + 1..at].last_where(
-    other => is_contrast(other) or other.key is "with" | "who"
-  )
-  if lead is some(word) { word.key != "with" } else { last < 0 or previous.key == "and" }
+  lead = sentence.skip(at, -1, other => not is_contrast(other) and other.key is not "with" | "who")
+  if lead > last { sentence.at(lead).key != "with" } else { last < 0 or previous.key == "and" }
 }
 
 // Returns the place of the strongest joint between two verbs.

@@ -91,7 +91,9 @@ fn may_be_members(clause: Clause, at: Int) -> Bool {
   piece = clause.at(at)
   is_alone = clause.at(at - 1).key is "by" | "with" | "did" and clause.at(at + 1).kind == :mark
   is_party_of_next = clause.at(at + 1).is_name()
-  piece.is_name() or (is_crowd(piece) and not is_party_of_next) or (piece.kind == :proper and is_alone)
+  piece.is_name()
+    or (is_crowd(piece) and not is_party_of_next)
+    or (piece.kind == :proper and is_alone)
 }
 
 // These may be members, though none is named.

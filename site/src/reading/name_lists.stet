@@ -11,8 +11,8 @@ import ./pieces { Clause, Piece }
 // A line without its bullet or its number.
 type Item { text: Text, has_bullet: Bool, pieces: List<Piece> }
 
-// `last` is the latest names that were added to `line`, and is empty until there are some.
-type Joined { line: Text, last: Text, has_names_beside_label: Bool }
+// The `parts` make one line. `last` is the latest names in it, and is empty until there are some.
+type Joined { parts: List<Text>, last: Text, has_names_beside_label: Bool }
 
 pub fn join_name_lists(minutes: Str, lexicon: Lexicon) -> Text {
   lines: List<Text> = minutes.lines().map(line => "{unicode.trim(line)}")
@@ -21,7 +21,7 @@ pub fn join_name_lists(minutes: Str, lexicon: Lexicon) -> Text {
     if open_list(lines.get(at - 1) else "", lines[at], lexicon) is some(opened) {
       var list = opened
       at += 1 + list.take_lines(lines[at + 1..], lexicon)
-      output.push(list.line)
+      output.push(list.parts.join(""))
     } else {
       output.push(lines[at])
       at += 1
@@ -45,7 +45,11 @@ fn open_list(previous: Str, line: Str, lexicon: Lexicon) -> Joined? {
   is_roll = label.pieces.any(piece => piece.cue()?.topic is some(:attendance | :voting))
     or not find_exceptions(label).is_empty()
   if not is_roll { return none }
-  Joined { line, last: if is_empty { "" } else { names }, has_names_beside_label: not is_empty }
+  Joined {
+    parts: ["{line}"],
+    last: if is_empty { "" } else { names },
+    has_names_beside_label: not is_empty,
+  }
 }
 
 // Adds the lines that belong to the list, and returns how many those are.
@@ -69,7 +73,7 @@ fn Joined.take_lines(edit self, lines: [Text], lexicon: Lexicon) -> Int {
 
     if not is_wrapped and not @may_go_on(item) {
       // A blank line keeps the next one from being taken for wrapped text.
-      @line.add("\n")
+      @parts.push("\n")
     } else if @last.is_empty() and item.has_bullet and item.starts_with_people() {
       // The "1." of "1. Wu, who was ill" is no count either.
       @add(item, is_wrapped)
@@ -154,14 +158,14 @@ fn Joined.is_wrapped_into(self, item: Item, lexicon: Lexicon) -> Bool {
 }
 
 fn Joined.add(edit self, item: Item, is_wrapped: Bool) {
-  if not is_wrapped and not @last.is_empty() {
-    @line.truncate(unicode.split_suffix_where(@line, c => c is ',' | ';' | '.' | '、').0.size)
+  if not is_wrapped and not @last.is_empty() and edit @parts.last() is some(part) {
+    part.truncate(unicode.split_suffix_where(part, c => c is ',' | ';' | '.' | '、').0.size)
 
     // A comma would end the list after "Lin and Wu".
-    @line.add(if @last.contains(" and ") { ";" } else { "," })
+    part.add(if @last.contains(" and ") { ";" } else { "," })
   }
 
-  @line.add(" {item.text}")
+  @parts.push(" {item.text}")
   @last = item.text
 }
 

@@ -1,18 +1,15 @@
 // Reads one sentence, without regard to those around it.
-import ../counting/evidence { Choice }
 import ../text/sentences { Sentence }
 import ../meeting/agenda { Reference }
 import ./attendance { read_attendance }
 import ./business { read_proposal, read_reference, wording }
 import ./clauses { split_clauses, take_asides, take_quoted, take_talk }
 import ./committees { mark_committee_votes }
-import ./companions { possible_companions }
-import ./exceptions { find_exceptions, stands_for_all }
 import ./lexicon { Lexicon }
 import ./marking { mark_pieces }
 import ./pieces { Clause, Piece, Who }
 import ./statements { Finding, Statement }
-import ./subjects { Subject }
+import ./unexplained { leavers, unexplained_companions, unexplained_exceptions, unexplained_names }
 import ./voting { is_surely_a_vote, mark_dissents, read_voting }
 
 // A clause, and what was found in it, in the order in which that takes effect.
@@ -35,17 +32,13 @@ pub fn Passage.has_word(self, words: [Text]) -> Bool {
 }
 
 pub fn read_sentence(take sentence: Sentence, lexicon: Lexicon) -> Reading {
-  var passages = List<Passage>()
+  var passages = List<Passage>(), gone = List<Who>()
   for whole in split_clauses(mark_committee_votes(mark_pieces(sentence.text, lexicon))) {
     var clause = whole
     asides = take_asides(edit clause)
-    passages.push(
-      read_clause(
-        sentence.text,
-        clause,
-        passages.flat_map(passage => leavers(passage.clause, passage.findings)),
-      )
-    )
+    passage = read_clause(sentence.text, clause, gone)
+    gone += leavers(passage.clause, passage.findings)
+    passages.push(passage)
     for aside in asides { passages.push(read_aside(sentence.text, aside)) }
   }
 
@@ -106,76 +99,11 @@ fn describes_the_room(statement: Statement) -> Bool {
   statement is :attendance(:present | :absent | :all_present, _)
 }
 
-fn leavers(clause: Clause, findings: [Finding]) -> List<Who> {
-  findings
-    .filter(finding => clause.at(finding.at).is_departure())
-    .flat_map(finding => people_in(finding.statement))
-}
-
-// In "Wu left after a word with Tsai", and in "Wu left; Tsai followed", Tsai may have gone too.
-fn unexplained_companions(clause: Clause, findings: [Finding], gone: [Who]) -> List<Finding> {
-  // The "for" of "left to fetch Tsai for the motion" explains nothing.
-  sure = findings.filter(
-    finding => clause.at(finding.at).key != "for" or is_surely_a_vote(clause, [finding])
-  )
-  departure = sure.first_where(finding => clause.at(finding.at).is_departure())
-  if departure is none and (gone.is_empty() or not sure.is_empty()) { return [] }
-
-  at = departure?.at else 0
-  is_after_official = (leavers(clause, sure) + gone).all(who => who == :outsider)
-  explained = sure.flat_map(finding => people_in(finding.statement)) + gone
-  possible_companions(clause, at, is_after_official)
-    .filter(who => not explained.has(who))
-    .map(who => Finding {
-      statement: :attendance(if who == :someone { :left } else { :maybe_left }, [who]),
-      at,
-    })
-}
-
-// In "It passed unanimously, despite Wu", something is being said about Wu's vote.
-fn unexplained_names(clause: Clause, findings: [Finding]) -> List<Finding> {
-  at = findings.first_where(finding => finding.statement == :vote(:unanimous))?.at else return []
-  explained = findings.flat_map(finding => people_in(finding.statement))
-  people = clause.pieces[at..].filter_map(piece => piece.who())
-  unclear_vote(people.filter(who => not explained.has(who)), :no_vote, at)
-}
-
-// Whoever is excepted from a vote did something else, and only another vote or an absence says
-// what.
-fn unexplained_exceptions(clause: Clause, findings: [Finding]) -> List<Finding> {
-  is_about_all = clause.pieces.any(stands_for_all)
-  excepted = find_exceptions(clause)
-    .filter(exception => is_about_all or exception.names is not none)
-    .flat_map(exception => exception.people(clause))
-  explained = findings
-    .filter(finding => finding.statement is :vote(_) | :attendance(:absent, _))
-    .flat_map(finding => people_in(finding.statement).filter(who => who != :someone))
-  vote_at = findings.first_where(finding => finding.statement is :vote(_))?.at
-  at = vote_at else choice_of_all(clause) else return []
-  people = excepted.filter(who => who != :outsider and not explained.has(who))
-  unclear_vote(people, clause.at(at).choice() else :no_vote, at)
-}
-
-// Finds the vote in "All voted to approve it, except Wu", which names nobody as casting it.
-fn choice_of_all(clause: Clause) -> Int? {
-  whole = try clause.pieces.find_where(stands_for_all)
-  whole
-    + (try clause.pieces[whole..].find_where(
-      piece => piece.key == "voted" or (piece.choice() is not none and piece.key != "for")
-    ))
-}
-
-fn unclear_vote(people: [Who], choice: Choice, at: Int) -> List<Finding> {
-  if people.is_empty() { return [] }
-  [Finding { statement: :vote(:named(choice, Subject { people, footing: :unclear })), at }]
-}
-
 pub fn people_in(statement: Statement) -> List<Who> {
   match statement {
     :attendance(_, people) => people
-    :headcount(_, _) | :vote(:counted(_, _)) => [:someone]
-    :vote(:named(_, subject)) => subject.people
-    :vote(:dissent(fact)) => people_in(:vote(fact))
+    :headcount(_, _) | :vote(:counted(_, _) | :dissent(:counted(_, _))) => [:someone]
+    :vote(:named(_, subject) | :dissent(:named(_, subject))) => subject.people
     else => []
   }
 }

@@ -1,4 +1,5 @@
 import ./council { small_lexicon }
+import ./subjects
 
 fn said(text: Str) -> List<Statement> {
   read_sentence(Sentence { number: 1, paragraph: 0, text }, small_lexicon()).statements()
@@ -20,4 +21,4 @@ expect said("Present: Lin, Wu (on leave).")
 expect said("Lin (yes), Wu (no)") is [:vote(:named(:yes, _)), :vote(:named(:no, _))]
 
 expect said("It passed unanimously, apart from Wu.").last()
-  == :vote(:named(:no_vote, Subject { people: [:member(1)], footing: :unclear }))
+  == :vote(:named(:no_vote, subjects.Subject { people: [:member(1)], footing: :unclear }))

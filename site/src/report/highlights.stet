@@ -41,8 +41,7 @@ fn tone_of(statement: Statement) -> Tone {
     :attendance(_, _) | :headcount(_, _) | :adjourned => :attendance
     :proposed(_) | :committee_vote(_) => :business
     :vote(:named(:yes, _) | :counted(:yes, _)) => :yes
-    :vote(:named(:no, _) | :counted(:no, _)) => :no
-    :vote(:dissent(fact)) => tone_of(:vote(fact))
+    :vote(:named(:no, _) | :counted(:no, _) | :dissent(_)) => :no
     :vote(_) => :tally
   }
 }
