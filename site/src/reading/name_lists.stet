@@ -33,12 +33,12 @@ pub fn join_name_lists(minutes: Str, lexicon: Lexicon) -> Text {
 
 // Finds a label such as "Noes:", which may have a count or the first names beside it.
 fn open_list(previous: Str, line: Str, lexicon: Lexicon) -> Joined? {
-  if not line.has(':') and not line.contains("：") { return none }
+  if not (line.has(':') or line.contains("：")) or has_final_stop(line) { return none }
   colon = try tokenize(line).last_where(token => token.key == ":")
   names = unicode.trim(line[colon.end..])
   item = Item { text: names, has_bullet: false, pieces: mark_pieces(names, lexicon) }
   is_empty = item.pieces is [] or (item.pieces is [only] and (only.count() else 0) > 0)
-  if not is_empty and (has_final_stop(names) or not item.is_only_names()) { return none }
+  if not is_empty and not item.is_only_names() { return none }
 
   wrapped = if starts_in_lower_case(line) { previous } else { "" }
   label = Clause { pieces: mark_pieces("{wrapped} {line[..colon.end]}", lexicon) }

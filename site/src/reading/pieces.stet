@@ -56,19 +56,18 @@ pub fn Piece.choice(self) -> Choice? {
   }
 }
 
+const blank = Piece { kind: :mark, key: "", start: 0, end: 0 }
+
 pub data Clause { pieces: List<Piece> }
 
 // Beyond either end there's a mark with an empty key, so a rule can look around without checking.
-pub fn Clause.at(self, at: Int) -> Piece {
-  if @pieces.get(at) is some(piece) {
-    piece
-  } else {
-    Piece { kind: :mark, key: "", start: 0, end: 0 }
-  }
+pub fn Clause.at(self, at: Int) -> read Piece {
+  if @pieces.get(at) is some(piece) { piece } else { blank }
 }
 
-// Returns the clause with a blank for each piece that tells of a committee's vote.
-pub fn Clause.without_committee(self) -> Clause {
+// Returns the clause with a blank for each piece that tells of a committee's vote, if it has any.
+pub fn Clause.without_committee(self) -> Clause? {
+  if not @pieces.any(piece => piece.is_committees) { return none }
   Clause {
     pieces: @pieces.map(piece => if piece.is_committees {
       Piece { ..piece, kind: :mark, key: "" }

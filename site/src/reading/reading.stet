@@ -50,12 +50,13 @@ fn read_clause(text: Str, take clause: Clause, gone: [Who]) -> Passage {
   whole_wording = wording(text, clause, 0)
   talk = take_talk(edit clause)
   var findings = List<Finding>()
-  if read_proposal(text, clause.without_committee()) is some(proposed) {
+  if read_proposal(text, clause.without_committee() else clause) is some(proposed) {
     _ = take_quoted(edit clause, proposed.wording_at)
     findings.push(Finding { statement: :proposed(proposed.proposal), at: proposed.at })
   }
 
-  councils = clause.without_committee()
+  blanked = clause.without_committee()
+  councils = blanked else clause
   findings += read_attendance(clause, :narrative) + read_voting(councils) + committee_vote(clause)
   findings += unexplained_companions(clause, findings, gone)
   findings += unexplained_names(councils, findings)
@@ -69,13 +70,14 @@ fn read_clause(text: Str, take clause: Clause, gone: [Who]) -> Passage {
   }
 
   clause.pieces += talk.pieces
-  findings = mark_dissents(clause, findings)
+  mark_dissents(clause, edit findings)
   Passage { clause, wording: whole_wording, reference, findings, is_surely_a_vote: is_vote }
 }
 
 fn read_aside(text: Str, take clause: Clause) -> Passage {
-  findings =
-    read_attendance(clause, :aside) + mark_dissents(clause, read_voting(clause.without_committee()))
+  var findings =
+    read_attendance(clause, :aside) + read_voting(clause.without_committee() else clause)
+  mark_dissents(clause, edit findings)
   Passage {
     wording: wording(text, clause, 0),
     clause,

@@ -32,17 +32,15 @@ pub fn is_surely_a_vote(clause: Clause, findings: [Finding]) -> Bool {
 }
 
 // The word is told by its spelling, since a volunteer's saved phrases have it among those for No.
-pub fn mark_dissents(clause: Clause, findings: [Finding]) -> List<Finding> {
-  findings.map(finding => {
+pub fn mark_dissents(clause: Clause, edit findings: List<Finding>) {
+  for edit finding in findings {
     piece = clause.at(finding.at)
     if piece.choice() == :no
         and piece.key.contains("dissent")
         and finding.statement is :vote(fact) {
-      Finding { ..finding, statement: :vote(:dissent(fact)) }
-    } else {
-      finding
+      finding.statement = :vote(:dissent(fact))
     }
-  })
+  }
 }
 
 fn is_worded_as_vote(clause: Clause, at: Int) -> Bool {

@@ -24,7 +24,7 @@ pub fn runs_of(reading: Reading) -> List<Run> {
 }
 
 fn toned_pieces(passage: Passage) -> List<(Piece, Tone)> {
-  var toned =
+  var toned: List<(Piece, Tone)> =
     passage.findings.map(finding => (passage.clause.at(finding.at), tone_of(finding.statement)))
   people = passage.findings.flat_map(finding => people_in(finding.statement))
   for piece in passage.clause.pieces {
