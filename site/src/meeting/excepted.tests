@@ -1,5 +1,6 @@
 // A member whom a sentence excepts is never given what it says of the rest.
 import ../counting/evidence { Counts }
+import ../text/phrases { Phrasebook }
 import ./five { answers, answers_on_fares, five, pick, those, write_names }
 import ./meeting { Meeting, reconstruct }
 
@@ -36,6 +37,8 @@ test "an exception to a vote is unclear" {
     "Everyone but Councilor Wu voted for it.",
     "All members (apart from Councilor Wu) voted in favor.",
     "All members voted to approve it except Councilor Wu.",
+    "The entire council but Councilor Wu voted for it.",
+    "All members voted in favor, with one exception.",
   )
   expect answers_on_fares("The motion passed 4-1. {sentence}") == ("?????", [(:unclear_voters, 4)])
 }
@@ -110,6 +113,7 @@ test "whoever is excepted from a unanimous result gets no vote" (
 test "an exception is found across brackets, a colon or a reason" {
   opening = each(
     "All members (except Councilors Wu and Tsai) were present.",
+    "All members were present for the vote, except Wu and Tsai.",
     "All members were present; except Wu and Tsai.",
     "All members were present, with the exception of the following members: Wu, Tsai.",
     "All members were present apart from Councilor Wu, who was ill, and Councilor Tsai.",
@@ -136,3 +140,11 @@ expect answers_on_fares("It passed unanimously, with the exception of Wu, who wa
 
 expect answers_on_fares("Not all members were present. The motion passed unanimously.")
   == ("?????", [(:unclear_attendance, 3)])
+
+test "an exception still works for a volunteer who once taught its words" {
+  words = each("with the exception of", "apart from", "other than")
+  var phrasebook = Phrasebook()
+  phrasebook.teach(:absent, words)
+  minutes = "All members were present, {words} Councilor Wu. The motion passed unanimously."
+  expect answers(reconstruct(minutes, five, phrasebook)) == ("yyyy-", [])
+}

@@ -123,8 +123,9 @@ fn those_missing(clause: Clause, at: Int) -> List<Statement> {
     between = clause.pieces[min(at, exception.at)..max(at, exception.at)]
     if at < exception.at and between.any(stands_for_all) { return none }
 
-    is_unsure =
-      between.any(piece => piece.is_outcome() or piece.is_vote_word() or piece.cue() == :left)
+    is_unsure = between.any(
+      piece => piece.is_outcome() or piece.key is "voted" | "voting" or piece.cue() == :left
+    )
     Statement.attendance(if is_unsure { :maybe_left } else { :absent }, exception.people(clause))
   })
 }

@@ -40,7 +40,9 @@ pub fn is_excepted(clause: Clause, at: Int) -> Bool {
 }
 
 pub fn stands_for_all(piece: Piece) -> Bool {
-  piece.who() == :everyone or piece.key is "all" | "every" | "everyone" | "everybody" | "whole"
+  piece.who() == :everyone
+    or piece.key is "all" | "every" | "everyone" | "everybody" | "whole" | "entire" | "rest"
+      | "others"
 }
 
 pub fn exception_at(clause: Clause, at: Int) -> Exception? {
@@ -48,8 +50,11 @@ pub fn exception_at(clause: Clause, at: Int) -> Exception? {
   is_plain = match clause.at(at).key {
     "except" | "excepting" | "excepted" | "excluding" | "barring" => true
     "exception" | "exceptions" => next is "of" | "being" | "was" | "were" | ":"
+      or clause.at(at - 1).key is "one" | "two" | "only" | "sole"
     "apart" | "aside" => next == "from"
     "other" => next == "than"
+    // Each of these is one piece if a volunteer has taught it as a phrase.
+    "except for" | "apart from" | "aside from" | "other than" | "with the exception of" => true
     "not" => next is "counting" | "including"
     "but" | "save" | "besides" | "bar" | "minus" => return loose_exception_at(clause, at)
     else => false
