@@ -41,7 +41,7 @@ These are **proved**, for any attendance, names and tally that have been read:
 
 These are **only tested**:
 
-- Reading the text: names, tallies, arrivals and departures, which vote a sentence is about, and which motion an amendment belongs to. Besides examples, the tests invent meetings, write their minutes and compare what's read with the truth.
+- Reading the text: names, tallies, arrivals and departures, which vote a sentence is about, and which motion an amendment belongs to. Besides examples, the tests invent meetings, write their minutes and compare what's read with the truth. Every rule under "How it reads" is of this kind. The tests draw exceptions, committees' results, departures, dissents and lists from many wordings, but other wordings may still be misread.
 - That no deduction is missed, by trying every way that a small council could vote.
 - The other flags, the citations, the export and all that the page draws, including that each conflict is shown.
 
@@ -57,7 +57,7 @@ In site/src, the text passes through these folders in order.
 | Folder | Its job |
 |-|-|
 | text | Splits sentences and words, and holds the roster and the phrases |
-| reading | Turns one sentence into statements |
+| reading | Joins each list's lines, and turns one sentence into statements |
 | meeting | Follows the statements, tracking the room, the agenda and each vote |
 | counting | Compares names with a tally. possibilities.stet has the main proofs |
 | report | Words, seats and rows for the page and the export |

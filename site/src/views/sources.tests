@@ -80,3 +80,37 @@ test "the volunteer says how a losing tally is written" {
   tab.type(css("#losing-order"), "Seven were against")
   expect tab.texts(css(".tally")) == ["Failed: 4 in favor, 7 against §1"]
 }
+
+test "the page shows a committee's vote, a list and a dissent as they were read" {
+  tab = open_tab("/")
+  tab.click("Paste new minutes")
+  tab.type(
+    "Text of the minutes",
+    """
+      All members were present, apart from Councilor Pan.
+      Motion 1: Fares
+      The Finance Committee approved it unanimously. It passed 3-2, with these members opposed:
+      1. Ho An-an
+      2. Su Wei
+      Motion 2: Parks
+      The motion failed 1-4, with Councilor Ho dissenting.
+      """,
+  )
+  tab.click("Roster")
+  tab.type("Members, one to a line", "Ho An-an\nSu Wei\nPan Yi\nLo Chi\nMa Li\nKe Fan")
+  tab.click("Minutes")
+  tab.click("Done")
+  expect tab.texts(css("#vote-1 dd")) == ["Lo Chi, Ma Li, Ke Fan", "Ho An-an, Su Wei", "Pan Yi"]
+  expect tab.texts(css("#vote-2 dt")) == ["Unknown (5)", "Absent (1)"]
+  expect tab.has_text(css("#sentence-4"), "these members opposed: Ho An-an, Su Wei")
+
+  tab.click(css("#sentence-3"))
+  expect tab.texts(css(".meanings li")) == ["A committee’s vote, which isn’t the council’s"]
+  tab.click("Close")
+  tab.click(css("#sentence-6"))
+  expect tab.texts(css(".meanings li")).last()
+    == "Named as against: Ho An-an, unless the question failed"
+  tab.click("Close")
+  tab.click("Flags 1")
+  expect tab.texts(css(".flag")) == ["Unclear. It isn’t clear whose vote this describes. §6"]
+}
