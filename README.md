@@ -26,7 +26,8 @@ The reader goes by phrases and a few rules of word order, and doesn't understand
 - **Those who leave together are all absent,** as in "Wu left, followed by Tsai", "left with Tsai" or "as did Tsai". Arrivals, absences and named votes are read the same way. Any other member who is named after a departure in its sentence, as in "left after a word with Tsai", is flagged unless the sentence gives them something else to do. A departure by a caucus, a party or the opposition is flagged like one by two unnamed members, and so is its absence. An official's own departure changes nothing.
   - A flagged member holds back deduction until the minutes place them again by name. After a group's departure that's every member, since the roster's parties aren't used to guess who went.
   - A group is known by a word such as "caucus", "party", "bloc" or "the opposition", or by a party's name on the roster.
-  - "Tsai followed" in a sentence of its own isn't read, and is only underlined. Nor is a member who is named before the departure, as in "After a word with Tsai, Wu left", taken to have gone.
+  - "Tsai followed" in a sentence of its own isn't read, and is only underlined.
+  - Tsai is taken to have stayed, with no flag, in "After a word with Tsai, Wu left" and in "The Mayor left after answering Tsai". So is a member who is named only after the sentence has gone on to a result.
 - **"Dissenting" and "dissented" record no vote on a question that failed,** since clerks use them for either side. The sentence is flagged as unclear, and nothing is deduced, even where the tally would show which side was meant. That covers a count such as "one dissenting" too. When the question passed, they mean No. If no result is stated, they mean No unless the tally is like 1-4 or 2-2. "Opposed" and "against" always mean No.
 - **A list with a name on each line reads as it would on one line,** and is shown and cited that way, without its bullets or numbers. It follows a colon, as in "Noes:", and ends at the first line that holds anything but names. A blank line or a note in brackets doesn't end it. Unknown capitalized words are flagged as a name that isn't on the roster, unless they look like a heading such as "New Business".
 
