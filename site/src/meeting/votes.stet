@@ -1,6 +1,6 @@
 // Settles a vote from its record: each member's ballot, what it cites, and what's wrong with it.
 import ../counting/ballots { Ballot, Conflict, Reckoning, reckon }
-import ../counting/evidence { Mention, Seat, Tally, counted_choices }
+import ../counting/evidence { Choice, Mention, Seat, Tally, counted_choices }
 import ./flags { Flag, Problem }
 import ./record { LosingOrder, Naming, Record, Taken }
 import ./room { Room }
@@ -26,7 +26,7 @@ pub fn settle(number: Int, take record: Record, taken: Taken, order: LosingOrder
     List.filled_by(taken.room.places.size, member => seat_of(member, taken.room, record.namings))
   var flags = copy record.doubts
   tally = record.tally(order, edit flags)
-  flags += check_lists(record, tally) + check_result(record, tally, sentence)
+  flags += check_lists(record, seats, tally) + check_result(record, tally, sentence)
 
   reckoning = reckon(seats, tally, flags.any(flag => flag.problem.severity != :note))
   for conflict in reckoning.conflicts {
@@ -64,24 +64,33 @@ fn seat_of(member: Int, room: Room, namings: [Naming]) -> Seat {
 }
 
 // Finds the sides that have fewer names than votes. `reckon` finds those that have more.
-fn check_lists(record: Record, tally: Tally) -> List<Flag> {
-  counted_choices.filter_map(choice => {
-    counted = Int(try tally.count(choice))
-    namings = record.namings.filter(naming => naming.choice == choice)
-    named = Set.of(namings.map(naming => naming.member)).size
-    is_explained =
-      record.doubts.any(doubt => namings.any(naming => naming.sentence == doubt.sentence))
-    if named == 0 or named >= counted or is_explained { return none }
+fn check_lists(record: Record, seats: [Seat], tally: Tally) -> List<Flag> {
+  counted_choices.filter_map(choice => check_list(record, seats, tally, choice))
+}
 
-    is_full = namings.any(naming => naming.is_in_full_list)
-    problem: Problem = if is_full {
-      :short_list(choice, named, counted)
-    } else {
-      :partial_list(choice, named, counted)
-    }
+fn check_list(record: Record, seats: [Seat], tally: Tally, choice: Choice) -> Flag? {
+  namings = record.namings.filter(naming => naming.choice == choice)
+  named = Set.of(namings.map(naming => naming.member)).size
+  is_full = namings.any(naming => naming.is_in_full_list)
 
-    Flag { problem, sentence: namings[0].sentence }
-  })
+  // A unanimous vote has no number, but its roll has to have everyone else who was there.
+  counted = if is_full and tally.unanimous_choice() == choice {
+    named + seats.count(seat => seat.presence == :present and seat.is_open())
+  } else {
+    Int(try tally.count(choice))
+  }
+
+  is_explained =
+    record.doubts.any(doubt => namings.any(naming => naming.sentence == doubt.sentence))
+  if named == 0 or named >= counted or is_explained { return none }
+
+  problem: Problem = if is_full {
+    :short_list(choice, named, counted)
+  } else {
+    :partial_list(choice, named, counted)
+  }
+
+  Flag { problem, sentence: namings[0].sentence }
 }
 
 fn check_result(record: Record, tally: Tally, sentence: Int) -> List<Flag> {
