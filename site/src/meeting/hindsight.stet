@@ -7,20 +7,50 @@ import ./record { Record }
 // `doubts` are those about the room once the passage has been taken into account.
 pub fn apply_hindsight(edit record: Record, reading: Reading, passage: Passage, doubts: [Flag]) {
   sentence = reading.sentence.number
-  looks_ahead = passage.has_word(["rest", "remainder", "next", "after", "thereafter"])
+  is_about_later = looks_ahead(passage)
   for finding in passage.findings {
+    is_on_attendance = passage.clause.at(finding.at).cue() is some(:present | :absent)
     match finding.statement {
       :attendance(_, [:outsider]) => {}
       :headcount(_, _) => record.doubts.extend(doubts)
-      :attendance(:absent, people) if not looks_ahead => {
-        backdate_absence(edit record, people, sentence)
+      :attendance(:absent, people) if not is_about_later => {
+        // "Absent after a fall" gives a reason, but "absent after a quarrel" may give a time.
+        if not passage.has_word(["after"]) {
+          backdate_absence(edit record, people, sentence)
+        } else if not people.all(who => is_known_to_be_out(record, who)) {
+          record.doubts.push(Flag { problem: :unclear_timing, sentence })
+        }
+
         record.doubts.extend(doubts)
       }
       :attendance(:arrived | :left | :maybe_left, _)
         if is_in_past(passage, finding.at) or may_be_out_of_order(reading, record) =>
           record.doubts.push(Flag { problem: :unclear_timing, sentence })
+      :attendance(:maybe_left | :not_all_present, _) if is_on_attendance and not is_about_later =>
+        record.doubts.extend(doubts)
       else => {}
     }
+  }
+}
+
+// Finds "for the rest of the meeting", "after the vote" and "after 10:20".
+fn looks_ahead(passage: Passage) -> Bool {
+  if passage.has_word(["rest", "remainder", "next", "thereafter"]) { return true }
+
+  clause = passage.clause
+  after = clause.pieces.find_where(piece => piece.key == "after") else return false
+  event = clause.at(clause.skip(after, 1, piece => piece.key == "the"))
+  event.is_vote_word()
+    or event.is_question()
+    or event.key.has(':')
+    or event.key is "this" | "that" | "recess" | "break" | "lunch" | "noon"
+}
+
+fn is_known_to_be_out(record: Record, who: Who) -> Bool {
+  if who is :member(member) and record.taken is some(taken) {
+    taken.room.presence(member) == :absent
+  } else {
+    who == :outsider
   }
 }
 

@@ -1,0 +1,34 @@
+import ./five { answers_on_fares }
+
+test "an absence that's unsure holds back the vote that it's written with" {
+  (business, sentence) = each(
+    ("It passed unanimously, with Wu absent due to illness.", 3),
+    ("It passed unanimously. Wu was absent due to illness.", 4),
+    ("It passed unanimously. Lin said Wu was absent.", 4),
+    ("It passed unanimously. Not all members were present.", 4),
+  )
+  expect answers_on_fares(business) == ("?????", [(:unclear_attendance, sentence)])
+}
+
+test "the “after” of a reason doesn't put an absence after the vote" {
+  absence = each("Wu was absent after a fall.", "After a quarrel, Wu left before the vote.")
+  expect answers_on_fares("It passed unanimously. {absence}") == ("?????", [(:unclear_timing, 4)])
+}
+
+expect answers_on_fares("It passed unanimously, with Wu absent after a fall.") == ("yyyy-", [])
+
+test "an absence that begins later leaves the vote as it was" {
+  absence = each(
+    "Wu was absent after the vote.",
+    "After that, Wu was absent.",
+    "Wu was absent after the recess.",
+    "Wu was absent after 10:20.",
+    "Wu was absent for the rest of the meeting.",
+    "Wu was absent for the next vote.",
+  )
+  expect answers_on_fares("It passed unanimously. {absence} Motion 2 passed unanimously.")
+    == ("yyyyy yyyy-", [])
+}
+
+expect answers_on_fares("It passed unanimously. Wu left after a word with Tsai.")
+  == ("yyyyy", [(:unclear_attendance, 4)])
