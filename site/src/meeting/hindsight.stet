@@ -1,8 +1,10 @@
 // A passage that comes with a vote, or just after it, may say who was in the room for that vote.
+// So may a later arrival.
 import ../reading/pieces { Who }
 import ../reading/reading { Passage, Reading }
 import ./flags { Flag }
 import ./record { Record }
+import ./room { Room }
 
 // `doubts` are those about the room once the passage has been taken into account.
 pub fn apply_hindsight(edit record: Record, reading: Reading, passage: Passage, doubts: [Flag]) {
@@ -30,6 +32,20 @@ pub fn apply_hindsight(edit record: Record, reading: Reading, passage: Passage, 
         record.doubts.extend(doubts)
       else => {}
     }
+  }
+}
+
+// The roll at the top often lists the latecomers too. So if someone arrives whom `room` already
+// has inside, they may have missed any vote since they were placed there.
+pub fn doubt_early_presence(edit record: Record, room: Room, arrivals: [Who], sentence: Int) {
+  taken = record.taken else return
+  was_counted = arrivals.any(
+    who => who is :member(member)
+      and room.places[member].whereabouts == :inside
+      and taken.room.places[member] == room.places[member]
+  )
+  if was_counted {
+    record.doubts.push(Flag { problem: :unclear_timing, sentence })
   }
 }
 

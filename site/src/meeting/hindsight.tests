@@ -32,3 +32,18 @@ test "an absence that begins later leaves the vote as it was" {
 
 expect answers_on_fares("It passed unanimously. Wu left after a word with Tsai.")
   == ("yyyyy", [(:unclear_attendance, 4)])
+
+test "the arrival of a member who was thought to be there puts the earlier votes in doubt" {
+  business = """
+    It passed unanimously. Motion 2 passed unanimously.
+    The Mayor spoke. Wu {each("arrived at 10:20", "returned")}. Motion 3 passed unanimously.
+    """
+  expect answers_on_fares(business) == ("????? ????? yyyyy", [(:unclear_timing, 6)])
+}
+
+test "that doubt goes back only to where the member was last placed" {
+  business = "Wu left. It passed 4-0. Wu returned. Motion 2 passed 5-0. Wu arrived."
+  expect answers_on_fares(business) == ("yyyy- ?????", [(:unclear_timing, 7)])
+}
+
+expect answers_on_fares("Wu left. It passed 4-0. Wu arrived and took his seat.") == ("yyyy-", [])

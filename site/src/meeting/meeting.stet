@@ -2,6 +2,7 @@
 import ../counting/ballots { Ballot }
 import ../reading/lexicon { Lexicon }
 import ../reading/name_lists { join_name_lists }
+import ../reading/pieces { Who }
 import ../reading/reading { Passage, Reading, read_sentence }
 import ../reading/statements { VoteFact }
 import ../reading/subjects { Subject }
@@ -11,8 +12,9 @@ import ../text/sentences { split_sentences }
 import ./agenda { Agenda }
 import ./doorkeeper { Doorkeeper, Movement }
 import ./flags { Flag }
-import ./hindsight { apply_hindsight }
+import ./hindsight { apply_hindsight, doubt_early_presence }
 import ./record { LosingOrder, Record, Taken }
+import ./room { Change }
 import ./teller { Teller, add_fact, read_dissents }
 import ./votes { Vote, settle }
 
@@ -88,7 +90,7 @@ fn Clerk.follow(edit self, reading: Reading, passage: Passage) {
   var question: Int? = none
   for finding in passage.findings {
     match finding.statement {
-      :attendance(change, people) => @doorkeeper.note(change, people, number)
+      :attendance(change, people) => @note_attendance(change, people, number)
       :headcount(presence, count) => @doorkeeper.check_headcount(presence, count, number)
       :adjourned => @adjourn()
       :proposed(proposal) => {
@@ -124,6 +126,16 @@ fn Clerk.adjourn(edit self) {
   @doorkeeper.clear_room()
   @agenda.close_all()
   @teller.move_on()
+}
+
+fn Clerk.note_attendance(edit self, change: Change, people: [Who], sentence: Int) {
+  if change == :arrived {
+    for _, edit record in @teller.records {
+      doubt_early_presence(edit record, @doorkeeper.room, people, sentence)
+    }
+  }
+
+  @doorkeeper.note(change, people, sentence)
 }
 
 fn Clerk.note_vote(edit self, question: Int, fact: VoteFact, sentence: Int) {
