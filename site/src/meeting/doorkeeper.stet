@@ -6,6 +6,9 @@ import ./room { Change, Room, uncertain }
 
 pub data Movement { member: Int, change: Change, sentence: Int }
 
+// `sentence` says that one of the `candidates` chairs without a vote.
+type SilentChair { candidates: List<Int>, sentence: Int }
+
 pub type Doorkeeper {
   pub readonly room: Room,
   pub readonly movements: List<Movement> = [],
@@ -13,14 +16,22 @@ pub type Doorkeeper {
   // An unknown name could be any member misspelled, and a wrong headcount could hide anyone's
   // coming or going. So these last until the meeting ends.
   lasting_doubts: List<Flag> = [],
+  silent_chair: SilentChair? = none,
 }
 
 pub fn Doorkeeper.new(member_count: Size) -> Doorkeeper { Doorkeeper { room: Room(member_count) } }
 
 pub fn Doorkeeper.note(edit self, change: Change, people: [Who], sentence: Int) {
-  if change is :chair | :silent_chair { @room.relieve_chair() }
-
   everyone = List.filled_by(@room.places.size, member => member)
+  if change is :chair | :silent_chair {
+    @room.relieve_chair()
+    @silent_chair = if change == :chair {
+      none
+    } else {
+      SilentChair { candidates: candidates_among(people, everyone), sentence }
+    }
+  }
+
   for who in people {
     match who {
       :member(member) => @move(change, [member], sentence)
@@ -36,6 +47,17 @@ pub fn Doorkeeper.note(edit self, change: Change, people: [Who], sentence: Int) 
       :outsider => {}
     }
   }
+}
+
+// "The Speaker" could be anyone, but in "Lin, the Speaker" it's Lin.
+fn candidates_among(people: [Who], everyone: [Int]) -> List<Int> {
+  var named = List<Int>()
+  for who in people {
+    if who is :member(member) { named.push(member) }
+    if who is :one_of(members) { named.extend(members) }
+  }
+
+  if named.is_empty() and people.has(:someone) { everyone } else { named }
 }
 
 // `problem` is flagged if the change leaves anyone's whereabouts in question.
@@ -75,7 +97,16 @@ pub fn Doorkeeper.doubts(self) -> List<Flag> {
   @lasting_doubts + @flags.filter(flag => unsettled.any(place => place.sentence == flag.sentence))
 }
 
+// Returns the sentence about a chair who doesn't vote, if the room may have them as a voter. They
+// may have no clear name, or have gone out and come back.
+pub fn Doorkeeper.hidden_chair(self) -> Int? {
+  chair = try @silent_chair
+  is_hidden = chair.candidates.any(member => @room.places[member].whereabouts == :inside)
+  if is_hidden { chair.sentence } else { none }
+}
+
 pub fn Doorkeeper.clear_room(edit self) {
   @room = Room(@room.places.size)
   @lasting_doubts.clear()
+  @silent_chair = none
 }

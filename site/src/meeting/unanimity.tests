@@ -1,6 +1,9 @@
 // "Unanimously" gives a vote to everyone in the room, so it's the easiest tally to misuse.
 import ../counting/evidence { Choice }
-import ./five { answers_on_fares }
+import ../reading/council { small_roster }
+import ../text/roster { parse_roster }
+import ./five { answers, answers_on_fares, five }
+import ./meeting { reconstruct }
 
 test "nobody is added to the roll of a unanimous vote" {
   (business, ballots, side) = each(
@@ -16,3 +19,37 @@ test "that roll needn't have those who are accounted for" {
 }
 
 expect answers_on_fares("It passed unanimously, with Wu in favor.") == ("yyyyY", [])
+
+test "a chair who doesn't vote, but who isn't identified, holds back a unanimous vote" {
+  chair = each(
+    "The Speaker presided without a vote.",
+    "Lin thanked Wu and presided without a vote.",
+    "Lin presided without a vote. Lin left. Lin returned.",
+  )
+  expect answers_on_fares("{chair} It passed unanimously.") == ("?????", [(:unclear_voters, 3)])
+}
+
+test "so does one who shares a family name" {
+  minutes = "All members were present. Chen presided without a vote. It passed unanimously."
+  expect answers(reconstruct(minutes, parse_roster(small_roster).members))
+    == ("?????", [(:unclear_voters, 2)])
+}
+
+test "a chair who is named, out of the room or relieved holds back nothing" {
+  (chair, ballots) = each(
+    ("Lin, the Speaker, presided without a vote.", "Xyyyy"),
+    ("Lin presided without a vote. Lin left.", "-yyyy"),
+    ("Lin presided without a vote. Lin left. Wu took the chair. Lin returned.", "yyyyy"),
+    ("The Speaker presided without a vote. Lin took the chair without a vote.", "Xyyyy"),
+    ("The Mayor presided without a vote.", "yyyyy"),
+  )
+  expect answers_on_fares("{chair} Motion 1 passed unanimously.") == (ballots, [])
+}
+
+test "nor does the chair of an earlier meeting" {
+  minutes = """
+    The Speaker presided without a vote. The meeting adjourned.
+    All members were present. It passed unanimously.
+    """
+  expect answers(reconstruct(minutes, five)) == ("yyyyy", [])
+}

@@ -92,7 +92,15 @@ fn about_subject(
     or subject.footing == :unclear
     or has_other_object(clause, at)
     or (change == :present and clause.at(at + 1).key is "earlier" | "before")
-  [:attendance(if is_unsure { uncertain(change) } else { change }, subject.people)]
+  if not is_unsure { return [:attendance(change, subject.people)] }
+
+  // Someone chairs without a vote, even if it's unclear who.
+  var statements: List<Statement> = [:attendance(uncertain(change), subject.people)]
+  if change == :silent_chair and setting != :talk {
+    statements.push(:attendance(change, [:someone]))
+  }
+
+  statements
 }
 
 // Reads "All members were present", with its exceptions. Returns none if it's about particular
