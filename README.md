@@ -17,6 +17,7 @@ The reader goes by phrases and a few rules of word order, and doesn't understand
 
 - **"Unanimously" is a tally.** It means that everyone known to be in the room voted alike, apart from those named as abstaining or not voting. "Without objection" counts nobody. If your council uses the word loosely, add it to "No vote was counted" under Phrases.
 - **The chair votes** like any member, unless the minutes say something like "presided without a vote". If your chair never votes, add "presided" to "Chairs without voting". If such a chair isn't clearly named, as with "the Speaker", or has left and come back, each unanimous vote is flagged until the chair is taken again.
+- **A recusal from a motion** may cover its amendments, so a unanimous vote on one is flagged unless it accounts for that member.
 - **"Failed seven to four" is flagged** until you choose a reading under Phrases, since a motion that needs two thirds can fail with a majority.
 - **Too few names are a contradiction** in a list such as "Noes: …". That includes a unanimous vote whose "Ayes: …" leaves out someone in the room. In running text they're only a note.
 - **An absence that's written with a vote, or in the next sentence, counts for that vote,** unless it plainly begins later, as with "after the vote" or "for the rest of the meeting". If it's only hearsay, or its timing is unclear, it's flagged and nothing is deduced.

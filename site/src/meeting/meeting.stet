@@ -61,6 +61,7 @@ pub fn reconstruct(
   }
 
   for _, edit record in clerk.teller.records { read_dissents(edit record) }
+  clerk.teller.carry_recusals(clerk.agenda)
 
   records = clerk.teller.records.values()
   votes = settle_all(records, order)

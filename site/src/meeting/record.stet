@@ -25,7 +25,8 @@ pub data Record {
   is_by_consent: Bool = false,
   figures: List<(Figure, Int)> = [],
   namings: List<Naming> = [],
-  // Sentences that give a vote, or deny one, to someone with no name, such as "the Speaker".
+  // Sentences that may set a member apart in this vote without saying so by name, as with a vote
+  // by "the Speaker", or a recusal from the main motion.
   nameless: List<Int> = [],
   // What "dissenting" seems to say, and where. It waits here until the result is known.
   dissents: List<(VoteFact, Int)> = [],

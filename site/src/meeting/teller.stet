@@ -111,6 +111,24 @@ fn Teller.question_of_detail(self, agenda: Agenda, passage: Passage, sentence: S
   open
 }
 
+// A member who has stood aside from a motion may be standing aside from its amendments too.
+pub fn Teller.carry_recusals(edit self, agenda: Agenda) {
+  recusals = Map.of(
+    @records.values(),
+    record => (record.question, record.namings.filter(naming => naming.choice == :no_vote)),
+  )
+  for question, edit record in @records {
+    taken = record.taken else continue
+    for recusal in recusals.get(agenda.questions[question].root) else continue {
+      is_accounted_for = taken.room.presence(recusal.member) != :present
+        or record.namings.any(naming => naming.member == recusal.member)
+      if recusal.sentence < taken.sentence and not is_accounted_for {
+        record.nameless.push(recusal.sentence)
+      }
+    }
+  }
+}
+
 pub fn add_fact(edit record: Record, fact: VoteFact, sentence: Int) {
   if not record.sentences.has(sentence) { record.sentences.push(sentence) }
   match fact {

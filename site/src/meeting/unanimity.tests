@@ -53,3 +53,19 @@ test "nor does the chair of an earlier meeting" {
     """
   expect answers(reconstruct(minutes, five)) == ("yyyyy", [])
 }
+
+const amended = "Lin moved an amendment to cut them. The amendment passed unanimously"
+
+test "a recusal from a motion may cover its amendment" {
+  expect answers_on_fares("Wu recused himself. {amended}. The motion passed unanimously.")
+    == ("????? yyyyX", [(:unclear_voters, 3)])
+}
+
+test "that's no doubt if the member is accounted for, or stood aside only later" {
+  (business, ballots) = each(
+    ("Wu recused himself and left. {amended}.", "yyyy- yyyy-"),
+    ("Wu recused himself. {amended}, with Wu not voting.", "yyyyX yyyyX"),
+    ("{amended}. The Mayor spoke. Wu did not vote on the main motion.", "yyyyy yyyyX"),
+  )
+  expect answers_on_fares("{business} The motion passed unanimously.") == (ballots, [])
+}
