@@ -26,7 +26,7 @@ test "a caucus's departure is flagged, and an official's changes nothing" {
   expect answers_on_fares("The Mayor left the chamber. {unanimous}") == ("yyyyy", [])
 }
 
-const leavings: List<Text> = [
+pub const leavings: List<Text> = [
   "left",
   "left the chamber",
   "walked out",
@@ -35,7 +35,7 @@ const leavings: List<Text> = [
   "left before the vote",
 ]
 
-const followings: List<Text> = [
+pub const followings: List<Text> = [
   ", followed by", " followed by", ", followed shortly by", " with", " together with",
   ", along with", ", accompanied by", ", as did", ", and so did",
 ]

@@ -51,9 +51,9 @@ const free_words: List<Text> = [
 
 const all_words = free_words + ["but", "but not", "save", "besides"]
 
-type Position = opening | middle | closing | closing_after_comma
+pub type Position = opening | middle | closing | closing_after_comma
 
-fn write_exception(whole: Str, names: Str, deed: Str, position: Position, words: u8) -> Text {
+pub fn write_exception(whole: Str, names: Str, deed: Str, position: Position, words: u8) -> Text {
   match position {
     :opening => {
       opener = pick(free_words, words)

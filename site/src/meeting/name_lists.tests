@@ -35,9 +35,9 @@ test "a list ends at the first line that holds anything but names" {
 }
 
 type Standing = yes | no | abstain | absent
-type Bullet = bare | dash | dot | number | bracket | letter
+pub type Bullet = bare | dash | dot | number | bracket | letter
 
-data Layout {
+pub data Layout {
   bullet: Bullet,
   has_titles: Bool,
   starts_beside_label: Bool,
@@ -56,7 +56,7 @@ fn write_bullet(bullet: Bullet, place: Int) -> Text {
   }
 }
 
-fn write_list(label: Str, names: [Text], layout: Layout, is_one_line: Bool) -> Text {
+pub fn write_list(label: Str, names: [Text], layout: Layout, is_one_line: Bool) -> Text {
   if names.is_empty() { return "" }
   if is_one_line { return "{label} {names.join(", ")}\n" }
 

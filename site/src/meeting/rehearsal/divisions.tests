@@ -1,0 +1,90 @@
+// Takes a vote in an invented meeting, and writes it up.
+import ../../counting/evidence { Choice }
+import ../five { pick, those }
+import ./accounts { Account, Named }
+import ./scribe { Scribe }
+
+pub type Wording = score | spelled | three_way | counts | tally_first | unanimous
+
+// How the members on one side are named.
+pub type Telling = unnamed | attached | apart
+
+// There's a telling for each choice.
+pub data Division { intentions: [Choice; 5], wording: Wording, tellings: [Telling; 4], verb: u8 }
+
+table deeds(choice: Choice) -> (Text, Text) {
+  :yes     => ("in favor", "voted in favor")
+  :no      => ("opposed", "voted against")
+  :abstain => ("abstaining", "abstained")
+  :no_vote => ("not voting", "did not vote")
+}
+
+fn Division.truth(self, scribe: Scribe) -> List<Choice?> {
+  List.filled_by(5, member => {
+    (person, intention) = (scribe.people[member], @intentions[member])
+    if not person.is_inside { return none }
+    if person.told == :chairing { return some(Choice.no_vote) }
+    some(
+      if @wording == :unanimous and intention is :yes | :no { @common_side() } else { intention }
+    )
+  })
+}
+
+fn Division.common_side(self) -> Choice {
+  if @intentions[0] == :no { :no } else { :yes }
+}
+
+// Minutes that call a vote unanimous have to name whoever stood aside.
+fn Division.telling(self, side: Choice) -> Telling {
+  drawn = @tellings[Int(side)]
+  is_needed = @wording == :unanimous and side is :abstain | :no_vote
+  if is_needed and drawn == :unnamed { :attached } else { drawn }
+}
+
+// `subject` is how a sentence refers to the question, as in "The motion".
+pub fn Division.write(self, edit scribe: Scribe, question: Str, subject: Str) -> Account {
+  var account = Account { question, people: scribe.people, truth: @truth(scribe) }
+  sides = Choice.all.map(side => those(account.truth.map(choice => choice == side)))
+  (yes, no, abstain) = (sides[0].size, sides[1].size, sides[2].size)
+
+  has_passed = if @wording == :unanimous { @common_side() == :yes } else { yes > no }
+  verbs: List<Text> = if has_passed {
+    ["passed", "carried", "was adopted", "was approved"]
+  } else {
+    ["failed", "was defeated", "was rejected", "did not pass"]
+  }
+
+  result = "{subject} {pick(verbs, @verb)}"
+  words = ["zero", "one", "two", "three", "four", "five", "six"]
+  var sentence = match @wording {
+    :score => "{result} {yes}-{no}"
+    :spelled => "{result} by a vote of {words[yes]} to {words[no]}"
+    :three_way => "{result} {yes}-{no}-{abstain}"
+    :counts => "{result} with {yes} in favor, {no} against and {abstain} abstentions"
+    :tally_first => "The vote was {yes} to {no}"
+    :unanimous => "{result} unanimously"
+  }
+
+  match @wording {
+    :unanimous => account.unanimous = @common_side()
+    :three_way | :counts => account.counts = [(:yes, yes), (:no, no), (:abstain, abstain)]
+    else => account.counts = [(:yes, yes), (:no, no)]
+  }
+
+  attached = Choice.all
+    .filter(side => @telling(side) == :attached and not sides[Int(side)].is_empty())
+    .map(side => "{scribe.names(sides[Int(side)])} {deeds(side).0}")
+  if not attached.is_empty() { sentence.add(", with {attached.join(" and ")}") }
+  if @wording == :tally_first { scribe.say("{subject} was put to the council.") }
+  scribe.say("{sentence}.")
+
+  for side in Choice.all {
+    members = sides[Int(side)]
+    if members.is_empty() or @telling(side) == :unnamed { continue }
+    if @telling(side) == :apart { scribe.say("{scribe.names(members)} {deeds(side).1}.") }
+    account.names += members.map(member => Named { member, choice: side })
+  }
+
+  if @wording == :tally_first { scribe.say("{result}.") }
+  account
+}

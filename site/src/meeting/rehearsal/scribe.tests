@@ -1,0 +1,94 @@
+// Writes the minutes of an invented meeting, and keeps track of who really is in the room.
+import ../departures { followings, leavings }
+import ../excepted { Position, write_exception }
+import ../five { pick, those, write_names }
+import ../name_lists { Layout, write_list }
+
+pub type MemberId = Int where 0 <= it < 5
+
+// What the minutes have told the reader of a member so far.
+pub type Told = nothing | inside | chairing | outside
+
+pub data Person { is_inside: Bool, told: Told = :nothing }
+
+// A clerk's habits, which last through the meeting.
+pub data Habits { layout: Layout, has_one_line_lists: Bool, has_long_paragraphs: Bool }
+
+pub data Scribe { habits: Habits, people: List<Person>, text: Text = "" }
+
+pub fn Scribe.say(edit self, sentence: Str) {
+  @text.add(sentence)
+  @text.add(if @habits.has_long_paragraphs { " " } else { "\n" })
+}
+
+pub fn Scribe.put_line(edit self, line: Str) { @text = "{@text.trim_end()}\n{line.trim_end()}\n" }
+
+pub fn Scribe.names(self, members: [Int]) -> Text {
+  write_names(members, @habits.layout.has_titles)
+}
+
+pub fn Scribe.put_list(edit self, label: Str, members: [Int]) {
+  if members.is_empty() { return }
+  names = members.map(member => @names([member]))
+  @put_line(write_list(label, names, @habits.layout, @habits.has_one_line_lists))
+}
+
+fn Scribe.tell(edit self, members: [Int], told: Told) {
+  for member in members { @people[member].told = told }
+}
+
+pub type Roll = exceptions(Position, words: u8) | both_lists | present_list | omitted
+
+pub fn Scribe.call_roll(edit self, roll: Roll) {
+  present = those(@people.map(person => person.is_inside))
+  absent = those(@people.map(person => not person.is_inside))
+  match roll {
+    :exceptions(position, words) => @say(
+      if absent.is_empty() {
+        "All members were present."
+      } else {
+        write_exception("All members", @names(absent), "were present", position, words)
+      }
+    )
+    :both_lists | :present_list => @put_list("Present:", present)
+    :omitted => return
+  }
+
+  @tell(present, :inside)
+  if roll == :both_lists { @put_list("Absent:", absent) }
+  if roll != :present_list { @tell(absent, :outside) }
+}
+
+pub fn Scribe.seat_chair(edit self, member: MemberId) {
+  if not @people[member].is_inside { return }
+  @say("Speaker {write_names([member], false)} presided without a vote.")
+  @tell([member], :chairing)
+}
+
+// Those on the same side of the door as `leader` may go through it too.
+pub data Door { leader: MemberId, follows: [Bool; 5], verb: u8, link: u8? }
+
+const arrivals: List<Text> = ["arrived", "returned", "entered the chamber", "arrived at 10:20"]
+
+pub fn Scribe.open_door(edit self, door: Door) {
+  leader = @people[door.leader]
+  if leader.told == :chairing { return }
+  followers = those(door.follows).filter(
+    member => member != door.leader
+      and @people[member].is_inside == leader.is_inside
+      and @people[member].told != :chairing
+  )
+
+  // "Left before the vote" could be about the last vote or the next.
+  departures = leavings.filter(words => not words.contains("vote"))
+  verb = pick(if leader.is_inside { departures } else { arrivals }, door.verb)
+  movers = [Int(door.leader)] + followers
+  if door.link is some(link) and not followers.is_empty() {
+    @say("{@names([door.leader])} {verb}{pick(followings, link)} {@names(followers)}.")
+  } else {
+    @say("{@names(movers)} {verb}.")
+  }
+
+  for member in movers { @people[member].is_inside = not leader.is_inside }
+  @tell(movers, if leader.is_inside { :outside } else { :inside })
+}
