@@ -56,7 +56,7 @@ const committee_voters: List<Text> = [
   "; Councilor Huang voted against",
 ]
 
-data Drawn { committee: u8, verb: u8, tally: u8, voters: u8 }
+pub data Drawn { committee: u8, verb: u8, tally: u8, voters: u8 }
 
 fn fill(pattern: Str, drawn: Drawn) -> Text {
   pattern
@@ -66,6 +66,10 @@ fn fill(pattern: Str, drawn: Drawn) -> Text {
 }
 
 fn as_sentence(words: Str) -> Text { "{words[..1].upper_ascii()}{words[1..]}." }
+
+pub fn write_committee_result(pattern: u8, drawn: Drawn) -> Text {
+  as_sentence(fill(pick(committee_results, pattern), drawn) + pick(committee_voters, drawn.voters))
+}
 
 test "the council's votes are the same with a committee's result as without it" (drawn: Drawn) {
   result = fill(each(committee_results), drawn)

@@ -13,6 +13,8 @@ pub data Account {
   counts: List<(Choice, Int)> = [],
   unanimous: Choice? = none,
   names: List<Named> = [],
+  // Something is said that could be read in two ways.
+  is_unclear: Bool = false,
 }
 
 // A chair who presides without a vote may still be named as casting one.
@@ -57,5 +59,5 @@ fn Account.letter(self, member: Int, possibilities: [List<Choice>]) -> Text {
 
   if given is [only] { return ["Y", "N", "A", "X"][Int(only)] }
   left = Choice.all.filter(choice => possibilities.any(choices => choices[member] == choice))
-  if left is [only] { ["y", "n", "a", "x"][Int(only)] } else { "?" }
+  if left is [only] and not @is_unclear { ["y", "n", "a", "x"][Int(only)] } else { "?" }
 }

@@ -7,16 +7,27 @@ import ./scribe { Scribe }
 pub type Wording = score | spelled | three_way | counts | tally_first | unanimous
 
 // How the members on one side are named.
-pub type Telling = unnamed | attached | apart
+pub type Telling = unnamed | attached | apart | listed
 
-// There's a telling for each choice.
-pub data Division { intentions: [Choice; 5], wording: Wording, tellings: [Telling; 4], verb: u8 }
+// There's a telling for each choice. The clerk may call the losing side the dissenters.
+pub data Division {
+  intentions: [Choice; 5],
+  wording: Wording,
+  tellings: [Telling; 4],
+  verb: u8,
+  says_dissent: Bool,
+}
 
-table deeds(choice: Choice) -> (Text, Text) {
-  :yes     => ("in favor", "voted in favor")
-  :no      => ("opposed", "voted against")
-  :abstain => ("abstaining", "abstained")
-  :no_vote => ("not voting", "did not vote")
+// A side's words in each telling.
+data Words { attached: Text, apart: Text, label: Text }
+
+const dissent = Words { attached: "dissenting", apart: "dissented", label: "Those dissenting:" }
+
+table words_for(choice: Choice) -> Words {
+  :yes     => Words { attached: "in favor", apart: "voted in favor", label: "Ayes:" }
+  :no      => Words { attached: "opposed", apart: "voted against", label: "Noes:" }
+  :abstain => Words { attached: "abstaining", apart: "abstained", label: "Abstaining:" }
+  :no_vote => Words { attached: "not voting", apart: "did not vote", label: "Not voting:" }
 }
 
 fn Division.truth(self, scribe: Scribe) -> List<Choice?> {
@@ -55,10 +66,10 @@ pub fn Division.write(self, edit scribe: Scribe, question: Str, subject: Str) ->
   }
 
   result = "{subject} {pick(verbs, @verb)}"
-  words = ["zero", "one", "two", "three", "four", "five", "six"]
+  numbers = ["zero", "one", "two", "three", "four", "five", "six"]
   var sentence = match @wording {
     :score => "{result} {yes}-{no}"
-    :spelled => "{result} by a vote of {words[yes]} to {words[no]}"
+    :spelled => "{result} by a vote of {numbers[yes]} to {numbers[no]}"
     :three_way => "{result} {yes}-{no}-{abstain}"
     :counts => "{result} with {yes} in favor, {no} against and {abstain} abstentions"
     :tally_first => "The vote was {yes} to {no}"
@@ -71,9 +82,12 @@ pub fn Division.write(self, edit scribe: Scribe, question: Str, subject: Str) ->
     else => account.counts = [(:yes, yes), (:no, no)]
   }
 
+  losers: Choice = if has_passed { :no } else { :yes }
+  words =
+    Choice.all.map(side => if @says_dissent and side == losers { dissent } else { words_for(side) })
   attached = Choice.all
     .filter(side => @telling(side) == :attached and not sides[Int(side)].is_empty())
-    .map(side => "{scribe.names(sides[Int(side)])} {deeds(side).0}")
+    .map(side => "{scribe.names(sides[Int(side)])} {words[Int(side)].attached}")
   if not attached.is_empty() { sentence.add(", with {attached.join(" and ")}") }
   if @wording == :tally_first { scribe.say("{subject} was put to the council.") }
   scribe.say("{sentence}.")
@@ -81,8 +95,16 @@ pub fn Division.write(self, edit scribe: Scribe, question: Str, subject: Str) ->
   for side in Choice.all {
     members = sides[Int(side)]
     if members.is_empty() or @telling(side) == :unnamed { continue }
-    if @telling(side) == :apart { scribe.say("{scribe.names(members)} {deeds(side).1}.") }
-    account.names += members.map(member => Named { member, choice: side })
+    if @telling(side) == :apart {
+      scribe.say("{scribe.names(members)} {words[Int(side)].apart}.")
+    }
+
+    if @telling(side) == :listed { scribe.put_list(words[Int(side)].label, members) }
+    if words[Int(side)] == dissent and not has_passed {
+      account.is_unclear = true
+    } else {
+      account.names += members.map(member => Named { member, choice: side })
+    }
   }
 
   if @wording == :tally_first { scribe.say("{result}.") }

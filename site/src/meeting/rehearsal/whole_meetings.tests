@@ -1,4 +1,5 @@
 // Invents whole meetings, writes their minutes, and compares all that's read with what was meant.
+import ../committee_votes { Drawn, write_committee_result }
 import ../five { five }
 import ../meeting { reconstruct }
 import ../shorthand { letters }
@@ -6,14 +7,50 @@ import ./accounts { Account }
 import ./divisions { Division }
 import ./scribe { Door, Habits, MemberId, Person, Roll, Scribe }
 
-type Event = door(Door) | decision(Division)
+// These may come at any point in the business.
+type Aside = door(Door) | committee(pattern: u8, Drawn)
 
-data Plan {
-  habits: Habits,
-  is_late: [Bool; 5],
-  roll: Roll,
-  silent_chair: MemberId?,
-  events: List<Event>,
+data Amendment { mover: MemberId, is_moved_in_passive: Bool, debate: Asides, division: Division }
+
+// `interval` comes directly after the motion's vote.
+data Item { debate: Asides, amendments: Amendments, division: Division, interval: Asides }
+
+type Asides = List<Aside> where it.size <= 3
+type Amendments = List<Amendment> where it.size <= 3
+type Items = List<Item> where 1 <= it.size <= 4
+
+data Plan { habits: Habits, is_late: [Bool; 5], roll: Roll, silent_chair: MemberId?, items: Items }
+
+fn write_asides(asides: [Aside], edit scribe: Scribe) {
+  for aside in asides {
+    match aside {
+      :door(door) => scribe.open_door(door)
+      :committee(pattern, drawn) => scribe.say(write_committee_result(pattern, drawn))
+    }
+  }
+}
+
+fn Item.write(self, edit scribe: Scribe, motion: Str, edit accounts: List<Account>) {
+  scribe.put_line("{motion}: Bus fares")
+  write_asides(@debate, edit scribe)
+  for at, amendment in @amendments {
+    mover = scribe.names([amendment.mover])
+    scribe.say(
+      if amendment.is_moved_in_passive {
+        "An amendment was moved by {mover}."
+      } else {
+        "{mover} moved an amendment to spare the night buses."
+      }
+    )
+
+    write_asides(amendment.debate, edit scribe)
+    question = "Amendment {at + 1} to {motion}"
+    accounts.push(amendment.division.write(edit scribe, question, "The amendment"))
+  }
+
+  subject = if @amendments.size == 1 { "The motion as amended" } else { "The motion" }
+  accounts.push(@division.write(edit scribe, motion, subject))
+  write_asides(@interval, edit scribe)
 }
 
 // Returns the minutes, and an account of each vote in them.
@@ -23,17 +60,7 @@ fn Plan.write(self) -> (Text, List<Account>) {
   scribe.call_roll(@roll)
   if @silent_chair is some(member) { scribe.seat_chair(member) }
 
-  for event in @events {
-    match event {
-      :door(door) => scribe.open_door(door)
-      :decision(division) => {
-        motion = "Motion {accounts.size + 1}"
-        scribe.put_line("{motion}: Bus fares")
-        accounts.push(division.write(edit scribe, motion, "The motion"))
-      }
-    }
-  }
-
+  for at, item in @items { item.write(edit scribe, "Motion {at + 1}", edit accounts) }
   (scribe.text, accounts)
 }
 
@@ -41,13 +68,14 @@ test "a whole meeting gives just the votes that its minutes settle" (plan: Plan)
   (minutes, accounts) = plan.write()
   meeting = reconstruct(minutes, five)
   expect (minutes, letters(meeting)) == (minutes, accounts.map(account => account.letters()))
-  expect (minutes, meeting.flags) == (minutes, [])
+  expect meeting.flags.all(flag => flag.problem == :unclear_voters)
 
   for at, vote in meeting.votes {
     account = accounts[at]
     expect meeting.agenda.full_name(vote.record.question) == account.question
+    expect (minutes, vote.flags.is_empty()) == (minutes, not account.is_unclear)
 
-    // Whatever is said of a member is what they really did.
+    // Whatever is said of a member is what they really did. Someone who was out did not vote.
     for member, truth in account.truth {
       ballot = vote.ballot(member)
       if ballot == :absent { expect truth is none }
