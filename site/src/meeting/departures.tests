@@ -75,7 +75,7 @@ test "a member who is named after a departure is absent, or else it's flagged" (
   expect (ballots, flags) == ("yyy--", []) or (not ballots.has('y') and flags == held_back)
 }
 
-const groups: List<Text> = [
+pub const groups: List<Text> = [
   "the opposition",
   "the opposition caucus",
   "the ruling party",

@@ -13,6 +13,9 @@ pub data Account {
   counts: List<(Choice, Int)> = [],
   unanimous: Choice? = none,
   names: List<Named> = [],
+  // The sides whose names follow a label such as "Noes:".
+  listed: List<Choice> = [],
+  has_slip: Bool = false,
   // Something is said that could be read in two ways.
   is_unclear: Bool = false,
 }
@@ -29,6 +32,9 @@ fn Account.allows(self, member: Int, choice: Choice) -> Bool {
     return false
   }
 
+  has_size = @unanimous == choice or @counts.any(((side, _)) => side == choice)
+  if has_size and @listed.has(choice) and not given.has(choice) { return false }
+
   side = @unanimous else return true
   choice == side or (choice is :abstain | :no_vote and (told != :inside or not given.is_empty()))
 }
@@ -44,6 +50,8 @@ fn Account.possibilities(self) -> List<List<Choice>> {
     choices => @counts.all(((side, count)) => choices.count(one => one == side) == count)
   )
 }
+
+pub fn Account.is_contradictory(self) -> Bool { @possibilities().is_empty() }
 
 // Returns the letters that shorthand.tests should give this vote.
 pub fn Account.letters(self) -> Text {

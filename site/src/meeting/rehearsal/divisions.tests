@@ -2,12 +2,19 @@
 import ../../counting/evidence { Choice }
 import ../five { pick, those }
 import ./accounts { Account, Named }
-import ./scribe { Scribe }
+import ./scribe { MemberId, Scribe }
 
 pub type Wording = score | spelled | three_way | counts | tally_first | unanimous
 
 // How the members on one side are named.
 pub type Telling = unnamed | attached | apart | listed
+
+// A clerk's or a translator's mistake, which may or may not show.
+pub type Slip =
+  | one_too_many(Choice)
+  | one_too_few(Choice)
+  | extra_name(Choice, MemberId)
+  | lost_name(Choice)
 
 // There's a telling for each choice. The clerk may call the losing side the dissenters.
 pub data Division {
@@ -16,6 +23,7 @@ pub data Division {
   tellings: [Telling; 4],
   verb: u8,
   says_dissent: Bool,
+  slip: Slip?,
 }
 
 // A side's words in each telling.
@@ -52,11 +60,28 @@ fn Division.telling(self, side: Choice) -> Telling {
   if is_needed and drawn == :unnamed { :attached } else { drawn }
 }
 
+// Returns the members and the number that the clerk has for one side.
+fn Division.noted(self, truth: [Choice?], side: Choice) -> (List<Int>, Int) {
+  members = those(truth.map(choice => choice == side))
+  match @slip {
+    some(:one_too_many(spoiled)) if spoiled == side => (members, members.size + 1)
+    some(:one_too_few(spoiled)) if spoiled == side => (members, max(members.size - 1, 0))
+    some(:extra_name(spoiled, extra)) if spoiled == side and not members.has(extra) =>
+      (members + [Int(extra)], members.size)
+    some(:lost_name(spoiled)) if spoiled == side and not members.is_empty() =>
+      (members[1..], members.size)
+    else => (members, members.size)
+  }
+}
+
 // `subject` is how a sentence refers to the question, as in "The motion".
 pub fn Division.write(self, edit scribe: Scribe, question: Str, subject: Str) -> Account {
   var account = Account { question, people: scribe.people, truth: @truth(scribe) }
-  sides = Choice.all.map(side => those(account.truth.map(choice => choice == side)))
-  (yes, no, abstain) = (sides[0].size, sides[1].size, sides[2].size)
+  account.has_slip = @slip is not none
+  account.is_unclear = scribe.people.any(person => person.told == :in_doubt)
+  noted = Choice.all.map(side => @noted(account.truth, side))
+  sides = noted.map(((members, _)) => members)
+  (yes, no, abstain) = (noted[0].1, noted[1].1, noted[2].1)
 
   has_passed = if @wording == :unanimous { @common_side() == :yes } else { yes > no }
   verbs: List<Text> = if has_passed {
@@ -104,6 +129,7 @@ pub fn Division.write(self, edit scribe: Scribe, question: Str, subject: Str) ->
       account.is_unclear = true
     } else {
       account.names += members.map(member => Named { member, choice: side })
+      if @telling(side) == :listed { account.listed.push(side) }
     }
   }
 

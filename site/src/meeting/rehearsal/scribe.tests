@@ -1,5 +1,5 @@
 // Writes the minutes of an invented meeting, and keeps track of who really is in the room.
-import ../departures { followings, leavings }
+import ../departures { followings, groups, leavings }
 import ../excepted { Position, write_exception }
 import ../five { pick, those, write_names }
 import ../name_lists { Layout, write_list }
@@ -7,7 +7,7 @@ import ../name_lists { Layout, write_list }
 pub type MemberId = Int where 0 <= it < 5
 
 // What the minutes have told the reader of a member so far.
-pub type Told = nothing | inside | chairing | outside
+pub type Told = nothing | inside | chairing | outside | in_doubt
 
 pub data Person { is_inside: Bool, told: Told = :nothing }
 
@@ -54,7 +54,7 @@ pub fn Scribe.call_roll(edit self, roll: Roll) {
     :omitted => return
   }
 
-  @tell(present, :inside)
+  @tell(present.filter(member => @people[member].told != :chairing), :inside)
   if roll == :both_lists { @put_list("Absent:", absent) }
   if roll != :present_list { @tell(absent, :outside) }
 }
@@ -91,4 +91,13 @@ pub fn Scribe.open_door(edit self, door: Door) {
 
   for member in movers { @people[member].is_inside = not leader.is_inside }
   @tell(movers, if leader.is_inside { :outside } else { :inside })
+}
+
+// The minutes don't say who is in the group. A chair would have to be seated again afterward, so
+// unanimity.tests has that case.
+pub fn Scribe.walk_out(edit self, leaves: [Bool; 5], group: u8) {
+  if @people.any(person => person.told == :chairing) { return }
+  @say("At noon {pick(groups, group)} walked out.")
+  for member in those(leaves) { @people[member].is_inside = false }
+  @tell(those(@people.map(person => person.told != :outside)), :in_doubt)
 }

@@ -1,4 +1,5 @@
 // Invents whole meetings, writes their minutes, and compares all that's read with what was meant.
+import ../../counting/evidence { Counts, Tally }
 import ../committee_votes { Drawn, write_committee_result }
 import ../five { five }
 import ../meeting { reconstruct }
@@ -8,7 +9,11 @@ import ./divisions { Division }
 import ./scribe { Door, Habits, MemberId, Person, Roll, Scribe }
 
 // These may come at any point in the business.
-type Aside = door(Door) | committee(pattern: u8, Drawn)
+type Aside =
+  | door(Door)
+  | committee(pattern: u8, Drawn)
+  | walkout(leaves: [Bool; 5], group: u8)
+  | roll_call
 
 data Amendment { mover: MemberId, is_moved_in_passive: Bool, debate: Asides, division: Division }
 
@@ -26,6 +31,11 @@ fn write_asides(asides: [Aside], edit scribe: Scribe) {
     match aside {
       :door(door) => scribe.open_door(door)
       :committee(pattern, drawn) => scribe.say(write_committee_result(pattern, drawn))
+      :walkout(leaves, group) => scribe.walk_out(leaves, group)
+      :roll_call => {
+        scribe.say("The roll was called again.")
+        scribe.call_roll(:both_lists)
+      }
     }
   }
 }
@@ -64,21 +74,47 @@ fn Plan.write(self) -> (Text, List<Account>) {
   (scribe.text, accounts)
 }
 
-test "a whole meeting gives just the votes that its minutes settle" (plan: Plan) {
+test "a whole meeting gives just the votes and the flags that its minutes call for" (plan: Plan) {
   (minutes, accounts) = plan.write()
   meeting = reconstruct(minutes, five)
   expect (minutes, letters(meeting)) == (minutes, accounts.map(account => account.letters()))
-  expect meeting.flags.all(flag => flag.problem == :unclear_voters)
 
   for at, vote in meeting.votes {
     account = accounts[at]
     expect meeting.agenda.full_name(vote.record.question) == account.question
-    expect (minutes, vote.flags.is_empty()) == (minutes, not account.is_unclear)
+    expect (minutes, vote.is_contradicted()) == (minutes, account.is_contradictory())
+    expect vote.flags.any(flag => flag.problem.severity == :unclear) == account.is_unclear
+    expect account.has_slip or vote.flags.all(flag => flag.problem.severity == :unclear)
+    expect vote.flags.all(flag => meeting.flags.has(flag))
+    expect vote.reckoning.tally == written_tally(account)
+  }
 
-    // Whatever is said of a member is what they really did. Someone who was out did not vote.
-    for member, truth in account.truth {
+  // Only a walkout is flagged apart from the votes.
+  for flag in meeting.flags {
+    expect meeting.votes.any(vote => vote.flags.has(flag))
+      or (flag.problem == :unclear_attendance
+        and meeting.sentence_text(flag.sentence).starts_with("At noon"))
+  }
+}
+
+fn written_tally(account: Account) -> Tally {
+  if account.unanimous is some(side) {
+    return if side == :yes { :all_in_favor } else { :all_against }
+  }
+
+  counts = Map.of(account.counts, ((side, count)) => (side, u16(count)))
+  :counted(Counts { yes: counts.get(:yes), no: counts.get(:no), abstain: counts.get(:abstain) })
+}
+
+test "where the minutes make no slip, whatever is said of a member is true" (plan: Plan) {
+  (minutes, accounts) = plan.write()
+  for at, vote in reconstruct(minutes, five).votes {
+    if accounts[at].has_slip { continue }
+    for member, truth in accounts[at].truth {
       ballot = vote.ballot(member)
       if ballot == :absent { expect truth is none }
+
+      // Someone who was out did not vote.
       if ballot.choice() is some(choice) { expect choice == (truth else :no_vote) }
     }
   }
