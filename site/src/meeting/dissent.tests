@@ -77,3 +77,12 @@ test "the rule holds for a volunteer who has changed the phrases for No" {
   minutes = "The motion failed 1-4, with Wu {each("dissenting", "in dissent")}."
   expect answers(reconstruct(minutes, five, phrasebook)) == ("?????", [(:unclear_voters, 1)])
 }
+
+test "a dissent keeps its place among the figures and the names" {
+  counted = meeting_on_fares("It passed with one dissenting. The vote was 3-2.")
+  expect answers(counted) == ("?????", [(:two_tallies, 4)])
+  expect counted.votes[0].reckoning.tally.count(:no) == 1
+
+  named = meeting_on_fares("It passed 4-1, with Wu dissenting. Wu abstained.")
+  expect named.votes[0].citations(4) == [3, 4, 1]
+}

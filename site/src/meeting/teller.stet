@@ -163,6 +163,10 @@ pub fn read_dissents(edit record: Record) {
       add_fact(edit record, fact, sentence)
     }
   }
+
+  // What's shown and cited first has to be what the minutes say first.
+  record.figures.sort_by(((_, sentence)) => sentence)
+  record.namings.sort_by(naming => naming.sentence)
 }
 
 fn add_names(edit record: Record, choice: Choice, subject: Subject, sentence: Int) {
