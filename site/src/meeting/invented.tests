@@ -1,10 +1,11 @@
 // Invents meetings whose true votes are known, writes their minutes, and reads them back.
 import ../counting/evidence { Choice }
 import ../reading/council { small_roster }
+import ../report/rows { rows_of }
 import ../text/cues { Cue, usual_phrases }
 import ../text/phrases { Phrasebook }
 import ../text/roster { parse_roster }
-import ./meeting { reconstruct }
+import ./meeting { Meeting, reconstruct }
 
 type MemberId = Int where 0 <= it < 5
 type Style = Int where 0 <= it < 3
@@ -78,6 +79,12 @@ const odd_words: List<Text> = [
   "as did", "the opposition", "left", "dissenting", "Noes:\n", "\n1.", "林", "：",
 ]
 
+fn expect_real_citations(meeting: Meeting) {
+  cited = meeting.flags.map(flag => flag.sentence)
+    + rows_of(meeting).flat_map(row => row.also_cites + [row.sentence_number])
+  for sentence in cited { expect 1 <= sentence <= meeting.readings.size }
+}
+
 test "jumbled minutes never stop the reader" (picks: List<(Bool, u8)>) {
   phrases = Cue.all.flat_map(usual_phrases)
   words = picks.map(((is_phrase, pick)) => if is_phrase {
@@ -86,8 +93,7 @@ test "jumbled minutes never stop the reader" (picks: List<(Bool, u8)>) {
     odd_words[Int(pick) % odd_words.size]
   })
 
-  meeting = reconstruct(words.join(" "), members)
-  for flag in meeting.flags { expect 1 <= flag.sentence <= meeting.readings.size }
+  expect_real_citations(reconstruct(words.join(" "), members))
 }
 
 // The rules of word order look around each word, and a volunteer can give any word a meaning.
@@ -96,6 +102,5 @@ test "a jumble of joining words never stops the reader" (picks: List<u8>, taught
   var phrasebook = Phrasebook()
   if (taught, words.last()) is (some(cue), some(word)) { phrasebook.teach(cue, word) }
 
-  meeting = reconstruct(words.join(" "), members, phrasebook)
-  for flag in meeting.flags { expect 1 <= flag.sentence <= meeting.readings.size }
+  expect_real_citations(reconstruct(words.join(" "), members, phrasebook))
 }

@@ -3,13 +3,15 @@
 import ../../counting/evidence { Choice }
 import ./scribe { Person }
 
-pub data Named { member: Int, choice: Choice }
+pub data Named { member: Int, choice: Choice, sentence: Int }
 
 // All that the minutes say of a vote. `truth` is how each member voted, or none if they were out.
 pub data Account {
   question: Text,
   people: List<Person>,
   truth: List<Choice?>,
+  has_passed: Bool = false,
+  tally_sentence: Int = 0,
   counts: List<(Choice, Int)> = [],
   unanimous: Choice? = none,
   names: List<Named> = [],
@@ -22,7 +24,8 @@ pub data Account {
 
 // A chair who presides without a vote may still be named as casting one.
 fn Account.given(self, member: Int) -> List<Choice> {
-  named = Choice.all.filter(choice => @names.has(Named { member, choice }))
+  named =
+    Choice.all.filter(choice => @names.any(name => (name.member, name.choice) == (member, choice)))
   if named.is_empty() and @people[member].told == :chairing { [:no_vote] } else { named }
 }
 

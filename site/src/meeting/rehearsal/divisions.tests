@@ -116,6 +116,7 @@ pub fn Division.write(self, edit scribe: Scribe, question: Str, subject: Str) ->
   if not attached.is_empty() { sentence.add(", with {attached.join(" and ")}") }
   if @wording == :tally_first { scribe.say("{subject} was put to the council.") }
   scribe.say("{sentence}.")
+  (account.has_passed, account.tally_sentence) = (has_passed, scribe.sentences)
 
   for side in Choice.all {
     members = sides[Int(side)]
@@ -128,7 +129,8 @@ pub fn Division.write(self, edit scribe: Scribe, question: Str, subject: Str) ->
     if words[Int(side)] == dissent and not has_passed {
       account.is_unclear = true
     } else {
-      account.names += members.map(member => Named { member, choice: side })
+      cited = if @telling(side) == :attached { account.tally_sentence } else { scribe.sentences }
+      account.names += members.map(member => Named { member, choice: side, sentence: cited })
       if @telling(side) == :listed { account.listed.push(side) }
     }
   }

@@ -9,19 +9,24 @@ pub type MemberId = Int where 0 <= it < 5
 // What the minutes have told the reader of a member so far.
 pub type Told = nothing | inside | chairing | outside | in_doubt
 
-pub data Person { is_inside: Bool, told: Told = :nothing }
+// `told_in` is the sentence that last changed that.
+pub data Person { is_inside: Bool, told: Told = :nothing, told_in: Int? = none }
 
 // A clerk's habits, which last through the meeting.
 pub data Habits { layout: Layout, has_one_line_lists: Bool, has_long_paragraphs: Bool }
 
-pub data Scribe { habits: Habits, people: List<Person>, text: Text = "" }
+pub data Scribe { habits: Habits, people: List<Person>, text: Text = "", sentences: Int = 0 }
 
 pub fn Scribe.say(edit self, sentence: Str) {
+  @sentences += 1
   @text.add(sentence)
   @text.add(if @habits.has_long_paragraphs { " " } else { "\n" })
 }
 
-pub fn Scribe.put_line(edit self, line: Str) { @text = "{@text.trim_end()}\n{line.trim_end()}\n" }
+pub fn Scribe.put_line(edit self, line: Str) {
+  @sentences += 1
+  @text = "{@text.trim_end()}\n{line.trim_end()}\n"
+}
 
 pub fn Scribe.names(self, members: [Int]) -> Text {
   write_names(members, @habits.layout.has_titles)
@@ -34,7 +39,10 @@ pub fn Scribe.put_list(edit self, label: Str, members: [Int]) {
 }
 
 fn Scribe.tell(edit self, members: [Int], told: Told) {
-  for member in members { @people[member].told = told }
+  for member in members {
+    edit person = @people[member]
+    if person.told != told { (person.told, person.told_in) = (told, @sentences) }
+  }
 }
 
 pub type Roll = exceptions(Position, words: u8) | both_lists | present_list | omitted

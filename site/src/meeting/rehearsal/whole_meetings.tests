@@ -24,7 +24,13 @@ type Asides = List<Aside> where it.size <= 3
 type Amendments = List<Amendment> where it.size <= 3
 type Items = List<Item> where 1 <= it.size <= 4
 
-data Plan { habits: Habits, is_late: [Bool; 5], roll: Roll, silent_chair: MemberId?, items: Items }
+pub data Plan {
+  habits: Habits,
+  is_late: [Bool; 5],
+  roll: Roll,
+  silent_chair: MemberId?,
+  items: Items,
+}
 
 fn write_asides(asides: [Aside], edit scribe: Scribe) {
   for aside in asides {
@@ -64,7 +70,7 @@ fn Item.write(self, edit scribe: Scribe, motion: Str, edit accounts: List<Accoun
 }
 
 // Returns the minutes, and an account of each vote in them.
-fn Plan.write(self) -> (Text, List<Account>) {
+pub fn Plan.write(self) -> (Text, List<Account>) {
   people = @is_late.map(is_late => Person { is_inside: not is_late })
   var scribe = Scribe { habits: @habits, people }, accounts = List<Account>()
   scribe.call_roll(@roll)
