@@ -6,6 +6,7 @@ import ../reading/pieces { Score }
 import ../reading/statements { Outcome, VoteFact }
 import ./flags { Flag }
 import ./room { Room }
+import ./written { first_number_for, is_as_written, is_kept_or_flagged }
 
 // How to read "failed seven to four". A motion that needs two thirds can fail with seven in favor.
 pub type LosingOrder = unsettled | larger_is_against | first_is_in_favor
@@ -36,8 +37,21 @@ pub data Record {
 
 // Puts the figures together as they're written, and adds a flag for any that can't be.
 pub fn Record.tally(self, order: LosingOrder, edit flags: List<Flag>) -> Tally {
+  claim is_as_written(result, self, order)
+
+  claim every entry in @figures { is_kept_or_flagged(entry, result, flags, self, order) }
+  claim every flag in old flags { flags.has(flag) }
+
   var counts = Map<Choice, u16>()
-  for (figure, sentence) in @figures {
+  for at, (figure, sentence) in @figures {
+    invariant every choice: Choice {
+      counts.get(choice) == first_number_for(choice, @figures[..at], self, order)
+    }
+
+    invariant every entry in @figures[..at] {
+      is_kept_or_flagged(entry, tally_of(counts), flags, self, order)
+    }
+
     sides = @sides_of(figure, order)
     if figure is :score(score) and sides.is_empty() {
       flags.push(Flag { problem: :unclear_order(score), sentence })
@@ -55,9 +69,12 @@ pub fn Record.tally(self, order: LosingOrder, edit flags: List<Flag>) -> Tally {
   match @outcome {
     some(:passed) if is_only_unanimous and not @is_by_consent => :all_in_favor
     some(:failed) if is_only_unanimous and not @is_by_consent => :all_against
-    else =>
-      :counted(Counts { yes: counts.get(:yes), no: counts.get(:no), abstain: counts.get(:abstain) })
+    else => tally_of(counts)
   }
+}
+
+fn tally_of(counts: Map<Choice, u16>) -> Tally {
+  :counted(Counts { yes: counts.get(:yes), no: counts.get(:no), abstain: counts.get(:abstain) })
 }
 
 fn Record.sides_of(self, figure: Figure, order: LosingOrder) -> List<(Choice, u16)> {

@@ -4,6 +4,7 @@ import ../counting/evidence { Choice, Mention, Seat, Tally, counted_choices }
 import ./flags { Flag, Problem }
 import ./record { LosingOrder, Naming, Record, Taken }
 import ./room { Room }
+import ./written { is_as_written, is_kept_or_flagged }
 
 // Votes are numbered from 1, in the order in which they were taken. `sentence` has the tally.
 pub type Vote {
@@ -21,6 +22,12 @@ pub type Vote {
   }
 
 pub fn settle(number: Int, take record: Record, taken: Taken, order: LosingOrder) -> Vote {
+  claim result.number == number and result.record == old record and result.room == taken.room
+  claim is_as_written(result.reckoning.tally, result.record, order)
+  claim every entry in result.record.figures {
+    is_kept_or_flagged(entry, result.reckoning.tally, result.flags, result.record, order)
+  }
+
   sentence = record.figures.first()?.1 else taken.sentence
   seats =
     List.filled_by(taken.room.places.size, member => seat_of(member, taken.room, record.namings))

@@ -1,0 +1,91 @@
+// Says what a vote's record means, for the claims about it. None of this is run, and none of it
+// shares any working with the code that it judges.
+import ../counting/evidence { Choice, Tally }
+import ../reading/pieces { Score }
+import ./flags { Flag }
+import ./record { Figure, LosingOrder, Record }
+
+// "Failed seven to four" can't be read until the volunteer says how, nor a score with no result.
+pub spec fn is_readable(score: Score, record: Record, order: LosingOrder) -> Bool {
+  record.outcome is not none and not (may_be_turned(score, record) and order == :unsettled)
+}
+
+spec fn may_be_turned(score: Score, record: Record) -> Bool {
+  record.outcome != :passed and score.first > score.second
+}
+
+// The number that one figure gives to one side.
+pub spec fn number_for(choice: Choice, figure: Figure, record: Record, order: LosingOrder) -> u16? {
+  match figure {
+    :counted(side, count) => if side == choice { count } else { none }
+    :unanimous => match (record.outcome, choice) {
+      (some(:passed), :no) | (some(:failed), :yes) => 0
+      else => none
+    }
+    :score(score) => {
+      if not is_readable(score, record, order) { return none }
+      is_turned = may_be_turned(score, record) and order == :larger_is_against
+      match choice {
+        :yes => if is_turned { score.second } else { score.first }
+        :no => if is_turned { score.first } else { score.second }
+        :abstain => score.third
+        :no_vote => none
+      }
+    }
+  }
+}
+
+pub spec fn first_number_for(
+  choice: Choice,
+  figures: [(Figure, Int)],
+  record: Record,
+  order: LosingOrder,
+) -> u16? {
+  claim if not figures.is_empty() and every entry in figures { entry.0 == :unanimous } {
+    result == number_for(choice, :unanimous, record, order)
+  }
+
+  (figure, _) = figures.last() else return none
+  first_number_for(choice, figures[..figures.size - 1], record, order)
+    else number_for(choice, figure, record, order)
+}
+
+// The side that everyone took, if "unanimously" is all that the minutes give for a tally.
+pub spec fn unanimous_side(record: Record) -> Choice? {
+  is_all_there_is = not record.figures.is_empty()
+    and every entry in record.figures { entry.0 == :unanimous }
+  if not is_all_there_is or record.is_by_consent { return none }
+  match record.outcome {
+    some(:passed) => :yes
+    some(:failed) => :no
+    else => none
+  }
+}
+
+// Each side has the first number that's written for it, or else none. No name comes into it.
+pub spec fn is_as_written(tally: Tally, record: Record, order: LosingOrder) -> Bool {
+  tally.unanimous_choice() == unanimous_side(record)
+    and tally.count(:yes) == first_number_for(:yes, record.figures, record, order)
+    and tally.count(:no) == first_number_for(:no, record.figures, record, order)
+    and tally.count(:abstain) == first_number_for(:abstain, record.figures, record, order)
+}
+
+// Each number of a figure is in the tally, or else the figure's sentence is flagged.
+pub spec fn is_kept_or_flagged(
+  entry: (Figure, Int),
+  tally: Tally,
+  flags: [Flag],
+  record: Record,
+  order: LosingOrder,
+) -> Bool {
+  (figure, sentence) = entry
+  if figure is :score(score) and not is_readable(score, record, order) {
+    return flags.has(Flag { problem: :unclear_order(score), sentence })
+  }
+
+  flags.has(Flag { problem: :two_tallies, sentence }) or every choice: Choice {
+    if choice != :no_vote and number_for(choice, figure, record, order) is some(number) {
+      tally.count(choice) == number
+    }
+  }
+}
