@@ -4,7 +4,7 @@ import ../counting/evidence { Choice, Mention, Seat, Tally, counted_choices }
 import ./flags { Flag, Problem }
 import ./record { LosingOrder, Naming, Record, Taken }
 import ./room { Room }
-import ./written { is_as_written, is_kept_or_flagged }
+import ./written { is_as_written, is_kept_or_flagged, is_only_a_note }
 
 // Votes are numbered from 1, in the order in which they were taken. `sentence` has the tally.
 pub type Vote {
@@ -19,6 +19,19 @@ pub type Vote {
   // Whoever was out of the room is credited with no vote, recorded or deduced.
   claim every member, place in @room.places {
     if place.whereabouts == :outside { @reckoning.ballots[member] is :absent | :unknown }
+  }
+  // Every conflict and every doubt is flagged.
+  claim every conflict in @reckoning.conflicts {
+    any flag in @flags { flag.problem == :conflict(conflict) }
+  }
+  claim every doubt in @record.doubts { @flags.has(doubt) }
+  // A contradiction or something unclear stops all deduction.
+  claim if any flag in @flags { not is_only_a_note(flag.problem) } {
+    every ballot in @reckoning.ballots { ballot is not :deduced(_) }
+  }
+  // Nothing else does.
+  claim if every flag in @flags { is_only_a_note(flag.problem) } {
+    @reckoning == reckon(@reckoning.seats, @reckoning.tally)
   }
 
 pub fn settle(number: Int, take record: Record, taken: Taken, order: LosingOrder) -> Vote {
@@ -116,6 +129,8 @@ fn check_result(record: Record, tally: Tally, sentence: Int) -> List<Flag> {
 pub fn Vote.ballot(self, member: Int) -> Ballot { @reckoning.ballots[member] }
 
 pub fn Vote.is_contradicted(self) -> Bool {
+  claim if not @reckoning.conflicts.is_empty() { result }
+
   @flags.any(flag => flag.problem.severity == :contradiction)
 }
 

@@ -2,7 +2,7 @@
 // shares any working with the code that it judges.
 import ../counting/evidence { Choice, Tally }
 import ../reading/pieces { Score }
-import ./flags { Flag }
+import ./flags { Flag, Problem }
 import ./record { Figure, LosingOrder, Record }
 
 // "Failed seven to four" can't be read until the volunteer says how, nor a score with no result.
@@ -88,4 +88,9 @@ pub spec fn is_kept_or_flagged(
       tally.count(choice) == number
     }
   }
+}
+
+// Every problem stops deduction unless it's listed here, whatever the table of severities says.
+pub spec fn is_only_a_note(problem: Problem) -> Bool {
+  problem is :partial_list(_, _, _) | :no_motion | :no_result
 }
