@@ -15,7 +15,7 @@ spec fn fits_seats(seats: [Seat], choices: [Choice]) -> Bool {
 
 spec fn total(choices: [Choice], choice: Choice) -> Int { choices.count(other => other == choice) }
 
-spec fn fits_count(tally: Tally, choices: [Choice], choice: Choice) -> Bool {
+pub spec fn fits_count(tally: Tally, choices: [Choice], choice: Choice) -> Bool {
   counted = tally.count(choice) else return true
   total(choices, choice) == counted
 }
@@ -99,7 +99,7 @@ proof fn open_seats_cast_the_rest(seats: [Seat], choices: [Choice], member: Int)
   }
 }
 
-spec fn example(seats: [Seat], tally: Tally) -> [Choice] {
+pub spec fn example(seats: [Seat], tally: Tally) -> [Choice] {
   filled(
     seats,
     count_unnamed(seats, tally, :yes),

@@ -4,7 +4,7 @@ import ../counting/evidence { Choice, Mention, Seat, Tally, counted_choices }
 import ./flags { Flag, Problem }
 import ./record { LosingOrder, Naming, Record, Taken }
 import ./room { Room }
-import ./written { is_as_written, is_kept_or_flagged, is_only_a_note }
+import ./written { is_as_written, is_contradiction, is_in_doubt, is_kept_or_flagged, is_seat_of }
 
 // Votes are numbered from 1, in the order in which they were taken. `sentence` has the tally.
 pub type Vote {
@@ -20,19 +20,21 @@ pub type Vote {
   claim every member, place in @room.places {
     if place.whereabouts == :outside { @reckoning.ballots[member] is :absent | :unknown }
   }
+  claim every member, place in @room.places {
+    is_seat_of(@reckoning.seats[member], member, place, @record.namings)
+  }
   // Every conflict and every doubt is flagged.
   claim every conflict in @reckoning.conflicts {
     any flag in @flags { flag.problem == :conflict(conflict) }
   }
   claim every doubt in @record.doubts { @flags.has(doubt) }
   // A contradiction or something unclear stops all deduction.
-  claim if any flag in @flags { not is_only_a_note(flag.problem) } {
+  claim if is_in_doubt(@flags) {
     every ballot in @reckoning.ballots { ballot is not :deduced(_) }
   }
   // Nothing else does.
-  claim if every flag in @flags { is_only_a_note(flag.problem) } {
-    @reckoning == reckon(@reckoning.seats, @reckoning.tally)
-  }
+  claim reckon(@reckoning.seats, @reckoning.tally, is_in_doubt(@flags)) returns _
+  claim reckon(@reckoning.seats, @reckoning.tally, is_in_doubt(@flags)) == @reckoning
 
 pub fn settle(number: Int, take record: Record, taken: Taken, order: LosingOrder) -> Vote {
   claim result.number == number and result.record == old record and result.room == taken.room
@@ -69,6 +71,8 @@ fn naming_sentence(record: Record, conflict: Conflict) -> Int? {
 }
 
 fn seat_of(member: Int, room: Room, namings: [Naming]) -> Seat {
+  claim is_seat_of(result, member, room.places[member], namings)
+
   choices = namings.filter(naming => naming.member == member).map(naming => naming.choice)
   mention: Mention = match choices.first() {
     some(choice) => if choices.all(other => other == choice) {
@@ -130,6 +134,7 @@ pub fn Vote.ballot(self, member: Int) -> Ballot { @reckoning.ballots[member] }
 
 pub fn Vote.is_contradicted(self) -> Bool {
   claim if not @reckoning.conflicts.is_empty() { result }
+  claim result == any flag in @flags { is_contradiction(flag.problem) }
 
   @flags.any(flag => flag.problem.severity == :contradiction)
 }

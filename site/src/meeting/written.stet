@@ -1,9 +1,10 @@
 // Says what a vote's record means, for the claims about it. None of this is run, and none of it
 // shares any working with the code that it judges.
-import ../counting/evidence { Choice, Tally }
+import ../counting/evidence { Choice, Seat, Tally }
 import ../reading/pieces { Score }
 import ./flags { Flag, Problem }
-import ./record { Figure, LosingOrder, Record }
+import ./record { Figure, LosingOrder, Naming, Record }
+import ./room { Place }
 
 // "Failed seven to four" can't be read until the volunteer says how, nor a score with no result.
 pub spec fn is_readable(score: Score, record: Record, order: LosingOrder) -> Bool {
@@ -91,6 +92,44 @@ pub spec fn is_kept_or_flagged(
 }
 
 // Every problem stops deduction unless it's listed here, whatever the table of severities says.
-pub spec fn is_only_a_note(problem: Problem) -> Bool {
-  problem is :partial_list(_, _, _) | :no_motion | :no_result
+pub spec fn is_in_doubt(flags: [Flag]) -> Bool {
+  any flag in flags {
+    flag.problem is not :partial_list(_, _, _) | :no_motion | :no_result
+  }
+}
+
+pub spec fn is_contradiction(problem: Problem) -> Bool {
+  problem is :conflict(_)
+    | :short_list(_, _, _)
+    | :two_tallies
+    | :passed_without_majority
+    | :headcount(_, _, _)
+}
+
+pub spec fn is_named(member: Int, namings: [Naming]) -> Bool {
+  any naming in namings { naming.member == member }
+}
+
+// The minutes give a member a vote by naming them, or else by saying that they chair without one.
+pub spec fn is_given(member: Int, choice: Choice, place: Place, namings: [Naming]) -> Bool {
+  if is_named(member, namings) {
+    any naming in namings { naming.member == member and naming.choice == choice }
+  } else {
+    place.whereabouts == :chairing and choice == :no_vote
+  }
+}
+
+// A seat has all that the room and the names say of its member, and nothing more.
+pub spec fn is_seat_of(seat: Seat, member: Int, place: Place, namings: [Naming]) -> Bool {
+  (seat.presence == :absent) == (place.whereabouts == :outside)
+    and (seat.presence == :present) == (place.whereabouts is :inside | :chairing)
+    and match seat.mention {
+      :unnamed => every choice: Choice { not is_given(member, choice, place, namings) }
+      :named(only) => every choice: Choice {
+        is_given(member, choice, place, namings) == (choice == only)
+      }
+      :named_twice => every choice: Choice {
+        any naming in namings { naming.member == member and naming.choice != choice }
+      }
+    }
 }

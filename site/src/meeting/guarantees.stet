@@ -1,0 +1,81 @@
+// Carries the proofs of possibilities.stet over to the votes that the page shows, in terms of the
+// room, the names and the flags.
+import ../counting/evidence { Choice }
+import ../counting/possibilities {
+  conflicts_are_real, contradictions_are_flagged, deduction_is_certain, example, fits_count,
+}
+import ./votes { Vote }
+import ./written { is_given, is_in_doubt, is_named }
+
+spec fn could_have_chosen(vote: Vote, member: Int, choice: Choice) -> Bool {
+  (place, namings) = (vote.room.places[member], vote.record.namings)
+  if place.whereabouts == :outside and choice != :no_vote { return false }
+  if is_named(member, namings) {
+    return every naming in namings { naming.member != member or naming.choice == choice }
+  }
+
+  match (place.whereabouts, vote.reckoning.tally.unanimous_choice()) {
+    (:chairing, _) => choice == :no_vote
+    (:inside, some(side)) => choice == side
+    else => true
+  }
+}
+
+// `choices` has what each member did.
+spec fn could_have_happened(vote: Vote, choices: [Choice]) -> Bool {
+  choices.size == vote.room.places.size
+    and (every member, choice in choices { could_have_chosen(vote, member, choice) })
+    and fits_count(vote.reckoning.tally, choices, :yes)
+    and fits_count(vote.reckoning.tally, choices, :no)
+    and fits_count(vote.reckoning.tally, choices, :abstain)
+}
+
+// However the council voted, so long as the minutes fit it, no member is shown with another vote.
+pub proof fn no_ballot_is_wrong(vote: Vote, choices: [Choice], member: Int) {
+  require could_have_happened(vote, choices) and 0 <= member < choices.size
+  claim if vote.ballot(member) is :recorded(choice) | :deduced(choice) { choices[member] == choice }
+
+  deduction_is_certain(
+    vote.reckoning.seats,
+    vote.reckoning.tally,
+    is_in_doubt(vote.flags),
+    choices,
+    member,
+  )
+}
+
+// A vote that couldn't have happened is flagged as a contradiction, so no deduction rests on one.
+pub proof fn impossible_votes_are_flagged(vote: Vote) {
+  require not vote.is_contradicted()
+  claim could_have_happened(vote, example(vote.reckoning.seats, vote.reckoning.tally))
+
+  contradictions_are_flagged(vote.reckoning.seats, vote.reckoning.tally, is_in_doubt(vote.flags))
+}
+
+pub proof fn possible_votes_have_no_conflict(vote: Vote, choices: [Choice]) {
+  require could_have_happened(vote, choices)
+  claim vote.reckoning.conflicts.is_empty()
+
+  conflicts_are_real(vote.reckoning.seats, vote.reckoning.tally, is_in_doubt(vote.flags), choices)
+}
+
+// A vote is recorded exactly when the minutes give it, and no other, to someone who isn't absent.
+pub proof fn recorded_votes_are_written(vote: Vote, member: Int, choice: Choice) {
+  require 0 <= member < vote.room.places.size
+
+  spec place = vote.room.places[member]
+  claim (vote.ballot(member) == :recorded(choice))
+    == (place.whereabouts != :outside and every other: Choice {
+      is_given(member, other, place, vote.record.namings) == (other == choice)
+    })
+}
+
+// Only someone who was out of the room is shown as absent, and they always are unless they're named
+// as voting.
+pub proof fn absences_are_written(vote: Vote, member: Int) {
+  require 0 <= member < vote.room.places.size
+  claim (vote.ballot(member) == :absent)
+    == (vote.room.places[member].whereabouts == :outside and every naming in vote.record.namings {
+      naming.member != member or naming.choice == :no_vote
+    })
+}
