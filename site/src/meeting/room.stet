@@ -47,6 +47,8 @@ pub data Place { whereabouts: Whereabouts = :unstated, sentence: Int? = none }
 
 // There's a place for each member of the roster.
 pub type Room { pub readonly places: List<Place> }
+  // Whatever is known of a member has a sentence to cite.
+  claim every place in @places { place.whereabouts == :unstated or place.sentence is not none }
 
 pub fn Room.new(member_count: Size) -> Room { Room { places: List.filled(member_count, Place {}) } }
 
@@ -66,6 +68,7 @@ pub fn Room.apply(edit self, change: Change, member: Int, sentence: Int) {
     change is :present | :arrived | :chair | :silent_chair
   }
 
+  claim @places[member] == old @places[member] or @places[member].sentence == sentence
   claim @places.size == old @places.size
   claim every other, place in old @places { other == member or @places[other] == place }
 

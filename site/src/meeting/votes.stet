@@ -38,6 +38,8 @@ pub type Vote {
 
 pub fn settle(number: Int, take record: Record, taken: Taken, order: LosingOrder) -> Vote {
   claim result.number == number and result.record == old record and result.room == taken.room
+  claim result.sentence
+    == if result.record.figures.is_empty() { taken.sentence } else { result.record.figures[0].1 }
   claim is_as_written(result.reckoning.tally, result.record, order)
   claim every entry in result.record.figures {
     is_kept_or_flagged(entry, result.reckoning.tally, result.flags, result.record, order)
@@ -139,8 +141,28 @@ pub fn Vote.is_contradicted(self) -> Bool {
   @flags.any(flag => flag.problem.severity == :contradiction)
 }
 
+pub spec fn is_chief_citation(sentence: Int, vote: Vote, member: Int) -> Bool {
+  first_naming = vote.record.namings.first_where(naming => naming.member == member)
+  match (vote.reckoning.ballots[member], first_naming) {
+    (:recorded(choice), some(naming)) => sentence == naming.sentence and naming.choice == choice
+    (:recorded(_), none) | (:absent, _) => vote.room.places[member].sentence == sentence
+    (:unknown, some(naming)) => sentence == naming.sentence
+    (:unknown, none) | (:deduced(_), _) => sentence == vote.sentence
+  }
+}
+
 // Returns the sentences that a member's ballot rests on, with the chief one first.
 pub fn Vote.citations(self, member: Int) -> List<Int> {
+  claim not result.is_empty()
+  claim is_chief_citation(result[0], self, member)
+
+  // A deduction cites all that was said of the vote, and what put each member where they were.
+  claim if @ballot(member) is :deduced(_) {
+    (every sentence in @record.sentences { result.has(sentence) }) and every place in @room.places {
+      if place.sentence is some(sentence) { result.has(sentence) }
+    }
+  }
+
   named_in =
     @record.namings.filter(naming => naming.member == member).map(naming => naming.sentence)
   placed_in = @room.places[member..=member].filter_map(place => place.sentence)
