@@ -3,8 +3,10 @@ import csv
 import fields
 import json { Json }
 
+import ../counting/ballots { Ballot }
+import ../counting/evidence { Choice }
 import ../meeting/meeting { Meeting }
-import ../meeting/votes { Vote }
+import ../meeting/votes { Vote, is_chief_citation }
 import ./wording { ballot_word, basis_of, result_text, tally_text }
 
 pub data Row {
@@ -26,13 +28,51 @@ pub data Row {
 pub Row is Json
 pub Row is fields.Fields
 
+// The export's words are spelled out again here, so that the claims don't rest on wording.stet.
+spec fn is_word_for(word: Str, choice: Choice) -> Bool {
+  match choice {
+    :yes => word == "yes"
+    :no => word == "no"
+    :abstain => word == "abstained"
+    :no_vote => word == "did not vote"
+  }
+}
+
+spec fn shows_ballot(row: Row, ballot: Ballot) -> Bool {
+  match ballot {
+    :recorded(choice) => is_word_for(row.vote, choice) and row.basis == "recorded"
+    :deduced(choice) => is_word_for(row.vote, choice) and row.basis == "deduced"
+    :absent => row.vote == "absent" and row.basis == "recorded"
+    :unknown => row.vote == "unknown" and row.basis == "unknown"
+  }
+}
+
+spec fn is_row_of(row: Row, meeting: Meeting, vote: Vote, member: Int) -> Bool {
+  row.vote_number == vote.number
+    and row.member == meeting.members[member].name
+    and row.party == meeting.members[member].party
+    and shows_ballot(row, vote.reckoning.ballots[member])
+    and is_chief_citation(row.sentence_number, vote, member)
+    and row.sentence == meeting.readings[row.sentence_number - 1].sentence.text
+    and row.flags.size == vote.flags.size
+}
+
 pub fn rows_of(meeting: Meeting) -> List<Row> {
+  claim result.size == meeting.votes.size * meeting.members.size
+  claim every at, vote in meeting.votes {
+    every member in 0..meeting.members.size {
+      is_row_of(result[at * meeting.members.size + member], meeting, vote, member)
+    }
+  }
+
   meeting.votes.flat_map(
     vote => List.filled_by(meeting.members.size, member => row_of(meeting, vote, member))
   )
 }
 
 fn row_of(meeting: Meeting, vote: Vote, member: Int) -> Row {
+  claim is_row_of(result, meeting, vote, member)
+
   citations = vote.citations(member)
   Row {
     vote_number: vote.number,
