@@ -105,6 +105,16 @@ pub type Reckoning {
     if seat.presence == :absent { @ballots[i] is :absent | :unknown }
   }
 
+// Whether the names agree with each other, and leave one side of the tally some votes over.
+pub spec fn has_votes_to_give(seats: [Seat], tally: Tally, choice: Choice) -> Bool {
+  opaque
+
+  is_owed = tally.unanimous_choice() == choice
+    and any seat in seats { seat.presence == :present and seat.is_open() }
+  (every seat in seats { seat.mention != :named_twice })
+    and (is_owed or count_unnamed(seats, tally, choice) > 0)
+}
+
 // `is_in_doubt` says that the evidence may have been misread, so that nothing can be built on it.
 pub fn reckon(seats: [Seat], tally: Tally, is_in_doubt: Bool = false) -> Reckoning {
   // Neither the tally nor the names are ever adjusted.
@@ -120,6 +130,10 @@ pub fn reckon(seats: [Seat], tally: Tally, is_in_doubt: Bool = false) -> Reckoni
 
   claim if is_in_doubt or not result.conflicts.is_empty() {
     every ballot in result.ballots { ballot is not :deduced(_) }
+  }
+
+  claim every choice in counted_choices {
+    if result.ballots.has(:deduced(choice)) { has_votes_to_give(seats, tally, choice) }
   }
 
   conflicts = find_conflicts(seats, tally)

@@ -17,6 +17,7 @@ import ./record { LosingOrder, Record, Taken }
 import ./room { Change }
 import ./teller { Teller, add_fact, read_dissents }
 import ./votes { Vote, settle }
+import ./written { is_as_written }
 
 pub data Meeting {
   members: List<Member>,
@@ -51,6 +52,16 @@ pub fn reconstruct(
   phrasebook: Phrasebook = Phrasebook(),
   order: LosingOrder = :unsettled,
 ) -> Meeting {
+  claim result.members == members
+  claim every at, vote in result.votes {
+    vote.number == at + 1 and is_as_written(vote.reckoning.tally, vote.record, order)
+  }
+
+  // The list under Flags leaves out nothing that's wrong with a vote.
+  claim every vote in result.votes {
+    every flag in vote.flags { result.flags.has(flag) }
+  }
+
   lexicon = Lexicon(members, phrasebook)
   readings = split_sentences(join_name_lists(minutes, lexicon))
     .map(sentence => read_sentence(sentence, lexicon))
@@ -170,6 +181,10 @@ fn Clerk.look_back(edit self, reading: Reading) {
 }
 
 fn settle_all(records: [Record], order: LosingOrder) -> List<Vote> {
+  claim every at, vote in result {
+    vote.number == at + 1 and is_as_written(vote.reckoning.tally, vote.record, order)
+  }
+
   var votes = List<Vote>()
   for record in records.sorted_by(record => record.taken?.sentence else 0) {
     taken = record.taken else continue

@@ -1,10 +1,12 @@
 // Settles a vote from its record: each member's ballot, what it cites, and what's wrong with it.
-import ../counting/ballots { Ballot, Conflict, Reckoning, reckon }
-import ../counting/evidence { Choice, Mention, Seat, Tally, counted_choices }
+import ../counting/ballots { Ballot, Conflict, Reckoning, has_votes_to_give, reckon }
+import ../counting/evidence { Choice, Mention, Seat, Tally, count_named, counted_choices }
 import ./flags { Flag, Problem }
 import ./record { LosingOrder, Naming, Record, Taken }
 import ./room { Room }
-import ./written { is_as_written, is_contradiction, is_in_doubt, is_kept_or_flagged, is_seat_of }
+import ./written {
+  has_full_list, is_as_written, is_contradiction, is_in_doubt, is_kept_or_flagged, is_seat_of,
+}
 
 // Votes are numbered from 1, in the order in which they were taken. `sentence` has the tally.
 pub type Vote {
@@ -35,6 +37,14 @@ pub type Vote {
   // Nothing else does.
   claim reckon(@reckoning.seats, @reckoning.tally, is_in_doubt(@flags)) returns _
   claim reckon(@reckoning.seats, @reckoning.tally, is_in_doubt(@flags)) == @reckoning
+  // A list such as "Noes:" is complete, so no deduction adds a member to its side.
+  claim every choice in counted_choices {
+    if has_full_list(@record, choice) { not @reckoning.ballots.has(:deduced(choice)) }
+  }
+  // "Unanimously" gives nobody a vote while someone unnamed may have stood apart.
+  claim if @reckoning.tally.unanimous_choice() is not none and not @record.nameless.is_empty() {
+    is_in_doubt(@flags)
+  }
 
 pub fn settle(number: Int, take record: Record, taken: Taken, order: LosingOrder) -> Vote {
   claim result.number == number and result.record == old record and result.room == taken.room
@@ -91,12 +101,25 @@ fn seat_of(member: Int, room: Room, namings: [Naming]) -> Seat {
 
 // Finds the sides that have fewer names than votes. `reckon` finds those that have more.
 fn check_lists(record: Record, seats: [Seat], tally: Tally) -> List<Flag> {
+  claim every choice in counted_choices {
+    if has_full_list(record, choice) and has_votes_to_give(seats, tally, choice) {
+      is_in_doubt(record.doubts) or is_in_doubt(result)
+    }
+  }
+
   counted_choices.filter_map(choice => check_list(record, seats, tally, choice))
 }
 
 fn check_list(record: Record, seats: [Seat], tally: Tally, choice: Choice) -> Flag? {
+  claim if has_full_list(record, choice) and has_votes_to_give(seats, tally, choice) {
+    is_in_doubt(record.doubts) or result?.problem is some(:short_list(_, _, _))
+  }
+
   namings = record.namings.filter(naming => naming.choice == choice)
-  named = Set.of(namings.map(naming => naming.member)).size
+
+  // Someone who is given two votes is on both lists.
+  on_both = namings.filter(naming => seats[naming.member].mention == :named_twice)
+  named = count_named(seats, choice) + Set.of(on_both.map(naming => naming.member)).size
   is_full = namings.any(naming => naming.is_in_full_list)
 
   // A unanimous vote has no number, but its roll has to have everyone else who was there.
@@ -106,9 +129,11 @@ fn check_list(record: Record, seats: [Seat], tally: Tally, choice: Choice) -> Fl
     Int(try tally.count(choice))
   }
 
-  is_explained =
-    record.doubts.any(doubt => namings.any(naming => naming.sentence == doubt.sentence))
-  if named == 0 or named >= counted or is_explained { return none }
+  is_explained = record.doubts.any(
+    doubt => doubt.problem.severity != :note
+      and namings.any(naming => naming.sentence == doubt.sentence)
+  )
+  if namings.is_empty() or named >= counted or is_explained { return none }
 
   problem: Problem = if is_full {
     :short_list(choice, named, counted)

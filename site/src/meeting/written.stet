@@ -133,3 +133,7 @@ pub spec fn is_seat_of(seat: Seat, member: Int, place: Place, namings: [Naming])
       }
     }
 }
+
+pub spec fn has_full_list(record: Record, choice: Choice) -> Bool {
+  any naming in record.namings { naming.choice == choice and naming.is_in_full_list }
+}
