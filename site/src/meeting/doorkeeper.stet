@@ -3,6 +3,7 @@ import ../counting/evidence { Presence }
 import ../reading/pieces { Who }
 import ./flags { Flag, Problem }
 import ./room { Change, Room, uncertain }
+import ./written { is_in_doubt }
 
 pub data Movement { member: Int, change: Change, sentence: Int }
 
@@ -18,10 +19,23 @@ pub type Doorkeeper {
   lasting_doubts: List<Flag> = [],
   silent_chair: SilentChair? = none,
 }
+  // A member's whereabouts are never in question without a flag that says why.
+  claim every place in @room.places {
+    if place.whereabouts == :in_question {
+      any flag in @flags {
+        place.sentence == flag.sentence and flag.problem is :unclear_attendance | :shared_name(_)
+      }
+    }
+  }
 
 pub fn Doorkeeper.new(member_count: Size) -> Doorkeeper { Doorkeeper { room: Room(member_count) } }
 
 pub fn Doorkeeper.note(edit self, change: Change, people: [Who], sentence: Int) {
+  // Whoever is said to be absent, or to have left, is out of the room.
+  claim every member, place in @room.places {
+    if change is :absent | :left and people.has(:member(member)) { place.whereabouts == :outside }
+  }
+
   everyone = List.filled_by(@room.places.size, member => member)
   if change is :chair | :silent_chair {
     @room.relieve_chair()
@@ -68,6 +82,8 @@ fn Doorkeeper.move(
   sentence: Int,
   problem: Problem = :unclear_attendance,
 ) {
+  proved require problem is :unclear_attendance | :shared_name(_)
+
   for member in members {
     before = copy @room.places[member]
     @room.apply(change, member, sentence)
@@ -93,6 +109,8 @@ pub fn Doorkeeper.check_headcount(edit self, presence: Presence, stated: Int, se
 
 // Returns the reasons that the room can't be trusted just now.
 pub fn Doorkeeper.doubts(self) -> List<Flag> {
+  claim if @room.is_in_question() { is_in_doubt(result) }
+
   unsettled = @room.places.filter(place => place.whereabouts == :in_question)
   @lasting_doubts + @flags.filter(flag => unsettled.any(place => place.sentence == flag.sentence))
 }

@@ -5,9 +5,12 @@ import ../reading/reading { Passage, Reading }
 import ./flags { Flag }
 import ./record { Record }
 import ./room { Room }
+import ./written { has_room_doubts }
 
 // `doubts` are those about the room once the passage has been taken into account.
 pub fn apply_hindsight(edit record: Record, reading: Reading, passage: Passage, doubts: [Flag]) {
+  claim if has_room_doubts(old record) { has_room_doubts(record) }
+
   sentence = reading.sentence.number
   is_about_later = looks_ahead(passage)
   for finding in passage.findings {

@@ -17,7 +17,7 @@ import ./record { LosingOrder, Record, Taken }
 import ./room { Change }
 import ./teller { Teller, add_fact, read_dissents }
 import ./votes { Vote, settle }
-import ./written { is_as_written }
+import ./written { has_room_doubts, is_as_written, is_in_doubt }
 
 pub data Meeting {
   members: List<Member>,
@@ -45,6 +45,7 @@ pub fn Meeting.names_with(self, vote: Vote, ballot: Ballot) -> List<Text> {
 }
 
 type Clerk { doorkeeper: Doorkeeper, agenda: Agenda = Agenda(), teller: Teller = Teller() }
+  claim every _, record in @teller.records { has_room_doubts(record) }
 
 pub fn reconstruct(
   minutes: Str,
@@ -55,6 +56,13 @@ pub fn reconstruct(
   claim result.members == members
   claim every at, vote in result.votes {
     vote.number == at + 1 and is_as_written(vote.reckoning.tally, vote.record, order)
+  }
+
+  // Nothing is deduced while it's unclear whether some member is in the room.
+  claim every vote in result.votes {
+    if vote.room.is_in_question() {
+      every ballot in vote.reckoning.ballots { ballot is not :deduced(_) }
+    }
   }
 
   // The list under Flags leaves out nothing that's wrong with a vote.
@@ -181,8 +189,13 @@ fn Clerk.look_back(edit self, reading: Reading) {
 }
 
 fn settle_all(records: [Record], order: LosingOrder) -> List<Vote> {
+  proved require every record in records { has_room_doubts(record) }
   claim every at, vote in result {
     vote.number == at + 1 and is_as_written(vote.reckoning.tally, vote.record, order)
+  }
+
+  claim every vote in result {
+    if vote.room.is_in_question() { is_in_doubt(vote.flags) }
   }
 
   var votes = List<Vote>()

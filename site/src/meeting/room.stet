@@ -54,6 +54,10 @@ pub fn Room.new(member_count: Size) -> Room { Room { places: List.filled(member_
 
 pub fn Room.presence(self, member: Int) -> Presence { @places[member].whereabouts.presence }
 
+pub spec fn Room.is_in_question(self) -> Bool {
+  any place in @places { place.whereabouts == :in_question }
+}
+
 pub fn Room.count(self, presence: Presence) -> Int {
   @places.count(place => place.whereabouts.presence == presence)
 }

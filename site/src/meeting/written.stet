@@ -137,3 +137,9 @@ pub spec fn is_seat_of(seat: Seat, member: Int, place: Place, namings: [Naming])
 pub spec fn has_full_list(record: Record, choice: Choice) -> Bool {
   any naming in record.namings { naming.choice == choice and naming.is_in_full_list }
 }
+
+// If anyone's whereabouts were in question at the vote, the record has a doubt to show for it.
+pub spec fn has_room_doubts(record: Record) -> Bool {
+  taken = record.taken else return true
+  not taken.room.is_in_question() or is_in_doubt(record.doubts)
+}
