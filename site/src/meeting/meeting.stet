@@ -85,7 +85,7 @@ pub fn reconstruct(
   records = clerk.teller.records.values()
   votes = settle_all(records, order)
   withdrawn = records.filter(record => record.outcome == :withdrawn).map(record => record.question)
-  flags = clerk.doorkeeper.flags + votes.flat_map(vote => vote.flags) + clerk.loose_ends()
+  flags = gather_flags(clerk.doorkeeper.flags, votes, clerk.loose_ends())
   Meeting {
     members,
     readings,
@@ -93,8 +93,18 @@ pub fn reconstruct(
     agenda: clerk.agenda,
     votes,
     withdrawn,
-    flags: Set.of(flags).keys().sorted_by(flag => (Int(flag.problem.severity), flag.sentence)),
+    flags,
   }
+}
+
+// Returns each flag once, with the gravest first.
+fn gather_flags(on_room: [Flag], votes: [Vote], loose_ends: [Flag]) -> List<Flag> {
+  claim every vote in votes {
+    every flag in vote.flags { result.has(flag) }
+  }
+
+  flags = on_room + votes.flat_map(vote => vote.flags) + loose_ends
+  Set.of(flags).keys().sorted_by(flag => (Int(flag.problem.severity), flag.sentence))
 }
 
 fn Clerk.follow(edit self, reading: Reading, passage: Passage) {
