@@ -47,3 +47,11 @@ test "that doubt goes back only to where the member was last placed" {
 }
 
 expect answers_on_fares("Wu left. It passed 4-0. Wu arrived and took his seat.") == ("yyyy-", [])
+
+test "a departure that's written after a vote, but may have come before it, is flagged" {
+  departure = each("Wu left during the debate.", "Wu left earlier.")
+  expect answers_on_fares("It passed unanimously. {departure}") == ("?????", [(:unclear_timing, 4)])
+}
+
+expect answers_on_fares("It passed 5-0. The Mayor and the Clerk were absent after a fall.")
+  == ("yyyyy", [])

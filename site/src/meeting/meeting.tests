@@ -91,3 +91,51 @@ test "loose ends are noted" {
   expect problems("Motion 1: Fares. Motion 2: Parks. It was withdrawn.") == [:no_result]
   expect problems("The amendment failed.") == [:no_motion]
 }
+
+fn votes_by_question(business: Str) -> List<(Text, Text)> {
+  meeting = meeting_of(business)
+  expect meeting.flags == []
+  meeting.votes.map(
+    vote => (meeting.agenda.full_name(vote.record.question), letters(meeting)[vote.number - 1])
+  )
+}
+
+test "of two pending amendments, a vote goes to the one that it names" {
+  (first, second) = each(("Wu's", "Kao's"), ("The first", "The second"))
+  expect votes_by_question("""
+    Motion 1: Fares
+    Wu moved an amendment to cut them. Kao moved an amendment to raise them.
+    {first} amendment failed 0-5. {second} amendment passed 5-0. The motion passed 5-0.
+    """)
+    == [
+      ("Amendment 1 to Motion 1", "nnnnn"),
+      ("Amendment 2 to Motion 1", "yyyyy"),
+      ("Motion 1", "yyyyy"),
+    ]
+}
+
+test "an amendment may be voted on while another motion is on the floor" {
+  expect votes_by_question("""
+    Motion 1: Fares
+    Wu moved an amendment to cut them.
+    Motion 2: Parks
+    Kao moved an amendment to plant trees.
+    The amendment to Motion 1 failed 0-5. The amendment to Motion 2 passed 5-0.
+    Motion 1 passed 5-0. Motion 2 failed 0-5.
+    """)
+    == [
+      ("Amendment 1 to Motion 1", "nnnnn"),
+      ("Amendment 1 to Motion 2", "yyyyy"),
+      ("Motion 1", "yyyyy"),
+      ("Motion 2", "nnnnn"),
+    ]
+}
+
+test "a vote on putting a motion off is no vote on the motion" {
+  expect votes_by_question("""
+    Motion 1: Fares
+    Wu moved to postpone it. The motion to postpone failed 1-4, with Wu in favor.
+    The motion passed 5-0.
+    """)
+    == [("Procedural motion on Motion 1", "nYnnn"), ("Motion 1", "yyyyy")]
+}

@@ -106,3 +106,35 @@ test "a bar spans the votes that it covers" {
   tab.click("Attendance")
   expect (tab.attribute(css("#track-12 .is-outside"), "style") else "").contains("3 / 6")
 }
+
+test "each vote shows its own flags, and no deduction beside one that isn't a note" {
+  tab = open_tab("/")
+  tab.click("Paste new minutes")
+  tab.type(
+    "Text of the minutes",
+    """
+      All members were present.
+      Motion 1 passed unanimously.
+      Ayes: Ho, Su
+      Motion 2 passed 3-0, with Ho in favor.
+      Motion 3 passed 1-2.
+      Motion 4 was withdrawn.
+      Motion 5 passed unanimously, with Pan absent due to illness.
+      """,
+  )
+  tab.click("Roster")
+  tab.type("Members, one to a line", "Ho An-an\nSu Wei\nPan Yi-ting")
+  expect [1, 2, 3, 4].map(vote => tab.texts(css(".motion:has(#vote-{vote}) .flag")).join("|")) == [
+    "Contradiction. The tally has 3 in favor, but the list has 2 names. §3",
+    "Note. The minutes name only 1 of the 3 in favor. §4",
+    "Contradiction. The minutes say that this passed, but the tally has no majority in favor. §5",
+    "Unclear. Someone may have come or gone, but it isn’t clear who, or when. §7",
+  ]
+  expect [1, 2, 3, 4].map(vote => tab.texts(css("#vote-{vote} dt")).join("|")) == [
+    "Yes, recorded (2)|Unknown (1)",
+    "Yes, recorded (1)|Yes, deduced (2)",
+    "Unknown (3)",
+    "Unknown (3)",
+  ]
+  expect tab.is_visible("Withdrawn or put off, with no vote.")
+}
