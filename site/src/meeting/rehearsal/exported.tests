@@ -21,6 +21,12 @@ table words_for(letter: Str) -> (Text, Text) {
   else => ("unknown", "unknown")
 }
 
+fn tally_words(account: Account) -> Text {
+  if account.unanimous is not none { return "unanimous" }
+  sides = ["in favor", "against", "abstaining"]
+  account.counts.map(((side, count)) => "{count} {sides[Int(side)]}").join(", ")
+}
+
 fn chief_sentence(account: Account, member: Int, letter: Str) -> Int? {
   named_in = account.names.filter(name => name.member == member).map(name => name.sentence).min()
   placed_in = account.people[member].told_in
@@ -42,6 +48,7 @@ test "each exported row has its member's vote, and the sentences behind it" (pla
       expect (row.vote_number, row.question) == (at + 1, account.question)
       expect (row.member, row.party) == (person.name, person.party)
       expect row.outcome == if account.has_passed { "passed" } else { "failed" }
+      expect row.tally == tally_words(account)
       expect (row.vote, row.basis) == words_for(letter)
       expect row.flags.any(flag => flag.starts_with("Contradiction")) == account.is_contradictory()
 
