@@ -21,6 +21,7 @@ The reader goes by phrases and a few rules of word order, and doesn't understand
 - **"Failed seven to four" is flagged** until you choose a reading under Phrases, since a motion that needs two thirds can fail with a majority.
 - **Too few names are a contradiction** in a list such as "Noes: …". That includes a unanimous vote whose "Ayes: …" leaves out someone in the room. In running text they're only a note.
 - **An absence that's written with a vote, or in the next sentence, counts for that vote,** unless it plainly begins later, as with "after the vote" or "for the rest of the meeting". If it's only hearsay, or its timing is unclear, it's flagged and nothing is deduced.
+- **A second "Present:" list that leaves out someone in the room** holds back deduction until the minutes account for them. A list with only new names, such as a second party's, adds to the roll.
 - **The arrival of a member who was thought to be in the room** is flagged on each vote since they were placed there, because an opening roll often lists the latecomers too. To mend it, except them from that roll.
 - **A member whom a sentence excepts is never given what it says of the rest.** After "All members were present", whoever follows "except", "with the exception of", "apart from", "other than" or the like is absent. An exception to a vote, as in "Everyone but Wu voted for it", is flagged as unclear. "Not all members were present" puts nobody in the room, and is flagged if everyone was thought to be there.
 - **A result that a sentence gives to a committee is no vote of the council,** and leaves the motion undecided. The council's own vote on a committee's report, or on a referral, counts. Names and figures that directly follow a committee's result are taken for the committee's, until the council or another result is mentioned. An abstention there might be from either vote, so it's flagged.

@@ -18,6 +18,8 @@ pub type Doorkeeper {
   // coming or going. So these last until the meeting ends.
   lasting_doubts: List<Flag> = [],
   silent_chair: SilentChair? = none,
+  // The members whom a later roll left out, each with that roll's sentence.
+  unlisted: Map<Int, Int> = Map(),
 }
   // A member's whereabouts are never in question without a flag that says why.
   claim every place in @room.places {
@@ -63,6 +65,23 @@ pub fn Doorkeeper.note(edit self, change: Change, people: [Who], sentence: Int) 
   }
 }
 
+// A list that has someone who was already inside is a fresh roll, so the rest may have gone. They
+// aren't flagged yet, since the next line may well account for them.
+pub fn Doorkeeper.hear_roll(edit self, people: [Who], sentence: Int) {
+  is_fresh = people.any(
+    who => who is :member(member)
+      and @room.places[member].whereabouts == :inside
+      and not @unlisted.has(member)
+  )
+  if not is_fresh { return }
+
+  for member, place in @room.places {
+    if place.whereabouts == :inside and not people.has(:member(member)) {
+      @unlisted[member] = sentence
+    }
+  }
+}
+
 // "The Speaker" could be anyone, but in "Lin, the Speaker" it's Lin.
 fn candidates_among(people: [Who], everyone: [Int]) -> List<Int> {
   var named = List<Int>()
@@ -85,6 +104,8 @@ fn Doorkeeper.move(
   proved require problem is :unclear_attendance | :shared_name(_)
 
   for member in members {
+    if change != :maybe_arrived { _ = @unlisted.swap_remove(member) }
+
     before = copy @room.places[member]
     @room.apply(change, member, sentence)
     if @room.places[member] == before { continue }
@@ -112,7 +133,9 @@ pub fn Doorkeeper.doubts(self) -> List<Flag> {
   claim if @room.is_in_question() { is_in_doubt(result) }
 
   unsettled = @room.places.filter(place => place.whereabouts == :in_question)
-  @lasting_doubts + @flags.filter(flag => unsettled.any(place => place.sentence == flag.sentence))
+  @lasting_doubts
+    + @flags.filter(flag => unsettled.any(place => place.sentence == flag.sentence))
+    + @unlisted.values().map(sentence => Flag { problem: :unclear_attendance, sentence })
 }
 
 // Returns the sentence about a chair who doesn't vote, if the room may have them as a voter. They
@@ -127,4 +150,5 @@ pub fn Doorkeeper.clear_room(edit self) {
   @room = Room(@room.places.size)
   @lasting_doubts.clear()
   @silent_chair = none
+  @unlisted.clear()
 }

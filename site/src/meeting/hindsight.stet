@@ -18,6 +18,7 @@ pub fn apply_hindsight(edit record: Record, reading: Reading, passage: Passage, 
     match finding.statement {
       :attendance(_, [:outsider]) => {}
       :headcount(_, _) => record.doubts.extend(doubts)
+      :attendance(_, _) if passage.is_roll(finding) => record.doubts.extend(doubts)
       :attendance(:absent, people) if not is_about_later => {
         // "Absent after a fall" gives a reason, but "absent after a quarrel" may give a time.
         if not passage.has_word(["after"]) {

@@ -9,6 +9,7 @@ import ./lexicon { Lexicon }
 import ./marking { mark_pieces }
 import ./pieces { Clause, Piece, Who }
 import ./statements { Finding, Statement }
+import ./subjects { colon_after }
 import ./unexplained { leavers, unexplained_companions, unexplained_exceptions, unexplained_names }
 import ./voting { is_surely_a_vote, mark_dissents, read_voting }
 
@@ -29,6 +30,11 @@ pub fn Reading.statements(self) -> List<Statement> {
 
 pub fn Passage.has_word(self, words: [Text]) -> Bool {
   @clause.pieces.any(piece => words.has(piece.key))
+}
+
+// Whether this is a list that follows "Present:".
+pub fn Passage.is_roll(self, finding: Finding) -> Bool {
+  finding.statement is :attendance(:present, _) and colon_after(@clause, finding.at) is not none
 }
 
 pub fn read_sentence(take sentence: Sentence, lexicon: Lexicon) -> Reading {
