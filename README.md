@@ -11,7 +11,7 @@ It's written in Stet, whose pages are experimental.
 3. Go through the stages: **Attendance**, **Motions**, **Flags** and the **Voting table**, where each cell opens its evidence.
 4. **Export** a CSV or JSON file, with a row for each member in each vote. An absence is exported as the vote "absent", with the basis "recorded".
 
-The reader goes by phrases and a few rules of word order, and doesn't understand English. A departure in words that it doesn't know can lead to a wrong deduction, so it underlines the sentences that name a member and gave it nothing. Events are taken in the order in which they're written, and clock times aren't compared. An unknown or shared name, a wrong headcount or an unclear order of events holds back deduction until it's mended.
+The reader goes by phrases and a few rules of word order, and doesn't understand English. A departure in words that it doesn't know can lead to a wrong deduction, so it underlines the sentences that name a member and gave it nothing. Apart from the cases below, events are taken in the order in which they're written, and clock times aren't compared. An unknown or shared name, a wrong headcount or an unclear order of events holds back deduction until it's mended.
 
 ## How it reads
 
@@ -37,18 +37,35 @@ The reader goes by phrases and a few rules of word order, and doesn't understand
 
 ## The rules that it keeps
 
-These are **proved**, for any attendance, names and tally that have been read:
+### Proved
 
-- **A vote is deduced only when attendance and the tally leave one possibility.** There is a way that the council could have voted, and in every such way that member voted as deduced. A member who is present may always have cast no vote, unless the vote was unanimous.
-- **Nobody is credited with a vote while recorded as absent,** even if they're named as voting.
-- **A tally that no way of voting can square with the names and the attendance is a conflict,** and then nothing is deduced. Any other tally is not. Comparing them changes neither the tally nor the names.
-- A member who isn't absent has a recorded vote exactly when they're named with that vote and no other.
+These hold for every vote that the page shows, whatever attendance, names and figures were read for it. A *way of voting* gives each member a choice that fits all three. A member who is present may always have cast no vote, unless the vote was unanimous.
 
-These are **only tested**:
+- **A vote is deduced only when attendance and the tally leave one possibility.** There is a way of voting, and in every such way that member voted as deduced. Nobody is deduced onto a side that has its own list of Ayes, Noes or abstainers.
+- **Nobody is credited with a vote while recorded as absent,** even if they're named as voting. A member is shown as absent exactly when they were out of the room and aren't named as casting a vote.
+- **A vote is recorded exactly when** a member who isn't absent is named with it and no other. A chair who presides without a vote, and isn't named, is recorded as not voting.
+- **A tally is never adjusted.** Each side has the first number that was read for it, whatever the names say. A later number that differs is flagged, and so is a score that could be read either way round. The sides are swapped only by your choice under Phrases.
+- **A vote that has no way of voting is flagged as a contradiction.** One that has a way is never said to conflict with its names or attendance, though it may be flagged for something else, such as a short list.
+- **A contradiction or an unclear flag stops all deduction in its vote,** and a note doesn't. Each of a vote's conflicts and doubts is among its flags, and each of those is in the meeting's list. Nothing is deduced while a member's whereabouts are "Unclear".
+- **Every ballot has a citation.** The first is the sentence that names the member, or for an absence or a silent chair the one that placed them, or else the one with the tally or the result. A deduction also cites every sentence in the vote's record, and each that placed a member.
+- **The export has one row for each member in each vote,** with that member's name, party, vote and basis, and the number and text of their first citation.
+- Whoever is read as absent or leaving is put out of the room. Neither a guess nor "all members were present" marks an absent member present. An amendment is attached only to an earlier question.
 
-- Reading the text: names, tallies, arrivals and departures, which vote a sentence is about, and which motion an amendment belongs to. Besides examples, the tests invent meetings, write their minutes and compare what's read with the truth. Every rule under "How it reads" is of this kind. The tests draw exceptions, committees' results, departures, dissents and lists from many wordings, but other wordings may still be misread.
+The proofs start from what was read, so a misread sentence can still give a wrong vote. They end at the ballots, flags and rows, before those are drawn or written to a file. They say nothing of a call that stops with an error.
+
+A vote by someone with no name ("the Speaker voted against"), and a count of those not voting, are no part of a way of voting. They keep "unanimously" from giving anyone a vote, but they aren't compared with a tally in numbers.
+
+### Only tested
+
+- **Reading the text:** names, tallies, arrivals and departures, which vote a sentence is about, who was in the room at that point, and which motion an amendment belongs to. So is every rule under "How it reads", as far as it's about words. The tests draw exceptions, committees' results, departures, dissents and lists from many wordings, but other wordings may still be misread.
+- **Whole meetings.** The tests in meeting/rehearsal mix those wordings with latecomers, walkouts, amendments, unanimous votes and clerks' slips, for a council of five. They compare each ballot, tally, contradiction and citation with a search of every way of voting, and read both exported files back.
 - That no deduction is missed, by trying every way that a small council could vote.
-- The other flags, the citations, the export and all that the page draws, including that each conflict is shown.
+- When the other flags are raised, such as a wrong headcount, an unknown name or a pass with no majority.
+- The export's other columns, the CSV and JSON text, the explanations, and all that the page draws.
+
+### Checked as it runs
+
+That a sentence exists, when it's quoted on the page or in the export. A slip there would show an error, and not a wrong vote.
 
 ## The code
 
@@ -63,8 +80,8 @@ In site/src, the text passes through these folders in order.
 |-|-|
 | text | Splits sentences and words, and holds the roster and the phrases |
 | reading | Joins each list's lines, and turns one sentence into statements |
-| meeting | Follows the statements, tracking the room, the agenda and each vote |
-| counting | Compares names with a tally. possibilities.stet has the main proofs |
+| meeting | Follows the statements, tracking the room, the agenda and each vote. The claims in votes.stet and guarantees.stet are about what's shown, in the terms of written.stet |
+| counting | Compares names with a tally. possibilities.stet proves the rules of deduction |
 | report | Words, seats and rows for the page and the export |
 | views | Draws the page, from the state in workspace.stet and navigation.stet |
 

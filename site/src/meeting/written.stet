@@ -1,5 +1,5 @@
-// Says what a vote's record means, for the claims about it. None of this is run, and none of it
-// shares any working with the code that it judges.
+// Says what a vote's record means, for the claims about it. None of this is run. It's written
+// apart from the code that it judges, so that one slip can't change both.
 import ../counting/evidence { Choice, Seat, Tally }
 import ../reading/pieces { Score }
 import ./flags { Flag, Problem }
