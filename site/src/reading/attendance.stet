@@ -2,10 +2,11 @@
 import ../meeting/room { Change, uncertain }
 import ../text/cues { Cue }
 import ./companions { is_about_a_group, with_companions }
+import ./counts { count_before }
 import ./exceptions { find_exceptions, stands_for_all }
 import ./pieces { Clause, Who }
 import ./statements { Finding, Statement }
-import ./subjects { Subject, find_subject, has_other_object, is_helping_word }
+import ./subjects { Subject, find_subject, has_other_object }
 
 // An aside is in brackets after a name, and talk is what someone said.
 pub type Setting = narrative | aside | talk
@@ -150,15 +151,6 @@ fn headcount_at(clause: Clause, at: Int, change: Change) -> Statement? {
   if change is not :present | :absent { return none }
   count = try (count_before(clause, at) else count_after(clause, at))
   :headcount(if change == :present { :present } else { :absent }, count)
-}
-
-fn count_before(clause: Clause, at: Int) -> u16? {
-  last = clause.skip(at, -1, piece => is_helping_word(piece) or piece.who() == :someone)
-  _ = try clause.at(last).count()
-
-  // In "11 of the 13 members", it's the first number that counts.
-  earlier = clause.skip(last, -1, piece => piece.key is "out" | "of" | "the")
-  clause.at(earlier).count() else clause.at(last).count()
 }
 
 fn count_after(clause: Clause, at: Int) -> u16? {

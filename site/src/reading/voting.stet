@@ -1,6 +1,7 @@
 // Reads what a clause says about a vote: its result, its tally and the members who are named.
 import ../counting/evidence { Choice }
 import ./companions { with_companions }
+import ./counts { count_before }
 import ./pieces { Clause, Piece }
 import ./statements { Finding, VoteFact }
 import ./subjects { colon_after, find_subject, has_other_object, is_helping_word }
@@ -111,11 +112,6 @@ fn counts_follow(clause: Clause) -> Bool {
   }
 
   false
-}
-
-fn count_before(clause: Clause, at: Int) -> u16? {
-  place = clause.skip(at, -1, piece => is_helping_word(piece) or piece.who() == :someone)
-  if clause.at(place - 1).is_question() { none } else { clause.at(place).count() }
 }
 
 fn count_after(clause: Clause, at: Int) -> u16? {
