@@ -2,6 +2,7 @@
 import ../counting/evidence { Presence }
 import ../reading/pieces { Who }
 import ./flags { Flag, Problem }
+import ./record { Hint }
 import ./room { Change, Room, uncertain }
 import ./written { is_in_doubt }
 
@@ -138,12 +139,14 @@ pub fn Doorkeeper.doubts(self) -> List<Flag> {
     + @unlisted.values().map(sentence => Flag { problem: :unclear_attendance, sentence })
 }
 
-// Returns the sentence about a chair who doesn't vote, if the room may have them as a voter. They
-// may have no clear name, or have gone out and come back.
-pub fn Doorkeeper.hidden_chair(self) -> Int? {
+// Tells of a chair who doesn't vote, if the room may have them as a voter. They may have no clear
+// name, or have gone out and come back.
+pub fn Doorkeeper.hidden_chair(self) -> Hint? {
   chair = try @silent_chair
-  is_hidden = chair.candidates.any(member => @room.places[member].whereabouts == :inside)
-  if is_hidden { chair.sentence } else { none }
+  if not chair.candidates.any(member => @room.places[member].whereabouts == :inside) { return none }
+
+  among = chair.candidates.filter(member => @room.presence(member) != :absent)
+  Hint { choice: :no_vote, sentence: chair.sentence, among }
 }
 
 pub fn Doorkeeper.clear_room(edit self) {

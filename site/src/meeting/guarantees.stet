@@ -4,6 +4,7 @@ import ../counting/evidence { Choice }
 import ../counting/possibilities {
   conflicts_are_real, contradictions_are_flagged, deduction_is_certain, example, fits_count,
 }
+import ./record { Hint }
 import ./votes { Vote }
 import ./written { is_given, is_in_doubt, is_named }
 
@@ -42,6 +43,15 @@ pub proof fn no_ballot_is_wrong(vote: Vote, choices: [Choice], member: Int) {
     choices,
     member,
   )
+}
+
+// Where a tally in numbers gives anyone a vote, each vote that has no name was cast by somebody.
+pub proof fn hints_are_borne_out(vote: Vote, choices: [Choice], hint: Hint) {
+  require could_have_happened(vote, choices) and vote.record.hints.has(hint)
+  require vote.reckoning.tally is :counted(_)
+  require any ballot in vote.reckoning.ballots { ballot is :deduced(_) }
+  claim hint.candidates(choices.size).count(member => choices.get(member) == hint.choice)
+    >= hint.count
 }
 
 // A vote that couldn't have happened is flagged as a contradiction, so no deduction rests on one.

@@ -177,7 +177,10 @@ fn Clerk.note_vote(edit self, question: Int, fact: VoteFact, sentence: Int) {
   if record.taken is none and fact is not :named(_, _) | :dissent(:named(_, _)) {
     record.taken = Taken { sentence, room: @doorkeeper.room }
     record.doubts += @doorkeeper.doubts()
-    if @doorkeeper.hidden_chair() is some(cited) { record.nameless.push(cited) }
+    if @doorkeeper.hidden_chair() is some(hint) {
+      record.nameless.push(hint.sentence)
+      record.hints.push(hint)
+    }
   }
 
   if fact is :outcome(_) { @agenda.close(question) }

@@ -1,5 +1,6 @@
 // A vote that has no name to it still has to be somebody's.
-import ./five { answers_on_fares }
+import ../counting/evidence { Choice }
+import ./five { answers_on_fares, those, write_names }
 
 test "nobody gets a Yes from a tally that has no room for the Speaker's No" {
   (ballots, flags) = answers_on_fares("It passed 5-0. The Speaker voted against.")
@@ -13,4 +14,30 @@ test "nor from one that has no room for a member who didn't vote" {
   )
   (ballots, flags) = answers_on_fares(business)
   expect ballots == "?????" and flags.map(flag => flag.1) == [3]
+}
+
+table verb_for(choice: Choice) -> Text {
+  :yes     => "voted in favor"
+  :no      => "voted against"
+  :abstain => "abstained"
+  :no_vote => "did not vote"
+}
+
+// All but the Ayes are named, so the Ayes are deduced unless something is wrong.
+test "a nameless vote holds back deduction exactly when nobody could have cast it" (
+  others: [Choice; 2],
+  told: Choice,
+) {
+  truth: List<Choice> = [:yes, :yes, :yes, others[0], others[1]]
+  var business = "It passed {truth.count(one => one == :yes)}-{truth.count(one => one == :no)}."
+  for side in [Choice.no, Choice.abstain, Choice.no_vote] {
+    members = those(truth.map(one => one == side))
+    if not members.is_empty() {
+      business.add(" {write_names(members, true)} {verb_for(side)}.")
+    }
+  }
+
+  voter = each("The Speaker", "She", "A councilor", "All members")
+  (ballots, flags) = answers_on_fares("{business} {voter} {verb_for(told)}.")
+  expect (ballots.starts_with("yyy"), flags.is_empty()) == (truth.has(told), truth.has(told))
 }

@@ -14,6 +14,14 @@ pub LosingOrder is Json
 
 pub data Naming { member: Int, choice: Choice, sentence: Int, is_in_full_list: Bool = false }
 
+// The minutes tell of `count` members who made this choice, but don't record it against a name.
+// They may be anyone, unless `among` narrows that down.
+pub data Hint { choice: Choice, sentence: Int, count: u16 = 1, among: List<Int>? = none }
+
+pub fn Hint.candidates(self, member_count: Size) -> List<Int> {
+  @among else List.filled_by(member_count, member => member)
+}
+
 pub type Figure = score(Score) | counted(Choice, u16) | unanimous
 
 // `sentence` is the first to give a result or a figure, and `room` is as it was then.
@@ -29,6 +37,7 @@ pub data Record {
   // Sentences that may set a member apart in this vote without saying so by name, as with a vote
   // by "the Speaker", or a recusal from the main motion.
   nameless: List<Int> = [],
+  hints: List<Hint> = [],
   // What "dissenting" seems to say, and where. It waits here until the result is known.
   dissents: List<(VoteFact, Int)> = [],
   sentences: List<Int> = [],

@@ -8,7 +8,7 @@ import ../reading/subjects { Subject }
 import ../text/sentences { Sentence }
 import ./agenda { Agenda, Reference }
 import ./flags { Flag }
-import ./record { Naming, Record }
+import ./record { Hint, Naming, Record }
 
 // The vote that the minutes were last describing, and where.
 type Current { question: Int, sentence: Int, paragraph: Int }
@@ -141,7 +141,12 @@ pub fn add_fact(edit record: Record, fact: VoteFact, sentence: Int) {
     }
     :consent => record.is_by_consent = true
     :score(score) => record.figures.push((:score(score), sentence))
-    :counted(choice, count) => record.figures.push((:counted(choice, count), sentence))
+    :counted(choice, count) => {
+      record.figures.push((:counted(choice, count), sentence))
+
+      // A tally has no number for those not voting.
+      if choice == :no_vote { record.hints.push(Hint { choice, sentence, count }) }
+    }
     :unanimous => record.figures.push((:unanimous, sentence))
     :named(choice, subject) => add_names(edit record, choice, subject, sentence)
     :dissent(if_passed) => record.dissents.push((if_passed, sentence))
@@ -180,8 +185,12 @@ fn add_names(edit record: Record, choice: Choice, subject: Subject, sentence: In
       :member(member) => record.namings.push(Naming { member, choice, sentence, is_in_full_list })
       :one_of(members) => record.doubts.push(Flag { problem: :shared_name(members), sentence })
       :stranger(name) => record.doubts.push(Flag { problem: :unknown_name(name), sentence })
-      :someone => record.nameless.push(sentence)
-      :everyone | :outsider => {}
+      :someone => {
+        record.nameless.push(sentence)
+        record.hints.push(Hint { choice, sentence })
+      }
+      :everyone => record.hints.push(Hint { choice, sentence })
+      :outsider => {}
     }
   }
 }
