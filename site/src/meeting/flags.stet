@@ -21,6 +21,7 @@ pub table Problem         | severity: Severity {
   shared_name(List<Int>)  | :unclear
   unclear_attendance      | :unclear
   unclear_voters          | :unclear
+  no_room_for(Choice)     | :unclear
   unclear_timing          | :unclear
   unclear_order(Score)    | :unclear
   partial_list(choice: Choice, named: Int, counted: Int) | :note
@@ -44,6 +45,8 @@ pub fn Problem.message(self, members: [Member]) -> Text {
       "This name could mean {sharers.map(member => members[member].name).join(" or ")}."
     :unclear_attendance => "Someone may have come or gone, but it isn’t clear who, or when."
     :unclear_voters => "It isn’t clear whose vote this describes."
+    :no_room_for(choice) =>
+      "This has someone {choice.phrase}, but the rest of the record leaves no room for that."
     :unclear_timing => "It isn’t clear whether this arrival or departure came before the vote."
     :unclear_order(score) =>
       "It isn’t clear which side had {score.first} votes and which had {score.second}."

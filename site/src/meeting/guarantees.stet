@@ -5,7 +5,7 @@ import ../counting/possibilities {
   conflicts_are_real, contradictions_are_flagged, deduction_is_certain, example, fits_count,
 }
 import ./record { Hint }
-import ./votes { Vote }
+import ./votes { Vote, may_be }
 import ./written { is_given, is_in_doubt, is_named }
 
 spec fn could_have_chosen(vote: Vote, member: Int, choice: Choice) -> Bool {
@@ -52,6 +52,21 @@ pub proof fn hints_are_borne_out(vote: Vote, choices: [Choice], hint: Hint) {
   require any ballot in vote.reckoning.ballots { ballot is :deduced(_) }
   claim hint.candidates(choices.size).count(member => choices.get(member) == hint.choice)
     >= hint.count
+
+  the_table_is_complete(vote, choices, hint.candidates(choices.size), hint.choice)
+}
+
+// A tally in numbers settles every open seat or none, so each ballot shows what its member did.
+proof fn the_table_is_complete(vote: Vote, choices: [Choice], members: [Int], choice: Choice) {
+  require could_have_happened(vote, choices) and vote.reckoning.tally is :counted(_)
+  require any ballot in vote.reckoning.ballots { ballot is :deduced(_) }
+  claim members.count(member => may_be(vote.reckoning.ballots.get(member), choice))
+    <= members.count(member => choices.get(member) == choice)
+
+  if members.first() is some(member) {
+    if 0 <= member < choices.size { no_ballot_is_wrong(vote, choices, member) }
+    the_table_is_complete(vote, choices, members[1..], choice)
+  }
 }
 
 // A vote that couldn't have happened is flagged as a contradiction, so no deduction rests on one.

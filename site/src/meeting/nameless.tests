@@ -3,8 +3,8 @@ import ../counting/evidence { Choice }
 import ./five { answers_on_fares, those, write_names }
 
 test "nobody gets a Yes from a tally that has no room for the Speaker's No" {
-  (ballots, flags) = answers_on_fares("It passed 5-0. The Speaker voted against.")
-  expect ballots == "?????" and flags.map(flag => flag.1) == [4]
+  expect answers_on_fares("It passed 5-0. The Speaker voted against.")
+    == ("?????", [(:no_room_for(:no), 4)])
 }
 
 test "nor from one that has no room for a member who didn't vote" {
@@ -12,9 +12,14 @@ test "nor from one that has no room for a member who didn't vote" {
     "It passed 5-0, with one member not voting.",
     "The Speaker presided without a vote. It passed 5-0.",
   )
-  (ballots, flags) = answers_on_fares(business)
-  expect ballots == "?????" and flags.map(flag => flag.1) == [3]
+  expect answers_on_fares(business) == ("?????", [(:no_room_for(:no_vote), 3)])
 }
+
+expect answers_on_fares("It passed 5-0. None of the members opposed.") == ("yyyyy", [])
+expect answers_on_fares("Wu left. It passed 4-0, with one member not voting.") == ("yyyy-", [])
+
+expect answers_on_fares("Wu left. The Speaker presided without a vote. It passed 4-0.")
+  == ("????-", [(:no_room_for(:no_vote), 4)])
 
 table verb_for(choice: Choice) -> Text {
   :yes     => "voted in favor"

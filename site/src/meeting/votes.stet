@@ -2,7 +2,7 @@
 import ../counting/ballots { Ballot, Conflict, Reckoning, has_votes_to_give, reckon }
 import ../counting/evidence { Choice, Mention, Seat, Tally, count_named, counted_choices }
 import ./flags { Flag, Problem }
-import ./record { LosingOrder, Naming, Record, Taken }
+import ./record { Hint, LosingOrder, Naming, Record, Taken }
 import ./room { Room }
 import ./written {
   has_full_list, is_as_written, is_contradiction, is_in_doubt, is_kept_or_flagged, is_seat_of,
@@ -45,6 +45,7 @@ pub type Vote {
   claim if @reckoning.tally.unanimous_choice() is not none and not @record.nameless.is_empty() {
     is_in_doubt(@flags)
   }
+  claim every hint in @record.hints { is_in_doubt(@flags) or has_room_for(hint, @reckoning) }
 
 pub fn settle(number: Int, take record: Record, taken: Taken, order: LosingOrder) -> Vote {
   claim result.number == number and result.record == old record and result.room == taken.room
@@ -61,6 +62,9 @@ pub fn settle(number: Int, take record: Record, taken: Taken, order: LosingOrder
   var flags = copy record.doubts
   tally = record.tally(order, edit flags)
   flags += check_lists(record, seats, tally) + check_result(record, tally, sentence)
+  if flags.all(flag => flag.problem.severity == :note) {
+    flags += check_hints(record.hints, reckon(seats, tally))
+  }
 
   reckoning = reckon(seats, tally, flags.any(flag => flag.problem.severity != :note))
   for conflict in reckoning.conflicts {
@@ -154,6 +158,32 @@ fn check_result(record: Record, tally: Tally, sentence: Int) -> List<Flag> {
     [Flag { problem: :passed_without_majority, sentence }]
   } else {
     []
+  }
+}
+
+// `trial` is what would be shown if nothing were in doubt.
+fn check_hints(hints: [Hint], trial: Reckoning) -> List<Flag> {
+  claim is_in_doubt(result) or every hint in hints { has_room_for(hint, trial) }
+
+  hints
+    .filter(hint => not has_room_for(hint, trial))
+    .map(hint => Flag { problem: :no_room_for(hint.choice), sentence: hint.sentence })
+}
+
+pub fn has_room_for(hint: Hint, reckoning: Reckoning) -> Bool {
+  if reckoning.tally.count(hint.choice) is some(counted) and counted < hint.count { return false }
+
+  ballots = reckoning.ballots
+  hint.candidates(ballots.size).count(member => may_be(ballots.get(member), hint.choice))
+    >= hint.count
+}
+
+pub fn may_be(ballot: Ballot?, choice: Choice) -> Bool {
+  shown = ballot else return false
+  match shown {
+    :recorded(cast) | :deduced(cast) => cast == choice
+    :absent => choice == :no_vote
+    :unknown => true
   }
 }
 
