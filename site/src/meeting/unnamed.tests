@@ -1,4 +1,5 @@
 // A departure or an abstention counts even if the minutes don't say whose it was.
+import ./departures { groups }
 import ./five { answers_on_fares }
 
 test "an abstention with no name holds back a unanimous vote" {
@@ -13,4 +14,44 @@ test "so does a departure" {
   departure = each("Two of them left.", "Two members left the building.", "All members left.")
   expect answers_on_fares("{departure} It passed unanimously.")
     == ("?????", [(:unclear_attendance, 3)])
+}
+
+const crowds: List<Text> = groups + [
+  "two",
+  "two of them",
+  "some",
+  "several",
+  "others",
+  "a few",
+  "some of the members",
+  "two members",
+  "all members",
+]
+
+test "whoever is said to have stood aside, not everyone gets a Yes" {
+  deed = each("abstained", "did not vote", "voted against")
+  business = each(
+    "It passed unanimously, though {each(crowds)} {deed}.",
+    "It passed unanimously. Then {each(groups)} and Wu {deed}.",
+  )
+  expect (business, answers_on_fares(business).0.has('y')) == (business, false)
+}
+
+test "nor does everyone after an unnamed departure" {
+  deed = each("left", "walked out", "left the building", "were absent due to illness")
+  business = "At noon {each(crowds)} {deed}. It passed unanimously."
+  expect (business, answers_on_fares(business).0.has('y')) == (business, false)
+}
+
+test "words that deny an abstention, or that aren't about members, hold back nothing" {
+  sequel = each(
+    ", without abstentions.",
+    ", without any abstention.",
+    ", with no recorded abstentions.",
+    ". Wu did not abstain.",
+    ". There was a call for abstentions.",
+    ".\nAbstaining:",
+    ". Two reporters left.",
+  )
+  expect answers_on_fares("Motion 1 passed unanimously{sequel}").0 == "yyyyy"
 }
