@@ -55,3 +55,6 @@ test "words that deny an abstention, or that aren't about members, hold back not
   )
   expect answers_on_fares("Motion 1 passed unanimously{sequel}").0 == "yyyyy"
 }
+
+expect answers_on_fares("The members absent were Wu and Tsai. It passed unanimously.")
+  == ("yyy--", [])

@@ -2,11 +2,11 @@
 import ../meeting/room { Change, uncertain }
 import ../text/cues { Cue }
 import ./companions { is_about_a_group, with_companions }
-import ./counts { count_before }
+import ./counts { count_before, is_about_some }
 import ./exceptions { find_exceptions, stands_for_all }
 import ./pieces { Clause, Who }
 import ./statements { Finding, Statement }
-import ./subjects { Subject, find_subject, has_other_object }
+import ./subjects { Subject, find_subject, has_other_object, is_helping_word }
 
 // An aside is in brackets after a name, and talk is what someone said.
 pub type Setting = narrative | aside | talk
@@ -61,12 +61,22 @@ fn statements_at(clause: Clause, at: Int, cue: Cue, setting: Setting) -> List<St
     }
   }
 
-  if change is :left | :absent and setting != :talk and is_about_a_group(clause, at, found) {
+  if change is :left | :absent and setting != :talk and is_about_unnamed(clause, at, found) {
     statements.push(:attendance(change, [:someone]))
   }
 
   if headcount is some(statement) and setting == :narrative { statements.push(statement) }
   statements
+}
+
+// Whether members may have gone who aren't named. A number who are absent is a headcount instead.
+fn is_about_unnamed(clause: Clause, at: Int, found: Subject?) -> Bool {
+  if is_about_a_group(clause, at, found) or is_about_some(clause, at) { return true }
+  if count_before(clause, at) is some(count) { return count > 0 and clause.at(at).is_departure() }
+
+  subject = found else return false
+  who = clause.at(clause.skip(at, -1, is_helping_word)).who() else return false
+  who is :someone | :everyone and subject.footing == :clear and subject.people.has(who)
 }
 
 fn about_subject(

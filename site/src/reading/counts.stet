@@ -15,6 +15,12 @@ pub fn count_before(clause: Clause, at: Int) -> u16? {
   clause.at(place).count()
 }
 
+// Whether the phrase is about people who have neither a name nor a number, as in "several left".
+pub fn is_about_some(clause: Clause, at: Int) -> Bool {
+  clause.at(clause.skip(at, -1, is_helping_word)).key is "some" | "several" | "few" | "many"
+    | "most" | "others" | "rest"
+}
+
 // Returns the place of "two" or "most" in "two of them" or "most of the 13", which ends at `last`.
 fn part_before(clause: Clause, last: Int) -> Int? {
   from = if clause.at(last).count() is none { last + 1 } else { last }

@@ -1,10 +1,10 @@
 // Reads what a clause says about a vote: its result, its tally and the members who are named.
 import ../counting/evidence { Choice }
-import ./companions { with_companions }
-import ./counts { count_before }
+import ./companions { is_about_a_group, with_companions }
+import ./counts { count_before, is_about_some }
 import ./pieces { Clause, Piece }
 import ./statements { Finding, VoteFact }
-import ./subjects { colon_after, find_subject, has_other_object, is_helping_word }
+import ./subjects { Subject, colon_after, find_subject, has_other_object, is_helping_word }
 
 pub fn read_voting(clause: Clause) -> List<Finding> {
   var findings = List<Finding>()
@@ -96,11 +96,31 @@ fn choice_facts(clause: Clause, at: Int, choice: Choice) -> List<VoteFact> {
 
   var facts = List<VoteFact>()
   if count is some(number) { facts.push(:counted(choice, number)) }
-  if find_subject(clause, at) is some(subject) and (count is none or subject.people != [:someone]) {
+  found = find_subject(clause, at)
+  if found is some(subject) and (count is none or subject.people != [:someone]) {
     facts.push(:named(choice, with_companions(clause, at, subject)))
   }
 
+  // "Against" has other uses, but an abstention is somebody's unless it's denied.
+  is_about_unnamed = is_about_a_group(clause, at, found)
+    or is_about_some(clause, at)
+    or (facts.is_empty() and choice is :abstain | :no_vote and colon_after(clause, at) is none)
+  if is_about_unnamed and count is none and not is_denied(clause, at) {
+    facts.push(:named(choice, Subject { people: [:someone], footing: :clear }))
+  }
+
   facts
+}
+
+// Finds "did not abstain", "without any abstention" and "a call for abstentions".
+fn is_denied(clause: Clause, at: Int) -> Bool {
+  start = clause.skip(at, -1, piece => piece.key != "," and not piece.is_outcome()) + 1
+  clause.at(at - 1).key == "for"
+    or clause.pieces[start..at].any(
+      piece => piece.count() == 0
+        or piece.cue() == :consent
+        or piece.key is "not" | "no" | "never" | "without" | "neither" | "nor" | "any"
+    )
 }
 
 // "Ayes 9 noes 2" and "9 ayes 2 noes" can only be told apart by how they begin.
