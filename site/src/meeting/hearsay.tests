@@ -18,3 +18,39 @@ test "nor is one who left in the sentence that moves the question" {
 
 expect answers_on_fares("The Mayor replied, and the opposition walked out. It passed unanimously.")
   == ("?????", [(:unclear_attendance, 3)])
+
+const lead_ins: List<Text> = [
+  "The Speaker noted that",
+  "Lin said the plan was sound, and",
+  "After the Mayor replied,",
+  "Lin moved that fares be cut, after which",
+  "Lin moved that fares be cut and",
+]
+
+test "whatever leads up to it, a member who stood aside or left gets no Yes" {
+  deed = each("abstained", "recused himself", "did not vote", "left", "walked out")
+  (who, tally) = (each("Councilor Wu", "two members", "the opposition"), each("unanimously", "5-0"))
+  business = "{each(lead_ins)} {who} {deed}. It passed {tally}."
+  (ballots, flags) = answers_on_fares(business)
+  expect (business, ballots.ends_with("y"), flags.is_empty()) == (business, false, false)
+}
+
+test "a member's own account of a vote is never overruled by a deduction" {
+  account = each("said he had", "explained that she", "asked that it be noted that he")
+  deed = each("abstained", "voted against", "did not vote")
+  business = "Lin left. It passed 3-1, with Tsai opposed. Wu {account} {deed}."
+  expect (business, answers_on_fares(business).0) == (business, "-??N?")
+}
+
+test "talk that agrees with the record, or is only debate, holds back nothing" {
+  (business, ballots) = each(
+    ("It passed 4-1, with Wu opposed. Wu said he had voted against it.", "yyyyN"),
+    ("It passed unanimously, with Wu abstaining. Wu explained that he abstained.", "yyyyA"),
+    ("Wu said he opposed the motion. It passed unanimously.", "yyyyy"),
+    ("Wu said he would vote against it. It passed unanimously.", "yyyyy"),
+    ("It passed unanimously. Wu said he had been opposed.", "yyyyy"),
+    ("Wu asked whether there were any abstentions. It passed unanimously.", "yyyyy"),
+    ("Wu said he left it to the Mayor. It passed unanimously.", "yyyyy"),
+  )
+  expect answers_on_fares(business) == (ballots, [])
+}
