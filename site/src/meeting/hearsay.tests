@@ -54,3 +54,15 @@ test "talk that agrees with the record, or is only debate, holds back nothing" {
   )
   expect answers_on_fares(business) == (ballots, [])
 }
+
+test "a word of standing aside lasts through the amendments, and ends with the motion" {
+  business = """
+    Wu said he would abstain. Lin moved an amendment. It passed unanimously.
+    The motion passed unanimously. Motion 2 passed unanimously.
+    """
+  expect answers_on_fares(business) == ("????? ????? yyyyy", [(:no_room_for(:abstain), 3)])
+}
+
+expect answers_on_fares(
+  "It passed 5-0.\nMotion 2: Plant trees (Wu recused)\nIt passed unanimously."
+) == ("yyyyy ?????", [(:no_room_for(:no_vote), 4)])

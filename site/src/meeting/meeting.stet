@@ -15,7 +15,7 @@ import ./flags { Flag }
 import ./hindsight { apply_hindsight, doubt_early_presence }
 import ./record { LosingOrder, Record, Taken }
 import ./room { Change }
-import ./teller { Teller, add_fact, read_dissents }
+import ./teller { Teller, add_fact, add_hints, hints_about, read_dissents }
 import ./votes { Vote, settle }
 import ./written { has_room_doubts, is_as_written, is_in_doubt }
 
@@ -134,6 +134,10 @@ fn Clerk.follow(edit self, reading: Reading, passage: Passage) {
           .any(statement => statement is :vote(_)) {
         @teller.hear_of_committee(number, has_tally)
       }
+      :hearsay(choice, people) => @teller.hear_say(
+        @teller.just_described(@agenda, passage, reading.sentence),
+        hints_about(people, choice, number),
+      )
       :vote(stated) => {
         fact = if is_committees { doubt_for_council(stated) else continue } else { stated }
         if question is none {
@@ -177,13 +181,17 @@ fn Clerk.note_vote(edit self, question: Int, fact: VoteFact, sentence: Int) {
   if record.taken is none and fact is not :named(_, _) | :dissent(:named(_, _)) {
     record.taken = Taken { sentence, room: @doorkeeper.room }
     record.doubts += @doorkeeper.doubts()
+    add_hints(edit record, @teller.awaited)
     if @doorkeeper.hidden_chair() is some(hint) {
       record.nameless.push(hint.sentence)
       record.hints.push(hint)
     }
   }
 
-  if fact is :outcome(_) { @agenda.close(question) }
+  if fact is :outcome(_) {
+    @agenda.close(question)
+    if @agenda.questions[question].parent is none { @teller.finish_motion() }
+  }
 }
 
 // Events are taken in the order in which they're written. This deals with the sentences that say

@@ -2,6 +2,7 @@
 import ../counting/evidence { Choice }
 import ../reading/business { implied_proposal }
 import ../reading/committees { is_council }
+import ../reading/pieces { Who }
 import ../reading/reading { Passage }
 import ../reading/statements { Outcome, VoteFact }
 import ../reading/subjects { Subject }
@@ -21,6 +22,8 @@ pub type Teller {
   pub records: Map<Int, Record> = Map(),
   current: Current? = none,
   committee: CommitteeVote? = none,
+  // These go to each vote that's taken, until a main motion has been decided.
+  pub readonly awaited: List<Hint> = [],
 }
 
 pub fn Teller.new() -> Teller { Teller {} }
@@ -49,6 +52,32 @@ pub fn Teller.just_described(self, agenda: Agenda, passage: Passage, sentence: S
   is_same = passage.reference is none
     or agenda.matches(agenda.questions[current.question], passage.reference)
   if is_same and sentence.number - current.sentence <= 1 { current.question } else { none }
+}
+
+// What's said just after a vote is about that vote, and a word of standing aside is otherwise about
+// the business to come.
+pub fn Teller.hear_say(edit self, described: Int?, hints: [Hint]) {
+  if described is some(question) and edit @records.get(question) is some(record) {
+    if record.taken is not none { return add_hints(edit record, hints) }
+  }
+
+  @awaited += hints.filter(hint => hint.choice is :abstain | :no_vote)
+}
+
+pub fn Teller.finish_motion(edit self) { @awaited.clear() }
+
+pub fn hints_about(people: [Who], choice: Choice, sentence: Int) -> List<Hint> {
+  people.filter_map(who => match who {
+    :member(member) => some(Hint { choice, sentence, among: [member] })
+    :one_of(members) => some(Hint { choice, sentence, among: members })
+    :stranger(_) | :someone | :everyone => some(Hint { choice, sentence })
+    :outsider => none
+  })
+}
+
+pub fn add_hints(edit record: Record, hints: [Hint]) {
+  record.hints.extend(hints)
+  record.nameless += hints.filter(hint => hint.among is none).map(hint => hint.sentence)
 }
 
 // Returns none if the passage is only debate.
@@ -185,10 +214,7 @@ fn add_names(edit record: Record, choice: Choice, subject: Subject, sentence: In
       :member(member) => record.namings.push(Naming { member, choice, sentence, is_in_full_list })
       :one_of(members) => record.doubts.push(Flag { problem: :shared_name(members), sentence })
       :stranger(name) => record.doubts.push(Flag { problem: :unknown_name(name), sentence })
-      :someone => {
-        record.nameless.push(sentence)
-        record.hints.push(Hint { choice, sentence })
-      }
+      :someone => add_hints(edit record, [Hint { choice, sentence }])
       :everyone => record.hints.push(Hint { choice, sentence })
       :outsider => {}
     }

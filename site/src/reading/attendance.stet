@@ -61,9 +61,13 @@ fn statements_at(clause: Clause, at: Int, cue: Cue, setting: Setting) -> List<St
     }
   }
 
-  if change is :left | :absent and setting != :talk and is_about_unnamed(clause, at, found) {
-    statements.push(:attendance(change, [:someone]))
+  has_unnamed = if setting == :talk {
+    is_told_of_walkout(clause, at, found)
+  } else {
+    change is :left | :absent and is_about_unnamed(clause, at, found)
   }
+
+  if has_unnamed { statements.push(:attendance(change, [:someone])) }
 
   if headcount is some(statement) and setting == :narrative { statements.push(statement) }
   statements
@@ -77,6 +81,14 @@ fn is_about_unnamed(clause: Clause, at: Int, found: Subject?) -> Bool {
   subject = found else return false
   who = clause.at(clause.skip(at, -1, is_helping_word)).who() else return false
   who is :someone | :everyone and subject.footing == :clear and subject.people.has(who)
+}
+
+// In talk, "many left" or "he left it to us" is seldom about the room.
+fn is_told_of_walkout(clause: Clause, at: Int, found: Subject?) -> Bool {
+  subject = clause.at(clause.skip(at, -1, is_helping_word))
+  is_about_members = is_about_a_group(clause, at, found)
+    or (subject.who() == :someone and subject.key is not "he" | "she" | "they")
+  clause.at(at).is_departure() and is_about_members and not has_other_object(clause, at)
 }
 
 fn about_subject(

@@ -5,6 +5,7 @@ import ./attendance { read_attendance }
 import ./business { read_proposal, read_reference, wording }
 import ./clauses { split_clauses, take_asides, take_quoted, take_talk }
 import ./committees { mark_committee_votes }
+import ./hearsay { read_hearsay, speakers_in }
 import ./lexicon { Lexicon }
 import ./marking { mark_pieces }
 import ./pieces { Clause, Piece, Who }
@@ -55,9 +56,10 @@ pub fn read_sentence(take sentence: Sentence, lexicon: Lexicon) -> Reading {
 fn read_clause(text: Str, take clause: Clause, gone: [Who]) -> Passage {
   whole_wording = wording(text, clause, 0)
   talk = take_talk(edit clause)
-  var findings = List<Finding>()
+  speakers = speakers_in(clause)
+  var findings = List<Finding>(), proposed_words = Clause { pieces: [] }
   if read_proposal(text, clause.without_committee() else clause) is some(proposed) {
-    _ = take_quoted(edit clause, proposed.wording_at)
+    proposed_words = take_quoted(edit clause, proposed.wording_at)
     findings.push(Finding { statement: :proposed(proposed.proposal), at: proposed.at })
   }
 
@@ -69,15 +71,18 @@ fn read_clause(text: Str, take clause: Clause, gone: [Who]) -> Passage {
   findings += unexplained_exceptions(councils, findings)
   findings.sort_by(finding => (not describes_the_room(finding.statement), finding.at))
 
-  // The talk goes back at the end, so that what was found in it has a piece to point to.
   (reference, is_vote) = (read_reference(councils), is_surely_a_vote(councils, findings))
-  for finding in read_attendance(talk, :talk) {
-    findings.push(Finding { ..finding, at: finding.at + clause.pieces.size })
-  }
-
-  clause.pieces += talk.pieces
+  findings += put_back(edit clause, proposed_words, [])
+  findings += put_back(edit clause, talk, speakers)
   mark_dissents(clause, edit findings)
   Passage { clause, wording: whole_wording, reference, findings, is_surely_a_vote: is_vote }
+}
+
+// Quoted words go back at the end, so that what's found in them has a piece to point to.
+fn put_back(edit clause: Clause, quoted: Clause, speakers: [Who]) -> List<Finding> {
+  start = clause.pieces.size
+  clause.pieces += quoted.pieces
+  read_hearsay(quoted, speakers).map(finding => Finding { ..finding, at: start + finding.at })
 }
 
 fn read_aside(text: Str, take clause: Clause) -> Passage {
@@ -109,7 +114,7 @@ fn describes_the_room(statement: Statement) -> Bool {
 
 pub fn people_in(statement: Statement) -> List<Who> {
   match statement {
-    :attendance(_, people) => people
+    :attendance(_, people) | :hearsay(_, people) => people
     :headcount(_, _) | :vote(:counted(_, _) | :dissent(:counted(_, _))) => [:someone]
     :vote(:named(_, subject) | :dissent(:named(_, subject))) => subject.people
     else => []

@@ -27,6 +27,7 @@ pub type Statement =
   | adjourned
   | proposed(Proposal)
   | vote(VoteFact)
+  | hearsay(Choice, List<Who>)
   | committee_vote(has_tally: Bool)
 
 // `at` is the place in the clause of the phrase that gave the statement.

@@ -113,7 +113,7 @@ fn choice_facts(clause: Clause, at: Int, choice: Choice) -> List<VoteFact> {
 }
 
 // Finds "did not abstain", "without any abstention" and "a call for abstentions".
-fn is_denied(clause: Clause, at: Int) -> Bool {
+pub fn is_denied(clause: Clause, at: Int) -> Bool {
   start = clause.skip(at, -1, piece => piece.key != "," and not piece.is_outcome()) + 1
   clause.at(at - 1).key == "for"
     or clause.pieces[start..at].any(
