@@ -139,3 +139,9 @@ test "a vote on putting a motion off is no vote on the motion" {
     """)
     == [("Procedural motion on Motion 1", "nYnnn"), ("Motion 1", "yyyyy")]
 }
+
+test "a contraction keeps its “not”" {
+  expect ballots("Wu wasn't present. It passed unanimously.") == ["y-yyy"]
+  expect ballots("Wu didn’t vote. It passed unanimously.") == ["yXyyy"]
+  expect meeting_of("The motion wasn't adopted.").votes[0].record.outcome == :failed
+}
