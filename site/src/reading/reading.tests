@@ -1,3 +1,4 @@
+import ../text/cues { Cue, usual_phrases }
 import ./council { small_lexicon }
 import ./subjects
 
@@ -22,3 +23,10 @@ expect said("Lin (yes), Wu (no)") is [:vote(:named(:yes, _)), :vote(:named(:no, 
 
 expect said("It passed unanimously, apart from Wu.").last()
   == :vote(:named(:no_vote, subjects.Subject { people: [:member(1)], footing: :unclear }))
+
+test "any phrase means the same after a contraction as after the two words" {
+  phrase = each(Cue.all.flat_map(usual_phrases))
+  (subject, verb) = (each("Wu", "The motion"), each("was", "did", "had"))
+  apostrophe = each("'", "’")
+  expect said("{subject} {verb}n{apostrophe}t {phrase}.") == said("{subject} {verb} not {phrase}.")
+}
