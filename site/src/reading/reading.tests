@@ -1,3 +1,4 @@
+import ../meeting/agenda { Proposal }
 import ../text/cues { Cue, usual_phrases }
 import ./council { small_lexicon }
 import ./subjects
@@ -28,5 +29,14 @@ test "any phrase means the same after a contraction as after the two words" {
   phrase = each(Cue.all.flat_map(usual_phrases))
   (subject, verb) = (each("Wu", "The motion"), each("was", "did", "had"))
   apostrophe = each("'", "’")
-  expect said("{subject} {verb}n{apostrophe}t {phrase}.") == said("{subject} {verb} not {phrase}.")
+  expect untitled("{subject} {verb}n{apostrophe}t {phrase}.")
+    == untitled("{subject} {verb} not {phrase}.")
+}
+
+// A title keeps the words as they were written.
+fn untitled(text: Str) -> List<Statement> {
+  said(text).map(statement => match statement {
+    :proposed(proposal) => Statement.proposed(Proposal { ..proposal, title: "" })
+    else => statement
+  })
 }

@@ -31,7 +31,7 @@ pub fn tokenize(text: Str) -> List<Token> {
 // `chars` begins at the last character of `word`.
 fn continues_word(word: Str, chars: [(Size, Char)]) -> Bool {
   (previous, current) = (chars[0].1, chars[1].1)
-  if unicode.is_word_char(current) { return true }
+  if unicode.is_word_char(current) { return not starts_with_contraction(chars[1..]) }
 
   next = chars.get(2)?.1 else return false
   match current {
@@ -47,8 +47,16 @@ fn continues_word(word: Str, chars: [(Size, Char)]) -> Bool {
   }
 }
 
+// The "n't" of "wasn't" is a word of its own.
+fn starts_with_contraction(chars: [(Size, Char)]) -> Bool {
+  chars is [(_, 'n'), (_, '\'' | '’'), (_, 't'), ..]
+    and not unicode.is_letter(chars.get(3)?.1 else ' ')
+}
+
 // Translators differ over case, hyphens, apostrophes and tone marks, so a key has none of them.
 fn word_key(word: Str) -> Text {
+  if word is "n't" | "n’t" { return "not" }
+
   var key = ""
   for c in unicode.lower(unicode.nfkd(word)).chars {
     if unicode.is_letter(c) or c.is_digit() or c is ':' | '.' | ',' | '/' { key.push_char(c) }
