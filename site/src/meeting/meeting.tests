@@ -145,3 +145,5 @@ test "a contraction keeps its “not”" {
   expect ballots("Wu didn’t vote. It passed unanimously.") == ["yXyyy"]
   expect meeting_of("The motion wasn't adopted.").votes[0].record.outcome == :failed
 }
+
+expect ballots("It passed 3-2. Lin voted No. Wu voted No. Kao left.") == ["NNyyy"]
