@@ -147,3 +147,14 @@ test "a contraction keeps its “not”" {
 }
 
 expect ballots("It passed 3-2. Lin voted No. Wu voted No. Kao left.") == ["NNyyy"]
+
+test "a vote reads the same with a capital as without" {
+  word = each("Yes", "No", "Aye", "Nay")
+  vote = each("Wu voted WORD.", "Wu: WORD.", "Lin and Wu voted WORD.")
+  sequel = each("", "Kao left.", "Motion 2 passed.", "The Mayor spoke.", "\nKao abstained.")
+  business = "It passed. {vote} {sequel}"
+  meeting = meeting_of(business.replace("WORD", word))
+  plain = meeting_of(business.replace("WORD", word.lower_ascii()))
+  expect (letters(meeting), meeting.readings.size) == (letters(plain), plain.readings.size)
+  expect meeting.votes[0].ballot(1) == :recorded(if word is "Yes" | "Aye" { :yes } else { :no })
+}
