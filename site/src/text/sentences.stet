@@ -5,7 +5,7 @@ import unicode
 pub data Sentence { key number: Int, paragraph: Int, text: Text }
 
 const abbreviations: List<Text> = [
-  "Mr", "Mrs", "Ms", "Dr", "Cllr", "Cllrs", "Coun", "Hon", "No", "Nos", "Art", "Sec", "St",
+  "Mr", "Mrs", "Ms", "Dr", "Cllr", "Cllrs", "Coun", "Hon", "Nos", "Art", "Sec", "St",
 ]
 
 // A shorter line that ends with no stop is taken for a heading, and a longer one for wrapped text.
@@ -84,7 +84,11 @@ fn is_whole_sentence(words: [Text], next: Str) -> Bool {
   stem = last.trim_suffix(".")
   is_initial = stem.size == 1 and stem[0] is 'A'..='Z'
   is_item_number = words.size <= 2 and stem.to_int() is not none and not words[0].ends_with(":")
-  not (abbreviations.has(stem) or is_initial or is_item_number)
+
+  // "No." is short for "number" in "Motion No. 3", but not in "Wu voted No."
+  is_number_sign =
+    stem == "No" and next.bytes.any(c => c.is_digit()) and words.last_items(2)[0] != "voted"
+  not (abbreviations.has(stem) or is_initial or is_item_number or is_number_sign)
 }
 
 pub fn has_final_stop(text: Str) -> Bool {

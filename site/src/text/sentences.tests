@@ -6,7 +6,7 @@ expect texts("It passed 9 to 2. Wu left.\n\nLin said “No more.” She sat.")
   == ["It passed 9 to 2.", "Wu left.", "Lin said “No more.”", "She sat."]
 
 expect texts("Wu left at 10:20 a.m. The motion passed.").size == 2
-expect texts("Wu voted no. 3 members abstained.").size == 2
+expect texts("Wu voted {each("no", "No")}. 3 members abstained.").size == 2
 
 test "a stop that doesn't end a sentence" {
   text = each("Ms. Wu moved Motion No. 3.", "Item 2. Bus fares", "At 9 a.m. the fee was NT$1.50.")
