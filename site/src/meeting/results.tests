@@ -9,7 +9,9 @@ test "a motion that falls short of unanimity isn't rejected by everyone" {
 }
 
 test "agreeing to put a motion off, or to reject it, isn't passing it" {
-  expect answers_on_fares("The council unanimously agreed to postpone the motion.").0 == ""
+  meeting = meeting_on_fares("The council unanimously agreed to postpone the motion.")
+  expect meeting.votes.map(vote => meeting.agenda.full_name(vote.record.question))
+    == ["Procedural motion on Motion 1"]
   expect answers_on_fares("The council unanimously agreed to reject the motion.") == ("nnnnn", [])
 }
 

@@ -100,6 +100,8 @@ pub fn implied_proposal(reference: Reference, title: Str) -> Proposal {
 
 // Returns the question that a clause is about, which is the one nearest before its result.
 pub fn read_reference(clause: Clause) -> Reference? {
+  if procedure_decided(clause) is not none { return Reference { kind: :procedure } }
+
   outcome = clause.pieces.find_where(piece => piece.is_outcome()) else 0
   var best: Int? = none
   for at, piece in clause.pieces {
@@ -108,6 +110,16 @@ pub fn read_reference(clause: Clause) -> Reference? {
   }
 
   reference_at(clause, try best)
+}
+
+// Finds the "to postpone" of "voted 9-2 to postpone it", which is a question of its own.
+pub fn procedure_decided(clause: Clause) -> Int? {
+  at = try clause.pieces.find_where(piece => piece.cue() == :procedure)
+  previous = clause.at(at - 1)
+  is_decided = (previous.is_tally() or previous.key is "voted" | "agreed")
+    and clause.pieces.any(piece => piece.is_tally())
+    and not clause.pieces.any(piece => piece.is_outcome())
+  if is_decided { at } else { none }
 }
 
 // Whether this only says more about an earlier question, as in "the amendment to Motion 2".

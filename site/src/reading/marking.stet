@@ -80,8 +80,20 @@ fn Marker.known_at(self, at: Int) -> Found? {
     :members(members) => Found { kind: :name(one_of(members)), end }
     :cue(:title) => @titled_at(end) else Found { kind: :name(:someone), end }
     :cue(:official) => Found { kind: :name(:outsider), end: @capitalized_end(end) }
+    :cue(:passed) if @key(end - 1) == "to" and @may_be_verb(end) => none
     :cue(cue) => Found { kind: :cue(cue), end }
   }
+}
+
+// Tells "agreed to postpone it" from "agreed to the motion" and "agreed to without objection".
+fn Marker.may_be_verb(self, at: Int) -> Bool {
+  token = @tokens.get(at) else return false
+  token.is_word
+    and not token.is_capitalized
+    and not token.key.ends_with("ly")
+    and numbers.value_of(token.key) is none
+    and token.key is not "the" | "it" | "this" | "that" | "an" | "a" | "both" | "amend" | "by"
+      | "with" | "without" | "as" | "on" | "at" | "in" | "after" | "and"
 }
 
 // Finds the name that follows a title, after any further titles.

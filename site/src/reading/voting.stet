@@ -1,9 +1,10 @@
 // Reads what a clause says about a vote: its result, its tally and the members who are named.
 import ../counting/evidence { Choice }
+import ./business { procedure_decided }
 import ./companions { is_about_a_group, with_companions }
 import ./counts { count_before, is_about_some }
 import ./pieces { Clause, Piece }
-import ./statements { Finding, VoteFact }
+import ./statements { Finding, Outcome, VoteFact }
 import ./subjects { Subject, colon_after, find_subject, has_other_object, is_helping_word }
 
 pub fn read_voting(clause: Clause) -> List<Finding> {
@@ -54,20 +55,40 @@ fn tally_facts(clause: Clause, at: Int) -> List<VoteFact> {
   if clause.at(at).choice() is some(choice) { return choice_facts(clause, at, choice) }
   match clause.at(at).kind {
     :score(score) if is_about_a_decision(clause) and stands_as_tally(clause, at) => [:score(score)]
-    :cue(:unanimous) if is_about_a_decision(clause) and not is_qualified(clause, at) => [:unanimous]
+    :cue(:unanimous) if is_about_a_decision(clause) and is_how_all_voted(clause, at) => [:unanimous]
     :cue(:consent) if is_about_a_decision(clause) => [:consent]
     else => []
   }
 }
 
 fn is_about_a_decision(clause: Clause) -> Bool {
-  clause.pieces.any(
-    piece => piece.is_outcome() or piece.is_vote_word() or piece.key is "tally" | "result"
-  )
+  procedure_decided(clause) is not none
+    or clause.pieces.any(
+      piece => piece.is_outcome() or piece.is_vote_word() or piece.key is "tally" | "result"
+    )
 }
 
 fn is_qualified(clause: Clause, at: Int) -> Bool {
   clause.at(at - 1).key is "not" | "never" | "almost" | "nearly" | "be" | "the"
+}
+
+// Rules out "almost unanimously", "for lack of a unanimous vote", "did not pass unanimously" and
+// "voted unanimously to hear the Mayor".
+fn is_how_all_voted(clause: Clause, at: Int) -> Bool {
+  lead = clause.at(clause.skip(at, -1, piece => piece.key is "a" | "an"))
+  is_hedged = is_qualified(clause, at)
+    or lead.key is "near" | "quite" | "virtually" | "practically" | "of" | "for" | "without"
+    or ["requir", "need", "lack"].any(stem => lead.key.starts_with(stem))
+  is_denied_result = any earlier in 0..at {
+    clause.at(earlier).cue() == :failed
+      and (clause.at(earlier).key.contains("not ") or clause.at(earlier + 1).key == "to")
+  }
+
+  link = clause.skip(at, 1, piece => piece.key is "voted" | "agreed")
+  is_for_other_end = (link > at + 1 or lead.key is "voted" | "agreed")
+    and clause.at(link).key == "to"
+    and decision_named(clause.at(link + 1)) is none
+  not (is_hedged or is_denied_result or is_for_other_end)
 }
 
 // Tells "passed 9 to 2" from "open from 9 to 5" and "for 2-3 years".
@@ -157,15 +178,20 @@ fn outcome_at(clause: Clause, at: Int, has_tally: Bool) -> VoteFact? {
   if has_tally or is_said_of_a_question(clause, at) { fact } else { none }
 }
 
-// Reads the last word of "voted 9-2 to approve".
+// Reads the last words of "voted 9-2 to approve" and of "voted 9-2 to postpone".
 fn outcome_after_tally(clause: Clause, at: Int) -> VoteFact? {
-  if clause.at(at - 1).key != "to" or clause.at(at - 2).kind is not :score(_) | :cue(:unanimous) {
-    return none
+  if clause.at(at).cue() == :procedure and procedure_decided(clause) == at {
+    return :outcome(:passed)
   }
 
-  match clause.at(at).key {
-    "approve" | "adopt" | "pass" => :outcome(:passed)
-    "reject" | "defeat" => :outcome(:failed)
+  if clause.at(at - 1).key != "to" or not clause.at(at - 2).is_tally() { return none }
+  :outcome(try decision_named(clause.at(at)))
+}
+
+fn decision_named(verb: Piece) -> Outcome? {
+  match verb.key {
+    "approve" | "adopt" | "pass" => :passed
+    "reject" | "defeat" => :failed
     else => none
   }
 }

@@ -69,10 +69,13 @@ fn usual_list(cue: Cue) -> Str {
       be postponed, be tabled, be referred
       """
     :moved => "moved, proposed, introduced, offered, submitted"
-    :passed => "passed, carried, adopted, approved, agreed to"
+    :passed => """
+      passed, carried, adopted, approved, agreed to, agreed to adopt, agreed to approve,
+      agreed to pass
+      """
     :failed => """
       failed, rejected, defeated, lost, voted down, did not pass, did not carry, not passed,
-      not carried, not adopted, not approved
+      not carried, not adopted, not approved, agreed to reject
       """
     :withdrawn => "withdrawn, withdrew, postponed, deferred, shelved"
     :unanimous => "unanimously, unanimous"

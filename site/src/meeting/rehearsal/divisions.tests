@@ -90,7 +90,9 @@ pub fn Division.write(self, edit scribe: Scribe, question: Str, subject: Str) ->
     ["failed", "was defeated", "was rejected", "did not pass"]
   }
 
-  result = "{subject} {pick(verbs, @verb)}"
+  // "Did not pass unanimously" doesn't say that everyone was against.
+  fitting = verbs.filter(verb => @wording != :unanimous or verb != "did not pass")
+  result = "{subject} {pick(fitting, @verb)}"
   numbers = ["zero", "one", "two", "three", "four", "five", "six"]
   var sentence = match @wording {
     :score => "{result} {yes}-{no}"
