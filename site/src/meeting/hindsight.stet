@@ -53,6 +53,20 @@ pub fn doubt_early_presence(edit record: Record, room: Room, arrivals: [Who], se
   }
 }
 
+// If someone came or went between a vote's result and a later figure, either may be when it was
+// taken. What the figure's own sentence says of the room is left to `apply_hindsight`.
+pub fn doubt_changed_room(edit record: Record, room: Room, sentence: Int) {
+  taken = record.taken else return
+  has_changed = any member, place in room.places {
+    place.sentence != sentence
+      and (place.whereabouts == :outside) != (taken.room.presence(member) == :absent)
+  }
+
+  if has_changed {
+    record.doubts.push(Flag { problem: :unclear_timing, sentence })
+  }
+}
+
 // Finds "for the rest of the meeting", "after the vote" and "after 10:20".
 fn looks_ahead(passage: Passage) -> Bool {
   if passage.has_word(["rest", "remainder", "next", "thereafter"]) { return true }

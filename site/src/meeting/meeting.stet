@@ -12,7 +12,7 @@ import ../text/sentences { split_sentences }
 import ./agenda { Agenda }
 import ./doorkeeper { Doorkeeper, Movement }
 import ./flags { Flag }
-import ./hindsight { apply_hindsight, doubt_early_presence }
+import ./hindsight { apply_hindsight, doubt_changed_room, doubt_early_presence }
 import ./record { LosingOrder, Record, Taken }
 import ./room { Change }
 import ./teller { Teller, add_fact, add_hints, hints_about, read_dissents }
@@ -177,8 +177,13 @@ fn Clerk.note_attendance(edit self, change: Change, people: [Who], sentence: Int
 
 fn Clerk.note_vote(edit self, question: Int, fact: VoteFact, sentence: Int) {
   edit record = @teller.records.get_or_insert(question, Record { question })
+  was_counted = record.taken is not none and record.is_counted()
   add_fact(edit record, fact, sentence)
-  if record.taken is none and fact is not :named(_, _) | :dissent(:named(_, _)) {
+  if was_counted {
+    if fact is :score(_) | :counted(_, _) | :unanimous {
+      doubt_changed_room(edit record, @doorkeeper.room, sentence)
+    }
+  } else if fact is not :named(_, _) | :dissent(:named(_, _)) {
     record.taken = Taken { sentence, room: @doorkeeper.room }
     record.doubts += @doorkeeper.doubts()
     add_hints(edit record, @teller.awaited)

@@ -44,6 +44,11 @@ pub data Record {
   doubts: List<Flag> = [],
 }
 
+// A recusal, or a word on how the vote will be taken, may come long before this.
+pub fn Record.is_counted(self) -> Bool {
+  @outcome is not none or not @figures.is_empty() or not @dissents.is_empty()
+}
+
 // Puts the figures together as they're written, and adds a flag for any that can't be.
 pub fn Record.tally(self, order: LosingOrder, edit flags: List<Flag>) -> Tally {
   claim is_as_written(result, self, order)

@@ -58,7 +58,7 @@ pub fn Teller.just_described(self, agenda: Agenda, passage: Passage, sentence: S
 // the business to come.
 pub fn Teller.hear_say(edit self, described: Int?, hints: [Hint]) {
   if described is some(question) and edit @records.get(question) is some(record) {
-    if record.taken is not none { return add_hints(edit record, hints) }
+    if record.is_counted() { return add_hints(edit record, hints) }
   }
 
   @awaited += hints.filter(hint => hint.choice is :abstain | :no_vote)
@@ -88,7 +88,7 @@ pub fn Teller.choose_question(
   sentence: Sentence,
 ) -> Int? {
   described = @just_described(agenda, passage, sentence)
-  if described is none and not passage.is_surely_a_vote { return none }
+  if not passage.is_surely_a_vote and not @has_begun(described) { return none }
 
   known = match outcome_of(passage) {
     some(outcome) => if @is_restated(described, passage, outcome) {
@@ -108,6 +108,11 @@ pub fn Teller.choose_question(
     known else agenda.propose(implied_proposal(reference, passage.wording), sentence.number)
   @current = Current { question, sentence: sentence.number, paragraph: sentence.paragraph }
   question
+}
+
+fn Teller.has_begun(self, question: Int?) -> Bool {
+  record = @records.get(question else return false) else return false
+  record.is_counted() or record.namings.any(naming => naming.choice is :yes | :no)
 }
 
 fn outcome_of(passage: Passage) -> Outcome? {

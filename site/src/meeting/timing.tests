@@ -29,6 +29,12 @@ test "whatever came earlier, a vote has the room at its tally, and no debate" {
 
 test "nothing is deduced if the room changes between two of a vote's figures" {
   first = each("There was one vote against.", "The vote was 4-1.", "The motion passed.")
-  business = "{first} Wu left. The tally was 4 in favor and 1 against. Noes: Lin."
+  business = """
+    {first} Wu left. The tally was 4 in favor and 1 against. Noes: Lin.
+    The Speaker declared the motion adopted.
+    """
   expect answers_on_fares(business) == ("N????", [(:unclear_timing, 5)])
 }
+
+expect answers_on_fares("It passed. The vote was 4-0, with Wu absent.") == ("yyyy-", [])
+expect answers_on_fares("Wu voted against. Tsai was also opposed. It passed 3-2.") == ("yyyNN", [])
