@@ -22,3 +22,55 @@ test "a recusal from several motions holds back each" {
   business = "Wu recused himself from Motions 1 and 2. {unanimous} Motion 2 passed unanimously."
   expect not answers_on_fares(business).0.has('y')
 }
+
+const headings: List<Text> = [
+  "Motion 2: Parks",
+  "Motion 2",
+  "Item 2",
+  "2. Parks budget",
+  "Parks budget",
+  "The council turned to the parks.",
+]
+
+// Wu stands aside from the second of three votes, and from that one alone.
+test "wherever it's written, standing aside is neither lost nor put on another vote" {
+  deed = each("Wu abstained", "Wu recused himself", "Wu did not vote")
+  (heading, moved) = (each(headings), each("", "Lin moved that trees be planted."))
+  (before, inside, after) = each(
+    ("", "{deed}.", ""),
+    ("{deed} on the next item.", "", ""),
+    ("{deed} on Motions 2 and 4.", "", ""),
+    ("", "", "{deed} on items 2 and 4."),
+    ("", "", "{deed} on Motion 2."),
+  )
+
+  // "Motion 2" can only be found if a heading gave that number to a motion.
+  is_numbered = heading.starts_with("Motion") or heading.starts_with("Item")
+  if after.contains("Motion 2") and not is_numbered { return }
+
+  business = """
+    {unanimous} {before}
+    {heading}
+    {inside} {moved} {unanimous}
+    Motion 3: Roads
+    {unanimous} {after}
+    """
+  (ballots, flags) = answers_on_fares(business)
+  wu = ballots.words().list().map(letters => letters[4])
+  expect (business, wu.size) == (business, 3)
+  expect wu[0] is 'y' | '?' and wu[2] is 'y' | '?'
+  expect (business, wu[1] is 'A' | 'X' or (wu[1] == '?' and not flags.is_empty()))
+    == (business, true)
+}
+
+test "names that come a little late stay with their vote, if a numbered motion is next" {
+  business = "It passed 4-1.\nThe Mayor spoke.\nNoes: Wu\n{each("", "Motion 2: Parks\nIt passed.")}"
+  (ballots, flags) = answers_on_fares(business)
+  expect ballots.starts_with("yyyyN") and flags == []
+}
+
+test "a vote on every item is no record of one, but none is deduced against it" {
+  scope = each("all items", "both motions", "both", "every motion", "all of the votes")
+  business = "It passed 5-0. Motion 2 passed 5-0. Wu voted against {scope}."
+  expect answers_on_fares(business) == ("????? ?????", [(:no_room_for(:no), 5)])
+}
