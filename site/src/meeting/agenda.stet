@@ -108,6 +108,12 @@ pub fn Agenda.find_open(self, reference: Reference?) -> Int? {
   @questions.find_last_where(question => question.is_open and @matches(question, reference))
 }
 
+// A question that's decided can only be meant by its number.
+pub fn Agenda.find_numbered(self, reference: Reference?) -> Int? {
+  _ = try reference?.number
+  @questions.find_last_where(question => @matches(question, reference))
+}
+
 pub fn Agenda.matches(self, question: Question, reference: Reference?) -> Bool {
   wanted = reference else return question.root == @floor
   kind = question.proposal.kind

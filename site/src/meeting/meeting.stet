@@ -79,7 +79,13 @@ pub fn reconstruct(
     clerk.look_back(reading)
   }
 
-  for _, edit record in clerk.teller.records { read_dissents(edit record) }
+  general = copy clerk.teller.general
+  for _, edit record in clerk.teller.records {
+    read_dissents(edit record)
+    add_hints(edit record, general)
+  }
+
+  clerk.teller.doubt_strays(clerk.agenda)
   clerk.teller.carry_recusals(clerk.agenda)
 
   records = clerk.teller.records.values()
@@ -138,6 +144,7 @@ fn Clerk.follow(edit self, reading: Reading, passage: Passage) {
         @teller.just_described(@agenda, passage, reading.sentence),
         hints_about(people, choice, number),
       )
+      :other_votes(choice, people) => @teller.general += hints_about(people, choice, number)
       :vote(stated) => {
         fact = if is_committees { doubt_for_council(stated) else continue } else { stated }
         if question is none {

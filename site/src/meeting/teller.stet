@@ -17,6 +17,9 @@ type Current { question: Int, sentence: Int, paragraph: Int }
 // A committee's vote that the minutes were last describing, and where.
 type CommitteeVote { sentence: Int, has_tally: Bool }
 
+// From `sentence` on, a decided question was given names or figures that stood apart from it.
+type Stray { question: Int, sentence: Int }
+
 // The records are kept by their question.
 pub type Teller {
   pub records: Map<Int, Record> = Map(),
@@ -24,6 +27,9 @@ pub type Teller {
   committee: CommitteeVote? = none,
   // These go to each vote that's taken, until a main motion has been decided.
   pub readonly awaited: List<Hint> = [],
+  // These go to every vote of the meeting.
+  pub general: List<Hint> = [],
+  strays: List<Stray> = [],
 }
 
 pub fn Teller.new() -> Teller { Teller {} }
@@ -106,8 +112,41 @@ pub fn Teller.choose_question(
   reference = passage.reference else Reference { kind: :motion }
   question =
     known else agenda.propose(implied_proposal(reference, passage.wording), sentence.number)
+  if described is none and @is_stray(agenda, question, passage, sentence) {
+    @strays.push(Stray { question, sentence: sentence.number })
+  }
+
   @current = Current { question, sentence: sentence.number, paragraph: sentence.paragraph }
   question
+}
+
+// A recusal is likelier to open the next business than to be an afterthought.
+fn Teller.is_stray(
+  self,
+  agenda: Agenda,
+  question: Int,
+  passage: Passage,
+  sentence: Sentence,
+) -> Bool {
+  is_apart = @current?.paragraph != sentence.paragraph
+    or passage.findings.any(finding => finding.statement is :vote(:named(:abstain | :no_vote, _)))
+  is_apart and not agenda.questions[question].is_open and passage.reference?.number is none
+}
+
+// If the next motion has no number, it may have begun under a heading that wasn't recognized. Then
+// the stray names may be from either vote.
+pub fn Teller.doubt_strays(edit self, agenda: Agenda) {
+  for Stray { question, sentence } in copy @strays {
+    next = agenda.questions.find_where(other => other.sentence > sentence) else continue
+    if agenda.questions[next].proposal.number is not none { continue }
+
+    for id, edit record in @records {
+      if id == question { record.namings.retain(naming => naming.sentence < sentence) }
+      if id == question or agenda.questions[id].root == next {
+        record.doubts.push(Flag { problem: :unclear_voters, sentence })
+      }
+    }
+  }
 }
 
 fn Teller.has_begun(self, question: Int?) -> Bool {
@@ -132,7 +171,7 @@ fn Teller.is_restated(self, described: Int?, passage: Passage, outcome: Outcome)
 
 // A tally or a list of names that has no result beside it may come before the result, or after.
 fn Teller.question_of_detail(self, agenda: Agenda, passage: Passage, sentence: Sentence) -> Int? {
-  open = agenda.find_open(passage.reference)
+  open = agenda.find_open(passage.reference) else agenda.find_numbered(passage.reference)
   current = @current else return open
   if passage.reference is none and current.paragraph == sentence.paragraph {
     return current.question

@@ -12,7 +12,8 @@ pub fn read_proposal(text: Str, clause: Clause) -> Proposed? {
   read_heading(text, clause) else read_move(text, clause)
 }
 
-// Reads "Motion 2: Bus fares". If a result follows the colon, there's nothing new to propose.
+// Reads "Motion 2: Bus fares", or "Motion 2" alone. If a result follows the colon, there's nothing
+// new to propose.
 fn read_heading(text: Str, clause: Clause) -> Proposed? {
   at = clause.skip(-1, 1, piece => piece.kind is :mark | :count(_) or piece.key == "agenda")
   if not clause.at(at).is_question() { return none }
@@ -22,12 +23,21 @@ fn read_heading(text: Str, clause: Clause) -> Proposed? {
     1,
     piece => is_number(piece) or piece.is_question() or piece.key is "no ." | "#" | "to",
   )
+  reference = reference_at(clause, at)
+  if mark == clause.pieces.size and reference.number is not none {
+    proposal = Proposal {
+      ..implied_proposal(reference, wording(text, clause, at)),
+      is_heading: true,
+    }
+
+    return Proposed { proposal, at, wording_at: mark }
+  }
+
   if clause.at(mark).key is not ":" | "." | "-" or clause.at(mark + 1).is_outcome() { return none }
 
   outcome = clause.skip(mark, 1, piece => not piece.is_outcome())
   if clause.at(outcome + 1).kind is :score(_) | :cue(:unanimous) { return none }
 
-  reference = reference_at(clause, at)
   proposal = Proposal {
     ..implied_proposal(reference, wording(text, clause, mark + 1)),
     is_heading: true,

@@ -9,6 +9,7 @@ import ./hearsay { read_hearsay, speakers_in }
 import ./lexicon { Lexicon }
 import ./marking { mark_pieces }
 import ./pieces { Clause, Piece, Who }
+import ./scope { mark_other_votes }
 import ./statements { Finding, Statement }
 import ./subjects { colon_after }
 import ./unexplained { leavers, unexplained_companions, unexplained_exceptions, unexplained_names }
@@ -74,6 +75,7 @@ fn read_clause(text: Str, take clause: Clause, gone: [Who]) -> Passage {
   (reference, is_vote) = (read_reference(councils), is_surely_a_vote(councils, findings))
   findings += put_back(edit clause, proposed_words, [])
   findings += put_back(edit clause, talk, speakers)
+  mark_other_votes(clause, edit findings)
   mark_dissents(clause, edit findings)
   Passage { clause, wording: whole_wording, reference, findings, is_surely_a_vote: is_vote }
 }
@@ -114,7 +116,7 @@ fn describes_the_room(statement: Statement) -> Bool {
 
 pub fn people_in(statement: Statement) -> List<Who> {
   match statement {
-    :attendance(_, people) | :hearsay(_, people) => people
+    :attendance(_, people) | :hearsay(_, people) | :other_votes(_, people) => people
     :headcount(_, _) | :vote(:counted(_, _) | :dissent(:counted(_, _))) => [:someone]
     :vote(:named(_, subject) | :dissent(:named(_, subject))) => subject.people
     else => []

@@ -28,6 +28,7 @@ pub type Statement =
   | proposed(Proposal)
   | vote(VoteFact)
   | hearsay(Choice, List<Who>)
+  | other_votes(Choice, List<Who>)
   | committee_vote(has_tally: Bool)
 
 // `at` is the place in the clause of the phrase that gave the statement.

@@ -12,6 +12,8 @@ pub fn paraphrase(statement: Statement, members: [Member]) -> Text {
     :proposed(proposal) => "{proposal.kind.label}: {proposal.title}"
     :committee_vote(_) => "A committee’s vote, which isn’t the council’s"
     :hearsay(choice, people) => "Only spoken of as {choice.phrase}: {list_people(people, members)}"
+    :other_votes(choice, people) =>
+      "In other votes, {choice.phrase}: {list_people(people, members)}"
     :vote(fact) => paraphrase_fact(fact, members)
   }
 }

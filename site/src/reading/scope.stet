@@ -1,0 +1,43 @@
+// Finds the phrases that aren't about the vote beside them, as in "abstained on all items".
+import ./pieces { Clause, Piece }
+import ./statements { Finding }
+
+pub fn reaches_other_votes(clause: Clause, at: Int) -> Bool {
+  noun = clause.skip(at, 1, leads_to_noun)
+  is_plural = clause.at(noun).key is "motions" | "items" | "bills" | "proposals" | "amendments"
+  is_plural or clause.at(noun).key is "next" | "throughout" or any place in at + 1..noun {
+    is_of_all(clause.at(place)) and stands_for_business(clause.at(noun))
+  }
+}
+
+fn leads_to_noun(piece: Piece) -> Bool {
+  is_of_all(piece)
+    or piece.count() is not none
+    or piece.key is "on" | "from" | "for" | "in" | "of" | "the" | "these" | "voting" | "remaining"
+}
+
+fn is_of_all(piece: Piece) -> Bool {
+  piece.key is "all" | "both" | "every" | "each" | "entire" | "whole"
+}
+
+fn stands_for_business(piece: Piece) -> Bool {
+  piece.is_question() or piece.is_vote_word() or piece.key is "meeting" | "session" | "." | ""
+}
+
+// The minutes don't say just which votes these were, so they're no record of any.
+pub fn mark_other_votes(clause: Clause, edit findings: List<Finding>) {
+  for edit finding in findings {
+    if not reaches_other_votes(clause, finding.at) { continue }
+    finding.statement = match finding.statement {
+      :vote(:named(choice, subject)) if tells_of_a_vote(clause, finding.at) =>
+        :other_votes(choice, subject.people)
+      :hearsay(choice, people) => :other_votes(choice, people)
+      else => continue
+    }
+  }
+}
+
+// "Wu opposed both motions" is only debate.
+fn tells_of_a_vote(clause: Clause, at: Int) -> Bool {
+  clause.at(at).choice() is some(:abstain | :no_vote) or clause.at(at - 1).is_vote_word()
+}
