@@ -55,3 +55,17 @@ test "a departure that's written after a vote, but may have come before it, is f
 
 expect answers_on_fares("It passed 5-0. The Mayor and the Clerk were absent after a fall.")
   == ("yyyyy", [])
+
+test "each line of absences under a vote counts for it" {
+  expect answers_on_fares("It passed unanimously.\nAbsent: Wu\nExcused: Tsai") == ("yyy--", [])
+}
+
+test "an absence from earlier votes holds them back" {
+  absence = each(
+    "Wu was absent for Motion 1.",
+    "Wu was absent for both votes.",
+    "The meeting was adjourned.\nAbsent: Wu",
+  )
+  business = "It passed unanimously. Motion 2 passed unanimously. {absence}"
+  expect answers_on_fares(business).0.starts_with("?????")
+}
