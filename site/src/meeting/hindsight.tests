@@ -1,4 +1,4 @@
-import ./five { answers_on_fares }
+import ./five { answers_on_fares, five, pick }
 
 test "an absence that's unsure holds back the vote that it's written with" {
   (business, sentence) = each(
@@ -68,4 +68,40 @@ test "an absence from earlier votes holds them back" {
   )
   business = "It passed unanimously. Motion 2 passed unanimously. {absence}"
   expect answers_on_fares(business).0.starts_with("?????")
+}
+
+const absences: List<Text> = [
+  "Absent: NAME",
+  "Excused: NAME",
+  "On leave: NAME",
+  "NAME was absent.",
+  "NAME was also absent.",
+]
+
+test "however many lines list the absent, none of them is given the vote" (forms: [u8; 3]) {
+  lines = [0, 1, 2].map(at => pick(absences, forms[at]).replace("NAME", five[at + 2].name))
+  (ballots, _) = answers_on_fares("It passed {each("unanimously", "2-0")}.\n{lines.join("\n")}")
+  expect ballots == "yy---"
+}
+
+test "a member who is said to have missed a vote never has one deduced in it" {
+  tally = each("unanimously", "5-0")
+  gap = each("", "The Mayor spoke.", "The meeting was adjourned.")
+  absence = each(
+    "Wu was absent for Motion 1.",
+    "Wu was absent during the vote on Motion 1.",
+    "Wu was absent for {each("both votes", "all items", "Motions 1 and 2", "the entire meeting")}.",
+    "Wu was absent throughout.",
+  )
+  business = "It passed {tally}.\nMotion 2: Parks\nIt passed {tally}. {gap} {absence}"
+  (ballots, flags) = answers_on_fares(business)
+  expect (business, ballots.starts_with("????"), flags.is_empty()) == (business, true, false)
+}
+
+test "an absence from one motion, or from another meeting, leaves the other votes alone" {
+  (sequel, ballots) = each(
+    ("Motion 2 passed 4-0, with Wu absent.", "yyyyy yyyy-"),
+    ("The meeting adjourned.\nAbsent: Wu\nMotion 2 passed 4-0.", "yyyyy yyyy-"),
+  )
+  expect answers_on_fares("It passed 5-0. {sequel}") == (ballots, [])
 }
