@@ -67,8 +67,17 @@ pub fn doubt_changed_room(edit record: Record, room: Room, sentence: Int) {
   }
 }
 
+// A line such as "Absent: Wu" is a part of the vote above it, so the line after it may be too.
+pub fn lists_attendance(passage: Passage) -> Bool {
+  not looks_ahead(passage)
+    and passage.findings.any(
+      finding => finding.statement is :attendance(:absent, _) | :headcount(_, _)
+        or passage.is_roll(finding)
+    )
+}
+
 // Finds "for the rest of the meeting", "after the vote" and "after 10:20".
-fn looks_ahead(passage: Passage) -> Bool {
+pub fn looks_ahead(passage: Passage) -> Bool {
   if passage.has_word(["rest", "remainder", "next", "thereafter"]) { return true }
 
   clause = passage.clause

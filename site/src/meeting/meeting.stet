@@ -4,6 +4,7 @@ import ../reading/lexicon { Lexicon }
 import ../reading/name_lists { join_name_lists }
 import ../reading/pieces { Who }
 import ../reading/reading { Passage, Reading, read_sentence }
+import ../reading/scope { reaches_other_votes }
 import ../reading/statements { VoteFact }
 import ../reading/subjects { Subject }
 import ../text/phrases { Phrasebook }
@@ -12,8 +13,10 @@ import ../text/sentences { split_sentences }
 import ./agenda { Agenda }
 import ./doorkeeper { Doorkeeper, Movement }
 import ./flags { Flag }
-import ./hindsight { apply_hindsight, doubt_changed_room, doubt_early_presence }
-import ./record { LosingOrder, Record, Taken }
+import ./hindsight {
+  apply_hindsight, doubt_changed_room, doubt_early_presence, lists_attendance, looks_ahead,
+}
+import ./record { Hint, LosingOrder, Record, Taken }
 import ./room { Change }
 import ./teller { Teller, add_fact, add_hints, hints_about, read_dissents }
 import ./votes { Vote, settle }
@@ -44,7 +47,13 @@ pub fn Meeting.names_with(self, vote: Vote, ballot: Ballot) -> List<Text> {
   names
 }
 
-type Clerk { doorkeeper: Doorkeeper, agenda: Agenda = Agenda(), teller: Teller = Teller() }
+type Clerk {
+  doorkeeper: Doorkeeper,
+  agenda: Agenda = Agenda(),
+  teller: Teller = Teller(),
+  // The absences noted since the meeting ended. Unless more votes follow, they're that meeting's.
+  afterword: List<Hint>? = none,
+}
   claim every _, record in @teller.records { has_room_doubts(record) }
 
 pub fn reconstruct(
@@ -79,7 +88,7 @@ pub fn reconstruct(
     clerk.look_back(reading)
   }
 
-  general = copy clerk.teller.general
+  general = clerk.teller.general + (clerk.afterword else [])
   for _, edit record in clerk.teller.records {
     read_dissents(edit record)
     add_hints(edit record, general)
@@ -169,6 +178,7 @@ fn doubt_for_council(fact: VoteFact) -> VoteFact? {
 fn Clerk.adjourn(edit self) {
   @doorkeeper.clear_room()
   @agenda.close_all()
+  @afterword = @afterword else []
   @teller.move_on()
 }
 
@@ -183,6 +193,7 @@ fn Clerk.note_attendance(edit self, change: Change, people: [Who], sentence: Int
 }
 
 fn Clerk.note_vote(edit self, question: Int, fact: VoteFact, sentence: Int) {
+  @afterword = none
   edit record = @teller.records.get_or_insert(question, Record { question })
   was_counted = record.taken is not none and record.is_counted()
   add_fact(edit record, fact, sentence)
@@ -217,9 +228,33 @@ fn Clerk.look_back(edit self, reading: Reading) {
   }
 
   for passage in reading.passages {
-    question = @teller.just_described(@agenda, passage, reading.sentence) else continue
+    described = @teller.just_described(@agenda, passage, reading.sentence)
+    @recall_absences(passage, described, sentence)
+
+    question = described else continue
     if edit @teller.records.get(question) is some(record) {
       apply_hindsight(edit record, reading, passage, @doorkeeper.doubts())
+      if lists_attendance(passage) { @teller.stay_on(sentence) }
+    }
+  }
+}
+
+// Deals with an absence from votes other than the one that's just been `described`.
+fn Clerk.recall_absences(edit self, passage: Passage, described: Int?, sentence: Int) {
+  numbered = @agenda.find_numbered(passage.reference)
+  for finding in passage.findings {
+    :attendance(:absent | :maybe_left, people) = finding.statement else continue
+    if passage.clause.at(finding.at).cue() != :absent { continue }
+
+    hints = hints_about(people, :no_vote, sentence)
+    if edit @afterword is some(afterword) { afterword.extend(hints) }
+
+    is_about_all = reaches_other_votes(passage.clause, finding.at)
+    for question, edit record in @teller.records {
+      is_meant = is_about_all or (numbered == question and described != question)
+      if is_meant and record.is_counted() and not looks_ahead(passage) {
+        add_hints(edit record, hints)
+      }
     }
   }
 }

@@ -36,6 +36,11 @@ pub fn Teller.new() -> Teller { Teller {} }
 
 pub fn Teller.move_on(edit self) { @current = none }
 
+// The minutes are still describing the current vote in this sentence.
+pub fn Teller.stay_on(edit self, sentence: Int) {
+  if edit @current is some(current) { current.sentence = sentence }
+}
+
 pub fn Teller.hear_of_committee(edit self, sentence: Int, has_tally: Bool) {
   @committee = CommitteeVote { sentence, has_tally }
 }
