@@ -1,9 +1,11 @@
 // Reads what a clause says about who is in the room.
 import ../meeting/room { Change, uncertain }
 import ../text/cues { Cue }
+import ./committees { is_council }
 import ./companions { is_about_a_group, with_companions }
 import ./counts { count_before, is_about_some }
 import ./exceptions { find_exceptions, stands_for_all }
+import ./occasions { has_limit, is_elsewhere, is_of_another_day }
 import ./pieces { Clause, Who }
 import ./statements { Finding, Statement }
 import ./subjects { Subject, find_subject, has_other_object, is_helping_word }
@@ -27,7 +29,8 @@ pub fn read_attendance(clause: Clause, setting: Setting) -> List<Finding> {
     cue = piece.cue() else continue
 
     // Whoever missed a committee's vote may or may not be in the council's room.
-    is_hearsay = piece.is_committees and cue is not :arrived | :left
+    is_hearsay =
+      (piece.is_committees and cue is not :arrived | :left) or is_of_another_day(clause, at)
     for statement in statements_at(clause, at, cue, if is_hearsay { :talk } else { setting }) {
       findings.push(Finding { statement, at })
     }
@@ -42,6 +45,10 @@ fn statements_at(clause: Clause, at: Int, cue: Cue, setting: Setting) -> List<St
   }
 
   change = change_for(cue) else return []
+  if change is :present | :arrived and denied_subject(clause, at) is some(subject) {
+    return about_subject(clause, at, :absent, subject, setting)
+  }
+
   headcount = headcount_at(clause, at, change)
   found = find_subject(clause, at)
   var statements = List<Statement>()
@@ -71,6 +78,12 @@ fn statements_at(clause: Clause, at: Int, cue: Cue, setting: Setting) -> List<St
 
   if headcount is some(statement) and setting == :narrative { statements.push(statement) }
   statements
+}
+
+// Finds Wu in "Wu had not arrived" and in "Wu was not yet present".
+fn denied_subject(clause: Clause, at: Int) -> Subject? {
+  denial = clause.skip(at, -1, piece => is_helping_word(piece) or piece.key == "yet")
+  if clause.at(denial).key is "not" | "never" { find_subject(clause, denial) } else { none }
 }
 
 // Whether members may have gone who aren't named. A number who are absent is a headcount instead.
@@ -109,12 +122,16 @@ fn about_subject(
     and earlier.any(piece => piece.cue() == :left)
   is_listed_apart =
     change is :arrived | :left and (setting == :aside or subject.footing == :labeled)
-  if is_round_trip or is_listed_apart { return [:attendance(:untimed, subject.people)] }
+  is_part_time = change == :present and setting != :talk and has_limit(clause, at + 1)
+  if is_round_trip or is_listed_apart or is_part_time {
+    return [:attendance(:untimed, subject.people)]
+  }
 
   is_unsure = setting == :talk
     or subject.footing == :unclear
     or has_other_object(clause, at)
     or (change == :present and clause.at(at + 1).key is "earlier" | "before")
+    or (change == :present and is_elsewhere(clause, at))
   if not is_unsure { return [:attendance(change, subject.people)] }
 
   // Someone chairs without a vote, even if it's unclear who.
@@ -143,6 +160,12 @@ fn about_everyone(clause: Clause, at: Int, setting: Setting) -> List<Statement>?
   }
 
   if not is_stated { return [] }
+
+  // "All members of the caucus" aren't the whole council.
+  qualifier = earlier[(try whole) + 1..]
+  is_of_a_part = qualifier.first()?.key == "of" and not qualifier.any(is_council)
+  if is_of_a_part or is_elsewhere(clause, at) { return those_missing(clause, at) }
+
   is_denied = clause.at((try whole) - 1).key is "not" | "quite" | "almost" | "nearly"
   those_missing(clause, at)
     + [:attendance(if is_denied { :not_all_present } else { :all_present }, [:everyone])]

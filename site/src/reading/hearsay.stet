@@ -3,6 +3,7 @@
 import ./attendance { read_attendance }
 import ./companions { is_about_a_group }
 import ./counts { count_before }
+import ./occasions { is_of_another_day }
 import ./pieces { Clause, Who }
 import ./statements { Finding }
 import ./subjects { find_subject }
@@ -18,7 +19,7 @@ pub fn read_hearsay(quoted: Clause, speakers: [Who]) -> List<Finding> {
     is_of_a_vote = choice is :abstain | :no_vote
       or quoted.at(at - 1).key == "voted"
       or quoted.at(at - 2).key == "recorded"
-    if not is_of_a_vote or is_denied(quoted, at) { continue }
+    if not is_of_a_vote or is_denied(quoted, at) or is_of_another_day(quoted, at) { continue }
 
     people = voters_at(quoted, at, speakers)
     if not people.is_empty() {

@@ -8,6 +8,7 @@ import ./committees { mark_committee_votes }
 import ./hearsay { read_hearsay, speakers_in }
 import ./lexicon { Lexicon }
 import ./marking { mark_pieces }
+import ./occasions { has_limit }
 import ./pieces { Clause, Piece, Who }
 import ./scope { mark_other_votes }
 import ./statements { Finding, Statement }
@@ -46,8 +47,9 @@ pub fn read_sentence(take sentence: Sentence, lexicon: Lexicon) -> Reading {
     asides = take_asides(edit clause)
     passage = read_clause(sentence.text, clause, gone)
     gone += leavers(passage.clause, passage.findings)
+    is_on_roll = passage.findings.any(finding => finding.statement is :attendance(:present, _))
     passages.push(passage)
-    for aside in asides { passages.push(read_aside(sentence.text, aside)) }
+    for aside in asides { passages.push(read_aside(sentence.text, aside, is_on_roll)) }
   }
 
   Reading { sentence, passages }
@@ -87,9 +89,15 @@ fn put_back(edit clause: Clause, quoted: Clause, speakers: [Who]) -> List<Findin
   read_hearsay(quoted, speakers).map(finding => Finding { ..finding, at: start + finding.at })
 }
 
-fn read_aside(text: Str, take clause: Clause) -> Passage {
+fn read_aside(text: Str, take clause: Clause, is_on_roll: Bool) -> Passage {
   var findings =
     read_attendance(clause, :aside) + read_voting(clause.without_committee() else clause)
+
+  // This is "Wu (from 10:30)". Its "for" would otherwise be a Yes, in "(only for Motion 2)".
+  if is_on_roll and has_limit(clause, 1) and clause.at(0).who() is some(who) {
+    findings = [Finding { statement: :attendance(:untimed, [who]), at: 0 }]
+  }
+
   mark_dissents(clause, edit findings)
   Passage {
     wording: wording(text, clause, 0),

@@ -3,11 +3,14 @@ import ../counting/evidence { Choice }
 import ./business { procedure_decided }
 import ./companions { is_about_a_group, with_companions }
 import ./counts { count_before, is_about_some }
+import ./occasions { is_decided_on_another_day, is_of_another_day }
 import ./pieces { Clause, Piece }
 import ./statements { Finding, Outcome, VoteFact }
 import ./subjects { Subject, colon_after, find_subject, has_other_object, is_helping_word }
 
 pub fn read_voting(clause: Clause) -> List<Finding> {
+  if is_decided_on_another_day(clause) { return [] }
+
   var findings = List<Finding>()
   for at in 0..clause.pieces.size {
     for fact in tally_facts(clause, at) { findings.push(Finding { statement: :vote(fact), at }) }
@@ -119,7 +122,9 @@ fn choice_facts(clause: Clause, at: Int, choice: Choice) -> List<VoteFact> {
   if count is some(number) { facts.push(:counted(choice, number)) }
   found = find_subject(clause, at)
   if found is some(subject) and (count is none or subject.people != [:someone]) {
-    facts.push(:named(choice, with_companions(clause, at, subject)))
+    var whole = with_companions(clause, at, subject)
+    if is_of_another_day(clause, at) { whole.footing = :unclear }
+    facts.push(:named(choice, whole))
   }
 
   // "Against" has other uses, but an abstention is somebody's unless it's denied.
