@@ -26,3 +26,13 @@ test "a list that adds to the roll, or a remark on one member, is no second roll
   business = each("Wu left.\nPresent: Wu", "Staff present: Director Kao", "Wu was present.")
   expect answers_on_fares("{business}\nIt passed unanimously.") == ("yyyyy", [])
 }
+
+test "a member who is put both in and out of the room gets no vote" {
+  roll = each(
+    "Absent was Wu, and Lin, Chen, Huang and Tsai were present.",
+    "Absent: Wu, Lin presiding",
+    "Absent: Wu\nPresent: Lin, Chen, Huang, Tsai, Wu",
+  )
+  (ballots, flags) = answers_on_fares("{roll}\nIt passed unanimously.")
+  expect ballots == "?????" and not flags.is_empty()
+}
