@@ -1,4 +1,4 @@
-import ./five { answers_on_fares }
+import ./five { answers_on_fares, those, write_names }
 
 const short_roll = "Present: Lin, Chen, Huang"
 
@@ -35,4 +35,21 @@ test "a member who is put both in and out of the room gets no vote" {
   )
   (ballots, flags) = answers_on_fares("{roll}\nIt passed unanimously.")
   expect ballots == "?????" and not flags.is_empty()
+}
+
+test "however the two lists are joined, nobody ends up on the wrong side" (is_out: [Bool; 5]) {
+  (absent, present) = (those(is_out), those(is_out.map(out => not out)))
+  if absent.is_empty() or present.is_empty() { return }
+
+  (out, inside) = (write_names(absent, false), write_names(present, false))
+  halves: List<Text> = [
+    each("Absent: {out}", "Absent were {out}", "{out} were absent"),
+    each("Present: {inside}", "Present were {inside}", "{inside} were present"),
+  ]
+  roll = each(halves, halves.reversed()).join(each(", ", ", and ", " and ", "; ", ". "))
+  (ballots, flags) = answers_on_fares("{roll}. It passed unanimously.")
+  for member, letter in ballots.bytes {
+    is_right = letter == if is_out[member] { '-' } else { 'y' }
+    expect (roll, is_right or (letter == '?' and not flags.is_empty())) == (roll, true)
+  }
 }
