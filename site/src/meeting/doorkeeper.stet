@@ -66,9 +66,23 @@ pub fn Doorkeeper.note(edit self, change: Change, people: [Who], sentence: Int) 
   }
 }
 
+// Takes a list that follows "Present:". Whoever was absent only a line before is on one of the two
+// lists by mistake.
+pub fn Doorkeeper.hear_roll(edit self, people: [Who], sentence: Int) {
+  listed_twice = people.filter(who => who is :member(member) and @was_just_absent(member, sentence))
+  @note_unlisted(people, sentence)
+  @note(:present, people, sentence)
+  @note(:maybe_left, listed_twice, sentence)
+}
+
+fn Doorkeeper.was_just_absent(self, member: Int, sentence: Int) -> Bool {
+  last = @movements.last_where(movement => movement.member == member) else return false
+  last.change == :absent and sentence - last.sentence <= 1
+}
+
 // A list that has someone who was already inside is a fresh roll, so the rest may have gone. They
 // aren't flagged yet, since the next line may well account for them.
-pub fn Doorkeeper.hear_roll(edit self, people: [Who], sentence: Int) {
+fn Doorkeeper.note_unlisted(edit self, people: [Who], sentence: Int) {
   is_fresh = people.any(
     who => who is :member(member)
       and @room.places[member].whereabouts == :inside

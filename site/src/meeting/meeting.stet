@@ -135,10 +135,8 @@ fn Clerk.follow(edit self, reading: Reading, passage: Passage) {
   var question: Int? = none
   for finding in passage.findings {
     match finding.statement {
-      :attendance(change, people) => {
-        if passage.is_roll(finding) { @doorkeeper.hear_roll(people, number) }
-        @note_attendance(change, people, number)
-      }
+      :attendance(_, people) if passage.is_roll(finding) => @doorkeeper.hear_roll(people, number)
+      :attendance(change, people) => @note_attendance(change, people, number)
       :headcount(presence, count) => @doorkeeper.check_headcount(presence, count, number)
       :adjourned => @adjourn()
       :proposed(proposal) => {

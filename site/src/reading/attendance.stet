@@ -36,7 +36,22 @@ pub fn read_attendance(clause: Clause, setting: Setting) -> List<Finding> {
     }
   }
 
-  findings
+  findings + on_both_sides(findings)
+}
+
+// In "Absent was Wu, and Lin and Tsai were present", both phrases can reach all three names.
+fn on_both_sides(findings: [Finding]) -> List<Finding> {
+  var absent = List<Who>(), present = List<Who>()
+  for finding in findings {
+    if finding.statement is :attendance(:absent, people) { absent += people }
+    if finding.statement is :attendance(:present | :chair | :silent_chair, people) {
+      present += people
+    }
+  }
+
+  both = absent.filter(who => who is :member(_) and present.has(who))
+  if both.is_empty() { return [] }
+  [Finding { statement: :attendance(:untimed, both), at: findings[findings.size - 1].at }]
 }
 
 fn statements_at(clause: Clause, at: Int, cue: Cue, setting: Setting) -> List<Statement> {
