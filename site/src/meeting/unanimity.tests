@@ -69,3 +69,10 @@ test "that's no doubt if the member is accounted for, or stood aside only later"
   )
   expect answers_on_fares("{business} The motion passed unanimously.") == (ballots, [])
 }
+
+test "a chair who doesn't vote isn't given one for being mentioned again" {
+  business = "Lin presided without a vote. Speaker Lin, presiding, put the question."
+  expect answers_on_fares("{business} It passed unanimously.") == ("Xyyyy", [])
+}
+
+expect answers_on_fares("Lin presided without voting. It passed unanimously.") == ("Xyyyy", [])
