@@ -76,3 +76,24 @@ test "a chair who doesn't vote isn't given one for being mentioned again" {
 }
 
 expect answers_on_fares("Lin presided without voting. It passed unanimously.") == ("Xyyyy", [])
+
+test "only another member's taking the chair gives a silent chair a vote" {
+  silence = each(
+    " without a vote",
+    ", without a vote",
+    " without voting",
+    " over the meeting without a vote",
+    " but did not vote",
+  )
+  (sequel, is_relieved) = each(
+    ("", false),
+    ("Lin, presiding, put the question.", false),
+    ("Lin was in the chair.", false),
+    ("The Speaker, presiding, put the question.", false),
+    ("Wu took the chair.", true),
+  )
+  business = "Lin presided{silence}. Motion 1 passed. {sequel} Motion 2 passed unanimously."
+  (ballots, flags) = answers_on_fares(business)
+  expect (business, ballots[6] == 'y') == (business, is_relieved)
+  expect ballots.ends_with("yyyy") or not flags.is_empty()
+}
