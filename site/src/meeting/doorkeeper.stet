@@ -41,11 +41,16 @@ pub fn Doorkeeper.note(edit self, change: Change, people: [Who], sentence: Int) 
 
   everyone = List.filled_by(@room.places.size, member => member)
   if change is :chair | :silent_chair {
+    candidates = candidates_among(people, everyone)
+    is_same = candidates is [only] and @room.places[only].whereabouts == :chairing
+
+    // "Lin, presiding" is the same chair as before, and "the Speaker, presiding" may be.
+    if change == :chair and is_same { return }
     @room.relieve_chair()
-    @silent_chair = if change == :chair {
-      none
-    } else {
-      SilentChair { candidates: candidates_among(people, everyone), sentence }
+    if change == :silent_chair {
+      @silent_chair = SilentChair { candidates, sentence }
+    } else if candidates.size <= 1 {
+      @silent_chair = none
     }
   }
 

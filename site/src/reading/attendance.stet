@@ -59,7 +59,8 @@ fn statements_at(clause: Clause, at: Int, cue: Cue, setting: Setting) -> List<St
     return [:adjourned]
   }
 
-  change = change_for(cue) else return []
+  change = change_for(if cue == :chair and casts_no_vote(clause, at) { :silent_chair } else { cue })
+    else return []
   if change is :present | :arrived and denied_subject(clause, at) is some(subject) {
     return about_subject(clause, at, :absent, subject, setting)
   }
@@ -93,6 +94,16 @@ fn statements_at(clause: Clause, at: Int, cue: Cue, setting: Setting) -> List<St
 
   if headcount is some(statement) and setting == :narrative { statements.push(statement) }
   statements
+}
+
+// Finds "presided over the meeting without voting" and "presided but did not vote".
+fn casts_no_vote(clause: Clause, at: Int) -> Bool {
+  end = clause.skip(at, 1, piece => not piece.is_name() and not piece.is_outcome())
+  any place in at + 1..end {
+    clause.at(place).cue() == :no_vote
+      or (clause.at(place).key == "without"
+        and clause.at(clause.skip(place, 1, piece => piece.key == "a")).is_vote_word())
+  }
 }
 
 // Finds Wu in "Wu had not arrived" and in "Wu was not yet present".

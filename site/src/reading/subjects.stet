@@ -24,7 +24,7 @@ const helping_words: List<Text> = [
 const words_after_verb: List<Text> = [
   "at", "before", "after", "during", "early", "late", "earlier", "later", "shortly", "briefly",
   "again", "in", "on", "from", "with", "without", "when", "while", "because", "and", "but", "was",
-  "were", "by", "vote", "votes", "followed", "accompanied", "together", "along",
+  "were", "by", "vote", "votes", "followed", "accompanied", "together", "along", "over",
 ]
 
 pub fn is_helping_word(piece: Piece) -> Bool { helping_words.has(piece.key) }
