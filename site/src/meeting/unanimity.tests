@@ -97,3 +97,8 @@ test "only another member's taking the chair gives a silent chair a vote" {
   expect (business, ballots[6] == 'y') == (business, is_relieved)
   expect ballots.ends_with("yyyy") or not flags.is_empty()
 }
+
+test "a member who is named before “unanimously” may have had no part in it" {
+  business = "In Wu's absence, the motion passed unanimously."
+  expect answers_on_fares(business) == ("?????", [(:unclear_voters, 3)])
+}
