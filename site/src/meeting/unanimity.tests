@@ -102,3 +102,35 @@ test "a member who is named before “unanimously” may have had no part in it"
   business = "In Wu's absence, the motion passed unanimously."
   expect answers_on_fares(business) == ("?????", [(:unclear_voters, 3)])
 }
+
+test "words about a member that aren't known hold back the unanimous vote in their sentence" {
+  words = each(
+    "in Wu's absence",
+    "without Wu",
+    "with Wu away",
+    "after the departure of Wu",
+    "over Wu's objection",
+    "following a walkout by Wu and Tsai",
+    "with Wu declining to take part",
+  )
+  business = each(
+    "Then, {words}, the motion passed unanimously.",
+    "The motion, {words}, passed unanimously.",
+    "The motion passed unanimously, {words}.",
+    "The motion passed unanimously; this was {words}.",
+  )
+  expect (business, answers_on_fares(business)) == (business, ("?????", [(:unclear_voters, 3)]))
+}
+
+test "a mover, a seconder or the chair holds back nothing" {
+  business = each(
+    "Wu's motion passed unanimously.",
+    "On a motion by Wu, seconded by Lin, it passed unanimously.",
+    "Moved by Wu and Tsai, seconded by Lin, and carried unanimously.",
+    "The motion moved by Wu passed unanimously.",
+    "Wu moved that fares be cut, and the motion passed unanimously.",
+    "Speaker Lin declared the motion adopted unanimously.",
+    "With Lin in the chair, it passed unanimously.",
+  )
+  expect (business, answers_on_fares(business)) == (business, ("yyyyy", []))
+}
