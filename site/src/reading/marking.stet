@@ -9,7 +9,7 @@ import ./pieces { Clause, Kind, Piece, Score, Who }
 const openers: List<Text> = [
   "the", "a", "at", "on", "with", "later", "then", "after", "afterward", "before", "when", "while",
   "only", "both", "meanwhile", "neither", "subsequently", "however", "also", "those", "others",
-  "it", "vote", "votes", "voted", "voting",
+  "it", "vote", "votes", "voted", "voting", "in", "without", "despite", "over", "following",
 ]
 
 type Marker { text: Str, tokens: [Token], lexicon: read Lexicon }

@@ -45,7 +45,10 @@ pub fn read_sentence(take sentence: Sentence, lexicon: Lexicon) -> Reading {
   for whole in split_clauses(mark_committee_votes(mark_pieces(sentence.text, lexicon))) {
     var clause = whole
     asides = take_asides(edit clause)
-    passage = read_clause(sentence.text, clause, gone)
+    is_sequel = passages.any(
+      earlier => earlier.findings.any(finding => finding.statement == :vote(:unanimous))
+    )
+    passage = read_clause(sentence.text, clause, gone, is_sequel)
     gone += leavers(passage.clause, passage.findings)
     is_on_roll = passage.findings.any(finding => finding.statement is :attendance(:present, _))
     passages.push(passage)
@@ -55,8 +58,9 @@ pub fn read_sentence(take sentence: Sentence, lexicon: Lexicon) -> Reading {
   Reading { sentence, passages }
 }
 
-// `gone` are those who left in the sentence's earlier clauses.
-fn read_clause(text: Str, take clause: Clause, gone: [Who]) -> Passage {
+// `gone` are those who left in the sentence's earlier clauses, and `is_sequel` says that one of
+// those had a unanimous vote.
+fn read_clause(text: Str, take clause: Clause, gone: [Who], is_sequel: Bool) -> Passage {
   whole_wording = wording(text, clause, 0)
   talk = take_talk(edit clause)
   speakers = speakers_in(clause)
@@ -70,7 +74,7 @@ fn read_clause(text: Str, take clause: Clause, gone: [Who]) -> Passage {
   councils = blanked else clause
   findings += read_attendance(clause, :narrative) + read_voting(councils) + committee_vote(clause)
   findings += unexplained_companions(clause, findings, gone)
-  findings += unexplained_names(councils, findings)
+  findings += unexplained_names(councils, findings, is_sequel)
   findings += unexplained_exceptions(councils, findings)
   findings.sort_by(finding => (not describes_the_room(finding.statement), finding.at))
 

@@ -3,7 +3,7 @@
 import ../counting/evidence { Choice }
 import ./companions { possible_companions }
 import ./exceptions { find_exceptions, stands_for_all }
-import ./pieces { Clause, Who }
+import ./pieces { Clause, Piece, Who }
 import ./reading { people_in }
 import ./statements { Finding }
 import ./subjects { Subject }
@@ -35,12 +35,36 @@ pub fn unexplained_companions(clause: Clause, findings: [Finding], gone: [Who]) 
     })
 }
 
-// In "It passed unanimously, despite Wu", something is being said about Wu's vote.
-pub fn unexplained_names(clause: Clause, findings: [Finding]) -> List<Finding> {
-  at = findings.first_where(finding => finding.statement == :vote(:unanimous))?.at else return []
+// In "It passed unanimously, despite Wu", and in "Without Wu, it passed unanimously", something is
+// being said about Wu's vote. `is_sequel` says that an earlier clause had the "unanimously".
+pub fn unexplained_names(clause: Clause, findings: [Finding], is_sequel: Bool) -> List<Finding> {
+  tally_at = findings.first_where(finding => finding.statement == :vote(:unanimous))?.at
+  if tally_at is none and not (is_sequel and findings.is_empty()) { return [] }
+
   explained = findings.flat_map(finding => people_in(finding.statement))
-  people = clause.pieces[at..].filter_map(piece => piece.who())
-  unclear_vote(people.filter(who => not explained.has(who)), :no_vote, at)
+  var people = List<Who>()
+  for at, piece in clause.pieces {
+    who = piece.who() else continue
+    is_doubted = (tally_at is some(tally) and at > tally)
+      or (who is :member(_) | :one_of(_) and not has_usual_part(clause, at))
+    if is_doubted and not explained.has(who) { people.push(who) }
+  }
+
+  unclear_vote(people, :no_vote, tally_at else 0)
+}
+
+// Whether the name at this place is that of a mover, a seconder or someone who speaks.
+fn has_usual_part(clause: Clause, at: Int) -> Bool {
+  link = clause.skip(at, -1, piece => piece.is_name() or piece.key is "and" | ",")
+  next = clause.skip(at, 1, piece => piece.is_name() or piece.key == "and")
+  (clause.at(link).key is "by" | "of" | "from" and is_of_business(clause.at(link - 1)))
+    or is_of_business(clause.at(if clause.at(next).key == "'" { next + 2 } else { next }))
+}
+
+fn is_of_business(piece: Piece) -> Bool {
+  piece.is_question()
+    or piece.cue() is some(:moved | :speech)
+    or piece.key is "second" | "seconded" | "sponsored" | "made" | "put" | "declared" | "announced"
 }
 
 // Whoever is excepted from a vote did something else, and only another vote or an absence says
