@@ -1,4 +1,4 @@
-import test_tabs { css, open_tab }
+import test_tabs { BrowserTab, css, open_tab, wait }
 
 with test_tabs
 
@@ -113,4 +113,40 @@ test "the page shows a committee's vote, a list and a dissent as they were read"
   tab.click("Close")
   tab.click("Flags 1")
   expect tab.texts(css(".flag")) == ["Unclear. It isn’t clear whose vote this describes. §6"]
+}
+
+fn open_own_work() -> BrowserTab {
+  tab = open_tab("/")
+  tab.click("Edit")
+  tab.type("Text of the minutes", "Mine passed.")
+  tab.click("Roster")
+  tab.type("Members, one to a line", "Ho An-an")
+  tab
+}
+
+// Returns the minutes and the roster.
+fn texts_in(tab: BrowserTab) -> (Text, Text) {
+  tab.click("Roster")
+  roster_text = tab.value("Members, one to a line")
+  tab.click("Minutes")
+  if tab.is_visible("Edit") { tab.click("Edit") }
+  (tab.value("Text of the minutes"), roster_text)
+}
+
+test "a look at the sample doesn't cost the volunteer their roster" {
+  tab = open_own_work()
+  tab.click("Load the sample")
+  if each(true, false) { tab.click("Paste new minutes") } else { wait(1m) }
+  tab.click("Undo")
+  expect texts_in(tab) == ("Mine passed.", "Ho An-an")
+}
+
+test "what was typed before an Undo can be had back" {
+  tab = open_own_work()
+  tab.click("Paste new minutes")
+  tab.type("Text of the minutes", "New work.")
+  tab.click("Undo")
+  expect texts_in(tab) == ("Mine passed.", "Ho An-an")
+  tab.click("Undo")
+  expect texts_in(tab) == ("New work.", "Ho An-an")
 }
