@@ -150,3 +150,39 @@ test "what was typed before an Undo can be had back" {
   tab.click("Undo")
   expect texts_in(tab) == ("New work.", "Ho An-an")
 }
+
+test "whatever buttons are pressed, the last work that they displaced is one Undo away" {
+  tab = open_own_work()
+  tab.click(each("Paste new minutes", "Load the sample"))
+  match each(0..4) {
+    0 => tab.click("Paste new minutes")
+    1 => if tab.is_visible("Load the sample") { tab.click("Load the sample") }
+    2 => open_tab("/").click("Paste new minutes")
+    else => {
+      tab.click("Roster")
+      tab.type("Members, one to a line", "Su Wei")
+    }
+  }
+
+  latest = texts_in(tab)
+  tab.click("Undo")
+  expect texts_in(tab) == ("Mine passed.", "Ho An-an")
+  if latest.1 == "Su Wei" {
+    tab.click("Undo")
+    expect texts_in(tab) == latest
+  }
+}
+
+test "a phrase that's added between a reset and its Undo can be had back" {
+  tab = open_tab("/")
+  tab.click("Phrases")
+  tab.type(css("#phrases-left"), "slipped away")
+  tab.press("enter")
+  tab.click("Reset the phrases")
+  tab.type(css("#phrases-consent"), "unanimously")
+  tab.press("enter")
+  tab.click("Undo")
+  expect tab.texts(css("#vote-4 dt")).has("Yes, deduced (11)")
+  tab.click("Undo")
+  expect tab.texts(css("#vote-4 dt")).has("Unknown (11)")
+}
