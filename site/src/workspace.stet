@@ -51,14 +51,46 @@ pub fn load_sample() {
   replace_texts(sample.minutes, sample.roster_text, "The sample was loaded.")
 }
 
-// Only the latest replacement can be undone, or Undo could bring back an older text than expected.
+data Texts { minutes: Text, roster_text: Text }
+
+// The replacement that Undo is offered for.
+data Replacement { before: Texts, written: Texts }
+
+var undoable: Replacement? = none
+live texts = Texts { minutes: @inputs.minutes, roster_text: @inputs.roster_text }
+
+const set_aside_notice = "Your later changes were set aside."
+
+fn set_texts(texts: Texts) {
+  @saved.change(it => (it.minutes, it.roster_text) = (texts.minutes, texts.roster_text))
+}
+
+// Replacements with no typing between them are undone together, so that a second one doesn't lose
+// what the first displaced. An Undo that displaces later work can itself be undone.
 pub action replace_texts(minutes: Text, roster_text: Text, notice: Text) {
   restart if running
 
-  before = copy @inputs
-  @saved.change(it => (it.minutes, it.roster_text) = (minutes, roster_text))
-  if await toasts.show_with_button(notice, "Undo") {
-    @saved.change(it => (it.minutes, it.roster_text) = (before.minutes, before.roster_text))
+  written = Texts { minutes, roster_text }
+  before = copy if @undoable is some(last) and last.written == @texts {
+    last.before
+  } else {
+    @texts
+  }
+
+  @undoable = Replacement { before, written }
+  set_texts(written)
+
+  // A roster serves for many meetings, so the offer to bring it back has no time limit.
+  is_roster_lost = not [roster_text, sample.roster_text, ""].has(before.roster_text)
+  is_undone =
+    await toasts.show_with_button(notice, "Undo", duration: if is_roster_lost { 0s } else { 10s })
+  @undoable = none
+  if not is_undone { return }
+
+  later = copy @texts
+  set_texts(before)
+  if later != written and await toasts.show_with_button(set_aside_notice, "Undo") {
+    set_texts(later)
   }
 }
 
@@ -71,7 +103,11 @@ pub action reset_phrases() {
 
   before = copy @inputs.phrasebook
   @saved.change(it => it.phrasebook = Phrasebook())
-  if await toasts.show_with_button("The phrases were reset.", "Undo") {
-    @saved.change(it => it.phrasebook = before)
+  if not await toasts.show_with_button("The phrases were reset.", "Undo") { return }
+
+  later = copy @inputs.phrasebook
+  @saved.change(it => it.phrasebook = before)
+  if not later.is_usual() and await toasts.show_with_button(set_aside_notice, "Undo") {
+    @saved.change(it => it.phrasebook = later)
   }
 }
