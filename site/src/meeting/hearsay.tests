@@ -66,3 +66,9 @@ test "a word of standing aside lasts through the amendments, and ends with the m
 expect answers_on_fares(
   "It passed 5-0.\nMotion 2: Plant trees (Wu recused)\nIt passed unanimously."
 ) == ("yyyyy ?????", [(:no_room_for(:no_vote), 4)])
+
+test "a title that has a phrase in it holds back nothing" {
+  title = each("Funds left over", "Students absent with flu", "Deposits returned to the market")
+  expect answers_on_fares("It passed 5-0.\nMotion 2: {title}\nIt passed 5-0.")
+    == ("yyyyy yyyyy", [])
+}

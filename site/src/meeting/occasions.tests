@@ -58,7 +58,8 @@ test "a presence that has a limit gives no vote" {
 
 test "words that only say more about this meeting change nothing" {
   roll = each(
-    "All members of the {each("council", "City Council")} were present.",
+    "All members of the {each("council", "City Council", "assembly")} were present.",
+    "All members were present at the {each("regular meeting", "call to order", "County Hall")}.",
     "Present: Lin, Chen, Huang, Tsai, Wu (from Green Terrace)",
     "{without_wu}\nWu was present {each("at the meeting", "in person", "at 10:20", "for the vote")}.",
     "{without_wu}\nWu arrived during the previous item.",

@@ -63,8 +63,9 @@ test "wherever it's written, standing aside is neither lost nor put on another v
     == (business, true)
 }
 
-test "names that come a little late stay with their vote, if a numbered motion is next" {
-  business = "It passed 4-1.\nThe Mayor spoke.\nNoes: Wu\n{each("", "Motion 2: Parks\nIt passed.")}"
+test "names that come a little late stay with their vote, unless a motion may have begun" {
+  sequel = each("", "Motion 2: Parks\nIt passed.", "Lin moved to adjourn. It passed.")
+  business = "It passed 4-1.\nThe Mayor spoke.\nNoes: Wu\n{sequel}"
   (ballots, flags) = answers_on_fares(business)
   expect ballots.starts_with("yyyyN") and flags == []
 }

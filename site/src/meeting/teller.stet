@@ -143,7 +143,8 @@ fn Teller.is_stray(
 pub fn Teller.doubt_strays(edit self, agenda: Agenda) {
   for Stray { question, sentence } in copy @strays {
     next = agenda.questions.find_where(other => other.sentence > sentence) else continue
-    if agenda.questions[next].proposal.number is not none { continue }
+    proposal = agenda.questions[next].proposal
+    if proposal.kind != :motion or proposal.number is not none { continue }
 
     for id, edit record in @records {
       if id == question { record.namings.retain(naming => naming.sentence < sentence) }

@@ -134,3 +134,6 @@ test "a mover, a seconder or the chair holds back nothing" {
   )
   expect (business, answers_on_fares(business)) == (business, ("yyyyy", []))
 }
+
+expect answers_on_fares("Lin presided over the debate, which ended without a vote. It passed 5-0.")
+  == ("yyyyy", [])

@@ -98,7 +98,11 @@ fn statements_at(clause: Clause, at: Int, cue: Cue, setting: Setting) -> List<St
 
 // Finds "presided over the meeting without voting" and "presided but did not vote".
 fn casts_no_vote(clause: Clause, at: Int) -> Bool {
-  end = clause.skip(at, 1, piece => not piece.is_name() and not piece.is_outcome())
+  end = clause.skip(
+    at,
+    1,
+    piece => not (piece.is_name() or piece.is_outcome() or piece.key == "which"),
+  )
   any place in at + 1..end {
     clause.at(place).cue() == :no_vote
       or (clause.at(place).key == "without"
@@ -189,7 +193,8 @@ fn about_everyone(clause: Clause, at: Int, setting: Setting) -> List<Statement>?
 
   // "All members of the caucus" aren't the whole council.
   qualifier = earlier[(try whole) + 1..]
-  is_of_a_part = qualifier.first()?.key == "of" and not qualifier.any(is_council)
+  is_of_a_part = qualifier.first()?.key == "of"
+    and not qualifier.any(piece => is_council(piece) or piece.key.ends_with("assembly"))
   if is_of_a_part or is_elsewhere(clause, at) { return those_missing(clause, at) }
 
   is_denied = clause.at((try whole) - 1).key is "not" | "quite" | "almost" | "nearly"

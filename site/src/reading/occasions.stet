@@ -34,12 +34,17 @@ fn names_another_day(clause: Clause, at: Int) -> Bool {
 // Finds "present at a funeral", and not "present at the meeting" or "present at 10:20".
 pub fn is_elsewhere(clause: Clause, at: Int) -> Bool {
   if clause.at(at + 1).key is not "at" | "in" { return false }
-  place = clause.at(clause.skip(at + 1, 1, piece => piece.key is "the" | "this"))
-  not (is_clock_time(place)
-    or is_council(place)
-    or place.is_vote_word()
-    or place.key is "meeting" | "session" | "hall" | "chamber" | "room" | "roll" | "start"
-      | "opening" | "time" | "person")
+  end = clause.skip(at, 1, piece => piece.kind != :mark and piece.key != "and")
+  not any place in at + 2..end { is_of_this_meeting(clause.at(place)) }
+}
+
+fn is_of_this_meeting(piece: Piece) -> Bool {
+  last_word = piece.key.cut_last(' ').1 else piece.key
+  is_clock_time(piece)
+    or is_council(piece)
+    or piece.is_vote_word()
+    or last_word is "meeting" | "session" | "hall" | "chamber" | "room" | "roll" | "call" | "start"
+      | "opening" | "time" | "person"
 }
 
 // Finds "until noon", "from 10:30" and "late" among the pieces from `start` to the next comma.

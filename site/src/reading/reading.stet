@@ -79,7 +79,10 @@ fn read_clause(text: Str, take clause: Clause, gone: [Who], is_sequel: Bool) -> 
   findings.sort_by(finding => (not describes_the_room(finding.statement), finding.at))
 
   (reference, is_vote) = (read_reference(councils), is_surely_a_vote(councils, findings))
+
+  // The first word of a title such as "Funds left over" is taken for a stranger's name.
   findings += put_back(edit clause, proposed_words, [])
+    .filter(finding => people_in(finding.statement).any(who => who is not :stranger(_)))
   findings += put_back(edit clause, talk, speakers)
   mark_other_votes(clause, edit findings)
   mark_dissents(clause, edit findings)
