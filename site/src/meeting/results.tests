@@ -66,3 +66,5 @@ test "a motion may be agreed to, with nothing after" {
   tally = each("unanimously", "5-0", "by a vote of 5 to 0", "as amended, 5-0", "with 5 in favor")
   expect answers_on_fares("The motion was agreed to {tally}.") == ("yyyyy", [])
 }
+
+expect not answers_on_fares("It passed 4-1. Wu did not vote for it.").0.has('X')
