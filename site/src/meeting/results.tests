@@ -68,3 +68,15 @@ test "a motion may be agreed to, with nothing after" {
 }
 
 expect not answers_on_fares("It passed 4-1. Wu did not vote for it.").0.has('X')
+
+test "a side that a member didn't take records nothing, and is flagged" {
+  side = each("for the motion", "in favor", "against it", "yes", "no", "to approve it")
+  tally = each("4-1", "unanimously")
+  expect answers_on_fares("It passed {tally}. Wu did not vote {side}.")
+    == ("?????", [(:unclear_voters, 4)])
+}
+
+test "a reason for not voting leaves that recorded" {
+  reason = each("on the motion", "for personal reasons", "because of an interest")
+  expect answers_on_fares("It passed 4-0. Wu did not vote {reason}.") == ("yyyyX", [])
+}
