@@ -123,7 +123,7 @@ fn choice_facts(clause: Clause, at: Int, choice: Choice) -> List<VoteFact> {
   found = find_subject(clause, at)
   if found is some(subject) and (count is none or subject.people != [:someone]) {
     var whole = with_companions(clause, at, subject)
-    if is_of_another_day(clause, at) { whole.footing = :unclear }
+    if is_of_another_day(clause, at) or denies_a_side(clause, at) { whole.footing = :unclear }
     facts.push(:named(choice, whole))
   }
 
@@ -136,6 +136,15 @@ fn choice_facts(clause: Clause, at: Int, choice: Choice) -> List<VoteFact> {
   }
 
   facts
+}
+
+// "Did not vote against it" leaves open what the member did. "Did not vote for lack of time"
+// doesn't.
+fn denies_a_side(clause: Clause, at: Int) -> Bool {
+  next = clause.at(at + 1)
+  names_a_side = (next.choice() is some(:yes | :no) and not has_other_object(clause, at + 1))
+    or (next.key == "to" and decision_named(clause.at(at + 2)) is not none)
+  clause.at(at).choice() == :no_vote and names_a_side
 }
 
 // Finds "did not abstain", "without any abstention" and "a call for abstentions".
