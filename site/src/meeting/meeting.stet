@@ -88,15 +88,7 @@ pub fn reconstruct(
     clerk.look_back(reading)
   }
 
-  general = clerk.teller.general + (clerk.afterword else [])
-  for _, edit record in clerk.teller.records {
-    read_dissents(edit record)
-    add_hints(edit record, general)
-  }
-
-  clerk.teller.doubt_strays(clerk.agenda)
-  clerk.teller.carry_recusals(clerk.agenda)
-
+  clerk.finish()
   records = clerk.teller.records.values()
   votes = settle_all(records, order)
   withdrawn = records.filter(record => record.outcome == :withdrawn).map(record => record.question)
@@ -255,6 +247,18 @@ fn Clerk.recall_absences(edit self, passage: Passage, described: Int?, sentence:
       }
     }
   }
+}
+
+// Adds to each record what could only be known once all the minutes were read.
+fn Clerk.finish(edit self) {
+  general = @teller.general + (@afterword else [])
+  for _, edit record in @teller.records {
+    read_dissents(edit record)
+    add_hints(edit record, general)
+  }
+
+  @teller.doubt_strays(@agenda)
+  @teller.carry_recusals(@agenda)
 }
 
 fn settle_all(records: [Record], order: LosingOrder) -> List<Vote> {

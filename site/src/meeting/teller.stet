@@ -10,6 +10,7 @@ import ../text/sentences { Sentence }
 import ./agenda { Agenda, Reference }
 import ./flags { Flag }
 import ./record { Hint, Naming, Record }
+import ./written { has_room_doubts }
 
 // The vote that the minutes were last describing, and where.
 type Current { question: Int, sentence: Int, paragraph: Int }
@@ -141,7 +142,12 @@ fn Teller.is_stray(
 // If the next motion has no number, it may have begun under a heading that wasn't recognized. Then
 // the stray names may be from either vote.
 pub fn Teller.doubt_strays(edit self, agenda: Agenda) {
+  proved require every _, record in @records { has_room_doubts(record) }
+  claim every _, record in @records { has_room_doubts(record) }
+
   for Stray { question, sentence } in copy @strays {
+    invariant every _, record in @records { has_room_doubts(record) }
+
     next = agenda.questions.find_where(other => other.sentence > sentence) else continue
     proposal = agenda.questions[next].proposal
     if proposal.kind != :motion or proposal.number is not none { continue }
