@@ -23,6 +23,7 @@ const lead_ins: List<Text> = [
   "The Speaker noted that",
   "Lin said the plan was sound, and",
   "After the Mayor replied,",
+  "Lin said it was not sound and",
   "Lin moved that fares be cut, after which",
   "Lin moved that fares be cut and",
 ]

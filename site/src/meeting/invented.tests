@@ -76,7 +76,8 @@ const odd_words: List<Text> = [
   "to", "that", "except", "were", "she", "'s", ",", ";", ":", "(", ")", ".", "\n", "-", "2",
   "nine to two", "Motion", "amendment", "moved", "passed", "but", "other than", "not", "everyone",
   "who", "committee", "council", "in", "of", "on", "which", "where", "voted", "it", "followed by",
-  "as did", "the opposition", "left", "dissenting", "Noes:\n", "\n1.", "林", "：",
+  "as did", "the opposition", "left", "dissenting", "Noes:\n", "\n1.", "林", "：", "said",
+  "n't", "last year", "both", "items", "until", "at", "without", "them", "\nMotion 2\n",
 ]
 
 fn expect_real_citations(meeting: Meeting) {

@@ -149,7 +149,11 @@ fn denies_a_side(clause: Clause, at: Int) -> Bool {
 
 // Finds "did not abstain", "without any abstention" and "a call for abstentions".
 pub fn is_denied(clause: Clause, at: Int) -> Bool {
-  start = clause.skip(at, -1, piece => piece.key != "," and not piece.is_outcome()) + 1
+  start = clause.skip(
+    at,
+    -1,
+    piece => piece.key is not "," | "and" | "but" and not piece.is_outcome(),
+  ) + 1
   clause.at(at - 1).key == "for"
     or clause.pieces[start..at].any(
       piece => piece.count() == 0
