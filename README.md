@@ -4,6 +4,15 @@ A web page that turns narrative council minutes, in English, into a voting table
 
 It's written in Stet, whose pages are experimental.
 
+## Open questions for the owner
+
+Each of these can give a member a wrong vote with no flag. The spec doesn't settle them, so they're left as they were built.
+
+- **Should an underlined sentence hold back deduction?** "Wu slipped away", "Tsai followed" and "Wu declined to vote" are only underlined, so a unanimous vote still gives that member a Yes. Words that name nobody, such as "one absence" or "a blank ballot", aren't even underlined. Holding back would be safer, but every "Wu thanked the staff" would then do it too.
+- **Should clock times be compared?** "Wu arrived at 11:00", written above a vote that was taken at 10:00, counts Wu in that vote. It would take a rule for "a.m.", "p.m." and votes that have no time.
+- **Are "Mr. Wu" and "Dr. Wu" the member Wu?** They're taken to be, so a resident with that name can put an absent member in the room. "Chief Whip Wu" is taken for an official, whose departure changes nothing. The alternative is to flag every family name that lacks "Councilor".
+- **Is every result a vote on the motion?** "The agenda was adopted", a panel's or a commission's result, and one in a quotation that runs over several sentences all go to the motion on the floor. The alternative is to take only a result that says "motion" or "it", which would lose "The budget was adopted".
+
 ## Using it
 
 1. Click **Paste new minutes**, paste one meeting, and list the whole council under **Roster**.
@@ -11,16 +20,26 @@ It's written in Stet, whose pages are experimental.
 3. Go through the stages: **Attendance**, **Motions**, **Flags** and the **Voting table**, where each cell opens its evidence.
 4. **Export** a CSV or JSON file, with a row for each member in each vote. An absence is exported as the vote "absent", with the basis "recorded".
 
-The reader goes by phrases and a few rules of word order, and doesn't understand English. A departure in words that it doesn't know can lead to a wrong deduction, so it underlines the sentences that name a member and gave it nothing. Apart from the cases below, events are taken in the order in which they're written, and clock times aren't compared. An unknown or shared name, a wrong headcount or an unclear order of events holds back deduction until it's mended.
+Clearing the minutes, opening a file, loading the sample or resetting the phrases offers **Undo** for ten seconds. If your roster was replaced, the offer stays until you dismiss it or reload, or until you type something and replace that too. An Undo that displaces later typing can itself be undone.
+
+The reader goes by phrases and a few rules of word order, and doesn't understand English. A departure in words that it doesn't know can lead to a wrong deduction, so it underlines the sentences that name a member and gave it nothing, unless they report speech. Apart from the cases below, events are taken in the order in which they're written, and clock times aren't compared. An unknown or shared name, a wrong headcount or an unclear order of events holds back deduction until it's mended.
 
 ## How it reads
 
 - **"Unanimously" is a tally.** It means that everyone known to be in the room voted alike, apart from those named as abstaining or not voting. "Without objection" counts nobody. If your council uses the word loosely, add it to "No vote was counted" under Phrases.
-- **The chair votes** like any member, unless the minutes say something like "presided without a vote". If your chair never votes, add "presided" to "Chairs without voting". If such a chair isn't clearly named, as with "the Speaker", or has left and come back, each unanimous vote is flagged until the chair is taken again.
+  - It's no tally in "almost unanimously", "did not pass unanimously" or "for lack of a unanimous vote". Beside a count, even "no abstentions", it only says that nobody was on the other side.
+  - A member who is named in its sentence and given nothing, as in "In Wu's absence", is flagged. A mover or a seconder isn't.
+- **No vote is deduced against a hint.** A hint is a vote with no name ("the Speaker voted against", "an abstention", "one not voting"), a vote that's only spoken of ("The Speaker noted that Wu abstained"), or one on "all items" or "the next item". It records nothing, but the vote is flagged if it has no room for it. A word of standing aside before a vote lasts until the motion is decided, and one on other items is tried against every vote.
+- **A count is the part, and not the whole,** in "four of the five members". "At least three" is no count.
+- **"Agreed to" passes a motion only if that's what was agreed to.** A vote to postpone or refer it is a procedural question of its own.
+- **What happened "last year" or "at the last meeting" is no record of this one.** Such a result is passed over, and such a presence, absence or vote is flagged. So is a presence elsewhere, or one with a limit, as in "Wu (from 10:30)". "All members of the caucus were present" places nobody.
+- **Names that stand apart from a decided vote** stay with it, unless the next motion has no number. Then they may be under a heading that wasn't recognized, so both votes are flagged. To mend it, add a line such as "Motion 2". A decided motion can be named by its number.
+- **The chair votes** like any member, unless the minutes say something like "presided without a vote". If your chair never votes, add "presided" to "Chairs without voting". If such a chair isn't clearly named, as with "the Speaker", or has left and come back, each unanimous vote is flagged until a named member takes the chair, and so is a tally that has everyone voting.
 - **A recusal from a motion** may cover its amendments, so a unanimous vote on one is flagged unless it accounts for that member.
 - **"Failed seven to four" is flagged** until you choose a reading under Phrases, since a motion that needs two thirds can fail with a majority.
 - **Too few names are a contradiction** in a list such as "Noes: …". That includes a unanimous vote whose "Ayes: …" leaves out someone in the room. In running text they're only a note.
-- **An absence that's written with a vote, or in the next sentence, counts for that vote,** unless it plainly begins later, as with "after the vote" or "for the rest of the meeting". If it's only hearsay, or its timing is unclear, it's flagged and nothing is deduced.
+- **An absence that's written with a vote, or in the next sentence, counts for that vote,** unless it plainly begins later, as with "after the vote" or "for the rest of the meeting". If it's only hearsay, or its timing is unclear, it's flagged and nothing is deduced. Several such lines in a row all count. An absence from an earlier motion by its number, from "both votes", or after the adjournment is a hint on those votes. An absent member stays out until the minutes bring them back, even after "absent for this vote".
+- **A member who is both absent and present,** in one clause or on "Present:" directly under "Absent:", is flagged. So is a vote whose figures have an arrival or a departure between them.
 - **A second "Present:" list that leaves out someone in the room** holds back deduction until the minutes account for them. A list with only new names, such as a second party's, adds to the roll.
 - **The arrival of a member who was thought to be in the room** is flagged on each vote since they were placed there, because an opening roll often lists the latecomers too. To mend it, except them from that roll.
 - **A member whom a sentence excepts is never given what it says of the rest.** After "All members were present", whoever follows "except", "with the exception of", "apart from", "other than" or the like is absent. An exception to a vote, as in "Everyone but Wu voted for it", is flagged as unclear. "Not all members were present" puts nobody in the room, and is flagged if everyone was thought to be there.
@@ -42,6 +61,7 @@ The reader goes by phrases and a few rules of word order, and doesn't understand
 These hold for every vote that the page shows, whatever attendance, names and figures were read for it. A *way of voting* gives each member a choice that fits all three. A member who is present may always have cast no vote, unless the vote was unanimous.
 
 - **A vote is deduced only when attendance and the tally leave one possibility.** There is a way of voting, and in every such way that member voted as deduced. Nobody is deduced onto a side that has its own list of Ayes, Noes or abstainers.
+- **A tally in numbers gives nobody a deduced vote unless it has room for each hint.** In every way of voting, enough members then made the hint's choice. Each hint is tried by itself, and an absent member counts as not voting.
 - **Nobody is credited with a vote while recorded as absent,** even if they're named as voting. A member is shown as absent exactly when they were out of the room and aren't named as casting a vote.
 - **A vote is recorded exactly when** a member who isn't absent is named with it and no other. A chair who presides without a vote, and isn't named, is recorded as not voting.
 - **A tally is never adjusted.** Each side has the first number that was read for it, whatever the names say. A later number that differs is flagged, and so is a score that could be read either way round. The sides are swapped only by your choice under Phrases.
@@ -53,15 +73,15 @@ These hold for every vote that the page shows, whatever attendance, names and fi
 
 The proofs start from what was read, so a misread sentence can still give a wrong vote. They end at the ballots, flags and rows, before those are drawn or written to a file. They say nothing of a call that stops with an error.
 
-A vote by someone with no name ("the Speaker voted against"), and a count of those not voting, are no part of a way of voting. They keep "unanimously" from giving anyone a vote, but they aren't compared with a tally in numbers.
+A hint is no part of a way of voting, so a vote that has no room for one is flagged as unclear, and not as a contradiction. Finding the hints, and the vote that each belongs to, is only tested.
 
 ### Only tested
 
-- **Reading the text:** names, tallies, arrivals and departures, which vote a sentence is about, who was in the room at that point, and which motion an amendment belongs to. So is every rule under "How it reads", as far as it's about words. The tests draw exceptions, committees' results, departures, dissents and lists from many wordings, but other wordings may still be misread.
+- **Reading the text:** names, tallies, arrivals and departures, which vote a sentence is about, who was in the room at that point, and which motion an amendment belongs to. So is every rule under "How it reads", as far as it's about words. The tests draw exceptions, committees' results, departures, dissents, lists, counts, hearsay and other occasions from many wordings, but other wordings may still be misread.
 - **Whole meetings.** The tests in meeting/rehearsal mix those wordings with latecomers, walkouts, amendments, unanimous votes and clerks' slips, for a council of five. They compare each ballot, tally, contradiction and citation with a search of every way of voting, and read both exported files back.
 - That no deduction is missed, by trying every way that a small council could vote.
 - When the other flags are raised, such as a wrong headcount, an unknown name or a pass with no majority.
-- The export's other columns, the CSV and JSON text, the explanations, and all that the page draws.
+- The export's other columns, the CSV and JSON text, the explanations, Undo, and all that the page draws.
 
 ### Checked as it runs
 
