@@ -22,7 +22,7 @@ Each of these can give a member a wrong vote with no flag. The spec doesn't sett
 
 Clearing the minutes, opening a file, loading the sample or resetting the phrases offers **Undo** for ten seconds. If your roster was replaced, the offer stays until you dismiss it or reload, or until you type something and replace that too. An Undo that displaces later typing can itself be undone.
 
-The reader goes by phrases and a few rules of word order, and doesn't understand English. A departure in words that it doesn't know can lead to a wrong deduction, so it underlines the sentences that name a member and gave it nothing, unless they report speech. Apart from the cases below, events are taken in the order in which they're written, and clock times aren't compared. An unknown or shared name, a wrong headcount or an unclear order of events holds back deduction until it's mended.
+The reader goes by phrases and a few rules of word order, and doesn't understand English. A departure in words that it doesn't know can lead to a wrong deduction, so it underlines the sentences that name a member and gave it nothing, unless they report speech or only say that a member spoke, thanked, questioned or presented. Apart from the cases below, events are taken in the order in which they're written, and clock times aren't compared. An unknown or shared name, a wrong headcount or an unclear order of events holds back deduction until it's mended.
 
 ## How it reads
 

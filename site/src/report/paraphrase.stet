@@ -1,6 +1,5 @@
 // Says in plain words what a sentence was taken to mean.
 import ../reading/pieces { Who }
-import ../reading/reading { Reading }
 import ../reading/statements { Statement, VoteFact }
 import ../text/roster { Member }
 
@@ -46,12 +45,4 @@ fn name_of(who: Who, members: [Member]) -> Text {
     :everyone => "all members"
     :outsider => "someone who isn’t a member"
   }
-}
-
-// A sentence that names a member, with no phrase that's known, may hide a departure or a vote.
-pub fn may_be_missed(reading: Reading) -> Bool {
-  pieces = reading.passages.flat_map(passage => passage.clause.pieces)
-  reading.statements().is_empty()
-    and pieces.any(piece => piece.kind is :name(:member(_) | :one_of(_)))
-    and not pieces.any(piece => piece.kind is :cue(:speech | :ignored))
 }

@@ -1,8 +1,8 @@
 // The minutes, with each sentence numbered and the recognized words marked.
 import ../navigation
 import ../reading/reading { Reading }
+import ../reading/unread { may_be_missed }
 import ../report/highlights { runs_of }
-import ../report/paraphrase { may_be_missed }
 import ../workspace
 import ./inspector { Inspector }
 

@@ -1,5 +1,5 @@
 // Everything that's flagged, with a way to mend what can be mended here.
-import ../report/paraphrase { may_be_missed }
+import ../reading/unread { may_be_missed }
 import ../workspace
 import ./marked_minutes { MarkedWords }
 import ./marks { Citation, FlagLine }

@@ -1,0 +1,71 @@
+// Finds the sentences that the page underlines: those that name a member and gave the reader
+// nothing. They may hide a departure or a vote.
+import ./pieces { Clause, Piece }
+import ./reading { Reading }
+import ./subjects { is_helping_word }
+
+pub fn may_be_missed(reading: Reading) -> Bool {
+  if reading.passages.any(passage => not passage.findings.is_empty()) { return false }
+
+  sentence = Clause { pieces: reading.passages.flat_map(passage => passage.clause.pieces) }
+  sentence.pieces.any(names_a_member)
+    and not sentence.pieces.any(piece => piece.kind is :cue(:speech | :ignored))
+    and not reading.passages.all(passage => is_only_debate(passage.clause))
+}
+
+fn names_a_member(piece: Piece) -> Bool { piece.kind is :name(:member(_) | :one_of(_)) }
+
+// Finds "Wu thanked the staff", and not "Wu thanked the staff and went home".
+fn is_only_debate(clause: Clause) -> Bool {
+  speaker = clause.pieces.find_where(piece => piece.is_name()) else return false
+  clause.at(speaker).who() != :outsider
+    and speaks(clause, speaker)
+    and every at in 0..clause.pieces.size {
+      not is_other_deed(clause, at)
+        and (not names_a_member(clause.at(at)) or has_part_in_debate(clause, at))
+    }
+}
+
+fn is_debating(piece: Piece) -> Bool {
+  piece.key is "spoke" | "thanked" | "questioned" | "presented"
+}
+
+fn is_adverb(piece: Piece) -> Bool {
+  piece.key is "then" | "also" | "later" | "again" | "both" | "each" or piece.key.ends_with("ly")
+}
+
+fn is_in_list(piece: Piece) -> Bool { piece.is_name() or piece.key is "," | "and" | "the" }
+
+fn speaks(clause: Clause, name: Int) -> Bool {
+  is_debating(clause.at(clause.skip(name, 1, piece => is_in_list(piece) or is_adverb(piece))))
+}
+
+// A member may also be thanked or questioned, or have their motion spoken of.
+fn has_part_in_debate(clause: Clause, name: Int) -> Bool {
+  if clause.at(name + 1).key == "'" { return clause.at(name + 3).is_question() }
+  speaks(clause, name) or is_debating(clause.at(clause.skip(name, -1, is_in_list)))
+}
+
+// Finds the last words of "spoke and exited", "spoke before leaving" and "thanked Wu, who went".
+fn is_other_deed(clause: Clause, at: Int) -> Bool {
+  piece = clause.at(at)
+  if is_debating(piece) or is_adverb(piece) { return false }
+
+  lead = clause.at(clause.skip(at, -1, is_adverb))
+  if lead.key is "" | "before" | "after" | "while" | "without" | "upon" | "," {
+    if piece.key.ends_with("ing") and piece.key is not "during" | "regarding" { return true }
+  }
+
+  is_verb = piece.key.cut(' ').0.ends_with("ed")
+    or is_helping_word(piece)
+    or irregular_verbs.has(piece.key.cut(' ').0)
+  is_joined = lead.key is "," | "-" | "and" | "but" | "who" or clause.at(at - 1).key == "then"
+  is_verb and (lead.is_name() or is_joined)
+}
+
+const irregular_verbs: List<Text> = [
+  "became", "began", "broke", "came", "cast", "chose", "could", "did", "drove", "fell", "felt",
+  "fled", "gave", "got", "hung", "kept", "led", "left", "let", "lost", "made", "put", "quit", "ran",
+  "rose", "sat", "set", "slept", "stood", "strode", "threw", "took", "tore", "went", "withdrew",
+  "withheld", "would",
+]
