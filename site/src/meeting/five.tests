@@ -1,6 +1,6 @@
 // A council of five whose family names all differ, for tests that go from minutes to votes.
 import ../text/roster { parse_roster }
-import ./flags { Problem }
+import ./flags { Problem, Severity }
 import ./meeting { Meeting, reconstruct }
 import ./shorthand { letters }
 
@@ -24,6 +24,15 @@ pub fn answers(meeting: Meeting) -> (Text, List<(Problem, Int)>) {
 
 pub fn answers_on_fares(business: Str) -> (Text, List<(Problem, Int)>) {
   answers(meeting_on_fares(business))
+}
+
+// The letters of each vote, and each flag's severity and sentence.
+pub fn graded(meeting: Meeting) -> (Text, List<(Severity, Int)>) {
+  (letters(meeting).join(" "), meeting.flags.map(flag => (flag.problem.severity, flag.sentence)))
+}
+
+pub fn graded_on_fares(business: Str) -> (Text, List<(Severity, Int)>) {
+  graded(meeting_on_fares(business))
 }
 
 pub fn pick(choices: [Text], drawn: u8) -> Text { choices[Int(drawn) % choices.size] }
