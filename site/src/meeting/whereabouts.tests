@@ -1,0 +1,116 @@
+// Draws runs of comings, goings, doubts and votes, and compares them with a plain account of who is
+// known to be in the room. The account is written from README.md.
+import ./five { five, graded, pick, write_names }
+import ./flags { Severity }
+import ./meeting { reconstruct }
+
+type MemberId = Int where 0 <= it < 5
+
+type Step =
+  | unread(MemberId, words: u8)
+  | debate(MemberId)
+  | door(MemberId)
+  | take_chair(MemberId)
+  | unanimous
+  | opposed_by(MemberId)
+
+// `doubted_in` is the sentence since which they aren't known to be in the room.
+data Person { is_out: Bool = false, is_silent: Bool = false, doubted_in: Int? = none }
+
+// `people` are as they were at the vote.
+data Division { sentence: Int, people: List<Person>, opponent: Int? }
+
+data Account { lines: List<Text>, people: List<Person>, divisions: List<Division> = [] }
+
+const unknown_deeds: List<Text> = [
+  "exited the chamber", "declined to vote", "slipped away", "was not in the room for the vote",
+  "followed", "thanked the staff and went home",
+]
+
+fn Account.say(edit self, member: Int, deed: Str) {
+  @lines.push("{write_names([member], true)} {deed}.")
+}
+
+fn Person.doubt(edit self, sentence: Int) {
+  if not @is_out { @doubted_in = @doubted_in else sentence }
+}
+
+fn Account.divide(edit self, tally: Str, opponent: Int?) {
+  @lines.push("Motion {@divisions.size + 1} passed {tally}.")
+  @divisions.push(Division { sentence: @lines.size, people: @people, opponent })
+}
+
+fn Account.follow(edit self, step: Step) {
+  match step {
+    :unread(member, words) => {
+      @say(member, pick(unknown_deeds, words))
+      sentence = @lines.size
+      @people[member].doubt(sentence)
+      if edit @divisions.last() is some(division) and division.sentence == sentence - 1 {
+        division.people[member].doubt(sentence)
+      }
+    }
+    :debate(member) => @say(member, "spoke")
+    :door(member) => {
+      person = copy @people[member]
+      if person.is_silent { return }
+      is_leaving = not person.is_out and person.doubted_in is none
+      @say(member, if is_leaving { "left" } else { "returned" })
+      @people[member] = Person { is_out: is_leaving }
+    }
+    :take_chair(member) => {
+      if @people[member].is_silent { return }
+      @say(member, "took the chair")
+      for edit person in @people { person.is_silent = false }
+      @people[member] = Person {}
+    }
+    :unanimous => @divide("unanimously", none)
+    :opposed_by(member) => {
+      voters = @people.count(person => not person.is_out and not person.is_silent)
+      if voters < 3 or @people[member].is_out or @people[member].is_silent { return }
+      @divide("{voters - 1}-1, with {write_names([member], true)} opposed", member)
+      @people[member].doubted_in = none
+    }
+  }
+}
+
+fn Division.letter(self, member: Int) -> Text {
+  person = @people[member]
+  if person.is_out { return "-" }
+  if person.is_silent { return "X" }
+  if @opponent == member { return "N" }
+  if @opponent is none and person.doubted_in is not none { "?" } else { "y" }
+}
+
+// There's one note for each sentence that cost a deduction.
+fn Account.flags(self) -> List<(Severity, Int)> {
+  var cited = Set<Int>()
+  for division in @divisions {
+    for member, person in division.people {
+      if division.letter(member) == "?" and person.doubted_in is some(sentence) {
+        _ = cited.add(sentence)
+      }
+    }
+  }
+
+  cited.keys().sorted().map(sentence => (Severity.note, sentence))
+}
+
+test "a member has a vote from “unanimously” just while they're known to be in the room" (
+  silent_chair: MemberId?,
+  steps: List<Step>,
+) {
+  var account = Account { lines: ["All members were present."], people: List.filled(5, Person {}) }
+  if silent_chair is some(member) {
+    account.say(member, "presided without a vote")
+    account.people[member].is_silent = true
+  }
+
+  for step in steps { account.follow(step) }
+
+  minutes = account.lines.join("\n")
+  ballots =
+    account.divisions.map(division => List.filled_by(5, member => division.letter(member)).join(""))
+  expect (minutes, graded(reconstruct(minutes, five)))
+    == (minutes, (ballots.join(" "), account.flags()))
+}
