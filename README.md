@@ -26,6 +26,11 @@ The reader goes by phrases and a few rules of word order, and doesn't understand
 
 ## How it reads
 
+- **From an underlined sentence on, a member whom it names is no longer known to be in the room,** until the minutes place them again or name them as voting or abstaining. That covers a vote in the sentence just before it. "Unanimously" then gives them no vote, and a note cites the sentence. The others' votes are still deduced, and so is theirs where a tally leaves one possibility.
+  - An absent member stays absent, and a silent chair stays silent. If that chair is relieved, the doubt takes effect.
+  - Being named in a vote that was taken before the sentence doesn't end the doubt.
+  - A headcount may have them in or out. If it has them out, it's a hint on the vote beside it.
+  - A harmless sentence, such as "Chen seconded the motion", costs the same until you add its words to "Means nothing".
 - **"Unanimously" is a tally.** It means that everyone known to be in the room voted alike, apart from those named as abstaining or not voting. "Without objection" counts nobody. If your council uses the word loosely, add it to "No vote was counted" under Phrases.
   - It's no tally in "almost unanimously", "did not pass unanimously" or "for lack of a unanimous vote". Beside a count, even "no abstentions", it only says that nobody was on the other side.
   - A member who is named in its sentence and given nothing, as in "In Wu's absence", is flagged. A mover or a seconder isn't.
@@ -41,7 +46,7 @@ The reader goes by phrases and a few rules of word order, and doesn't understand
 - **An absence that's written with a vote, or in the next sentence, counts for that vote,** unless it plainly begins later, as with "after the vote" or "for the rest of the meeting". If it's only hearsay, or its timing is unclear, it's flagged and nothing is deduced. Several such lines in a row all count. An absence from an earlier motion by its number, from "both votes", or after the adjournment is a hint on those votes. An absent member stays out until the minutes bring them back, even after "absent for this vote".
 - **A member who is both absent and present,** in one clause or on "Present:" directly under "Absent:", is flagged. So is a vote whose figures have an arrival or a departure between them.
 - **A second "Present:" list that leaves out someone in the room** holds back deduction until the minutes account for them. A list with only new names, such as a second party's, adds to the roll.
-- **The arrival of a member who was thought to be in the room** is flagged on each vote since they were placed there, because an opening roll often lists the latecomers too. To mend it, except them from that roll.
+- **The arrival of a member who was thought to be in the room** is flagged on each vote since they were placed there, because an opening roll often lists the latecomers too. To mend it, except them from that roll. An underlined sentence explains a later "returned" or "rejoined", but no other arrival.
 - **A member whom a sentence excepts is never given what it says of the rest.** After "All members were present", whoever follows "except", "with the exception of", "apart from", "other than" or the like is absent. An exception to a vote, as in "Everyone but Wu voted for it", is flagged as unclear. "Not all members were present" puts nobody in the room, and is flagged if everyone was thought to be there.
 - **A result that a sentence gives to a committee is no vote of the council,** and leaves the motion undecided. The council's own vote on a committee's report, or on a referral, counts. Names and figures that directly follow a committee's result are taken for the committee's, until the council or another result is mentioned. An abstention there might be from either vote, so it's flagged.
   - The sentence has to say "committee" or "subcommittee", and give it the result. A "panel" or a "commission" isn't recognized, and "was reviewed in committee and passed" counts as the council's.

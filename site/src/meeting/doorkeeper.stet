@@ -1,15 +1,18 @@
 // Applies what's read about attendance to the room, and remembers what makes the room doubtful.
 import ../counting/evidence { Presence }
-import ../reading/pieces { Who }
+import ../reading/pieces { Who, members_among }
 import ./flags { Flag, Problem }
 import ./record { Hint }
-import ./room { Change, Room, uncertain }
+import ./room { Change, Place, Room, uncertain }
 import ./written { is_in_doubt }
 
 pub data Movement { member: Int, change: Change, sentence: Int }
 
 // `sentence` says that one of the `candidates` chairs without a vote.
 type SilentChair { candidates: List<Int>, sentence: Int }
+
+// The sentences from `first` to `latest` have cast doubt on a member, who was at `before`.
+type Lapse { before: Place, first: Int, latest: Int }
 
 pub type Doorkeeper {
   pub readonly room: Room,
@@ -21,6 +24,10 @@ pub type Doorkeeper {
   silent_chair: SilentChair? = none,
   // The members whom a later roll left out, each with that roll's sentence.
   unlisted: Map<Int, Int> = Map(),
+  // These are kept by member. A silent chair's has no effect until they're relieved.
+  lapses: Map<Int, Lapse> = Map(),
+  // A headcount may show that some of the unconfirmed are out, which no tally may then overrule.
+  uncounted: Hint? = none,
 }
   // A member's whereabouts are never in question without a flag that says why.
   claim every place in @room.places {
@@ -44,9 +51,11 @@ pub fn Doorkeeper.note(edit self, change: Change, people: [Who], sentence: Int) 
     candidates = candidates_among(people, everyone)
     is_same = candidates is [only] and @room.places[only].whereabouts == :chairing
 
+    if candidates is [only] { _ = @lapses.swap_remove(only) }
+
     // "Lin, presiding" is the same chair as before, and "the Speaker, presiding" may be.
     if change == :chair and is_same { return }
-    @room.relieve_chair()
+    @relieve_chair()
     if change == :silent_chair {
       @silent_chair = SilentChair { candidates, sentence }
     } else if candidates.size <= 1 {
@@ -58,7 +67,8 @@ pub fn Doorkeeper.note(edit self, change: Change, people: [Who], sentence: Int) 
     match who {
       :member(member) => @move(change, [member], sentence)
       :everyone if change == :all_present => @move(change, everyone, sentence)
-      :everyone => if change == :not_all_present and @room.count(:present) == everyone.size {
+      :everyone => if change == :not_all_present
+          and everyone.all(member => @last_known(member).whereabouts.presence == :present) {
         @move(:maybe_left, everyone, sentence)
       }
       :one_of(members) => @move(uncertain(change), members, sentence, :shared_name(members))
@@ -68,6 +78,41 @@ pub fn Doorkeeper.note(edit self, change: Change, people: [Who], sentence: Int) 
       :stranger(name) => @doubt(Flag { problem: :unknown_name(name), sentence })
       :outsider => {}
     }
+  }
+}
+
+fn Doorkeeper.relieve_chair(edit self) {
+  @room.relieve_chair()
+  for member, lapse in copy @lapses { @move(:unread, [member], lapse.first) }
+}
+
+// Takes the members whom an underlined sentence names.
+pub fn Doorkeeper.lose_sight(edit self, members: [Int], sentence: Int) {
+  for member in members {
+    before = copy @room.places[member]
+    if before.whereabouts is :inside | :chairing | :unconfirmed {
+      @lapses.get_or_insert(member, Lapse { before, first: sentence, latest: sentence }).latest =
+        sentence
+    }
+  }
+
+  @move(:unread, members, sentence)
+}
+
+// Takes those who are named as voting in the vote that was taken in sentence `taken_in`. That says
+// nothing against a doubt that arose later.
+pub fn Doorkeeper.hear_voters(edit self, voters: [Int], taken_in: Int, sentence: Int) {
+  seen = voters.filter(member => @lapses.get(member) is some(lapse) and lapse.latest < taken_in)
+  @move(:voted, seen, sentence)
+}
+
+// Returns where the minutes last put a member, whatever underlined sentences have come since.
+pub fn Doorkeeper.last_known(self, member: Int) -> Place {
+  place = @room.places[member]
+  if place.whereabouts == :unconfirmed and @lapses.get(member) is some(lapse) {
+    lapse.before
+  } else {
+    place
   }
 }
 
@@ -90,7 +135,7 @@ fn Doorkeeper.was_just_absent(self, member: Int, sentence: Int) -> Bool {
 fn Doorkeeper.note_unlisted(edit self, people: [Who], sentence: Int) {
   is_fresh = people.any(
     who => who is :member(member)
-      and @room.places[member].whereabouts == :inside
+      and @last_known(member).whereabouts == :inside
       and not @unlisted.has(member)
   )
   if not is_fresh { return }
@@ -104,12 +149,7 @@ fn Doorkeeper.note_unlisted(edit self, people: [Who], sentence: Int) {
 
 // "The Speaker" could be anyone, but in "Lin, the Speaker" it's Lin.
 fn candidates_among(people: [Who], everyone: [Int]) -> List<Int> {
-  var named = List<Int>()
-  for who in people {
-    if who is :member(member) { named.push(member) }
-    if who is :one_of(members) { named.extend(members) }
-  }
-
+  named = members_among(people)
   if named.is_empty() and people.has(:someone) { everyone } else { named }
 }
 
@@ -124,12 +164,14 @@ fn Doorkeeper.move(
   proved require problem is :unclear_attendance | :shared_name(_)
 
   for member in members {
-    if change != :maybe_arrived { _ = @unlisted.swap_remove(member) }
+    if change is not :maybe_arrived | :unread | :voted { _ = @unlisted.swap_remove(member) }
+    if change is not :maybe_arrived | :unread | :all_present { _ = @lapses.swap_remove(member) }
 
     before = copy @room.places[member]
     @room.apply(change, member, sentence)
     if @room.places[member] == before { continue }
 
+    @uncounted = none
     @movements.push(Movement { member, change, sentence })
     flag = Flag { problem, sentence }
     if @room.places[member].whereabouts == :in_question and not @flags.has(flag) {
@@ -144,9 +186,16 @@ fn Doorkeeper.doubt(edit self, flag: Flag) {
 }
 
 pub fn Doorkeeper.check_headcount(edit self, presence: Presence, stated: Int, sentence: Int) {
-  if @room.allows_headcount(presence, stated) { return }
-  @doubt(Flag { problem: :headcount(presence, stated, @room.count(presence)), sentence })
+  if not @room.allows_headcount(presence, stated) {
+    @doubt(Flag { problem: :headcount(presence, stated, @room.count(presence)), sentence })
+  } else if @room.places.any(place => place.whereabouts == :unconfirmed) {
+    count = if presence == :absent { stated } else { @room.places.size - stated }
+    @uncounted = Hint { choice: :no_vote, sentence, count: u16(count) }
+  }
 }
+
+// The hint is for one vote, since they may come back unnoticed too.
+pub fn Doorkeeper.take_uncounted(edit self) -> Hint? { @uncounted.take() }
 
 // Returns the reasons that the room can't be trusted just now.
 pub fn Doorkeeper.doubts(self) -> List<Flag> {
@@ -162,7 +211,9 @@ pub fn Doorkeeper.doubts(self) -> List<Flag> {
 // name, or have gone out and come back.
 pub fn Doorkeeper.hidden_chair(self) -> Hint? {
   chair = try @silent_chair
-  if not chair.candidates.any(member => @room.places[member].whereabouts == :inside) { return none }
+  may_be_voter =
+    chair.candidates.any(member => @room.places[member].whereabouts is :inside | :unconfirmed)
+  if not may_be_voter { return none }
 
   among = chair.candidates.filter(member => @room.presence(member) != :absent)
   Hint { choice: :no_vote, sentence: chair.sentence, among }
@@ -173,4 +224,6 @@ pub fn Doorkeeper.clear_room(edit self) {
   @lasting_doubts.clear()
   @silent_chair = none
   @unlisted.clear()
+  @lapses.clear()
+  @uncounted = none
 }

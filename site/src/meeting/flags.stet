@@ -25,14 +25,15 @@ pub table Problem         | severity: Severity {
   unclear_timing          | :unclear
   unclear_order(Score)    | :unclear
   partial_list(choice: Choice, named: Int, counted: Int) | :note
+  unconfirmed(member: Int) | :note
   no_motion               | :note
   no_result               | :note
 }
 
 pub data Flag { problem: Problem, sentence: Int }
 
-pub fn Problem.message(self, members: [Member]) -> Text {
-  match self {
+pub fn Flag.message(self, members: [Member]) -> Text {
+  match @problem {
     :conflict(conflict) => conflict_message(conflict, members)
     :short_list(choice, named, counted) => "The tally has {counted} {choice.phrase}, but the list has {named.with_noun("name", "names")}."
     :two_tallies => "The minutes give this vote two tallies that disagree. The first is shown."
@@ -52,6 +53,7 @@ pub fn Problem.message(self, members: [Member]) -> Text {
       "It isn’t clear which side had {score.first} votes and which had {score.second}."
     :partial_list(choice, named, counted) =>
       "The minutes name only {named} of the {counted} {choice.phrase}."
+    :unconfirmed(member) => "Because of sentence {@sentence}, {members[member].name} isn’t known to have been in the room, and gets no vote from “unanimously”."
     :no_motion => "There’s no undecided motion for this amendment to belong to."
     :no_result => "No result was found for this question."
   }

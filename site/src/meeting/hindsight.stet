@@ -1,10 +1,10 @@
 // A passage that comes with a vote, or just after it, may say who was in the room for that vote.
 // So may a later arrival.
-import ../reading/pieces { Who }
+import ../reading/pieces { Who, sure_members }
 import ../reading/reading { Passage, Reading }
 import ./flags { Flag }
 import ./record { Record }
-import ./room { Room }
+import ./room { Change, Place, Room }
 import ./written { has_room_doubts }
 
 // `doubts` are those about the room once the passage has been taken into account.
@@ -22,7 +22,7 @@ pub fn apply_hindsight(edit record: Record, reading: Reading, passage: Passage, 
       :attendance(:absent, people) if not is_about_later => {
         // "Absent after a fall" gives a reason, but "absent after a quarrel" may give a time.
         if not passage.has_word(["after"]) {
-          backdate_absence(edit record, people, sentence)
+          backdate(edit record, :absent, sure_members(people), sentence)
         } else if not people.all(who => is_known_to_be_out(record, who)) {
           record.doubts.push(Flag { problem: :unclear_timing, sentence })
         }
@@ -39,14 +39,12 @@ pub fn apply_hindsight(edit record: Record, reading: Reading, passage: Passage, 
   }
 }
 
-// The roll at the top often lists the latecomers too. So if someone arrives whom `room` already
-// has inside, they may have missed any vote since they were placed there.
-pub fn doubt_early_presence(edit record: Record, room: Room, arrivals: [Who], sentence: Int) {
+// The roll at the top often lists the latecomers too. So if someone arrives whose place was already
+// inside, they may have missed any vote since they were placed there.
+pub fn doubt_early_presence(edit record: Record, arrivals: [(Int, Place)], sentence: Int) {
   taken = record.taken else return
   was_counted = arrivals.any(
-    who => who is :member(member)
-      and room.places[member].whereabouts == :inside
-      and taken.room.places[member] == room.places[member]
+    ((member, place)) => place.whereabouts == :inside and taken.room.places[member] == place
   )
   if was_counted {
     record.doubts.push(Flag { problem: :unclear_timing, sentence })
@@ -64,6 +62,22 @@ pub fn doubt_changed_room(edit record: Record, room: Room, sentence: Int) {
 
   if has_changed {
     record.doubts.push(Flag { problem: :unclear_timing, sentence })
+  }
+
+  for member, place in room.places {
+    if place.whereabouts == :unconfirmed and place.sentence is some(cause) {
+      backdate(edit record, :unread, [member], cause)
+    }
+  }
+}
+
+// Applies a change that's written after a vote to the room in which it was taken.
+pub fn backdate(edit record: Record, change: Change, members: [Int], sentence: Int) {
+  proved require change is :absent | :unread | :voted
+  claim if has_room_doubts(old record) { has_room_doubts(record) }
+
+  for member in members {
+    if edit record.taken is some(taken) { taken.room.apply(change, member, sentence) }
   }
 }
 
@@ -94,14 +108,6 @@ fn is_known_to_be_out(record: Record, who: Who) -> Bool {
     taken.room.presence(member) == :absent
   } else {
     who == :outsider
-  }
-}
-
-fn backdate_absence(edit record: Record, people: [Who], sentence: Int) {
-  for who in people {
-    if who is :member(member) and edit record.taken is some(taken) {
-      taken.room.apply(:absent, member, sentence)
-    }
   }
 }
 

@@ -2,11 +2,12 @@
 import ../counting/ballots { Ballot }
 import ../reading/lexicon { Lexicon }
 import ../reading/name_lists { join_name_lists }
-import ../reading/pieces { Who }
+import ../reading/pieces { Piece, Who, sure_members }
 import ../reading/reading { Passage, Reading, read_sentence }
 import ../reading/scope { reaches_other_votes }
 import ../reading/statements { VoteFact }
 import ../reading/subjects { Subject }
+import ../reading/unread { unread_members }
 import ../text/phrases { Phrasebook }
 import ../text/roster { Member }
 import ../text/sentences { split_sentences }
@@ -14,10 +15,10 @@ import ./agenda { Agenda }
 import ./doorkeeper { Doorkeeper, Movement }
 import ./flags { Flag }
 import ./hindsight {
-  apply_hindsight, doubt_changed_room, doubt_early_presence, lists_attendance, looks_ahead,
+  apply_hindsight, backdate, doubt_changed_room, doubt_early_presence, lists_attendance,
+  looks_ahead,
 }
 import ./record { Hint, LosingOrder, Record, Taken }
-import ./room { Change }
 import ./teller { Teller, add_fact, add_hints, hints_about, read_dissents }
 import ./votes { Vote, settle }
 import ./written { has_room_doubts, is_as_written, is_in_doubt }
@@ -86,6 +87,7 @@ pub fn reconstruct(
   for reading in readings {
     for passage in reading.passages { clerk.follow(reading, passage) }
     clerk.look_back(reading)
+    clerk.note_unread(unread_members(reading), reading.sentence.number)
   }
 
   clerk.finish()
@@ -128,7 +130,13 @@ fn Clerk.follow(edit self, reading: Reading, passage: Passage) {
   for finding in passage.findings {
     match finding.statement {
       :attendance(_, people) if passage.is_roll(finding) => @doorkeeper.hear_roll(people, number)
-      :attendance(change, people) => @note_attendance(change, people, number)
+      :attendance(change, people) => {
+        if change == :arrived {
+          @doubt_latecomers(people, passage.clause.at(finding.at), number)
+        }
+
+        @doorkeeper.note(change, people, number)
+      }
       :headcount(presence, count) => @doorkeeper.check_headcount(presence, count, number)
       :adjourned => @adjourn()
       :proposed(proposal) => {
@@ -172,14 +180,17 @@ fn Clerk.adjourn(edit self) {
   @teller.move_on()
 }
 
-fn Clerk.note_attendance(edit self, change: Change, people: [Who], sentence: Int) {
-  if change == :arrived {
-    for _, edit record in @teller.records {
-      doubt_early_presence(edit record, @doorkeeper.room, people, sentence)
-    }
-  }
-
-  @doorkeeper.note(change, people, sentence)
+// An underlined sentence may be the departure that a return follows, but it explains no other
+// arrival.
+fn Clerk.doubt_latecomers(edit self, people: [Who], verb: Piece, sentence: Int) {
+  is_return = verb.key.starts_with("return") or verb.key.starts_with("rejoin")
+  arrivals = sure_members(people).map(
+    member => (
+      member,
+      if is_return { @doorkeeper.room.places[member] } else { @doorkeeper.last_known(member) },
+    )
+  )
+  for _, edit record in @teller.records { doubt_early_presence(edit record, arrivals, sentence) }
 }
 
 fn Clerk.note_vote(edit self, question: Int, fact: VoteFact, sentence: Int) {
@@ -195,15 +206,43 @@ fn Clerk.note_vote(edit self, question: Int, fact: VoteFact, sentence: Int) {
     record.taken = Taken { sentence, room: @doorkeeper.room }
     record.doubts += @doorkeeper.doubts()
     add_hints(edit record, @teller.awaited)
+    if @doorkeeper.take_uncounted() is some(hint) { record.hints.push(hint) }
     if @doorkeeper.hidden_chair() is some(hint) {
       record.nameless.push(hint.sentence)
       record.hints.push(hint)
     }
   }
 
+  voters = voters_in(fact)
+  taken_in = if record.is_counted() { record.taken?.sentence else sentence } else { sentence }
+  @doorkeeper.hear_voters(voters, taken_in, sentence)
+  backdate(edit record, :voted, voters, sentence)
+
   if fact is :outcome(_) {
     @agenda.close(question)
     if @agenda.questions[question].parent is none { @teller.finish_motion() }
+  }
+}
+
+// Whoever did not vote may not have been there.
+fn voters_in(fact: VoteFact) -> List<Int> {
+  match fact {
+    :named(choice, subject) | :dissent(:named(choice, subject))
+      if choice != :no_vote and subject.footing != :unclear => sure_members(subject.people)
+    else => []
+  }
+}
+
+// An underlined sentence also covers a vote in the sentence before it.
+fn Clerk.note_unread(edit self, members: [Int], sentence: Int) {
+  if members.is_empty() { return }
+
+  @doorkeeper.lose_sight(members, sentence)
+  described = @teller.described_in(sentence - 1)
+  for question, edit record in @teller.records {
+    if described == question or record.sentences.has(sentence - 1) {
+      backdate(edit record, :unread, members, sentence)
+    }
   }
 }
 
@@ -224,7 +263,10 @@ fn Clerk.look_back(edit self, reading: Reading) {
     question = described else continue
     if edit @teller.records.get(question) is some(record) {
       apply_hindsight(edit record, reading, passage, @doorkeeper.doubts())
-      if lists_attendance(passage) { @teller.stay_on(sentence) }
+      if lists_attendance(passage) {
+        if @doorkeeper.take_uncounted() is some(hint) { record.hints.push(hint) }
+        @teller.stay_on(sentence)
+      }
     }
   }
 }

@@ -1,11 +1,14 @@
 // Tracks who is in the room.
 import ../counting/evidence { Presence }
 
+// A member is `unconfirmed` once the minutes have said something that may have taken them out. That
+// costs only their own deduction, while a member who is `in_question` holds back everyone's.
 pub table Whereabouts | label: Str                 | presence: Presence {
   inside              | "In the room"              | :present
   chairing            | "In the chair, not voting" | :present
   outside             | "Absent"                   | :absent
   in_question         | "Unclear"                  | :unsure
+  unconfirmed         | "No longer known"          | :unsure
   unstated            | "Not mentioned"            | :unsure
 }
 
@@ -22,6 +25,8 @@ pub table Change  | label: Str {
   maybe_arrived   | "May have arrived"
   maybe_left      | "May have left"
   untimed         | "Came or went, at no clear point"
+  unread          | "Named in an underlined sentence"
+  voted           | "Named as voting"
 }
 
 pub table uncertain(change: Change) -> Change {
@@ -31,15 +36,17 @@ pub table uncertain(change: Change) -> Change {
 }
 
 table after_change(change: Change, before: Whereabouts) -> Whereabouts {
-  :absent or :left               | _                                 => :outside
-  :silent_chair                  | _                                 => :chairing
-  :present                       | :chairing                         => :chairing
-  :present or :arrived or :chair | _                                 => :inside
-  :all_present                   | :unstated                         => :inside
-  :maybe_arrived                 | :outside or :unstated             => :in_question
-  :maybe_left                    | :inside or :chairing or :unstated => :in_question
-  :untimed                       | _                                 => :in_question
-  _                              | _                                 => before
+  :absent or :left               | _                     => :outside
+  :silent_chair                  | _                     => :chairing
+  :present                       | :chairing             => :chairing
+  :present or :arrived or :chair | _                     => :inside
+  :all_present                   | :unstated             => :inside
+  :maybe_arrived                 | :outside or :unstated => :in_question
+  :maybe_left                    | :outside              => :outside
+  :maybe_left or :untimed        | _                     => :in_question
+  :unread                        | :inside               => :unconfirmed
+  :voted                         | :unconfirmed          => :inside
+  _                              | _                     => before
 }
 
 // `sentence` is the one that put the member there.
@@ -70,6 +77,18 @@ pub fn Room.apply(edit self, change: Change, member: Int, sentence: Int) {
   // Neither a guess nor a remark about everyone puts an absent member back in the room.
   claim if old @presence(member) == :absent and @presence(member) == :present {
     change is :present | :arrived | :chair | :silent_chair
+  }
+
+  // An underlined sentence marks nobody absent, and changes nothing for the absent or a silent
+  // chair.
+  spec before = old @places[member].whereabouts
+  claim if change == :unread {
+    @places[member].whereabouts == if before == :inside { :unconfirmed } else { before }
+  }
+
+  // Its doubt lasts until the member is placed again, or named as voting.
+  claim if before == :unconfirmed and @presence(member) == :present {
+    change is :present | :arrived | :chair | :silent_chair | :voted
   }
 
   claim @places[member] == old @places[member] or @places[member].sentence == sentence

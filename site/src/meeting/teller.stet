@@ -42,6 +42,10 @@ pub fn Teller.stay_on(edit self, sentence: Int) {
   if edit @current is some(current) { current.sentence = sentence }
 }
 
+pub fn Teller.described_in(self, sentence: Int) -> Int? {
+  if @current?.sentence == sentence { @current?.question } else { none }
+}
+
 pub fn Teller.hear_of_committee(edit self, sentence: Int, has_tally: Bool) {
   @committee = CommitteeVote { sentence, has_tally }
 }

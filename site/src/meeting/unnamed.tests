@@ -48,13 +48,17 @@ test "words that deny an abstention, or that aren't about members, hold back not
     ", without abstentions.",
     ", without any abstention.",
     ", with no recorded abstentions.",
-    ". Wu did not abstain.",
+    ". The Speaker did not abstain.",
     ". There was a call for abstentions.",
     ".\nAbstaining:",
     ". Two reporters left.",
   )
   expect answers_on_fares("Motion 1 passed unanimously{sequel}").0 == "yyyyy"
 }
+
+// That's no abstention, but it's underlined, since it doesn't say what Wu did.
+expect answers_on_fares("It passed unanimously. Wu did not abstain.")
+  == ("yyyy?", [(:unconfirmed(4), 4)])
 
 expect answers_on_fares("The members absent were Wu and Tsai. It passed unanimously.")
   == ("yyy--", [])

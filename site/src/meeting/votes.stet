@@ -74,6 +74,10 @@ pub fn settle(number: Int, take record: Record, taken: Taken, order: LosingOrder
     })
   }
 
+  if flags.all(flag => flag.problem.severity == :note) {
+    flags += note_lost_votes(record, taken.room, tally)
+  }
+
   Vote { number, sentence, record, room: taken.room, reckoning, flags: Set.of(flags).keys() }
 }
 
@@ -159,6 +163,22 @@ fn check_result(record: Record, tally: Tally, sentence: Int) -> List<Flag> {
   } else {
     []
   }
+}
+
+// Notes each member to whom "unanimously" would have given a vote, were they known to be there.
+fn note_lost_votes(record: Record, room: Room, tally: Tally) -> List<Flag> {
+  side = tally.unanimous_choice() else return []
+  if record.namings.any(naming => naming.choice == side and naming.is_in_full_list) { return [] }
+
+  var notes = List<Flag>()
+  for member, place in room.places {
+    is_named = record.namings.any(naming => naming.member == member)
+    if place.whereabouts == :unconfirmed and not is_named and place.sentence is some(sentence) {
+      notes.push(Flag { problem: :unconfirmed(member), sentence })
+    }
+  }
+
+  notes
 }
 
 // `trial` is what would be shown if nothing were in doubt.

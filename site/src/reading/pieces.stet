@@ -5,6 +5,21 @@ import ../text/cues { Cue }
 // `one_of` is a name that several members share, and `someone` is a word such as "she".
 pub type Who = member(Int) | one_of(List<Int>) | stranger(Text) | someone | everyone | outsider
 
+pub fn sure_members(people: [Who]) -> List<Int> {
+  people.filter_map(who => if who is :member(member) { member } else { none })
+}
+
+// Returns each member who may be meant by name.
+pub fn members_among(people: [Who]) -> List<Int> {
+  var named = List<Int>()
+  for who in people {
+    if who is :member(member) { named.push(member) }
+    if who is :one_of(members) { named.extend(members) }
+  }
+
+  named
+}
+
 // Counts with no word to say which is which, as in "nine to two" or "9-2-1".
 pub data Score { first: u16, second: u16, third: u16? = none }
 

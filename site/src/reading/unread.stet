@@ -1,6 +1,6 @@
 // Finds the sentences that the page underlines: those that name a member and gave the reader
 // nothing. They may hide a departure or a vote.
-import ./pieces { Clause, Piece }
+import ./pieces { Clause, Piece, members_among }
 import ./reading { Reading }
 import ./subjects { is_helping_word }
 
@@ -11,6 +11,14 @@ pub fn may_be_missed(reading: Reading) -> Bool {
   sentence.pieces.any(names_a_member)
     and not sentence.pieces.any(piece => piece.kind is :cue(:speech | :ignored))
     and not reading.passages.all(passage => is_only_debate(passage.clause))
+}
+
+// Returns the members whom an underlined sentence names, with all who share a name that's in it.
+pub fn unread_members(reading: Reading) -> List<Int> {
+  if not may_be_missed(reading) { return [] }
+  members_among(
+    reading.passages.flat_map(passage => passage.clause.pieces.filter_map(piece => piece.who()))
+  )
 }
 
 fn names_a_member(piece: Piece) -> Bool { piece.kind is :name(:member(_) | :one_of(_)) }

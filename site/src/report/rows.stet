@@ -87,9 +87,7 @@ fn row_of(meeting: Meeting, vote: Vote, member: Int) -> Row {
     sentence_number: citations[0],
     sentence: meeting.sentence_text(citations[0]),
     also_cites: citations[1..],
-    flags: vote.flags.map(
-      flag => "{flag.problem.severity.label}: {flag.problem.message(meeting.members)}"
-    ),
+    flags: vote.flags.map(flag => "{flag.problem.severity.label}: {flag.message(meeting.members)}"),
   }
 }
 

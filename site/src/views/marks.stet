@@ -53,7 +53,7 @@ pub view FlagLine(flag: Flag) {
     <Icon name={if severity == :note { icons.info } else { icons.flag }}/>
     <span>
       <b>"{severity.label}. "</b>
-      "{flag.problem.message(workspace.found.members)} "
+      "{flag.message(workspace.found.members)} "
       <Citation sentence={flag.sentence}/>
     </span>
   </p>

@@ -138,3 +138,31 @@ test "each vote shows its own flags, and no deduction beside one that isn't a no
   ]
   expect tab.is_visible("Withdrawn or put off, with no vote.")
 }
+
+test "an underlined sentence costs its member a vote, until it's marked as harmless" {
+  tab = open_tab("/")
+  tab.click("Paste new minutes")
+  tab.type(
+    "Text of the minutes",
+    "All members were present. Su thanked the staff. Pan seconded it. It passed unanimously.",
+  )
+  tab.click("Done")
+  tab.click("Roster")
+  tab.type("Members, one to a line", "Ho An-an\nSu Wei\nPan Yi-ting")
+  expect tab.texts(css("#vote-1 dt")) == ["Yes, deduced (2)", "Unknown (1)"]
+  expect tab.texts(css(".motion .flag")) == [
+    "Note. Because of sentence 3, Pan Yi-ting isn’t known to have been in the room, and gets no vote from “unanimously”. §3",
+  ]
+
+  tab.click("Attendance")
+  expect tab.attribute(css("#track-2 .is-unconfirmed"), "aria-label") == "No longer known: vote 1"
+  tab.click("No longer known: vote 1")
+  expect tab.texts(css(".sentence.missed")) == ["3Pan seconded it."]
+  tab.click(css(".sentence.missed"))
+  tab.type("Words that were missed or misread", "seconded")
+  tab.type(css("#meaning"), "Means nothing")
+  tab.click("Add the phrase")
+  tab.click("Close")
+  tab.click("Motions")
+  expect tab.texts(css("#vote-1 dt")) == ["Yes, deduced (3)"]
+}

@@ -39,7 +39,7 @@ view Missed() {
   if missed.is_empty() { return }
   <h2>"Worth a second look"</h2>
   <p class="muted">
-    "These sentences name a member, but nothing was taken from them. If one tells of a departure or a vote, click it in the minutes and add its phrase."
+    "These sentences name a member, but nothing was taken from them, so that member is no longer known to be in the room. Click one in the minutes and add its phrase, as “Means nothing” if it’s harmless."
   </p>
   for reading in missed key reading.sentence.number {
     <blockquote class="quoted second-look">

@@ -10,6 +10,7 @@
 .is-chairing { background: var(--attendance); color: var(--background) }
 .is-outside { border: 1px dashed var(--neutral) }
 .is-in_question { background: repeating-linear-gradient(135deg, var(--highlighter) 0 5px, transparent 5px 9px) }
+.is-unconfirmed { border: 2px dotted var(--attendance) }
 .is-unstated { background: var(--accent) }
 
 .legend { font-size: 0.82rem; gap: 0.4rem 1.1rem }
