@@ -13,6 +13,7 @@ type Step =
   | take_chair(MemberId)
   | unanimous
   | opposed_by(MemberId)
+  | missed_by(MemberId, layout: u8)
 
 // `doubted_in` is the sentence since which they aren't known to be in the room.
 data Person { is_out: Bool = false, is_silent: Bool = false, doubted_in: Int? = none }
@@ -26,6 +27,27 @@ const unknown_deeds: List<Text> = [
   "exited the chamber", "declined to vote", "slipped away", "was not in the room for the vote",
   "followed", "thanked the staff and went home",
 ]
+
+// The number says which of the lines has the absence.
+const missed_votes: List<(Text, Int)> = [
+  ("WHO was absent for the next vote.|RESULT.", 0),
+  ("RESULT.|WHO was absent for this vote.", 1),
+  ("RESULT.|Absent for this vote: WHO.", 1),
+  ("RESULT, with WHO absent during the vote.", 0),
+]
+
+fn Account.miss_vote(edit self, member: Int, layout: u8) {
+  (pattern, absence_at) = missed_votes[Int(layout) % missed_votes.size]
+  (first, was_out) = (@lines.size + 1, @people[member].is_out)
+  text = pattern
+    .replace("WHO", write_names([member], true))
+    .replace("RESULT", "Motion {@divisions.size + 1} passed unanimously")
+  @lines += text.split_text("|").map(line => "{line}")
+
+  @people[member] = Person { is_out: true }
+  @divisions.push(Division { sentence: @lines.size, people: @people, opponent: none })
+  if not was_out { @people[member] = Person { doubted_in: first + absence_at } }
+}
 
 fn Account.say(edit self, member: Int, deed: Str) {
   @lines.push("{write_names([member], true)} {deed}.")
@@ -64,6 +86,7 @@ fn Account.follow(edit self, step: Step) {
       for edit person in @people { person.is_silent = false }
       @people[member] = Person {}
     }
+    :missed_by(member, layout) => if not @people[member].is_silent { @miss_vote(member, layout) }
     :unanimous => @divide("unanimously", none)
     :opposed_by(member) => {
       voters = @people.count(person => not person.is_out and not person.is_silent)
