@@ -1,6 +1,7 @@
 // Applies what's read about attendance to the room, and remembers what makes the room doubtful.
 import ../counting/evidence { Presence }
-import ../reading/pieces { Who, members_among }
+import ../reading/pieces { Who, members_among, sure_members }
+import ./agenda { Reference }
 import ./flags { Flag, Problem }
 import ./record { Hint }
 import ./room { Change, Place, Room, uncertain }
@@ -14,10 +15,15 @@ type SilentChair { candidates: List<Int>, sentence: Int }
 // The sentences from `first` to `latest` have cast doubt on a member, who was at `before`.
 type Lapse { before: Place, first: Int, latest: Int }
 
+// An absence for one vote. `reference` is the question that its sentence names, and `question` is
+// the one that was on the floor, if it's that one's vote that's meant.
+pub data Excusal { reference: Reference?, question: Int? }
+
 pub type Doorkeeper {
   pub readonly room: Room,
   pub readonly movements: List<Movement> = [],
   pub readonly flags: List<Flag> = [],
+  pub readonly excusals: Map<Int, Excusal> = Map(),
   // An unknown name could be any member misspelled, and a wrong headcount could hide anyone's
   // coming or going. So these last until the meeting ends.
   lasting_doubts: List<Flag> = [],
@@ -99,6 +105,25 @@ pub fn Doorkeeper.lose_sight(edit self, members: [Int], sentence: Int) {
   @move(:unread, members, sentence)
 }
 
+// Takes an absence for one vote. Whoever was out already stays out after it.
+pub fn Doorkeeper.excuse(edit self, people: [Who], excusal: Excusal, sentence: Int) {
+  excused = sure_members(people)
+    .filter(member => @room.presence(member) != :absent or @excusals.has(member))
+  @note(:absent, people, sentence)
+  for member in excused { @excusals[member] = excusal }
+}
+
+// The vote that a member was excused from is over by this sentence. Their place still cites the
+// absence.
+pub fn Doorkeeper.end_excusal(edit self, member: Int, sentence: Int) {
+  before = copy @room.places[member]
+  if @excusals.swap_remove(member) is none or before.whereabouts != :outside { return }
+
+  first = before.sentence else panic("an absence has a sentence")
+  @move(:absence_ended, [member], first)
+  @lapses[member] = Lapse { before, first, latest: sentence }
+}
+
 // Takes those who are named as voting in the vote that was taken in sentence `taken_in`. That says
 // nothing against a doubt that arose later.
 pub fn Doorkeeper.hear_voters(edit self, voters: [Int], taken_in: Int, sentence: Int) {
@@ -166,6 +191,7 @@ fn Doorkeeper.move(
   for member in members {
     if change is not :maybe_arrived | :unread | :voted { _ = @unlisted.swap_remove(member) }
     if change is not :maybe_arrived | :unread | :all_present { _ = @lapses.swap_remove(member) }
+    if change is :absent | :left { _ = @excusals.swap_remove(member) }
 
     before = copy @room.places[member]
     @room.apply(change, member, sentence)
@@ -225,5 +251,6 @@ pub fn Doorkeeper.clear_room(edit self) {
   @silent_chair = none
   @unlisted.clear()
   @lapses.clear()
+  @excusals.clear()
   @uncounted = none
 }

@@ -52,11 +52,14 @@ pub fn doubt_early_presence(edit record: Record, arrivals: [(Int, Place)], sente
 }
 
 // If someone came or went between a vote's result and a later figure, either may be when it was
-// taken. What the figure's own sentence says of the room is left to `apply_hindsight`.
+// taken. What the figure's own sentence says of the room is left to `apply_hindsight`, and the end
+// of an absence for this vote is no change.
 pub fn doubt_changed_room(edit record: Record, room: Room, sentence: Int) {
   taken = record.taken else return
   has_changed = any member, place in room.places {
     place.sentence != sentence
+      and not (place.whereabouts == :unconfirmed
+        and place.sentence == taken.room.places[member].sentence)
       and (place.whereabouts == :outside) != (taken.room.presence(member) == :absent)
   }
 

@@ -4,7 +4,7 @@ import ../reading/lexicon { Lexicon }
 import ../reading/name_lists { join_name_lists }
 import ../reading/pieces { Piece, Who, sure_members }
 import ../reading/reading { Passage, Reading, read_sentence }
-import ../reading/scope { reaches_other_votes }
+import ../reading/scope { is_for_one_vote, reaches_other_votes }
 import ../reading/statements { VoteFact }
 import ../reading/subjects { Subject }
 import ../reading/unread { unread_members }
@@ -12,7 +12,7 @@ import ../text/phrases { Phrasebook }
 import ../text/roster { Member }
 import ../text/sentences { split_sentences }
 import ./agenda { Agenda }
-import ./doorkeeper { Doorkeeper, Movement }
+import ./doorkeeper { Doorkeeper, Excusal, Movement }
 import ./flags { Flag }
 import ./hindsight {
   apply_hindsight, backdate, doubt_changed_room, doubt_early_presence, lists_attendance,
@@ -130,6 +130,8 @@ fn Clerk.follow(edit self, reading: Reading, passage: Passage) {
   for finding in passage.findings {
     match finding.statement {
       :attendance(_, people) if passage.is_roll(finding) => @doorkeeper.hear_roll(people, number)
+      :attendance(:absent, people) if is_for_one_vote(passage.clause, finding.at) =>
+        @doorkeeper.excuse(people, @excusal_in(passage), number)
       :attendance(change, people) => {
         if change == :arrived {
           @doubt_latecomers(people, passage.clause.at(finding.at), number)
@@ -161,6 +163,29 @@ fn Clerk.follow(edit self, reading: Reading, passage: Passage) {
         @note_vote(question else continue, fact, number)
       }
     }
+  }
+
+  @end_excusals(question, number)
+}
+
+fn Clerk.excusal_in(self, passage: Passage) -> Excusal {
+  is_for_floor = passage.reference?.number is none and not looks_ahead(passage)
+  question = if is_for_floor { @agenda.find_open(passage.reference) } else { none }
+  Excusal { reference: passage.reference, question }
+}
+
+// An absence for one vote ends with that vote, or when the council moves on without taking it.
+// `voted_on` is the question whose vote has just been added to.
+fn Clerk.end_excusals(edit self, voted_on: Int?, sentence: Int) {
+  for member, excusal in copy @doorkeeper.excusals {
+    is_passed_over =
+      excusal.question is some(id) and not @agenda.matches(@agenda.questions[id], none)
+    is_taken = voted_on is some(id)
+      and @teller.records[id].is_counted()
+      and @teller.records[id].taken is some(taken)
+      and taken.room.places[member] == @doorkeeper.room.places[member]
+      and @agenda.matches(@agenda.questions[id], excusal.reference)
+    if is_taken or is_passed_over { @doorkeeper.end_excusal(member, sentence) }
   }
 }
 
@@ -208,7 +233,11 @@ fn Clerk.note_vote(edit self, question: Int, fact: VoteFact, sentence: Int) {
     add_hints(edit record, @teller.awaited)
     if @doorkeeper.take_uncounted() is some(hint) { record.hints.push(hint) }
     if @doorkeeper.hidden_chair() is some(hint) {
-      record.nameless.push(hint.sentence)
+      room = @doorkeeper.room
+      if hint.candidates(room.places.size).any(member => room.presence(member) == :present) {
+        record.nameless.push(hint.sentence)
+      }
+
       record.hints.push(hint)
     }
   }
@@ -271,7 +300,8 @@ fn Clerk.look_back(edit self, reading: Reading) {
   }
 }
 
-// Deals with an absence from votes other than the one that's just been `described`.
+// Deals with an absence from votes that are over. It's a hint on any but the one that's just been
+// `described`.
 fn Clerk.recall_absences(edit self, passage: Passage, described: Int?, sentence: Int) {
   numbered = @agenda.find_numbered(passage.reference)
   for finding in passage.findings {
@@ -281,11 +311,20 @@ fn Clerk.recall_absences(edit self, passage: Passage, described: Int?, sentence:
     hints = hints_about(people, :no_vote, sentence)
     if edit @afterword is some(afterword) { afterword.extend(hints) }
 
+    if looks_ahead(passage) { continue }
+
     is_about_all = reaches_other_votes(passage.clause, finding.at)
+    is_for_one = is_for_one_vote(passage.clause, finding.at)
+    meant = numbered
+      else if is_for_one { described else @teller.last_decided(@agenda, passage) } else { none }
     for question, edit record in @teller.records {
-      is_meant = is_about_all or (numbered == question and described != question)
-      if is_meant and record.is_counted() and not looks_ahead(passage) {
+      if not record.is_counted() { continue }
+      if is_about_all or (meant == question and described != question) {
         add_hints(edit record, hints)
+      }
+
+      if is_for_one and meant == question {
+        for member in sure_members(people) { @doorkeeper.end_excusal(member, sentence) }
       }
     }
   }

@@ -27,6 +27,7 @@ pub table Change  | label: Str {
   untimed         | "Came or went, at no clear point"
   unread          | "Named in an underlined sentence"
   voted           | "Named as voting"
+  absence_ended   | "Absent for one vote, and then unknown"
 }
 
 pub table uncertain(change: Change) -> Change {
@@ -45,6 +46,7 @@ table after_change(change: Change, before: Whereabouts) -> Whereabouts {
   :maybe_left                    | :outside              => :outside
   :maybe_left or :untimed        | _                     => :in_question
   :unread                        | :inside               => :unconfirmed
+  :absence_ended                 | :outside              => :unconfirmed
   :voted                         | :unconfirmed          => :inside
   _                              | _                     => before
 }

@@ -70,6 +70,14 @@ pub fn Teller.just_described(self, agenda: Agenda, passage: Passage, sentence: S
   if is_same and sentence.number - current.sentence <= 1 { current.question } else { none }
 }
 
+// Returns the question of the last vote, if there's no other that this passage could be about.
+pub fn Teller.last_decided(self, agenda: Agenda, passage: Passage) -> Int? {
+  question = (try @current).question
+  is_only_one = agenda.find_open(passage.reference) is none
+    and agenda.matches(agenda.questions[question], passage.reference)
+  if is_only_one { question } else { none }
+}
+
 // What's said just after a vote is about that vote, and a word of standing aside is otherwise about
 // the business to come.
 pub fn Teller.hear_say(edit self, described: Int?, hints: [Hint]) {

@@ -58,10 +58,11 @@ pub fn has_other_object(clause: Clause, at: Int) -> Bool {
     or object.key is "it" | "meeting" | "session" | "hall" | "chamber" | "room")
 }
 
-// Finds the colon of "Ayes:", "Ayes (9):" or "Absent with notice:".
+// Finds the colon of "Ayes:", "Ayes (9):", "Absent with notice:" or "Absent for this vote:".
 pub fn colon_after(clause: Clause, at: Int) -> Int? {
+  has_for = clause.at(at).cue() is some(:present | :absent) and clause.at(at + 1).key == "for"
   next = clause.skip(
-    at,
+    if has_for { at + 1 } else { at },
     1,
     piece => piece.kind is :count(_) | :word or piece.is_question() or piece.key is "(" | ")",
   )

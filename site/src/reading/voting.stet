@@ -112,6 +112,7 @@ fn stands_as_tally(clause: Clause, at: Int) -> Bool {
 fn choice_facts(clause: Clause, at: Int, choice: Choice) -> List<VoteFact> {
   previous = clause.at(at - 1)
   if previous.key is "spoke" | "speaking" | "called" or previous.kind is :score(_) { return [] }
+  if clause.at(at).key == "for" and previous.cue() is some(:present | :absent) { return [] }
 
   count = if counts_follow(clause) { count_after(clause, at) } else { count_before(clause, at) }
   is_among_counts = count is not none and clause.at(at + 1).count() is not none
