@@ -23,3 +23,54 @@ test "it ends the doubt from an underlined sentence, or from an absence for one 
   business = "{doubt} {unanimous} All members were present.\nMotion 2: Parks\n{unanimous}"
   expect graded_on_fares(business).0 == "{first} yyyyy"
 }
+
+fn after_roll(roll: Str) -> Text {
+  graded(reconstruct("{roll}\nMotion 1: Bus fares\n{unanimous}", five)).0
+}
+
+const others: List<Text> = [
+  "ll other members were present",
+  "ll the other councilors were in attendance",
+  "ll remaining members were present",
+  "ll others were present",
+]
+
+test "the others are placed, wherever the absence is written" {
+  words = each(others)
+  roll = each(
+    "Wu was absent. A{words}.",
+    "Absent: Wu\nA{words}.",
+    "Wu was on leave, and a{words}.",
+    "Wu was absent; a{words}.",
+    "Apart from Wu, a{words}.",
+    "Lin opened the meeting. Wu was absent. A{words}.",
+    "Wu was absent. Everyone else was present.",
+  )
+  expect (roll, after_roll(roll)) == (roll, "yyyy-")
+}
+
+test "whoever they're other than isn't placed with them" {
+  (roll, words) = (each("", "All members were present. "), each(others))
+  (apart, ballots) = each(
+    ("Wu sent word that he was ill", "yyyy?"),
+    ("Wu exited the chamber", "yyyy?"),
+    ("Wu was absent due to illness", "?????"),
+    ("The opposition walked out", "?????"),
+  )
+  minutes = roll + each("{apart}. A{words}.", "{apart}; a{words}.", "{apart}, and a{words}.")
+  (found, flags) = graded(reconstruct("{minutes} {unanimous}", five))
+  expect (minutes, found, flags.is_empty()) == (minutes, ballots, false)
+}
+
+// A roll in general words ends no doubt of its own making, nor one about a member by name.
+test after_roll {
+  "All members were present except for the opposition."                          => "?????"
+  "Wu left a note. The meeting recessed. All members were present."              => "?????"
+  "The opposition left. Wu left a note. Time passed. All members were present."  => "?????"
+  "Wu left. Two members arrived. The opposition left. All members were present." => "?????"
+  "The opposition left. All members of the committee were present."              => "?????"
+  "Wu was absent. All other members of the caucus were present."                 => "????-"
+  "Wu was absent. Not all other members were present."                           => "????-"
+  "The opposition left. All members were present except Wu."                     => "yyyy-"
+  "Two members left. All members were present."                                  => "yyyyy"
+}

@@ -11,17 +11,30 @@ type Step =
   | debate(MemberId)
   | door(MemberId)
   | take_chair(MemberId)
+  | walkout
+  | roll_call(is_of_others: Bool)
   | unanimous
   | opposed_by(MemberId)
   | missed_by(MemberId, layout: u8)
 
-// `doubted_in` is the sentence since which they aren't known to be in the room.
-data Person { is_out: Bool = false, is_silent: Bool = false, doubted_in: Int? = none }
+// `doubted_in` is the sentence since which they aren't known to be in the room, and `may_have_gone`
+// says that they may have been in a walkout.
+data Person {
+  is_out: Bool = false,
+  is_silent: Bool = false,
+  doubted_in: Int? = none,
+  may_have_gone: Bool = false,
+}
 
 // `people` are as they were at the vote.
 data Division { sentence: Int, people: List<Person>, opponent: Int? }
 
-data Account { lines: List<Text>, people: List<Person>, divisions: List<Division> = [] }
+data Account {
+  lines: List<Text>,
+  people: List<Person>,
+  divisions: List<Division> = [],
+  walkouts: List<Int> = [],
+}
 
 const unknown_deeds: List<Text> = [
   "exited the chamber", "declined to vote", "slipped away", "was not in the room for the vote",
@@ -54,7 +67,7 @@ fn Account.say(edit self, member: Int, deed: Str) {
 }
 
 fn Person.doubt(edit self, sentence: Int) {
-  if not @is_out { @doubted_in = @doubted_in else sentence }
+  if not @is_out and not @may_have_gone { @doubted_in = @doubted_in else sentence }
 }
 
 fn Account.divide(edit self, tally: Str, opponent: Int?) {
@@ -76,7 +89,7 @@ fn Account.follow(edit self, step: Step) {
     :door(member) => {
       person = copy @people[member]
       if person.is_silent { return }
-      is_leaving = not person.is_out and person.doubted_in is none
+      is_leaving = not person.is_out and person.doubted_in is none and not person.may_have_gone
       @say(member, if is_leaving { "left" } else { "returned" })
       @people[member] = Person { is_out: is_leaving }
     }
@@ -87,6 +100,23 @@ fn Account.follow(edit self, step: Step) {
       @people[member] = Person {}
     }
     :missed_by(member, layout) => if not @people[member].is_silent { @miss_vote(member, layout) }
+    :walkout => {
+      @lines.push("The opposition walked out.")
+      if @people.any(person => not person.is_out and not person.may_have_gone) {
+        @walkouts.push(@lines.size)
+      }
+
+      for edit person in @people { person.may_have_gone = not person.is_out }
+    }
+    :roll_call(is_of_others) => {
+      @lines += if is_of_others {
+        ["The Mayor was absent.", "All other members were present."]
+      } else {
+        ["The meeting recessed.", "All members were present."]
+      }
+
+      for edit person in @people { (person.doubted_in, person.may_have_gone) = (none, false) }
+    }
     :unanimous => @divide("unanimously", none)
     :opposed_by(member) => {
       voters = @people.count(person => not person.is_out and not person.is_silent)
@@ -97,18 +127,22 @@ fn Account.follow(edit self, step: Step) {
   }
 }
 
+fn Division.is_unclear(self) -> Bool { @people.any(person => person.may_have_gone) }
+
 fn Division.letter(self, member: Int) -> Text {
   person = @people[member]
   if person.is_out { return "-" }
-  if person.is_silent { return "X" }
+  if person.is_silent and not person.may_have_gone { return "X" }
   if @opponent == member { return "N" }
+  if @is_unclear() { return "?" }
   if @opponent is none and person.doubted_in is not none { "?" } else { "y" }
 }
 
-// There's one note for each sentence that cost a deduction.
+// Each walkout is flagged, and there's one note for each sentence that cost a deduction.
 fn Account.flags(self) -> List<(Severity, Int)> {
   var cited = Set<Int>()
   for division in @divisions {
+    if division.is_unclear() { continue }
     for member, person in division.people {
       if division.letter(member) == "?" and person.doubted_in is some(sentence) {
         _ = cited.add(sentence)
@@ -116,7 +150,8 @@ fn Account.flags(self) -> List<(Severity, Int)> {
     }
   }
 
-  cited.keys().sorted().map(sentence => (Severity.note, sentence))
+  @walkouts.map(sentence => (Severity.unclear, sentence))
+    + cited.keys().sorted().map(sentence => (Severity.note, sentence))
 }
 
 test "a member has a vote from “unanimously” just while they're known to be in the room" (
