@@ -46,6 +46,8 @@ The reader goes by phrases and a few rules of word order, and doesn't understand
 - **An absence that's written with a vote, or in the next sentence, counts for that vote,** unless it plainly begins later, as with "after the vote" or "for the rest of the meeting". If it's only hearsay, or its timing is unclear, it's flagged and nothing is deduced. Several such lines in a row all count. An absence from an earlier motion by its number, from "both votes", or after the adjournment is a hint on those votes. An absent member stays out until the minutes bring them back.
 - **"Absent for this vote" ends with that vote,** and so does "during the vote". "For this item" or "for Motion 2" ends with that motion's own vote. The member is then no longer known to be in the room, as after an underlined sentence. One who was already out stays out.
 - **A member who is both absent and present,** in one clause or on "Present:" directly under "Absent:", is flagged. So is a vote whose figures have an arrival or a departure between them.
+- **A later "All members were present" is a fresh roll call.** It ends the doubt from a group's walkout, an underlined sentence or an absence for one vote. A member who is recorded as absent by name stays absent, and one who is flagged by name stays flagged.
+- **"All other members were present" does the same,** and so places everyone who isn't recorded as absent. It leaves out those whom they're other than: whoever its own sentence or the one before put in doubt, as in "Wu sent word that he was ill" or "The opposition walked out".
 - **A second "Present:" list that leaves out someone in the room** holds back deduction until the minutes account for them. A list with only new names, such as a second party's, adds to the roll.
 - **The arrival of a member who was thought to be in the room** is flagged on each vote since they were placed there, because an opening roll often lists the latecomers too. To mend it, except them from that roll. An underlined sentence explains a later "returned" or "rejoined", but no other arrival.
 - **A member whom a sentence excepts is never given what it says of the rest.** After "All members were present", whoever follows "except", "with the exception of", "apart from", "other than" or the like is absent. An exception to a vote, as in "Everyone but Wu voted for it", is flagged as unclear. "Not all members were present" puts nobody in the room, and is flagged if everyone was thought to be there.
@@ -53,7 +55,7 @@ The reader goes by phrases and a few rules of word order, and doesn't understand
   - The sentence has to say "committee" or "subcommittee", and give it the result. A "panel" or a "commission" isn't recognized, and "was reviewed in committee and passed" counts as the council's.
   - In the minutes of a committee's own meeting, "The committee approved it" gives no vote, and the motion is noted as having no result. "The motion passed" counts there as anywhere. To get all of its votes, list its members as the roster, and replace "committee" with "council" in the text.
 - **Those who leave together are all absent,** as in "Wu left, followed by Tsai", "left with Tsai" or "as did Tsai". Arrivals, absences and named votes are read the same way. Any other member who is named after a departure in its sentence, as in "left after a word with Tsai", is flagged unless the sentence gives them something else to do. A departure by a caucus, a party or the opposition is flagged like one by two unnamed members, and so is its absence. An official's own departure changes nothing.
-  - A flagged member holds back deduction until the minutes place them again by name. After a group's departure that's every member, since the roster's parties aren't used to guess who went.
+  - A flagged member holds back deduction until the minutes place them again by name. After a group's departure that's every member, since the roster's parties aren't used to guess who went, but there a roll call will do.
   - A group is known by a word such as "caucus", "party", "bloc" or "the opposition", or by a party's name on the roster.
   - "Tsai followed" in a sentence of its own isn't read, and is only underlined.
   - Tsai is taken to have stayed, with no flag, in "After a word with Tsai, Wu left" and in "The Mayor left after answering Tsai". So is a member who is named only after the sentence has gone on to a result.

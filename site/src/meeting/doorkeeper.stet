@@ -12,7 +12,8 @@ pub data Movement { member: Int, change: Change, sentence: Int }
 // `sentence` says that one of the `candidates` chairs without a vote.
 type SilentChair { candidates: List<Int>, sentence: Int }
 
-// The sentences from `first` to `latest` have cast doubt on a member, who was at `before`.
+// The sentences from `first` to `latest` have cast a doubt that a roll call would end: one from an
+// underlined sentence, a walkout or an absence for one vote. The member was at `before`.
 type Lapse { before: Place, first: Int, latest: Int }
 
 // An absence for one vote. `reference` is the question that its sentence names, and `question` is
@@ -72,15 +73,15 @@ pub fn Doorkeeper.note(edit self, change: Change, people: [Who], sentence: Int) 
   for who in people {
     match who {
       :member(member) => @move(change, [member], sentence)
-      :everyone if change == :all_present => @move(change, everyone, sentence)
+      :everyone if change == :all_present => @call_roll(everyone, sentence, sentence)
+      :everyone if change == :others_present => @call_roll(everyone, sentence - 1, sentence)
       :everyone => if change == :not_all_present
           and everyone.all(member => @last_known(member).whereabouts.presence == :present) {
-        @move(:maybe_left, everyone, sentence)
+        @lose_sight(:maybe_left, everyone, sentence)
       }
       :one_of(members) => @move(uncertain(change), members, sentence, :shared_name(members))
-      :someone => if change is :arrived | :left | :absent {
-        @move(uncertain(change), everyone, sentence)
-      }
+      :someone if change == :arrived => @move(:maybe_arrived, everyone, sentence)
+      :someone => if change is :left | :absent { @lose_sight(:maybe_left, everyone, sentence) }
       :stranger(name) => @doubt(Flag { problem: :unknown_name(name), sentence })
       :outsider => {}
     }
@@ -92,17 +93,40 @@ fn Doorkeeper.relieve_chair(edit self) {
   for member, lapse in copy @lapses { @move(:unread, [member], lapse.first) }
 }
 
-// Takes the members whom an underlined sentence names.
-pub fn Doorkeeper.lose_sight(edit self, members: [Int], sentence: Int) {
+// Casts a doubt that a roll call would end. It doesn't lighten a graver one.
+pub fn Doorkeeper.lose_sight(edit self, change: Change, members: [Int], sentence: Int) {
+  proved require change is :unread | :maybe_left
+
   for member in members {
     before = copy @room.places[member]
-    if before.whereabouts is :inside | :chairing | :unconfirmed {
-      @lapses.get_or_insert(member, Lapse { before, first: sentence, latest: sentence }).latest =
-        sentence
+    earlier = copy @lapses.get(member)
+    @move(change, [member], sentence)
+    if earlier is some(lapse) {
+      @lapses[member] = Lapse { ..lapse, latest: sentence }
+    } else if before.whereabouts is not :outside | :in_question {
+      @lapses[member] = Lapse { before, first: sentence, latest: sentence }
     }
   }
+}
 
-  @move(:unread, members, sentence)
+// A doubt from the sentence `since` on isn't ended, since those members are the roll's exceptions,
+// or the ones that "all other members" are other than.
+fn Doorkeeper.call_roll(edit self, everyone: [Int], since: Int, sentence: Int) {
+  @move(:all_present, everyone, sentence)
+  for member in everyone {
+    lapse = copy @lapses.get(member) else continue
+    if lapse.latest >= since {
+      @move(:unread, [member], lapse.latest)
+      continue
+    }
+
+    @move(:present, [member], sentence)
+    if lapse.before.whereabouts == :chairing
+        and @silent_chair is some(chair)
+        and chair.candidates == [member] {
+      @room.apply(:silent_chair, member, chair.sentence)
+    }
+  }
 }
 
 // Takes an absence for one vote. Whoever was out already stays out after it.
@@ -127,7 +151,11 @@ pub fn Doorkeeper.end_excusal(edit self, member: Int, sentence: Int) {
 // Takes those who are named as voting in the vote that was taken in sentence `taken_in`. That says
 // nothing against a doubt that arose later.
 pub fn Doorkeeper.hear_voters(edit self, voters: [Int], taken_in: Int, sentence: Int) {
-  seen = voters.filter(member => @lapses.get(member) is some(lapse) and lapse.latest < taken_in)
+  seen = voters.filter(
+    member => @lapses.get(member) is some(lapse)
+      and lapse.latest < taken_in
+      and @room.places[member].whereabouts != :in_question
+  )
   @move(:voted, seen, sentence)
 }
 

@@ -266,7 +266,7 @@ fn voters_in(fact: VoteFact) -> List<Int> {
 fn Clerk.note_unread(edit self, members: [Int], sentence: Int) {
   if members.is_empty() { return }
 
-  @doorkeeper.lose_sight(members, sentence)
+  @doorkeeper.lose_sight(:unread, members, sentence)
   described = @teller.described_in(sentence - 1)
   for question, edit record in @teller.records {
     if described == question or record.sentences.has(sentence - 1) {

@@ -21,6 +21,7 @@ pub table Change  | label: Str {
   chair           | "In the chair"
   silent_chair    | "In the chair, not voting"
   all_present     | "Present"
+  others_present  | "Present"
   not_all_present | "Not everyone is present"
   maybe_arrived   | "May have arrived"
   maybe_left      | "May have left"

@@ -27,7 +27,7 @@ data Person {
 }
 
 // `people` are as they were at the vote.
-data Division { sentence: Int, people: List<Person>, opponent: Int? }
+data Division { sentence: Int, people: List<Person>, opponent: Int?, is_unclear: Bool }
 
 data Account {
   lines: List<Text>,
@@ -57,8 +57,11 @@ fn Account.miss_vote(edit self, member: Int, layout: u8) {
     .replace("RESULT", "Motion {@divisions.size + 1} passed unanimously")
   @lines += text.split_text("|").map(line => "{line}")
 
+  // A flag isn't taken back for what's written after the result.
+  is_flagged_first = absence_at == 1 and @is_unclear()
   @people[member] = Person { is_out: true }
-  @divisions.push(Division { sentence: @lines.size, people: @people, opponent: none })
+  is_unclear = is_flagged_first or @is_unclear()
+  @divisions.push(Division { sentence: @lines.size, people: @people, opponent: none, is_unclear })
   if not was_out { @people[member] = Person { doubted_in: first + absence_at } }
 }
 
@@ -70,9 +73,16 @@ fn Person.doubt(edit self, sentence: Int) {
   if not @is_out and not @may_have_gone { @doubted_in = @doubted_in else sentence }
 }
 
+fn Account.is_unclear(self) -> Bool { @people.any(person => person.may_have_gone) }
+
 fn Account.divide(edit self, tally: Str, opponent: Int?) {
   @lines.push("Motion {@divisions.size + 1} passed {tally}.")
-  @divisions.push(Division { sentence: @lines.size, people: @people, opponent })
+  @divisions.push(Division {
+    sentence: @lines.size,
+    people: @people,
+    opponent,
+    is_unclear: @is_unclear(),
+  })
 }
 
 fn Account.follow(edit self, step: Step) {
@@ -127,14 +137,12 @@ fn Account.follow(edit self, step: Step) {
   }
 }
 
-fn Division.is_unclear(self) -> Bool { @people.any(person => person.may_have_gone) }
-
 fn Division.letter(self, member: Int) -> Text {
   person = @people[member]
   if person.is_out { return "-" }
   if person.is_silent and not person.may_have_gone { return "X" }
   if @opponent == member { return "N" }
-  if @is_unclear() { return "?" }
+  if @is_unclear { return "?" }
   if @opponent is none and person.doubted_in is not none { "?" } else { "y" }
 }
 
@@ -142,7 +150,7 @@ fn Division.letter(self, member: Int) -> Text {
 fn Account.flags(self) -> List<(Severity, Int)> {
   var cited = Set<Int>()
   for division in @divisions {
-    if division.is_unclear() { continue }
+    if division.is_unclear { continue }
     for member, person in division.people {
       if division.letter(member) == "?" and person.doubted_in is some(sentence) {
         _ = cited.add(sentence)

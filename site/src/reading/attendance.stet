@@ -8,7 +8,7 @@ import ./exceptions { find_exceptions, stands_for_all }
 import ./occasions { has_limit, is_elsewhere, is_of_another_day }
 import ./pieces { Clause, Who }
 import ./statements { Finding, Statement }
-import ./subjects { Subject, find_subject, has_other_object, is_helping_word }
+import ./subjects { NameList, Subject, find_subject, has_other_object, is_helping_word }
 
 // An aside is in brackets after a name, and talk is what someone said.
 pub type Setting = narrative | aside | talk
@@ -173,14 +173,15 @@ fn about_subject(
   statements
 }
 
-// Reads "All members were present", with its exceptions. Returns none if it's about particular
-// people.
+// Reads "All members were present" and "All other members were present", with their exceptions.
+// Returns none if it's about particular people.
 fn about_everyone(clause: Clause, at: Int, setting: Setting) -> List<Statement>? {
   earlier = clause.pieces[..at]
   is_stated = setting == :narrative
     and clause.at(at - 1).key is "were" | "was" | "being"
     and clause.at(at - 2).key != "who"
-  whole = earlier.find_where(
+  others = if is_stated { find_all_others(clause, at) } else { none }
+  whole = others?.first else earlier.find_where(
     piece => piece.who() == :everyone or (is_stated and piece.key is "everyone" | "everybody")
   )
   if whole is none {
@@ -192,14 +193,41 @@ fn about_everyone(clause: Clause, at: Int, setting: Setting) -> List<Statement>?
   if not is_stated { return [] }
 
   // "All members of the caucus" aren't the whole council.
-  qualifier = earlier[(try whole) + 1..]
+  qualifier = earlier[(others?.last else try whole) + 1..]
   is_of_a_part = qualifier.first()?.key == "of"
     and not qualifier.any(piece => is_council(piece) or piece.key.ends_with("assembly"))
   if is_of_a_part or is_elsewhere(clause, at) { return those_missing(clause, at) }
 
   is_denied = clause.at((try whole) - 1).key is "not" | "quite" | "almost" | "nearly"
-  those_missing(clause, at)
-    + [:attendance(if is_denied { :not_all_present } else { :all_present }, [:everyone])]
+  change: Change = if is_denied {
+    :not_all_present
+  } else if others is none {
+    :all_present
+  } else {
+    :others_present
+  }
+
+  those_missing(clause, at) + [:attendance(change, [:everyone])]
+}
+
+// Finds "all other members", "all others" or "everyone else" before this place.
+fn find_all_others(clause: Clause, end: Int) -> NameList? {
+  for first in 0..end {
+    next = clause.skip(first, 1, piece => piece.key == "the")
+    match (clause.at(first).key, clause.at(next).key) {
+      ("all", "others") | ("everyone" | "everybody", "else") => return NameList {
+        first,
+        last: next,
+      }
+      ("all", "other" | "remaining") if clause.at(next + 1).who() == :someone => return NameList {
+        first,
+        last: next + 1,
+      }
+      else => {}
+    }
+  }
+
+  none
 }
 
 // In "all were present and voted in favor, except Wu", the exception may be only to the vote.

@@ -126,7 +126,7 @@ fn committee_vote(clause: Clause) -> List<Finding> {
 
 // In "It passed, with Wu absent", the absence comes before the vote though it's written after.
 fn describes_the_room(statement: Statement) -> Bool {
-  statement is :attendance(:present | :absent | :all_present, _)
+  statement is :attendance(:present | :absent | :all_present | :others_present, _)
 }
 
 pub fn people_in(statement: Statement) -> List<Who> {

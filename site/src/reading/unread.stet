@@ -1,7 +1,7 @@
 // Finds the sentences that the page underlines: those that name a member and gave the reader
 // nothing. They may hide a departure or a vote.
 import ./pieces { Clause, Piece, members_among }
-import ./reading { Reading }
+import ./reading { Reading, people_in }
 import ./subjects { is_helping_word }
 
 pub fn may_be_missed(reading: Reading) -> Bool {
@@ -14,11 +14,16 @@ pub fn may_be_missed(reading: Reading) -> Bool {
 }
 
 // Returns the members whom an underlined sentence names, with all who share a name that's in it.
+// The Wu of "Wu was ill, and all other members were present" is as little known.
 pub fn unread_members(reading: Reading) -> List<Int> {
-  if not may_be_missed(reading) { return [] }
-  members_among(
+  statements = reading.statements()
+  is_of_others = statements.any(statement => statement is :attendance(:others_present, _))
+  if not is_of_others and not may_be_missed(reading) { return [] }
+
+  explained = statements.flat_map(people_in)
+  named =
     reading.passages.flat_map(passage => passage.clause.pieces.filter_map(piece => piece.who()))
-  )
+  members_among(named.filter(who => not explained.has(who)))
 }
 
 fn names_a_member(piece: Piece) -> Bool { piece.kind is :name(:member(_) | :one_of(_)) }

@@ -5,6 +5,7 @@ import ../text/roster { Member }
 
 pub fn paraphrase(statement: Statement, members: [Member]) -> Text {
   match statement {
+    :attendance(:others_present, _) => "Present: all the other members"
     :attendance(change, people) => "{change.label}: {list_people(people, members)}"
     :headcount(presence, count) => "Number {presence.name}: {count}"
     :adjourned => "The meeting ends"
