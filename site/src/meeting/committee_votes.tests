@@ -18,6 +18,12 @@ test "a committee's result leaves the motion for the council to decide" {
   expect answers_on_fares(result) == ("", [(:no_result, 2)])
 }
 
+test "so does a panel's or a commission's" {
+  body = each("The Planning Commission", "The review panel")
+  meeting = meeting_on_fares("{body} approved the proposal unanimously. {council_vote}")
+  expect answers(meeting) == ("yyyNN", []) and questions(meeting) == ["Motion 1"]
+}
+
 test "the council's vote on a committee's report, or on a referral, counts" {
   question = each("The committee's report", "The motion to refer it to the Finance Committee")
   business = "{question} was adopted 3-2, with Councilors Tsai and Wu opposed."
