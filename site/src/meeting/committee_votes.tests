@@ -32,7 +32,8 @@ test "the council's vote on a committee's report, or on a referral, counts" {
 
 const committees: List<Text> = [
   "the committee", "the Finance Committee", "the Committee on Ways and Means", "a subcommittee",
-  "the standing finance committee", "the council's Public Works Committee",
+  "the standing finance committee", "the council's Public Works Committee", "the panel",
+  "the Planning Commission", "the Commission on Ways and Means", "a review panel",
 ]
 
 // Each is filled with a committee, a verb and a tally.
@@ -143,3 +144,15 @@ test "an abstention or an absence beside a committee's result may be the council
 
 expect questions(meeting_on_fares("Wu's amendment, which the committee rejected, passed 5-0."))
   == ["Amendment 1 to Motion 1"]
+
+test "those words have other uses" {
+  subject = each(
+    "The motion to install solar panels",
+    "The solar panel subsidy",
+    "The motion to commission a study",
+    "Commissioner Kao's proposal",
+    "The panelists' request",
+  )
+  business = "{subject} passed 3-2, with Councilors Tsai and Wu opposed."
+  expect (business, answers_on_fares(business)) == (business, ("yyyNN", []))
+}
