@@ -52,7 +52,7 @@ The reader goes by phrases and a few rules of word order, and doesn't understand
 - **The arrival of a member who was thought to be in the room** is flagged on each vote since they were placed there, because an opening roll often lists the latecomers too. To mend it, except them from that roll. An underlined sentence explains a later "returned" or "rejoined", but no other arrival.
 - **A member whom a sentence excepts is never given what it says of the rest.** After "All members were present", whoever follows "except", "with the exception of", "apart from", "other than" or the like is absent. An exception to a vote, as in "Everyone but Wu voted for it", is flagged as unclear. "Not all members were present" puts nobody in the room, and is flagged if everyone was thought to be there.
 - **A result that a sentence gives to a committee is no vote of the council,** and leaves the motion undecided. The council's own vote on a committee's report, or on a referral, counts. Names and figures that directly follow a committee's result are taken for the committee's, until the council or another result is mentioned. An abstention there might be from either vote, so it's flagged.
-  - The sentence has to say "committee" or "subcommittee", and give it the result. A "panel" or a "commission" isn't recognized, and "was reviewed in committee and passed" counts as the council's.
+  - The sentence has to say "committee", "subcommittee", "panel" or "commission", and give it the result. "Was reviewed in committee and passed" counts as the council's.
   - In the minutes of a committee's own meeting, "The committee approved it" gives no vote, and the motion is noted as having no result. "The motion passed" counts there as anywhere. To get all of its votes, list its members as the roster, and replace "committee" with "council" in the text.
 - **Those who leave together are all absent,** as in "Wu left, followed by Tsai", "left with Tsai" or "as did Tsai". Arrivals, absences and named votes are read the same way. Any other member who is named after a departure in its sentence, as in "left after a word with Tsai", is flagged unless the sentence gives them something else to do. A departure by a caucus, a party or the opposition is flagged like one by two unnamed members, and so is its absence. An official's own departure changes nothing.
   - A flagged member holds back deduction until the minutes place them again by name. After a group's departure that's every member, since the roster's parties aren't used to guess who went, but there a roll call will do.

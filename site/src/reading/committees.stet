@@ -31,7 +31,15 @@ fn only_names_a_question(piece: Piece) -> Bool {
   piece.cue()?.topic is none | some(:business) and not piece.is_tally() and not is_committee(piece)
 }
 
-fn is_committee(piece: Piece) -> Bool { piece.key.contains("committee") }
+// A panel or a commission counts as one, but a commissioner doesn't.
+fn is_committee(piece: Piece) -> Bool {
+  if piece.key.contains("committee") { return true }
+  for word in piece.key.split(' ') {
+    if word is "panel" | "panels" | "commission" | "commissions" { return true }
+  }
+
+  false
+}
 
 pub fn is_council(piece: Piece) -> Bool {
   piece.key.ends_with("council") or piece.key.starts_with("plenary")
