@@ -36,6 +36,7 @@ The reader goes by phrases and a few rules of word order, and doesn't understand
   - A member who is named in its sentence and given nothing, as in "In Wu's absence", is flagged. A mover or a seconder isn't.
 - **No vote is deduced against a hint.** A hint is a vote with no name ("the Speaker voted against", "an abstention", "one not voting"), a vote that's only spoken of ("The Speaker noted that Wu abstained"), or one on "all items" or "the next item". It records nothing, but the vote is flagged if it has no room for it. A word of standing aside before a vote lasts until the motion is decided, and one on other items is tried against every vote.
 - **A count is the part, and not the whole,** in "four of the five members". "At least three" is no count.
+- **Adopting the agenda or the minutes is a question of its own,** whether or not it's moved. It leaves the motion on the floor undecided, unless that motion's title names them.
 - **"Agreed to" passes a motion only if that's what was agreed to.** A vote to postpone or refer it is a procedural question of its own.
 - **What happened "last year" or "at the last meeting" is no record of this one.** Such a result is passed over, and such a presence, absence or vote is flagged. So is a presence elsewhere, or one with a limit, as in "Wu (from 10:30)". "All members of the caucus were present" places nobody.
 - **Names that stand apart from a decided vote** stay with it, unless the next motion has no number. Then they may be under a heading that wasn't recognized, so both votes are flagged. To mend it, add a line such as "Motion 2". A decided motion can be named by its number.

@@ -4,7 +4,11 @@ pub table QuestionKind | label: Str {
   motion               | "Motion"
   amendment            | "Amendment"
   procedure            | "Procedural motion"
+  adoption             | "Adoption"
 }
+
+// Adopting one of these is a question of its own. Its kind is `adoption` unless it's a motion.
+pub type Paper = agenda | minutes
 
 // How a sentence points to a question, as in "the motion", "Motion 2" or "Wu's amendment".
 // `is_main` rules out a procedural motion, which "the motion" could otherwise mean.
@@ -14,9 +18,11 @@ pub data Reference {
   mover: Int? = none,
   motion_number: Text? = none,
   is_main: Bool = false,
+  paper: Paper? = none,
 }
 
-// `target` is what an amendment says that it amends.
+// `target` is what an amendment says that it amends. `paper` is what the question adopts, and
+// `may_adopt` has those that its title names.
 pub data Proposal {
   kind: QuestionKind,
   title: Text,
@@ -24,19 +30,25 @@ pub data Proposal {
   mover: Int? = none,
   target: Reference? = none,
   is_heading: Bool = false,
+  paper: Paper? = none,
+  may_adopt: List<Paper> = [],
 }
 
 // A question is known by its place in the agenda. `root` is the main motion that it comes under.
+// `floor` is the same, unless a paper is adopted while another motion is waiting to be decided.
 pub data Question {
   proposal: Proposal,
   sentence: Int,
   parent: Int?,
   root: Int,
+  floor: Int,
   is_open: Bool = true,
 }
 
 pub fn Question.name(self) -> Text {
-  if @proposal.number is some(number) {
+  if @proposal.kind == :adoption and @proposal.paper is some(paper) {
+    "Adoption of the {paper.name}"
+  } else if @proposal.number is some(number) {
     "{@proposal.kind.label} {number}"
   } else {
     @proposal.kind.label
@@ -68,7 +80,7 @@ pub fn Agenda.propose(edit self, take proposal: Proposal, sentence: Int) -> Int 
   if @already_listed(proposal) is some(id) {
     if proposal.mover is not none { @questions[id].proposal.mover = proposal.mover }
     @questions[id].proposal.is_heading = proposal.is_heading
-    @floor = @questions[id].root
+    @floor = @questions[id].floor
     return id
   }
 
@@ -81,8 +93,10 @@ pub fn Agenda.propose(edit self, take proposal: Proposal, sentence: Int) -> Int 
   }
 
   root = if parent is some(above) { @questions[above].root } else { id }
-  @questions.push(Question { proposal, sentence, parent, root })
-  @floor = root
+  waiting = if proposal.paper is none { none } else { @find_open(none) }
+  floor = (parent else waiting).map(other => @questions[other].floor) else id
+  @questions.push(Question { proposal, sentence, parent, root, floor })
+  @floor = floor
   id
 }
 
@@ -92,13 +106,16 @@ fn Agenda.already_listed(self, proposal: Proposal) -> Int? {
     return @find_open(Reference { kind: proposal.kind, number: proposal.number })
   }
 
-  last = try @questions.last()
+  if proposal.paper is some(paper) { return @find_open(Reference { kind: proposal.kind, paper }) }
+
+  id = try @questions.find_last_where(question => question.floor == question.root)
+  last = @questions[id]
   is_waiting = last.is_open and last.proposal.is_heading and last.proposal.kind == proposal.kind
-  if is_waiting and not proposal.is_heading { @questions.size - 1 } else { none }
+  if is_waiting and not proposal.is_heading { id } else { none }
 }
 
 fn Agenda.parent_for(self, proposal: Proposal) -> Int? {
-  if proposal.kind == :motion { return none }
+  if proposal.kind is :motion | :adoption { return none }
   target = proposal.target else Reference { kind: :motion }
   @find_open(Reference { ..target, is_main: true })
 }
@@ -115,8 +132,14 @@ pub fn Agenda.find_numbered(self, reference: Reference?) -> Int? {
 }
 
 pub fn Agenda.matches(self, question: Question, reference: Reference?) -> Bool {
-  wanted = reference else return question.root == @floor
+  wanted = reference else return question.floor == @floor
   kind = question.proposal.kind
+  if wanted.paper is some(paper) {
+    return question.floor == @floor
+      and (question.proposal.paper == paper
+        or (kind == :motion and question.proposal.may_adopt.has(paper)))
+  }
+
   if kind != wanted.kind
       and (kind, wanted.kind, wanted.is_main) is not (:procedure, :motion, false) {
     return false
@@ -128,12 +151,12 @@ pub fn Agenda.matches(self, question: Question, reference: Reference?) -> Bool {
     return wanted.motion_number == @questions[question.root].proposal.number
   }
 
-  question.root == @floor or (kind == :motion and wanted.number is not none)
+  question.floor == @floor or (kind == :motion and wanted.number is not none)
 }
 
 pub fn Agenda.close(edit self, id: Int) {
   @questions[id].is_open = false
-  @floor = @questions[id].root
+  @floor = @questions[id].floor
 }
 
 pub fn Agenda.close_all(edit self) {

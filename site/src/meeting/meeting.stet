@@ -220,6 +220,7 @@ fn Clerk.doubt_latecomers(edit self, people: [Who], verb: Piece, sentence: Int) 
 
 fn Clerk.note_vote(edit self, question: Int, fact: VoteFact, sentence: Int) {
   @afterword = none
+  awaited = @teller.awaited + @teller.hints_for_paper(@agenda, question, sentence)
   edit record = @teller.records.get_or_insert(question, Record { question })
   was_counted = record.taken is not none and record.is_counted()
   add_fact(edit record, fact, sentence)
@@ -230,7 +231,7 @@ fn Clerk.note_vote(edit self, question: Int, fact: VoteFact, sentence: Int) {
   } else if fact is not :named(_, _) | :dissent(:named(_, _)) {
     record.taken = Taken { sentence, room: @doorkeeper.room }
     record.doubts += @doorkeeper.doubts()
-    add_hints(edit record, @teller.awaited)
+    add_hints(edit record, awaited)
     if @doorkeeper.take_uncounted() is some(hint) { record.hints.push(hint) }
     if @doorkeeper.hidden_chair() is some(hint) {
       room = @doorkeeper.room
@@ -249,7 +250,8 @@ fn Clerk.note_vote(edit self, question: Int, fact: VoteFact, sentence: Int) {
 
   if fact is :outcome(_) {
     @agenda.close(question)
-    if @agenda.questions[question].parent is none { @teller.finish_motion() }
+    decided = @agenda.questions[question]
+    if decided.parent is none and decided.proposal.paper is none { @teller.finish_motion() }
   }
 }
 

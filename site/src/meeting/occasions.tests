@@ -69,10 +69,14 @@ test "words that only say more about this meeting change nothing" {
 
 test "a motion may be about another day" {
   business = each(
-    "The council unanimously approved the minutes of the last meeting.",
+    "The council unanimously approved the report of the last meeting.",
     "Last year's accounts were approved unanimously.",
     "The motion to repay what was borrowed last year passed unanimously.",
     "The council unanimously approved pay for work done last year.",
   )
   expect answers_on_fares(business) == ("yyyyy", [])
 }
+
+// That's a vote of this meeting, though not on the motion.
+expect answers_on_fares("The council unanimously approved the minutes of the last meeting.")
+  == ("yyyyy", [(:no_result, 2)])

@@ -7,7 +7,7 @@ import ../reading/reading { Passage }
 import ../reading/statements { Outcome, VoteFact }
 import ../reading/subjects { Subject }
 import ../text/sentences { Sentence }
-import ./agenda { Agenda, Reference }
+import ./agenda { Agenda, Paper, Proposal, Reference }
 import ./flags { Flag }
 import ./record { Hint, Naming, Record }
 import ./written { has_room_doubts }
@@ -127,15 +127,23 @@ pub fn Teller.choose_question(
     }
   }
 
-  reference = passage.reference else Reference { kind: :motion }
-  question =
-    known else agenda.propose(implied_proposal(reference, passage.wording), sentence.number)
+  question = known else agenda.propose(proposal_implied_by(passage), sentence.number)
   if described is none and @is_stray(agenda, question, passage, sentence) {
     @strays.push(Stray { question, sentence: sentence.number })
   }
 
   @current = Current { question, sentence: sentence.number, paragraph: sentence.paragraph }
   question
+}
+
+// Names or figures that come ahead of any question may turn out to be about a paper.
+fn proposal_implied_by(passage: Passage) -> Proposal {
+  reference = passage.reference else Reference { kind: :motion }
+  is_unknown = passage.reference is none and outcome_of(passage) is none
+  Proposal {
+    ..implied_proposal(reference, passage.wording),
+    may_adopt: if is_unknown { Paper.all } else { [] },
+  }
 }
 
 // A recusal is likelier to open the next business than to be an afterthought.
@@ -162,7 +170,7 @@ pub fn Teller.doubt_strays(edit self, agenda: Agenda) {
 
     next = agenda.questions.find_where(other => other.sentence > sentence) else continue
     proposal = agenda.questions[next].proposal
-    if proposal.kind != :motion or proposal.number is not none { continue }
+    if proposal.kind is not :motion | :adoption or proposal.number is not none { continue }
 
     for id, edit record in @records {
       if id == question { record.namings.retain(naming => naming.sentence < sentence) }
@@ -224,6 +232,17 @@ pub fn Teller.carry_recusals(edit self, agenda: Agenda) {
       }
     }
   }
+}
+
+// Names that were given to the motion on the floor may be from a paper's vote that follows them.
+pub fn Teller.hints_for_paper(self, agenda: Agenda, question: Int, sentence: Int) -> List<Hint> {
+  if agenda.questions[question].proposal.paper is none { return [] }
+
+  floor = agenda.questions[question].floor
+  record = @records.get(floor) else return []
+  record.namings
+    .filter(naming => floor != question and naming.sentence == sentence - 1 and naming.choice != :no_vote)
+    .flat_map(naming => hints_about([:member(naming.member)], naming.choice, naming.sentence))
 }
 
 pub fn add_fact(edit record: Record, fact: VoteFact, sentence: Int) {

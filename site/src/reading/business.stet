@@ -3,6 +3,7 @@ import unicode
 
 import ../meeting/agenda { Proposal, QuestionKind, Reference }
 import ../text/numbers
+import ./papers { paper_decided, papers_in }
 import ./pieces { Clause, Piece }
 
 // `at` is the phrase that proposes it, and its own wording runs from the piece `wording_at`.
@@ -15,7 +16,7 @@ pub fn read_proposal(text: Str, clause: Clause) -> Proposed? {
 // Reads "Motion 2: Bus fares", or "Motion 2" alone. If a result follows the colon, there's nothing
 // new to propose.
 fn read_heading(text: Str, clause: Clause) -> Proposed? {
-  at = clause.skip(-1, 1, piece => piece.kind is :mark | :count(_) or piece.key == "agenda")
+  at = heading_start(clause)
   if not clause.at(at).is_question() { return none }
 
   mark = clause.skip(
@@ -41,9 +42,14 @@ fn read_heading(text: Str, clause: Clause) -> Proposed? {
   proposal = Proposal {
     ..implied_proposal(reference, wording(text, clause, mark + 1)),
     is_heading: true,
+    may_adopt: papers_in(Clause { pieces: clause.pieces[mark..] }),
   }
 
   Proposed { proposal, at, wording_at: mark + 1 }
+}
+
+fn heading_start(clause: Clause) -> Int {
+  clause.skip(-1, 1, piece => piece.kind is :mark | :count(_) or piece.key == "agenda")
 }
 
 // Reads "Lin moved that…", "Wu proposed an amendment to…" and "An amendment was moved by Wu".
@@ -68,6 +74,8 @@ fn read_move(text: Str, clause: Clause) -> Proposed? {
     number: named?.number,
     mover: mover_in(opening),
     target: if kind_at is some(place) { target_after(clause, place) } else { none },
+    paper: if kind_at is none and named?.number is none { paper_decided(clause) } else { none },
+    may_adopt: papers_in(clause),
   }
 
   Proposed { proposal, at, wording_at }
@@ -105,7 +113,14 @@ pub fn wording(text: Str, clause: Clause, from: Int) -> Text {
 // Makes a question for a result whose proposal the minutes never gave.
 pub fn implied_proposal(reference: Reference, title: Str) -> Proposal {
   target = reference.motion_number.map(number => Reference { kind: :motion, number })
-  Proposal { kind: reference.kind, title, number: reference.number, mover: reference.mover, target }
+  Proposal {
+    kind: reference.kind,
+    title,
+    number: reference.number,
+    mover: reference.mover,
+    target,
+    paper: reference.paper,
+  }
 }
 
 // Returns the question that a clause is about, which is the one nearest before its result.
@@ -119,7 +134,14 @@ pub fn read_reference(clause: Clause) -> Reference? {
     if best is none or (at < outcome and not is_modifier(clause, at)) { best = at }
   }
 
-  reference_at(clause, try best)
+  reference = best.map(at => reference_at(clause, at))
+  paper = paper_decided(clause) else return reference
+  opens_with_number = reference?.number is not none and best == heading_start(clause)
+  if opens_with_number or reference?.kind is some(:amendment | :procedure) { return reference }
+
+  is_called_a_motion =
+    best is some(at) and clause.at(at).key == "motion" and reference?.number is none
+  Reference { kind: if is_called_a_motion { :motion } else { :adoption }, paper }
 }
 
 // Finds the "to postpone" of "voted 9-2 to postpone it", which is a question of its own.

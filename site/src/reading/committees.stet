@@ -51,7 +51,7 @@ fn is_joint(piece: Piece) -> Bool {
   is_contrast(piece) or piece.key is "," | "and" | "after" | "before" | "while" | "having" | "where"
 }
 
-fn is_preposition(piece: Piece) -> Bool {
+pub fn is_preposition(piece: Piece) -> Bool {
   piece.key is "in" | "at" | "during" | "within" | "by" | "of" | "to" | "from" | "with" | "on"
     | "for"
 }
@@ -136,7 +136,7 @@ fn before_name(sentence: Clause, last: Int) -> Int {
   if is_of_it { before_name(sentence, at - 1) } else { at }
 }
 
-fn is_article(piece: Piece) -> Bool { piece.key is "the" | "a" | "an" | "its" | "this" }
+pub fn is_article(piece: Piece) -> Bool { piece.key is "the" | "a" | "an" | "its" | "this" }
 
 fn is_in_name(sentence: Clause, at: Int) -> Bool {
   piece = sentence.at(at)

@@ -4,6 +4,7 @@ import ./business { procedure_decided }
 import ./companions { is_about_a_group, with_companions }
 import ./counts { count_before, is_about_some }
 import ./occasions { is_decided_on_another_day, is_of_another_day }
+import ./papers { paper_decided }
 import ./pieces { Clause, Piece }
 import ./statements { Finding, Outcome, VoteFact }
 import ./subjects { Subject, colon_after, find_subject, has_other_object, is_helping_word }
@@ -219,6 +220,7 @@ fn decision_named(verb: Piece) -> Outcome? {
 fn is_said_of_a_question(clause: Clause, at: Int) -> Bool {
   subject = clause.at(clause.skip(at, -1, precedes_outcome))
   if subject.is_question() or subject.key is "" | ":" | "it" | "which" { return true }
+  if paper_decided(clause) is not none { return true }
 
   object = clause.at(clause.skip(at, 1, piece => piece.key is "the" | "his" | "her"))
   if object.is_question() {
