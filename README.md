@@ -22,7 +22,7 @@ Each of these can give a member a wrong vote with no flag. The spec doesn't sett
 
 Clearing the minutes, opening a file, loading the sample or resetting the phrases offers **Undo** for ten seconds. If your roster was replaced, the offer stays until you dismiss it or reload, or until you type something and replace that too. An Undo that displaces later typing can itself be undone.
 
-The reader goes by phrases and a few rules of word order, and doesn't understand English. A departure in words that it doesn't know can lead to a wrong deduction, so it underlines the sentences that name a member and gave it nothing, unless they report speech or only say that a member spoke, thanked, questioned or presented. Apart from the cases below, events are taken in the order in which they're written, and clock times aren't compared. An unknown or shared name, a wrong headcount or an unclear order of events holds back deduction until it's mended.
+The reader goes by phrases and a few rules of word order, and doesn't understand English. A departure in words that it doesn't know can lead to a wrong deduction, so it underlines the sentences that name a member and gave it nothing, unless they report speech or only say that a member spoke, thanked, questioned or presented. Apart from the cases below, events are taken in the order in which they're written. An unknown or shared name, a wrong headcount or an unclear order of events holds back deduction until it's mended.
 
 ## How it reads
 
@@ -39,6 +39,7 @@ The reader goes by phrases and a few rules of word order, and doesn't understand
 - **Adopting the agenda or the minutes is a question of its own,** whether or not it's moved. It leaves the motion on the floor undecided, unless that motion's title names them.
 - **"Agreed to" passes a motion only if that's what was agreed to.** A vote to postpone or refer it is a procedural question of its own.
 - **What happened "last year" or "at the last meeting" is no record of this one.** Such a result is passed over, and such a presence, absence or vote is flagged. So is a presence elsewhere, or one with a limit, as in "Wu (from 10:30)". "All members of the caucus were present" places nobody.
+- **A vote whose time contradicts its place is flagged as unclear,** and events are never reordered. That takes a time in the result's sentence, and one on a member's arrival or departure at the same meeting. Without "a.m." or "p.m.", 1:00 to 6:59 is afternoon, and other times are as written. Equal times contradict nothing.
 - **Names that stand apart from a decided vote** stay with it, unless the next motion has no number. Then they may be under a heading that wasn't recognized, so both votes are flagged. To mend it, add a line such as "Motion 2". A decided motion can be named by its number.
 - **The chair votes** like any member, unless the minutes say something like "presided without a vote". If your chair never votes, add "presided" to "Chairs without voting". If such a chair isn't clearly named, as with "the Speaker", or has left and come back, each unanimous vote is flagged until a named member takes the chair, and so is a tally that has everyone voting.
 - **A recusal from a motion** may cover its amendments, so a unanimous vote on one is flagged unless it accounts for that member.

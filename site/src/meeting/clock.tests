@@ -108,6 +108,7 @@ test ballots {
 
 // These aren't the times of a member's movement and a vote in one meeting.
 test ballots {
+  "At 9:00 AM, Wu left. At 7:00 P.M., Tsai left. It passed 3-0."                    => "yyy--"
   "The Mayor arrived at 11:00. It passed 5-0 at 10:00."                             => "yyyyy"
   "Wu left at 9:00 for a 2:00 flight. It passed 4-0 at 10:00."                      => "yyyy-"
   "Wu left at 9:00. Lin moved that buses start at 7:00, and it passed 4-0."         => "yyyy-"

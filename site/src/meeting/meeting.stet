@@ -1,5 +1,6 @@
 // Goes through the minutes in order, and returns all that can be reconstructed from them.
 import ../counting/ballots { Ballot }
+import ../reading/clock { is_result, movement_times, result_times }
 import ../reading/lexicon { Lexicon }
 import ../reading/name_lists { join_name_lists }
 import ../reading/pieces { Piece, Who, sure_members }
@@ -20,13 +21,15 @@ import ./hindsight {
 }
 import ./record { Hint, LosingOrder, Record, Taken }
 import ./teller { Teller, add_fact, add_hints, hints_about, read_dissents }
+import ./timeline { Stamp, doubt_times }
 import ./votes { Vote, settle }
-import ./written { has_room_doubts, is_as_written, is_in_doubt }
+import ./written { has_room_doubts, is_as_written, is_in_doubt, is_out_of_order }
 
 pub data Meeting {
   members: List<Member>,
   readings: List<Reading>,
   movements: List<Movement>,
+  stamps: List<Stamp>,
   agenda: Agenda,
   votes: List<Vote>,
   withdrawn: List<Int>,
@@ -52,8 +55,11 @@ type Clerk {
   doorkeeper: Doorkeeper,
   agenda: Agenda = Agenda(),
   teller: Teller = Teller(),
-  // The absences noted since the meeting ended. Unless more votes follow, they're that meeting's.
+  // The absences noted since the meeting ended. Unless more votes follow, they're that meeting's,
+  // and so are the times.
   afterword: List<Hint>? = none,
+  stamps: List<Stamp> = [],
+  sitting: Int = 0,
 }
   claim every _, record in @teller.records { has_room_doubts(record) }
 
@@ -75,6 +81,14 @@ pub fn reconstruct(
     }
   }
 
+  // Nor in a vote whose time contradicts its written place among arrivals and departures.
+  claim every vote in result.votes {
+    if is_out_of_order(result.stamps, vote.record.question) {
+      is_in_doubt(vote.flags)
+        and every ballot in vote.reckoning.ballots { ballot is not :deduced(_) }
+    }
+  }
+
   // The list under Flags leaves out nothing that's wrong with a vote.
   claim every vote in result.votes {
     every flag in vote.flags { result.flags.has(flag) }
@@ -92,13 +106,14 @@ pub fn reconstruct(
 
   clerk.finish()
   records = clerk.teller.records.values()
-  votes = settle_all(records, order)
+  votes = settle_all(records, clerk.stamps, order)
   withdrawn = records.filter(record => record.outcome == :withdrawn).map(record => record.question)
   flags = gather_flags(clerk.doorkeeper.flags, votes, clerk.loose_ends())
   Meeting {
     members,
     readings,
     movements: clerk.doorkeeper.movements,
+    stamps: clerk.stamps,
     agenda: clerk.agenda,
     votes,
     withdrawn,
@@ -128,6 +143,7 @@ fn Clerk.follow(edit self, reading: Reading, passage: Passage) {
   is_committees = has_vote and @teller.stays_with_committee(passage, number)
   var question: Int? = none
   for finding in passage.findings {
+    @stamp(none, movement_times(reading, passage, finding), number)
     match finding.statement {
       :attendance(_, people) if passage.is_roll(finding) => @doorkeeper.hear_roll(people, number)
       :attendance(:absent, people) if is_for_one_vote(passage.clause, finding.at) =>
@@ -161,11 +177,18 @@ fn Clerk.follow(edit self, reading: Reading, passage: Passage) {
         }
 
         @note_vote(question else continue, fact, number)
+        if is_result(finding) { @stamp(question, result_times(reading, passage), number) }
       }
     }
   }
 
   @end_excusals(question, number)
+}
+
+fn Clerk.stamp(edit self, question: Int?, minutes: [Int], sentence: Int) {
+  for minute in minutes {
+    @stamps.push(Stamp { question, minute, sentence, sitting: @sitting })
+  }
 }
 
 fn Clerk.excusal_in(self, passage: Passage) -> Excusal {
@@ -201,7 +224,7 @@ fn doubt_for_council(fact: VoteFact) -> VoteFact? {
 fn Clerk.adjourn(edit self) {
   @doorkeeper.clear_room()
   @agenda.close_all()
-  @afterword = @afterword else []
+  if @afterword is none { (@afterword, @sitting) = ([], @sitting + 1) }
   @teller.move_on()
 }
 
@@ -340,11 +363,15 @@ fn Clerk.finish(edit self) {
     add_hints(edit record, general)
   }
 
+  for edit stamp in @stamps {
+    if @afterword is not none and stamp.sitting == @sitting { stamp.sitting -= 1 }
+  }
+
   @teller.doubt_strays(@agenda)
   @teller.carry_recusals(@agenda)
 }
 
-fn settle_all(records: [Record], order: LosingOrder) -> List<Vote> {
+fn settle_all(records: [Record], stamps: [Stamp], order: LosingOrder) -> List<Vote> {
   proved require every record in records { has_room_doubts(record) }
   claim every at, vote in result {
     vote.number == at + 1 and is_as_written(vote.reckoning.tally, vote.record, order)
@@ -354,11 +381,16 @@ fn settle_all(records: [Record], order: LosingOrder) -> List<Vote> {
     if vote.room.is_in_question() { is_in_doubt(vote.flags) }
   }
 
+  claim every vote in result {
+    if is_out_of_order(stamps, vote.record.question) { is_in_doubt(vote.flags) }
+  }
+
   var votes = List<Vote>()
   for record in records.sorted_by(record => record.taken?.sentence else 0) {
     taken = record.taken else continue
     if record.outcome == :withdrawn and record.figures.is_empty() { continue }
-    votes.push(settle(votes.size + 1, record, taken, order))
+    doubts = record.doubts + doubt_times(stamps, record.question)
+    votes.push(settle(votes.size + 1, Record { ..record, doubts }, taken, order))
   }
 
   votes

@@ -5,6 +5,7 @@ import ../reading/pieces { Score }
 import ./flags { Flag, Problem }
 import ./record { Figure, LosingOrder, Naming, Record }
 import ./room { Place }
+import ./timeline { Stamp }
 
 // "Failed seven to four" can't be read until the volunteer says how, nor a score with no result.
 pub spec fn is_readable(score: Score, record: Record, order: LosingOrder) -> Bool {
@@ -142,4 +143,16 @@ pub spec fn has_full_list(record: Record, choice: Choice) -> Bool {
 pub spec fn has_room_doubts(record: Record) -> Bool {
   taken = record.taken else return true
   not taken.room.is_in_question() or is_in_doubt(record.doubts)
+}
+
+// Of the vote on a question and some arrival or departure at the same meeting, the one that's
+// written first has the later time.
+pub spec fn is_out_of_order(stamps: [Stamp], question: Int) -> Bool {
+  any at, vote in stamps {
+    vote.question == question and any other, door in stamps {
+      door.question is none
+        and door.sitting == vote.sitting
+        and ((other < at and door.minute > vote.minute) or (other > at and door.minute < vote.minute))
+    }
+  }
 }

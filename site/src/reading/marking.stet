@@ -49,11 +49,20 @@ fn Marker.piece_at(self, at: Int) -> Found {
   if (@quantified_at(at) else @score_at(at) else @known_at(at)) is some(found) { return found }
   if @count_at(at) is some((count, end)) { return Found { kind: :count(count), end } }
   if @key(at) is "he" | "she" | "they" { return Found { kind: :name(:someone), end: at + 1 } }
-  if not openers.has(@key(at)) and @capitalized_at(at, has_title: false) is some(found) {
-    return found
-  }
+  may_be_name = not openers.has(@key(at)) and not @is_half_of_day(at)
+  if may_be_name and @capitalized_at(at, has_title: false) is some(found) { return found }
 
   Found { kind: if @tokens[at].is_word { :word } else { :mark }, end: at + 1 }
+}
+
+// The capitals of "10:00 AM" and "7:00 P.M." are no name.
+fn Marker.is_half_of_day(self, at: Int) -> Bool {
+  match @key(at) {
+    "am" | "pm" => @key(at - 1).get(0) is some('0'..='9')
+    "p" => (@key(at + 1), @key(at + 2)) == (".", "m")
+    "m" => @key(at - 1) == "." and @key(at - 2) is "a" | "p"
+    else => false
+  }
 }
 
 // Finds "all members", and the uses of "no" that aren't a vote: "no abstentions" and "No. 3".

@@ -16,9 +16,11 @@ import ./subjects { colon_after }
 import ./unexplained { leavers, unexplained_companions, unexplained_exceptions, unexplained_names }
 import ./voting { is_surely_a_vote, mark_dissents, read_voting }
 
-// A clause, and what was found in it, in the order in which that takes effect.
+// A clause, and what was found in it, in the order in which that takes effect. Its pieces from
+// `quoted_at` on are what someone said or moved.
 pub data Passage {
   clause: Clause,
+  quoted_at: Int,
   wording: Text,
   reference: Reference?,
   findings: List<Finding>,
@@ -80,13 +82,22 @@ fn read_clause(text: Str, take clause: Clause, gone: [Who], is_sequel: Bool) -> 
 
   (reference, is_vote) = (read_reference(councils), is_surely_a_vote(councils, findings))
 
+  quoted_at = clause.pieces.size
+
   // The first word of a title such as "Funds left over" is taken for a stranger's name.
   findings += put_back(edit clause, proposed_words, [])
     .filter(finding => people_in(finding.statement).any(who => who is not :stranger(_)))
   findings += put_back(edit clause, talk, speakers)
   mark_other_votes(clause, edit findings)
   mark_dissents(clause, edit findings)
-  Passage { clause, wording: whole_wording, reference, findings, is_surely_a_vote: is_vote }
+  Passage {
+    clause,
+    quoted_at,
+    wording: whole_wording,
+    reference,
+    findings,
+    is_surely_a_vote: is_vote,
+  }
 }
 
 // Quoted words go back at the end, so that what's found in them has a piece to point to.
@@ -108,6 +119,7 @@ fn read_aside(text: Str, take clause: Clause, is_on_roll: Bool) -> Passage {
   mark_dissents(clause, edit findings)
   Passage {
     wording: wording(text, clause, 0),
+    quoted_at: clause.pieces.size,
     clause,
     reference: none,
     findings,

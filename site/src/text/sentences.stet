@@ -88,7 +88,22 @@ fn is_whole_sentence(words: [Text], next: Str) -> Bool {
   // "No." is short for "number" in "Motion No. 3", but not in "Wu voted No."
   is_number_sign =
     stem == "No" and next.bytes.any(c => c.is_digit()) and words.last_items(2)[0] != "voted"
-  not (abbreviations.has(stem) or is_initial or is_item_number or is_number_sign)
+  not (abbreviations.has(stem)
+    or is_initial
+    or is_item_number
+    or is_number_sign
+    or ends_with_opening_time(words))
+}
+
+// The time goes with what follows in "At 11:00 a.m. Councilor Wu arrived".
+fn ends_with_opening_time(words: [Text]) -> Bool {
+  last = words[words.size - 1].lower_ascii()
+  if not last.ends_with("a.m.") and not last.ends_with("p.m.") { return false }
+
+  lead = words[..words.size - 1]
+    .map(word => word.lower_ascii())
+    .last_where(word => not word[0].is_digit() and word is not "at" | "about" | "around" | "by")
+  lead is none | some("and" | "but" | "then" | "then," | "later" | "later,")
 }
 
 pub fn has_final_stop(text: Str) -> Bool {

@@ -6,6 +6,7 @@ expect texts("It passed 9 to 2. Wu left.\n\nLin said “No more.” She sat.")
   == ["It passed 9 to 2.", "Wu left.", "Lin said “No more.”", "She sat."]
 
 expect texts("Wu left at 10:20 a.m. The motion passed.").size == 2
+expect texts("{each("At", "At about", "Lin spoke, and at")} 10:20 a.m. Wu left.").size == 1
 expect texts("Wu voted {each("no", "No")}. 3 members abstained.").size == 2
 
 test "a stop that doesn't end a sentence" {
