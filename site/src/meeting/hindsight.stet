@@ -30,8 +30,10 @@ pub fn apply_hindsight(edit record: Record, reading: Reading, passage: Passage, 
         record.doubts.extend(doubts)
       }
       :attendance(:arrived | :left | :maybe_left, _)
-        if is_in_past(passage, finding.at) or may_be_out_of_order(reading, record) =>
-          record.doubts.push(Flag { problem: :unclear_timing, sentence })
+        if is_in_past(passage, finding.at)
+          or may_be_out_of_order(reading, record)
+          or (passage.clause.at(finding.at).is_boycott() and not is_about_later) =>
+            record.doubts.push(Flag { problem: :unclear_timing, sentence })
       :attendance(:maybe_left | :not_all_present, _) if is_on_attendance and not is_about_later =>
         record.doubts.extend(doubts)
       else => {}

@@ -76,7 +76,7 @@ test ballots {
   "It passed unanimously. The opposition boycotted the rest of the meeting." => "yyyyy"
   "The opposition boycotted it. All members were present. It passed unanimously." => "yyyyy"
   "Wu boycotted the meeting. It passed unanimously."                         => "yyyy?"
-  "The motion to boycott the fair passed unanimously."                       => "yyyyy"
+  "The opposition's motion to boycott the fair passed unanimously."          => "yyyyy"
   "It passed unanimously. Wu cast a blank ballot."                           => "yyyyX"
   "It passed unanimously.\nAbsences: Wu"                                     => "yyyy-"
   "It passed unanimously, with no absences."                                 => "yyyyy"
@@ -94,4 +94,11 @@ test "they're known to a volunteer who has changed the lists, and who may teach 
   expect answers(reconstruct(minutes, five, phrasebook)) == ("Xyyy-", [])
   phrasebook.teach(:abstain, "blank ballot")
   expect answers(reconstruct(minutes, five, phrasebook)) == ("Ayyy-", [])
+}
+
+test "a boycott that a volunteer has taught is that of whoever is named" {
+  var phrasebook = Phrasebook()
+  phrasebook.teach(:left, "boycotted the vote")
+  minutes = "All members were present. Wu boycotted the vote. {unanimous}."
+  expect answers(reconstruct(minutes, five, phrasebook)) == ("yyyy-", [])
 }

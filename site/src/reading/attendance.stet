@@ -119,6 +119,7 @@ fn denied_subject(clause: Clause, at: Int) -> Subject? {
 // Whether members may have gone who aren't named. A number who are absent is a headcount instead.
 fn is_about_unnamed(clause: Clause, at: Int, found: Subject?) -> Bool {
   if is_about_a_group(clause, at, found) or is_about_some(clause, at) { return true }
+  if clause.at(at).is_boycott() and (found?.people.has(:someone) else true) { return true }
   if count_before(clause, at) is some(count) { return count > 0 and clause.at(at).is_departure() }
 
   subject = found else return false

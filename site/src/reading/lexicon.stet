@@ -13,9 +13,18 @@ pub type Lexicon {
   longest_key: Int = 0,
 }
 
+// These are in no list, so that they also reach a volunteer who has saved their own. Any list that
+// has one of them overrules it.
+const fixed_phrases: List<(Text, Cue)> = [
+  ("Chief Whip", :title), ("blank ballot", :no_vote), ("blank ballots", :no_vote),
+  ("blank vote", :no_vote), ("blank votes", :no_vote),
+]
+
 pub fn Lexicon.new(members: [Member], phrasebook: Phrasebook) -> Lexicon {
   var lexicon = Lexicon { family_names: index_members(members, member => member.short_keys()) }
   lexicon.parties = Set.of(members.map(member => phrase_key(member.party)))
+  for (phrase, cue) in fixed_phrases { lexicon.entries[phrase_key(phrase)] = :cue(cue) }
+
   for cue in Cue.all {
     for phrase in phrasebook.phrases(cue) { lexicon.entries[phrase_key(phrase)] = :cue(cue) }
   }

@@ -29,7 +29,25 @@ pub fn mark_pieces(text: Str, lexicon: Lexicon) -> List<Piece> {
     at = end
   }
 
+  mark_boycotts(edit pieces)
   mark_strangers(text, Clause { pieces })
+}
+
+// A group's boycott is its walkout. One member's is only underlined.
+fn mark_boycotts(edit pieces: List<Piece>) {
+  for at in 0..pieces.size {
+    if pieces[at].kind != :word or not pieces[at].is_boycott() { continue }
+
+    is_proposed =
+      pieces[..at].last_items(2) is [noun, link] and noun.is_question() and link.key == "to"
+    actors = if pieces.get(at + 1)?.key == "by" { pieces[at..] } else { pieces[..at] }
+    if not is_proposed and actors.any(is_unnamed_members) { pieces[at].kind = :cue(:left) }
+  }
+}
+
+fn is_unnamed_members(piece: Piece) -> Bool {
+  piece.is_group
+    or (piece.who() == :someone and piece.key is not "he" | "she" | "speaker" | "chair")
 }
 
 fn Marker.key(self, at: Int) -> Text { @tokens.get(at)?.key else "" }
@@ -48,11 +66,28 @@ fn Marker.is_group(self, at: Int, end: Int) -> Bool {
 fn Marker.piece_at(self, at: Int) -> Found {
   if (@quantified_at(at) else @score_at(at) else @known_at(at)) is some(found) { return found }
   if @count_at(at) is some((count, end)) { return Found { kind: :count(count), end } }
+  if @absence_at(at) is some(kind) { return Found { kind, end: at + 1 } }
   if @key(at) is "he" | "she" | "they" { return Found { kind: :name(:someone), end: at + 1 } }
   may_be_name = not openers.has(@key(at)) and not @is_half_of_day(at)
   if may_be_name and @capitalized_at(at, has_title: false) is some(found) { return found }
 
   Found { kind: if @tokens[at].is_word { :word } else { :mark }, end: at + 1 }
+}
+
+// Finds the words of "one absence", "with an absence" and "Absences:", but not of "in Wu's
+// absence".
+fn Marker.absence_at(self, at: Int) -> Kind? {
+  if @is_single_absence(at) { return :count(1) }
+  if @key(at) is not "absence" | "absences" { return none }
+
+  is_counted = numbers.value_of(@key(at - 1)) is not none
+    or @key(at - 1) is "some" | "several" | "few"
+    or @is_single_absence(at - 1)
+  if is_counted or @key(at + 1) == ":" { :cue(:absent) } else { none }
+}
+
+fn Marker.is_single_absence(self, at: Int) -> Bool {
+  @key(at) == "an" and @key(at + 1) == "absence" and @key(at - 1) is "with" | "and" | "was"
 }
 
 // The capitals of "10:00 AM" and "7:00 P.M." are no name.
@@ -77,7 +112,10 @@ fn Marker.quantified_at(self, at: Int) -> Found? {
       kind: :count(0),
       end: at + 1,
     }
-    ("no", _, some((:cue(:abstain | :no | :title), _))) => Found { kind: :count(0), end: at + 1 }
+    ("no", _, some((:cue(:abstain | :no | :no_vote | :title), _))) => Found {
+      kind: :count(0),
+      end: at + 1,
+    }
     else => none
   }
 }

@@ -55,6 +55,7 @@ pub fn Piece.is_question(self) -> Bool { @kind is :cue(:motion | :amendment) }
 pub fn Piece.is_outcome(self) -> Bool { @kind is :cue(:passed | :failed | :withdrawn) }
 pub fn Piece.is_tally(self) -> Bool { @kind is :score(_) | :cue(:unanimous) }
 pub fn Piece.is_vote_word(self) -> Bool { @key is "vote" | "votes" | "voted" | "voting" }
+pub fn Piece.is_boycott(self) -> Bool { @key.starts_with("boycott") }
 
 // "Left before the vote" is an absence, and a departure too.
 pub fn Piece.is_departure(self) -> Bool {

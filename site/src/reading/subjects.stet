@@ -76,7 +76,14 @@ fn subject_of(clause: Clause, list: NameList, footing: Footing) -> Subject {
 }
 
 fn subject_before(clause: Clause, at: Int) -> Subject? {
-  last = clause.skip(at, -1, piece => is_helping_word(piece) or piece.key is ":" | "-")
+  is_ballot = clause.at(at).key.starts_with("blank")
+  last = clause.skip(
+    at,
+    -1,
+    piece => is_helping_word(piece)
+      or piece.key is ":" | "-"
+      or (is_ballot and piece.key is "cast" | "casting" | "a"),
+  )
   list = try list_up_to(clause, last)
   if not is_object(clause, list) and not is_excepted(clause, list.first) {
     return subject_of(clause, list, :clear)
