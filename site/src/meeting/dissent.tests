@@ -86,3 +86,8 @@ test "a dissent keeps its place among the figures and the names" {
   named = meeting_on_fares("It passed 4-1, with Wu dissenting. Wu abstained.")
   expect named.votes[0].citations(4) == [3, 4, 1]
 }
+
+test "a dissent before any result flags the coming vote" {
+  expect answers_on_fares("Councilor Wu dissented. The motion passed unanimously.")
+    == ("?????", [(:unclear_voters, 3)])
+}
