@@ -91,3 +91,25 @@ test "a dissent before any result flags the coming vote" {
   expect answers_on_fares("Councilor Wu dissented. The motion passed unanimously.")
     == ("?????", [(:unclear_voters, 3)])
 }
+
+const dissents: List<Text> = [
+  "Wu dissented.", "Councilors Wu and Tsai dissented.", "One member dissented.",
+  "The opposition dissented.", "Wu dissented from the motion.", "Lin spoke, with Wu dissenting.",
+]
+
+test "wherever a dissent stands ahead of a vote, it flags that vote and no other" {
+  gap = each("", "The Mayor spoke.", "Lin moved an amendment.", "\nMotion 5: Roads\n")
+  result = each("passed unanimously", "passed 5-0", "failed unanimously")
+  business = "{each(dissents)} {gap} It {result}.\nMotion 2: Parks\nIt passed unanimously."
+  (ballots, flags) = answers_on_fares(business)
+  expect (business, ballots, flags.filter(flag => flag.0 != :no_result))
+    == (business, "????? yyyyy", [(:unclear_voters, 3)])
+}
+
+test "one that can only be about the last vote flags that" {
+  business = "It passed 5-0. The Mayor spoke. {each(dissents)}\nMotion 2: Parks\nIt passed 5-0."
+  expect (business, answers_on_fares(business))
+    == (business, ("????? yyyyy", [(:unclear_voters, 5)]))
+}
+
+expect answers_on_fares("Nobody dissented. It passed unanimously.") == ("yyyyy", [])
