@@ -63,6 +63,7 @@ The reader goes by phrases and a few rules of word order, and doesn't understand
   - "Tsai followed" in a sentence of its own isn't read, and is only underlined.
   - Tsai is taken to have stayed, with no flag, in "After a word with Tsai, Wu left" and in "The Mayor left after answering Tsai". So is a member who is named only after the sentence has gone on to a result.
 - **"Dissenting" and "dissented" record no vote on a question that failed,** since clerks use them for either side. The sentence is flagged as unclear, and nothing is deduced, even where the tally would show which side was meant. That covers a count such as "one dissenting" too. When the question passed, they mean No. If no result is stated, they mean No unless the tally is like 1-4 or 2-2. "Opposed" and "against" always mean No.
+  - "Wu dissented", before any result, flags the coming vote as unclear. If it stands apart from a result and no question is open, it flags that last vote.
 - **A list with a name on each line reads as it would on one line,** and is shown and cited that way, without its bullets or numbers. It follows a colon, as in "Noes:", and ends at the first line that holds anything but names. A blank line or a note in brackets doesn't end it. Unknown capitalized words are flagged as a name that isn't on the roster, unless they look like a heading such as "New Business".
 
 ## The rules that it keeps

@@ -176,6 +176,10 @@ fn Clerk.follow(edit self, reading: Reading, passage: Passage) {
           question = @teller.choose_question(edit @agenda, passage, reading.sentence)
         }
 
+        if question is none and is_a_dissent(fact) {
+          @teller.doubt_dissent(@agenda, passage, number)
+        }
+
         @note_vote(question else continue, fact, number)
         if is_result(finding) { @stamp(question, result_times(reading, passage), number) }
       }
@@ -212,6 +216,10 @@ fn Clerk.end_excusals(edit self, voted_on: Int?, sentence: Int) {
   }
 }
 
+fn is_a_dissent(fact: VoteFact) -> Bool {
+  fact is :dissent(_) and fact is not :dissent(:counted(_, 0))
+}
+
 // "Wu recused himself" may be about the council's coming vote, even just after a committee's.
 fn doubt_for_council(fact: VoteFact) -> VoteFact? {
   match fact {
@@ -224,6 +232,7 @@ fn doubt_for_council(fact: VoteFact) -> VoteFact? {
 fn Clerk.adjourn(edit self) {
   @doorkeeper.clear_room()
   @agenda.close_all()
+  @teller.early_dissents.clear()
   if @afterword is none { (@afterword, @sitting) = ([], @sitting + 1) }
   @teller.move_on()
 }
@@ -253,7 +262,7 @@ fn Clerk.note_vote(edit self, question: Int, fact: VoteFact, sentence: Int) {
     }
   } else if fact is not :named(_, _) | :dissent(:named(_, _)) {
     record.taken = Taken { sentence, room: @doorkeeper.room }
-    record.doubts += @doorkeeper.doubts()
+    record.doubts += @doorkeeper.doubts() + replace(edit @teller.early_dissents, [])
     add_hints(edit record, awaited)
     if @doorkeeper.take_uncounted() is some(hint) { record.hints.push(hint) }
     if @doorkeeper.hidden_chair() is some(hint) {

@@ -31,6 +31,8 @@ pub type Teller {
   // These go to every vote of the meeting.
   pub general: List<Hint> = [],
   strays: List<Stray> = [],
+  // These go to the next vote that's taken.
+  pub early_dissents: List<Flag> = [],
 }
 
 pub fn Teller.new() -> Teller { Teller {} }
@@ -86,6 +88,17 @@ pub fn Teller.hear_say(edit self, described: Int?, hints: [Hint]) {
   }
 
   @awaited += hints.filter(hint => hint.choice is :abstain | :no_vote)
+}
+
+// A dissent that's no part of a vote's account may be debate, or a vote that's written out of place.
+pub fn Teller.doubt_dissent(edit self, agenda: Agenda, passage: Passage, sentence: Int) {
+  flag = Flag { problem: :unclear_voters, sentence }
+  if @last_decided(agenda, passage) is some(question) and edit @records.get(question) is some(record) {
+    record.doubts.push(flag)
+    @strays.push(Stray { question, sentence })
+  } else {
+    @early_dissents.push(flag)
+  }
 }
 
 pub fn Teller.finish_motion(edit self) { @awaited.clear() }
