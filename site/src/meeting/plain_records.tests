@@ -15,10 +15,22 @@ const objects: List<Text> = [
 
 // Each ends in figures that count something other than votes.
 const numbered: List<Text> = [
-  "Article 3-2", "the new section 3-2", "the amendment to Article 3-2", "Ordinance No. 3-2",
-  "Art. 3-2", "the change to § 3-2", "the budget for 2-3 years", "meals for grades 3-5",
-  "the subsidy for children aged 3-5", "the change to district 4-1", "Route 5-0", "Annex 3-2",
-  "the 3-2 split", "the lease for the next 2-3 years", "the budget for a period of 2 to 3",
+  "Article 3-2",
+  "the new section 3-2",
+  "the amendment to Article 3-2",
+  "Ordinance No. 3-2",
+  "Art. 3-2",
+  "the change to § 3-2",
+  "the budget for 2-3 years",
+  "meals for grades 3-5",
+  "the subsidy for children aged 3-5",
+  "the change to district 4-1",
+  "Route 5-0",
+  "Annex 3-2",
+  "the 3-2 split",
+  "the Harbor 3-2 Plan",
+  "the lease for the next 2-3 years",
+  "the budget for a period of 2 to 3",
 ]
 
 test "figures after the object are the tally just if they count votes" {

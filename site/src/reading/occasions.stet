@@ -8,11 +8,14 @@ pub fn is_of_another_day(clause: Clause, at: Int) -> Bool {
   opens_with_another_day(clause) or any place in at + 1..end { names_another_day(clause, place) }
 }
 
-// A motion is often about the past, so here the day has to come straight after the result.
+// A motion is often about the past, so here the day has to come straight after the result or its
+// figures.
 pub fn is_decided_on_another_day(clause: Clause) -> Bool {
   outcome = clause.pieces.find_where(piece => piece.is_outcome()) else return false
-  next = clause.skip(outcome, 1, piece => piece.is_tally() or leads_to_day(piece))
-  opens_with_another_day(clause) or names_another_day(clause, next)
+  opens_with_another_day(clause) or any at in outcome..clause.pieces.size {
+    (at == outcome or clause.at(at).kind is :score(_))
+      and names_another_day(clause, clause.skip(at, 1, piece => piece.is_tally() or leads_to_day(piece)))
+  }
 }
 
 fn opens_with_another_day(clause: Clause) -> Bool {

@@ -1,6 +1,7 @@
 // Reads what a clause says about a vote: its result, its tally and the members who are named.
 import ../counting/evidence { Choice }
 import ./business { procedure_decided }
+import ./committees { is_article, is_preposition }
 import ./companions { is_about_a_group, with_companions }
 import ./counts { count_before, is_about_some }
 import ./occasions { is_decided_on_another_day, is_of_another_day }
@@ -97,6 +98,8 @@ fn is_how_all_voted(clause: Clause, at: Int) -> Bool {
 
 // Tells "passed 9 to 2" from "open from 9 to 5" and "for 2-3 years".
 fn stands_as_tally(clause: Clause, at: Int) -> Bool {
+  if is_after_label(clause, at) { return false }
+
   (previous, next) = (clause.at(at - 1), clause.at(at + 1))
   opens = previous.kind is :mark | :cue(:unanimous)
     or previous.is_outcome()
@@ -104,10 +107,44 @@ fn stands_as_tally(clause: Clause, at: Int) -> Bool {
     or previous.key is "by" | "a" | "an" | "was" | "it"
     or (previous.key == "of" and clause.at(at - 2).key is "vote" | "margin" | "majority" | "tally")
     or (previous.is_question() and clause.pieces[..at].any(piece => piece.is_outcome()))
+    or is_after_object(clause, at)
   closes = next.kind != :word
     or next.key is "vote" | "votes" | "majority" | "margin" | "with" | "and" | "on" | "in" | "by"
       | "to" | "after" | "before" | "at"
   opens and closes
+}
+
+const labels: List<Text> = [
+  "article", "articles", "art", "section", "sections", "sec", "clause", "paragraph", "chapter",
+  "part", "page", "pages", "rule", "resolution", "ordinance", "bylaw", "annex", "appendix",
+  "schedule", "table", "form", "case", "number", "route", "line", "lot", "zone", "phase", "grades",
+  "ages", "aged", "years", "§", "#",
+]
+
+// Finds "Article 3-2" and "Art. 3-2".
+fn is_after_label(clause: Clause, at: Int) -> Bool {
+  label = clause.at(clause.skip(at, -1, piece => piece.key == "."))
+  labels.has(label.key.cut_last(' ').1 else label.key)
+}
+
+// Finds "approved the budget 3-2". A name with no article, or a word after "for", is likelier to be
+// what the figures number.
+fn is_after_object(clause: Clause, at: Int) -> Bool {
+  if not clause.pieces[..at].any(piece => piece.is_outcome()) { return false }
+
+  previous = clause.at(at - 1)
+  if previous.count() is not none { return clause.at(at - 2).is_question() }
+
+  lead = clause.skip(
+    at,
+    -1,
+    piece => piece.kind is :word | :proper | :count(_)
+      and not (is_article(piece) or is_preposition(piece) or piece.key is "s" | "no ."),
+  )
+  is_noun_phrase = is_article(clause.at(lead))
+    or clause.at(lead).key == "s"
+    or (clause.at(lead).is_outcome() and previous.kind == :word)
+  lead < at - 1 and is_noun_phrase and clause.at(at + 1).kind != :proper
 }
 
 fn choice_facts(clause: Clause, at: Int, choice: Choice) -> List<VoteFact> {
