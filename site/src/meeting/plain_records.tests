@@ -51,3 +51,9 @@ test "such a tally may be another day's, or a committee's" {
   )
   expect answers_on_fares(business) == ("", [(:no_result, 2)])
 }
+
+test "the chair may say or note a result" {
+  words = each("said that the motion passed", "noted that the motion had passed")
+  expect answers_on_fares("The Speaker {words} 3-2, {opposed}.") == ("yyyNN", [])
+  expect answers_on_fares("Councilor Lin {words} 3-2, {opposed}.") == ("", [(:no_result, 2)])
+}
