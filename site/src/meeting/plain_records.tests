@@ -57,3 +57,74 @@ test "the chair may say or note a result" {
   expect answers_on_fares("The Speaker {words} 3-2, {opposed}.") == ("yyyNN", [])
   expect answers_on_fares("Councilor Lin {words} 3-2, {opposed}.") == ("", [(:no_result, 2)])
 }
+
+// Each has what comes first, and who then speaks.
+const chairs: List<(Text, Text)> = [
+  ("", "The Speaker"),
+  ("", "The chair then"),
+  ("", "Speaker Lin"),
+  ("", "The Council Speaker"),
+  ("", "Lin, presiding,"),
+  ("Lin presided.", "Councilor Lin"),
+  ("Lin presided.", "The Speaker"),
+  ("Lin presided. Chen took the chair.", "Deputy Speaker Chen"),
+]
+
+const others: List<(Text, Text)> = [
+  ("", "Councilor Lin"),
+  ("", "The Mayor"),
+  ("", "A speaker"),
+  ("", "The next speaker"),
+  ("", "The Deputy Speaker"),
+  ("", "Committee Chair Lin"),
+  ("", "The chair of the panel"),
+  ("Lin presided.", "Chen"),
+  ("Lin presided. Chen took the chair.", "Speaker Lin"),
+]
+
+const results: List<Text> = [
+  "the motion passed 3-2, with Tsai and Wu opposed",
+  "it had been rejected unanimously",
+  "Motion 1 carried 5-0",
+  "the agenda was adopted unanimously",
+  "the budget had passed unanimously, with Wu abstaining",
+  "the motion to cut fares was adopted",
+]
+
+test "from the chair, it's the same as a result that's stated" {
+  (opening, speaker) = each(chairs)
+  result = each(results)
+  business = "{opening} {speaker} {each("said", "noted", "said that", "noted that")} {result}."
+  expect (business, answers_on_fares(business))
+    == (business, answers_on_fares("{opening} Then, {result}."))
+}
+
+test "from anyone else, it's talk" {
+  (opening, speaker) = each(others)
+  business = "{opening} {speaker} {each("said", "noted")} that {each(results)}."
+  expect (business, answers_on_fares(business)) == (business, ("", [(:no_result, 2)]))
+}
+
+test "and so is the rest of what the chair says" {
+  words = each(
+    "recalled that the motion passed 5-0",
+    "said that a similar motion passed 5-0",
+    "said that the motion would have passed 5-0",
+    "said that he hoped the motion passed 5-0",
+    "said that if the motion passed 5-0, fares would fall",
+    "said that the motion passed 5-0 last year",
+    "noted that the committee had approved it 5-0",
+    "said that the motion had not yet passed 5-0",
+  )
+  expect (words, answers_on_fares("The Speaker {words}.")) == (words, ("", [(:no_result, 2)]))
+}
+
+fn ballots(business: Str) -> Text { answers_on_fares(business).0 }
+
+// A result that the chair repeats is no second vote.
+test ballots {
+  "It passed. The Speaker said that the motion passed 5-0."                                     => "yyyyy"
+  "It passed 5-0. Time passed. The Speaker noted that the motion had passed 5-0."               => "yyyyy"
+  "It passed 5-0.\nMotion 2: Parks\nThe Speaker noted that Motion 1 had passed. It failed 0-5." => "yyyyy nnnnn"
+  "The agenda was adopted 5-0. The Speaker said that the motion failed 0-5."                    => "yyyyy nnnnn"
+}
