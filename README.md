@@ -37,6 +37,7 @@ The reader goes by phrases and a few rules of word order, and doesn't understand
 - **No vote is deduced against a hint.** A hint is a vote with no name ("the Speaker voted against", "an abstention", "one not voting"), a vote that's only spoken of ("The Speaker noted that Wu abstained"), or one on "all items" or "the next item". It records nothing, but the vote is flagged if it has no room for it. A word of standing aside before a vote lasts until the motion is decided, and one on other items is tried against every vote.
 - **A few words are known without being listed under Phrases,** unless you give them another meaning there. "One absence" is "one member absent", a blank ballot is someone not voting, and "Chief Whip Wu" is the member. A group's boycott is its walkout, and also holds back a vote in the sentence before. One member's boycott is only underlined.
 - **A tally may follow what was approved,** as in "approved the budget 3-2". There's none in "approved Article 3-2" or "for 2-3 years".
+- **A result that the chair "said" or "noted" is a result.** The chair is the member who last took the chair, or else "the Speaker" or "the Chair". From anyone else it's talk, and so is the chair's mention of a vote that's over.
 - **A count is the part, and not the whole,** in "four of the five members". "At least three" is no count.
 - **Adopting the agenda or the minutes is a question of its own,** whether or not it's moved. It leaves the motion on the floor undecided, unless that motion's title names them.
 - **"Agreed to" passes a motion only if that's what was agreed to.** A vote to postpone or refer it is a procedural question of its own.

@@ -24,6 +24,8 @@ pub type Doorkeeper {
   pub readonly room: Room,
   pub readonly movements: List<Movement> = [],
   pub readonly flags: List<Flag> = [],
+  // The member in the chair, if they were named.
+  pub readonly chair: Int? = none,
   pub readonly excusals: Map<Int, Excusal> = Map(),
   // An unknown name could be any member misspelled, and a wrong headcount could hide anyone's
   // coming or going. So these last until the meeting ends.
@@ -58,7 +60,8 @@ pub fn Doorkeeper.note(edit self, change: Change, people: [Who], sentence: Int) 
     candidates = candidates_among(people, everyone)
     is_same = candidates is [only] and @room.places[only].whereabouts == :chairing
 
-    if candidates is [only] { _ = @lapses.swap_remove(only) }
+    @chair = if candidates is [only] { only } else { none }
+    if @chair is some(member) { _ = @lapses.swap_remove(member) }
 
     // "Lin, presiding" is the same chair as before, and "the Speaker, presiding" may be.
     if change == :chair and is_same { return }
@@ -276,7 +279,7 @@ pub fn Doorkeeper.hidden_chair(self) -> Hint? {
 pub fn Doorkeeper.clear_room(edit self) {
   @room = Room(@room.places.size)
   @lasting_doubts.clear()
-  @silent_chair = none
+  (@chair, @silent_chair) = (none, none)
   @unlisted.clear()
   @lapses.clear()
   @excusals.clear()

@@ -11,7 +11,7 @@ import ../reading/subjects { Subject }
 import ../reading/unread { unread_members }
 import ../text/phrases { Phrasebook }
 import ../text/roster { Member }
-import ../text/sentences { split_sentences }
+import ../text/sentences { Sentence, split_sentences }
 import ./agenda { Agenda }
 import ./doorkeeper { Doorkeeper, Excusal, Movement }
 import ./flags { Flag }
@@ -95,13 +95,13 @@ pub fn reconstruct(
   }
 
   lexicon = Lexicon(members, phrasebook)
-  readings = split_sentences(join_name_lists(minutes, lexicon))
-    .map(sentence => read_sentence(sentence, lexicon))
-  var clerk = Clerk { doorkeeper: Doorkeeper(members.size) }
-  for reading in readings {
+  var clerk = Clerk { doorkeeper: Doorkeeper(members.size) }, readings = List<Reading>()
+  for sentence in split_sentences(join_name_lists(minutes, lexicon)) {
+    reading = clerk.read(sentence, lexicon)
     for passage in reading.passages { clerk.follow(reading, passage) }
     clerk.look_back(reading)
     clerk.note_unread(unread_members(reading), reading.sentence.number)
+    readings.push(reading)
   }
 
   clerk.finish()
@@ -129,6 +129,16 @@ fn gather_flags(on_room: [Flag], votes: [Vote], loose_ends: [Flag]) -> List<Flag
 
   flags = on_room + votes.flat_map(vote => vote.flags) + loose_ends
   Set.of(flags).keys().sorted_by(flag => (Int(flag.problem.severity), flag.sentence))
+}
+
+// A result that the chair says or notes is a record, unless it only recalls a vote that's over.
+fn Clerk.read(self, sentence: Sentence, lexicon: Lexicon) -> Reading {
+  reading = read_sentence(sentence, lexicon)
+  announcement = reading.announcement else return reading
+
+  is_record = announcement.is_by_chair(@doorkeeper.chair)
+    and not @teller.is_recalled(@agenda, announcement, sentence.number)
+  if is_record { read_sentence(sentence, lexicon, is_from_chair: true) } else { reading }
 }
 
 fn Clerk.follow(edit self, reading: Reading, passage: Passage) {

@@ -65,6 +65,8 @@ const chairs: List<(Text, Text)> = [
   ("", "Speaker Lin"),
   ("", "The Council Speaker"),
   ("", "Lin, presiding,"),
+  ("", "The Speaker, Councilor Lin,"),
+  ("", "At 10:00 Speaker Lin"),
   ("Lin presided.", "Councilor Lin"),
   ("Lin presided.", "The Speaker"),
   ("Lin presided. Chen took the chair.", "Deputy Speaker Chen"),
@@ -126,5 +128,6 @@ test ballots {
   "It passed. The Speaker said that the motion passed 5-0."                                     => "yyyyy"
   "It passed 5-0. Time passed. The Speaker noted that the motion had passed 5-0."               => "yyyyy"
   "It passed 5-0.\nMotion 2: Parks\nThe Speaker noted that Motion 1 had passed. It failed 0-5." => "yyyyy nnnnn"
+  "It passed 5-0. Parks came next. The Speaker said that the motion failed 0-5."                => "yyyyy nnnnn"
   "The agenda was adopted 5-0. The Speaker said that the motion failed 0-5."                    => "yyyyy nnnnn"
 }

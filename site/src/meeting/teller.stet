@@ -1,5 +1,6 @@
 // Works out which vote each passage is about, and adds what it says to that vote's record.
 import ../counting/evidence { Choice }
+import ../reading/announcements { Announcement }
 import ../reading/business { implied_proposal }
 import ../reading/committees { is_council }
 import ../reading/pieces { Who }
@@ -212,6 +213,25 @@ fn Teller.is_restated(self, described: Int?, passage: Passage, outcome: Outcome)
   record = @records.get(described else return false) else return false
   record.outcome == outcome
     and passage.has_word(["declared", "announced", "therefore", "resolution"])
+}
+
+// Whether this is about an earlier vote than the one that's being described. It is if it gives that
+// question's number, or says nothing new of it.
+pub fn Teller.is_recalled(self, agenda: Agenda, announcement: Announcement, sentence: Int) -> Bool {
+  reference = announcement.reference
+  if agenda.find_open(reference) is not none { return false }
+
+  meant = agenda.questions.find_last_where(question => agenda.matches(question, reference))
+  record = @records.get(meant else return false) else return false
+  if meant == @described_in(sentence - 1) { return false }
+
+  figures = record.figures.map(((figure, _)) => figure)
+  reference?.number is not none or announcement.statements.all(statement => match statement {
+    :vote(:outcome(outcome)) => record.outcome == outcome
+    :vote(:score(score)) => figures.has(:score(score))
+    :vote(:unanimous) => figures.has(:unanimous)
+    else => true
+  })
 }
 
 // A tally or a list of names that has no result beside it may come before the result, or after.

@@ -60,6 +60,6 @@ pub fn has_limit(clause: Clause, start: Int) -> Bool {
   }
 }
 
-fn is_clock_time(piece: Piece) -> Bool {
+pub fn is_clock_time(piece: Piece) -> Bool {
   piece.key.get(0) is some('0'..='9') or piece.key == "noon"
 }

@@ -1,6 +1,7 @@
 // Reads one sentence, without regard to those around it.
 import ../text/sentences { Sentence }
 import ../meeting/agenda { Reference }
+import ./announcements { Announcement, find_announcement, take_as_stated }
 import ./attendance { read_attendance }
 import ./business { read_proposal, read_reference, wording }
 import ./clauses { split_clauses, take_asides, take_quoted, take_talk }
@@ -27,7 +28,7 @@ pub data Passage {
   is_surely_a_vote: Bool,
 }
 
-pub data Reading { sentence: Sentence, passages: List<Passage> }
+pub data Reading { sentence: Sentence, passages: List<Passage>, announcement: Announcement? }
 
 pub fn Reading.statements(self) -> List<Statement> {
   @passages.flat_map(passage => passage.findings.map(finding => finding.statement))
@@ -42,11 +43,21 @@ pub fn Passage.is_roll(self, finding: Finding) -> Bool {
   finding.statement is :attendance(:present, _) and colon_after(@clause, finding.at) is not none
 }
 
-pub fn read_sentence(take sentence: Sentence, lexicon: Lexicon) -> Reading {
-  var passages = List<Passage>(), gone = List<Who>()
+// An announcement is only talk, unless `is_from_chair` says otherwise.
+pub fn read_sentence(
+  take sentence: Sentence,
+  lexicon: Lexicon,
+  is_from_chair: Bool = false,
+) -> Reading {
+  var passages = List<Passage>(), gone = List<Who>(), announcement: Announcement? = none
   for whole in split_clauses(mark_committee_votes(mark_pieces(sentence.text, lexicon))) {
     var clause = whole
     asides = take_asides(edit clause)
+    if announcement is none {
+      announcement = find_announcement(clause)
+      if announcement is not none and is_from_chair { take_as_stated(edit clause) }
+    }
+
     is_sequel = passages.any(
       earlier => earlier.findings.any(finding => finding.statement == :vote(:unanimous))
     )
@@ -57,7 +68,7 @@ pub fn read_sentence(take sentence: Sentence, lexicon: Lexicon) -> Reading {
     for aside in asides { passages.push(read_aside(sentence.text, aside, is_on_roll)) }
   }
 
-  Reading { sentence, passages }
+  Reading { sentence, passages, announcement }
 }
 
 // `gone` are those who left in the sentence's earlier clauses, and `is_sequel` says that one of

@@ -1,0 +1,78 @@
+// Finds a result that someone says or notes. From the chair it's a record, and from anyone else
+// it's talk.
+import ../meeting/agenda { Reference }
+import ./business { read_reference }
+import ./committees { is_council }
+import ./occasions { is_clock_time }
+import ./pieces { Clause, Piece }
+import ./statements { Statement }
+import ./subjects { is_helping_word }
+import ./voting { read_voting }
+
+// `member` is the speaker, if they're named. `is_called_chair` is for a title such as "Speaker",
+// and `is_presiding` says that this very sentence puts them in the chair.
+pub data Announcement {
+  member: Int?,
+  is_called_chair: Bool,
+  is_presiding: Bool,
+  reference: Reference?,
+  statements: List<Statement>,
+}
+
+// `chair` is the member who is known to be in the chair.
+pub fn Announcement.is_by_chair(self, chair: Int?) -> Bool {
+  if @member is not none and chair is not none and not @is_presiding { return @member == chair }
+  @is_called_chair or @is_presiding
+}
+
+pub fn find_announcement(clause: Clause) -> Announcement? {
+  verb = try clause.pieces.find_where(piece => piece.cue() == :speech)
+  if clause.at(verb).key is not "said" | "noted" { return none }
+
+  start = clause.skip(verb, 1, piece => piece.key == "that")
+  words = Clause { pieces: clause.pieces[start..] }
+  if not is_plainly_put(words) { return none }
+
+  statements = read_voting(words).map(finding => finding.statement)
+  if not statements.any(statement => statement is :vote(:outcome(_))) { return none }
+
+  name = clause.skip(verb, -1, piece => is_helping_word(piece) or piece.key == "," or is_chairing(piece))
+  Announcement {
+    member: if clause.at(name).who() is some(:member(member)) { member } else { none },
+    is_called_chair: is_chairs_title(clause, name) or (clause.at(name - 1).key == "," and is_chairs_title(clause, name - 2)),
+    is_presiding: clause.pieces[name + 1..verb].any(is_chairing),
+    reference: read_reference(words),
+    statements,
+  }
+}
+
+// The words that follow are then read as they are after "announced", which quotes nothing.
+pub fn take_as_stated(edit clause: Clause) {
+  verb = clause.pieces.find_where(piece => piece.cue() == :speech) else return
+  (clause.pieces[verb].kind, clause.pieces[verb].key) = (:word, "announced")
+
+  // The comma of "The Speaker, Lin, said" would leave Lin unexplained.
+  if clause.at(verb - 1).key == "," { clause.pieces.remove(verb - 1) }
+}
+
+fn is_chairing(piece: Piece) -> Bool { piece.cue() is some(:chair | :silent_chair) }
+
+// Finds "the Speaker" and "Chair Lin", and not "a speaker" or "Committee Chair Lin".
+fn is_chairs_title(clause: Clause, at: Int) -> Bool {
+  previous = clause.at(at - 1)
+  clause.at(at).key.cut(' ').0 is "speaker" | "chair" | "chairperson" | "chairman" | "chairwoman"
+    and (previous.kind == :mark or previous.key is "the" | "then" | "later" or is_clock_time(previous) or is_council(previous))
+    and clause.at(clause.skip(at, -1, piece => piece.key == "the")).key is not "of" | "to"
+}
+
+// Rules out "a similar motion passed", "he hoped it passed" and "it would have passed".
+fn is_plainly_put(words: Clause) -> Bool {
+  outcome = words.pieces.find_where(piece => piece.is_outcome()) else return false
+  first = words.at(0)
+  is_definite = first.key is "the" | "this" | "it" or first.is_question() or words.at(1).key == "'"
+  is_hedged = words.pieces[..outcome].any(
+    piece => piece.key is "would" | "could" | "should" | "might" | "may" | "must" | "will" | "not"
+      | "never" | "similar" | "same" | "earlier" | "previously" | "that"
+  )
+  is_definite and not is_hedged and not words.at(outcome).is_committees
+}
