@@ -137,3 +137,8 @@ test "a mover, a seconder or the chair holds back nothing" {
 
 expect answers_on_fares("Lin presided over the debate, which ended without a vote. It passed 5-0.")
   == ("yyyyy", [])
+
+test "a count of nobody takes nothing from “unanimously”" {
+  nobody = each("no abstentions", "none opposed")
+  expect answers_on_fares("The motion passed unanimously, with {nobody}.") == ("yyyyy", [])
+}
