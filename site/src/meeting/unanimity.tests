@@ -142,3 +142,35 @@ test "a count of nobody takes nothing from “unanimously”" {
   nobody = each("no abstentions", "none opposed")
   expect answers_on_fares("The motion passed unanimously, with {nobody}.") == ("yyyyy", [])
 }
+
+const empty_counts: List<Text> = [
+  ", with no abstentions.",
+  ", with none OTHERWISE.",
+  ", with nobody OTHERWISE and no abstentions.",
+  ", with no blank ballots.",
+  ". No one abstained.",
+  ".\nAbstentions: 0",
+]
+
+test "whoever is in the room, the votes are the same with a count of nobody as without it" {
+  room = each("", "Wu left.", "Wu exited.", "Wu recused himself.", "Lin presided without a vote.")
+  (verb, otherwise) = each(("passed", "opposed"), ("failed", "in favor"))
+  result = "{room} It {verb} unanimously"
+  business = result + each(empty_counts).replace("OTHERWISE", otherwise)
+  expect (business, answers_on_fares(business)) == (business, answers_on_fares("{result}."))
+}
+
+test "that count is still compared with the names" {
+  expect answers_on_fares("It passed unanimously, with no abstentions. Wu abstained.")
+    == ("????A", [(:conflict(:too_many_named(:abstain, 1, 0)), 3)])
+}
+
+test "any other count leaves “unanimously” saying only that nobody was on the other side" {
+  business = each(
+    "It passed unanimously, with one abstention and none opposed.",
+    "It passed unanimously, with none opposed and one member not voting.",
+    "It failed unanimously, with none opposed.",
+    "It passed, with none opposed.",
+  )
+  expect (business, answers_on_fares(business).0) == (business, "?????")
+}

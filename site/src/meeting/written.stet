@@ -52,16 +52,22 @@ pub spec fn first_number_for(
     else number_for(choice, figure, record, order)
 }
 
-// The side that everyone took, if "unanimously" is all that the minutes give for a tally.
+// The side that everyone took, if the minutes say "unanimously" and any other figure only says
+// that nobody did something else.
 pub spec fn unanimous_side(record: Record) -> Choice? {
-  is_all_there_is = not record.figures.is_empty()
-    and every entry in record.figures { entry.0 == :unanimous }
-  if not is_all_there_is or record.is_by_consent { return none }
-  match record.outcome {
+  side: Choice = match record.outcome {
     some(:passed) => :yes
     some(:failed) => :no
-    else => none
+    else => return none
   }
+
+  is_all_there_is = (any entry in record.figures { entry.0 == :unanimous })
+    and every entry in record.figures { adds_nothing(entry.0, side) }
+  if is_all_there_is and not record.is_by_consent { side } else { none }
+}
+
+spec fn adds_nothing(figure: Figure, side: Choice) -> Bool {
+  figure == :unanimous or (figure is :counted(choice, 0) and choice != side)
 }
 
 // Each side has the first number that's written for it, or else none. No name comes into it.
