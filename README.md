@@ -32,7 +32,7 @@ The reader goes by phrases and a few rules of word order, and doesn't understand
   - A headcount may have them in or out. If it has them out, it's a hint on the vote beside it.
   - A harmless sentence, such as "Chen seconded the motion", costs the same until you add its words to "Means nothing".
 - **"Unanimously" is a tally.** It means that everyone known to be in the room voted alike, apart from those named as abstaining or not voting. "Without objection" counts nobody. If your council uses the word loosely, add it to "No vote was counted" under Phrases.
-  - It's no tally in "almost unanimously", "did not pass unanimously" or "for lack of a unanimous vote". Beside a count, even "no abstentions", it only says that nobody was on the other side.
+  - It's no tally in "almost unanimously", "did not pass unanimously" or "for lack of a unanimous vote". Beside a count, it only says that nobody was on the other side, but "with no abstentions" or "with none opposed" takes nothing from it.
   - A member who is named in its sentence and given nothing, as in "In Wu's absence", is flagged. A mover or a seconder isn't.
 - **No vote is deduced against a hint.** A hint is a vote with no name ("the Speaker voted against", "an abstention", "one not voting"), a vote that's only spoken of ("The Speaker noted that Wu abstained"), or one on "all items" or "the next item". It records nothing, but the vote is flagged if it has no room for it. A word of standing aside before a vote lasts until the motion is decided, and one on other items is tried against every vote.
 - **A few words are known without being listed under Phrases,** unless you give them another meaning there. "One absence" is "one member absent", a blank ballot is someone not voting, and "Chief Whip Wu" is the member. A group's boycott is its walkout, and also holds back a vote in the sentence before. One member's boycott is only underlined.

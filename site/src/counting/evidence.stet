@@ -24,14 +24,17 @@ pub fn Seat.is_open(self) -> Bool { @presence != :absent and @mention == :unname
 // A number that the minutes don't give is none, which is not the same as zero.
 pub data Counts { yes: u16? = none, no: u16? = none, abstain: u16? = none }
 
-pub type Tally = counted(Counts) | all_in_favor | all_against
+// `none_abstaining` is unanimous too, and has a zero for the names to be compared with.
+pub type Tally = counted(Counts) | all_in_favor | all_against | none_abstaining(has_passed: Bool)
 
 pub fn Tally.count(self, choice: Choice) -> u16? {
   match (self, choice) {
     (:counted(counts), :yes) => counts.yes
     (:counted(counts), :no) => counts.no
     (:counted(counts), :abstain) => counts.abstain
-    (:all_in_favor, :no) | (:all_against, :yes) => 0
+    (:all_in_favor | :none_abstaining(true), :no) => 0
+    (:all_against | :none_abstaining(false), :yes) => 0
+    (:none_abstaining(_), :abstain) => 0
     else => none
   }
 }
@@ -39,8 +42,8 @@ pub fn Tally.count(self, choice: Choice) -> u16? {
 pub fn Tally.unanimous_choice(self) -> Choice? {
   match self {
     :counted(_) => none
-    :all_in_favor => :yes
-    :all_against => :no
+    :all_in_favor | :none_abstaining(true) => :yes
+    :all_against | :none_abstaining(false) => :no
   }
 }
 

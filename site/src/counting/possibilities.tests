@@ -9,8 +9,8 @@ fn could_choose(seat: Seat, tally: Tally) -> List<Choice> {
   allowed: List<Choice> = match (seat.mention, seat.presence, tally) {
     (:named_twice, _, _) => []
     (:named(choice), _, _) => [choice]
-    (:unnamed, :present, :all_in_favor) => [:yes]
-    (:unnamed, :present, :all_against) => [:no]
+    (:unnamed, :present, :all_in_favor | :none_abstaining(true)) => [:yes]
+    (:unnamed, :present, :all_against | :none_abstaining(false)) => [:no]
     else => [:yes, :no, :abstain, :no_vote]
   }
 
@@ -68,4 +68,5 @@ test "so does a count with several unnamed members" (
 
 test "so does a unanimous vote" (seats: SmallCouncil, has_passed: Bool) {
   compare_with_search(seats, if has_passed { :all_in_favor } else { :all_against })
+  compare_with_search(seats, :none_abstaining(has_passed))
 }

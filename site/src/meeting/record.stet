@@ -78,13 +78,22 @@ pub fn Record.tally(self, order: LosingOrder, edit flags: List<Flag>) -> Tally {
     }
   }
 
-  is_only_unanimous =
-    not @figures.is_empty() and @figures.all(((figure, _)) => figure == :unanimous)
-  match @outcome {
-    some(:passed) if is_only_unanimous and not @is_by_consent => :all_in_favor
-    some(:failed) if is_only_unanimous and not @is_by_consent => :all_against
-    else => tally_of(counts)
-  }
+  has_passed = @outcome == :passed
+  if not @is_unanimous() { return tally_of(counts) }
+  if counts.has(:abstain) { return :none_abstaining(has_passed) }
+  if has_passed { :all_in_favor } else { :all_against }
+}
+
+// A count of nobody, as in "with no abstentions", takes nothing from the word.
+fn Record.is_unanimous(self) -> Bool {
+  if @outcome is not some(:passed | :failed) or @is_by_consent { return false }
+
+  winners: Choice = if @outcome == :passed { :yes } else { :no }
+  @figures.any(((figure, _)) => figure == :unanimous) and @figures.all(((figure, _)) => match figure {
+    :unanimous => true
+    :counted(choice, count) => count == 0 and choice != winners
+    :score(_) => false
+  })
 }
 
 fn tally_of(counts: Map<Choice, u16>) -> Tally {

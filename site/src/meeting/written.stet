@@ -43,8 +43,12 @@ pub spec fn first_number_for(
   record: Record,
   order: LosingOrder,
 ) -> u16? {
-  claim if not figures.is_empty() and every entry in figures { entry.0 == :unanimous } {
-    result == number_for(choice, :unanimous, record, order)
+  claim if result is some(number) {
+    any entry in figures { number_for(choice, entry.0, record, order) == number }
+  }
+
+  claim if result is none {
+    every entry in figures { number_for(choice, entry.0, record, order) is none }
   }
 
   (figure, _) = figures.last() else return none
