@@ -89,11 +89,12 @@ fn Record.is_unanimous(self) -> Bool {
   if @outcome is not some(:passed | :failed) or @is_by_consent { return false }
 
   winners: Choice = if @outcome == :passed { :yes } else { :no }
-  @figures.any(((figure, _)) => figure == :unanimous) and @figures.all(((figure, _)) => match figure {
-    :unanimous => true
-    :counted(choice, count) => count == 0 and choice != winners
-    :score(_) => false
-  })
+  @figures.any(((figure, _)) => figure == :unanimous)
+    and @figures.all(((figure, _)) => match figure {
+      :unanimous => true
+      :counted(choice, count) => count == 0 and choice != winners
+      :score(_) => false
+    })
 }
 
 fn tally_of(counts: Map<Choice, u16>) -> Tally {

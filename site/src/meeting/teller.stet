@@ -91,10 +91,12 @@ pub fn Teller.hear_say(edit self, described: Int?, hints: [Hint]) {
   @awaited += hints.filter(hint => hint.choice is :abstain | :no_vote)
 }
 
-// A dissent that's no part of a vote's account may be debate, or a vote that's written out of place.
+// A dissent that's no part of a vote's account may be debate, or a vote that's written out of
+// place.
 pub fn Teller.doubt_dissent(edit self, agenda: Agenda, passage: Passage, sentence: Int) {
   flag = Flag { problem: :unclear_voters, sentence }
-  if @last_decided(agenda, passage) is some(question) and edit @records.get(question) is some(record) {
+  if @last_decided(agenda, passage) is some(question)
+      and edit @records.get(question) is some(record) {
     record.doubts.push(flag)
     @strays.push(Stray { question, sentence })
   } else {
@@ -274,7 +276,9 @@ pub fn Teller.hints_for_paper(self, agenda: Agenda, question: Int, sentence: Int
   floor = agenda.questions[question].floor
   record = @records.get(floor) else return []
   record.namings
-    .filter(naming => floor != question and naming.sentence == sentence - 1 and naming.choice != :no_vote)
+    .filter(
+      naming => floor != question and naming.sentence == sentence - 1 and naming.choice != :no_vote
+    )
     .flat_map(naming => hints_about([:member(naming.member)], naming.choice, naming.sentence))
 }
 

@@ -1,4 +1,5 @@
-// Compares the clock times of arrivals, departures and votes with the order that they're written in.
+// Compares the clock times of arrivals, departures and votes with the order that they're written
+// in.
 import ./flags { Flag }
 import ./written { is_in_doubt, is_out_of_order }
 
@@ -14,9 +15,15 @@ pub fn doubt_times(stamps: [Stamp], question: Int) -> List<Flag> {
   for at, vote in stamps {
     if vote.question != question { continue }
 
-    clash = stamps[..at].last_where(door => is_at_same_meeting(door, vote) and door.minute > vote.minute)
-      else stamps[at..].first_where(door => is_at_same_meeting(door, vote) and door.minute < vote.minute)
-    if clash is some(door) { doubts.push(Flag { problem: :unclear_timing, sentence: door.sentence }) }
+    clash = stamps[..at].last_where(
+      door => is_at_same_meeting(door, vote) and door.minute > vote.minute
+    )
+      else stamps[at..].first_where(
+        door => is_at_same_meeting(door, vote) and door.minute < vote.minute
+      )
+    if clash is some(door) {
+      doubts.push(Flag { problem: :unclear_timing, sentence: door.sentence })
+    }
   }
 
   doubts

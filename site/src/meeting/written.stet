@@ -162,7 +162,8 @@ pub spec fn is_out_of_order(stamps: [Stamp], question: Int) -> Bool {
     vote.question == question and any other, door in stamps {
       door.question is none
         and door.sitting == vote.sitting
-        and ((other < at and door.minute > vote.minute) or (other > at and door.minute < vote.minute))
+        and ((other < at and door.minute > vote.minute)
+          or (other > at and door.minute < vote.minute))
     }
   }
 }

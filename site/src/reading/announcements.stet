@@ -36,10 +36,12 @@ pub fn find_announcement(clause: Clause) -> Announcement? {
   statements = read_voting(words).map(finding => finding.statement)
   if not statements.any(statement => statement is :vote(:outcome(_))) { return none }
 
-  name = clause.skip(verb, -1, piece => is_helping_word(piece) or piece.key == "," or is_chairing(piece))
+  name =
+    clause.skip(verb, -1, piece => is_helping_word(piece) or piece.key == "," or is_chairing(piece))
   Announcement {
     member: if clause.at(name).who() is some(:member(member)) { member } else { none },
-    is_called_chair: is_chairs_title(clause, name) or (clause.at(name - 1).key == "," and is_chairs_title(clause, name - 2)),
+    is_called_chair: is_chairs_title(clause, name)
+      or (clause.at(name - 1).key == "," and is_chairs_title(clause, name - 2)),
     is_presiding: clause.pieces[name + 1..verb].any(is_chairing),
     reference: read_reference(words),
     statements,
@@ -61,7 +63,10 @@ fn is_chairing(piece: Piece) -> Bool { piece.cue() is some(:chair | :silent_chai
 fn is_chairs_title(clause: Clause, at: Int) -> Bool {
   previous = clause.at(at - 1)
   clause.at(at).key.cut(' ').0 is "speaker" | "chair" | "chairperson" | "chairman" | "chairwoman"
-    and (previous.kind == :mark or previous.key is "the" | "then" | "later" or is_clock_time(previous) or is_council(previous))
+    and (previous.kind == :mark
+      or previous.key is "the" | "then" | "later"
+      or is_clock_time(previous)
+      or is_council(previous))
     and clause.at(clause.skip(at, -1, piece => piece.key == "the")).key is not "of" | "to"
 }
 

@@ -12,12 +12,14 @@ pub fn is_result(finding: Finding) -> Bool {
 fn is_movement(clause: Clause, finding: Finding) -> Bool {
   piece = clause.at(finding.at)
   begins = piece.cue() == :absent and clause.at(finding.at + 1).key is "from" | "after"
-  finding.statement is :attendance(_, _) and (piece.cue() == :arrived or piece.is_departure() or begins)
+  finding.statement is :attendance(_, _)
+    and (piece.cue() == :arrived or piece.is_departure() or begins)
 }
 
 // Returns none of an official's, whose coming or going changes nothing.
 pub fn movement_times(reading: Reading, passage: Passage, finding: Finding) -> List<Int> {
-  is_of_members = finding.statement is :attendance(_, people) and people.any(who => who != :outsider)
+  is_of_members =
+    finding.statement is :attendance(_, people) and people.any(who => who != :outsider)
   if not is_of_members or not is_movement(passage.clause, finding) { return [] }
   times_of(reading, passage, [finding])
 }
@@ -36,9 +38,16 @@ fn times_of(reading: Reading, passage: Passage, events: [Finding]) -> List<Int> 
 // Returns the times on this event's side of the joints that part it from those around it.
 fn own_times(passage: Passage, at: Int) -> List<Int> {
   clause = passage.clause
-  (start, end) = if at < passage.quoted_at { (0, passage.quoted_at) } else { (passage.quoted_at, clause.pieces.size) }
+  (start, end) = if at < passage.quoted_at {
+    (0, passage.quoted_at)
+  } else {
+    (passage.quoted_at, clause.pieces.size)
+  }
+
   events = passage.findings
-    .filter(finding => start <= finding.at < end and (is_result(finding) or is_movement(clause, finding)))
+    .filter(
+      finding => start <= finding.at < end and (is_result(finding) or is_movement(clause, finding))
+    )
     .map(finding => finding.at)
   from = events.filter(other => other < at).max().map(other => joint_between(clause, other, at))
   to = events.filter(other => other > at).min().map(other => joint_between(clause, at, other))
@@ -64,7 +73,9 @@ fn joint_rank(clause: Clause, at: Int, next_event: Int) -> Int {
 fn times_between(clause: Clause, start: Int, end: Int) -> List<Int> {
   var times = List<Int>()
   for at in start..end {
-    if time_at(clause, at) is some(time) and not is_of_something_else(clause, at) { times.push(time) }
+    if time_at(clause, at) is some(time) and not is_of_something_else(clause, at) {
+      times.push(time)
+    }
   }
 
   times
@@ -94,7 +105,9 @@ fn time_at(clause: Clause, at: Int) -> Int? {
   if hour > 24 or minute > 59 { return none }
 
   unit = unit_after(clause, at, key[size..])
-  if unit is "am" | "pm" { return (hour % 12 + if unit == "pm" { 12 } else { 0 }) * 60 + minute }
+  if unit is "am" | "pm" {
+    return (hour % 12 + if unit == "pm" { 12 } else { 0 }) * 60 + minute
+  }
 
   is_time = key.has(':')
     or unit == "oclock"
@@ -117,5 +130,6 @@ fn unit_after(clause: Clause, at: Int, joined: Str) -> Text {
 
 // Tells "arrived at 11" from "approved at 5 percent".
 fn may_follow_time(piece: Piece) -> Bool {
-  piece.key != "%" and (piece.kind is :mark | :name(_) | :cue(_) or piece.key is "and" | "the" | "it")
+  piece.key != "%"
+    and (piece.kind is :mark | :name(_) | :cue(_) or piece.key is "and" | "the" | "it")
 }

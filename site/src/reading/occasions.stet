@@ -14,7 +14,10 @@ pub fn is_decided_on_another_day(clause: Clause) -> Bool {
   outcome = clause.pieces.find_where(piece => piece.is_outcome()) else return false
   opens_with_another_day(clause) or any at in outcome..clause.pieces.size {
     (at == outcome or clause.at(at).kind is :score(_))
-      and names_another_day(clause, clause.skip(at, 1, piece => piece.is_tally() or leads_to_day(piece)))
+      and names_another_day(
+        clause,
+        clause.skip(at, 1, piece => piece.is_tally() or leads_to_day(piece)),
+      )
   }
 }
 

@@ -58,9 +58,16 @@ fn before_phrase(clause: Clause, noun: Int) -> Int {
     noun,
     -1,
     piece => (piece.kind is :word | :proper | :count(_) or piece.key == "'")
-      and not (is_article(piece) or is_preposition(piece) or is_adopting(piece) or piece.key == "that"),
+      and not (is_article(piece)
+        or is_preposition(piece)
+        or is_adopting(piece)
+        or piece.key == "that"),
   )
-  if is_article(clause.at(start)) { clause.skip(start, -1, piece => piece.is_tally()) } else { start }
+  if is_article(clause.at(start)) {
+    clause.skip(start, -1, piece => piece.is_tally())
+  } else {
+    start
+  }
 }
 
 // Rules out "the item on the agenda" and "the motion to publish the minutes".

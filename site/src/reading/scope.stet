@@ -20,15 +20,19 @@ pub fn is_for_one_vote(clause: Clause, at: Int) -> Bool {
 // "From Motion 2" may mean from then on, and "the next item" isn't known yet.
 fn names_one_vote(clause: Clause, link: Int) -> Bool {
   if clause.at(link).key is not "for" | "during" | "from" | "at" | "in" | "on" { return false }
-  noun = clause.skip(link, 1, piece => piece.key is "the" | "this" | "that" | "next" | "time" | "of")
+  noun =
+    clause.skip(link, 1, piece => piece.key is "the" | "this" | "that" | "next" | "time" | "of")
   clause.at(noun).key == "vote"
-    or (clause.at(noun).is_question() and clause.at(link).key != "from" and clause.at(noun - 1).key != "next")
+    or (clause.at(noun).is_question()
+      and clause.at(link).key != "from"
+      and clause.at(noun - 1).key != "next")
 }
 
 // Finds "and the rest of the meeting", "and the next" and "and Motion 2".
 fn runs_on(clause: Clause) -> Bool {
   any at, piece in clause.pieces {
-    piece.key is "rest" | "remainder" | "remaining" | "thereafter" | "onward" | "onwards" | "subsequent"
+    piece.key is "rest" | "remainder" | "remaining" | "thereafter" | "onward" | "onwards"
+        | "subsequent"
       or (piece.key == "and" and names_more_business(clause, at))
   }
 }
