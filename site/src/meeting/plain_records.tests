@@ -9,8 +9,18 @@ test "a tally may follow what was approved" {
 }
 
 const objects: List<Text> = [
-  "the budget", "the 2027 budget", "the Harbor Plan", "a new bus service", "the Mayor's request",
-  "the budget for the library", "higher fares", "Motion 1", "the budget as amended",
+  "the budget",
+  "the 2027 budget",
+  "the Harbor Plan",
+  "a new bus route",
+  "the Mayor's request",
+  "the budget for the library",
+  "higher fares",
+  "the resolution",
+  "the new ordinance",
+  "Article 5",
+  "Motion 1",
+  "the budget as amended",
 ]
 
 // Each ends in figures that count something other than votes.
@@ -26,6 +36,8 @@ const numbered: List<Text> = [
   "the subsidy for children aged 3-5",
   "the change to district 4-1",
   "Route 5-0",
+  "resolution 3-2",
+  "the Parks Ordinance 3-2",
   "Annex 3-2",
   "the 3-2 split",
   "the Harbor 3-2 Plan",
@@ -125,9 +137,10 @@ fn ballots(business: Str) -> Text { answers_on_fares(business).0 }
 
 // A result that the chair repeats is no second vote.
 test ballots {
-  "It passed. The Speaker said that the motion passed 5-0."                                     => "yyyyy"
-  "It passed 5-0. Time passed. The Speaker noted that the motion had passed 5-0."               => "yyyyy"
+  "It passed. The Speaker said that the motion passed 5-0."                       => "yyyyy"
+  "It passed 5-0. Time passed. The Speaker noted that the motion had passed 5-0." => "yyyyy"
   "It passed 5-0.\nMotion 2: Parks\nThe Speaker noted that Motion 1 had passed. It failed 0-5." => "yyyyy nnnnn"
-  "It passed 5-0. Parks came next. The Speaker said that the motion failed 0-5."                => "yyyyy nnnnn"
-  "The agenda was adopted 5-0. The Speaker said that the motion failed 0-5."                    => "yyyyy nnnnn"
+  "It passed 5-0. Parks came next. The Speaker said that the motion failed 0-5."  => "yyyyy nnnnn"
+  "The Speaker said, “The motion passed 5-0.”"                                    => "yyyyy"
+  "The agenda was adopted 5-0. The Speaker said that the motion failed 0-5."      => "yyyyy nnnnn"
 }

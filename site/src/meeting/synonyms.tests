@@ -77,6 +77,7 @@ test ballots {
   "The opposition boycotted it. All members were present. It passed unanimously." => "yyyyy"
   "Wu boycotted the meeting. It passed unanimously."                         => "yyyy?"
   "The opposition's motion to boycott the fair passed unanimously."          => "yyyyy"
+  "It passed unanimously. One ballot was blank."                             => "?????"
   "It passed unanimously. Wu cast a blank ballot."                           => "yyyyX"
   "It passed unanimously.\nAbsences: Wu"                                     => "yyyy-"
   "It passed unanimously, with no absences."                                 => "yyyyy"

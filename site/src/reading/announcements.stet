@@ -29,7 +29,7 @@ pub fn find_announcement(clause: Clause) -> Announcement? {
   verb = try clause.pieces.find_where(piece => piece.cue() == :speech)
   if clause.at(verb).key is not "said" | "noted" { return none }
 
-  start = clause.skip(verb, 1, piece => piece.key == "that")
+  start = clause.skip(verb, 1, piece => piece.key == "that" or piece.kind == :mark)
   words = Clause { pieces: clause.pieces[start..] }
   if not is_plainly_put(words) { return none }
 

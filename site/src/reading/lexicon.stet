@@ -17,7 +17,8 @@ pub type Lexicon {
 // has one of them overrules it.
 const fixed_phrases: List<(Text, Cue)> = [
   ("Chief Whip", :title), ("blank ballot", :no_vote), ("blank ballots", :no_vote),
-  ("blank vote", :no_vote), ("blank votes", :no_vote),
+  ("blank vote", :no_vote), ("blank votes", :no_vote), ("ballot was blank", :no_vote),
+  ("ballots were blank", :no_vote),
 ]
 
 pub fn Lexicon.new(members: [Member], phrasebook: Phrasebook) -> Lexicon {

@@ -116,15 +116,22 @@ fn stands_as_tally(clause: Clause, at: Int) -> Bool {
 
 const labels: List<Text> = [
   "article", "articles", "art", "section", "sections", "sec", "clause", "paragraph", "chapter",
-  "part", "page", "pages", "rule", "resolution", "ordinance", "bylaw", "annex", "appendix",
-  "schedule", "table", "form", "case", "number", "route", "line", "lot", "zone", "phase", "grades",
-  "ages", "aged", "years", "§", "#",
+  "page", "pages", "number", "grades", "ages", "aged", "§", "#",
 ]
 
-// Finds "Article 3-2" and "Art. 3-2".
+// "Resolution 3-2" is a name, but "the resolution 3-2" has a tally.
+const numbered_things: List<Text> = [
+  "resolution", "ordinance", "bylaw", "rule", "part", "annex", "appendix", "schedule", "table",
+  "form", "case", "route", "line", "lot", "zone", "phase",
+]
+
+// Finds "Article 3-2", "Art. 3-2" and "Route 5-0".
 fn is_after_label(clause: Clause, at: Int) -> Bool {
-  label = clause.at(clause.skip(at, -1, piece => piece.key == "."))
-  labels.has(label.key.cut_last(' ').1 else label.key)
+  place = clause.skip(at, -1, piece => piece.key == ".")
+  label = clause.at(place)
+  word = label.key.cut_last(' ').1 else label.key
+  labels.has(word)
+    or (numbered_things.has(word) and (label.kind != :word or clause.at(place - 1).is_outcome()))
 }
 
 // Finds "approved the budget 3-2". A name with no article, or a word after "for", is likelier to be
@@ -133,7 +140,9 @@ fn is_after_object(clause: Clause, at: Int) -> Bool {
   if not clause.pieces[..at].any(piece => piece.is_outcome()) { return false }
 
   previous = clause.at(at - 1)
-  if previous.count() is not none { return clause.at(at - 2).is_question() }
+  if previous.count() is not none {
+    return clause.at(at - 2).is_question() or is_after_label(clause, at - 1)
+  }
 
   lead = clause.skip(
     at,
