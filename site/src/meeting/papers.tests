@@ -94,6 +94,7 @@ test ballots {
   "Lin moved to adopt the agenda. It passed 4-1. Wu opposed the motion."     => "yyyyN"
   "Wu recused himself. The agenda was adopted 5-0. It passed 4-0."           => "yyyyy yyyyX"
   "Wu said he would abstain. The agenda was adopted. It passed unanimously." => "????? ?????"
+  "It passed 5-0 and the minutes were approved 4-1, with Wu opposed."        => "yyyyy yyyyN"
   "Wu abstained. The minutes were approved unanimously."                     => "?????"
 }
 

@@ -1,5 +1,6 @@
 // Splits a sentence's pieces into clauses, each of which is about one question at most.
 import ./exceptions { exception_at }
+import ./papers { papers_in }
 import ./pieces { Clause, Piece }
 
 pub fn split_clauses(pieces: [Piece]) -> List<Clause> {
@@ -23,6 +24,7 @@ fn starts_new_clause(sentence: Clause, start: Int, at: Int) -> Bool {
       next = sentence.at(sentence.skip(at, 1, piece => piece.is_name() or piece.key is "," | "and"))
       (next.kind != :mark or next.key is ":" | "-" | "'") and exception_at(sentence, at + 1) is none
     }
+    "and" if has_paper_after_result(sentence, start, at) => true
     "," | "and" | "but" => {
       outcome = sentence.skip(at, 1, leads_to_outcome)
       if not sentence.at(outcome).is_outcome() { return false }
@@ -38,6 +40,14 @@ fn starts_new_clause(sentence: Clause, start: Int, at: Int) -> Bool {
     }
     else => false
   }
+}
+
+// Finds the joint of "the motion passed and the minutes were approved".
+fn has_paper_after_result(sentence: Clause, start: Int, joint: Int) -> Bool {
+  opening = Clause { pieces: sentence.pieces[joint + 1..].first_items(3) }
+  not papers_in(opening).is_empty()
+    and sentence.pieces[start..joint].any(piece => piece.is_outcome())
+    and sentence.pieces[joint..].any(piece => piece.is_outcome())
 }
 
 fn leads_to_outcome(piece: Piece) -> Bool {
