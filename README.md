@@ -29,7 +29,7 @@ The reader goes by phrases and a few rules of word order, and doesn't understand
 - **From an underlined sentence on, a member whom it names is no longer known to be in the room,** until the minutes place them again or name them as voting or abstaining. That covers a vote in the sentence just before it. "Unanimously" then gives them no vote, and a note cites the sentence. The others' votes are still deduced, and so is theirs where a tally leaves one possibility.
   - An absent member stays absent, and a silent chair stays silent. If that chair is relieved, the doubt takes effect.
   - Being named in a vote that was taken before the sentence doesn't end the doubt.
-  - A headcount may have them in or out. If it has them out, it's a hint on the vote beside it.
+  - A headcount may have them in or out. If it has them out, or a second roll leaves them off, it's a hint on the vote beside it.
   - A harmless sentence, such as "Chen seconded the motion", costs the same until you add its words to "Means nothing".
 - **"Unanimously" is a tally.** It means that everyone known to be in the room voted alike, apart from those named as abstaining or not voting. "Without objection" counts nobody. If your council uses the word loosely, add it to "No vote was counted" under Phrases.
   - It's no tally in "almost unanimously", "did not pass unanimously" or "for lack of a unanimous vote". Beside a count, it only says that nobody was on the other side, but "with no abstentions" or "with none opposed" takes nothing from it.

@@ -35,7 +35,7 @@ pub type Doorkeeper {
   unlisted: Map<Int, Int> = Map(),
   // These are kept by member. A silent chair's has no effect until they're relieved.
   lapses: Map<Int, Lapse> = Map(),
-  // A headcount may show that some of the unconfirmed are out, which no tally may then overrule.
+  // A headcount or a roll may have some of the unconfirmed out, which no tally may then overrule.
   uncounted: Hint? = none,
 }
   // A member's whereabouts are never in question without a flag that says why.
@@ -176,9 +176,10 @@ pub fn Doorkeeper.last_known(self, member: Int) -> Place {
 // lists by mistake.
 pub fn Doorkeeper.hear_roll(edit self, people: [Who], sentence: Int) {
   listed_twice = people.filter(who => who is :member(member) and @was_just_absent(member, sentence))
-  @note_unlisted(people, sentence)
+  is_fresh = @is_fresh_roll(people)
   @note(:present, people, sentence)
   @note(:maybe_left, listed_twice, sentence)
+  if is_fresh { @note_unlisted(people, sentence) }
 }
 
 fn Doorkeeper.was_just_absent(self, member: Int, sentence: Int) -> Bool {
@@ -186,19 +187,27 @@ fn Doorkeeper.was_just_absent(self, member: Int, sentence: Int) -> Bool {
   last.change == :absent and sentence - last.sentence <= 1
 }
 
-// A list that has someone who was already inside is a fresh roll, so the rest may have gone. They
-// aren't flagged yet, since the next line may well account for them.
-fn Doorkeeper.note_unlisted(edit self, people: [Who], sentence: Int) {
-  is_fresh = people.any(
-    who => who is :member(member)
-      and @last_known(member).whereabouts == :inside
-      and not @unlisted.has(member)
-  )
-  if not is_fresh { return }
+// A list that has someone who was already inside is a fresh roll, so the rest may have gone.
+fn Doorkeeper.is_fresh_roll(self, people: [Who]) -> Bool {
+  sure_members(people)
+    .any(member => @last_known(member).whereabouts == :inside and not @unlisted.has(member))
+}
 
+// They aren't flagged yet, since the next line may well account for them.
+fn Doorkeeper.note_unlisted(edit self, people: [Who], sentence: Int) {
+  var unconfirmed = List<Int>()
   for member, place in @room.places {
-    if place.whereabouts == :inside and not people.has(:member(member)) {
-      @unlisted[member] = sentence
+    if people.has(:member(member)) { continue }
+    if place.whereabouts == :inside { @unlisted[member] = sentence }
+    if place.whereabouts == :unconfirmed { unconfirmed.push(member) }
+  }
+
+  if not unconfirmed.is_empty() {
+    @uncounted = Hint {
+      choice: :no_vote,
+      sentence,
+      count: u16(unconfirmed.size),
+      among: unconfirmed,
     }
   }
 }

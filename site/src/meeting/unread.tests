@@ -27,7 +27,12 @@ test "“unanimously” gives no vote to a member who is named in an underlined 
 expect graded_on_fares(three_motions("Councilor Wu thanked the staff."))
   == ("yyyyy yyyyN yyyyy", [])
 
-test "that covers the vote in the sentence before" {
+test "a member's party is no more than debate" {
+  speaker = each("Wu (Green Terrace)", "Wu, of Green Terrace,")
+  expect graded_on_fares("{speaker} spoke. {unanimous}") == ("yyyyy", [])
+}
+
+test "the doubt covers the vote in the sentence before" {
   expect graded_on_fares("{unanimous} Councilor Wu was not in the room for the vote.")
     == ("yyyy?", [(:note, 4)])
 }
@@ -87,13 +92,15 @@ test after_wu_exits {
   "It passed unanimously, with an abstention."           => ("?????", [(:unclear, 4)])
 }
 
-// A headcount may have Wu in or out, but no tally overrules it.
+// A headcount or a roll may have Wu in or out, but no tally overrules it.
 test after_wu_exits {
-  "Five members were present. It passed 5-0."              => ("yyyyy", [])
-  "Four members were present. It passed unanimously."      => ("yyyy?", [(:note, 3)])
-  "Four members were present. Wu returned. It passed 5-0." => ("yyyyy", [])
-  "Four members were present. It passed 5-0."              => ("?????", [(:unclear, 4)])
-  "It passed 5-0, with one member absent."                 => ("?????", [(:unclear, 4)])
+  "Present: Lin, Chen, Huang, Tsai. It passed unanimously." => ("yyyy?", [(:note, 3)])
+  "Present: Lin, Chen, Huang, Tsai. It passed 5-0."         => ("?????", [(:unclear, 4)])
+  "Five members were present. It passed 5-0."               => ("yyyyy", [])
+  "Four members were present. It passed unanimously."       => ("yyyy?", [(:note, 3)])
+  "Four members were present. Wu returned. It passed 5-0."  => ("yyyyy", [])
+  "Four members were present. It passed 5-0."               => ("?????", [(:unclear, 4)])
+  "It passed 5-0, with one member absent."                  => ("?????", [(:unclear, 4)])
 }
 
 test "an underlined sentence hides no other doubt" {

@@ -10,7 +10,9 @@ pub fn may_be_missed(reading: Reading) -> Bool {
   sentence = Clause { pieces: reading.passages.flat_map(passage => passage.clause.pieces) }
   sentence.pieces.any(names_a_member)
     and not sentence.pieces.any(piece => piece.kind is :cue(:speech | :ignored))
-    and not reading.passages.all(passage => is_only_debate(passage.clause))
+    and not reading.passages.all(
+      passage => is_only_debate(passage.clause) or gives_a_party(passage.clause)
+    )
 }
 
 // Returns the members whom an underlined sentence names, with all who share a name that's in it.
@@ -30,13 +32,19 @@ fn names_a_member(piece: Piece) -> Bool { piece.kind is :name(:member(_) | :one_
 
 // Finds "Wu thanked the staff", and not "Wu thanked the staff and went home".
 fn is_only_debate(clause: Clause) -> Bool {
-  speaker = clause.pieces.find_where(piece => piece.is_name()) else return false
-  clause.at(speaker).who() != :outsider
-    and speaks(clause, speaker)
-    and every at in 0..clause.pieces.size {
-      not is_other_deed(clause, at)
-        and (not names_a_member(clause.at(at)) or has_part_in_debate(clause, at))
-    }
+  has_speaker = any at, piece in clause.pieces {
+    piece.who() is not (none | some(:outsider)) and speaks(clause, at)
+  }
+
+  has_speaker and every at in 0..clause.pieces.size {
+    not is_other_deed(clause, at)
+      and (not names_a_member(clause.at(at)) or has_part_in_debate(clause, at))
+  }
+}
+
+// Finds the aside of "Wu (Green Terrace)".
+fn gives_a_party(clause: Clause) -> Bool {
+  clause.pieces is [name, party] and name.is_name() and party.is_group
 }
 
 fn is_debating(piece: Piece) -> Bool {
@@ -50,7 +58,12 @@ fn is_adverb(piece: Piece) -> Bool {
 fn is_in_list(piece: Piece) -> Bool { piece.is_name() or piece.key is "," | "and" | "the" }
 
 fn speaks(clause: Clause, name: Int) -> Bool {
-  is_debating(clause.at(clause.skip(name, 1, piece => is_in_list(piece) or is_adverb(piece))))
+  verb = clause.skip(
+    name,
+    1,
+    piece => is_in_list(piece) or is_adverb(piece) or piece.is_group or piece.key == "of",
+  )
+  is_debating(clause.at(verb))
 }
 
 // A member may also be thanked or questioned, or have their motion spoken of.
@@ -63,10 +76,14 @@ fn has_part_in_debate(clause: Clause, name: Int) -> Bool {
 fn is_other_deed(clause: Clause, at: Int) -> Bool {
   piece = clause.at(at)
   if is_debating(piece) or is_adverb(piece) { return false }
+  if (piece.key, clause.at(at + 1).key) == ("way", "out") { return true }
 
   lead = clause.at(clause.skip(at, -1, is_adverb))
   if lead.key is "" | "before" | "after" | "while" | "without" | "upon" | "," {
-    if piece.key.ends_with("ing") and piece.key is not "during" | "regarding" { return true }
+    if piece.key.ends_with("ing")
+        and piece.key is not "during" | "regarding" | "following" | "asking" {
+      return true
+    }
   }
 
   is_verb = piece.key.cut(' ').0.ends_with("ed")

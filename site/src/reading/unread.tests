@@ -20,7 +20,13 @@ const debate: List<Text> = [
 ]
 
 test "debate isn't underlined" {
-  speaker = each("Councilor Wu", "Councilors Wu and Lin", "At 10:20, Councilor Chen")
+  speaker = each(
+    "Councilor Wu",
+    "Councilors Wu and Lin",
+    "At 10:20, Councilor Chen",
+    "Following the debate, Wu",
+    "The Mayor spoke and Wu",
+  )
   text = "{speaker} {each(debate)}."
   expect (text, is_underlined(text)) == (text, false)
 }
@@ -36,6 +42,7 @@ test "a sentence that says more than that is underlined" {
     ", and she quietly slipped away",
     "; Lin exited",
     " as Lin fled",
+    " on his way out",
     " in Lin's absence",
     " on behalf of Lin",
   )
