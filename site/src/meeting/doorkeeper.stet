@@ -46,6 +46,10 @@ pub type Doorkeeper {
       }
     }
   }
+  // An absence is no doubt for a roll call to end.
+  claim every member, place in @room.places {
+    if place.whereabouts == :outside { not @lapses.has(member) }
+  }
 
 pub fn Doorkeeper.new(member_count: Size) -> Doorkeeper { Doorkeeper { room: Room(member_count) } }
 
@@ -59,7 +63,6 @@ pub fn Doorkeeper.note(edit self, change: Change, people: [Who], sentence: Int) 
   if change is :chair | :silent_chair {
     candidates = candidates_among(people, everyone)
     is_same = candidates is [only] and @room.places[only].whereabouts == :chairing
-
     @chair = if candidates is [only] { only } else { none }
     if @chair is some(member) { _ = @lapses.swap_remove(member) }
 
@@ -99,6 +102,15 @@ fn Doorkeeper.relieve_chair(edit self) {
 // Casts a doubt that a roll call would end. It doesn't lighten a graver one.
 pub fn Doorkeeper.lose_sight(edit self, change: Change, members: [Int], sentence: Int) {
   proved require change is :unread | :maybe_left
+  claim @room.places.size == old @room.places.size
+
+  // It marks nobody absent, and whoever is absent stays so.
+  claim every member, place in @room.places {
+    (place.whereabouts == :outside) == (old @room.places[member].whereabouts == :outside)
+  }
+
+  // Nobody whom an underlined sentence names is still known to be in the room with a vote.
+  claim every member in members { @room.places[member].whereabouts != :inside }
 
   for member in members {
     before = copy @room.places[member]
@@ -115,6 +127,11 @@ pub fn Doorkeeper.lose_sight(edit self, change: Change, members: [Int], sentence
 // A doubt from the sentence `since` on isn't ended, since those members are the roll's exceptions,
 // or the ones that "all other members" are other than.
 fn Doorkeeper.call_roll(edit self, everyone: [Int], since: Int, sentence: Int) {
+  // A member who is recorded as absent stays absent.
+  claim every member, place in old @room.places {
+    if place.whereabouts == :outside { @room.places[member] == place }
+  }
+
   @move(:all_present, everyone, sentence)
   for member in everyone {
     lapse = copy @lapses.get(member) else continue

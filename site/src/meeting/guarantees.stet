@@ -104,3 +104,14 @@ pub proof fn absences_are_written(vote: Vote, member: Int) {
       naming.member != member or naming.choice == :no_vote
     })
 }
+
+// A member who is no longer known to be in the room isn't shown as absent for that, and gets no
+// vote from "unanimously".
+pub proof fn doubted_members_are_left_open(vote: Vote, member: Int) {
+  require 0 <= member < vote.room.places.size
+  require vote.room.places[member].whereabouts == :unconfirmed
+  claim vote.ballot(member) != :absent
+  claim if vote.reckoning.tally.unanimous_choice() is not none {
+    vote.ballot(member) is not :deduced(_)
+  }
+}

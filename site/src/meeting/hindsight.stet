@@ -57,6 +57,8 @@ pub fn doubt_early_presence(edit record: Record, arrivals: [(Int, Place)], sente
 // taken. What the figure's own sentence says of the room is left to `apply_hindsight`, and the end
 // of an absence for this vote is no change.
 pub fn doubt_changed_room(edit record: Record, room: Room, sentence: Int) {
+  claim if has_room_doubts(old record) { has_room_doubts(record) }
+
   taken = record.taken else return
   has_changed = any member, place in room.places {
     place.sentence != sentence

@@ -21,7 +21,7 @@ import ./hindsight {
 }
 import ./record { Hint, LosingOrder, Record, Taken }
 import ./teller { Teller, add_fact, add_hints, hints_about, read_dissents }
-import ./timeline { Stamp, doubt_times }
+import ./timeline { Stamp, with_time_doubts }
 import ./votes { Vote, settle }
 import ./written { has_room_doubts, is_as_written, is_in_doubt, is_out_of_order }
 
@@ -408,8 +408,7 @@ fn settle_all(records: [Record], stamps: [Stamp], order: LosingOrder) -> List<Vo
   for record in records.sorted_by(record => record.taken?.sentence else 0) {
     taken = record.taken else continue
     if record.outcome == :withdrawn and record.figures.is_empty() { continue }
-    doubts = record.doubts + doubt_times(stamps, record.question)
-    votes.push(settle(votes.size + 1, Record { ..record, doubts }, taken, order))
+    votes.push(settle(votes.size + 1, with_time_doubts(record, stamps), taken, order))
   }
 
   votes

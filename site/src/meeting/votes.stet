@@ -5,7 +5,8 @@ import ./flags { Flag, Problem }
 import ./record { Hint, LosingOrder, Naming, Record, Taken }
 import ./room { Room }
 import ./written {
-  has_full_list, is_as_written, is_contradiction, is_in_doubt, is_kept_or_flagged, is_seat_of,
+  has_full_list, has_lost_a_vote, is_as_written, is_contradiction, is_in_doubt, is_kept_or_flagged,
+  is_seat_of,
 }
 
 // Votes are numbered from 1, in the order in which they were taken. `sentence` has the tally.
@@ -45,12 +46,20 @@ pub type Vote {
   claim if @reckoning.tally.unanimous_choice() is not none and not @record.nameless.is_empty() {
     is_in_doubt(@flags)
   }
+  // Where a doubt about one member is all that costs them a vote, a note cites its sentence.
+  claim is_in_doubt(@flags) or every member, place in @room.places {
+    if has_lost_a_vote(member, place, @record, @reckoning.tally)
+        and place.sentence is some(sentence) {
+      @flags.has(Flag { problem: :unconfirmed(member), sentence })
+    }
+  }
   claim every hint in @record.hints { is_in_doubt(@flags) or has_room_for(hint, @reckoning) }
 
 pub fn settle(number: Int, take record: Record, taken: Taken, order: LosingOrder) -> Vote {
   claim result.number == number and result.record == old record and result.room == taken.room
   claim result.sentence
     == if result.record.figures.is_empty() { taken.sentence } else { result.record.figures[0].1 }
+  claim if is_in_doubt(result.record.doubts) { is_in_doubt(result.flags) }
   claim is_as_written(result.reckoning.tally, result.record, order)
   claim every entry in result.record.figures {
     is_kept_or_flagged(entry, result.reckoning.tally, result.flags, result.record, order)
@@ -153,6 +162,10 @@ fn check_list(record: Record, seats: [Seat], tally: Tally, choice: Choice) -> Fl
 }
 
 fn check_result(record: Record, tally: Tally, sentence: Int) -> List<Flag> {
+  claim if tally.unanimous_choice() is not none and not record.nameless.is_empty() {
+    is_in_doubt(result)
+  }
+
   if tally.unanimous_choice() is not none {
     return record.nameless.map(cited => Flag { problem: :unclear_voters, sentence: cited })
   }
@@ -167,6 +180,13 @@ fn check_result(record: Record, tally: Tally, sentence: Int) -> List<Flag> {
 
 // Notes each member to whom "unanimously" would have given a vote, were they known to be there.
 fn note_lost_votes(record: Record, room: Room, tally: Tally) -> List<Flag> {
+  claim every flag in result { flag.problem is :unconfirmed(_) }
+  claim every member, place in room.places {
+    if has_lost_a_vote(member, place, record, tally) and place.sentence is some(sentence) {
+      result.has(Flag { problem: :unconfirmed(member), sentence })
+    }
+  }
+
   side = tally.unanimous_choice() else return []
   if record.namings.any(naming => naming.choice == side and naming.is_in_full_list) { return [] }
 

@@ -149,6 +149,14 @@ pub spec fn has_full_list(record: Record, choice: Choice) -> Bool {
   any naming in record.namings { naming.choice == choice and naming.is_in_full_list }
 }
 
+// "Unanimously" would have given this member a vote, were they still known to be in the room.
+pub spec fn has_lost_a_vote(member: Int, place: Place, record: Record, tally: Tally) -> Bool {
+  side = tally.unanimous_choice() else return false
+  place.whereabouts == :unconfirmed
+    and not is_named(member, record.namings)
+    and not has_full_list(record, side)
+}
+
 // If anyone's whereabouts were in question at the vote, the record has a doubt to show for it.
 pub spec fn has_room_doubts(record: Record) -> Bool {
   taken = record.taken else return true
