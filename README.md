@@ -4,15 +4,6 @@ A web page that turns narrative council minutes, in English, into a voting table
 
 It's written in Stet, whose pages are experimental.
 
-## Open questions for the owner
-
-Each of these can give a member a wrong vote with no flag. The spec doesn't settle them, so they're left as they were built.
-
-- **Should an underlined sentence hold back deduction?** "Wu slipped away", "Tsai followed" and "Wu declined to vote" are only underlined, so a unanimous vote still gives that member a Yes. Words that name nobody, such as "one absence" or "a blank ballot", aren't even underlined. Holding back would be safer, but every "Wu thanked the staff" would then do it too.
-- **Should clock times be compared?** "Wu arrived at 11:00", written above a vote that was taken at 10:00, counts Wu in that vote. It would take a rule for "a.m.", "p.m." and votes that have no time.
-- **Are "Mr. Wu" and "Dr. Wu" the member Wu?** They're taken to be, so a resident with that name can put an absent member in the room. "Chief Whip Wu" is taken for an official, whose departure changes nothing. The alternative is to flag every family name that lacks "Councilor".
-- **Is every result a vote on the motion?** "The agenda was adopted", a panel's or a commission's result, and one in a quotation that runs over several sentences all go to the motion on the floor. The alternative is to take only a result that says "motion" or "it", which would lose "The budget was adopted".
-
 ## Using it
 
 1. Click **Paste new minutes**, paste one meeting, and list the whole council under **Roster**.
@@ -62,11 +53,21 @@ The reader goes by phrases and a few rules of word order, and doesn't understand
 - **Those who leave together are all absent,** as in "Wu left, followed by Tsai", "left with Tsai" or "as did Tsai". Arrivals, absences and named votes are read the same way. Any other member who is named after a departure in its sentence, as in "left after a word with Tsai", is flagged unless the sentence gives them something else to do. A departure by a caucus, a party or the opposition is flagged like one by two unnamed members, and so is its absence. An official's own departure changes nothing.
   - A flagged member holds back deduction until the minutes place them again by name. After a group's departure that's every member, since the roster's parties aren't used to guess who went, but there a roll call will do.
   - A group is known by a word such as "caucus", "party", "bloc" or "the opposition", or by a party's name on the roster.
-  - "Tsai followed" in a sentence of its own isn't read, and is only underlined.
+  - "Tsai followed" in a sentence of its own isn't read, and so is underlined.
   - Tsai is taken to have stayed, with no flag, in "After a word with Tsai, Wu left" and in "The Mayor left after answering Tsai". So is a member who is named only after the sentence has gone on to a result.
 - **"Dissenting" and "dissented" record no vote on a question that failed,** since clerks use them for either side. The sentence is flagged as unclear, and nothing is deduced, even where the tally would show which side was meant. That covers a count such as "one dissenting" too. When the question passed, they mean No. If no result is stated, they mean No unless the tally is like 1-4 or 2-2. "Opposed" and "against" always mean No.
   - "Wu dissented", before any result, flags the coming vote as unclear. If it stands apart from a result and no question is open, it flags that last vote.
 - **A list with a name on each line reads as it would on one line,** and is shown and cited that way, without its bullets or numbers. It follows a colon, as in "Noes:", and ends at the first line that holds anything but names. A blank line or a note in brackets doesn't end it. Unknown capitalized words are flagged as a name that isn't on the roster, unless they look like a heading such as "New Business".
+
+## Limits
+
+The first four can give a member a wrong vote with no flag.
+
+- "Mr. Wu" and "Dr. Wu" are the member Wu, so a resident with that name can put an absent member in the room.
+- A result in a quotation that runs over several sentences is taken for the council's.
+- Unknown words are only caught in a sentence that gave nothing else and reports no speech. "Wu said it was a farce and exited" isn't underlined. Nor does an underlined sentence reach a vote further back than the sentence before it.
+- A vote's time is only read from the sentence with its result or its tally.
+- A reload ends Undo.
 
 ## The rules that it keeps
 
@@ -81,6 +82,8 @@ These hold for every vote that the page shows, whatever attendance, names and fi
 - **A tally is never adjusted.** Each side has the first number that was read for it, whatever the names say. A later number that differs is flagged, and so is a score that could be read either way round. The sides are swapped only by your choice under Phrases.
 - **A vote that has no way of voting is flagged as a contradiction.** One that has a way is never said to conflict with its names or attendance, though it may be flagged for something else, such as a short list.
 - **A contradiction or an unclear flag stops all deduction in its vote,** and a note doesn't. Each of a vote's conflicts and doubts is among its flags, and each of those is in the meeting's list. Nothing is deduced while a member's whereabouts are "Unclear".
+- **An underlined sentence marks nobody absent,** and changes nothing for an absent member or a silent chair. Anyone else whom it names, and who was in the room, is then "No longer known". Such a member has no vote deduced from "unanimously", and where that's all that costs them one, a note cites the sentence. Finding those sentences, the vote before them and the point where the doubt ends is only tested.
+- **Nothing is deduced in a vote whose time contradicts its written place** among the arrivals and departures of its meeting, and the vote is flagged. Reading the times, and the event that each belongs to, is only tested.
 - **Every ballot has a citation.** The first is the sentence that names the member, or for an absence or a silent chair the one that placed them, or else the one with the tally or the result. A deduction also cites every sentence in the vote's record, and each that placed a member.
 - **The export has one row for each member in each vote,** with that member's name, party, vote and basis, and the number and text of their first citation.
 - Whoever is read as absent or leaving is put out of the room. Neither a guess nor "all members were present" marks an absent member present. An amendment is attached only to an earlier question.
@@ -91,8 +94,9 @@ A hint is no part of a way of voting, so a vote that has no room for one is flag
 
 ### Only tested
 
-- **Reading the text:** names, tallies, arrivals and departures, which vote a sentence is about, who was in the room at that point, and which motion an amendment belongs to. So is every rule under "How it reads", as far as it's about words. The tests draw exceptions, committees' results, departures, dissents, lists, counts, hearsay and other occasions from many wordings, but other wordings may still be misread.
+- **Reading the text:** names, tallies, arrivals and departures, which vote a sentence is about, who was in the room at that point, and which motion an amendment belongs to. So is every rule under "How it reads", as far as it's about words. The tests draw exceptions, committees' results, departures, dissents, lists, counts, hearsay, other occasions, debate, clock times, the chair's results and adoptions of the agenda from many wordings, but other wordings may still be misread.
 - **Whole meetings.** The tests in meeting/rehearsal mix those wordings with latecomers, walkouts, amendments, unanimous votes and clerks' slips, for a council of five. They compare each ballot, tally, contradiction and citation with a search of every way of voting, and read both exported files back.
+- **How long a doubt or an absence for one vote lasts.** meeting/whereabouts.tests draws underlined sentences, walkouts, roll calls and changes of chair among votes, and compares each ballot and flag with a plain account.
 - That no deduction is missed, by trying every way that a small council could vote.
 - When the other flags are raised, such as a wrong headcount, an unknown name or a pass with no majority.
 - The export's other columns, the CSV and JSON text, the explanations, Undo, and all that the page draws.

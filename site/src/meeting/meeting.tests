@@ -158,3 +158,5 @@ test "a vote reads the same with a capital as without" {
   expect (letters(meeting), meeting.readings.size) == (letters(plain), plain.readings.size)
   expect meeting.votes[0].ballot(1) == :recorded(if word is "Yes" | "Aye" { :yes } else { :no })
 }
+
+expect ballots("{each("Mr.", "Dr.")} Wu left. It passed unanimously.") == ["y-yyy"]
