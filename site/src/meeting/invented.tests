@@ -78,6 +78,8 @@ const odd_words: List<Text> = [
   "who", "committee", "council", "in", "of", "on", "which", "where", "voted", "it", "followed by",
   "as did", "the opposition", "left", "dissenting", "Noes:\n", "\n1.", "林", "：", "said",
   "n't", "last year", "both", "items", "until", "at", "without", "them", "\nMotion 2\n",
+  "10:00", "11am", "p.m.", "noon", "the agenda", "minutes", "Speaker", "noted", "spoke", "exited",
+  "for this vote", "all other members were present", "boycotted", "absence", "blank ballot", "an",
 ]
 
 fn expect_real_citations(meeting: Meeting) {
@@ -104,4 +106,10 @@ test "a jumble of joining words never stops the reader" (picks: List<u8>, taught
   if (taught, words.last()) is (some(cue), some(word)) { phrasebook.teach(cue, word) }
 
   expect_real_citations(reconstruct(words.join(" "), members, phrasebook))
+}
+
+test "a comma that's taught as a title doesn't stop the reader" {
+  var phrasebook = Phrasebook()
+  phrasebook.teach(:official, ",")
+  expect reconstruct("but ,", members, phrasebook).votes.is_empty()
 }
