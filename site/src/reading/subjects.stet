@@ -144,7 +144,7 @@ pub fn trailing_list(clause: Clause, from: Int) -> NameList? {
   names = clause.pieces[list.first..=list.last]
   var size = names.find_where(piece => piece.who() == :everyone) else names.size
   if names.find_where(piece => piece.key == ",") is some(comma)
-      and names[comma + 1].key == "and"
+      and names.get(comma + 1)?.key == "and"
       and clause.at(list.last + 1).kind != :mark {
     size = min(size, comma)
   }
