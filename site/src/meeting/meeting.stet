@@ -151,8 +151,9 @@ fn Clerk.follow(edit self, reading: Reading, passage: Passage) {
   }
 
   is_committees = has_vote and @teller.stays_with_committee(passage, number)
+  first_result = passage.findings.find_where(is_result)
   var question: Int? = none
-  for finding in passage.findings {
+  for place, finding in passage.findings {
     @stamp(none, movement_times(reading, passage, finding), number)
     match finding.statement {
       :attendance(_, people) if passage.is_roll(finding) => @doorkeeper.hear_roll(people, number)
@@ -191,7 +192,7 @@ fn Clerk.follow(edit self, reading: Reading, passage: Passage) {
         }
 
         @note_vote(question else continue, fact, number)
-        if is_result(finding) { @stamp(question, result_times(reading, passage), number) }
+        if place == first_result { @stamp(question, result_times(reading, passage), number) }
       }
     }
   }
@@ -354,7 +355,6 @@ fn Clerk.recall_absences(edit self, passage: Passage, described: Int?, sentence:
 
     hints = hints_about(people, :no_vote, sentence)
     if edit @afterword is some(afterword) { afterword.extend(hints) }
-
     if looks_ahead(passage) { continue }
 
     is_about_all = reaches_other_votes(passage.clause, finding.at)
