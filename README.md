@@ -7,7 +7,7 @@ It's written in Stet, whose pages are experimental.
 ## Using it
 
 1. Click **Paste new minutes**, paste one meeting, and list the whole council under **Roster**.
-2. Read the marked minutes. Click a sentence to see how it was read, or to teach a phrase from it. **Phrases** has them all.
+2. Read the marked minutes. Click a sentence to see how it was read, or to teach a phrase from it. **Phrases** has the lists.
 3. Go through the stages: **Attendance**, **Motions**, **Flags** and the **Voting table**, where each cell opens its evidence.
 4. **Export** a CSV or JSON file, with a row for each member in each vote. An absence is exported as the vote "absent", with the basis "recorded".
 
