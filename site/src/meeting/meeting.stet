@@ -1,9 +1,11 @@
 // Goes through the minutes in order, and returns all that can be reconstructed from them.
 import ../counting/ballots { Ballot }
+import ../reading/business { read_reference }
 import ../reading/clock { is_result, movement_times, result_times }
 import ../reading/lexicon { Lexicon }
 import ../reading/name_lists { join_name_lists }
-import ../reading/pieces { Piece, Who, sure_members }
+import ../reading/pieces { Clause, Piece, Who, sure_members }
+import ../reading/promises { is_modal }
 import ../reading/reading { Passage, Reading, read_sentence }
 import ../reading/scope { is_for_one_vote, reaches_other_votes }
 import ../reading/statements { VoteFact }
@@ -179,6 +181,7 @@ fn Clerk.follow(edit self, reading: Reading, passage: Passage) {
       :hearsay(choice, people) => @teller.hear_say(
         @teller.just_described(@agenda, passage, reading.sentence),
         hints_about(people, choice, number),
+        @is_promised_for_later(passage.clause, finding.at),
       )
       :other_votes(choice, people) => @teller.general += hints_about(people, choice, number)
       :vote(stated) => {
@@ -198,6 +201,14 @@ fn Clerk.follow(edit self, reading: Reading, passage: Passage) {
   }
 
   @end_excusals(question, number)
+}
+
+// Finds "would abstain" while a motion is undecided, or before the number of one that's to come.
+fn Clerk.is_promised_for_later(self, clause: Clause, at: Int) -> Bool {
+  if not clause.pieces[..at].any(is_modal) { return false }
+  named = read_reference(Clause { pieces: clause.pieces[at..] })
+  @agenda.find_open(none) is not none
+    or (named?.number is not none and @agenda.find_numbered(named) is none)
 }
 
 fn Clerk.stamp(edit self, question: Int?, minutes: [Int], sentence: Int) {

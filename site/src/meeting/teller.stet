@@ -82,10 +82,13 @@ pub fn Teller.last_decided(self, agenda: Agenda, passage: Passage) -> Int? {
 }
 
 // What's said just after a vote is about that vote, and a word of standing aside is otherwise about
-// the business to come.
-pub fn Teller.hear_say(edit self, described: Int?, hints: [Hint]) {
+// the business to come. One that `reaches_on` is tried against both.
+pub fn Teller.hear_say(edit self, described: Int?, hints: [Hint], reaches_on: Bool) {
   if described is some(question) and edit @records.get(question) is some(record) {
-    if record.is_counted() { return add_hints(edit record, hints) }
+    if record.is_counted() {
+      add_hints(edit record, hints)
+      if not reaches_on { return }
+    }
   }
 
   @awaited += hints.filter(hint => hint.choice is :abstain | :no_vote)

@@ -5,13 +5,14 @@ import ./companions { is_about_a_group }
 import ./counts { count_before }
 import ./occasions { is_of_another_day }
 import ./pieces { Clause, Who }
+import ./promises { find_promises }
 import ./statements { Finding }
 import ./subjects { find_subject }
 import ./voting { is_denied }
 
 // `speakers` are those whom "he" or "she" would mean.
 pub fn read_hearsay(quoted: Clause, speakers: [Who]) -> List<Finding> {
-  var findings = read_attendance(quoted, :talk)
+  var findings = read_attendance(quoted, :talk) + read_promises(quoted, speakers)
   for at, piece in quoted.pieces {
     choice = piece.choice() else continue
 
@@ -30,6 +31,22 @@ pub fn read_hearsay(quoted: Clause, speakers: [Who]) -> List<Finding> {
   findings
 }
 
+// Reads "he would not vote" as a word of standing aside, like "he would abstain".
+pub fn read_promises(words: Clause, speakers: [Who]) -> List<Finding> {
+  find_promises(words).filter_map(promise => {
+    people: List<Who> = if words.at(promise.modal - 1).key != "i" {
+      voters_at(words, promise.modal, speakers)
+    } else if speakers.is_empty() {
+      [:someone]
+    } else {
+      speakers
+    }
+
+    if people.is_empty() or is_of_another_day(words, promise.at) { return none }
+    Finding { statement: :hearsay(:no_vote, people), at: promise.at }
+  })
+}
+
 fn voters_at(quoted: Clause, at: Int, speakers: [Who]) -> List<Who> {
   found = find_subject(quoted, at)
   if count_before(quoted, at) is not none or is_about_a_group(quoted, at, found) {
@@ -46,4 +63,12 @@ fn voters_at(quoted: Clause, at: Int, speakers: [Who]) -> List<Who> {
 pub fn speakers_in(clause: Clause) -> List<Who> {
   verb = clause.pieces.find_where(piece => piece.cue() == :speech) else return []
   find_subject(clause, verb)?.people else []
+}
+
+// Returns none unless the sentence reports speech, or opens with "he" or "she" and may go on with
+// it.
+pub fn speakers_of_sentence(sentence: Clause) -> List<Who>? {
+  is_speech =
+    sentence.at(0).key is "he" | "she" or sentence.pieces.any(piece => piece.cue() == :speech)
+  if is_speech { speakers_in(sentence) } else { none }
 }

@@ -6,7 +6,7 @@ import ./attendance { read_attendance }
 import ./business { read_proposal, read_reference, wording }
 import ./clauses { split_clauses, take_asides, take_quoted, take_talk }
 import ./committees { mark_committee_votes }
-import ./hearsay { read_hearsay, speakers_in }
+import ./hearsay { read_hearsay, read_promises, speakers_in, speakers_of_sentence }
 import ./lexicon { Lexicon }
 import ./marking { mark_pieces }
 import ./occasions { has_limit }
@@ -50,7 +50,9 @@ pub fn read_sentence(
   is_from_chair: Bool = false,
 ) -> Reading {
   var passages = List<Passage>(), gone = List<Who>(), announcement: Announcement? = none
-  for whole in split_clauses(mark_committee_votes(mark_pieces(sentence.text, lexicon))) {
+  pieces = mark_committee_votes(mark_pieces(sentence.text, lexicon))
+  promisers = speakers_of_sentence(Clause { pieces })
+  for whole in split_clauses(pieces) {
     var clause = whole
     asides = take_asides(edit clause)
     if announcement is none {
@@ -61,7 +63,7 @@ pub fn read_sentence(
     is_sequel = passages.any(
       earlier => earlier.findings.any(finding => finding.statement == :vote(:unanimous))
     )
-    passage = read_clause(sentence.text, clause, gone, is_sequel)
+    passage = read_clause(sentence.text, clause, gone, is_sequel, promisers)
     gone += leavers(passage.clause, passage.findings)
     is_on_roll = passage.findings.any(finding => finding.statement is :attendance(:present, _))
     passages.push(passage)
@@ -72,8 +74,15 @@ pub fn read_sentence(
 }
 
 // `gone` are those who left in the sentence's earlier clauses, and `is_sequel` says that one of
-// those had a unanimous vote.
-fn read_clause(text: Str, take clause: Clause, gone: [Who], is_sequel: Bool) -> Passage {
+// those had a unanimous vote. `promisers` are the speakers of a sentence that reports speech, in
+// which a promise may stand outside the words that follow "said".
+fn read_clause(
+  text: Str,
+  take clause: Clause,
+  gone: [Who],
+  is_sequel: Bool,
+  promisers: List<Who>?,
+) -> Passage {
   whole_wording = wording(text, clause, 0)
   talk = take_talk(edit clause)
   speakers = speakers_in(clause)
@@ -94,6 +103,7 @@ fn read_clause(text: Str, take clause: Clause, gone: [Who], is_sequel: Bool) -> 
   (reference, is_vote) = (read_reference(councils), is_surely_a_vote(councils, findings))
 
   quoted_at = clause.pieces.size
+  if promisers is some(people) { findings += read_promises(clause, people) }
 
   // The first word of a title such as "Funds left over" is taken for a stranger's name.
   findings += put_back(edit clause, proposed_words, [])

@@ -47,6 +47,7 @@ fn leads_to_noun(piece: Piece) -> Bool {
   is_of_all(piece)
     or piece.count() is not none
     or piece.key is "on" | "from" | "for" | "in" | "of" | "the" | "these" | "voting" | "remaining"
+      | "himself" | "herself" | "themselves"
 }
 
 fn is_of_all(piece: Piece) -> Bool {
