@@ -1,4 +1,5 @@
 // A council of five whose family names all differ, for tests that go from minutes to votes.
+import ../reading/unread { may_be_missed }
 import ../text/roster { parse_roster }
 import ./flags { Problem, Severity }
 import ./meeting { Meeting, reconstruct }
@@ -33,6 +34,16 @@ pub fn graded(meeting: Meeting) -> (Text, List<(Severity, Int)>) {
 
 pub fn graded_on_fares(business: Str) -> (Text, List<(Severity, Int)>) {
   graded(meeting_on_fares(business))
+}
+
+// The same, and then the sentences that are underlined.
+pub fn marked(meeting: Meeting) -> (Text, List<(Severity, Int)>, List<Int>) {
+  (ballots, flags) = graded(meeting)
+  (ballots, flags, meeting.readings.filter(may_be_missed).map(reading => reading.sentence.number))
+}
+
+pub fn marked_on_fares(business: Str) -> (Text, List<(Severity, Int)>, List<Int>) {
+  marked(meeting_on_fares(business))
 }
 
 pub fn pick(choices: [Text], drawn: u8) -> Text { choices[Int(drawn) % choices.size] }
