@@ -2,7 +2,19 @@ import ./council { small_lexicon }
 import ./marking { mark_pieces }
 
 fn clause_of(text: Str) -> Clause { Clause { pieces: mark_pieces(text, small_lexicon()) } }
-fn words(clause: Clause) -> Text { clause.pieces.map(piece => piece.key).join(" ") }
+
+const family_names: List<Text> = ["lin", "wu", "chen", "chen", "kao"]
+
+fn words(clause: Clause) -> Text {
+  clause.pieces
+    .map(piece => if piece.kind is :name(:member(member)) {
+      family_names[member]
+    } else {
+      piece.key
+    })
+    .join(" ")
+}
+
 fn split(text: Str) -> List<Text> { split_clauses(clause_of(text).pieces).map(words) }
 
 expect split("The amendment failed and the motion passed")

@@ -12,6 +12,9 @@ const openers: List<Text> = [
   "it", "vote", "votes", "voted", "voting", "in", "without", "despite", "over", "following",
 ]
 
+// This stands for a member's name in a piece's key, so that no rule can go by how it's spelled.
+const any_name = "<name>"
+
 type Marker { text: Str, tokens: [Token], lexicon: read Lexicon }
 
 // What was found at some token, and the place of the token after it.
@@ -23,7 +26,12 @@ pub fn mark_pieces(text: Str, lexicon: Lexicon) -> List<Piece> {
   var pieces = List<Piece>(), at = 0
   while at < tokens.size {
     Found { kind, end } = marker.piece_at(at)
-    key = tokens[at..end].map(token => token.key).join(" ")
+    key = if kind is :name(:member(_) | :one_of(_)) {
+      (keys_of(tokens[at..marker.after_titles(at)]) + [any_name]).join(" ")
+    } else {
+      keys_of(tokens[at..end]).join(" ")
+    }
+
     is_group = kind is :word | :proper and marker.is_group(at, end)
     pieces.push(Piece { kind, key, start: tokens[at].start, end: tokens[end - 1].end, is_group })
     at = end
@@ -32,6 +40,8 @@ pub fn mark_pieces(text: Str, lexicon: Lexicon) -> List<Piece> {
   mark_boycotts(edit pieces)
   mark_strangers(text, Clause { pieces })
 }
+
+fn keys_of(tokens: [Token]) -> List<Text> { tokens.map(token => token.key) }
 
 // A group's boycott is its walkout. One member's is only underlined.
 fn mark_boycotts(edit pieces: List<Piece>) {
@@ -145,17 +155,17 @@ fn Marker.may_be_verb(self, at: Int) -> Bool {
 
 // Finds the name that follows a title, after any further titles.
 fn Marker.titled_at(self, from: Int) -> Found? {
-  var at = from
-  loop {
-    match @lexicon.longest_match(@tokens[at..]) {
-      some((:cue(:title), size)) => at += size
-      some((:members(members), size)) => return Found {
-        kind: :name(one_of(members)),
-        end: at + size,
-      }
-      else => return @capitalized_at(at, has_title: true)
-    }
+  at = @after_titles(from)
+  match @lexicon.longest_match(@tokens[at..]) {
+    some((:members(members), size)) => Found { kind: :name(one_of(members)), end: at + size }
+    else => @capitalized_at(at, has_title: true)
   }
+}
+
+fn Marker.after_titles(self, from: Int) -> Int {
+  var at = from
+  while @lexicon.longest_match(@tokens[at..]) is some((:cue(:title), size)) { at += size }
+  at
 }
 
 fn Marker.capitalized_end(self, from: Int) -> Int {

@@ -26,6 +26,7 @@ pub data Score { first: u16, second: u16, third: u16? = none }
 // `proper` is for capitalized words that don't look like anyone's name.
 pub type Kind = name(Who) | cue(Cue) | count(u16) | score(Score) | proper | word | mark
 
+// A member's `key` has their titles, but not their name.
 // `start` and `end` are bytes of the sentence. `is_group` is for a caucus, a party or the
 // opposition, and `is_committees` says that the piece tells of a committee's vote, and not the
 // council's.

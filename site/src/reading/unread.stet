@@ -75,7 +75,7 @@ fn has_part_in_debate(clause: Clause, name: Int) -> Bool {
 // Finds the last words of "spoke and exited", "spoke before leaving" and "thanked Wu, who went".
 fn is_other_deed(clause: Clause, at: Int) -> Bool {
   piece = clause.at(at)
-  if is_debating(piece) or is_adverb(piece) { return false }
+  if is_debating(piece) or is_adverb(piece) or piece.is_name() { return false }
   if (piece.key, clause.at(at + 1).key) == ("way", "out") { return true }
 
   lead = clause.at(clause.skip(at, -1, is_adverb))
