@@ -2,7 +2,7 @@
 import ../text/cues { Cue }
 import ../text/phrases { Phrasebook }
 import ../text/roster { Member }
-import ../text/tokens { Token, phrase_key }
+import ../text/tokens { Token, phrase_key, tokenize }
 
 pub type Entry = members(List<Int>) | cue(Cue)
 
@@ -10,6 +10,7 @@ pub type Lexicon {
   entries: Map<Text, Entry> = Map(),
   family_names: Map<Text, List<Int>> = Map(),
   parties: Set<Text> = Set(),
+  first_words: Set<Text> = Set(),
   longest_key: Int = 0,
 }
 
@@ -24,10 +25,10 @@ const fixed_phrases: List<(Text, Cue)> = [
 pub fn Lexicon.new(members: [Member], phrasebook: Phrasebook) -> Lexicon {
   var lexicon = Lexicon { family_names: index_members(members, member => member.short_keys()) }
   lexicon.parties = Set.of(members.map(member => phrase_key(member.party)))
-  for (phrase, cue) in fixed_phrases { lexicon.entries[phrase_key(phrase)] = :cue(cue) }
+  for (phrase, cue) in fixed_phrases { lexicon.add_phrase(phrase, cue) }
 
   for cue in Cue.all {
-    for phrase in phrasebook.phrases(cue) { lexicon.entries[phrase_key(phrase)] = :cue(cue) }
+    for phrase in phrasebook.phrases(cue) { lexicon.add_phrase(phrase, cue) }
   }
 
   for key, found in index_members(members, member => member.full_keys()) {
@@ -36,6 +37,11 @@ pub fn Lexicon.new(members: [Member], phrasebook: Phrasebook) -> Lexicon {
 
   lexicon.longest_key = lexicon.entries.keys().map(key => key.size).max() else 0
   lexicon
+}
+
+fn Lexicon.add_phrase(edit self, phrase: Str, cue: Cue) {
+  @entries[phrase_key(phrase)] = :cue(cue)
+  if tokenize(phrase).first() is some(first) { _ = @first_words.add(first.key) }
 }
 
 fn index_members(members: [Member], keys_of: fn(Member) -> List<Text>) -> Map<Text, List<Int>> {
@@ -53,10 +59,21 @@ pub fn Lexicon.longest_match(self, tokens: [Token]) -> (Entry, Int)? {
   for at, token in tokens {
     key.add(token.key)
     if key.size > @longest_key { break }
-    if @entries.get(key) is some(entry) { longest = (entry, at + 1) }
+    if @entries.get(key) is some(entry) and not @is_chance_match(entry, tokens[..=at]) {
+      longest = (entry, at + 1)
+    }
   }
 
   longest
+}
+
+// A key has no spaces, but "loan" is not the member Lo An, and "Ye as" is not the phrase "yeas".
+fn Lexicon.is_chance_match(self, entry: Entry, tokens: [Token]) -> Bool {
+  first = tokens[0]
+  match entry {
+    :members(_) => tokens.size == 1 and not first.is_capitalized and first.key[0] is 'a'..='z'
+    :cue(_) => tokens.size > 1 and @family_names.has(first.key) and not @first_words.has(first.key)
+  }
 }
 
 pub fn Lexicon.is_party(self, key: Str) -> Bool { @parties.has(key) }

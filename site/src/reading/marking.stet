@@ -4,6 +4,7 @@ import ../text/roster { is_chinese }
 import ../text/tokens { Token, tokenize }
 import ./lexicon { Lexicon }
 import ./pieces { Clause, Kind, Piece, Score, Who }
+import ./subjects { looks_like_verb }
 
 // These have a capital only because they open a sentence, so they're no part of a name.
 const openers: List<Text> = [
@@ -75,6 +76,10 @@ fn Marker.is_group(self, at: Int, end: Int) -> Bool {
 
 fn Marker.piece_at(self, at: Int) -> Found {
   if (@quantified_at(at) else @score_at(at) else @known_at(at)) is some(found) { return found }
+  if not @namesakes_at(at).is_empty() and @capitalized_at(at, has_title: false) is some(found) {
+    return found
+  }
+
   if @count_at(at) is some((count, end)) { return Found { kind: :count(count), end } }
   if @absence_at(at) is some(kind) { return Found { kind, end: at + 1 } }
   if @key(at) is "he" | "she" | "they" { return Found { kind: :name(:someone), end: at + 1 } }
@@ -82,6 +87,36 @@ fn Marker.piece_at(self, at: Int) -> Found {
   if may_be_name and @capitalized_at(at, has_title: false) is some(found) { return found }
 
   Found { kind: if @tokens[at].is_word { :word } else { :mark }, end: at + 1 }
+}
+
+// Returns the members who have this token as their family name. One that's also a word, such as
+// "An" or "He", may owe its capital to opening the sentence.
+fn Marker.namesakes_at(self, at: Int) -> List<Int> {
+  key = @key(at)
+  members = @lexicon.with_family_name(key)
+  if members.is_empty() or @is_half_of_day(at) { return [] }
+  if not @opens_sentence(at) { return members }
+
+  is_a_word = openers.has(key) or key is "an" | "so" | "to" or numbers.value_of(key) is not none
+  if key is "he" | "she" | "they" or (is_a_word and not @may_follow_name(at + 1)) { return [] }
+  members
+}
+
+// A quotation opens one too, and so does a colon that isn't followed by a list.
+fn Marker.opens_sentence(self, at: Int) -> Bool {
+  match @key(at - 1) {
+    "\"" | "“" | "‘" => true
+    ":" => @tokens.get(at + 1)?.is_word == true and @key(at + 1) != "and"
+    else => @tokens[..at].all(token => not token.is_word or token.key.get(0) is some('0'..='9'))
+  }
+}
+
+fn Marker.may_follow_name(self, at: Int) -> Bool {
+  token = @tokens.get(at) else return true
+  if token.key == "," { return @tokens.get(at + 1)?.is_capitalized == true }
+  not token.is_word
+    or looks_like_verb(token.key)
+    or token.key is "and" | "as" | "was" | "had" | "then" | "also" | "said" | "spoke"
 }
 
 // Finds the words of "one absence", "with an absence" and "Absences:", but not of "in Wu's
@@ -134,6 +169,8 @@ fn Marker.known_at(self, at: Int) -> Found? {
   (entry, size) = try @lexicon.longest_match(@tokens[at..])
   end = at + size
   match entry {
+    // A name of one word is a family name too.
+    :members(_) if size == 1 and @lexicon.with_family_name(@key(at)) != @namesakes_at(at) => none
     :members(members) => Found { kind: :name(one_of(members)), end }
     :cue(:title) => @titled_at(end) else Found { kind: :name(:someone), end }
     :cue(:official) => Found { kind: :name(:outsider), end: @capitalized_end(end) }
@@ -184,7 +221,7 @@ fn Marker.capitalized_at(self, at: Int, has_title: Bool) -> Found? {
   if end == at { return none }
 
   words = @tokens[at..end]
-  namesakes = words.flat_map(word => @lexicon.with_family_name(word.key))
+  namesakes = List.filled_by(words.size, word => at + word).flat_map(word => @namesakes_at(word))
   if words.size == 1 and not namesakes.is_empty() {
     return Found { kind: :name(one_of(namesakes)), end }
   }

@@ -2,7 +2,7 @@
 import unicode
 
 import ../text/sentences { has_final_stop, starts_in_lower_case }
-import ../text/tokens { tokenize }
+import ../text/tokens { Token, tokenize }
 import ./exceptions { find_exceptions }
 import ./lexicon { Lexicon }
 import ./marking { mark_pieces }
@@ -90,7 +90,7 @@ fn Joined.take_lines(edit self, lines: [Text], lexicon: Lexicon) -> Int {
 fn read_item(line: Str, lexicon: Lexicon) -> Item {
   tokens = tokenize(line)
   var at = tokens.find_where(token => token.is_word) else tokens.size
-  if tokens.get(at + 1) is some(next) and is_numbering(tokens[at].key, next.key) {
+  if tokens.get(at + 1) is some(next) and is_numbering(tokens[at].key, next.key) and not starts_with_member(tokens[at..], lexicon) {
     at += 1 + (tokens[at + 1..].find_where(token => token.is_word) else 0)
   } else if line.starts_with("(") {
     at = 0
@@ -98,6 +98,13 @@ fn read_item(line: Str, lexicon: Lexicon) -> Item {
 
   text = line[tokens.get(at)?.start else 0..]
   Item { text, has_bullet: text.size < line.size, pieces: mark_pieces(text, lexicon) }
+}
+
+// "O Yi-chun" and "Xi." have no bullet or number.
+fn starts_with_member(tokens: [Token], lexicon: Lexicon) -> Bool {
+  is_alone = not tokens[1..].any(token => token.is_word)
+  lexicon.longest_match(tokens) is some((:members(_), _))
+    or (is_alone and not lexicon.with_family_name(tokens[0].key).is_empty())
 }
 
 // A word processor's hollow bullet is copied as the letter "o".

@@ -27,7 +27,16 @@ const words_after_verb: List<Text> = [
   "were", "by", "vote", "votes", "followed", "accompanied", "together", "along", "over",
 ]
 
+const irregular_verbs: List<Text> = [
+  "became", "began", "broke", "came", "cast", "chose", "could", "did", "drove", "fell", "felt",
+  "fled", "gave", "got", "hung", "kept", "led", "left", "let", "lost", "made", "put", "quit", "ran",
+  "rose", "sat", "set", "slept", "stood", "strode", "threw", "took", "tore", "went", "withdrew",
+  "withheld", "would",
+]
+
 pub fn is_helping_word(piece: Piece) -> Bool { helping_words.has(piece.key) }
+
+pub fn looks_like_verb(word: Str) -> Bool { word.ends_with("ed") or irregular_verbs.has(word) }
 
 pub fn find_subject(clause: Clause, at: Int) -> Subject? {
   if colon_after(clause, at) is some(colon) {

@@ -2,7 +2,7 @@
 // nothing. They may hide a departure or a vote.
 import ./pieces { Clause, Piece, members_among }
 import ./reading { Reading, people_in }
-import ./subjects { is_helping_word }
+import ./subjects { is_helping_word, looks_like_verb }
 
 pub fn may_be_missed(reading: Reading) -> Bool {
   if reading.passages.any(passage => not passage.findings.is_empty()) { return false }
@@ -86,16 +86,7 @@ fn is_other_deed(clause: Clause, at: Int) -> Bool {
     }
   }
 
-  is_verb = piece.key.cut(' ').0.ends_with("ed")
-    or is_helping_word(piece)
-    or irregular_verbs.has(piece.key.cut(' ').0)
+  is_verb = looks_like_verb(piece.key.cut(' ').0) or is_helping_word(piece)
   is_joined = lead.key is "," | "-" | "and" | "but" | "who" or clause.at(at - 1).key == "then"
   is_verb and (lead.is_name() or is_joined)
 }
-
-const irregular_verbs: List<Text> = [
-  "became", "began", "broke", "came", "cast", "chose", "could", "did", "drove", "fell", "felt",
-  "fled", "gave", "got", "hung", "kept", "led", "left", "let", "lost", "made", "put", "quit", "ran",
-  "rose", "sat", "set", "slept", "stood", "strode", "threw", "took", "tore", "went", "withdrew",
-  "withheld", "would",
-]

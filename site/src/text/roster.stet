@@ -66,11 +66,13 @@ pub fn Member.full_keys(self) -> List<Text> {
   forms.map(form => phrase_key(form))
 }
 
-// Returns the keys of the words that could be the family name. One with a hyphen is a given name.
+// Returns the keys of the words that could be the family name. One with a hyphen is a given name,
+// unless both have one, as in "Ou-yang Hui-ju".
 pub fn Member.short_keys(self) -> List<Text> {
   words = @name_words()
   ends = words.first_items(1) + words.last_items(1)
-  ends.filter(word => not word.has('-')).map(word => phrase_key(word))
+  is_compound = words.size > 1 and ends.all(word => word.has('-'))
+  ends.filter(word => is_compound or not word.has('-')).map(word => phrase_key(word))
 }
 
 // Returns the roster's text with another spelling on the line of the member who has this name.
