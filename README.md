@@ -28,6 +28,7 @@ The reader goes by phrases and a few rules of word order, and doesn't understand
 - **No vote is deduced against a hint.** A hint is a vote with no name ("the Speaker voted against", "an abstention", "one not voting"), a vote that's only spoken of ("The Speaker noted that Wu abstained"), or one on "all items" or "the next item". It records nothing, but the vote is flagged if it has no room for it. A word of standing aside before a vote lasts until the motion is decided, and one on other items is tried against every vote.
 - **A member who says that they will stand aside is a hint of someone not voting.** The words are "would" or "will" with "recuse", "not vote", "not be voting" or "not take part in the vote". "Would not vote for it" and "would vote against it" are only opinions.
   - Just after a vote, such a word or "would abstain" is tried against that vote. It goes on to later ones if the motion is still undecided, or if it gives the number of a motion that's to come.
+- **A sentence is read alike whichever member it names,** in full or by a family name that's theirs alone. The length of a name doesn't decide whether a line is taken for wrapped text.
 - **A few words are known without being listed under Phrases,** unless you give them another meaning there. "One absence" is "one member absent", a blank ballot is someone not voting, and "Chief Whip Wu" is the member. A group's boycott is its walkout, and also holds back a vote in the sentence before. One member's boycott is only underlined.
 - **A tally may follow what was approved,** as in "approved the budget 3-2". There's none in "approved Article 3-2" or "for 2-3 years".
 - **A result that the chair "said" or "noted" is a result.** The chair is the member who last took the chair, or else "the Speaker" or "the Chair". From anyone else it's talk, and so is the chair's mention of a vote that's over.

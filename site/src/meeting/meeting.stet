@@ -3,6 +3,7 @@ import ../counting/ballots { Ballot }
 import ../reading/business { read_reference }
 import ../reading/clock { is_result, movement_times, result_times }
 import ../reading/lexicon { Lexicon }
+import ../reading/marking { with_stock_names }
 import ../reading/name_lists { join_name_lists }
 import ../reading/pieces { Clause, Piece, Who, sure_members }
 import ../reading/promises { is_modal }
@@ -98,7 +99,11 @@ pub fn reconstruct(
 
   lexicon = Lexicon(members, phrasebook)
   var clerk = Clerk { doorkeeper: Doorkeeper(members.size) }, readings = List<Reading>()
-  for sentence in split_sentences(join_name_lists(minutes, lexicon)) {
+  joined = join_name_lists(minutes, lexicon)
+  for sentence in split_sentences(
+    joined,
+    with_stock_names: text => with_stock_names(text, lexicon),
+  ) {
     reading = clerk.read(sentence, lexicon)
     for passage in reading.passages { clerk.follow(reading, passage) }
     clerk.look_back(reading)

@@ -146,3 +146,14 @@ test "giving all the members other names changes no ballot, flag or underline" (
 
   expect (names, lines, read_with(names, lines)) == (names, lines, read_with(plain_names, lines))
 }
+
+test "a long name doesn't run a line on into the next, and a short one doesn't end in an initial" {
+  name = each("Saidhai Tahovecahe Istandaan", "Wang I", "Lin Hon")
+  minutes = """
+    All members were present.
+    Councilor {name} presented the report
+    Chen left. It passed 2-1, with a No from {name}. Wu left.
+    """
+  members = parse_roster("{name}\nChen Kuan-yu\nWu Tsung-han").members
+  expect reconstruct(minutes, members).readings.size == 5
+}

@@ -42,6 +42,27 @@ pub fn mark_pieces(text: Str, lexicon: Lexicon) -> List<Piece> {
   mark_strangers(text, Clause { pieces })
 }
 
+// Returns the text with the same whole name, or the same family name, for every member.
+pub fn with_stock_names(text: Str, lexicon: Lexicon) -> Text {
+  tokens = tokenize(text)
+  marker = Marker { text, tokens, lexicon }
+  var renamed = "", reached = 0, at = 0
+  while at < tokens.size {
+    Found { kind, end } = marker.piece_at(at)
+    if kind is :name(:member(_) | :one_of(_)) {
+      name = marker.after_titles(at)
+      is_whole = lexicon.longest_match(tokens[name..]) is not none
+      renamed.add(text[reached..tokens[name].start])
+      renamed.add(if is_whole { "Lin Mei-hua" } else { "Lin" })
+      reached = tokens[end - 1].end
+    }
+
+    at = end
+  }
+
+  renamed + text[reached..]
+}
+
 fn keys_of(tokens: [Token]) -> List<Text> { tokens.map(token => token.key) }
 
 // A group's boycott is its walkout. One member's is only underlined.

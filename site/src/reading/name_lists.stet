@@ -90,7 +90,9 @@ fn Joined.take_lines(edit self, lines: [Text], lexicon: Lexicon) -> Int {
 fn read_item(line: Str, lexicon: Lexicon) -> Item {
   tokens = tokenize(line)
   var at = tokens.find_where(token => token.is_word) else tokens.size
-  if tokens.get(at + 1) is some(next) and is_numbering(tokens[at].key, next.key) and not starts_with_member(tokens[at..], lexicon) {
+  if tokens.get(at + 1) is some(next)
+      and is_numbering(tokens[at].key, next.key)
+      and not starts_with_member(tokens[at..], lexicon) {
     at += 1 + (tokens[at + 1..].find_where(token => token.is_word) else 0)
   } else if line.starts_with("(") {
     at = 0
