@@ -1,6 +1,9 @@
 // The everyday business of a meeting costs nobody a vote, and places nobody.
-import ./five { five, marked, marked_on_fares }
+import ../text/cues { Cue }
+import ../text/phrases { Phrasebook }
+import ./five { five, marked, marked_on_fares, meeting_on_fares }
 import ./meeting { reconstruct }
+import ./name_lists { Layout, write_list }
 
 const unanimous = "The motion passed unanimously."
 
@@ -33,4 +36,166 @@ test "any other deed still costs a vote, and debate doesn't bring it back" {
   )
   (ballots, flags, _) = marked_on_fares("{business} {unanimous}")
   expect (ballots, flags) == ("yyyy?", [(:note, 3)])
+}
+
+const deeds: List<Text> = [
+  "spoke",
+  "seconded the motion",
+  "seconded",
+  "suggested a trial period",
+  "commented on the fares",
+  "criticized the plan",
+  "criticised the Mayor",
+  "recommended that fares be cut",
+  "inquired about the cost",
+  "interpellated the Mayor",
+  "pointed out that the Mayor had promised it",
+  "called for a review",
+  "expressed concern about staffing",
+  "expressed serious concerns",
+  "raised a point of order",
+  "called the meeting to order",
+  "put the motion to a vote",
+  "then put it to the vote",
+  "put the amendment to a roll-call vote",
+]
+
+// `@` stands for the members.
+pub const debate: List<Text> = deeds.map(deed => "@ {deed}") + [
+  "Seconded by @",
+  "The motion was seconded by @",
+  "The meeting was called to order at 9:00 by @",
+  "The Mayor answered @",
+  "Mayor Ko Wen-ming answered @ and promised a review",
+  "Staff answered questions from @",
+  "The Mayor replied to @",
+  "The Mayor replied to @ that it was costed and funded",
+  "Proposer: @",
+  "Co-signers: @",
+]
+
+test "debate changes no ballot and moves nobody, wherever its members were" {
+  before =
+    each("", "Wu left.", "Wu exited.", "Wu left a note.", "Wu presided without a vote.", "Absent:")
+  sentence = each(debate).replace("@", each("Councilor Wu", "Tsai Ya-ting and Wu Tsung-han"))
+  with_debate = meeting_on_fares("{before}\n{sentence}.\n{unanimous}")
+  without = meeting_on_fares("{before}\n\n{unanimous}")
+  expect (sentence, marked(with_debate), with_debate.movements)
+    == (sentence, marked(without), without.movements)
+}
+
+test "one member may answer another" {
+  words =
+    each("answered Councilor Lin", "answered Lin's question", "replied to Lin", "criticized Lin")
+  expect marked_on_fares("Councilor Wu {words}. {unanimous}") == ("yyyyy", [], [])
+}
+
+test "what a member says in debate of who is there places nobody" {
+  lead = each(
+    "inquired whether",
+    "pointed out that",
+    "suggested that",
+    "expressed concern that",
+    "questioned whether",
+  )
+  expect marked_on_fares(
+    "Wu left. Lin {lead} Wu {each("was present", "had returned")}. {unanimous}"
+  ).0 == "?????"
+  expect marked_on_fares("Lin {lead} Wu {each("was absent", "had left")}. {unanimous}").0 == "?????"
+}
+
+fn ballots(business: Str) -> Text { marked_on_fares("{business} {unanimous}").0 }
+
+test ballots {
+  "Lin criticized the absence of Wu."                  => "?????"
+  "Wu left. Lin criticized the absence of Wu."         => "yyyy-"
+  "Wu pointed out that fares were high and left."      => "yyyy-"
+  "Lin pointed out that fares were high, and Wu left." => "yyyy-"
+  "Lin presented the report in the absence of Wu."     => "yyyy-"
+}
+
+test "a sentence in which a member also does something else is underlined" {
+  deed = each(deeds + ["answered Lin", "replied to Lin"])
+  more = each(
+    " and exited",
+    ", then went home",
+    " before leaving",
+    " by walking out",
+    " before his departure",
+    " but will not vote",
+    " and answered the phone",
+    " and put on his coat",
+  )
+  business = "Councilor Wu {deed}{more}. {unanimous}"
+  (found, _, underlined) = marked_on_fares(business)
+  expect (business, found.ends_with("?"), underlined) == (business, true, [3])
+}
+
+test "so is one that only looks like debate" {
+  sentence = each(
+    "Councilor Wu announced a trip.",
+    "Councilor Wu answered a call.",
+    "Councilor Wu answered the Mayor.",
+    "Councilor Wu called a taxi.",
+    "Councilor Wu was called to order.",
+    "The Speaker called Councilor Wu to order.",
+    "Councilor Wu put down his papers.",
+    "Councilor Wu raised his hand.",
+    "Councilor Wu pointed at the door.",
+    "Councilor Wu expressed a wish to go.",
+    "Councilor Wu commented that he needs to go.",
+    "Councilor Wu pointed out that he would recuse himself.",
+    "Councilor Wu commented, “I will not vote.”",
+    "The Mayor criticized Councilor Wu.",
+    "The Mayor answered Councilor Wu, who then exited.",
+    "The Mayor replied to Councilor Wu, who then exited.",
+    "The Mayor answered Councilor Wu and showed him out.",
+    "Seconded by Councilor Wu, who then exited.",
+    "Co-signers: Councilor Wu, who then exited.",
+    "Visitors: Councilor Wu.",
+  )
+  expect (sentence, marked_on_fares("{sentence} {unanimous}"))
+    == (sentence, ("yyyy?", [(:note, 3)], [3]))
+}
+
+test "a list of a motion's backers is debate, however it's set out" (
+  layout: Layout,
+  is_one_line: Bool,
+) {
+  for noun in ["Proposer", "Sponsor", "Co-sponsor", "Cosponsor", "Co-signer", "Seconder"] {
+    for label in ["{noun}:", "{noun}s:", "{noun}s of Motion 1:"] {
+      names: List<Text> = [
+        "Chen Kuan-yu",
+        "Huang Chih-wei",
+        "Councilor Tsai Ya-ting",
+        "Wu (Green Terrace)",
+      ]
+      business = "Wu left.\n{write_list(label, names, layout, is_one_line)}{unanimous}"
+      expect (business, marked_on_fares(business)) == (business, ("yyyy-", [], []))
+    }
+  }
+}
+
+test "one line may have several such lists" {
+  line = "Proposer: Lin{each(";", ",", ".", "\n")} {each("Seconder", "seconded by")}: Wu"
+  expect (line, marked_on_fares("{line}\n{unanimous}")) == (line, ("yyyyy", [], []))
+}
+
+test "the words are known to a volunteer who has saved every list" {
+  var phrasebook = Phrasebook()
+  for cue in Cue.all { phrasebook.teach(cue, "odd {cue.name}") }
+  minutes = "All members were present. {each(debate).replace("@", "Wu")}. {unanimous}"
+  expect marked(reconstruct(minutes, five, phrasebook)) == ("yyyyy", [], [])
+}
+
+test "and they can be retaught" {
+  (phrase, sentence) = each(
+    ("seconded", "Wu seconded."),
+    ("raised a point of order", "Wu raised a point of order."),
+    ("Co-signers", "Co-signers:\nWu\n"),
+  )
+  var phrasebook = Phrasebook()
+  phrasebook.teach(:absent, phrase)
+  minutes = "All members were present.\n{sentence}\n{unanimous}"
+  expect marked(reconstruct(minutes, five, phrasebook)) == ("yyyy-", [], [])
 }

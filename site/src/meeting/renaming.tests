@@ -63,6 +63,9 @@ const plain_names: List<(Text, Text)> = [
 // `@` and `&` stand for two members.
 const passages: List<Text> = [
   "@ thanked the staff.",
+  "@ seconded the motion.",
+  "The Mayor answered @.",
+  "Proposer: @\nCo-signers:\n&\n@",
   "@ and & spoke.",
   "@, & and the Mayor questioned the plan.",
   "After a pause, @ presented the report.",

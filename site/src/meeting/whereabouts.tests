@@ -1,5 +1,6 @@
 // Draws runs of comings, goings, doubts and votes, and compares them with a plain account of who is
 // known to be in the room. The account is written from README.md.
+import ./debate { debate }
 import ./five { five, graded, pick, write_names }
 import ./flags { Severity }
 import ./meeting { reconstruct }
@@ -8,7 +9,7 @@ type MemberId = Int where 0 <= it < 5
 
 type Step =
   | unread(MemberId, words: u8)
-  | debate(MemberId)
+  | debate(MemberId, words: u8)
   | door(MemberId)
   | take_chair(MemberId)
   | walkout
@@ -95,7 +96,8 @@ fn Account.follow(edit self, step: Step) {
         division.people[member].doubt(sentence)
       }
     }
-    :debate(member) => @say(member, "spoke")
+    :debate(member, words) =>
+      @lines.push("{pick(debate, words).replace("@", write_names([member], true))}.")
     :door(member) => {
       person = copy @people[member]
       if person.is_silent { return }
