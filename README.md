@@ -13,7 +13,7 @@ It's written in Stet, whose pages are experimental.
 
 Clearing the minutes, opening a file, loading the sample or resetting the phrases offers **Undo** for ten seconds. If your roster was replaced, the offer stays until you dismiss it or reload, or until you type something and replace that too. An Undo that displaces later typing can itself be undone.
 
-The reader goes by phrases and a few rules of word order, and doesn't understand English. A departure in words that it doesn't know can lead to a wrong deduction, so it underlines the sentences that name a member and gave it nothing, unless they report speech or only say that a member spoke, thanked, questioned or presented. Apart from the cases below, events are taken in the order in which they're written. An unknown or shared name, a wrong headcount or an unclear order of events holds back deduction until it's mended.
+The reader goes by phrases and a few rules of word order, and doesn't understand English. A departure in words that it doesn't know can lead to a wrong deduction, so it underlines the sentences that name a member and gave it nothing, unless they report speech or are only debate. Apart from the cases below, events are taken in the order in which they're written. An unknown or shared name, a wrong headcount or an unclear order of events holds back deduction until it's mended.
 
 ## How it reads
 
@@ -21,7 +21,13 @@ The reader goes by phrases and a few rules of word order, and doesn't understand
   - An absent member stays absent, and a silent chair stays silent. If that chair is relieved, the doubt takes effect.
   - Being named in a vote that was taken before the sentence doesn't end the doubt.
   - A headcount may have them in or out. If it has them out, or a second roll leaves them off, it's a hint on the vote beside it.
-  - A harmless sentence, such as "Chen seconded the motion", costs the same until you add its words to "Means nothing".
+  - A harmless sentence, such as "Chen applauded", costs the same until you add its words to "Means nothing".
+- **Debate isn't underlined, places nobody and ends no doubt,** since an absent member can co-sign a motion. A sentence in which a member also does something else is still underlined. Debate is just this:
+  - A member spoke, thanked, questioned, presented, seconded, suggested, commented, criticized or criticised, recommended, inquired, interpellated, pointed out, called for, expressed concern or raised a point of order. "Seconded by Chen" counts.
+  - Someone answered a member, or replied to one.
+  - A member called the meeting to order, or put a question to a vote. "Was called to order by Lin" counts.
+  - A line lists a motion's proposers, sponsors, co-sponsors, co-signers or seconders after a colon. The names may be on lines of their own.
+  - What a member says in debate of who is there, as in "Lin inquired whether Wu was present", is hearsay. It's flagged unless it agrees with the record.
 - **"Unanimously" is a tally.** It means that everyone known to be in the room voted alike, apart from those named as abstaining or not voting. "Without objection" counts nobody. If your council uses the word loosely, add it to "No vote was counted" under Phrases.
   - It's no tally in "almost unanimously", "did not pass unanimously" or "for lack of a unanimous vote". Beside a count, it only says that nobody was on the other side, but "with no abstentions" or "with none opposed" takes nothing from it.
   - A member who is named in its sentence and given nothing, as in "In Wu's absence", is flagged. A mover or a seconder isn't.
@@ -29,7 +35,7 @@ The reader goes by phrases and a few rules of word order, and doesn't understand
 - **A member who says that they will stand aside is a hint of someone not voting.** The words are "would" or "will" with "recuse", "not vote", "not be voting" or "not take part in the vote". "Would not vote for it" and "would vote against it" are only opinions.
   - Just after a vote, such a word or "would abstain" is tried against that vote. It goes on to later ones if the motion is still undecided, or if it gives the number of a motion that's to come.
 - **A sentence is read alike whichever member it names,** in full or by a family name that's theirs alone. The length of a name doesn't decide whether a line is taken for wrapped text.
-- **A few words are known without being listed under Phrases,** unless you give them another meaning there. "One absence" is "one member absent", a blank ballot is someone not voting, and "Chief Whip Wu" is the member. A group's boycott is its walkout, and also holds back a vote in the sentence before. One member's boycott is only underlined.
+- **A few words are known without being listed under Phrases,** unless you give them another meaning there. They include the words of debate and of standing aside. "One absence" is "one member absent", a blank ballot is someone not voting, and "Chief Whip Wu" is the member. A group's boycott is its walkout, and also holds back a vote in the sentence before. One member's boycott is only underlined.
 - **A tally may follow what was approved,** as in "approved the budget 3-2". There's none in "approved Article 3-2" or "for 2-3 years".
 - **A result that the chair "said" or "noted" is a result.** The chair is the member who last took the chair, or else "the Speaker" or "the Chair". From anyone else it's talk, and so is the chair's mention of a vote that's over.
 - **A count is the part, and not the whole,** in "four of the five members". "At least three" is no count.
@@ -64,12 +70,16 @@ The reader goes by phrases and a few rules of word order, and doesn't understand
 
 ## Limits
 
-The first four can give a member a wrong vote with no flag.
+The first six can give a member a wrong vote with no flag.
 
 - "Mr. Wu" and "Dr. Wu" are the member Wu, so a resident with that name can put an absent member in the room.
 - A result in a quotation that runs over several sentences is taken for the council's.
 - Unknown words are only caught in a sentence that gave nothing else and reports no speech. "Wu said it was a farce and exited" isn't underlined. Nor does an underlined sentence reach a vote further back than the sentence before it.
 - A vote's time is only read from the sentence with its result or its tally.
+- Other words for standing aside aren't read, as in "Wu asked to recuse himself" or "Wu said he could not vote". A promise that directly follows a decided motion is only tried against that vote, unless it gives the next one's number.
+- A family name with no title can't always be told from a word. "He exited" at the start of a sentence is never the member He, and the "May" of a date may be taken for a member May.
+- "Stated", "requested" and "announced" stay underlined, since what follows them is too often a departure.
+- Where a topic looks like a deed, as in "spoke on housing, parking and roads", the sentence may stay underlined.
 - A reload ends Undo.
 
 ## The rules that it keeps
@@ -97,9 +107,10 @@ A hint is no part of a way of voting, so a vote that has no room for one is flag
 
 ### Only tested
 
-- **Reading the text:** names, tallies, arrivals and departures, which vote a sentence is about, who was in the room at that point, and which motion an amendment belongs to. So is every rule under "How it reads", as far as it's about words. The tests draw exceptions, committees' results, departures, dissents, lists, counts, hearsay, other occasions, debate, clock times, the chair's results and adoptions of the agenda from many wordings, but other wordings may still be misread.
+- **Reading the text:** names, tallies, arrivals and departures, which vote a sentence is about, who was in the room at that point, and which motion an amendment belongs to. So is every rule under "How it reads", as far as it's about words. The tests draw exceptions, committees' results, departures, dissents, lists, counts, hearsay, promises to stand aside, other occasions, debate, clock times, the chair's results and adoptions of the agenda from many wordings, but other wordings may still be misread.
 - **Whole meetings.** The tests in meeting/rehearsal mix those wordings with latecomers, walkouts, amendments, unanimous votes and clerks' slips, for a council of five. They compare each ballot, tally, contradiction and citation with a search of every way of voting, and read both exported files back.
 - **How long a doubt or an absence for one vote lasts.** meeting/whereabouts.tests draws underlined sentences, walkouts, roll calls and changes of chair among votes, and compares each ballot and flag with a plain account.
+- **That names don't matter, and that debate moves nobody.** meeting/renaming.tests reads the same minutes with plain names and with odd ones, and meeting/debate.tests reads them with and without each kind of debate. Both compare the ballots, flags and underlines.
 - That no deduction is missed, by trying every way that a small council could vote.
 - When the other flags are raised, such as a wrong headcount, an unknown name or a pass with no majority.
 - The export's other columns, the CSV and JSON text, the explanations, Undo, and all that the page draws.

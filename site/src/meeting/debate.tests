@@ -94,6 +94,7 @@ test "what a member says in debate of who is there places nobody" {
   lead = each(
     "inquired whether",
     "pointed out that",
+    "pointed out",
     "suggested that",
     "expressed concern that",
     "questioned whether",
@@ -107,11 +108,14 @@ test "what a member says in debate of who is there places nobody" {
 fn ballots(business: Str) -> Text { marked_on_fares("{business} {unanimous}").0 }
 
 test ballots {
-  "Lin criticized the absence of Wu."                  => "?????"
-  "Wu left. Lin criticized the absence of Wu."         => "yyyy-"
-  "Wu pointed out that fares were high and left."      => "yyyy-"
-  "Lin pointed out that fares were high, and Wu left." => "yyyy-"
-  "Lin presented the report in the absence of Wu."     => "yyyy-"
+  "Lin expressed concern about Wu being absent."        => "?????"
+  "Lin pointed out that two members were absent."       => "?????"
+  "Lin pointed out that the opposition had walked out." => "?????"
+  "Lin criticized the absence of Wu."                   => "?????"
+  "Wu left. Lin criticized the absence of Wu."          => "yyyy-"
+  "Wu pointed out that fares were high and left."       => "yyyy-"
+  "Lin pointed out that fares were high, and Wu left."  => "yyyy-"
+  "Lin presented the report in the absence of Wu."      => "yyyy-"
 }
 
 test "a sentence in which a member also does something else is underlined" {
@@ -128,7 +132,13 @@ test "a sentence in which a member also does something else is underlined" {
   )
   business = "Councilor Wu {deed}{more}. {unanimous}"
   (found, _, underlined) = marked_on_fares(business)
-  expect (business, found.ends_with("?"), underlined) == (business, true, [3])
+
+  // After "replied", which reports speech, that's a promise, and flagged instead.
+  if business.contains("replied to Lin but will") {
+    expect marked_on_fares(business) == ("?????", [(:unclear, 3)], [])
+  } else {
+    expect (business, found.ends_with("?"), underlined) == (business, true, [3])
+  }
 }
 
 test "so is one that only looks like debate" {

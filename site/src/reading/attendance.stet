@@ -4,6 +4,7 @@ import ../text/cues { Cue }
 import ./committees { is_council }
 import ./companions { is_about_a_group, with_companions }
 import ./counts { count_before, is_about_some }
+import ./debate { is_in_remark }
 import ./exceptions { find_exceptions, stands_for_all }
 import ./occasions { has_limit, is_elsewhere, is_of_another_day }
 import ./pieces { Clause, Who }
@@ -31,12 +32,26 @@ pub fn read_attendance(clause: Clause, setting: Setting) -> List<Finding> {
     // Whoever missed a committee's vote may or may not be in the council's room.
     is_hearsay =
       (piece.is_committees and cue is not :arrived | :left) or is_of_another_day(clause, at)
-    for statement in statements_at(clause, at, cue, if is_hearsay { :talk } else { setting }) {
-      findings.push(Finding { statement, at })
+    var statements = statements_at(clause, at, cue, if is_hearsay { :talk } else { setting })
+    if not statements.is_empty() and is_in_remark(clause, at) {
+      statements = statements.flat_map(as_remark)
     }
+
+    for statement in statements { findings.push(Finding { statement, at }) }
   }
 
   findings + on_both_sides(findings)
+}
+
+// What's said in debate places nobody, but it casts as much doubt as a record would.
+fn as_remark(statement: Statement) -> List<Statement> {
+  :attendance(change, people) = statement else return [statement]
+  if change is :not_all_present | :maybe_left | :maybe_arrived | :untimed { return [statement] }
+
+  doubt = Statement.attendance(uncertain(change), people)
+  has_unnamed =
+    change == :silent_chair or (change is :arrived | :left | :absent and people.has(:someone))
+  if has_unnamed { [doubt, :attendance(change, [:someone])] } else { [doubt] }
 }
 
 // In "Absent was Wu, and Lin and Tsai were present", both phrases can reach all three names.

@@ -3,6 +3,7 @@ import unicode
 
 import ../text/sentences { has_final_stop, starts_in_lower_case }
 import ../text/tokens { Token, tokenize }
+import ./debate { has_debater, lists_backers }
 import ./exceptions { find_exceptions }
 import ./lexicon { Lexicon }
 import ./marking { mark_pieces }
@@ -44,7 +45,7 @@ fn open_list(previous: Str, line: Str, lexicon: Lexicon) -> Joined? {
   label = Clause { pieces: mark_pieces("{wrapped} {line[..colon.end]}", lexicon) }
   is_roll = label.pieces.any(piece => piece.cue()?.topic is some(:attendance | :voting))
     or not find_exceptions(label).is_empty()
-  if not is_roll { return none }
+  if not is_roll and not lists_backers(label) { return none }
   Joined {
     parts: ["{line}"],
     last: if is_empty { "" } else { names },
@@ -181,6 +182,8 @@ fn Joined.add(edit self, item: Item, is_wrapped: Bool) {
 // Whether a line that isn't only names may be the rest of the list's sentence.
 fn Joined.may_go_on(self, item: Item) -> Bool {
   clause = Clause { pieces: item.pieces }
+  stop = clause.skip(-1, 1, piece => piece.key != ".")
+  if has_debater(Clause { pieces: item.pieces[..stop] }) { return false }
   if not clause.at(0).is_name() { return @last.is_empty() or starts_in_lower_case(item.text) }
 
   next = clause.at(clause.skip(0, 1, piece => piece.is_name() or piece.key is "," | "and"))

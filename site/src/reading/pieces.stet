@@ -52,6 +52,7 @@ pub fn Piece.count(self) -> u16? {
 }
 
 pub fn Piece.is_name(self) -> Bool { @kind is :name(_) }
+pub fn Piece.names_a_member(self) -> Bool { @kind is :name(:member(_) | :one_of(_)) }
 pub fn Piece.is_question(self) -> Bool { @kind is :cue(:motion | :amendment) }
 pub fn Piece.is_outcome(self) -> Bool { @kind is :cue(:passed | :failed | :withdrawn) }
 pub fn Piece.is_tally(self) -> Bool { @kind is :score(_) | :cue(:unanimous) }

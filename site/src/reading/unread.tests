@@ -6,7 +6,7 @@ fn is_underlined(text: Str) -> Bool {
   may_be_missed(read_sentence(Sentence { number: 1, paragraph: 0, text }, small_lexicon()))
 }
 
-const debate: List<Text> = [
+const speeches: List<Text> = [
   "spoke",
   "then spoke briefly",
   "spoke against the motion",
@@ -27,7 +27,7 @@ test "debate isn't underlined" {
     "Following the debate, Wu",
     "The Mayor spoke and Wu",
   )
-  text = "{speaker} {each(debate)}."
+  text = "{speaker} {each(speeches)}."
   expect (text, is_underlined(text)) == (text, false)
 }
 
@@ -46,7 +46,7 @@ test "a sentence that says more than that is underlined" {
     " in Lin's absence",
     " on behalf of Lin",
   )
-  text = "Councilor Wu {each(debate)}{more}."
+  text = "Councilor Wu {each(speeches)}{more}."
   expect (text, is_underlined(text)) == (text, true)
 }
 

@@ -144,7 +144,7 @@ test "an underlined sentence costs its member a vote, until it's marked as harml
   tab.click("Paste new minutes")
   tab.type(
     "Text of the minutes",
-    "All members were present. Su thanked the staff. Pan seconded it. It passed unanimously.",
+    "All members were present. Su seconded it. Pan applauded it. It passed unanimously.",
   )
   tab.click("Done")
   tab.click("Roster")
@@ -157,9 +157,9 @@ test "an underlined sentence costs its member a vote, until it's marked as harml
   tab.click("Attendance")
   expect tab.attribute(css("#track-2 .is-unconfirmed"), "aria-label") == "No longer known: vote 1"
   tab.click("No longer known: vote 1")
-  expect tab.texts(css(".sentence.missed")) == ["3Pan seconded it."]
+  expect tab.texts(css(".sentence.missed")) == ["3Pan applauded it."]
   tab.click(css(".sentence.missed"))
-  tab.type("Words that were missed or misread", "seconded")
+  tab.type("Words that were missed or misread", "applauded")
   tab.type(css("#meaning"), "Means nothing")
   tab.click("Add the phrase")
   tab.click("Close")
