@@ -80,6 +80,8 @@ const odd_words: List<Text> = [
   "n't", "last year", "both", "items", "until", "at", "without", "them", "\nMotion 2\n",
   "10:00", "11am", "p.m.", "noon", "the agenda", "minutes", "Speaker", "noted", "spoke", "exited",
   "for this vote", "all other members were present", "boycotted", "absence", "blank ballot", "an",
+  "would", "recuse", "vote", "take part", "for", "answered", "replied", "put", "called", "order",
+  "raised", "seconded", "Co-signers:\n", "inquired whether", "him", "Mayor", "I", "“",
 ]
 
 fn expect_real_citations(meeting: Meeting) {
