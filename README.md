@@ -32,7 +32,7 @@ The reader goes by phrases and a few rules of word order, and doesn't understand
   - It's no tally in "almost unanimously", "did not pass unanimously" or "for lack of a unanimous vote". Beside a count, it only says that nobody was on the other side, but "with no abstentions" or "with none opposed" takes nothing from it.
   - A member who is named in its sentence and given nothing, as in "In Wu's absence", is flagged. A mover or a seconder isn't.
 - **No vote is deduced against a hint.** A hint is a vote with no name ("the Speaker voted against", "an abstention", "one not voting"), a vote that's only spoken of ("The Speaker noted that Wu abstained"), or one on "all items" or "the next item". It records nothing, but the vote is flagged if it has no room for it. A word of standing aside before a vote lasts until the motion is decided, and one on other items is tried against every vote.
-- **A member who says that they will stand aside is a hint of someone not voting.** The words are "would" or "will" with "recuse", "not vote", "not be voting" or "not take part in the vote". "Would not vote for it" and "would vote against it" are only opinions.
+- **A member who says that they will stand aside is a hint of someone not voting.** The words are "would" or "will" with "recuse", "not vote", "not be voting", or "not take part" or "not participate" in the vote. "Would not vote for it" and "would vote against it" are only opinions.
   - Just after a vote, such a word or "would abstain" is tried against that vote. It goes on to later ones if the motion is still undecided, or if it gives the number of a motion that's to come.
 - **A sentence is read alike whichever member it names,** in full or by a family name that's theirs alone. The length of a name doesn't decide whether a line is taken for wrapped text.
 - **A few words are known without being listed under Phrases,** unless you give them another meaning there. They include the words of debate and of standing aside. "One absence" is "one member absent", a blank ballot is someone not voting, and "Chief Whip Wu" is the member. A group's boycott is its walkout, and also holds back a vote in the sentence before. One member's boycott is only underlined.

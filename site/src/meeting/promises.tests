@@ -47,6 +47,7 @@ const promises: List<Text> = [
   "would stay and not vote",
   "will not take part in the vote",
   "would not be taking part in the debate or the vote",
+  "would not participate in the vote",
   "would not vote for personal reasons",
   "would not vote for or against it",
   "would not vote to avoid a conflict",

@@ -42,7 +42,8 @@ fn vote_declined(words: Clause, modal: Int, at: Int) -> Int? {
   if lead != modal and words.at(lead).key is not "and" | "but" { return none }
 
   verb = words.skip(at, 1, is_filler)
-  takes_part = words.at(verb).key is "take" | "taking" and words.at(verb + 1).key == "part"
+  takes_part = words.at(verb).key is "participate" | "participating"
+    or (words.at(verb).key is "take" | "taking" and words.at(verb + 1).key == "part")
   vote = if takes_part {
     words.skip(verb, 1, piece => piece.kind == :word and not piece.is_vote_word())
   } else {

@@ -139,6 +139,37 @@ test "each vote shows its own flags, and no deduction beside one that isn't a no
   expect tab.is_visible("Withdrawn or put off, with no vote.")
 }
 
+test "a promise to stand aside is flagged on the page, and debate isn't underlined" {
+  tab = open_tab("/")
+  tab.click("Paste new minutes")
+  tab.type(
+    "Text of the minutes",
+    """
+      All members were present.
+      Motion 1: Fares
+      Co-signers:
+      Su Wei
+      Pan Yi-ting
+      Ho said that he would not vote. It passed unanimously.
+      Motion 2: Parks
+      Pan Yi-ting seconded the motion. It passed unanimously.
+      """,
+  )
+  tab.click("Done")
+  tab.click("Roster")
+  tab.type("Members, one to a line", "Ho An-an\nSu Wei\nPan Yi-ting")
+  expect tab.texts(css("#vote-1 dt")) == ["Unknown (3)"]
+  expect tab.texts(css("#vote-2 dt")) == ["Yes, deduced (3)"]
+  expect tab.texts(css(".motion .flag")) == [
+    "Unclear. This has someone not voting, but the rest of the record leaves no room for that. §4",
+  ]
+
+  tab.click("Minutes")
+  expect tab.count(css(".sentence.missed")) == 0
+  tab.click(css("#sentence-4"))
+  expect tab.texts(css(".meanings li")) == ["Only spoken of as not voting: Ho An-an"]
+}
+
 test "an underlined sentence costs its member a vote, until it's marked as harmless" {
   tab = open_tab("/")
   tab.click("Paste new minutes")
