@@ -124,6 +124,11 @@ test "a sentence in which a member also does something else is underlined" {
     " and exited",
     ", then went home",
     " before leaving",
+    " prior to leaving",
+    " and soon exited",
+    " and at 10:20 exited",
+    " and at 10:20 a.m. exited",
+    " and swept out",
     " by walking out",
     " before his departure",
     " but will not vote",

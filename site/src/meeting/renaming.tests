@@ -160,3 +160,13 @@ test "a long name doesn't run a line on into the next, and a short one doesn't e
   members = parse_roster("{name}\nChen Kuan-yu\nWu Tsung-han").members
   expect reconstruct(minutes, members).readings.size == 5
 }
+
+test "a name of one word is no more than a family name" {
+  name = each("An", "Long", "To")
+  minutes = """
+    All members were present.
+    An official asked for a long recess. Wu thanked the Speaker to an ovation. {name} left.
+    {unanimous}
+    """
+  expect marked(reconstruct(minutes, parse_roster("{name}\nWu").members)) == ("-y", [], [])
+}

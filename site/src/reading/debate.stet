@@ -1,6 +1,7 @@
 // Finds debate, and the everyday business of a meeting, which say nothing of where a member is. Its
 // words are in no list, so that they also reach a volunteer who has saved their own.
 import ./committees { is_council }
+import ./occasions { is_clock_time }
 import ./pieces { Clause, Piece }
 import ./promises { find_promises, is_modal }
 import ./subjects { is_helping_word, looks_like_verb }
@@ -90,7 +91,9 @@ fn leads_to_asker(piece: Piece) -> Bool {
 fn is_object_pronoun(piece: Piece) -> Bool { piece.key is "him" | "her" | "them" }
 
 fn is_adverb(piece: Piece) -> Bool {
-  piece.key is "then" | "also" | "later" | "again" | "both" | "each" or piece.key.ends_with("ly")
+  piece.key is "then" | "also" | "later" | "again" | "both" | "each" | "soon" | "afterward"
+      | "afterwards" | "thereafter"
+    or piece.key.ends_with("ly")
 }
 
 fn is_in_list(piece: Piece) -> Bool { piece.is_name() or piece.key is "," | "and" | "the" }
@@ -133,7 +136,11 @@ fn is_other_deed(clause: Clause, at: Int) -> Bool {
   if is_debating(clause, at) or is_adverb(piece) or piece.is_name() { return false }
   if is_way_out(clause, at) { return true }
 
-  lead_at = clause.skip(at, -1, is_adverb)
+  lead_at = clause.skip(
+    at,
+    -1,
+    other => is_adverb(other) or is_clock_time(other) or other.key is "at" | "once",
+  )
   lead = clause.at(lead_at)
   is_participle = lead.key is "" | "before" | "after" | "while" | "without" | "upon" | ","
     and piece.key.ends_with("ing")
@@ -142,7 +149,7 @@ fn is_other_deed(clause: Clause, at: Int) -> Bool {
     or is_helping_word(piece)
     or is_modal(piece)
     or (lead.key is "he" | "she" and piece.kind == :word)
-  is_joined = lead.key is "," | "-" | "and" | "but" | "who" or clause.at(at - 1).key == "then"
+  is_joined = lead.key is "," | "-" | "." | "and" | "but" | "who" or clause.at(at - 1).key == "then"
   (is_participle or (is_verb and (lead.is_name() or is_joined)))
     and not is_officials(clause, lead_at)
 }
@@ -150,7 +157,7 @@ fn is_other_deed(clause: Clause, at: Int) -> Bool {
 // Finds "on his way out", "by walking out" and "before her departure".
 fn is_way_out(clause: Clause, at: Int) -> Bool {
   match (clause.at(at - 1).key, clause.at(at).key, clause.at(at + 1).key) {
-    (_, "way", "out") | ("by", "walking", "out") | ("by", "leaving" | "exiting", _) => true
+    (_, "way", "out") | ("by", "walking", "out") | ("by" | "to", "leaving" | "exiting", _) => true
     ("his" | "her" | "their", "departure" | "exit", _) => true
     else => false
   }

@@ -28,10 +28,10 @@ const words_after_verb: List<Text> = [
 ]
 
 const irregular_verbs: List<Text> = [
-  "became", "began", "broke", "came", "cast", "chose", "could", "did", "drove", "fell", "felt",
-  "fled", "gave", "got", "hung", "kept", "led", "left", "let", "lost", "made", "put", "quit", "ran",
-  "rose", "sat", "set", "slept", "stood", "strode", "threw", "took", "tore", "went", "withdrew",
-  "withheld", "would",
+  "became", "began", "broke", "came", "cast", "chose", "could", "crept", "did", "drove", "fell",
+  "felt", "fled", "flew", "gave", "got", "hung", "kept", "led", "left", "let", "lost", "made",
+  "put", "quit", "ran", "rode", "rose", "sat", "set", "slept", "slid", "snuck", "sought", "stole",
+  "stood", "strode", "swept", "threw", "took", "tore", "went", "withdrew", "withheld", "would",
 ]
 
 pub fn is_helping_word(piece: Piece) -> Bool { helping_words.has(piece.key) }
