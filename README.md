@@ -27,7 +27,7 @@ The reader goes by phrases and a few rules of word order, and doesn't understand
   - Someone answered a member, or replied to one.
   - A member called the meeting to order, or put a question to a vote. "Was called to order by Lin" counts.
   - A line lists a motion's proposers, sponsors, co-sponsors, co-signers or seconders after a colon. The names may be on lines of their own.
-  - What a member says in debate of who is there, as in "Lin inquired whether Wu was present", is hearsay. It's flagged unless it agrees with the record.
+  - What a member says in debate of who is there, as in "Lin inquired whether Wu was present", is hearsay. It places nobody, and a member whom it would move is flagged.
 - **"Unanimously" is a tally.** It means that everyone known to be in the room voted alike, apart from those named as abstaining or not voting. "Without objection" counts nobody. If your council uses the word loosely, add it to "No vote was counted" under Phrases.
   - It's no tally in "almost unanimously", "did not pass unanimously" or "for lack of a unanimous vote". Beside a count, it only says that nobody was on the other side, but "with no abstentions" or "with none opposed" takes nothing from it.
   - A member who is named in its sentence and given nothing, as in "In Wu's absence", is flagged. A mover or a seconder isn't.
