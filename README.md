@@ -7,7 +7,7 @@ It's written in Stet, whose pages are experimental.
 ## Using it
 
 1. Click **Paste new minutes**, paste one meeting, and list the whole council under **Roster**.
-2. Read the marked minutes. Click a sentence to see how it was read, or to teach a phrase from it. **Phrases** has the lists.
+2. Read the marked minutes. Click a sentence to see how it was read, to correct that, or to teach a phrase from it. **Phrases** and **Corrections** have the lists.
 3. Go through the stages: **Attendance**, **Motions**, **Flags** and the **Voting table**, where each cell opens its evidence.
 4. **Export** a CSV or JSON file, with a row for each member in each vote. An absence is exported as the vote "absent", with the basis "recorded".
 
@@ -21,12 +21,13 @@ The reader goes by phrases and a few rules of word order, and doesn't understand
   - An absent member stays absent, and a silent chair stays silent. If that chair is relieved, the doubt takes effect.
   - Being named in a vote that was taken before the sentence doesn't end the doubt.
   - A headcount may have them in or out. If it has them out, or a second roll leaves them off, it's a hint on the vote beside it.
-  - A harmless sentence, such as "Chen applauded", costs the same until you add its words to "Means nothing".
+  - A harmless sentence, such as "Chen applauded", costs the same until you mark it as meaning nothing, or add its words to that list under Phrases.
 - **Debate isn't underlined, places nobody and ends no doubt,** since an absent member can co-sign a motion. A sentence in which a member also does something else is still underlined. Debate is just this:
   - A member spoke, thanked, questioned, presented, seconded, suggested, commented, criticized or criticised, recommended, inquired, interpellated, pointed out, called for, expressed concern or raised a point of order. "Seconded by Chen" counts.
   - Someone answered a member, or replied to one.
   - A member called the meeting to order, or put a question to a vote. "Was called to order by Lin" counts.
   - A line lists a motion's proposers, sponsors, co-sponsors, co-signers or seconders after a colon. The names may be on lines of their own.
+  - A deed after "criticized … for" is underlined, whoever did it, as in "for walking out" or "for her early exit". "For the delay" is debate.
   - What a member says in debate of who is there, as in "Lin inquired whether Wu was present", is hearsay. It places nobody, and a member whom it would move is flagged.
 - **"Unanimously" is a tally.** It means that everyone known to be in the room voted alike, apart from those named as abstaining or not voting. "Without objection" counts nobody. If your council uses the word loosely, add it to "No vote was counted" under Phrases.
   - It's no tally in "almost unanimously", "did not pass unanimously" or "for lack of a unanimous vote". Beside a count, it only says that nobody was on the other side, but "with no abstentions" or "with none opposed" takes nothing from it.
@@ -68,6 +69,22 @@ The reader goes by phrases and a few rules of word order, and doesn't understand
   - "Wu dissented", before any result, flags the coming vote as unclear. If it stands apart from a result and no question is open, it flags that last vote.
 - **A list with a name on each line reads as it would on one line,** and is shown and cited that way, without its bullets or numbers. It follows a colon, as in "Noes:", and ends at the first line that holds anything but names. A blank line or a note in brackets doesn't end it. Unknown capitalized words are flagged as a name that isn't on the roster, unless they look like a heading such as "New Business".
 
+## Correcting a sentence
+
+In a sentence's dialog, type one plain sentence to be read in its place, under all the rules above, or mark it as meaning nothing. Under "Worth a second look" that takes one click. The dialog first shows how your words would be read, and how many ballots would change. The minutes, the sentence numbers and the quotations stay as pasted, and the correction is shown beside them.
+
+- **Plain words are refused** if they're blank or more than one sentence, change or drop a tally that was read in the original, give a tally with a number that the original lacks, or make a vote unanimous where the original doesn't. Any sentence may be marked as meaning nothing.
+  - A tally may be reworded, so long as each side keeps its number. "Unanimously" has to stay, and so does its side.
+  - A count may give way to the names of just as many members, as "One member voted against" does to "Wu voted against". The two sides of "four in favor and one against" may not.
+  - The original has a number wherever it's written, in digits or words, as in "3:2". It's unanimous if it says so outright, and not in "almost unanimously" or "by unanimous consent".
+- **A ballot is marked as corrected** exactly when its vote or basis differs from what the same minutes, roster and phrases give with no corrections. Its evidence says what it would have been.
+  - Votes are paired by their result's sentence, or failing that by any sentence of their records. No vote is paired twice, and in a vote with no match every ballot is marked.
+  - A contradiction that corrections remove stays on its vote as a note, which doesn't stop deduction. A vote that they remove gets a note under Flags.
+- **Both exports end with two columns.** `uncorrected` is empty for an unmarked ballot, and otherwise reads like "unknown", "yes, deduced", "absent, recorded" or "no such vote". `corrections` has an entry such as `3: “Wu left.”` or `6: means nothing` for each corrected sentence that the ballot or its vote's flags cite, with or without corrections.
+  - A question that's only known from its result has that sentence as its title, in the council's words. A heading or a motion that you write gives its own title.
+- **A correction follows its sentence** when you edit the minutes, and identical sentences are told apart by their order. It's set aside if its sentence is changed or deleted, if the number of identical ones changes, or if it would now be refused. It's then listed as set aside, and has no effect until the cause is undone.
+- **Pasting new minutes, opening a file or loading the sample clears the corrections,** and Undo brings them back.
+
 ## Limits
 
 The first six can give a member a wrong vote with no flag.
@@ -76,8 +93,8 @@ The first six can give a member a wrong vote with no flag.
 - A result in a quotation that runs over several sentences is taken for the council's.
 - Unknown words are only caught in a sentence that gave nothing else and reports no speech. "Wu said it was a farce and exited" isn't underlined. Nor does an underlined sentence reach a vote further back than the sentence before it.
 - A vote's time is only read from the sentence with its result or its tally.
-- Other words for standing aside aren't read, as in "Wu asked to recuse himself" or "Wu said he could not vote". A promise that directly follows a decided motion is only tried against that vote, unless it gives the next one's number.
-- A family name with no title can't always be told from a word. "He exited" at the start of a sentence is never the member He, and the "May" of a date may be taken for a member May.
+- Other words for standing aside aren't read, as in "Wu asked to recuse himself" or "Wu said he could not vote". A promise that directly follows a decided motion is only tried against that vote, unless it gives the next one's number. A correction mends these, as with "Wu recused himself from Motion 2."
+- A family name with no title can't always be told from a word. "He exited" at the start of a sentence is never the member He, and the "May" of a date may be taken for a member May. A correction mends these, as with "Councilor He left."
 - "Stated", "requested" and "announced" stay underlined, since what follows them is too often a departure.
 - Where a topic looks like a deed, as in "spoke on housing, parking and roads", the sentence may stay underlined.
 - A reload ends Undo.
