@@ -173,6 +173,30 @@ test "so is one that only looks like debate" {
     == (sentence, ("yyyy?", [(:note, 3)], [3]))
 }
 
+test "a deed that a member is criticized for is underlined" {
+  deed = each(
+    "walking out",
+    "leaving",
+    "suddenly going home",
+    "not staying",
+    "being late",
+    "her walking out",
+    "her early departure",
+    "the walkout",
+    "the delay and for leaving",
+    "the delay and then leaving",
+  )
+  sentence = "Councilor Wu {each("criticized", "criticised")} Councilor Tsai for {deed}."
+  expect (sentence, marked_on_fares("{sentence} {unanimous}"))
+    == (sentence, ("yyy??", [(:note, 3), (:note, 3)], [3]))
+}
+
+test "any other ground for criticism is debate" {
+  ground = each("the delay", "the parking fees", "her views on housing", "nothing", "it")
+  sentence = "Councilor Wu criticized Councilor Tsai for {ground}."
+  expect (sentence, marked_on_fares("{sentence} {unanimous}")) == (sentence, ("yyyyy", [], []))
+}
+
 test "a list of a motion's backers is debate, however it's set out" (
   layout: Layout,
   is_one_line: Bool,

@@ -1,6 +1,6 @@
 // Finds debate, and the everyday business of a meeting, which say nothing of where a member is. Its
 // words are in no list, so that they also reach a volunteer who has saved their own.
-import ./committees { is_council }
+import ./committees { is_article, is_council, is_preposition }
 import ./occasions { is_clock_time }
 import ./pieces { Clause, Piece }
 import ./promises { find_promises, is_modal }
@@ -134,7 +134,7 @@ fn has_other_deed(clause: Clause) -> Bool {
 fn is_other_deed(clause: Clause, at: Int) -> Bool {
   piece = clause.at(at)
   if is_debating(clause, at) or is_adverb(piece) or piece.is_name() { return false }
-  if is_way_out(clause, at) { return true }
+  if is_way_out(clause, at) or is_criticized_deed(clause, at) { return true }
 
   lead_at = clause.skip(
     at,
@@ -161,6 +161,22 @@ fn is_way_out(clause: Clause, at: Int) -> Bool {
     ("his" | "her" | "their", "departure" | "exit", _) => true
     else => false
   }
+}
+
+// Finds the deed in "criticized Tsai for walking out", "for not staying" and "for her early exit".
+// There's none in "for the delay" or "for the parking fees".
+fn is_criticized_deed(clause: Clause, at: Int) -> Bool {
+  word = clause.at(at).key.cut(' ').0
+  is_leaving = word.trim_suffix("s") is "walkout" | "departure" | "exit" | "absence" | "boycott"
+  if not is_leaving and not word.ends_with("ing") { return false }
+
+  link = clause.skip(at, -1, piece => piece.key != "for")
+  if not any verb in 0..link { clause.at(verb).key is "criticized" | "criticised" } { return false }
+  if is_leaving { return true }
+
+  start = clause.skip(at, -1, piece => piece.key is not "for" | "and" | "or" | ",") + 1
+  word is not "nothing" | "something" | "anything" | "everything" | "during" | "regarding"
+    and not clause.pieces[start..at].any(piece => is_article(piece) or is_preposition(piece))
 }
 
 // Whether the deed after `lead` is an official's, as in "pointed out that the Mayor had promised
