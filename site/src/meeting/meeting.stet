@@ -1,4 +1,5 @@
 // Goes through the minutes in order, and returns all that can be reconstructed from them.
+import ../correcting/refusals { Refusal, only_sentence }
 import ../counting/ballots { Ballot }
 import ../reading/business { read_reference }
 import ../reading/clock { is_result, movement_times, result_times }
@@ -12,6 +13,7 @@ import ../reading/scope { is_for_one_vote, reaches_other_votes }
 import ../reading/statements { VoteFact }
 import ../reading/subjects { Subject }
 import ../reading/unread { unread_members }
+import ../text/corrections { Correction, Meaning }
 import ../text/phrases { Phrasebook }
 import ../text/roster { Member }
 import ../text/sentences { Sentence, split_sentences }
@@ -28,6 +30,7 @@ import ./timeline { Stamp, with_time_doubts }
 import ./votes { Vote, settle }
 import ./written { has_room_doubts, is_as_written, is_in_doubt, is_out_of_order }
 
+// `refusals` has the sentences whose corrections were refused, by their numbers.
 pub data Meeting {
   members: List<Member>,
   readings: List<Reading>,
@@ -37,7 +40,10 @@ pub data Meeting {
   votes: List<Vote>,
   withdrawn: List<Int>,
   flags: List<Flag>,
+  refusals: Map<Int, Refusal> = Map(),
 }
+
+pub fn Meeting.sentences(self) -> List<Sentence> { @readings.map(reading => reading.sentence) }
 
 pub fn Meeting.sentence_text(self, number: Int) -> Str { @readings[number - 1].sentence.text }
 
@@ -99,18 +105,66 @@ pub fn reconstruct(
 
   lexicon = Lexicon(members, phrasebook)
   var clerk = Clerk { doorkeeper: Doorkeeper(members.size) }, readings = List<Reading>()
-  joined = join_name_lists(minutes, lexicon)
-  for sentence in split_sentences(
-    joined,
-    with_stock_names: text => with_stock_names(text, lexicon),
-  ) {
+  for sentence in sentences_in(minutes, lexicon) {
     reading = clerk.read(sentence, lexicon)
-    for passage in reading.passages { clerk.follow(reading, passage) }
-    clerk.look_back(reading)
-    clerk.note_unread(unread_members(reading), reading.sentence.number)
+    clerk.take_down(reading)
     readings.push(reading)
   }
 
+  conclude(clerk, members, readings, order)
+}
+
+// Goes through the same sentences again, and reads each correction in place of its own.
+pub fn reread(
+  uncorrected: Meeting,
+  corrections: [Correction],
+  phrasebook: Phrasebook,
+  order: LosingOrder,
+) -> Meeting {
+  sentences = uncorrected.sentences()
+  var meanings = Map<Int, Meaning>(), refusals = Map<Int, Refusal>()
+  for correction in corrections {
+    number = correction.anchor.locate(sentences) catch _ { continue }
+    meanings[number] = correction.meaning
+  }
+
+  lexicon = Lexicon(uncorrected.members, phrasebook)
+  var clerk = Clerk { doorkeeper: Doorkeeper(uncorrected.members.size) }, readings = List<Reading>()
+  for at, earlier in uncorrected.readings {
+    // Only an announcement is read by what came before it.
+    var reading = if earlier.announcement is none {
+      earlier
+    } else {
+      clerk.read(earlier.sentence, lexicon)
+    }
+
+    if meanings.get(at + 1) is some(meaning) {
+      reading = clerk.read_instead(earlier.sentence, meaning, lexicon) catch refusal {
+        refusals[at + 1] = refusal
+        reading
+      }
+    }
+
+    clerk.take_down(reading)
+    readings.push(reading)
+  }
+
+  Meeting { ..conclude(clerk, uncorrected.members, readings, order), refusals }
+}
+
+fn sentences_in(text: Str, lexicon: Lexicon) -> List<Sentence> {
+  split_sentences(
+    join_name_lists(text, lexicon),
+    with_stock_names: words => with_stock_names(words, lexicon),
+  )
+}
+
+fn conclude(
+  take clerk: Clerk,
+  members: [Member],
+  take readings: List<Reading>,
+  order: LosingOrder,
+) -> Meeting {
   clerk.finish()
   records = clerk.teller.records.values()
   votes = settle_all(records, clerk.stamps, order)
@@ -146,6 +200,27 @@ fn Clerk.read(self, sentence: Sentence, lexicon: Lexicon) -> Reading {
   is_record = announcement.is_by_chair(@doorkeeper.chair)
     and not @teller.is_recalled(@agenda, announcement, sentence.number)
   if is_record { read_sentence(sentence, lexicon, is_from_chair: true) } else { reading }
+}
+
+fn Clerk.read_instead(self, sentence: Sentence, meaning: Meaning, lexicon: Lexicon) -> Reading {
+  text: Text = match meaning {
+    :nothing => ""
+    :words(words) => only_sentence(sentences_in(words, lexicon))
+  }
+
+  var reading = @read(Sentence { ..sentence, text }, lexicon)
+  reading.sentence = sentence
+  reading.correction = if meaning == :nothing { Meaning.nothing } else { :words(text) }
+
+  // A question that's only known from its result has this as its title, which is a quotation too.
+  for edit passage in reading.passages { passage.wording = sentence.text.trim_suffix(".") }
+  reading
+}
+
+fn Clerk.take_down(edit self, reading: Reading) {
+  for passage in reading.passages { @follow(reading, passage) }
+  @look_back(reading)
+  @note_unread(unread_members(reading), reading.sentence.number)
 }
 
 fn Clerk.follow(edit self, reading: Reading, passage: Passage) {

@@ -1,4 +1,5 @@
 // Reads one sentence, without regard to those around it.
+import ../text/corrections { Meaning }
 import ../text/sentences { Sentence }
 import ../meeting/agenda { Reference }
 import ./announcements { Announcement, find_announcement, take_as_stated }
@@ -28,7 +29,22 @@ pub data Passage {
   is_surely_a_vote: Bool,
 }
 
-pub data Reading { sentence: Sentence, passages: List<Passage>, announcement: Announcement? }
+// `sentence` is always as it was pasted. If it has a `correction`, the rest was read from that.
+pub data Reading {
+  sentence: Sentence,
+  passages: List<Passage>,
+  announcement: Announcement?,
+  correction: Meaning? = none,
+}
+
+// Returns the text that the pieces point into.
+pub fn Reading.words(self) -> Str {
+  match @correction {
+    some(:words(words)) => words
+    some(:nothing) => ""
+    none => @sentence.text
+  }
+}
 
 pub fn Reading.statements(self) -> List<Statement> {
   @passages.flat_map(passage => passage.findings.map(finding => finding.statement))

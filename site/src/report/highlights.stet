@@ -8,7 +8,7 @@ pub type Tone = plain | member | doubtful | attendance | business | tally | yes 
 pub data Run { text: Text, tone: Tone }
 
 pub fn runs_of(reading: Reading) -> List<Run> {
-  text = reading.sentence.text
+  text = reading.words()
   toned = reading.passages.flat_map(toned_pieces).sorted_by(((piece, _)) => piece.start)
   var runs = List<Run>(), reached = 0
   for (piece, tone) in toned {
