@@ -75,7 +75,7 @@ In a sentence's dialog, type one plain sentence to be read in its place, under a
 
 - **Plain words are refused** if they're blank or more than one sentence, change or drop a tally that was read in the original, give a tally with a number that the original lacks, or make a vote unanimous where the original doesn't. Any sentence may be marked as meaning nothing.
   - A tally may be reworded, so long as each side keeps its number. "Unanimously" has to stay, and so does its side.
-  - A count may give way to the names of just as many members, as "One member voted against" does to "Wu voted against". The two sides of "four in favor and one against" may not.
+  - A count that only repeats the vote's tally may give way to the names of just as many members. So after "It passed 3-1", "One member voted against" may become "Wu voted against". Any other count has to stay, as in "Noes (1): Wu".
   - The original has a number wherever it's written, in digits or words, as in "3:2". It's unanimous if it says so outright, and not in "almost unanimously" or "by unanimous consent".
 - **A ballot is marked as corrected** exactly when its vote or basis differs from what the same minutes, roster and phrases give with no corrections. Its evidence says what it would have been.
   - Votes are paired by their result's sentence, or failing that by any sentence of their records. No vote is paired twice, and in a vote with no match every ballot is marked.

@@ -1,5 +1,5 @@
 // Goes through the minutes in order, and returns all that can be reconstructed from them.
-import ../correcting/refusals { Refusal, only_sentence }
+import ../correcting/refusals { Refusal, Surroundings, check_tallies, only_sentence }
 import ../counting/ballots { Ballot }
 import ../reading/business { read_reference }
 import ../reading/clock { is_result, movement_times, result_times }
@@ -139,7 +139,8 @@ pub fn reread(
     }
 
     if meanings.get(at + 1) is some(meaning) {
-      reading = clerk.read_instead(earlier.sentence, meaning, lexicon) catch refusal {
+      around = clerk.surroundings(earlier, uncorrected.votes)
+      reading = clerk.read_instead([earlier, reading], meaning, around, lexicon, order) catch refusal {
         refusals[at + 1] = refusal
         reading
       }
@@ -202,19 +203,49 @@ fn Clerk.read(self, sentence: Sentence, lexicon: Lexicon) -> Reading {
   if is_record { read_sentence(sentence, lexicon, is_from_chair: true) } else { reading }
 }
 
-fn Clerk.read_instead(self, sentence: Sentence, meaning: Meaning, lexicon: Lexicon) -> Reading {
+// `originals` are the sentence as it's read without the other corrections and with them, since
+// those may change who has the chair.
+fn Clerk.read_instead(
+  self,
+  originals: [Reading; 2],
+  meaning: Meaning,
+  around: Surroundings,
+  lexicon: Lexicon,
+  order: LosingOrder,
+) -> Reading {
+  sentence = originals[0].sentence
   text: Text = match meaning {
     :nothing => ""
     :words(words) => only_sentence(sentences_in(words, lexicon))
   }
 
   var reading = @read(Sentence { ..sentence, text }, lexicon)
+  if meaning != :nothing {
+    for original in originals { check_tallies(original, reading, around, order) }
+  }
+
   reading.sentence = sentence
   reading.correction = if meaning == :nothing { Meaning.nothing } else { :words(text) }
 
   // A question that's only known from its result has this as its title, which is a quotation too.
   for edit passage in reading.passages { passage.wording = sentence.text.trim_suffix(".") }
   reading
+}
+
+// The rest of a sentence's vote is as the `uncorrected` votes have it, and as it's been read so far.
+fn Clerk.surroundings(self, original: Reading, uncorrected: [Vote]) -> Surroundings {
+  number = original.sentence.number
+  var records =
+    uncorrected.filter(vote => vote.record.sentences.has(number)).map(vote => vote.record)
+  result = records.last()?.outcome
+  if not original.statements().any(statement => statement is :vote(:outcome(_)))
+      and @teller.described_in(number - 1) is some(question)
+      and @teller.records.get(question) is some(record) {
+    records.push(record)
+  }
+
+  for edit record in records { record.figures.retain(((_, sentence)) => sentence != number) }
+  Surroundings { result, records }
 }
 
 fn Clerk.take_down(edit self, reading: Reading) {

@@ -77,9 +77,8 @@ fn is_qualified(clause: Clause, at: Int) -> Bool {
   clause.at(at - 1).key is "not" | "never" | "almost" | "nearly" | "be" | "the"
 }
 
-// Rules out "almost unanimously", "for lack of a unanimous vote", "did not pass unanimously" and
-// "voted unanimously to hear the Mayor".
-fn is_how_all_voted(clause: Clause, at: Int) -> Bool {
+// Finds "almost unanimously", "for lack of a unanimous vote" and "did not pass unanimously".
+fn is_less_than_unanimous(clause: Clause, at: Int) -> Bool {
   lead = clause.at(clause.skip(at, -1, piece => piece.key is "a" | "an"))
   is_hedged = is_qualified(clause, at)
     or lead.key is "near" | "quite" | "virtually" | "practically" | "of" | "for" | "without"
@@ -89,11 +88,24 @@ fn is_how_all_voted(clause: Clause, at: Int) -> Bool {
       and (clause.at(earlier).key.contains("not ") or clause.at(earlier + 1).key == "to")
   }
 
+  is_hedged or is_denied_result
+}
+
+// Whether this says outright that something was unanimous, even if that's no tally, as in "won the
+// unanimous backing of the council".
+pub fn says_unanimous(clause: Clause, at: Int) -> Bool {
+  start = if clause.at(at - 1).key == "the" { at - 1 } else { at }
+  clause.at(at).cue() == :unanimous and not is_less_than_unanimous(clause, start)
+}
+
+// Rules out those that are less, and "voted unanimously to hear the Mayor".
+fn is_how_all_voted(clause: Clause, at: Int) -> Bool {
+  lead = clause.at(clause.skip(at, -1, piece => piece.key is "a" | "an"))
   link = clause.skip(at, 1, piece => piece.key is "voted" | "agreed")
   is_for_other_end = (link > at + 1 or lead.key is "voted" | "agreed")
     and clause.at(link).key == "to"
     and decision_named(clause.at(link + 1)) is none
-  not (is_hedged or is_denied_result or is_for_other_end)
+  not (is_less_than_unanimous(clause, at) or is_for_other_end)
 }
 
 // Tells "passed 9 to 2" from "open from 9 to 5" and "for 2-3 years".
