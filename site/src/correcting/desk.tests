@@ -2,6 +2,7 @@
 import ../meeting/five { meeting_on_fares }
 import ../meeting/meeting { Meeting, reread }
 import ../meeting/record { LosingOrder }
+import ../meeting/shorthand { letter }
 import ../text/corrections { Correction, Meaning, anchor_of }
 import ../text/phrases { Phrasebook }
 
@@ -37,3 +38,15 @@ pub const applause = """
   Motion 2: Parks
   Councilor Wu applauded. The motion passed unanimously.
   """
+
+// Writes each vote's ballots as they'd be with no corrections. An unmarked one is a dot, and one in
+// a vote with no match is a star.
+pub fn marks(meeting: Meeting) -> Text {
+  meeting.votes.map(vote => List.filled_by(meeting.members.size, member => {
+    match meeting.uncorrected(vote, member) {
+      some(:ballot(ballot)) => letter(ballot)
+      some(:no_such_vote) => "*"
+      none => "."
+    }
+  }).join("")).join(" ")
+}

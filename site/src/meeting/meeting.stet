@@ -1,4 +1,5 @@
 // Goes through the minutes in order, and returns all that can be reconstructed from them.
+import ../correcting/comparison { Counterpart, Uncorrected, pair_votes }
 import ../correcting/refusals { Refusal, Surroundings, check_tallies, only_sentence }
 import ../counting/ballots { Ballot }
 import ../reading/business { read_reference }
@@ -30,7 +31,8 @@ import ./timeline { Stamp, with_time_doubts }
 import ./votes { Vote, settle }
 import ./written { has_room_doubts, is_as_written, is_in_doubt, is_out_of_order }
 
-// `refusals` has the sentences whose corrections were refused, by their numbers.
+// `refusals` has the sentences whose corrections were refused, by their numbers. `counterparts` has
+// one for each vote, unless the minutes were read with no corrections.
 pub data Meeting {
   members: List<Member>,
   readings: List<Reading>,
@@ -41,6 +43,13 @@ pub data Meeting {
   withdrawn: List<Int>,
   flags: List<Flag>,
   refusals: Map<Int, Refusal> = Map(),
+  counterparts: List<Counterpart>? = none,
+}
+
+// Returns what a ballot would have been with no corrections, if that's anything else.
+pub fn Meeting.uncorrected(self, vote: Vote, member: Int) -> Uncorrected? {
+  counterparts = try @counterparts
+  counterparts[vote.number - 1].difference(vote, member)
 }
 
 pub fn Meeting.sentences(self) -> List<Sentence> { @readings.map(reading => reading.sentence) }
@@ -150,7 +159,29 @@ pub fn reread(
     readings.push(reading)
   }
 
-  Meeting { ..conclude(clerk, uncorrected.members, readings, order), refusals }
+  var meeting = conclude(clerk, uncorrected.members, readings, order)
+  meeting.refusals = refusals
+  meeting.compare_with(uncorrected)
+  meeting
+}
+
+// Keeps in sight whatever the corrections took away.
+fn Meeting.compare_with(edit self, uncorrected: Meeting) {
+  partners = pair_votes(self, uncorrected)
+  for at, edit vote in @votes {
+    if partners[at] is some(partner) { vote.note_lifted(uncorrected.votes[partner]) }
+  }
+
+  var removed = List<Flag>()
+  for at, vote in uncorrected.votes {
+    if partners.has(at) { continue }
+    removed.push(Flag { problem: :removed_vote, sentence: vote.record.decided_in else vote.sentence })
+  }
+
+  @flags = gather_flags(@flags, @votes, removed)
+  @counterparts = partners.map(partner => Counterpart {
+    vote: partner.map(at => uncorrected.votes[at]),
+  })
 }
 
 fn sentences_in(text: Str, lexicon: Lexicon) -> List<Sentence> {

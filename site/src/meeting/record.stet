@@ -31,6 +31,8 @@ pub data Record {
   question: Int,
   taken: Taken? = none,
   outcome: Outcome? = none,
+  // The sentence that gave the outcome.
+  decided_in: Int? = none,
   is_by_consent: Bool = false,
   figures: List<(Figure, Int)> = [],
   namings: List<Naming> = [],

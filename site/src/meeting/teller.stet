@@ -294,6 +294,7 @@ pub fn add_fact(edit record: Record, fact: VoteFact, sentence: Int) {
       }
 
       record.outcome = record.outcome else outcome
+      record.decided_in = record.decided_in else sentence
     }
     :consent => record.is_by_consent = true
     :score(score) => record.figures.push((:score(score), sentence))

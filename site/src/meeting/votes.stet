@@ -227,6 +227,18 @@ pub fn may_be(ballot: Ballot?, choice: Choice) -> Bool {
   }
 }
 
+// Keeps as a note each contradiction that this vote has only without corrections. One that has just
+// moved to another sentence is still there.
+pub fn Vote.note_lifted(edit self, uncorrected: Vote) {
+  gained = @flags.filter(flag => not uncorrected.flags.has(flag))
+  lifted = uncorrected.flags.filter(
+    flag => flag.problem.severity == :contradiction
+      and not @flags.has(flag)
+      and not gained.any(other => other.problem == flag.problem)
+  )
+  @flags += lifted.map(flag => Flag { problem: :lifted(flag.problem), sentence: flag.sentence })
+}
+
 pub fn Vote.ballot(self, member: Int) -> Ballot { @reckoning.ballots[member] }
 
 pub fn Vote.is_contradicted(self) -> Bool {
