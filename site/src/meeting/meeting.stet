@@ -52,6 +52,18 @@ pub fn Meeting.uncorrected(self, vote: Vote, member: Int) -> Uncorrected? {
   counterparts[vote.number - 1].difference(vote, member)
 }
 
+// Returns the corrected sentences that a ballot or its vote's flags cite, with or without
+// corrections.
+pub fn Meeting.corrections_behind(self, vote: Vote, member: Int) -> List<Int> {
+  counterparts = @counterparts else return []
+  var cited = vote.citations(member) + vote.flags.map(flag => flag.sentence)
+  if counterparts[vote.number - 1].vote is some(other) {
+    cited += other.citations(member) + other.flags.map(flag => flag.sentence)
+  }
+
+  Set.of(cited.filter(number => @readings[number - 1].correction is not none)).keys().sorted()
+}
+
 pub fn Meeting.sentences(self) -> List<Sentence> { @readings.map(reading => reading.sentence) }
 
 pub fn Meeting.sentence_text(self, number: Int) -> Str { @readings[number - 1].sentence.text }

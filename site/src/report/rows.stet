@@ -7,7 +7,7 @@ import ../counting/ballots { Ballot }
 import ../counting/evidence { Choice }
 import ../meeting/meeting { Meeting }
 import ../meeting/votes { Vote, is_chief_citation }
-import ./wording { ballot_word, basis_of, result_text, tally_text }
+import ./wording { ballot_word, basis_of, meaning_text, result_text, tally_text, uncorrected_text }
 
 pub data Row {
   vote_number: Int,
@@ -23,6 +23,8 @@ pub data Row {
   sentence: Text,
   also_cites: List<Int>,
   flags: List<Text>,
+  uncorrected: Text,
+  corrections: List<Text>,
 }
 
 pub Row is Json
@@ -88,12 +90,16 @@ fn row_of(meeting: Meeting, vote: Vote, member: Int) -> Row {
     sentence: meeting.sentence_text(citations[0]),
     also_cites: citations[1..],
     flags: vote.flags.map(flag => "{flag.problem.severity.label}: {flag.message(meeting.members)}"),
+    uncorrected: meeting.uncorrected(vote, member).map(uncorrected_text) else "",
+    corrections: meeting.corrections_behind(vote, member).filter_map(
+      number => some("{number}: {meaning_text(try meeting.readings[number - 1].correction)}")
+    ),
   }
 }
 
 const header: List<Text> = [
   "vote_number", "question", "title", "outcome", "tally", "member", "party", "vote", "basis",
-  "sentence_number", "sentence", "also_cites", "flags",
+  "sentence_number", "sentence", "also_cites", "flags", "uncorrected", "corrections",
 ]
 
 pub fn to_csv(rows: [Row]) -> Text {
@@ -114,6 +120,8 @@ pub fn to_csv(rows: [Row]) -> Text {
       row.sentence,
       row.also_cites.map(number => "{number}").join("; "),
       row.flags.join(" "),
+      row.uncorrected,
+      row.corrections.join("; "),
     ])
   }
 

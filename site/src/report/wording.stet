@@ -1,7 +1,9 @@
 // Puts votes and ballots into words, the same way on the page and in the export.
+import ../correcting/comparison { Uncorrected }
 import ../counting/ballots { Ballot }
 import ../counting/evidence { count_open, count_unnamed, counted_choices }
 import ../meeting/votes { Vote }
+import ../text/corrections { Meaning }
 
 pub table Basis | label: Str {
   recorded      | "Recorded"
@@ -29,6 +31,21 @@ pub fn ballot_label(ballot: Ballot) -> Text {
     "{choice.label}, {basis_of(ballot).name}"
   } else {
     ballot_word(ballot)
+  }
+}
+
+pub fn uncorrected_text(uncorrected: Uncorrected) -> Text {
+  match uncorrected {
+    :no_such_vote => "no such vote"
+    :ballot(:unknown) => "unknown"
+    :ballot(ballot) => "{ballot_word(ballot).lower_ascii()}, {basis_of(ballot).name}"
+  }
+}
+
+pub fn meaning_text(meaning: Meaning) -> Text {
+  match meaning {
+    :words(words) => "“{words}”"
+    :nothing => "means nothing"
   }
 }
 

@@ -76,7 +76,7 @@ test "the CSV file says what the JSON file does" (plan: Plan) {
       List.filled_by(lines[0].size, column => column),
       column => (lines[0][column], lines[at + 1][column]),
     )
-    expect cells.size == 13 and lines[at + 1].size == 13
+    expect cells.size == 15 and lines[at + 1].size == 15
     for (column, value) in [
       ("vote_number", "{row.vote_number}"),
       ("question", row.question),
@@ -91,6 +91,8 @@ test "the CSV file says what the JSON file does" (plan: Plan) {
       ("sentence", row.sentence),
       ("also_cites", row.also_cites.map(number => "{number}").join("; ")),
       ("flags", row.flags.join(" ")),
+      ("uncorrected", ""),
+      ("corrections", ""),
     ] {
       expect cells.get(column) == value
     }
