@@ -3,9 +3,11 @@ import json { Json }
 import storage
 import widgets/toasts
 
-import ./meeting/meeting { reconstruct }
+import ./correcting/preview { Preview, preview }
+import ./meeting/meeting { reconstruct, reread }
 import ./meeting/record { LosingOrder }
 import ./sample
+import ./text/corrections { Anchor, Correction, with_correction }
 import ./text/cues { Cue }
 import ./text/phrases { Phrasebook }
 import ./text/roster { parse_roster, with_member, with_spelling }
@@ -15,6 +17,7 @@ pub data Inputs {
   roster_text: Text = "",
   phrasebook: Phrasebook = Phrasebook(),
   losing_order: LosingOrder = :unsettled,
+  corrections: List<Correction> = [],
 }
 
 pub Inputs is Json
@@ -27,8 +30,14 @@ live saved = storage.slot("minutes-to-votes", Inputs {
 pub live inputs = @saved.value
 pub live council = parse_roster(@inputs.roster_text)
 
-pub live found =
+live uncorrected =
   reconstruct(@inputs.minutes, @council.members, @inputs.phrasebook, @inputs.losing_order)
+
+pub live found = if @inputs.corrections.is_empty() {
+  @uncorrected
+} else {
+  reread(@uncorrected, @inputs.corrections, @inputs.phrasebook, @inputs.losing_order)
+}
 
 pub live is_sample = @inputs.minutes == sample.minutes and @inputs.roster_text == sample.roster_text
 
@@ -39,6 +48,18 @@ pub fn add_member(name: Str) { set_roster(with_member(@inputs.roster_text, name)
 
 pub fn add_spelling(name: Str, spelling: Str) {
   set_roster(with_spelling(@inputs.roster_text, name, spelling))
+}
+
+pub fn try_out(draft: Correction) -> Preview {
+  preview(draft, @inputs.corrections, @found, @uncorrected, @inputs.phrasebook, @inputs.losing_order)
+}
+
+pub fn correct(correction: Correction) {
+  @saved.change(it => it.corrections = with_correction(it.corrections, correction))
+}
+
+pub fn remove_correction(anchor: Anchor) {
+  @saved.change(it => it.corrections.retain(other => other.anchor != anchor))
 }
 
 // The roster is kept for the council's next meeting, unless it's the sample's.

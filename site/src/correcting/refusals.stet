@@ -13,7 +13,7 @@ pub type Refusal = blank | several_sentences | changed_tally | new_number(u16) |
 
 pub fn Refusal.reason(self) -> Text {
   match self {
-    :blank => "The words are blank."
+    :blank => "The words are blank. Type a sentence, or mark this one as meaning nothing."
     :several_sentences => "The words are more than one sentence."
     :changed_tally => "The words change or drop a tally that was read in the original."
     :new_number(number) => "The words give a tally with {number}, a number that the original lacks."

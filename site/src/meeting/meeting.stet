@@ -153,20 +153,22 @@ pub fn reread(
   var clerk = Clerk { doorkeeper: Doorkeeper(uncorrected.members.size) }, readings = List<Reading>()
   for at, earlier in uncorrected.readings {
     // Only an announcement is read by what came before it.
-    var reading = if earlier.announcement is none {
+    original = if earlier.announcement is none {
       earlier
     } else {
       clerk.read(earlier.sentence, lexicon)
     }
 
+    var corrected: Reading? = none
     if meanings.get(at + 1) is some(meaning) {
       around = clerk.surroundings(earlier, uncorrected.votes)
-      reading = clerk.read_instead([earlier, reading], meaning, around, lexicon, order) catch refusal {
+      corrected = some(clerk.read_instead(earlier, original, meaning, around, lexicon, order)) catch refusal {
         refusals[at + 1] = refusal
-        reading
+        none
       }
     }
 
+    reading = corrected else original
     clerk.take_down(reading)
     readings.push(reading)
   }
@@ -246,17 +248,18 @@ fn Clerk.read(self, sentence: Sentence, lexicon: Lexicon) -> Reading {
   if is_record { read_sentence(sentence, lexicon, is_from_chair: true) } else { reading }
 }
 
-// `originals` are the sentence as it's read without the other corrections and with them, since
-// those may change who has the chair.
+// `earlier` is the sentence as it's read with no corrections, and `original` is as it's read after
+// the others, which may change who has the chair. The tallies of both have to be kept.
 fn Clerk.read_instead(
   self,
-  originals: [Reading; 2],
+  earlier: Reading,
+  original: Reading,
   meaning: Meaning,
   around: Surroundings,
   lexicon: Lexicon,
   order: LosingOrder,
 ) -> Reading {
-  sentence = originals[0].sentence
+  sentence = earlier.sentence
   text: Text = match meaning {
     :nothing => ""
     :words(words) => only_sentence(sentences_in(words, lexicon))
@@ -264,7 +267,8 @@ fn Clerk.read_instead(
 
   var reading = @read(Sentence { ..sentence, text }, lexicon)
   if meaning != :nothing {
-    for original in originals { check_tallies(original, reading, around, order) }
+    check_tallies(earlier, reading, around, order)
+    check_tallies(original, reading, around, order)
   }
 
   reading.sentence = sentence

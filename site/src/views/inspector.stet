@@ -1,27 +1,42 @@
-// Shows how one sentence was read, and lets the volunteer teach a phrase from it.
+// Shows how one sentence was read, and lets the volunteer correct that or teach a phrase from it.
 import widgets/dialog
 
 import ../reading/reading { Reading }
+import ../reading/unread { may_be_missed }
 import ../report/paraphrase { paraphrase }
+import ../text/corrections { anchor_of }
 import ../text/cues { Cue, Topic }
 import ../text/tokens { phrase_key }
 import ../workspace
+import ./correction_form { CorrectionForm }
 import ./marked_minutes { MarkedWords }
 
 pub view Inspector(reading: Reading, on.close) {
+  live anchor = anchor_of(workspace.found.sentences(), reading.sentence.number)
+
   <dialog.Dialog aria-label="Sentence {reading.sentence.number}" on.close={on.close()}>
     <div class="stack">
       <h2>"Sentence {reading.sentence.number}"</h2>
       <blockquote class="quoted"><MarkedWords reading={reading}/></blockquote>
-      <ul class="meanings" aria-live="polite">
-        if reading.statements().is_empty() { <li>"Nothing was taken from this sentence."</li> }
-        for i, statement in reading.statements() key i {
-          <li>{paraphrase(statement, workspace.found.members)}</li>
-        }
-      </ul>
+      <Meanings reading={reading} class="meanings" aria-live="polite"/>
+      <h3>"Correct this sentence"</h3>
+      <CorrectionForm anchor={@anchor} key={@anchor}/>
+      <h3>"Or teach a phrase"</h3>
       <Teach text={reading.sentence.text} on.close={on.close()}/>
     </div>
   </dialog.Dialog>
+}
+
+pub view Meanings(reading: Reading, ...ul) {
+  <ul ...>
+    if reading.statements().is_empty() { <li>"Nothing was taken from this sentence."</li> }
+    if reading.correction is not none and may_be_missed(reading) {
+      <li>"It’s underlined, so whoever it names is no longer known to be in the room."</li>
+    }
+    for i, statement in reading.statements() key i {
+      <li>{paraphrase(statement, workspace.found.members)}</li>
+    }
+  </ul>
 }
 
 view Teach(text: Str, on.close) {
@@ -55,7 +70,7 @@ view Teach(text: Str, on.close) {
     </label>
     <footer>
       <button type="button" class="ghost" on.click={on.close()}>"Close"</button>
-      <button class="primary" disabled={@phrase.is_blank() or not @is_in_sentence}>
+      <button disabled={@phrase.is_blank() or not @is_in_sentence}>
         "Add the phrase"
       </button>
     </footer>

@@ -11,3 +11,9 @@ sup { font: 600 0.65rem/0 var(--font-sans); color: var(--muted-foreground); marg
 mark { color: inherit; background: color-mix(in srgb, var(--tone) 17%, transparent); border-radius: 3px; padding: 0.08em 0.2em }
 .tone-member { background: none; padding: 0; font-weight: 700 }
 .tone-doubtful { --tone: var(--warning-mark); text-decoration: underline wavy var(--tone) }
+
+.correction {
+  padding: 0.1em 0.4em; border: 1px dashed var(--primary-text); border-radius: 5px; box-decoration-break: clone;
+  font: 0.82rem/1.5 var(--font-sans); color: var(--primary-text); background: var(--background);
+}
+.correction :global(svg) { display: inline; width: 0.9em; height: 0.9em; margin-inline-end: 0.3em; vertical-align: -0.1em }

@@ -1,4 +1,6 @@
 // The minutes, with each sentence numbered and the recognized words marked.
+import icons { Icon }
+
 import ../navigation
 import ../reading/reading { Reading }
 import ../reading/unread { may_be_missed }
@@ -45,7 +47,27 @@ view MarkedSentence(reading: Reading, on.open) {
   </span>
 }
 
+// A corrected sentence is quoted as it was pasted, and the marks go on its correction.
 pub view MarkedWords(reading: Reading) {
+  if reading.correction is none {
+    <Runs reading={reading}/>
+  } else {
+    {reading.sentence.text} <ReadAs reading={reading}/>
+  }
+}
+
+// Follows any quotation of a sentence, and draws nothing unless that's corrected.
+pub view ReadAs(reading: Reading) {
+  meaning = reading.correction else return
+
+  " "
+  <span class="correction">
+    <Icon name={icons.pencil}/>
+    if meaning == :nothing { "Corrected: means nothing" } else { "Corrected: “" <Runs reading={reading}/> "”" }
+  </span>
+}
+
+view Runs(reading: Reading) {
   for i, run in runs_of(reading) key i {
     if run.tone == :plain {
       {run.text}

@@ -1,7 +1,8 @@
 // Everything that's flagged, with a way to mend what can be mended here.
 import ../reading/unread { may_be_missed }
+import ../text/corrections { Correction, anchor_of }
 import ../workspace
-import ./marked_minutes { MarkedWords }
+import ./marked_minutes { MarkedWords, ReadAs }
 import ./marks { Citation, FlagLine }
 
 pub view Review() {
@@ -39,13 +40,30 @@ view Missed() {
   if missed.is_empty() { return }
   <h2>"Worth a second look"</h2>
   <p class="muted">
-    "These sentences name a member, but nothing was taken from them, so that member is no longer known to be in the room. Click one in the minutes and add its phrase, as “Means nothing” if it’s harmless."
+    "These sentences name a member, but nothing was taken from them, so that member is no longer known to be in the room. Mark a harmless one as meaning nothing, or click it in the minutes to correct it or teach its phrase."
   </p>
   for reading in missed key reading.sentence.number {
-    <blockquote class="quoted second-look">
-      <Citation sentence={reading.sentence.number}/> " {reading.sentence.text}"
-    </blockquote>
+    number = reading.sentence.number
+    <div class="row missed-sentence">
+      <blockquote class="quoted second-look">
+        <Citation sentence={number}/> " {reading.sentence.text}" <ReadAs reading={reading}/>
+      </blockquote>
+      <button
+        class="small"
+        aria-label="Sentence {number} means nothing"
+        on.click={mark_as_nothing(number)}
+      >
+        "Means nothing"
+      </button>
+    </div>
   }
+}
+
+fn mark_as_nothing(number: Int) {
+  workspace.correct(Correction {
+    anchor: anchor_of(workspace.found.sentences(), number),
+    meaning: :nothing,
+  })
 }
 
 view Identify(spelling: Str) {
