@@ -49,6 +49,7 @@
 .voting-table .ballot-cell, .voting-table th:nth-child(n + 3) { text-align: center; padding-inline: 0.25rem }
 .panel .vote-key { padding-inline-start: 1.8rem; font-size: 0.86rem; line-height: 1.6 }
 .quoted { margin: 0; padding: 0.5rem 0.8rem; border: 0; border-radius: 6px; background: var(--paper); color: inherit; font: 1rem/1.6 var(--font-minutes) }
+.correction-entry p { margin: 0; overflow-wrap: anywhere }
 .missed-sentence .quoted { flex: 1 1 16rem }
 .quoted small { font: 600 0.75rem var(--font-sans); color: var(--muted-foreground) }
 

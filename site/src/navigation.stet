@@ -4,6 +4,7 @@ pub table Source | label: Str {
   minutes        | "Minutes"
   roster         | "Roster"
   phrases        | "Phrases"
+  corrections    | "Corrections"
 }
 
 pub table Stage | label: Str {

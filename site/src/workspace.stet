@@ -4,6 +4,7 @@ import storage
 import widgets/toasts
 
 import ./correcting/preview { Preview, preview }
+import ./correcting/standing { entries_of }
 import ./meeting/meeting { reconstruct, reread }
 import ./meeting/record { LosingOrder }
 import ./sample
@@ -38,6 +39,8 @@ pub live found = if @inputs.corrections.is_empty() {
 } else {
   reread(@uncorrected, @inputs.corrections, @inputs.phrasebook, @inputs.losing_order)
 }
+
+pub live entries = entries_of(@inputs.corrections, @found)
 
 pub live is_sample = @inputs.minutes == sample.minutes and @inputs.roster_text == sample.roster_text
 

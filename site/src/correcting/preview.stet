@@ -1,8 +1,8 @@
 // Works out what a correction would do, before it's saved.
-import ../meeting/meeting { Meeting, reread }
+import ../meeting/meeting { Meeting, reconstruct, reread }
 import ../meeting/record { LosingOrder }
 import ../reading/reading { Reading }
-import ../text/corrections { Correction, with_correction }
+import ../text/corrections { Anchor, Correction, with_correction }
 import ../text/phrases { Phrasebook }
 import ./comparison { Counterpart, pair_votes }
 
@@ -18,7 +18,14 @@ pub fn preview(
   phrasebook: Phrasebook,
   order: LosingOrder,
 ) -> Preview {
-  number = draft.anchor.locate(uncorrected.sentences())
+  number = draft.anchor.locate(uncorrected.sentences()) catch lost {
+    // The words can still be tried against the sentence as it was.
+    alone = reconstruct(draft.anchor.text, uncorrected.members, phrasebook, order)
+    trial = Correction { ..draft, anchor: Anchor { ..draft.anchor, earlier: 0, copies: 1 } }
+    if reread(alone, [trial], phrasebook, order).refusals.get(1) is some(refusal) { fail refusal }
+    fail lost
+  }
+
   tried = reread(uncorrected, with_correction(saved, draft), phrasebook, order)
   if tried.refusals.get(number) is some(refusal) { fail refusal }
 

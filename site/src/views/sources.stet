@@ -6,6 +6,7 @@ import widgets/toasts
 
 import ../navigation { Source }
 import ../workspace
+import ./correction_list { CorrectionList }
 import ./marked_minutes { MarkedMinutes }
 import ./phrase_editor { PhraseEditor }
 import ./roster_editor { RosterEditor }
@@ -19,13 +20,20 @@ pub view Sources() {
       selected={navigation.source}
       on.select={navigation.open_source(value)}
     >
-      view label(source) { {source.label} }
+      view label(source) {
+        set_aside = workspace.entries.count(entry => entry.set_aside is not none)
+        {source.label}
+        if source == :corrections and set_aside > 0 {
+          " " <span class="badge warning" data-tip="Set aside">"{set_aside}"</span>
+        }
+      }
     </tabs.Tabs>
     <tabs.Panel id="sources" class="panel" key={navigation.source}>
       match navigation.source {
         :minutes => <Minutes/>
         :roster => <RosterEditor/>
         :phrases => <PhraseEditor/>
+        :corrections => <CorrectionList/>
       }
     </tabs.Panel>
   </section>
