@@ -82,7 +82,7 @@ view Masthead() {
       }
       <button
         on.click={
-          if not workspace.inputs.minutes.is_blank() { workspace.start_afresh() }
+          if not workspace.is_cleared { workspace.start_afresh() }
           navigation.edit_minutes()
         }
       >

@@ -42,7 +42,8 @@ pub live found = if @inputs.corrections.is_empty() {
 
 pub live entries = entries_of(@inputs.corrections, @found)
 
-pub live is_sample = @inputs.minutes == sample.minutes and @inputs.roster_text == sample.roster_text
+pub live is_sample = @texts == Texts { minutes: sample.minutes, roster_text: sample.roster_text }
+pub live is_cleared = @inputs.minutes.is_blank() and @inputs.corrections.is_empty()
 
 pub fn set_minutes(text: Str) { @saved.change(it => it.minutes = text) }
 pub fn set_roster(text: Str) { @saved.change(it => it.roster_text = text) }
@@ -75,18 +76,22 @@ pub fn load_sample() {
   replace_texts(sample.minutes, sample.roster_text, "The sample was loaded.")
 }
 
-data Texts { minutes: Text, roster_text: Text }
+// The corrections go and come back with their minutes.
+data Texts { minutes: Text, roster_text: Text, corrections: List<Correction> = [] }
 
 // The replacement that Undo is offered for.
 data Replacement { before: Texts, written: Texts }
 
 var undoable: Replacement? = none
-live texts = Texts { minutes: @inputs.minutes, roster_text: @inputs.roster_text }
+live texts = Texts { minutes: @inputs.minutes, roster_text: @inputs.roster_text, corrections: @inputs.corrections }
 
 const set_aside_notice = "Your later changes were set aside."
 
 fn set_texts(texts: Texts) {
-  @saved.change(it => (it.minutes, it.roster_text) = (texts.minutes, texts.roster_text))
+  @saved.change(it => {
+    (it.minutes, it.roster_text) = (texts.minutes, texts.roster_text)
+    it.corrections = texts.corrections
+  })
 }
 
 // Replacements with no typing between them are undone together, so that a second one doesn't lose

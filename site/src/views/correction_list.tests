@@ -97,3 +97,47 @@ test "so can one that's set aside, under the same refusals" {
   tab.click("Remove the correction of “Councilor Wu exited the chamber.”")
   expect tab.is_visible("There are no corrections")
 }
+
+test "new minutes clear the corrections, and Undo brings them back" {
+  tab = open_corrected()
+  match each(0..3) {
+    0 => {
+      tab.click("Load the sample")
+      expect tab.texts(css(".totals dt")) == ["31 recorded", "27 deduced", "40 unknown", "6 absent"]
+    }
+    1 => tab.click("Paste new minutes")
+    else => {
+      tab.click("Edit")
+      tab.add_file("minutes.txt", "text/plain", minutes.bytes)
+      tab.type(css("input[type=file]"), "minutes.txt")
+      expect tab.texts(css("#vote-2 dt")) == uncorrected
+    }
+  }
+
+  expect listed(tab).1 == []
+  tab.click("Undo")
+  expect listed(tab) == in_effect(3)
+}
+
+test "they're cleared even if the minutes were deleted by hand, or are the sample's" {
+  tab = open_tab("/")
+  reword(tab, 1, "Wu left.")
+  tab.click("Load the sample")
+  expect tab.count(css(".correction")) == 0
+
+  reword(tab, 1, "Wu left.")
+  tab.click("Edit")
+  tab.type("Text of the minutes", "")
+  tab.click("Paste new minutes")
+  expect listed(tab).1 == []
+}
+
+test "a correction that an Undo displaces can be had back" {
+  tab = open_corrected()
+  tab.click("Load the sample")
+  reword(tab, 1, "Yang left.")
+  tab.click("Undo")
+  expect listed(tab) == in_effect(3)
+  tab.click("Undo")
+  expect tab.texts(css(".correction-entry b")) == ["“Yang left.”"]
+}
