@@ -52,6 +52,10 @@ pub fn Meeting.uncorrected(self, vote: Vote, member: Int) -> Uncorrected? {
   counterparts[vote.number - 1].difference(vote, member)
 }
 
+pub fn Meeting.is_marked(self, vote: Vote, member: Int) -> Bool {
+  @uncorrected(vote, member) is not none
+}
+
 // Returns the corrected sentences that a ballot or its vote's flags cite, with or without
 // corrections.
 pub fn Meeting.corrections_behind(self, vote: Vote, member: Int) -> List<Int> {
@@ -72,13 +76,9 @@ pub fn Meeting.vote_on(self, question: Int) -> read Vote? {
   @votes.first_where(vote => vote.record.question == question)
 }
 
-pub fn Meeting.names_with(self, vote: Vote, ballot: Ballot) -> List<Text> {
-  var names = List<Text>()
-  for place, member in @members {
-    if vote.reckoning.ballots.get(place) == ballot { names.push(member.name) }
-  }
-
-  names
+pub fn Meeting.members_with(self, vote: Vote, ballot: Ballot) -> List<Int> {
+  List.filled_by(@members.size, member => member)
+    .filter(member => vote.reckoning.ballots.get(member) == ballot)
 }
 
 type Clerk {

@@ -34,6 +34,10 @@ pub fn ballot_label(ballot: Ballot) -> Text {
   }
 }
 
+pub fn marked_label(ballot: Ballot, is_marked: Bool) -> Text {
+  if is_marked { "{ballot_label(ballot)}, corrected" } else { ballot_label(ballot) }
+}
+
 pub fn uncorrected_text(uncorrected: Uncorrected) -> Text {
   match uncorrected {
     :no_such_vote => "no such vote"

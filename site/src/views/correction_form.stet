@@ -30,7 +30,6 @@ pub view CorrectionForm(anchor: Anchor, children: view(), on.save) {
   live can_save = @verdict is not :refused(_) and @saved != @draft.meaning
 
   <form
-    class="correction-form"
     on.submit={
       if @can_save {
         workspace.correct(@draft)
@@ -50,16 +49,17 @@ pub view CorrectionForm(anchor: Anchor, children: view(), on.save) {
         </small>
         :lost => <small class="muted">"It has no effect while it’s set aside."</small>
         :accepted(preview) => if @can_save {
-          <div class="alert stack">
-            <b class="effect">{preview.effect()}</b>
+          <div class="alert stack" style.gap="0.3rem">
+            <span>"It would be read as:"</span>
             <Meanings reading={preview.reading} class="previewed"/>
+            <b class="effect">{preview.effect()}</b>
           </div>
         } else {
           <small class="muted">"This correction is saved."</small>
         }
       }
     </div>
-    <footer>
+    <div class="row buttons">
       children()
       if @saved is not none {
         <button type="button" class="ghost" on.click={workspace.remove_correction(anchor)}>
@@ -67,6 +67,6 @@ pub view CorrectionForm(anchor: Anchor, children: view(), on.save) {
         </button>
       }
       <button class="primary" disabled={not @can_save}>"Save the correction"</button>
-    </footer>
+    </div>
   </form>
 }

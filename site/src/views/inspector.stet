@@ -21,6 +21,7 @@ pub view Inspector(reading: Reading, on.close) {
       <Meanings reading={reading} class="meanings" aria-live="polite"/>
       <h3>"Correct this sentence"</h3>
       <CorrectionForm anchor={@anchor} key={@anchor}/>
+      <hr style.margin="0"/>
       <h3>"Or teach a phrase"</h3>
       <Teach text={reading.sentence.text} on.close={on.close()}/>
     </div>

@@ -13,7 +13,7 @@ mark { color: inherit; background: color-mix(in srgb, var(--tone) 17%, transpare
 .tone-doubtful { --tone: var(--warning-mark); text-decoration: underline wavy var(--tone) }
 
 .correction {
-  padding: 0.1em 0.4em; border: 1px dashed var(--primary-text); border-radius: 5px; box-decoration-break: clone;
+  display: inline-block; padding: 0.1em 0.4em; border: 1px dashed var(--primary-text); border-radius: 5px;
   font: 0.82rem/1.5 var(--font-sans); color: var(--primary-text); background: var(--background);
 }
 .correction :global(svg) { display: inline; width: 0.9em; height: 0.9em; margin-inline-end: 0.3em; vertical-align: -0.1em }

@@ -8,6 +8,7 @@
 .basis-deduced circle { fill-opacity: 0.1 }
 .basis-unknown circle { fill-opacity: 0.17; stroke: none }
 .ballot.absent circle { fill: transparent; stroke-width: 0.9; stroke-dasharray: 2 2.13 }
+.ballot .corrected { fill: var(--foreground); stroke: var(--background); stroke-width: 1 }
 
 .citation {
   display: inline; padding: 0 0.35em; min-height: 0; width: auto; border-radius: 4px;

@@ -8,7 +8,8 @@ import ../report/wording { basis_of }
 import ../workspace
 
 // Draws within a circle of radius 10. A recorded vote is solid, and a deduced one is an outline.
-pub view BallotShape(ballot: Ballot) {
+// One that's marked as corrected has a square at its corner.
+pub view BallotShape(ballot: Ballot, is_marked: Bool = false) {
   <g
     class="ballot basis-{basis_of(ballot).name}"
     class.absent={ballot == :absent}
@@ -26,12 +27,15 @@ pub view BallotShape(ballot: Ballot) {
         <path d="M-2.5 -2.2a2.5 2.5 0 1 1 3.6 2.2Q0 .6 0 1.6M0 4.6v.1"/>
       }
     }
+    if is_marked {
+      <rect class="corrected" x="3" y="-10" width="7" height="7" rx="1"/>
+    }
   </g>
 }
 
-pub view BallotIcon(ballot: Ballot) {
+pub view BallotIcon(ballot: Ballot, is_marked: Bool = false) {
   <svg class="ballot-icon" viewBox="-10 -10 20 20" aria-hidden="true">
-    <BallotShape ballot={ballot}/>
+    <BallotShape ballot={ballot} is_marked={is_marked}/>
   </svg>
 }
 

@@ -3,8 +3,9 @@ import ../counting/ballots { Ballot }
 import ../counting/evidence { Choice }
 import ../meeting/votes { Vote }
 import ../report/seating { arrange_seats }
-import ../report/wording { ballot_label, reasoning, result_text, tally_text }
+import ../report/wording { ballot_label, marked_label, reasoning, result_text, tally_text }
 import ../workspace
+import ./marked_minutes { ReadAs }
 import ./marks { BallotIcon, BallotShape, Citation, FlagLine }
 
 const ballot_order: List<Ballot> = Choice.all.flat_map(choice => [
@@ -45,7 +46,13 @@ view Heading(id: Int) {
       " " <Citation sentence={question.sentence}/>
     </p>
     <h3>{question.proposal.title}</h3>
+    <CorrectionLine sentence={question.sentence}/>
   </hgroup>
+}
+
+view CorrectionLine(sentence: Int) {
+  reading = workspace.found.readings.get(sentence - 1) else return
+  if reading.correction is not none { <p><ReadAs reading={reading}/></p> }
 }
 
 view Decision(id: Int) {
@@ -56,6 +63,9 @@ view Decision(id: Int) {
         <p class="tally">
           <b>"{result_text(vote)}: "</b> "{tally_text(vote)} " <Citation sentence={vote.sentence}/>
         </p>
+        if vote.sentence != workspace.found.agenda.questions[id].sentence {
+          <CorrectionLine sentence={vote.sentence}/>
+        }
         <Names vote={vote}/>
         <p class="reasoning muted">{reasoning(vote)}</p>
       </div>
@@ -77,11 +87,12 @@ view Chamber(vote: Vote) {
   >
     for member, spot in @seating.spots key member {
       ballot = vote.reckoning.ballots.get(member) else continue
+      is_marked = workspace.found.is_marked(vote, member)
       <g
         transform="translate({spot.x} {spot.y}) scale({@seating.seat_radius / 10.0})"
-        data-tip="{workspace.found.members[member].name}: {ballot_label(ballot)}"
+        data-tip="{workspace.found.members[member].name}: {marked_label(ballot, is_marked)}"
       >
-        <BallotShape ballot={ballot}/>
+        <BallotShape ballot={ballot} is_marked={is_marked}/>
       </g>
     }
     <text y="5" text-anchor="middle">"Vote {vote.number}"</text>
@@ -91,12 +102,16 @@ view Chamber(vote: Vote) {
 view Names(vote: Vote) {
   <dl class="names">
     for i, ballot in ballot_order key i {
-      names = workspace.found.names_with(vote, ballot)
-      if names.is_empty() { continue }
-      <dt><BallotIcon ballot={ballot}/> "{ballot_label(ballot)} ({names.size})"</dt>
+      members = workspace.found.members_with(vote, ballot)
+      if members.is_empty() { continue }
+      <dt><BallotIcon ballot={ballot}/> "{ballot_label(ballot)} ({members.size})"</dt>
       <dd>
-        for at, name in names key at {
-          if at > 0 { ", " } <span>{name}</span>
+        for at, member in members key at {
+          if at > 0 { ", " }
+          <span>
+            {workspace.found.members[member].name}
+            if workspace.found.is_marked(vote, member) { " " <small class="badge">"corrected"</small> }
+          </span>
         }
       </dd>
     }

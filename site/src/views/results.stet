@@ -69,6 +69,10 @@ view CurrentStage() {
 // This is also the key to the symbols.
 view Totals() {
   ballots = workspace.found.votes.flat_map(vote => vote.reckoning.ballots)
+  marked = workspace.found.votes.sum(
+    vote => List.filled_by(workspace.found.members.size, member => member)
+      .count(member => workspace.found.is_marked(vote, member))
+  )
 
   <dl class="totals">
     <Total
@@ -91,12 +95,17 @@ view Totals() {
     <Total example={:absent} count={ballots.count(ballot => ballot == :absent)} word="absent">
       "Out of the room"
     </Total>
+    if marked > 0 {
+      <Total example={:deduced(:yes)} count={marked} word="corrected" is_marked={true}>
+        "Changed by a correction"
+      </Total>
+    }
   </dl>
 }
 
-view Total(example: Ballot, count: Int, word: Str, children: view()) {
+view Total(example: Ballot, count: Int, word: Str, children: view(), is_marked: Bool = false) {
   <div>
-    <dt><BallotIcon ballot={example}/> "{count.with_commas()} {word}"</dt>
+    <dt><BallotIcon ballot={example} is_marked={is_marked}/> "{count.with_commas()} {word}"</dt>
     <dd>children()</dd>
   </div>
 }

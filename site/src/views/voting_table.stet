@@ -5,9 +5,9 @@ import extra/data_table
 import widgets/dialog
 
 import ../meeting/votes { Vote }
-import ../report/wording { ballot_label, explain_ballot }
+import ../report/wording { ballot_label, explain_ballot, marked_label, uncorrected_text }
 import ../workspace
-import ./marked_minutes { MarkedWords }
+import ./marked_minutes { MarkedWords, ReadAs }
 import ./marks { BallotIcon }
 
 data MemberRow { id: Int, name: Text, party: Text }
@@ -48,14 +48,15 @@ pub view VotingTable() {
   >
     view cell(row, field) {
       if field.to_int() is some(number) and workspace.found.votes.get(number - 1) is some(vote) {
-        label = "{row.name}, vote {number}: {ballot_label(vote.ballot(row.id))}"
+        is_marked = workspace.found.is_marked(vote, row.id)
+        label = "{row.name}, vote {number}: {marked_label(vote.ballot(row.id), is_marked)}"
         <button
           class="ghost icon small"
           aria-label={label}
           data-tip={label}
           on.click={@opened = Cell { vote: number, member: row.id }}
         >
-          <BallotIcon ballot={vote.ballot(row.id)}/>
+          <BallotIcon ballot={vote.ballot(row.id)} is_marked={is_marked}/>
         </button>
       } else {
         "{@table.cell_text(row, field)}"
@@ -74,9 +75,10 @@ pub view VotingTable() {
 view VoteKey() {
   <ol class="vote-key" aria-label="What each vote was on">
     for vote in workspace.found.votes key vote.number {
+      question = workspace.found.agenda.questions[vote.record.question]
       <li>
         <b>"{workspace.found.agenda.full_name(vote.record.question)}: "</b>
-        "{workspace.found.agenda.questions[vote.record.question].proposal.title} "
+        {question.proposal.title} <ReadAs reading={workspace.found.readings[question.sentence - 1]}/> " "
         if vote.is_contradicted() {
           <span class="badge danger"><Icon name={icons.flag}/>"Contradiction"</span>
         }
@@ -86,19 +88,35 @@ view VoteKey() {
 }
 
 view Evidence(vote: Vote, member: Int, on.close) {
+  cited = vote.citations(member)
+  others = workspace.found.corrections_behind(vote, member).filter(number => not cited.has(number))
+  uncorrected = workspace.found.uncorrected(vote, member)
+
   <dialog.Dialog aria-label="Evidence" on.close={on.close()}>
     <div class="stack">
       <hgroup>
         <h2>"{workspace.found.members[member].name}: {ballot_label(vote.ballot(member))}"</h2>
         <p>"Vote {vote.number}, on {workspace.found.agenda.full_name(vote.record.question)}"</p>
       </hgroup>
-      <p>{explain_ballot(vote, member)}</p>
-      for number in vote.citations(member) {
-        <blockquote class="quoted">
-          <small>"§{number} "</small><MarkedWords reading={workspace.found.readings[number - 1]}/>
-        </blockquote>
+      if uncorrected is some(other) {
+        <p class="alert uncorrected">
+          <span><b>"Corrected. "</b> "Without corrections, it would have been: {uncorrected_text(other)}."</span>
+        </p>
       }
+      <p>
+        if uncorrected is not none { "As corrected: " }
+        {explain_ballot(vote, member)}
+      </p>
+      for number in cited { <Quotation number={number}/> }
+      if not others.is_empty() { <p>"These corrections bear on it too."</p> }
+      for number in others { <Quotation number={number}/> }
       <footer><button on.click={on.close()}>"Close"</button></footer>
     </div>
   </dialog.Dialog>
+}
+
+view Quotation(number: Int) {
+  <blockquote class="quoted">
+    <small>"§{number} "</small><MarkedWords reading={workspace.found.readings[number - 1]}/>
+  </blockquote>
 }

@@ -1,0 +1,1 @@
+.buttons { justify-content: end }
