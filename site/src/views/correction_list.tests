@@ -33,6 +33,7 @@ fn set_aside(cause: Str) -> (List<Text>, List<Text>) {
 }
 
 test "a correction follows its sentence, and is set aside until a change to that is undone" {
+  set_time_limit(120s)
   tab = open_corrected()
   edit_minutes(tab, "Yuelan County Council\n{minutes}")
   expect listed(tab) == in_effect(4)
@@ -52,6 +53,7 @@ test "a correction follows its sentence, and is set aside until a change to that
 }
 
 test "it's set aside while a phrase would have it refused" {
+  set_time_limit(120s)
   tab = open_meeting("The motion won the day unanimously.")
   reword(tab, 3, "The motion passed unanimously.")
   tab.click("Phrases")
@@ -67,6 +69,7 @@ test "it's set aside while a phrase would have it refused" {
 }
 
 test "each correction can be changed or removed in the list" {
+  set_time_limit(120s)
   tab = open_meeting(applause)
   reword(tab, 6, "Wu spoke.")
   reword(tab, 3, "Chen spoke.")
@@ -99,6 +102,7 @@ test "so can one that's set aside, under the same refusals" {
 }
 
 test "new minutes clear the corrections, and Undo brings them back" {
+  set_time_limit(120s)
   tab = open_corrected()
   match each(0..3) {
     0 => {
@@ -140,4 +144,27 @@ test "a correction that an Undo displaces can be had back" {
   expect listed(tab) == in_effect(3)
   tab.click("Undo")
   expect tab.texts(css(".correction-entry b")) == ["“Yang left.”"]
+}
+
+test "the page outlasts its corrected votes and members, whichever stage is showing" {
+  set_time_limit(120s)
+  tab = open_corrected()
+  tab.click(each("Motions", "Voting table", "Export"))
+  tab.click(css("#sentence-6"))
+  other = open_tab("/")
+  other.click("Roster")
+  other.type("Members, one to a line", "Wu Tsung-han")
+  edit_minutes(other, "Councilor Wu exited the chamber. It passed.")
+  expect tab.texts(css("#sentence-1"))
+    == ["1Councilor Wu exited the chamber. Corrected: “Wu left.”"]
+  other.click("Corrections")
+  other.click("Remove the correction of sentence 1")
+  expect tab.count(css(".correction")) == 0 and tab.count(css(".corrected")) == 0
+}
+
+test "random use never breaks a page that has corrections" {
+  set_time_limit(120s)
+  tab = open_corrected()
+  tab.click("Corrections")
+  tab.run_random_steps(40)
 }

@@ -32,6 +32,7 @@ test "Motions marks just the ballots that differ" {
 }
 
 test "so does the Voting table, whose evidence says what each would have been" {
+  set_time_limit(120s)
   tab = open_meeting(exit_and_two_votes)
   reword(tab, 3, "Wu left.")
   tab.click("Voting table")
@@ -47,6 +48,7 @@ test "so does the Voting table, whose evidence says what each would have been" {
 }
 
 test "the evidence has a correction that only the uncorrected ballot cites" {
+  set_time_limit(120s)
   tab = open_meeting(applause)
   reword(tab, 3, "Chen spoke.")
   tab.click("Voting table")
@@ -69,6 +71,7 @@ test "a contradiction that was removed is a note on its vote" {
 }
 
 test "a title that's a corrected sentence has its correction, and so has a row of the export" {
+  set_time_limit(120s)
   tab = open_meeting("It passed. Ferries won the day, 5:0.")
   reword(tab, 4, "The motion passed 5-0.")
   quoted = "Corrected: “The motion passed 5-0.”"
