@@ -55,7 +55,9 @@ pub fn add_spelling(name: Str, spelling: Str) {
 }
 
 pub fn try_out(draft: Correction) -> Preview {
-  preview(draft, @inputs.corrections, @found, @uncorrected, @inputs.phrasebook, @inputs.losing_order)
+  preview(
+    draft, @inputs.corrections, @found, @uncorrected, @inputs.phrasebook, @inputs.losing_order,
+  )
 }
 
 pub fn correct(correction: Correction) {
@@ -83,7 +85,12 @@ data Texts { minutes: Text, roster_text: Text, corrections: List<Correction> = [
 data Replacement { before: Texts, written: Texts }
 
 var undoable: Replacement? = none
-live texts = Texts { minutes: @inputs.minutes, roster_text: @inputs.roster_text, corrections: @inputs.corrections }
+
+live texts = Texts {
+  minutes: @inputs.minutes,
+  roster_text: @inputs.roster_text,
+  corrections: @inputs.corrections,
+}
 
 const set_aside_notice = "Your later changes were set aside."
 

@@ -42,11 +42,17 @@ pub const applause = """
 // Writes each vote's ballots as they'd be with no corrections. An unmarked one is a dot, and one in
 // a vote with no match is a star.
 pub fn marks(meeting: Meeting) -> Text {
-  meeting.votes.map(vote => List.filled_by(meeting.members.size, member => {
-    match meeting.uncorrected(vote, member) {
-      some(:ballot(ballot)) => letter(ballot)
-      some(:no_such_vote) => "*"
-      none => "."
-    }
-  }).join("")).join(" ")
+  meeting.votes
+    .map(
+      vote => List
+        .filled_by(meeting.members.size, member => {
+          match meeting.uncorrected(vote, member) {
+            some(:ballot(ballot)) => letter(ballot)
+            some(:no_such_vote) => "*"
+            none => "."
+          }
+        })
+        .join("")
+    )
+    .join(" ")
 }

@@ -1,4 +1,5 @@
-// Finds the tallies that one sentence gives, and the numbers that it has, to compare with another's.
+// Finds the tallies that one sentence gives, and the numbers that it has, to compare with
+// another's.
 import ../counting/evidence { Choice }
 import ../meeting/record { Figure, Record }
 import ../meeting/teller { add_fact, read_dissents }
@@ -43,8 +44,11 @@ pub fn numbers_for(choice: Choice, records: [Record], may_turn: Bool) -> List<u1
 fn number_in(figure: Figure, choice: Choice, record: Record, may_turn: Bool) -> u16? {
   match figure {
     :counted(side, count) => if side == choice { count } else { none }
-    :unanimous =>
-      if (record.outcome, choice) is (some(:passed), :no) | (some(:failed), :yes) { 0 } else { none }
+    :unanimous => if (record.outcome, choice) is (some(:passed), :no) | (some(:failed), :yes) {
+      0
+    } else {
+      none
+    }
     :score(score) => {
       is_turned =
         may_turn and record.outcome is some(:failed | :withdrawn) and score.first > score.second
@@ -95,7 +99,8 @@ fn numbers_within(piece: Piece) -> List<u16> {
 // Counts the times that the sentence calls something unanimous, whether or not that was read.
 pub fn count_said_unanimous(reading: Reading) -> Int {
   reading.passages.sum(
-    passage => List.filled_by(passage.clause.pieces.size, at => at)
+    passage => List
+      .filled_by(passage.clause.pieces.size, at => at)
       .count(at => says_unanimous(passage.clause, at))
   )
 }

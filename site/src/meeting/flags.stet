@@ -58,8 +58,7 @@ pub fn Flag.message(self, members: [Member]) -> Text {
     :unconfirmed(member) => "Because of sentence {@sentence}, {members[member].name} isn’t known to have been in the room, and gets no vote from “unanimously”."
     :no_motion => "There’s no undecided motion for this amendment to belong to."
     :no_result => "No result was found for this question."
-    :lifted(problem) =>
-      "Without corrections, this would be a contradiction. {Flag { ..self, problem: copy problem }.message(members)}"
+    :lifted(problem) => "Without corrections, this would be a contradiction. {Flag { ..self, problem: copy problem }.message(members)}"
     :removed_vote => "Without corrections, sentence {@sentence} would have been a vote."
   }
 }

@@ -105,7 +105,12 @@ pub spec fn is_kept_or_flagged(
 // Every problem stops deduction unless it's listed here, whatever the table of severities says.
 pub spec fn is_in_doubt(flags: [Flag]) -> Bool {
   any flag in flags {
-    flag.problem is not :partial_list(_, _, _) | :unconfirmed(_) | :no_motion | :no_result | :lifted(_) | :removed_vote
+    flag.problem is not :partial_list(_, _, _)
+      | :unconfirmed(_)
+      | :no_motion
+      | :no_result
+      | :lifted(_)
+      | :removed_vote
   }
 }
 

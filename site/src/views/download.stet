@@ -42,7 +42,8 @@ pub view Download() {
     view cell(row, field) {
       if field == "sentence" { <Citation sentence={row.sentence_number}/> " " }
       "{@table.cell_text(row, field)}"
-      if field == "sentence" and workspace.found.readings.get(row.sentence_number - 1) is some(reading) {
+      if field == "sentence"
+          and workspace.found.readings.get(row.sentence_number - 1) is some(reading) {
         <ReadAs reading={reading}/>
       }
     }

@@ -71,9 +71,7 @@ view Teach(text: Str, on.close) {
     </label>
     <footer>
       <button type="button" class="ghost" on.click={on.close()}>"Close"</button>
-      <button disabled={@phrase.is_blank() or not @is_in_sentence}>
-        "Add the phrase"
-      </button>
+      <button disabled={@phrase.is_blank() or not @is_in_sentence}>"Add the phrase"</button>
     </footer>
   </form>
 }

@@ -63,7 +63,11 @@ pub view ReadAs(reading: Reading) {
   " "
   <span class="correction">
     <Icon name={icons.pencil}/>
-    if meaning == :nothing { "Corrected: means nothing" } else { "Corrected: “" <Runs reading={reading}/> "”" }
+    if meaning == :nothing {
+      "Corrected: means nothing"
+    } else {
+      "Corrected: “" <Runs reading={reading}/> "”"
+    }
   </span>
 }
 

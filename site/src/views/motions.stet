@@ -52,6 +52,7 @@ view Heading(id: Int) {
 
 view CorrectionLine(sentence: Int) {
   reading = workspace.found.readings.get(sentence - 1) else return
+
   if reading.correction is not none { <p><ReadAs reading={reading}/></p> }
 }
 
@@ -110,7 +111,9 @@ view Names(vote: Vote) {
           if at > 0 { ", " }
           <span>
             {workspace.found.members[member].name}
-            if workspace.found.is_marked(vote, member) { " " <small class="badge">"corrected"</small> }
+            if workspace.found.is_marked(vote, member) {
+              " " <small class="badge">"corrected"</small>
+            }
           </span>
         }
       </dd>

@@ -70,7 +70,8 @@ view CurrentStage() {
 view Totals() {
   ballots = workspace.found.votes.flat_map(vote => vote.reckoning.ballots)
   marked = workspace.found.votes.sum(
-    vote => List.filled_by(workspace.found.members.size, member => member)
+    vote => List
+      .filled_by(workspace.found.members.size, member => member)
       .count(member => workspace.found.is_marked(vote, member))
   )
 

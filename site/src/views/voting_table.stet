@@ -78,7 +78,9 @@ view VoteKey() {
       question = workspace.found.agenda.questions[vote.record.question]
       <li>
         <b>"{workspace.found.agenda.full_name(vote.record.question)}: "</b>
-        {question.proposal.title} <ReadAs reading={workspace.found.readings[question.sentence - 1]}/> " "
+        {question.proposal.title} <ReadAs
+          reading={workspace.found.readings[question.sentence - 1]}
+        /> " "
         if vote.is_contradicted() {
           <span class="badge danger"><Icon name={icons.flag}/>"Contradiction"</span>
         }
@@ -100,7 +102,10 @@ view Evidence(vote: Vote, member: Int, on.close) {
       </hgroup>
       if uncorrected is some(other) {
         <p class="alert uncorrected">
-          <span><b>"Corrected. "</b> "Without corrections, it would have been: {uncorrected_text(other)}."</span>
+          <span>
+            <b>"Corrected. "</b>
+            "Without corrections, it would have been: {uncorrected_text(other)}."
+          </span>
         </p>
       }
       <p>
