@@ -18,23 +18,65 @@ pub fn Counterpart.difference(self, vote: Vote, member: Int) -> Uncorrected? {
 // as of an amendment and its motion.
 type Ground = result_and_kind | result | any_sentence
 
-// Returns, for each vote, the place of its match among the other meeting's. None is used twice.
+pub spec fn overlaps(vote: Vote, other: Vote) -> Bool {
+  (vote.record.decided_in is not none and vote.record.decided_in == other.record.decided_in)
+    or any sentence in vote.record.sentences { other.record.sentences.has(sentence) }
+}
+
+// Each match overlaps its vote, and none is used twice.
+spec fn is_pairing(partners: [Int?], meeting: Meeting, other: Meeting) -> Bool {
+  partners.size == meeting.votes.size and every at, partner in partners {
+    if partner is some(place) {
+      0 <= place < other.votes.size
+        and overlaps(meeting.votes[at], other.votes[place])
+        and every another in 0..partners.size { another == at or partners[another] != partner }
+    }
+  }
+}
+
+// Returns, for each vote, the place of its match among the other meeting's.
 pub fn pair_votes(meeting: Meeting, other: Meeting) -> List<Int?> {
+  claim is_pairing(result, meeting, other)
+
+  // A vote has no match only if each that it overlaps has another.
+  claim every at, partner in result {
+    every place, candidate in other.votes {
+      if partner is none and overlaps(meeting.votes[at], candidate) { result.has(place) }
+    }
+  }
+
   var partners = List<Int?>.filled(meeting.votes.size, none)
-  var is_taken = List.filled(other.votes.size, false)
-  for ground in Ground.all {
-    for at, vote in meeting.votes {
-      if partners[at] is not none { continue }
-      for place, candidate in other.votes {
-        if not is_taken[place] and is_match(ground, meeting, vote, other, candidate) {
-          (partners[at], is_taken[place]) = (place, true)
-          break
-        }
+  pair_on(:result_and_kind, meeting, other, edit partners)
+  pair_on(:result, meeting, other, edit partners)
+  pair_on(:any_sentence, meeting, other, edit partners)
+  partners
+}
+
+fn pair_on(ground: Ground, meeting: Meeting, other: Meeting, edit partners: List<Int?>) {
+  proved require is_pairing(partners, meeting, other)
+  claim is_pairing(partners, meeting, other)
+  claim every at, partner in old partners { partner is none or partners[at] == partner }
+  claim every at, partner in partners {
+    every place, candidate in other.votes {
+      if partner is none and is_match(ground, meeting, meeting.votes[at], other, candidate) {
+        partners.has(place)
       }
     }
   }
 
-  partners
+  for at, vote in meeting.votes {
+    if partners[at] is none {
+      partners[at] = find_match(ground, meeting, vote, other, partners)
+    }
+  }
+}
+
+fn find_match(ground: Ground, meeting: Meeting, vote: Vote, other: Meeting, taken: [Int?]) -> Int? {
+  for place, candidate in other.votes {
+    if is_match(ground, meeting, vote, other, candidate) and not taken.has(place) { return place }
+  }
+
+  none
 }
 
 fn is_match(ground: Ground, meeting: Meeting, vote: Vote, other: Meeting, candidate: Vote) -> Bool {

@@ -1,5 +1,5 @@
 // Goes through the minutes in order, and returns all that can be reconstructed from them.
-import ../correcting/comparison { Counterpart, Uncorrected, pair_votes }
+import ../correcting/comparison { Counterpart, Uncorrected, overlaps, pair_votes }
 import ../correcting/refusals { Refusal, Surroundings, check_tallies, only_sentence }
 import ../counting/ballots { Ballot }
 import ../reading/business { read_reference }
@@ -14,7 +14,7 @@ import ../reading/scope { is_for_one_vote, reaches_other_votes }
 import ../reading/statements { VoteFact }
 import ../reading/subjects { Subject }
 import ../reading/unread { unread_members }
-import ../text/corrections { Correction, Meaning }
+import ../text/corrections { Correction, Meaning, meanings_by_number }
 import ../text/phrases { Phrasebook }
 import ../text/roster { Member }
 import ../text/sentences { Sentence, split_sentences }
@@ -28,7 +28,7 @@ import ./hindsight {
 import ./record { Hint, LosingOrder, Record, Taken }
 import ./teller { Teller, add_fact, add_hints, hints_about, read_dissents }
 import ./timeline { Stamp, with_time_doubts }
-import ./votes { Vote, settle }
+import ./votes { Vote, differs_only_by_notes, keeps_contradictions, settle }
 import ./written { has_room_doubts, is_as_written, is_in_doubt, is_out_of_order }
 
 // `refusals` has the sentences whose corrections were refused, by their numbers. `counterparts` has
@@ -48,6 +48,18 @@ pub data Meeting {
 
 // Returns what a ballot would have been with no corrections, if that's anything else.
 pub fn Meeting.uncorrected(self, vote: Vote, member: Int) -> Uncorrected? {
+  claim match @counterparts {
+    none => result is none
+    some(all) => match all[vote.number - 1].vote {
+      none => result == :no_such_vote
+      some(other) => if other.reckoning.ballots[member] == vote.reckoning.ballots[member] {
+        result is none
+      } else {
+        result == :ballot(other.reckoning.ballots[member])
+      }
+    }
+  }
+
   counterparts = try @counterparts
   counterparts[vote.number - 1].difference(vote, member)
 }
@@ -77,7 +89,8 @@ pub fn Meeting.vote_on(self, question: Int) -> read Vote? {
 }
 
 pub fn Meeting.members_with(self, vote: Vote, ballot: Ballot) -> List<Int> {
-  List.filled_by(@members.size, member => member)
+  List
+    .filled_by(@members.size, member => member)
     .filter(member => vote.reckoning.ballots.get(member) == ballot)
 }
 
@@ -93,6 +106,24 @@ type Clerk {
 }
   claim every _, record in @teller.records { has_room_doubts(record) }
 
+// These hold with corrections and without.
+spec fn keeps_the_rules(meeting: Meeting, order: LosingOrder) -> Bool {
+  every at, vote in meeting.votes {
+    vote.number == at + 1
+      and is_as_written(vote.reckoning.tally, vote.record, order)
+      // Nothing is deduced while it's unclear whether some member is in the room.
+      and (not vote.room.is_in_question() or is_held_back(vote))
+      // Nor in a vote whose time contradicts its written place among arrivals and departures.
+      and (not is_out_of_order(meeting.stamps, vote.record.question) or is_held_back(vote))
+      // The list under Flags leaves out nothing that's wrong with a vote.
+      and every flag in vote.flags { meeting.flags.has(flag) }
+  }
+}
+
+spec fn is_held_back(vote: Vote) -> Bool {
+  is_in_doubt(vote.flags) and every ballot in vote.reckoning.ballots { ballot is not :deduced(_) }
+}
+
 pub fn reconstruct(
   minutes: Str,
   members: [Member],
@@ -100,29 +131,7 @@ pub fn reconstruct(
   order: LosingOrder = :unsettled,
 ) -> Meeting {
   claim result.members == members
-  claim every at, vote in result.votes {
-    vote.number == at + 1 and is_as_written(vote.reckoning.tally, vote.record, order)
-  }
-
-  // Nothing is deduced while it's unclear whether some member is in the room.
-  claim every vote in result.votes {
-    if vote.room.is_in_question() {
-      every ballot in vote.reckoning.ballots { ballot is not :deduced(_) }
-    }
-  }
-
-  // Nor in a vote whose time contradicts its written place among arrivals and departures.
-  claim every vote in result.votes {
-    if is_out_of_order(result.stamps, vote.record.question) {
-      is_in_doubt(vote.flags)
-        and every ballot in vote.reckoning.ballots { ballot is not :deduced(_) }
-    }
-  }
-
-  // The list under Flags leaves out nothing that's wrong with a vote.
-  claim every vote in result.votes {
-    every flag in vote.flags { result.flags.has(flag) }
-  }
+  claim keeps_the_rules(result, order)
 
   lexicon = Lexicon(members, phrasebook)
   var clerk = Clerk { doorkeeper: Doorkeeper(members.size) }, readings = List<Reading>()
@@ -135,6 +144,17 @@ pub fn reconstruct(
   conclude(clerk, members, readings, order)
 }
 
+// Each vote's counterpart is an uncorrected vote that it overlaps, and whose contradictions it
+// still shows.
+spec fn is_compared(meeting: Meeting, uncorrected: Meeting) -> Bool {
+  counterparts = meeting.counterparts else return false
+  counterparts.size == meeting.votes.size and every at, vote in meeting.votes {
+    if counterparts[at].vote is some(other) {
+      uncorrected.votes.has(other) and overlaps(vote, other) and keeps_contradictions(vote, other)
+    }
+  }
+}
+
 // Goes through the same sentences again, and reads each correction in place of its own.
 pub fn reread(
   uncorrected: Meeting,
@@ -142,16 +162,34 @@ pub fn reread(
   phrasebook: Phrasebook,
   order: LosingOrder,
 ) -> Meeting {
-  sentences = uncorrected.sentences()
-  var meanings = Map<Int, Meaning>(), refusals = Map<Int, Refusal>()
-  for correction in corrections {
-    number = correction.anchor.locate(sentences) catch _ { continue }
-    meanings[number] = correction.meaning
+  claim result.members == uncorrected.members and keeps_the_rules(result, order)
+  claim is_compared(result, uncorrected)
+
+  // No sentence changes its words or its number.
+  claim result.readings.size == uncorrected.readings.size
+  claim every at, reading in result.readings {
+    reading.sentence == uncorrected.readings[at].sentence
   }
 
+  // A correction is only ever read in place of the sentence that it was written for.
+  claim every at, reading in result.readings {
+    if reading.correction is not none and uncorrected.readings[at].correction is none {
+      any correction in corrections { correction.anchor.is_on(uncorrected.sentences(), at) }
+    }
+  }
+
+  meanings = meanings_by_number(corrections, uncorrected.sentences())
   lexicon = Lexicon(uncorrected.members, phrasebook)
+  var refusals = Map<Int, Refusal>()
   var clerk = Clerk { doorkeeper: Doorkeeper(uncorrected.members.size) }, readings = List<Reading>()
   for at, earlier in uncorrected.readings {
+    invariant readings.size == at and every done, reading in readings {
+      reading.sentence == uncorrected.readings[done].sentence
+        and (reading.correction is none
+          or uncorrected.readings[done].correction is not none
+          or meanings.has(done + 1))
+    }
+
     // Only an announcement is read by what came before it.
     original = if earlier.announcement is none {
       earlier
@@ -162,7 +200,9 @@ pub fn reread(
     var corrected: Reading? = none
     if meanings.get(at + 1) is some(meaning) {
       around = clerk.surroundings(earlier, uncorrected.votes)
-      corrected = some(clerk.read_instead(earlier, original, meaning, around, lexicon, order)) catch refusal {
+      corrected = some(
+        clerk.read_instead(earlier, original, meaning, around, lexicon, order)
+      ) catch refusal {
         refusals[at + 1] = refusal
         none
       }
@@ -181,6 +221,14 @@ pub fn reread(
 
 // Keeps in sight whatever the corrections took away.
 fn Meeting.compare_with(edit self, uncorrected: Meeting) {
+  claim @readings == old @readings and @members == old @members
+  claim is_compared(self, uncorrected)
+  claim @stamps == old @stamps and @votes.size == old @votes.size
+  claim every at, vote in @votes { differs_only_by_notes(vote, old @votes[at]) }
+  claim every vote in @votes {
+    every flag in vote.flags { @flags.has(flag) }
+  }
+
   partners = pair_votes(self, uncorrected)
   for at, edit vote in @votes {
     if partners[at] is some(partner) { vote.note_lifted(uncorrected.votes[partner]) }
@@ -189,13 +237,15 @@ fn Meeting.compare_with(edit self, uncorrected: Meeting) {
   var removed = List<Flag>()
   for at, vote in uncorrected.votes {
     if partners.has(at) { continue }
-    removed.push(Flag { problem: :removed_vote, sentence: vote.record.decided_in else vote.sentence })
+    removed.push(Flag {
+      problem: :removed_vote,
+      sentence: vote.record.decided_in else vote.sentence,
+    })
   }
 
   @flags = gather_flags(@flags, @votes, removed)
-  @counterparts = partners.map(partner => Counterpart {
-    vote: partner.map(at => uncorrected.votes[at]),
-  })
+  @counterparts =
+    partners.map(partner => Counterpart { vote: partner.map(at => uncorrected.votes[at]) })
 }
 
 fn sentences_in(text: Str, lexicon: Lexicon) -> List<Sentence> {
@@ -211,6 +261,9 @@ fn conclude(
   take readings: List<Reading>,
   order: LosingOrder,
 ) -> Meeting {
+  claim result.members == members and result.readings == old readings
+  claim keeps_the_rules(result, order)
+
   clerk.finish()
   records = clerk.teller.records.values()
   votes = settle_all(records, clerk.stamps, order)
@@ -240,6 +293,8 @@ fn gather_flags(on_room: [Flag], votes: [Vote], loose_ends: [Flag]) -> List<Flag
 
 // A result that the chair says or notes is a record, unless it only recalls a vote that's over.
 fn Clerk.read(self, sentence: Sentence, lexicon: Lexicon) -> Reading {
+  claim result.sentence == sentence and result.correction is none
+
   reading = read_sentence(sentence, lexicon)
   announcement = reading.announcement else return reading
 
@@ -259,6 +314,8 @@ fn Clerk.read_instead(
   lexicon: Lexicon,
   order: LosingOrder,
 ) -> Reading {
+  claim if succeeds { result.sentence == earlier.sentence }
+
   sentence = earlier.sentence
   text: Text = match meaning {
     :nothing => ""
@@ -279,7 +336,8 @@ fn Clerk.read_instead(
   reading
 }
 
-// The rest of a sentence's vote is as the `uncorrected` votes have it, and as it's been read so far.
+// The rest of a sentence's vote is as the `uncorrected` votes have it, and as it's been read so
+// far.
 fn Clerk.surroundings(self, original: Reading, uncorrected: [Vote]) -> Surroundings {
   number = original.sentence.number
   var records =

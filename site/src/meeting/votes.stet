@@ -227,9 +227,30 @@ pub fn may_be(ballot: Ballot?, choice: Choice) -> Bool {
   }
 }
 
+pub spec fn differs_only_by_notes(vote: Vote, before: Vote) -> Bool {
+  vote.number == before.number
+    and vote.record == before.record
+    and vote.room == before.room
+    and vote.reckoning == before.reckoning
+    and is_in_doubt(vote.flags) == is_in_doubt(before.flags)
+}
+
+pub spec fn keeps_contradictions(vote: Vote, uncorrected: Vote) -> Bool {
+  every flag in uncorrected.flags {
+    if is_contradiction(flag.problem) {
+      any kept in vote.flags {
+        kept.problem == flag.problem or kept.problem == :lifted(flag.problem)
+      }
+    }
+  }
+}
+
 // Keeps as a note each contradiction that this vote has only without corrections. One that has just
 // moved to another sentence is still there.
 pub fn Vote.note_lifted(edit self, uncorrected: Vote) {
+  claim differs_only_by_notes(self, old self)
+  claim keeps_contradictions(self, uncorrected)
+
   gained = @flags.filter(flag => not uncorrected.flags.has(flag))
   lifted = uncorrected.flags.filter(
     flag => flag.problem.severity == :contradiction

@@ -65,6 +65,8 @@ pub fn read_sentence(
   lexicon: Lexicon,
   is_from_chair: Bool = false,
 ) -> Reading {
+  claim result.sentence == old sentence and result.correction is none
+
   var passages = List<Passage>(), gone = List<Who>(), announcement: Announcement? = none
   pieces = mark_committee_votes(mark_pieces(sentence.text, lexicon))
   promisers = speakers_of_sentence(Clause { pieces })

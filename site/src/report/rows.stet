@@ -57,6 +57,7 @@ spec fn is_row_of(row: Row, meeting: Meeting, vote: Vote, member: Int) -> Bool {
     and is_chief_citation(row.sentence_number, vote, member)
     and row.sentence == meeting.readings[row.sentence_number - 1].sentence.text
     and row.flags.size == vote.flags.size
+    and row.uncorrected.is_empty() == (meeting.uncorrected(vote, member) is none)
 }
 
 pub fn rows_of(meeting: Meeting) -> List<Row> {
