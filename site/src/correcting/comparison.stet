@@ -16,11 +16,24 @@ pub fn Counterpart.difference(self, vote: Vote, member: Int) -> Uncorrected? {
 
 // The grounds for a match, from the best to the last resort. One sentence may have several results,
 // as of an amendment and its motion.
-type Ground = result_and_kind | result | any_sentence
+type Ground = result_name_and_tally | result_and_kind | result | any_sentence
+
+spec fn has_same_result(vote: Vote, other: Vote) -> Bool {
+  vote.record.decided_in is not none and vote.record.decided_in == other.record.decided_in
+}
+
+spec fn shares_a_sentence(vote: Vote, other: Vote) -> Bool {
+  any sentence in vote.record.sentences { other.record.sentences.has(sentence) }
+}
 
 pub spec fn overlaps(vote: Vote, other: Vote) -> Bool {
-  (vote.record.decided_in is not none and vote.record.decided_in == other.record.decided_in)
-    or any sentence in vote.record.sentences { other.record.sentences.has(sentence) }
+  has_same_result(vote, other) or shares_a_sentence(vote, other)
+}
+
+// Whether this ground is enough for a match, whatever the questions are.
+spec fn is_enough(ground: Ground, vote: Vote, other: Vote) -> Bool {
+  (ground == :result and has_same_result(vote, other))
+    or (ground == :any_sentence and shares_a_sentence(vote, other))
 }
 
 // Each match overlaps its vote, and none is used twice.
@@ -46,6 +59,7 @@ pub fn pair_votes(meeting: Meeting, other: Meeting) -> List<Int?> {
   }
 
   var partners = List<Int?>.filled(meeting.votes.size, none)
+  pair_on(:result_name_and_tally, meeting, other, edit partners)
   pair_on(:result_and_kind, meeting, other, edit partners)
   pair_on(:result, meeting, other, edit partners)
   pair_on(:any_sentence, meeting, other, edit partners)
@@ -58,9 +72,7 @@ fn pair_on(ground: Ground, meeting: Meeting, other: Meeting, edit partners: List
   claim every at, partner in old partners { partner is none or partners[at] == partner }
   claim every at, partner in partners {
     every place, candidate in other.votes {
-      if partner is none and is_match(ground, meeting, meeting.votes[at], other, candidate) {
-        partners.has(place)
-      }
+      if partner is none and is_enough(ground, meeting.votes[at], candidate) { partners.has(place) }
     }
   }
 
@@ -72,6 +84,14 @@ fn pair_on(ground: Ground, meeting: Meeting, other: Meeting, edit partners: List
 }
 
 fn find_match(ground: Ground, meeting: Meeting, vote: Vote, other: Meeting, taken: [Int?]) -> Int? {
+  claim if result is some(place) {
+    0 <= place < other.votes.size and overlaps(vote, other.votes[place]) and not taken.has(place)
+  }
+
+  claim every place, candidate in other.votes {
+    if result is none and is_enough(ground, vote, candidate) { taken.has(place) }
+  }
+
   for place, candidate in other.votes {
     if is_match(ground, meeting, vote, other, candidate) and not taken.has(place) { return place }
   }
@@ -81,12 +101,20 @@ fn find_match(ground: Ground, meeting: Meeting, vote: Vote, other: Meeting, take
 
 fn is_match(ground: Ground, meeting: Meeting, vote: Vote, other: Meeting, candidate: Vote) -> Bool {
   (record, theirs) = (vote.record, candidate.record)
-  has_same_result = record.decided_in is not none and record.decided_in == theirs.decided_in
+  if ground == :any_sentence {
+    return record.sentences.any(sentence => theirs.sentences.has(sentence))
+  }
+
+  if record.decided_in is none or record.decided_in != theirs.decided_in { return false }
+
+  question = meeting.agenda.questions[record.question].proposal
+  their_question = other.agenda.questions[theirs.question].proposal
+  is_same_kind = question.kind == their_question.kind
   match ground {
-    :result_and_kind => has_same_result
-      and meeting.agenda.questions[record.question].proposal.kind
-        == other.agenda.questions[theirs.question].proposal.kind
-    :result => has_same_result
-    :any_sentence => record.sentences.any(sentence => theirs.sentences.has(sentence))
+    :result_name_and_tally => is_same_kind
+      and question.number == their_question.number
+      and vote.reckoning.tally == candidate.reckoning.tally
+    :result_and_kind => is_same_kind
+    else => true
   }
 }

@@ -90,6 +90,12 @@ test "the results of one sentence are each compared with their own" {
   expect shown(meeting) == ("nnnnn yyyyy", "***** .....")
 }
 
+test "so are those of two motions" {
+  business = "Motion 1 fell, 0:5, and Motion 2 passed 5-0."
+  meeting = reworded(business, 3, "Motion 1 failed 0-5 and Motion 2 passed 5-0.")
+  expect shown(meeting) == ("nnnnn yyyyy", "***** .....")
+}
+
 test "a walkout that was only criticized can be put on record" {
   business =
     "Councilor Wu criticized Councilor Tsai for walking out. The motion passed unanimously."
