@@ -145,12 +145,18 @@ pub fn reconstruct(
 }
 
 // Each vote's counterpart is an uncorrected vote that it overlaps, and whose contradictions it
-// still shows.
+// still shows. It has none only if each that it overlaps is another's.
 spec fn is_compared(meeting: Meeting, uncorrected: Meeting) -> Bool {
   counterparts = meeting.counterparts else return false
   counterparts.size == meeting.votes.size and every at, vote in meeting.votes {
     if counterparts[at].vote is some(other) {
       uncorrected.votes.has(other) and overlaps(vote, other) and keeps_contradictions(vote, other)
+    } else {
+      every other in uncorrected.votes {
+        if overlaps(vote, other) {
+          any taken in counterparts { taken.vote == other }
+        }
+      }
     }
   }
 }
@@ -230,9 +236,7 @@ fn Meeting.compare_with(edit self, uncorrected: Meeting) {
   }
 
   partners = pair_votes(self, uncorrected)
-  for at, edit vote in @votes {
-    if partners[at] is some(partner) { vote.note_lifted(uncorrected.votes[partner]) }
-  }
+  note_all_lifted(edit @votes, partners, uncorrected.votes)
 
   var removed = List<Flag>()
   for at, vote in uncorrected.votes {
@@ -246,6 +250,22 @@ fn Meeting.compare_with(edit self, uncorrected: Meeting) {
   @flags = gather_flags(@flags, @votes, removed)
   @counterparts =
     partners.map(partner => Counterpart { vote: partner.map(at => uncorrected.votes[at]) })
+}
+
+fn note_all_lifted(edit votes: List<Vote>, partners: [Int?], uncorrected: [Vote]) {
+  proved require partners.size == votes.size and every partner in partners {
+    if partner is some(place) { 0 <= place < uncorrected.size }
+  }
+
+  claim votes.size == old votes.size
+  claim every at, vote in votes {
+    differs_only_by_notes(vote, old votes[at])
+      and if partners[at] is some(partner) { keeps_contradictions(vote, uncorrected[partner]) }
+  }
+
+  for at, edit vote in votes {
+    if partners[at] is some(partner) { vote.note_lifted(uncorrected[partner]) }
+  }
 }
 
 fn sentences_in(text: Str, lexicon: Lexicon) -> List<Sentence> {
