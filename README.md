@@ -78,7 +78,7 @@ In a sentence's dialog, type one plain sentence to be read in its place, under a
   - A count that only repeats the vote's tally may give way to the names of just as many members. So after "It passed 3-1", "One member voted against" may become "Wu voted against". Any other count has to stay, as in "Noes (1): Wu".
   - The original has a number wherever it's written, in digits or words, as in "3:2". It's unanimous if it says so outright, and not in "almost unanimously" or "by unanimous consent".
 - **A ballot is marked as corrected** exactly when its vote or basis differs from what the same minutes, roster and phrases give with no corrections. Its evidence says what it would have been.
-  - Votes are paired by their result's sentence, or failing that by any sentence of their records. No vote is paired twice, and in a vote with no match every ballot is marked.
+  - Votes are paired by their result's sentence, or failing that by any sentence of their records. Several results in one sentence are told apart by their questions. No vote is paired twice, and in a vote with no match every ballot is marked.
   - A contradiction that corrections remove stays on its vote as a note, which doesn't stop deduction. A vote that they remove gets a note under Flags.
 - **Both exports end with two columns.** `uncorrected` is empty for an unmarked ballot, and otherwise reads like "unknown", "yes, deduced", "absent, recorded" or "no such vote". `corrections` has an entry such as `3: “Wu left.”` or `6: means nothing` for each corrected sentence that the ballot or its vote's flags cite, with or without corrections.
   - A question that's only known from its result has that sentence as its title, in the council's words. A heading or a motion that you write gives its own title.
@@ -87,7 +87,7 @@ In a sentence's dialog, type one plain sentence to be read in its place, under a
 
 ## Limits
 
-The first six can give a member a wrong vote with no flag.
+The first seven can give a member a wrong vote with no flag.
 
 - "Mr. Wu" and "Dr. Wu" are the member Wu, so a resident with that name can put an absent member in the room.
 - A result in a quotation that runs over several sentences is taken for the council's.
@@ -95,15 +95,17 @@ The first six can give a member a wrong vote with no flag.
 - A vote's time is only read from the sentence with its result or its tally.
 - Other words for standing aside aren't read, as in "Wu asked to recuse himself" or "Wu said he could not vote". A promise that directly follows a decided motion is only tried against that vote, unless it gives the next one's number. A correction mends these, as with "Wu recused himself from Motion 2."
 - A family name with no title can't always be told from a word. "He exited" at the start of a sentence is never the member He, and the "May" of a date may be taken for a member May. A correction mends these, as with "Councilor He left."
+- Only "criticized … for" is searched for a deed, so "Wu thanked Tsai for leaving" is debate. A correction mends it.
 - "Stated", "requested" and "announced" stay underlined, since what follows them is too often a departure.
 - Where a topic looks like a deed, as in "spoke on housing, parking and roads", the sentence may stay underlined.
+- A tally that was read wrongly can't be corrected, as in "three votes against two", which is read as three against. Mark its sentence as meaning nothing, or edit the minutes.
 - A reload ends Undo.
 
 ## The rules that it keeps
 
 ### Proved
 
-These hold for every vote that the page shows, whatever attendance, names and figures were read for it. A *way of voting* gives each member a choice that fits all three. A member who is present may always have cast no vote, unless the vote was unanimous.
+These hold for every vote that the page shows, with corrections or without, and whatever attendance, names and figures were read for it. A *way of voting* gives each member a choice that fits all three. A member who is present may always have cast no vote, unless the vote was unanimous.
 
 - **A vote is deduced only when attendance and the tally leave one possibility.** There is a way of voting, and in every such way that member voted as deduced. Nobody is deduced onto a side that has its own list of Ayes, Noes or abstainers.
 - **A tally in numbers gives nobody a deduced vote unless it has room for each hint.** In every way of voting, enough members then made the hint's choice. Each hint is tried by itself, and an absent member counts as not voting.
@@ -116,9 +118,12 @@ These hold for every vote that the page shows, whatever attendance, names and fi
 - **Nothing is deduced in a vote whose time contradicts its written place** among the arrivals and departures of its meeting, and the vote is flagged. Reading the times, and the event that each belongs to, is only tested.
 - **Every ballot has a citation.** The first is the sentence that names the member, or for an absence or a silent chair the one that placed them, or else the one with the tally or the result. A deduction also cites every sentence in the vote's record, and each that placed a member.
 - **The export has one row for each member in each vote,** with that member's name, party, vote and basis, and the number and text of their first citation.
+- **A correction changes no sentence's words or number,** so every quotation is as it is with no corrections. It's only read in place of a sentence with just the words that it was written for, at the same place among as many identical ones.
+- **A ballot is marked exactly when its vote has no match, or its match gives that member another vote or basis.** In the export, `uncorrected` is empty for just the other ballots. A match is an uncorrected vote with the same result's sentence or a sentence in common, and a vote has none only if every such vote is another's match. Which of several is chosen is only tested, and so is that the page uses none twice.
+- **Each contradiction of a vote's match is still on that vote,** as a contradiction or a note, and adding those notes changes no ballot.
 - Whoever is read as absent or leaving is put out of the room. Neither a guess nor "all members were present" marks an absent member present. An amendment is attached only to an earlier question.
 
-The proofs start from what was read, so a misread sentence can still give a wrong vote. They end at the ballots, flags and rows, before those are drawn or written to a file. They say nothing of a call that stops with an error.
+The proofs start from what was read, so a misread sentence or a mistaken correction can still give a wrong vote. They end at the ballots, flags and rows, before those are drawn or written to a file. They say nothing of a call that stops with an error.
 
 A hint is no part of a way of voting, so a vote that has no room for one is flagged as unclear, and not as a contradiction. Finding the hints, and the vote that each belongs to, is only tested.
 
@@ -128,6 +133,7 @@ A hint is no part of a way of voting, so a vote that has no room for one is flag
 - **Whole meetings.** The tests in meeting/rehearsal mix those wordings with latecomers, walkouts, amendments, unanimous votes and clerks' slips, for a council of five. They compare each ballot, tally, contradiction and citation with a search of every way of voting, and read both exported files back.
 - **How long a doubt or an absence for one vote lasts.** meeting/whereabouts.tests draws underlined sentences, walkouts, roll calls and changes of chair among votes, and compares each ballot and flag with a plain account.
 - **That names don't matter, and that debate moves nobody.** meeting/renaming.tests reads the same minutes with plain names and with odd ones, and meeting/debate.tests reads them with and without each kind of debate. Both compare the ballots, flags and underlines.
+- **Corrections:** which words are refused, and so that plain words can't change a tally; that one which is neither lost nor refused takes effect; the note on a removed vote; the dialog's count; and the words of the two last columns. correcting/drawn.tests compares corrected minutes with the same minutes rewritten.
 - That no deduction is missed, by trying every way that a small council could vote.
 - When the other flags are raised, such as a wrong headcount, an unknown name or a pass with no majority.
 - The export's other columns, the CSV and JSON text, the explanations, Undo, and all that the page draws.
@@ -147,10 +153,11 @@ In site/src, the text passes through these folders in order.
 
 | Folder | Its job |
 |-|-|
-| text | Splits sentences and words, and holds the roster and the phrases |
+| text | Splits sentences and words, and holds the roster, the phrases and the corrections |
 | reading | Joins each list's lines, and turns one sentence into statements |
 | meeting | Follows the statements, tracking the room, the agenda and each vote. The claims in votes.stet and guarantees.stet are about what's shown, in the terms of written.stet |
 | counting | Compares names with a tally. possibilities.stet proves the rules of deduction |
+| correcting | Refuses plain words that would change a tally, and compares the corrected votes with the uncorrected. `reread` in meeting.stet applies the corrections |
 | report | Words, seats and rows for the page and the export |
 | views | Draws the page, from the state in workspace.stet and navigation.stet |
 
