@@ -8,7 +8,7 @@ It's written in Stet, whose pages are experimental.
 
 1. Click **Paste new minutes**, paste one meeting, and list the whole council under **Roster**.
 2. Read the marked minutes. Click a sentence to see how it was read, to correct that, or to teach a phrase from it. **Phrases** and **Corrections** have the lists.
-3. Go through the stages: **Attendance**, **Motions**, **Flags** and the **Voting table**, where each cell opens its evidence.
+3. Go through the stages: **Attendance**, **Motions**, **Flags** and the **Voting table**, where each cell opens its evidence. On a phone, that table leaves out Party.
 4. **Export** a CSV or JSON file, with a row for each member in each vote. An absence is exported as the vote "absent", with the basis "recorded".
 
 Clearing the minutes, opening a file, loading the sample or resetting the phrases offers **Undo** for ten seconds. If your roster was replaced, the offer stays until you dismiss it or reload, or until you type something and replace that too. An Undo that displaces later typing can itself be undone.
@@ -68,6 +68,18 @@ The reader goes by phrases and a few rules of word order, and doesn't understand
 - **"Dissenting" and "dissented" record no vote on a question that failed,** since clerks use them for either side. The sentence is flagged as unclear, and nothing is deduced, even where the tally would show which side was meant. That covers a count such as "one dissenting" too. When the question passed, they mean No. If no result is stated, they mean No unless the tally is like 1-4 or 2-2. "Opposed" and "against" always mean No.
   - "Wu dissented", before any result, flags the coming vote as unclear. If it stands apart from a result and no question is open, it flags that last vote.
 - **A list with a name on each line reads as it would on one line,** and is shown and cited that way, without its bullets or numbers. It follows a colon, as in "Noes:", and ends at the first line that holds anything but names. A blank line or a note in brackets doesn't end it. Unknown capitalized words are flagged as a name that isn't on the roster, unless they look like a heading such as "New Business".
+
+## A party's vote
+
+When the minutes say that a party voted for, voted against or abstained, as in "passed 3-2, with the Hill Towns caucus opposed", the members whom the roster lists in it get that vote. It's **recorded**, and cites that sentence. The evidence says that the minutes name their party, and not them. The others' votes are deduced as usual, and a tally that disagrees is flagged.
+
+- **A party is known by its whole name on the roster.** "The" may come before it, and "caucus", "party", "bloc", "members" or "councilors" after it. "Independent" and "Independents" are no party, and nor is a filler such as "None" or "N/A". A name that's in lower case, or is also a member's or a phrase, needs one of those words after it.
+- **It can stand wherever a member's name would record a vote:** in running text, in a list such as "Noes:", beside members or other parties, and in a correction.
+- **A member who is given a vote by name on the same question keeps that one,** whichever is written first. That includes "did not vote" and a recusal.
+- **It passes over a member who is absent, or who chairs without a vote.** They stay as they were, with no flag. If no member of the party could have cast its vote, that's flagged.
+  - It also passes over one whom the minutes single out as perhaps not there or not voting: by name in a sentence whose attendance or timing is flagged on that vote, or in a hint.
+  - A member who is only "no longer known" to be in the room gets it, and a note cites the doubt. A party's vote places nobody, and ends no doubt.
+- **Part of a party gives nobody a vote,** as with "some", "most", "members of", a number, an exception or "the caucus leader". Nor does "the opposition", a party that isn't on the roster, or one that only describes a member, as in "Hill Towns Councilor Wu", "Wu (Hill Towns)" or "Noes: Wu, Hill Towns". Those are read by the rules above, and so are a party's walkout, its debate and its "did not vote".
 
 ## Correcting a sentence
 
