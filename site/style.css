@@ -46,7 +46,7 @@
 #roster-text { min-height: 10rem }
 
 .voting-table td { padding-block: 0.15rem; height: auto }
-.voting-table .ballot-cell, .voting-table th:nth-child(n + 3) { text-align: center; padding-inline: 0.25rem }
+.voting-table .ballot-cell, .voting-table th:not(:has(button)) { text-align: center; padding-inline: 0.25rem }
 .panel .vote-key { padding-inline-start: 1.8rem; font-size: 0.86rem; line-height: 1.6 }
 .quoted { margin: 0; padding: 0.5rem 0.8rem; border: 0; border-radius: 6px; background: var(--paper); color: inherit; font: 1rem/1.6 var(--font-minutes) }
 .correction-entry p { margin: 0; overflow-wrap: anywhere }

@@ -13,21 +13,10 @@ const layout = [
   Pane { label: "Results", least: 480 },
 ]
 
-const narrow_screen = "(max-width: 860px)"
-
-var is_narrow = Window.matches_media(narrow_screen)
-
-task follow_width {
-  loop {
-    await Window.wait_for(["resize"])
-    @is_narrow = Window.matches_media(narrow_screen)
-  }
-}
-
 view Page() {
   <div class="page">
     <Masthead/>
-    if @is_narrow { <OneHalf/> } else { <BothHalves/> }
+    if navigation.is_narrow { <OneHalf/> } else { <BothHalves/> }
     <toasts.ToastList/>
     <tooltips.Tooltips/>
   </div>

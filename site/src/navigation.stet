@@ -15,6 +15,22 @@ pub table Stage | label: Str {
   download      | "Export"
 }
 
+// A narrow screen has no room for both halves, and a phone has none for the parties beside the
+// votes.
+const narrow_screen = "(max-width: 860px)"
+const phone_screen = "(max-width: 560px)"
+
+pub var is_narrow = Window.matches_media(narrow_screen)
+pub var is_phone = Window.matches_media(phone_screen)
+
+task follow_width {
+  loop {
+    await Window.wait_for(["resize"])
+    @is_narrow = Window.matches_media(narrow_screen)
+    @is_phone = Window.matches_media(phone_screen)
+  }
+}
+
 pub var stage = Stage.motions
 pub var source = Source.minutes
 

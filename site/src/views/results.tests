@@ -1,5 +1,8 @@
 import test_tabs { css, open_tab }
 
+import ../sample
+import ../text/roster { parse_roster }
+
 with test_tabs
 
 test "the totals cover 13 members in 8 votes" {
@@ -196,4 +199,25 @@ test "an underlined sentence costs its member a vote, until it's marked as harml
   tab.click("Close")
   tab.click("Motions")
   expect tab.texts(css("#vote-1 dt")) == ["Yes, deduced (3)"]
+}
+
+test "a phone's Voting table has room for the names and four votes, and a wide one has the parties" {
+  set_time_limit(120s)
+  tab = open_tab("/")
+  tab.click("Voting table")
+  tab.resize(390, 800)
+  expect tab.texts(css("th"))[..5] == ["Member", "1", "2", "3", "4"]
+  frame = tab.bounding_box(css(".voting-table"))
+  expect frame.x + frame.width <= 390.0
+  for member in parse_roster(sample.roster_text).members {
+    row = "tr:has([aria-label^='{member.name}, vote 1:'])"
+    expect tab.texts(css("{row} td:first-child")) == [member.name]
+    expect not tab.overflows_horizontally(css("{row} td:first-child"))
+    fourth = tab.bounding_box(css("{row} td:nth-child(5)"))
+    expect fourth.x + fourth.width <= frame.x + frame.width
+  }
+
+  tab.resize(1280, 800)
+  expect tab.texts(css("th"))[..3] == ["Member", "Party", "1"]
+  expect tab.texts(css("tbody td"))[..2] == ["Lin Mei-hua", "Harbor Alliance"]
 }

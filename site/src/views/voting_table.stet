@@ -5,6 +5,7 @@ import extra/data_table
 import widgets/dialog
 
 import ../meeting/votes { Vote }
+import ../navigation
 import ../report/wording { ballot_label, explain_ballot, marked_label, uncorrected_text }
 import ../workspace
 import ./marked_minutes { MarkedWords, ReadAs }
@@ -26,7 +27,7 @@ pub view VotingTable() {
 
   live columns = [
     data_table.column("name", "Member", width: 160),
-    data_table.column("party", "Party", width: 160),
+    data_table.column("party", "Party", hidden: navigation.is_phone, width: 160),
   ]
     + workspace.found.votes.map(
       vote => data_table.column(
