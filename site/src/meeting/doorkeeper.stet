@@ -89,7 +89,7 @@ pub fn Doorkeeper.note(edit self, change: Change, people: [Who], sentence: Int) 
       :someone if change == :arrived => @move(:maybe_arrived, everyone, sentence)
       :someone => if change is :left | :absent { @lose_sight(:maybe_left, everyone, sentence) }
       :stranger(name) => @doubt(Flag { problem: :unknown_name(name), sentence })
-      :outsider => {}
+      :outsider | :party(_) => {}
     }
   }
 }

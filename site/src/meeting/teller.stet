@@ -113,6 +113,7 @@ pub fn hints_about(people: [Who], choice: Choice, sentence: Int) -> List<Hint> {
   people.filter_map(who => match who {
     :member(member) => some(Hint { choice, sentence, among: [member] })
     :one_of(members) => some(Hint { choice, sentence, among: members })
+    :party(party) => some(Hint { choice, sentence, among: party.members })
     :stranger(_) | :someone | :everyone => some(Hint { choice, sentence })
     :outsider => none
   })
@@ -342,7 +343,7 @@ fn add_names(edit record: Record, choice: Choice, subject: Subject, sentence: In
       :member(member) => record.namings.push(Naming { member, choice, sentence, is_in_full_list })
       :one_of(members) => record.doubts.push(Flag { problem: :shared_name(members), sentence })
       :stranger(name) => record.doubts.push(Flag { problem: :unknown_name(name), sentence })
-      :someone => add_hints(edit record, [Hint { choice, sentence }])
+      :someone | :party(_) => add_hints(edit record, [Hint { choice, sentence }])
       :everyone => record.hints.push(Hint { choice, sentence })
       :outsider => {}
     }

@@ -1,5 +1,6 @@
 // Finds the members' names and the recognized phrases among a sentence's tokens.
 import ../text/cues { Cue }
+import ../text/parties { Party, parties_of }
 import ../text/phrases { Phrasebook }
 import ../text/roster { Member }
 import ../text/tokens { Token, phrase_key, tokenize }
@@ -9,7 +10,9 @@ pub type Entry = members(List<Int>) | cue(Cue)
 pub type Lexicon {
   entries: Map<Text, Entry> = Map(),
   family_names: Map<Text, List<Int>> = Map(),
+  // These are all that the roster has as parties, and `caucuses` are those that can be given a vote.
   parties: Set<Text> = Set(),
+  caucuses: Map<Text, Party> = Map(),
   first_words: Set<Text> = Set(),
   longest_key: Int = 0,
 }
@@ -25,6 +28,7 @@ const fixed_phrases: List<(Text, Cue)> = [
 pub fn Lexicon.new(members: [Member], phrasebook: Phrasebook) -> Lexicon {
   var lexicon = Lexicon { family_names: index_members(members, member => member.short_keys()) }
   lexicon.parties = Set.of(members.map(member => phrase_key(member.party)))
+  lexicon.caucuses = parties_of(members)
   for (phrase, cue) in fixed_phrases { lexicon.add_phrase(phrase, cue) }
 
   for cue in Cue.all {
@@ -77,6 +81,20 @@ fn Lexicon.is_chance_match(self, entry: Entry, tokens: [Token]) -> Bool {
 }
 
 pub fn Lexicon.is_party(self, key: Str) -> Bool { @parties.has(key) }
+
+// Returns the party with the longest name that these tokens begin with, and how many it covers.
+pub fn Lexicon.longest_party(self, tokens: [Token]) -> (Party, Int)? {
+  var key = "", longest: (Party, Int)? = none
+  for at, token in tokens {
+    key.add(token.key)
+    if not @caucuses.any((whole, _) => whole.starts_with(key)) { break }
+    if @caucuses.get(key) is some(party) { longest = (party, at + 1) }
+  }
+
+  longest
+}
+
+pub fn Lexicon.is_name_or_phrase(self, key: Str) -> Bool { @entries.has(key) or @family_names.has(key) }
 
 pub fn Lexicon.with_family_name(self, key: Str) -> List<Int> {
   if @family_names.get(key) is some(found) { found } else { [] }

@@ -1,4 +1,6 @@
 // Turns a sentence into pieces.
+import unicode
+
 import ../text/numbers
 import ../text/roster { is_chinese }
 import ../text/tokens { Token, tokenize }
@@ -15,17 +17,35 @@ const openers: List<Text> = [
 
 // This stands for a member's name in a piece's key, so that no rule can go by how it's spelled.
 const any_name = "<name>"
+const any_party = "<party>"
+
+const party_nouns: List<Text> = [
+  "caucus", "caucuses", "party", "parties", "bloc", "blocs", "members", "councilors", "councillors",
+]
 
 type Marker { text: Str, tokens: [Token], lexicon: read Lexicon }
 
 // What was found at some token, and the place of the token after it.
 type Found { kind: Kind, end: Int }
 
-pub fn mark_pieces(text: Str, lexicon: Lexicon) -> List<Piece> {
+pub fn nowhere(_start: Int) -> Bool { false }
+
+// A party's name is only words, unless `may_be_party` is true of the byte where it starts.
+pub fn mark_pieces(
+  text: Str,
+  lexicon: Lexicon,
+  may_be_party: fn(Int) -> Bool = nowhere,
+) -> List<Piece> {
   tokens = tokenize(text)
   marker = Marker { text, tokens, lexicon }
   var pieces = List<Piece>(), at = 0
   while at < tokens.size {
+    if may_be_party(tokens[at].start) and marker.party_at(at) is some((party, after)) {
+      pieces.push(party)
+      at = after
+      continue
+    }
+
     Found { kind, end } = marker.piece_at(at)
     key = if kind is :name(:member(_) | :one_of(_)) {
       (keys_of(tokens[at..marker.after_titles(at)]) + [any_name]).join(" ")
@@ -93,6 +113,29 @@ fn Marker.is_group(self, at: Int, end: Int) -> Bool {
     else => @tokens[at].is_capitalized
       and @lexicon.is_party(@tokens[at..end].map(token => token.key).join(""))
   }
+}
+
+// Finds "the Hill Towns caucus", and the place of the token after it.
+fn Marker.party_at(self, at: Int) -> (Piece, Int)? {
+  has_article = @key(at) == "the"
+  first = if has_article and @lexicon.longest_party(@tokens[at..]) is none { at + 1 } else { at }
+  (party, size) = try @lexicon.longest_party(@tokens[first..])
+  noun = first + size
+  var end = noun
+  while party_nouns.has(@key(end)) { end += 1 }
+
+  // "The hill towns" are places, and a roster may have "Speaker" where a party should be.
+  spelling = @text[@tokens[first].start..@tokens[noun - 1].end]
+  is_word = (spelling == unicode.lower(spelling) and spelling != party.name)
+    or @lexicon.is_name_or_phrase(keys_of(@tokens[first..noun]).join(""))
+  if is_word and end == noun { return none }
+
+  key = (if has_article { "the " } else { "" })
+    + ([any_party] + keys_of(@tokens[noun..end])).join(" ")
+  (
+    Piece { kind: :name(:party(party)), key, start: @tokens[at].start, end: @tokens[end - 1].end },
+    end,
+  )
 }
 
 fn Marker.piece_at(self, at: Int) -> Found {

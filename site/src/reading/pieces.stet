@@ -1,9 +1,11 @@
 // A piece is a part of a sentence that means one thing, such as a name, a count or a phrase.
 import ../counting/evidence { Choice }
 import ../text/cues { Cue }
+import ../text/parties { Party }
 
-// `one_of` is a name that several members share, and `someone` is a word such as "she".
-pub type Who = member(Int) | one_of(List<Int>) | stranger(Text) | someone | everyone | outsider
+// `one_of` is a name that several members share, and `someone` is a word such as "she". A
+// `party` is only ever read as a voter.
+pub type Who = member(Int) | one_of(List<Int>) | party(Party) | stranger(Text) | someone | everyone | outsider
 
 pub fn sure_members(people: [Who]) -> List<Int> {
   people.filter_map(who => if who is :member(member) { member } else { none })
@@ -26,7 +28,7 @@ pub data Score { first: u16, second: u16, third: u16? = none }
 // `proper` is for capitalized words that don't look like anyone's name.
 pub type Kind = name(Who) | cue(Cue) | count(u16) | score(Score) | proper | word | mark
 
-// A member's `key` has their titles, but not their name.
+// A member's `key` has their titles, and a party's has the words around it, but not the name.
 // `start` and `end` are bytes of the sentence. `is_group` is for a caucus, a party or the
 // opposition, and `is_committees` says that the piece tells of a committee's vote, and not the
 // council's.
@@ -45,6 +47,10 @@ pub fn Piece.cue(self) -> Cue? {
 
 pub fn Piece.who(self) -> Who? {
   if @kind is :name(who) { who } else { none }
+}
+
+pub fn Piece.party(self) -> read Party? {
+  if @kind is :name(:party(party)) { party } else { none }
 }
 
 pub fn Piece.count(self) -> u16? {

@@ -41,6 +41,7 @@ fn name_of(who: Who, members: [Member]) -> Text {
   match who {
     :member(member) => members[member].name
     :one_of(sharers) => sharers.map(member => members[member].name).join(" or ")
+    :party(party) => "the members of {party.name}"
     :stranger(name) => "{name} (not on the roster)"
     :someone => "someone unnamed"
     :everyone => "all members"

@@ -1,0 +1,168 @@
+// Tells a whole party from a part of one, and from one that only describes a member. A party is
+// known by where its piece starts in the sentence.
+import ./exceptions { find_exceptions }
+import ./occasions { is_clock_time }
+import ./pieces { Clause, Piece, members_among }
+import ./subjects { is_helping_word, looks_like_verb }
+
+pub fn whole_parties(sentence: Clause) -> List<Int> {
+  var starts = List<Int>(), parts = List<Int>()
+  for at, piece in sentence.pieces {
+    if piece.party() is none { continue }
+    if not opens_whole(sentence, at) or shares_a_lead(sentence, at, parts) {
+      parts.push(at)
+    } else if closes_whole(sentence, at)
+        and not shares_a_noun(sentence, at)
+        and not describes_a_member(sentence, at)
+        and not is_narrowed(sentence, at)
+        and not has_exception(sentence, at) {
+      starts.push(piece.start)
+    }
+  }
+
+  starts
+}
+
+fn has_article(party: Piece) -> Bool { party.key.starts_with("the ") }
+fn is_plural(party: Piece) -> Bool { party.key.ends_with("s") }
+fn is_bare(party: Piece) -> Bool { party.key.ends_with(">") }
+fn is_joint(piece: Piece) -> Bool { piece.key is "," | "and" }
+
+const leads: List<Text> = [
+  "", ",", ";", ":", "(", "-", "\"", "“", "•", "*", ".", ")", "with", "and", "but", "while",
+  "whereas", "although", "though", "however", "yet", "only", "that", "then", "later", "also",
+  "when", "after", "because", "by", "was", "were", "as", "did",
+]
+
+// Any word may pick some members out, as in "rebel Hill Towns members", so only those that are
+// known not to will do. Few can before "the".
+fn opens_whole(sentence: Clause, at: Int) -> Bool {
+  previous = sentence.at(at - 1)
+  if has_article(sentence.at(at)) {
+    return previous.key is not "of" | "half" | "all" | "among" | "amongst" | "within" | "inside"
+      | "not" | "or" | "than" | "unlike" | "without"
+  }
+
+  leads.has(previous.key)
+    or (is_clock_time(previous) and previous.key.has(':'))
+    or (previous.key == "both" and not is_plural(sentence.at(at)))
+}
+
+// Finds the second party in "some Harbor Alliance and Hill Towns members". `parts` are the places
+// of the earlier ones that follow such a word.
+fn shares_a_lead(sentence: Clause, at: Int, parts: [Int]) -> Bool {
+  earlier = sentence.skip(at, -1, is_joint)
+  if parts.has(earlier) and sentence.at(earlier - 1).key == "of" { return true }
+  if has_article(sentence.at(at)) { return false }
+  (parts.has(earlier) and is_bare(sentence.at(earlier)))
+    or (is_plural(sentence.at(at)) and sentence.at(earlier).kind is :proper | :name(:stranger(_)))
+}
+
+// Rules out "the caucus leader", "Hill Towns Councilor Wu" and "the Hill Towns members who".
+fn closes_whole(sentence: Clause, at: Int) -> Bool {
+  next = sentence.at(at + 1)
+  match next.key {
+    "" | "." | "," | ";" | ")" | "\"" | "”" | "and" | "along" | "together" => true
+    "who" => false
+    ":" | "-" => sentence.at(sentence.skip(at + 1, 1, is_helping_word)).choice() is not none
+    "(" => not sentence.pieces[at + 1..sentence.skip(at, 1, piece => piece.key != ")")].any(
+      piece => piece.is_name() or piece.count() is not none
+    )
+    else => (next.choice() is not none
+        or next.cue() is some(:speech | :moved | :left | :arrived)
+        or (next.kind == :word
+          and (is_helping_word(next) or looks_like_verb(next.key) or next.key == "spoke")))
+      and not picks_by_deed(sentence, at)
+  }
+}
+
+// Tells "The Hill Towns members voting against left" from "with the Hill Towns members voting
+// against".
+fn picks_by_deed(sentence: Clause, at: Int) -> Bool {
+  is_plural(sentence.at(at))
+    and sentence.at(at + 1).key.ends_with("ing")
+    and not sentence.pieces[..at].any(
+      piece => piece.key == "with" or piece.is_outcome() or piece.is_tally()
+    )
+}
+
+// Finds the first party in "the Harbor Alliance and Hill Towns leaders".
+fn shares_a_noun(sentence: Clause, at: Int) -> Bool {
+  var last = at
+  while is_bare(sentence.at(last)) {
+    next = sentence.skip(last, 1, is_joint)
+    if sentence.at(next).party() is none or has_article(sentence.at(next)) { break }
+    last = next
+  }
+
+  is_shared = is_plural(sentence.at(last)) or sentence.at(last + 1).key.cut(' ').0.ends_with("s")
+  is_shared and not closes_whole(sentence, last)
+}
+
+// Finds "Wu (Hill Towns)", "Wu, Hill Towns, voted", "Noes: Wu, Hill Towns" and "Hill Towns, Wu".
+fn describes_a_member(sentence: Clause, at: Int) -> Bool {
+  (before, after) = (sentence.at(at - 2), sentence.at(at + 2))
+  (opener, closer) = (sentence.at(at - 1).key, sentence.at(at + 1))
+  party = sentence.at(at)
+  if closer.key == "," and is_in_party(after, party) and not has_verb(sentence, at + 2) {
+    return true
+  }
+
+  if not before.is_name() or before.party() is not none { return false }
+  opener is "(" | "-"
+    or (opener == "," and closer.key == "," and has_verb(sentence, at + 1))
+    or (opener == ","
+      and (closer.kind == :mark or closer.key == "and")
+      and not has_article(party)
+      and is_in_party(before, party))
+}
+
+fn is_in_party(name: Piece, party: Piece) -> Bool {
+  named = members_among([name.who() else return false])
+  named.any(member => party.party()?.members.has(member) == true)
+}
+
+fn has_verb(sentence: Clause, subject: Int) -> Bool {
+  next = sentence.at(subject + 1)
+  next.cue() is not none or is_helping_word(next) or looks_like_verb(next.key)
+}
+
+// Finds "the caucus, in part, voted" and "voted against, or most of it did", but not "and most of
+// the others voted in favor".
+fn is_narrowed(sentence: Clause, party: Int) -> Bool {
+  end = sentence.skip(party, 1, piece => piece.party() is none)
+  any at in party + 1..end {
+    next = sentence.at(at + 1)
+    match sentence.at(at).key {
+      "mostly" | "largely" | "partly" | "partially" | "mainly" | "split" | "divided" => true
+      "part" => sentence.at(at - 1).key is "in" | "most"
+      "most" | "some" | "half" => next.kind == :mark
+      "of" => next.key is "them" | "whom"
+        or (next.key is "it" | "its" | "their" and is_amount(sentence.at(at - 1)))
+      else => false
+    }
+  }
+}
+
+fn is_amount(piece: Piece) -> Bool {
+  piece.count() is not none or piece.key is "most" | "some" | "half" | "several" | "few" | "part"
+}
+
+// An exception is the party's own, unless it names only people who aren't in it.
+fn has_exception(sentence: Clause, at: Int) -> Bool {
+  party = sentence.at(at)
+  is_excepting = find_exceptions(sentence).any(exception => {
+    names = exception.names else return true
+    sentence.pieces[names.first..=names.last].any(name => may_be_in_party(name, party))
+  })
+
+  is_excepting or any word, piece in sentence.pieces {
+    next = sentence.at(word + 1)
+    piece.key is "save" | "besides" | "bar" | "minus" | "less" | "without" | "unlike"
+      and (next.count() is not none or may_be_in_party(next, party))
+  }
+}
+
+fn may_be_in_party(name: Piece, party: Piece) -> Bool {
+  name.who() is some(:someone | :stranger(_)) or is_in_party(name, party)
+}
