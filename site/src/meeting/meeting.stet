@@ -25,6 +25,7 @@ import ./hindsight {
   apply_hindsight, backdate, doubt_changed_room, doubt_early_presence, lists_attendance,
   looks_ahead,
 }
+import ./party_votes { with_party_votes_settled }
 import ./record { Hint, LosingOrder, Record, Taken }
 import ./teller { Teller, add_fact, add_hints, hints_about, read_dissents }
 import ./timeline { Stamp, with_time_doubts }
@@ -655,7 +656,8 @@ fn settle_all(records: [Record], stamps: [Stamp], order: LosingOrder) -> List<Vo
   for record in records.sorted_by(record => record.taken?.sentence else 0) {
     taken = record.taken else continue
     if record.outcome == :withdrawn and record.figures.is_empty() { continue }
-    votes.push(settle(votes.size + 1, with_time_doubts(record, stamps), taken, order))
+    complete = with_party_votes_settled(with_time_doubts(record, stamps), taken.room)
+    votes.push(settle(votes.size + 1, complete, taken, order))
   }
 
   votes

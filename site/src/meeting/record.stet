@@ -4,6 +4,7 @@ import json { Json }
 import ../counting/evidence { Choice, Counts, Tally }
 import ../reading/pieces { Score }
 import ../reading/statements { Outcome, VoteFact }
+import ../text/parties { Party }
 import ./flags { Flag }
 import ./room { Room }
 import ./written { first_number_for, is_as_written, is_kept_or_flagged }
@@ -12,7 +13,8 @@ import ./written { first_number_for, is_as_written, is_kept_or_flagged }
 pub type LosingOrder = unsettled | larger_is_against | first_is_in_favor
 pub LosingOrder is Json
 
-pub data Naming { member: Int, choice: Choice, sentence: Int, is_in_full_list: Bool = false }
+// If it has a `party`, the minutes name that, and not the member.
+pub data Naming { member: Int, choice: Choice, sentence: Int, is_in_full_list: Bool = false, party: Party? = none }
 
 // The minutes tell of `count` members who made this choice, but don't record it against a name.
 // They may be anyone, unless `among` narrows that down.

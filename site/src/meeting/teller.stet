@@ -343,6 +343,9 @@ fn add_names(edit record: Record, choice: Choice, subject: Subject, sentence: In
       :member(member) => record.namings.push(Naming { member, choice, sentence, is_in_full_list })
       :one_of(members) => record.doubts.push(Flag { problem: :shared_name(members), sentence })
       :stranger(name) => record.doubts.push(Flag { problem: :unknown_name(name), sentence })
+      :party(party) if choice != :no_vote => record.namings += party.members.map(
+        member => Naming { member, choice, sentence, is_in_full_list, party }
+      )
       :someone | :party(_) => add_hints(edit record, [Hint { choice, sentence }])
       :everyone => record.hints.push(Hint { choice, sentence })
       :outsider => {}

@@ -34,7 +34,16 @@ test "whoever is said to have stood aside, not everyone gets a Yes" {
     "It passed unanimously, though {each(crowds)} {deed}.",
     "It passed unanimously. Then {each(groups)} and Wu {deed}.",
   )
-  expect (business, answers_on_fares(business).0.has('y')) == (business, false)
+  (ballots, _) = answers_on_fares(business)
+
+  // A party on the roster isn't unnamed, so only the others get one.
+  if deed == "abstained" and business.contains("Harbor Alliance") {
+    expect ballots == if business.contains("Wu") { "AAAyA" } else { "AAAyy" }
+  } else if deed == "abstained" and business.contains("Green Terrace") {
+    expect ballots == "yyyAA"
+  } else {
+    expect (business, ballots.has('y')) == (business, false)
+  }
 }
 
 test "nor does everyone after an unnamed departure" {

@@ -24,7 +24,10 @@ table change_for(cue: Cue) -> Change? {
   _             => none
 }
 
-pub fn read_attendance(clause: Clause, setting: Setting) -> List<Finding> {
+// The roster's parties aren't used to guess who came or went.
+pub fn read_attendance(whole: Clause, setting: Setting) -> List<Finding> {
+  unnamed = whole.without_parties()
+  clause = unnamed else whole
   var findings = List<Finding>()
   for at, piece in clause.pieces {
     cue = piece.cue() else continue

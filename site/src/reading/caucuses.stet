@@ -1,9 +1,50 @@
-// Tells a whole party from a part of one, and from one that only describes a member. A party is
-// known by where its piece starts in the sentence.
+// Finds the parties that a sentence gives a vote to, and not a part of one, or one that only
+// describes a member. A party is known by where its piece starts in the sentence.
 import ./exceptions { find_exceptions }
 import ./occasions { is_clock_time }
 import ./pieces { Clause, Piece, members_among }
+import ./reading { Passage }
+import ./statements { Finding }
 import ./subjects { is_helping_word, looks_like_verb }
+
+// Returns those that are plainly said to vote for, vote against or abstain.
+pub fn voting_parties(passages: [Passage]) -> List<Int> {
+  var starts = Set<Int>()
+  for passage in passages {
+    for at, piece in passage.clause.pieces[..passage.quoted_at] {
+      if piece.party() is not none
+          and passage.findings.any(finding => gives_vote(passage, finding, at)) {
+        _ = starts.add(piece.start)
+      }
+    }
+  }
+
+  starts.keys()
+}
+
+fn gives_vote(passage: Passage, finding: Finding, at: Int) -> Bool {
+  :vote(:named(choice, subject) | :dissent(:named(choice, subject))) =
+    finding.statement else return false
+  clause = passage.clause
+  party = clause.at(at).party() else return false
+  if choice == :no_vote or subject.footing == :unclear or not subject.people.has(:party(party)) {
+    return false
+  }
+
+  // "The Hill Towns members opposed were Wu and Tsai" is about those two.
+  if at < finding.at { return clause.at(finding.at + 1).key is not "was" | "were" }
+
+  // "One against (Hill Towns)" is about one member, and an empty "Noes:" may run on into a
+  // sentence.
+  is_counted_in_part = clause.at(at - 1).key is "(" | "-" | "by"
+    and passage.findings.any(
+      other => other.at == finding.at
+        and other.statement is :vote(:counted(_, count) | :dissent(:counted(_, count)))
+        and count < party.members.size
+    )
+  next = clause.at(at + 1)
+  not is_counted_in_part and (next.choice() is not none or not has_verb(clause, at))
+}
 
 pub fn whole_parties(sentence: Clause) -> List<Int> {
   var starts = List<Int>(), parts = List<Int>()
@@ -34,18 +75,18 @@ const leads: List<Text> = [
   "when", "after", "because", "by", "was", "were", "as", "did",
 ]
 
-// Any word may pick some members out, as in "rebel Hill Towns members", so only those that are
-// known not to will do. Few can before "the".
+// Almost any word may pick some members out, as in "rebel Hill Towns members" or "a councilor
+// representing the Hill Towns caucus", so only those that are known not to will do.
 fn opens_whole(sentence: Clause, at: Int) -> Bool {
-  previous = sentence.at(at - 1)
-  if has_article(sentence.at(at)) {
-    return previous.key is not "of" | "half" | "all" | "among" | "amongst" | "within" | "inside"
-      | "not" | "or" | "than" | "unlike" | "without"
-  }
+  (previous, party) = (sentence.at(at - 1), sentence.at(at))
 
+  // These end "On Motion 2" and "In the final vote".
+  ends_a_setting =
+    previous.kind is :count(_) | :score(_) or previous.is_question() or previous.is_vote_word()
   leads.has(previous.key)
+    or (ends_a_setting and has_article(party))
     or (is_clock_time(previous) and previous.key.has(':'))
-    or (previous.key == "both" and not is_plural(sentence.at(at)))
+    or (previous.key == "both" and not is_plural(party))
 }
 
 // Finds the second party in "some Harbor Alliance and Hill Towns members". `parts` are the places
@@ -148,17 +189,21 @@ fn is_amount(piece: Piece) -> Bool {
   piece.count() is not none or piece.key is "most" | "some" | "half" | "several" | "few" | "part"
 }
 
-// An exception is the party's own, unless it names only people who aren't in it.
+// An exception is the party's own, unless it names only people who aren't in it, or belongs to the
+// motion, as in "The motion to close it except on Sundays passed".
 fn has_exception(sentence: Clause, at: Int) -> Bool {
   party = sentence.at(at)
-  is_excepting = find_exceptions(sentence).any(exception => {
-    names = exception.names else return true
-    sentence.pieces[names.first..=names.last].any(name => may_be_in_party(name, party))
-  })
+  result = sentence.skip(at, -1, piece => not piece.is_outcome())
+  is_excepting = find_exceptions(sentence)
+    .filter(exception => exception.at > result)
+    .any(exception => {
+      names = exception.names else return true
+      sentence.pieces[names.first..=names.last].any(name => may_be_in_party(name, party))
+    })
 
-  is_excepting or any word, piece in sentence.pieces {
+  is_excepting or any word in result + 1..sentence.pieces.size {
     next = sentence.at(word + 1)
-    piece.key is "save" | "besides" | "bar" | "minus" | "less" | "without" | "unlike"
+    sentence.at(word).key is "save" | "besides" | "bar" | "minus" | "less" | "without" | "unlike"
       and (next.count() is not none or may_be_in_party(next, party))
   }
 }

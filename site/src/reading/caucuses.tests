@@ -59,6 +59,7 @@ pub const parts: List<Text> = [
   "the Hill Towns caucus leader",
   "Hill Towns' whip",
   "the leader of the Hill Towns caucus",
+  "a councilor representing the Hill Towns caucus",
   "the Hill Towns members who spoke",
   "the Hill Towns caucus, except Wu,",
   "the Hill Towns caucus other than Wu",
@@ -108,5 +109,10 @@ expect wholes("Hill Towns abstained, and Harbor Alliance, except Lin, opposed it
   == ["Hill Towns"]
 
 expect wholes("Hill Towns abstained, while most of Harbor Alliance opposed it.") == ["Hill Towns"]
+
+expect wholes("The motion to close it except on Sundays passed, with Hill Towns opposed.")
+  == ["Hill Towns"]
+
+expect wholes("On Motion 2 the Hill Towns caucus abstained.") == ["the Hill Towns caucus"]
 expect wholes("Noes: Harbor Alliance and Hill Towns Councilor Wu") == ["Harbor Alliance"]
 expect wholes("The Hill Towns members voting against left.") == []

@@ -101,6 +101,18 @@ pub fn Clause.without_committee(self) -> Clause? {
   }
 }
 
+// Returns the clause with each party as a group of people who aren't named, if it has any.
+pub fn Clause.without_parties(self) -> Clause? {
+  if @pieces.all(piece => piece.party() is none) { return none }
+  Clause {
+    pieces: @pieces.map(piece => if piece.party() is none {
+      piece
+    } else {
+      Piece { ..piece, kind: :name(:someone), is_group: true }
+    }),
+  }
+}
+
 // Returns the nearest place in the direction of `step` whose piece isn't one to skip.
 pub fn Clause.skip(self, from: Int, step: Int, is_skipped: fn(Piece) -> Bool) -> Int {
   var at = from + step

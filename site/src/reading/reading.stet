@@ -5,6 +5,7 @@ import ../meeting/agenda { Reference }
 import ./announcements { Announcement, find_announcement, take_as_stated }
 import ./attendance { read_attendance }
 import ./business { read_proposal, read_reference, wording }
+import ./caucuses { voting_parties, whole_parties }
 import ./clauses { split_clauses, take_asides, take_quoted, take_talk }
 import ./committees { mark_committee_votes }
 import ./hearsay { read_hearsay, read_promises, speakers_in, speakers_of_sentence }
@@ -59,7 +60,8 @@ pub fn Passage.is_roll(self, finding: Finding) -> Bool {
   finding.statement is :attendance(:present, _) and colon_after(@clause, finding.at) is not none
 }
 
-// An announcement is only talk, unless `is_from_chair` says otherwise.
+// An announcement is only talk, unless `is_from_chair` says otherwise. Each party is tried as a
+// name, and goes back to being words unless that gives all of it a vote.
 pub fn read_sentence(
   take sentence: Sentence,
   lexicon: Lexicon,
@@ -67,8 +69,25 @@ pub fn read_sentence(
 ) -> Reading {
   claim result.sentence == old sentence and result.correction is none
 
+  var pieces = mark_pieces(sentence.text, lexicon, may_be_party: _ => true)
+  var voters = whole_parties(Clause { pieces })
+  loop {
+    if pieces.count(piece => piece.party() is not none) > voters.size {
+      pieces = mark_pieces(sentence.text, lexicon, may_be_party: start => voters.has(start))
+    }
+
+    reading = read_pieces(sentence, pieces, is_from_chair)
+    confirmed = voting_parties(reading.passages)
+    if confirmed.size == voters.size { return reading }
+    voters = confirmed
+  }
+}
+
+fn read_pieces(take sentence: Sentence, take marked: List<Piece>, is_from_chair: Bool) -> Reading {
+  claim result.sentence == old sentence and result.correction is none
+
   var passages = List<Passage>(), gone = List<Who>(), announcement: Announcement? = none
-  pieces = mark_committee_votes(mark_pieces(sentence.text, lexicon))
+  pieces = mark_committee_votes(marked)
   promisers = speakers_of_sentence(Clause { pieces })
   for whole in split_clauses(pieces) {
     var clause = whole

@@ -30,7 +30,7 @@ fn toned_pieces(passage: Passage) -> List<(Piece, Tone)> {
   for piece in passage.clause.pieces {
     who = piece.who() else continue
     if not people.has(who) or who is :outsider | :someone { continue }
-    toned.push((piece, if who is :member(_) | :everyone { :member } else { :doubtful }))
+    toned.push((piece, if who is :member(_) | :party(_) | :everyone { :member } else { :doubtful }))
   }
 
   toned

@@ -108,7 +108,13 @@ fn count_reasoning(vote: Vote) -> Text {
 
 pub fn explain_ballot(vote: Vote, member: Int) -> Text {
   match vote.ballot(member) {
-    :recorded(_) => "The minutes say so by name."
+    :recorded(_) => if vote.record.namings.first_where(naming => naming.member == member)
+          is some(naming)
+        and naming.party is some(party) {
+      "The minutes name {party.name}, their party, and not them."
+    } else {
+      "The minutes say so by name."
+    }
     :absent => "The minutes have this member out of the room when the vote was taken."
     :unknown if not vote.reckoning.seats[member].is_open() =>
       "The minutes contradict themselves about this member, so no vote is credited."

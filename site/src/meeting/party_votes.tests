@@ -1,0 +1,135 @@
+// A party's vote is its members' vote.
+import ../correcting/desk { marks, with_meanings }
+import ../report/rows { rows_of }
+import ../report/wording { explain_ballot }
+import ../text/roster { parse_roster }
+import ./five { answers, marked }
+import ./flags { Problem }
+import ./meeting { Meeting, reconstruct }
+
+pub const two_parties = """
+  Lin Mei-hua | Harbor Alliance
+  Chen Kuan-yu | Harbor Alliance
+  Huang Chih-wei | Independent
+  Tsai Ya-ting | Hill Towns
+  Wu Tsung-han | Hill Towns
+  """
+
+// The business that's given begins at sentence 3.
+pub fn party_meeting(business: Str) -> Meeting {
+  reconstruct(
+    "All members were present.\nMotion 1: Bus fares\n{business}",
+    parse_roster(two_parties).members,
+  )
+}
+
+pub fn party_answers(business: Str) -> (Text, List<(Problem, Int)>) {
+  answers(party_meeting(business))
+}
+
+test "a party's members have its vote, and the rest are deduced" {
+  (business, sentence) = each(
+    ("The motion passed 3-2, with the Hill Towns caucus opposed.", 3),
+    ("The motion passed 3-2. Hill Towns voted against.", 4),
+    ("The motion passed 3-2. The Hill Towns members voted against.", 4),
+  )
+  meeting = party_meeting(business)
+  expect marked(meeting) == ("yyyNN", [], [])
+  member = each(3, 4)
+  expect meeting.votes[0].citations(member) == [sentence]
+  expect explain_ballot(meeting.votes[0], member)
+    == "The minutes name Hill Towns, their party, and not them."
+}
+
+test "a party stands wherever a name would" {
+  (business, ballots) = each(
+    ("The motion passed 3-2.\nAyes: Harbor Alliance, Huang\nNoes: Hill Towns", "YYYNN"),
+    ("The motion failed 2-3, with the Hill Towns caucus and Councilor Huang opposed.", "yyNNN"),
+    ("The motion passed unanimously, with the Hill Towns caucus abstaining.", "yyyAA"),
+    ("It passed 4-1. Hill Towns and the Harbor Alliance bloc voted for it.", "YYnYY"),
+    ("It passed 3-2. Ayes (3): Huang; Harbor Alliance; Noes (2): the Hill Towns party.", "YYYNN"),
+    ("It passed 3-2. Voting against were the Hill Towns councilors.", "yyyNN"),
+    ("It passed with three in favor and two against (Hill Towns).", "yyyNN"),
+    ("It passed 3-2.\nHarbor Alliance (yes), Huang (yes), Hill Towns (no)", "YYYNN"),
+    ("It failed 2-3. Huang voted against, as did Hill Towns.", "yyNNN"),
+    ("It passed 3-2. Hill Towns said that fares were too high and voted against.", "yyyNN"),
+    ("It passed 3-2, the Hill Towns members dissenting.", "yyyNN"),
+    ("The Speaker said that the motion passed 3-2, with Hill Towns opposed.", "yyyNN"),
+    ("Hill Towns voted against. Wu's motion passed 3-2.", "yyyNN"),
+  )
+  expect (business, marked(party_meeting(business))) == (business, (ballots, [], []))
+}
+
+test "a vote by name is kept, whichever is written first" {
+  (own, ballots) =
+    each(("Councilor Wu abstained.", "yyyNA"), ("Councilor Wu recused himself.", "yyyNX"))
+  party = "The Hill Towns caucus voted against."
+  meeting = party_meeting("The motion passed 3-1. {each("{party} {own}", "{own} {party}")}")
+  expect answers(meeting) == (ballots, [])
+  expect explain_ballot(meeting.votes[0], 4) == "The minutes say so by name."
+}
+
+expect party_answers("It passed 4-1.\nAyes: Harbor Alliance, Huang, Wu\nNoes: Hill Towns")
+  == ("YYYNY", [])
+
+test "a member who is absent, or chairs without a vote, is passed over" {
+  vote = "It passed 3-1, with Hill Towns opposed."
+  expect party_answers(each("Wu left. {vote}", "{vote}\nAbsent: Wu")) == ("yyyN-", [])
+  expect party_answers("Wu presided without a vote. {vote}") == ("yyyNX", [])
+}
+
+test "a party's vote is flagged if it can't be so" {
+  expect party_answers("It passed 4-1, with Hill Towns opposed.").1
+    == [(:conflict(:too_many_named(:no, 2, 1)), 3), (:conflict(:too_few_members(4, 3)), 3)]
+  expect party_answers("Wu and Tsai left. It passed 3-0. Hill Towns abstained.")
+    == ("???--", [(:no_room_for(:abstain), 5)])
+  expect party_answers("It passed 3-2. Hill Towns voted against. Hill Towns abstained.").0
+    == "?????"
+}
+
+test "a part of a party gives nobody a vote" {
+  sentence = each(
+    "One Hill Towns member voted against.",
+    "The Hill Towns caucus leader voted against.",
+    "The Hill Towns caucus, except Wu, voted against.",
+    "The Independent members voted against.",
+    "The Green caucus voted against.",
+    "There was one against (Hill Towns).",
+    "The Hill Towns members opposed were Wu.",
+    "Hill Towns did not vote.",
+  )
+  expect (sentence, party_answers("The motion passed 4-1. {sentence}").0) == (sentence, "?????")
+}
+
+test "a member's party gives no vote to the others in it" {
+  business = each(
+    "The motion passed 4-1, with Hill Towns Councilor Wu opposed.",
+    "The motion passed 4-1, with Councilor Wu (Hill Towns) opposed.",
+  )
+  expect (business, party_answers(business).0) == (business, "yyyyN")
+}
+
+expect party_answers(
+  "The Finance Committee approved it 2-1, with the Hill Towns caucus opposed. The motion passed unanimously."
+) == ("yyyyy", [])
+
+test "a correction may name a party" {
+  uncorrected = party_meeting("The motion passed 3-2. The opposition voted against.")
+  expect answers(uncorrected).0 == "?????"
+  meeting = with_meanings(uncorrected, [(4, :words("Hill Towns voted against."))])
+  expect answers(meeting) == ("yyyNN", []) and marks(meeting) == "?????"
+  expect rows_of(meeting).all(row => row.uncorrected == "unknown")
+}
+
+test "a count may give way to a party of just as many" {
+  (business, is_refused) = each(
+    ("It passed 3-2. Two members voted against.", false),
+    ("It passed 4-1. One member voted against.", true),
+  )
+  meeting = with_meanings(party_meeting(business), [(4, :words("Hill Towns voted against."))])
+  expect meeting.refusals.has(4) == is_refused
+}
+
+expect party_answers(
+  "It passed 3-2. Hill Towns voted against and walked out.\nMotion 2 passed 3-0."
+) == ("yyyNN ?????", [(:unclear_attendance, 4)])
