@@ -77,8 +77,8 @@ When the minutes say that a party voted for, voted against or abstained, as in "
 - **It can stand wherever a member's name would record a vote:** in running text, in a list such as "Noes:", beside members or other parties, and in a correction.
 - **A member who is given a vote by name on the same question keeps that one,** whichever is written first. That includes "did not vote" and a recusal.
 - **It passes over a member who is absent, or who chairs without a vote.** They stay as they were, with no flag. If no member of the party could have cast its vote, that's flagged.
-  - It also passes over one whom the minutes single out as perhaps not there or not voting: by name in a sentence whose attendance or timing is flagged on that vote, or in a hint.
-  - A member who is only "no longer known" to be in the room gets it, and a note cites the doubt. A party's vote places nobody, and ends no doubt.
+  - It also passes over one whom the minutes single out as perhaps not there or not voting, as in "with Wu absent due to illness" or "Wu said he would not vote". That takes a flag on that vote about them by name, or a hint that's theirs alone.
+  - A member who is only "no longer known" to be in the room gets it, and a note cites the doubt. There's also a note on one who was never mentioned, where others in the party were placed in the room. A party's vote places nobody, and ends no doubt.
 - **Part of a party gives nobody a vote,** as with "some", "most", "members of", a number, an exception or "the caucus leader". Nor does "the opposition", a party that isn't on the roster, or one that only describes a member, as in "Hill Towns Councilor Wu", "Wu (Hill Towns)" or "Noes: Wu, Hill Towns". Those are read by the rules above, and so are a party's walkout, its debate and its "did not vote".
 
 ## Correcting a sentence

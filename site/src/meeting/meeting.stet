@@ -287,7 +287,7 @@ fn conclude(
 
   clerk.finish()
   records = clerk.teller.records.values()
-  votes = settle_all(records, clerk.stamps, order)
+  votes = settle_all(records, readings, clerk.stamps, order)
   withdrawn = records.filter(record => record.outcome == :withdrawn).map(record => record.question)
   flags = gather_flags(clerk.doorkeeper.flags, votes, clerk.loose_ends())
   Meeting {
@@ -638,7 +638,7 @@ fn Clerk.finish(edit self) {
   @teller.carry_recusals(@agenda)
 }
 
-fn settle_all(records: [Record], stamps: [Stamp], order: LosingOrder) -> List<Vote> {
+fn settle_all(records: [Record], readings: [Reading], stamps: [Stamp], order: LosingOrder) -> List<Vote> {
   proved require every record in records { has_room_doubts(record) }
   claim every at, vote in result {
     vote.number == at + 1 and is_as_written(vote.reckoning.tally, vote.record, order)
@@ -656,7 +656,7 @@ fn settle_all(records: [Record], stamps: [Stamp], order: LosingOrder) -> List<Vo
   for record in records.sorted_by(record => record.taken?.sentence else 0) {
     taken = record.taken else continue
     if record.outcome == :withdrawn and record.figures.is_empty() { continue }
-    complete = with_party_votes_settled(with_time_doubts(record, stamps), taken.room)
+    complete = with_party_votes_settled(with_time_doubts(record, stamps), taken.room, readings)
     votes.push(settle(votes.size + 1, complete, taken, order))
   }
 

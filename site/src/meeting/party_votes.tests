@@ -133,3 +133,44 @@ test "a count may give way to a party of just as many" {
 expect party_answers(
   "It passed 3-2. Hill Towns voted against and walked out.\nMotion 2 passed 3-0."
 ) == ("yyyNN ?????", [(:unclear_attendance, 4)])
+
+test "nor is a member credited whom the minutes single out as perhaps away" {
+  vote = "It passed 3-1, with Hill Towns opposed"
+  business = each(
+    "{vote} and Wu absent due to illness.",
+    "{vote}, after Wu left.",
+    "{vote}. Wu arrived.",
+    "{vote}. Wu did not vote against it.",
+    "Lin said that Wu had left. {vote}.",
+    "Wu said he would not vote. {vote}.",
+    "{vote}.\nMotion 2 was withdrawn. Wu was absent for Motion 1.",
+    "{vote}. The meeting was adjourned.\nAbsent: Wu",
+  )
+  expect (business, party_answers(business).0) == (business, "???N?")
+}
+
+expect party_answers("Wu said he would not vote. It passed 4-1, with Hill Towns opposed.")
+  == ("???N?", [(:no_room_for(:no_vote), 3)])
+
+test "a member who is no longer known to be there has the vote with a note, and stays in doubt" {
+  business = "Wu applauded. It passed 3-2, with Hill Towns opposed.\nMotion 2 passed unanimously."
+  expect party_answers(business) == ("yyyNN yyyy?", [(:only_by_party(4), 3), (:unconfirmed(4), 3)])
+}
+
+test "a member whom the roll leaves out has a note too, but there's none without a roll" {
+  (members, vote) = (parse_roster(two_parties).members, "It passed 3-2, with Hill Towns opposed.")
+  expect answers(reconstruct("Present: Lin, Chen, Huang, Tsai\n{vote}", members))
+    == ("yyyNN", [(:only_by_party(4), 2)])
+  expect answers(reconstruct(vote, members)) == ("yyyNN", [])
+}
+
+expect party_answers(
+  "The Hill Towns caucus walked out. It passed 3-0.\nAyes: Harbor Alliance, Huang"
+) == ("YYY??", [(:unclear_attendance, 3)])
+
+test "a party's vote doesn't account for a member who stood aside from the main motion" {
+  (_, flags) = party_answers(
+    "Wu recused himself. Lin moved an amendment. It passed unanimously, with Hill Towns abstaining. The motion passed 4-0."
+  )
+  expect flags == [(:unclear_voters, 3)]
+}

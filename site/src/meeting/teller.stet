@@ -265,7 +265,7 @@ pub fn Teller.carry_recusals(edit self, agenda: Agenda) {
     taken = record.taken else continue
     for recusal in recusals.get(agenda.questions[question].root) else continue {
       is_accounted_for = taken.room.presence(recusal.member) != :present
-        or record.namings.any(naming => naming.member == recusal.member)
+        or record.namings.any(naming => naming.member == recusal.member and naming.party is none)
       if recusal.sentence < taken.sentence and not is_accounted_for {
         record.nameless.push(recusal.sentence)
       }

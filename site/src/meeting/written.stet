@@ -107,6 +107,7 @@ pub spec fn is_in_doubt(flags: [Flag]) -> Bool {
   any flag in flags {
     flag.problem is not :partial_list(_, _, _)
       | :unconfirmed(_)
+      | :only_by_party(_)
       | :no_motion
       | :no_result
       | :lifted(_)
