@@ -136,8 +136,9 @@ pub fn reconstruct(
 
   lexicon = Lexicon(members, phrasebook)
   var clerk = Clerk { doorkeeper: Doorkeeper(members.size) }, readings = List<Reading>()
-  for sentence in sentences_in(minutes, lexicon) {
-    reading = clerk.read(sentence, lexicon)
+  sentences = sentences_in(minutes, lexicon)
+  for at, sentence in sentences {
+    reading = clerk.read(sentence, lexicon, next: sentences.get(at + 1)?.text else "")
     clerk.take_down(reading)
     readings.push(reading)
   }
@@ -201,7 +202,7 @@ pub fn reread(
     original = if earlier.announcement is none {
       earlier
     } else {
-      clerk.read(earlier.sentence, lexicon)
+      clerk.read(earlier.sentence, lexicon, next: uncorrected.readings.get(at + 1)?.sentence.text else "")
     }
 
     var corrected: Reading? = none
@@ -313,15 +314,15 @@ fn gather_flags(on_room: [Flag], votes: [Vote], loose_ends: [Flag]) -> List<Flag
 }
 
 // A result that the chair says or notes is a record, unless it only recalls a vote that's over.
-fn Clerk.read(self, sentence: Sentence, lexicon: Lexicon) -> Reading {
+fn Clerk.read(self, sentence: Sentence, lexicon: Lexicon, next: Str = "") -> Reading {
   claim result.sentence == sentence and result.correction is none
 
-  reading = read_sentence(sentence, lexicon)
+  reading = read_sentence(sentence, lexicon, next: next)
   announcement = reading.announcement else return reading
 
   is_record = announcement.is_by_chair(@doorkeeper.chair)
     and not @teller.is_recalled(@agenda, announcement, sentence.number)
-  if is_record { read_sentence(sentence, lexicon, is_from_chair: true) } else { reading }
+  if is_record { read_sentence(sentence, lexicon, is_from_chair: true, next: next) } else { reading }
 }
 
 // `earlier` is the sentence as it's read with no corrections, and `original` is as it's read after

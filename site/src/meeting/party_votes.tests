@@ -174,3 +174,34 @@ test "a party's vote doesn't account for a member who stood aside from the main 
   )
   expect flags == [(:unclear_voters, 3)]
 }
+
+test "a list may have a party on a line of its own" {
+  party = each("Hill Towns", "the Hill Towns caucus", "Hill Towns members")
+  noes = each(
+    "\n{party}\nHuang",
+    "\n- Huang\n- {party}",
+    "\n1. {party}\n\n2. Councilor Huang.",
+    " {party}\nHuang",
+    " Huang\n{party}",
+  )
+  meeting = party_meeting("It failed 2-3.\nNoes:{noes}\nAyes:\nHarbor Alliance\nThe Mayor spoke.")
+  expect (noes, marked(meeting)) == (noes, ("YYNNN", [], []))
+  expect [0, 2, 3].map(member => meeting.votes[0].citations(member)) == [[5], [4], [4]]
+}
+
+expect party_answers("It passed 3-2.\nAyes: Huang, Harbor\nAlliance") == ("YYYnn", [])
+
+test "a party's name over some of its members gives the others no vote" {
+  noes = "Noes:{each(" ", "\n")}Hill Towns\n{each("Wu", "- Councilor Wu", "(except Tsai)")}"
+  expect party_answers("It passed 4-1.\n{noes}") == ("?????", [(:unknown_name("Hill Towns"), 4)])
+}
+
+test "a party's name on a line of its own may be a heading" {
+  (business, sentences) = each(
+    ("Present: Lin, Chen, Huang\nHill Towns\nTsai", 5),
+    ("It passed 4-1.\nNoes: Wu\nHill Towns\n\nThe Mayor spoke.", 6),
+  )
+  meeting = party_meeting(business)
+  expect meeting.readings.size == sentences
+    and meeting.readings.any(reading => reading.sentence.text == "Hill Towns")
+}

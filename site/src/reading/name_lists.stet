@@ -1,43 +1,83 @@
 // Puts a list that has a name on each line onto one line, so that it's read and cited as a whole.
 import unicode
 
-import ../text/sentences { has_final_stop, starts_in_lower_case }
+import ../text/parties { Party }
+import ../text/sentences { Sentence, has_final_stop, starts_in_lower_case }
 import ../text/tokens { Token, tokenize }
+import ./caucuses { voting_parties }
 import ./debate { has_debater, lists_backers }
 import ./exceptions { find_exceptions }
 import ./lexicon { Lexicon }
 import ./marking { mark_pieces }
-import ./pieces { Clause, Piece }
+import ./pieces { Clause, Piece, members_among }
+import ./reading { read_sentence }
 
 // A line without its bullet or its number.
 type Item { text: Text, has_bullet: Bool, pieces: List<Piece> }
 
 // The `parts` make one line. `last` is the latest names in it, and is empty until there are some.
-type Joined { parts: List<Text>, last: Text, has_names_beside_label: Bool }
+// `takes_parties` says that a party counts as a name, and `may_have_party` that this may have mattered.
+type Joined { parts: List<Text>, last: Text, has_names_beside_label: Bool, takes_parties: Bool, may_have_party: Bool, line_count: Int = 1 }
 
 pub fn join_name_lists(minutes: Str, lexicon: Lexicon) -> Text {
   lines: List<Text> = minutes.lines().map(line => "{unicode.trim(line)}")
   var output = List<Text>(), at = 0
   while at < lines.size {
-    if open_list(lines.get(at - 1) else "", lines[at], lexicon) is some(opened) {
-      var list = opened
-      at += 1 + list.take_lines(lines[at + 1..], lexicon)
-      output.push(list.parts.join(""))
-    } else {
-      output.push(lines[at])
-      at += 1
-    }
+    (line, end) = list_at(lines, at, lexicon) else ("{lines[at]}", at + 1)
+    output.push(line)
+    at = end
   }
 
   output.join("\n")
 }
 
-// Finds a label such as "Noes:", which may have a count or the first names beside it.
-fn open_list(previous: Str, line: Str, lexicon: Lexicon) -> Joined? {
+// Returns the list that opens at this line, and the place of the line after it. It only goes on
+// through a party if that gives the party a vote, since the name may well be a heading.
+fn list_at(lines: [Text], at: Int, lexicon: Lexicon) -> (Text, Int)? {
+  line = lines[at]
   if not (line.has(':') or line.contains("：")) or has_final_stop(line) { return none }
+
+  list = match join_list(lines, at, lexicon, takes_parties: true) {
+    some(found) if not found.may_have_party or found.gives_a_party_a_vote(lexicon) => found
+    else => try join_list(lines, at, lexicon, takes_parties: false)
+  }
+
+  (list.parts.join(""), at + list.line_count)
+}
+
+fn join_list(lines: [Text], at: Int, lexicon: Lexicon, takes_parties: Bool) -> Joined? {
+  var list = try open_list(lines.get(at - 1) else "", lines[at], lexicon, takes_parties)
+  list.line_count += list.take_lines(lines[at + 1..], lexicon)
+  list
+}
+
+fn Joined.gives_a_party_a_vote(self, lexicon: Lexicon) -> Bool {
+  reading = read_sentence(Sentence { number: 1, paragraph: 0, text: @parts.join("") }, lexicon)
+  not voting_parties(reading.passages).is_empty()
+}
+
+// The party of "Wu (Hill Towns)" is only a note.
+fn mark_names(text: Str, lexicon: Lexicon, takes_parties: Bool) -> List<Piece> {
+  mark_pieces(
+    text,
+    lexicon,
+    may_be_party: start => takes_parties and not text[..start].trim_end().ends_with("("),
+  )
+}
+
+// Whether this line has only names, the first of which is in the party, or is a note in brackets.
+// The party's name on the line before is then a heading, or has an exception.
+pub fn picks_from(party: Party, line: Str, lexicon: Lexicon) -> Bool {
+  item = read_item(line, lexicon, takes_parties: false)
+  first = item.pieces.first_where(piece => piece.is_name())?.who() else return false
+  (item.is_only_names() or line.starts_with("(")) and members_among([first]).any(member => party.members.has(member))
+}
+
+// Finds a label such as "Noes:", which may have a count or the first names beside it.
+fn open_list(previous: Str, line: Str, lexicon: Lexicon, takes_parties: Bool) -> Joined? {
   colon = try tokenize(line).last_where(token => token.key == ":")
   names = unicode.trim(line[colon.end..])
-  item = Item { text: names, has_bullet: false, pieces: mark_pieces(names, lexicon) }
+  item = Item { text: names, has_bullet: false, pieces: mark_names(names, lexicon, takes_parties) }
   is_empty = item.pieces is [] or (item.pieces is [only] and (only.count() else 0) > 0)
   if not is_empty and not item.is_only_names() { return none }
 
@@ -50,6 +90,8 @@ fn open_list(previous: Str, line: Str, lexicon: Lexicon) -> Joined? {
     parts: ["{line}"],
     last: if is_empty { "" } else { names },
     has_names_beside_label: not is_empty,
+    takes_parties,
+    may_have_party: item.has_party(),
   }
 }
 
@@ -58,8 +100,9 @@ fn Joined.take_lines(edit self, lines: [Text], lexicon: Lexicon) -> Int {
   var taken = 0
   for at, line in lines {
     if line.is_empty() { continue }
-    item = read_item(line, lexicon)
+    item = read_item(line, lexicon, @takes_parties)
     is_wrapped = @is_wrapped_into(item, lexicon)
+    @may_have_party = @may_have_party or is_wrapped or item.has_party()
 
     // After a list that began on its label's line, a few unknown words are likelier to be a title.
     is_believed = not @has_names_beside_label
@@ -88,7 +131,7 @@ fn Joined.take_lines(edit self, lines: [Text], lexicon: Lexicon) -> Int {
 }
 
 // Takes off "-", "•", "1.", "(2)" or "b)". The numbers of "2 members" and "2 (Lin, Wu)" are counts.
-fn read_item(line: Str, lexicon: Lexicon) -> Item {
+fn read_item(line: Str, lexicon: Lexicon, takes_parties: Bool) -> Item {
   tokens = tokenize(line)
   var at = tokens.find_where(token => token.is_word) else tokens.size
   if tokens.get(at + 1) is some(next)
@@ -100,7 +143,7 @@ fn read_item(line: Str, lexicon: Lexicon) -> Item {
   }
 
   text = line[tokens.get(at)?.start else 0..]
-  Item { text, has_bullet: text.size < line.size, pieces: mark_pieces(text, lexicon) }
+  Item { text, has_bullet: text.size < line.size, pieces: mark_names(text, lexicon, takes_parties) }
 }
 
 // "O Yi-chun" and "Xi." have no bullet or number.
@@ -139,6 +182,8 @@ fn Item.is_only_names(self) -> Bool {
   has_name and not is_in_brackets
 }
 
+fn Item.has_party(self) -> Bool { @pieces.any(piece => piece.party() is not none) }
+
 fn Item.starts_with_people(self) -> Bool {
   @pieces.first() is some(first) and (first.is_name() or first.key == "none")
 }
@@ -163,8 +208,8 @@ fn Joined.is_wrapped_into(self, item: Item, lexicon: Lexicon) -> Bool {
   if @last.ends_with(" and") or item.text.starts_with("and ") { return true }
   if item.has_bullet { return false }
   (item.text.starts_with("(") and item.text.contains("),"))
-    or mark_pieces("{@last} {item.text}", lexicon)
-      .any(piece => piece.kind is :name(:member(_)) and piece.start < @last.size < piece.end)
+    or mark_names("{@last} {item.text}", lexicon, @takes_parties)
+      .any(piece => piece.kind is :name(:member(_) | :party(_)) and piece.start < @last.size < piece.end)
 }
 
 fn Joined.add(edit self, item: Item, is_wrapped: Bool) {

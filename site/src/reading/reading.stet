@@ -11,6 +11,7 @@ import ./committees { mark_committee_votes }
 import ./hearsay { read_hearsay, read_promises, speakers_in, speakers_of_sentence }
 import ./lexicon { Lexicon }
 import ./marking { mark_pieces }
+import ./name_lists { picks_from }
 import ./occasions { has_limit }
 import ./pieces { Clause, Piece, Who }
 import ./scope { mark_other_votes }
@@ -61,16 +62,24 @@ pub fn Passage.is_roll(self, finding: Finding) -> Bool {
 }
 
 // An announcement is only talk, unless `is_from_chair` says otherwise. Each party is tried as a
-// name, and goes back to being words unless that gives all of it a vote.
+// name, and goes back to being words unless that gives all of it a vote. The `next` sentence
+// only matters to a party's name that ends a line.
 pub fn read_sentence(
   take sentence: Sentence,
   lexicon: Lexicon,
   is_from_chair: Bool = false,
+  next: Str = "",
 ) -> Reading {
   claim result.sentence == old sentence and result.correction is none
 
   var pieces = mark_pieces(sentence.text, lexicon, may_be_party: _ => true)
   var voters = whole_parties(Clause { pieces })
+  if pieces.last() is some(last)
+      and last.party() is some(party)
+      and picks_from(party, next, lexicon) {
+    voters.retain(start => start != last.start)
+  }
+
   loop {
     if pieces.count(piece => piece.party() is not none) > voters.size {
       pieces = mark_pieces(sentence.text, lexicon, may_be_party: start => voters.has(start))
