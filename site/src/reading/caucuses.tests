@@ -3,7 +3,7 @@ import ../text/roster { parse_roster }
 import ./lexicon { Lexicon }
 import ./marking { mark_pieces }
 
-const many_parties = """
+pub const many_parties = """
   Lin Mei-hua | Harbor Alliance
   Huang Chih-wei | Independent
   Tsai Ya-ting | Hill Towns

@@ -1,5 +1,8 @@
 import ../meeting/agenda { Proposal }
 import ../text/cues { Cue, usual_phrases }
+import ../text/phrases { Phrasebook }
+import ../text/roster { parse_roster }
+import ./caucuses { described, many_parties, parts }
 import ./council { small_lexicon }
 import ./subjects
 
@@ -39,4 +42,28 @@ fn untitled(text: Str) -> List<Statement> {
     :proposed(proposal) => Statement.proposed(Proposal { ..proposal, title: "" })
     else => statement
   })
+}
+
+const hill_towns: List<Text> = ["Hill Towns", "the Hill Towns caucus", "the Hill Towns members"]
+
+test "a sentence that gives no party a vote is read as if a party couldn't be a name" {
+  text = each(
+    "It passed 4-1, with {each(parts + described)} opposed.",
+    "Noes: {each(parts + described)}",
+    "Then {each(hill_towns)} walked out.",
+    "Then {each(hill_towns)} moved an amendment.",
+    "Then {each(hill_towns)} spoke against it, and Lin left.",
+    "Then {each(hill_towns)} did not vote.",
+    "Present: Lin, {each(hill_towns)}",
+    "Lin said that {each(hill_towns)} abstained.",
+    "Lin left, followed by {each(hill_towns)}.",
+    "Everyone but {each(hill_towns)} voted in favor.",
+    "Last year, {each(hill_towns)} voted against.",
+    "Then {each(hill_towns)} abstained on all amendments.",
+    "The committee approved it 2-1, with {each(hill_towns)} opposed.",
+  )
+  lexicon = Lexicon(parse_roster(many_parties).members, Phrasebook())
+  sentence = Sentence { number: 1, paragraph: 0, text }
+  expect read_sentence(sentence, lexicon)
+    == read_pieces(sentence, mark_pieces(text, lexicon), false)
 }

@@ -2,6 +2,7 @@
 import test_tabs { BrowserTab, css }
 
 import ../correcting/desk { applause, exit_and_two_votes }
+import ../meeting/party_votes { two_parties }
 import ./correction_form { open_meeting, reword }
 
 with test_tabs
@@ -92,4 +93,22 @@ test "an underlined correction is shown under “Worth a second look”" {
   reword(tab, 3, "Wu vanished.")
   tab.click("Flags 1")
   expect tab.texts(css(".second-look")) == ["§3 Wu exited. Corrected: “Wu vanished.”"]
+}
+
+test "a party's vote is marked in the minutes, and its evidence says whom they name" {
+  set_time_limit(120s)
+  sentence = "The motion passed 3-2, with the Hill Towns caucus opposed."
+  tab = open_meeting(sentence)
+  tab.click("Roster")
+  tab.type("Members, one to a line", two_parties)
+  tab.click("Minutes")
+  expect tab.texts(css("#sentence-3 mark")) == ["passed", "3-2", "the Hill Towns caucus", "opposed"]
+  tab.click(css("#sentence-3"))
+  expect tab.texts(css("dialog .meanings li")).last()
+    == "Named as against: the members of Hill Towns"
+  tab.click("Close")
+  tab.click("Voting table")
+  expect tab.texts(css(".totals dt")) == ["2 recorded", "3 deduced", "0 unknown", "0 absent"]
+  expect evidence_for(tab, "Wu Tsung-han, vote 1: No, recorded")
+    == ["The minutes name Hill Towns, their party, and not them.", "§3 {sentence}"]
 }
