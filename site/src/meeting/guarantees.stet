@@ -6,7 +6,7 @@ import ../counting/possibilities {
 }
 import ./record { Hint }
 import ./votes { Vote, may_be }
-import ./written { is_given, is_in_doubt, is_named }
+import ./written { is_given, is_in_doubt, is_named, is_named_in_person, parties_give_way }
 
 spec fn could_have_chosen(vote: Vote, member: Int, choice: Choice) -> Bool {
   (place, namings) = (vote.room.places[member], vote.record.namings)
@@ -103,6 +103,26 @@ pub proof fn absences_are_written(vote: Vote, member: Int) {
     == (vote.room.places[member].whereabouts == :outside and every naming in vote.record.namings {
       naming.member != member or naming.choice == :no_vote
     })
+}
+
+// Whatever their party did, an absent member is shown as absent and a silent chair as not voting,
+// and a member who has one vote by name is shown with that. `keeps_the_rules` gives what's
+// required.
+pub proof fn parties_overrule_nobody(vote: Vote, member: Int, choice: Choice) {
+  require 0 <= member < vote.room.places.size
+  require parties_give_way(vote.record.namings, vote.room.places)
+
+  spec whereabouts = vote.room.places[member].whereabouts
+  spec is_named_alike = every naming in vote.record.namings {
+    naming.member != member or naming.party is not none or naming.choice == choice
+  }
+
+  claim if is_named_in_person(member, vote.record.namings) {
+    if is_named_alike and whereabouts != :outside { vote.ballot(member) == :recorded(choice) }
+  } else {
+    (whereabouts != :outside or vote.ballot(member) == :absent)
+      and (whereabouts != :chairing or vote.ballot(member) == :recorded(:no_vote))
+  }
 }
 
 // A member who is no longer known to be in the room isn't shown as absent for that, and gets no

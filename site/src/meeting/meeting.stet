@@ -30,7 +30,7 @@ import ./record { Hint, LosingOrder, Record, Taken }
 import ./teller { Teller, add_fact, add_hints, hints_about, read_dissents }
 import ./timeline { Stamp, with_time_doubts }
 import ./votes { Vote, differs_only_by_notes, keeps_contradictions, settle }
-import ./written { has_room_doubts, is_as_written, is_in_doubt, is_out_of_order }
+import ./written { has_room_doubts, is_as_written, is_in_doubt, is_out_of_order, parties_give_way }
 
 // `refusals` has the sentences whose corrections were refused, by their numbers. `counterparts` has
 // one for each vote, unless the minutes were read with no corrections.
@@ -112,6 +112,7 @@ spec fn keeps_the_rules(meeting: Meeting, order: LosingOrder) -> Bool {
   every at, vote in meeting.votes {
     vote.number == at + 1
       and is_as_written(vote.reckoning.tally, vote.record, order)
+      and parties_give_way(vote.record.namings, vote.room.places)
       // Nothing is deduced while it's unclear whether some member is in the room.
       and (not vote.room.is_in_question() or is_held_back(vote))
       // Nor in a vote whose time contradicts its written place among arrivals and departures.
@@ -202,7 +203,11 @@ pub fn reread(
     original = if earlier.announcement is none {
       earlier
     } else {
-      clerk.read(earlier.sentence, lexicon, next: uncorrected.readings.get(at + 1)?.sentence.text else "")
+      clerk.read(
+        earlier.sentence,
+        lexicon,
+        next: uncorrected.readings.get(at + 1)?.sentence.text else "",
+      )
     }
 
     var corrected: Reading? = none
@@ -322,7 +327,11 @@ fn Clerk.read(self, sentence: Sentence, lexicon: Lexicon, next: Str = "") -> Rea
 
   is_record = announcement.is_by_chair(@doorkeeper.chair)
     and not @teller.is_recalled(@agenda, announcement, sentence.number)
-  if is_record { read_sentence(sentence, lexicon, is_from_chair: true, next: next) } else { reading }
+  if is_record {
+    read_sentence(sentence, lexicon, is_from_chair: true, next: next)
+  } else {
+    reading
+  }
 }
 
 // `earlier` is the sentence as it's read with no corrections, and `original` is as it's read after
@@ -639,7 +648,12 @@ fn Clerk.finish(edit self) {
   @teller.carry_recusals(@agenda)
 }
 
-fn settle_all(records: [Record], readings: [Reading], stamps: [Stamp], order: LosingOrder) -> List<Vote> {
+fn settle_all(
+  records: [Record],
+  readings: [Reading],
+  stamps: [Stamp],
+  order: LosingOrder,
+) -> List<Vote> {
   proved require every record in records { has_room_doubts(record) }
   claim every at, vote in result {
     vote.number == at + 1 and is_as_written(vote.reckoning.tally, vote.record, order)
@@ -652,6 +666,8 @@ fn settle_all(records: [Record], readings: [Reading], stamps: [Stamp], order: Lo
   claim every vote in result {
     if is_out_of_order(stamps, vote.record.question) { is_in_doubt(vote.flags) }
   }
+
+  claim every vote in result { parties_give_way(vote.record.namings, vote.room.places) }
 
   var votes = List<Vote>()
   for record in records.sorted_by(record => record.taken?.sentence else 0) {

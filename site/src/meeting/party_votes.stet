@@ -5,8 +5,30 @@ import ../reading/statements { Statement }
 import ./flags { Flag, Problem }
 import ./record { Hint, Naming, Record }
 import ./room { Room }
+import ./written { is_in_doubt, is_named_in_person, parties_give_way }
 
 pub fn with_party_votes_settled(take record: Record, room: Room, readings: [Reading]) -> Record {
+  claim parties_give_way(result.namings, room.places)
+  claim result.question == old record.question
+  claim is_in_doubt(result.doubts) == is_in_doubt(old record.doubts)
+
+  // No vote is made up, and none by name is lost.
+  claim every naming in result.namings { (old record.namings).has(naming) }
+  claim every naming in old record.namings {
+    naming.party is not none or result.namings.has(naming)
+  }
+
+  // Where nothing is in doubt, the party's vote reaches everyone else.
+  claim if (old record.doubts).is_empty() and (old record.hints).is_empty() {
+    every naming in old record.namings {
+      result.namings.has(naming)
+        or is_named_in_person(naming.member, old record.namings)
+        or room.places[naming.member].whereabouts is :outside | :chairing
+    }
+  }
+
+  claim if every naming in old record.namings { naming.party is none } { result == old record }
+
   given = record.namings.filter(naming => naming.party is not none)
   if given.is_empty() { return record }
 

@@ -14,7 +14,33 @@ pub type LosingOrder = unsettled | larger_is_against | first_is_in_favor
 pub LosingOrder is Json
 
 // If it has a `party`, the minutes name that, and not the member.
-pub data Naming { member: Int, choice: Choice, sentence: Int, is_in_full_list: Bool = false, party: Party? = none }
+pub type Naming {
+  pub readonly member: Int,
+  pub readonly choice: Choice,
+  pub readonly sentence: Int,
+  pub readonly is_in_full_list: Bool,
+  pub readonly party: Party?,
+}
+  // A party's vote goes only to its own members.
+  claim if @party is some(party) { party.members.has(@member) }
+
+pub fn Naming.new(
+  member: Int,
+  choice: Choice,
+  sentence: Int,
+  is_in_full_list: Bool = false,
+) -> Naming {
+  Naming { member, choice, sentence, is_in_full_list, party: none }
+}
+
+pub fn party_namings(
+  party: Party,
+  choice: Choice,
+  sentence: Int,
+  is_in_full_list: Bool,
+) -> List<Naming> {
+  party.members.map(member => Naming { member, choice, sentence, is_in_full_list, party })
+}
 
 // The minutes tell of `count` members who made this choice, but don't record it against a name.
 // They may be anyone, unless `among` narrows that down.

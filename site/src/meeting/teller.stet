@@ -10,7 +10,7 @@ import ../reading/subjects { Subject }
 import ../text/sentences { Sentence }
 import ./agenda { Agenda, Paper, Proposal, Reference }
 import ./flags { Flag }
-import ./record { Hint, Naming, Record }
+import ./record { Hint, Naming, Record, party_namings }
 import ./written { has_room_doubts }
 
 // The vote that the minutes were last describing, and where.
@@ -340,12 +340,12 @@ fn add_names(edit record: Record, choice: Choice, subject: Subject, sentence: In
   is_in_full_list = subject.footing == :labeled
   for who in subject.people {
     match who {
-      :member(member) => record.namings.push(Naming { member, choice, sentence, is_in_full_list })
+      :member(member) =>
+        record.namings.push(Naming(member, choice, sentence, is_in_full_list: is_in_full_list))
       :one_of(members) => record.doubts.push(Flag { problem: :shared_name(members), sentence })
       :stranger(name) => record.doubts.push(Flag { problem: :unknown_name(name), sentence })
-      :party(party) if choice != :no_vote => record.namings += party.members.map(
-        member => Naming { member, choice, sentence, is_in_full_list, party }
-      )
+      :party(party) if choice != :no_vote =>
+        record.namings += party_namings(party, choice, sentence, is_in_full_list)
       :someone | :party(_) => add_hints(edit record, [Hint { choice, sentence }])
       :everyone => record.hints.push(Hint { choice, sentence })
       :outsider => {}

@@ -27,7 +27,7 @@ fn settled(
 fn problems(vote: Vote) -> List<Problem> { vote.flags.map(flag => flag.problem) }
 
 const two_to_one = Score { first: 2, second: 1 }
-const first_opposed = Naming { member: 0, choice: :no, sentence: 4 }
+const first_opposed = Naming(0, :no, 4)
 
 test "each ballot cites what it rests on" {
   vote = settled(:passed, [:score(two_to_one)], [first_opposed])
@@ -59,8 +59,8 @@ test "a tally isn't turned round to fit the result" {
 }
 
 test "a short roll is a contradiction, and a partial mention is a note" {
-  in_favor = Naming { ..first_opposed, choice: :yes }
+  in_favor = Naming(0, :yes, 4)
   expect problems(settled(:passed, [:score(two_to_one)], [in_favor])) == [:partial_list(:yes, 1, 2)]
-  roll = Naming { ..in_favor, is_in_full_list: true }
+  roll = Naming(0, :yes, 4, is_in_full_list: true)
   expect problems(settled(:passed, [:score(two_to_one)], [roll])) == [:short_list(:yes, 1, 2)]
 }

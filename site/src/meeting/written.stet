@@ -127,7 +127,21 @@ pub spec fn is_named(member: Int, namings: [Naming]) -> Bool {
   any naming in namings { naming.member == member }
 }
 
-// The minutes give a member a vote by naming them, or else by saying that they chair without one.
+pub spec fn is_named_in_person(member: Int, namings: [Naming]) -> Bool {
+  any naming in namings { naming.member == member and naming.party is none }
+}
+
+// Nobody has their party's vote who has one by name, is absent, or chairs without a vote.
+pub spec fn parties_give_way(namings: [Naming], places: [Place]) -> Bool {
+  every naming in namings {
+    naming.party is none
+      or (not is_named_in_person(naming.member, namings)
+        and places.get(naming.member)?.whereabouts is not some(:outside | :chairing))
+  }
+}
+
+// The minutes give a member a vote by naming them or their party, or else by saying that they chair
+// without one.
 pub spec fn is_given(member: Int, choice: Choice, place: Place, namings: [Naming]) -> Bool {
   if is_named(member, namings) {
     any naming in namings { naming.member == member and naming.choice == choice }

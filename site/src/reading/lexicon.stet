@@ -10,7 +10,8 @@ pub type Entry = members(List<Int>) | cue(Cue)
 pub type Lexicon {
   entries: Map<Text, Entry> = Map(),
   family_names: Map<Text, List<Int>> = Map(),
-  // These are all that the roster has as parties, and `caucuses` are those that can be given a vote.
+  // These are all that the roster has as parties, and `caucuses` are those that can be given a
+  // vote.
   parties: Set<Text> = Set(),
   caucuses: Map<Text, Party> = Map(),
   first_words: Set<Text> = Set(),
@@ -94,7 +95,9 @@ pub fn Lexicon.longest_party(self, tokens: [Token]) -> (Party, Int)? {
   longest
 }
 
-pub fn Lexicon.is_name_or_phrase(self, key: Str) -> Bool { @entries.has(key) or @family_names.has(key) }
+pub fn Lexicon.is_name_or_phrase(self, key: Str) -> Bool {
+  @entries.has(key) or @family_names.has(key)
+}
 
 pub fn Lexicon.with_family_name(self, key: Str) -> List<Int> {
   if @family_names.get(key) is some(found) { found } else { [] }

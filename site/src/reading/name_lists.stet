@@ -16,8 +16,16 @@ import ./reading { read_sentence }
 type Item { text: Text, has_bullet: Bool, pieces: List<Piece> }
 
 // The `parts` make one line. `last` is the latest names in it, and is empty until there are some.
-// `takes_parties` says that a party counts as a name, and `may_have_party` that this may have mattered.
-type Joined { parts: List<Text>, last: Text, has_names_beside_label: Bool, takes_parties: Bool, may_have_party: Bool, line_count: Int = 1 }
+// `takes_parties` says that a party counts as a name, and `may_have_party` that this may have
+// mattered.
+type Joined {
+  parts: List<Text>,
+  last: Text,
+  has_names_beside_label: Bool,
+  takes_parties: Bool,
+  may_have_party: Bool,
+  line_count: Int = 1,
+}
 
 pub fn join_name_lists(minutes: Str, lexicon: Lexicon) -> Text {
   lines: List<Text> = minutes.lines().map(line => "{unicode.trim(line)}")
@@ -70,7 +78,8 @@ fn mark_names(text: Str, lexicon: Lexicon, takes_parties: Bool) -> List<Piece> {
 pub fn picks_from(party: Party, line: Str, lexicon: Lexicon) -> Bool {
   item = read_item(line, lexicon, takes_parties: false)
   first = item.pieces.first_where(piece => piece.is_name())?.who() else return false
-  (item.is_only_names() or line.starts_with("(")) and members_among([first]).any(member => party.members.has(member))
+  (item.is_only_names() or line.starts_with("("))
+    and members_among([first]).any(member => party.members.has(member))
 }
 
 // Finds a label such as "Noes:", which may have a count or the first names beside it.
@@ -208,8 +217,9 @@ fn Joined.is_wrapped_into(self, item: Item, lexicon: Lexicon) -> Bool {
   if @last.ends_with(" and") or item.text.starts_with("and ") { return true }
   if item.has_bullet { return false }
   (item.text.starts_with("(") and item.text.contains("),"))
-    or mark_names("{@last} {item.text}", lexicon, @takes_parties)
-      .any(piece => piece.kind is :name(:member(_) | :party(_)) and piece.start < @last.size < piece.end)
+    or mark_names("{@last} {item.text}", lexicon, @takes_parties).any(
+      piece => piece.kind is :name(:member(_) | :party(_)) and piece.start < @last.size < piece.end
+    )
 }
 
 fn Joined.add(edit self, item: Item, is_wrapped: Bool) {

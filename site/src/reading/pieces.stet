@@ -5,7 +5,14 @@ import ../text/parties { Party }
 
 // `one_of` is a name that several members share, and `someone` is a word such as "she". A
 // `party` is only ever read as a voter.
-pub type Who = member(Int) | one_of(List<Int>) | party(Party) | stranger(Text) | someone | everyone | outsider
+pub type Who =
+  | member(Int)
+  | one_of(List<Int>)
+  | party(Party)
+  | stranger(Text)
+  | someone
+  | everyone
+  | outsider
 
 pub fn sure_members(people: [Who]) -> List<Int> {
   people.filter_map(who => if who is :member(member) { member } else { none })

@@ -12,6 +12,20 @@ const no_party: List<Text> = ["independent", "independents", "none", "nil", "n/a
 
 // Returns the parties by the keys of their names.
 pub fn parties_of(members: [Member]) -> Map<Text, Party> {
+  // A party has just the members whom the roster lists in it.
+  claim every key, party in result {
+    phrase_key(party.name) == key and every place in party.members {
+      0 <= place < members.size and phrase_key(members[place].party) == key
+    }
+  }
+
+  claim every place, member in members {
+    key = phrase_key(member.party)
+    if is_party(key) { result.get(key) is some(party) and party.members.has(place) }
+  }
+
+  claim not result.has("") and not result.has("independent") and not result.has("independents")
+
   var parties = Map<Text, Party>()
   for place, member in members {
     key = phrase_key(member.party)
