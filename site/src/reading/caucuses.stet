@@ -81,8 +81,9 @@ fn opens_whole(sentence: Clause, at: Int) -> Bool {
   (previous, party) = (sentence.at(at - 1), sentence.at(at))
 
   // These end "On Motion 2" and "In the final vote".
-  ends_a_setting =
-    previous.kind is :count(_) | :score(_) or previous.is_question() or previous.is_vote_word()
+  ends_a_setting = previous.is_question()
+    or previous.is_vote_word()
+    or (previous.count() is not none and sentence.at(at - 2).is_question())
   leads.has(previous.key)
     or (ends_a_setting and has_article(party))
     or (is_clock_time(previous) and previous.key.has(':'))

@@ -46,6 +46,7 @@ pub const parts: List<Text> = [
   "one Hill Towns member",
   "two Hill Towns members",
   "the two Hill Towns councilors",
+  "two the Hill Towns members",
   "some Hill Towns members",
   "most of Hill Towns",
   "most of the Hill Towns caucus",
