@@ -40,7 +40,12 @@ pub fn mark_pieces(
   marker = Marker { text, tokens, lexicon }
   var pieces = List<Piece>(), at = 0
   while at < tokens.size {
-    if may_be_party(tokens[at].start) and marker.party_at(at) is some((party, after)) {
+    // A roll may have a party in brackets after every name, and those aren't worth trying.
+    is_note =
+      pieces.last_items(2) is [name, bracket] and name.names_a_member() and bracket.key == "("
+    if may_be_party(tokens[at].start)
+        and not is_note
+        and marker.party_at(at) is some((party, after)) {
       pieces.push(party)
       at = after
       continue

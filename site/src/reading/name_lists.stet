@@ -64,15 +64,6 @@ fn Joined.gives_a_party_a_vote(self, lexicon: Lexicon) -> Bool {
   not voting_parties(reading.passages).is_empty()
 }
 
-// The party of "Wu (Hill Towns)" is only a note.
-fn mark_names(text: Str, lexicon: Lexicon, takes_parties: Bool) -> List<Piece> {
-  mark_pieces(
-    text,
-    lexicon,
-    may_be_party: start => takes_parties and not text[..start].trim_end().ends_with("("),
-  )
-}
-
 // Whether this line has only names, the first of which is in the party, or is a note in brackets.
 // The party's name on the line before is then a heading, or has an exception.
 pub fn picks_from(party: Party, line: Str, lexicon: Lexicon) -> Bool {
@@ -86,7 +77,12 @@ pub fn picks_from(party: Party, line: Str, lexicon: Lexicon) -> Bool {
 fn open_list(previous: Str, line: Str, lexicon: Lexicon, takes_parties: Bool) -> Joined? {
   colon = try tokenize(line).last_where(token => token.key == ":")
   names = unicode.trim(line[colon.end..])
-  item = Item { text: names, has_bullet: false, pieces: mark_names(names, lexicon, takes_parties) }
+  item = Item {
+    text: names,
+    has_bullet: false,
+    pieces: mark_pieces(names, lexicon, may_be_party: _ => takes_parties),
+  }
+
   is_empty = item.pieces is [] or (item.pieces is [only] and (only.count() else 0) > 0)
   if not is_empty and not item.is_only_names() { return none }
 
@@ -152,7 +148,11 @@ fn read_item(line: Str, lexicon: Lexicon, takes_parties: Bool) -> Item {
   }
 
   text = line[tokens.get(at)?.start else 0..]
-  Item { text, has_bullet: text.size < line.size, pieces: mark_names(text, lexicon, takes_parties) }
+  Item {
+    text,
+    has_bullet: text.size < line.size,
+    pieces: mark_pieces(text, lexicon, may_be_party: _ => takes_parties),
+  }
 }
 
 // "O Yi-chun" and "Xi." have no bullet or number.
@@ -217,7 +217,7 @@ fn Joined.is_wrapped_into(self, item: Item, lexicon: Lexicon) -> Bool {
   if @last.ends_with(" and") or item.text.starts_with("and ") { return true }
   if item.has_bullet { return false }
   (item.text.starts_with("(") and item.text.contains("),"))
-    or mark_names("{@last} {item.text}", lexicon, @takes_parties).any(
+    or mark_pieces("{@last} {item.text}", lexicon, may_be_party: _ => @takes_parties).any(
       piece => piece.kind is :name(:member(_) | :party(_)) and piece.start < @last.size < piece.end
     )
 }
