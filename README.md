@@ -74,7 +74,7 @@ The reader goes by phrases and a few rules of word order, and doesn't understand
 When the minutes say that a party voted for, voted against or abstained, as in "passed 3-2, with the Hill Towns caucus opposed", the members whom the roster lists in it get that vote. It's **recorded**, and cites that sentence. The evidence says that the minutes name their party, and not them. The others' votes are deduced as usual, and a tally that disagrees is flagged.
 
 - **A party is known by its whole name on the roster.** "The" may come before it, and "caucus", "party", "bloc", "members" or "councilors" after it. "Independent" and "Independents" are no party, and nor is a filler such as "None" or "N/A". A name that's in lower case, or is also a member's or a phrase, needs one of those words after it.
-- **It can stand wherever a member's name would record a vote:** in running text, in a list such as "Noes:", beside members or other parties, and in a correction.
+- **It can stand wherever a member's name would record a vote:** in running text, in a list such as "Noes:", beside members or other parties, and in a correction. In a list it may have a line of its own, but one that's directly over a member of its own is taken for a heading.
 - **A member who is given a vote by name on the same question keeps that one,** whichever is written first. That includes "did not vote" and a recusal.
 - **It passes over a member who is absent, or who chairs without a vote.** They stay as they were, with no flag. If no member of the party could have cast its vote, that's flagged.
   - It also passes over one whom the minutes single out as perhaps not there or not voting, as in "with Wu absent due to illness" or "Wu said he would not vote". That takes a flag on that vote about them by name, or a hint that's theirs alone.
@@ -99,7 +99,7 @@ In a sentence's dialog, type one plain sentence to be read in its place, under a
 
 ## Limits
 
-The first seven can give a member a wrong vote with no flag.
+The first eight can give a member a wrong vote with no flag.
 
 - "Mr. Wu" and "Dr. Wu" are the member Wu, so a resident with that name can put an absent member in the room.
 - A result in a quotation that runs over several sentences is taken for the council's.
@@ -108,6 +108,8 @@ The first seven can give a member a wrong vote with no flag.
 - Other words for standing aside aren't read, as in "Wu asked to recuse himself" or "Wu said he could not vote". A promise that directly follows a decided motion is only tried against that vote, unless it gives the next one's number. A correction mends these, as with "Wu recused himself from Motion 2."
 - A family name with no title can't always be told from a word. "He exited" at the start of a sentence is never the member He, and the "May" of a date may be taken for a member May. A correction mends these, as with "Councilor He left."
 - Only "criticized … for" is searched for a deed, so "Wu thanked Tsai for leaving" is debate. A correction mends it.
+- An exception to a party's vote is only seen in its own sentence. After "Hill Towns abstained. One of them broke ranks.", all of them abstained, unless a tally says otherwise. A correction mends it.
+- Other words for a whole party give nobody a vote, as in "the entire Hill Towns caucus", "all Hill Towns members" or a short form such as "DPP" that isn't the roster's. A correction mends these.
 - "Stated", "requested" and "announced" stay underlined, since what follows them is too often a departure.
 - Where a topic looks like a deed, as in "spoke on housing, parking and roads", the sentence may stay underlined.
 - A tally that was read wrongly can't be corrected, as in "three votes against two", which is read as three against. Mark its sentence as meaning nothing, or edit the minutes.
@@ -117,12 +119,14 @@ The first seven can give a member a wrong vote with no flag.
 
 ### Proved
 
-These hold for every vote that the page shows, with corrections or without, and whatever attendance, names and figures were read for it. A *way of voting* gives each member a choice that fits all three. A member who is present may always have cast no vote, unless the vote was unanimous.
+These hold for every vote that the page shows, with corrections or without, and whatever attendance, names and figures were read for it. A *way of voting* gives each member a choice that fits all three. A member who is present may always have cast no vote, unless the vote was unanimous. A member who has their party's vote counts as *named* with it.
 
 - **A vote is deduced only when attendance and the tally leave one possibility.** There is a way of voting, and in every such way that member voted as deduced. Nobody is deduced onto a side that has its own list of Ayes, Noes or abstainers.
 - **A tally in numbers gives nobody a deduced vote unless it has room for each hint.** In every way of voting, enough members then made the hint's choice. Each hint is tried by itself, and an absent member counts as not voting.
 - **Nobody is credited with a vote while recorded as absent,** even if they're named as voting. A member is shown as absent exactly when they were out of the room and aren't named as casting a vote.
 - **A vote is recorded exactly when** a member who isn't absent is named with it and no other. A chair who presides without a vote, and isn't named, is recorded as not voting.
+- **A party's vote goes only to its members,** and a party that's made from a roster has just those whom the roster lists in it. A blank, "Independent" and "Independents" make none. Finding the party that a sentence means is only tested.
+- **A party's vote overrules nobody.** No member has it who has a vote by name, is absent or chairs without a vote, and no vote by name is lost to it. In a vote with no doubts or hints, it's taken from no other member. Which members a doubt or a hint singles out is only tested.
 - **A tally is never adjusted.** Each side has the first number that was read for it, whatever the names say. A later number that differs is flagged, and so is a score that could be read either way round. The sides are swapped only by your choice under Phrases.
 - **A vote that has no way of voting is flagged as a contradiction.** One that has a way is never said to conflict with its names or attendance, though it may be flagged for something else, such as a short list.
 - **A contradiction or an unclear flag stops all deduction in its vote,** and a note doesn't. Each of a vote's conflicts and doubts is among its flags, and each of those is in the meeting's list. Nothing is deduced while a member's whereabouts are "Unclear".
@@ -145,6 +149,7 @@ A hint is no part of a way of voting, so a vote that has no room for one is flag
 - **Whole meetings.** The tests in meeting/rehearsal mix those wordings with latecomers, walkouts, amendments, unanimous votes and clerks' slips, for a council of five. They compare each ballot, tally, contradiction and citation with a search of every way of voting, and read both exported files back.
 - **How long a doubt or an absence for one vote lasts.** meeting/whereabouts.tests draws underlined sentences, walkouts, roll calls and changes of chair among votes, and compares each ballot and flag with a plain account.
 - **That names don't matter, and that debate moves nobody.** meeting/renaming.tests reads the same minutes with plain names and with odd ones, and meeting/debate.tests reads them with and without each kind of debate. Both compare the ballots, flags and underlines.
+- **Parties:** telling a whole party from a part or a description, and that minutes which give no party a vote are read as they would be without that rule. meeting/party_names.tests compares a party's vote with its members' names typed out, and reading/reading.tests reads the other sentences both ways.
 - **Corrections:** which words are refused, and so that plain words can't change a tally; that one which is neither lost nor refused takes effect; the note on a removed vote; the dialog's count; and the words of the two last columns. correcting/drawn.tests compares corrected minutes with the same minutes rewritten.
 - That no deduction is missed, by trying every way that a small council could vote.
 - When the other flags are raised, such as a wrong headcount, an unknown name or a pass with no majority.
@@ -165,7 +170,7 @@ In site/src, the text passes through these folders in order.
 
 | Folder | Its job |
 |-|-|
-| text | Splits sentences and words, and holds the roster, the phrases and the corrections |
+| text | Splits sentences and words, and holds the roster and its parties, the phrases and the corrections |
 | reading | Joins each list's lines, and turns one sentence into statements |
 | meeting | Follows the statements, tracking the room, the agenda and each vote. The claims in votes.stet and guarantees.stet are about what's shown, in the terms of written.stet |
 | counting | Compares names with a tally. possibilities.stet proves the rules of deduction |
