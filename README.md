@@ -119,29 +119,49 @@ The first eight can give a member a wrong vote with no flag.
 
 ### Proved
 
-These hold for every vote that the page shows, with corrections or without, and whatever attendance, names and figures were read for it. A *way of voting* gives each member a choice that fits all three. A member who is present may always have cast no vote, unless the vote was unanimous. A member who has their party's vote counts as *named* with it.
+**The proofs start from what was read.** Finding the names, tallies and parties, the vote that each belongs to, and who was in the room for that vote is only tested. So a misread sentence or a mistaken correction can still give a wrong vote with no flag, and a tally that was missed is compared with nothing. The proofs end at the ballots, flags and rows, before those are drawn or written to a file. They say nothing of a call that stops with an error.
 
-- **A vote is deduced only when attendance and the tally leave one possibility.** There is a way of voting, and in every such way that member voted as deduced. Nobody is deduced onto a side that has its own list of Ayes, Noes or abstainers.
-- **A tally in numbers gives nobody a deduced vote unless it has room for each hint.** In every way of voting, enough members then made the hint's choice. Each hint is tried by itself, and an absent member counts as not voting.
-- **Nobody is credited with a vote while recorded as absent,** even if they're named as voting. A member is shown as absent exactly when they were out of the room and aren't named as casting a vote.
-- **A vote is recorded exactly when** a member who isn't absent is named with it and no other. A chair who presides without a vote, and isn't named, is recorded as not voting.
-- **A party's vote goes only to its members,** and a party that's made from a roster has just those whom the roster lists in it. A blank, "Independent" and "Independents" make none. Finding the party that a sentence means is only tested.
-- **A party's vote overrules nobody.** No member has it who has a vote by name, is absent or chairs without a vote, and no vote by name is lost to it. In a vote with no doubts or hints, it's taken from no other member. Which members a doubt or a hint singles out is only tested.
+Within those bounds, these rules hold for every vote, with corrections or without. They use three terms:
+
+- A *way of voting* gives each member a choice that fits the attendance, the names and the tally. A member who is present may have cast no vote, unless the vote was unanimous.
+- A member is *named* with a vote if the minutes give it to them by name, or if they have it through their party.
+- A *hint* is a vote that's mentioned but recorded for nobody, as in "the Speaker voted against". It's no part of a way of voting.
+
+**Ballots**
+
+- **A vote is deduced only when attendance and the tally leave one possibility.** There is a way of voting, and in every such way that member voted as deduced.
+- **Nobody is deduced onto a side that has its own list,** such as "Ayes:". That's proved only where some member gets their vote from the list. It leaves out "Ayes: the Speaker", and a list with only a party whose members all have a vote by name or are passed over.
+- **A tally in numbers gives nobody a deduced vote unless it has room for each hint.** Each hint is tried by itself, and an absent member counts as not voting. A vote with no room for one is flagged as unclear, and not as a contradiction. Finding the hints is only tested.
+- **Nobody who is counted as out of the room for a vote is credited with one,** even if they're named as voting. They're shown as absent unless they're so named, and nobody else is shown as absent.
+- **A member's vote is recorded exactly when they're named with it and no other,** and aren't absent. A chair who presides without a vote, and isn't named, is recorded as not voting.
+- **A party's vote goes only to members whom the roster lists in it.** A blank, "Independent" and "Independents" are no party.
+- **A party's vote overrules nobody.** It never goes to a member who has a vote by name, is absent or chairs without a vote, and they stay as they were. That the party's other members get it is only tested.
+
+**Tallies and flags**
+
 - **A tally is never adjusted.** Each side has the first number that was read for it, whatever the names say. A later number that differs is flagged, and so is a score that could be read either way round. The sides are swapped only by your choice under Phrases.
 - **A vote that has no way of voting is flagged as a contradiction.** One that has a way is never said to conflict with its names or attendance, though it may be flagged for something else, such as a short list.
-- **A contradiction or an unclear flag stops all deduction in its vote,** and a note doesn't. Each of a vote's conflicts and doubts is among its flags, and each of those is in the meeting's list. Nothing is deduced while a member's whereabouts are "Unclear".
-- **An underlined sentence marks nobody absent,** and changes nothing for an absent member or a silent chair. Anyone else whom it names, and who was in the room, is then "No longer known". Such a member has no vote deduced from "unanimously", and where that's all that costs them one, a note cites the sentence. Finding those sentences, the vote before them and the point where the doubt ends is only tested.
+- **A contradiction or an unclear flag stops all deduction in its vote,** and a note doesn't. Each of a vote's flags is also listed under Flags.
 - **Nothing is deduced in a vote whose time contradicts its written place** among the arrivals and departures of its meeting, and the vote is flagged. Reading the times, and the event that each belongs to, is only tested.
-- **Every ballot has a citation.** The first is the sentence that names the member, or for an absence or a silent chair the one that placed them, or else the one with the tally or the result. A deduction also cites every sentence in the vote's record, and each that placed a member.
+
+**Attendance and motions**
+
+- **Whoever is read as absent or leaving is put out of the room.** Neither an unclear arrival nor "all members were present" marks them present again.
+- **Nothing is deduced while a member's whereabouts are "Unclear".**
+- **An underlined sentence marks nobody absent,** and changes nothing for an absent member or a silent chair. Anyone else whom it names, and who was in the room, is then "No longer known", and gets no vote from "unanimously". Where that's all that costs them one, a note cites the sentence. Which sentences are underlined, and which votes they reach, is only tested.
+- **An amendment is attached only to an earlier question.**
+
+**Citations and the export**
+
+- **Every ballot has a citation.** The first is the sentence that names the member. For an absence or a silent chair it's the one that says so, and for any other ballot the one with the tally or the result. A deduction also cites every sentence that was read as part of the vote, and each that says where a member was.
 - **The export has one row for each member in each vote,** with that member's name, party, vote and basis, and the number and text of their first citation.
-- **A correction changes no sentence's words or number,** so every quotation is as it is with no corrections. It's only read in place of a sentence with just the words that it was written for, at the same place among as many identical ones.
-- **A ballot is marked exactly when its vote has no match, or its match gives that member another vote or basis.** In the export, `uncorrected` is empty for just the other ballots. A match is an uncorrected vote with the same result's sentence or a sentence in common, and a vote has none only if every such vote is another's match. Which of several is chosen is only tested, and so is that the page uses none twice.
-- **Each contradiction of a vote's match is still on that vote,** as a contradiction or a note, and adding those notes changes no ballot.
-- Whoever is read as absent or leaving is put out of the room. Neither a guess nor "all members were present" marks an absent member present. An amendment is attached only to an earlier question.
 
-The proofs start from what was read, so a misread sentence or a mistaken correction can still give a wrong vote. They end at the ballots, flags and rows, before those are drawn or written to a file. They say nothing of a call that stops with an error.
+**Corrections**
 
-A hint is no part of a way of voting, so a vote that has no room for one is flagged as unclear, and not as a contradiction. Finding the hints, and the vote that each belongs to, is only tested.
+- **A correction changes no sentence's words or number,** so every quotation is as it is with no corrections. It's only read in place of a sentence with just the words that it was written for. Among identical sentences, it keeps its place.
+- **A vote is compared with its *match*,** which is an uncorrected vote that shares a sentence with it. It has no match only if every such vote is already another's. Which of several is chosen is only tested, and so is that the page uses none twice.
+- **A ballot is marked as corrected exactly when** the match gives that member another vote or basis, or there's no match. In the export, `uncorrected` is filled in for just those ballots.
+- **A correction hides no contradiction in a vote's match.** Each stays on the vote, as a contradiction or a note, and those notes change no ballot.
 
 ### Only tested
 
