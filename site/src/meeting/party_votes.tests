@@ -15,12 +15,13 @@ pub const two_parties = """
   Wu Tsung-han | Hill Towns
   """
 
+pub fn whole_meeting(minutes: Str) -> Meeting {
+  reconstruct(minutes, parse_roster(two_parties).members)
+}
+
 // The business that's given begins at sentence 3.
 pub fn party_meeting(business: Str) -> Meeting {
-  reconstruct(
-    "All members were present.\nMotion 1: Bus fares\n{business}",
-    parse_roster(two_parties).members,
-  )
+  whole_meeting("All members were present.\nMotion 1: Bus fares\n{business}")
 }
 
 pub fn party_answers(business: Str) -> (Text, List<(Problem, Int)>) {
