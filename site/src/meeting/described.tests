@@ -1,6 +1,7 @@
 // A description or a reason in a list of names drops nobody from it.
-import ./five { marked }
-import ./party_votes { party_meeting, whole_meeting }
+import ../text/roster { parse_roster }
+import ./five { marked, pick, those, write_names }
+import ./party_votes { party_meeting, two_parties, whole_meeting }
 
 const unanimous = "The motion passed unanimously."
 
@@ -19,4 +20,99 @@ test "a list goes on past a description or a reason" {
 test "so do the exceptions to a roll" {
   opening = "All members were present except Councilor Tsai of Hill Towns and Councilor Wu."
   expect marked(whole_meeting("{opening}\nMotion 1: Bus fares\n{unanimous}")) == ("yyy--", [], [])
+}
+
+// `@` stands for the list. The letter is what each member in it has, if it's followed.
+const lists: List<(Text, Text)> = [
+  ("@ left. {unanimous}", "-"),
+  ("At 10:20 @ walked out. {unanimous}", "-"),
+  ("@ were absent. {unanimous}", "-"),
+  ("Absent were @. {unanimous}", "-"),
+  ("In the absence of @, the motion passed unanimously.", "-"),
+  ("All members were present except @. {unanimous}", "-"),
+  ("{unanimous}\nAbsent: @", "-"),
+  ("{unanimous} @ abstained.", "A"),
+  ("The motion passed unanimously, with @ abstaining.", "A"),
+  ("{unanimous}\nAbstaining: @", "A"),
+  ("{unanimous}\nNot voting: @", "X"),
+  ("The motion passed. @ voted against.", "N"),
+  ("The motion passed. Voting against were @.", "N"),
+  ("The motion passed.\nNoes: @", "N"),
+]
+
+// `@` stands for the member, and PARTY for theirs.
+const known_descriptions: List<Text> = [
+  "@", "PARTY @", "PARTY caucus leader @", "@ of PARTY", "@ from the PARTY caucus", "@ (PARTY)",
+  "@ [PARTY]", "@ [ill]",
+]
+
+const other_descriptions: List<Text> = [
+  "first-term @", "newly elected @", "the outgoing @", "@, a nurse,", "@, of PARTY,",
+  "@, who is new,", "@, on official business,", "@, elected in May,", "@ of the third ward",
+  "@ representing the hills", "@ - unwell -",
+]
+
+// A member is in the list if they have a `description`.
+type Entry { description: u8?, has_title: Bool }
+
+fn write_entries(entries: [Entry], descriptions: [Text], joint: Str) -> Text {
+  members = parse_roster(two_parties).members
+  written = listed(entries).map(at => {
+    pick(descriptions, entries[at].description else panic("they're listed"))
+      .replace("@", write_names([at], entries[at].has_title))
+      .replace("PARTY", members[at].party)
+  })
+
+  written.join(joint).replace(",,", ",").replace(",;", ";")
+}
+
+fn listed(entries: [Entry]) -> List<Int> {
+  those(entries.map(entry => entry.description is not none))
+}
+
+test "a member's party, or a note in brackets, changes nothing in a list" (entries: [Entry; 5]) {
+  if listed(entries).is_empty() { return }
+
+  (list, letter) = each(lists)
+  business = list.replace("@", write_entries(entries, known_descriptions, each(" and ", "/")))
+  rest = if letter == "N" { "?" } else { "y" }
+  truth = entries.map(entry => if entry.description is none { "{rest}" } else { letter }).join("")
+  expect (business, marked(party_meeting(business))) == (business, (truth, [], []))
+}
+
+test "whatever describes them, a member in a list has what it says, or else it's flagged" (
+  entries: [Entry; 5],
+  joint: u8,
+) {
+  if listed(entries).is_empty() { return }
+
+  names = write_entries(
+    entries,
+    known_descriptions + other_descriptions,
+    pick([" and ", ", ", "; ", ", and "], joint),
+  )
+  (list, letter) = each(lists)
+  business = list.replace("@", names).replace(",.", ".").replace(",,", ",")
+  (ballots, flags, _) = marked(party_meeting(business))
+  is_flagged = flags.any(((severity, _)) => severity != :note)
+  for member in listed(entries) {
+    found = ballots[member..=member]
+    expect (business, found == letter or (found == "?" and is_flagged)) == (business, true)
+  }
+}
+
+const reasons: List<Text> = [
+  "", ", on sick leave", ", on official business", " - abroad", ", who is ill", ", on leave",
+  " on official business", ", for family reasons", ", hospitalized",
+]
+
+test "each absence may have a reason, on one line or several" (drawn: [u8?; 5]) {
+  absent = those(drawn.map(reason => reason is not none))
+  entries = absent.map(
+    member => write_names([member], false) + pick(reasons, drawn[member] else panic("it's drawn"))
+  )
+  (opening, joint) = each((" ", "; "), (" ", ", "), ("\n", "\n"), ("\n- ", "\n- "))
+  business = "{unanimous}\nAbsent:{opening}{entries.join(joint)}"
+  truth = drawn.map(reason => if reason is none { "y" } else { "-" }).join("")
+  expect (business, marked(party_meeting(business))) == (business, (truth, [], []))
 }
