@@ -1,5 +1,6 @@
 // Finds who else did what a phrase's subject did, as in "Wu left, followed by Tsai".
 import ./exceptions { is_excepted }
+import ./marking { is_party_office }
 import ./pieces { Clause, Piece, Who }
 import ./subjects { NameList, Subject, is_helping_word, is_object, trailing_list }
 
@@ -170,7 +171,7 @@ fn group_is_subject(clause: Clause, group: Int, verb: Int, subject: Subject?) ->
 
   if not has_other_subject { return true }
   if after.first() is some(next)
-      and (next.is_name() or next.is_group or next.key is "leader" | "whip" | "convener") {
+      and (next.is_name() or next.is_group or is_party_office(next.key)) {
     return false
   }
 

@@ -2,10 +2,11 @@
 import unicode
 
 import ../text/numbers
+import ../text/parties { Party }
 import ../text/roster { is_chinese }
 import ../text/tokens { Token, tokenize }
 import ./lexicon { Lexicon }
-import ./pieces { Clause, Kind, Piece, Score, Who }
+import ./pieces { Clause, Kind, Piece, Score, Who, members_among }
 import ./subjects { looks_like_verb }
 
 // These have a capital only because they open a sentence, so they're no part of a name.
@@ -43,17 +44,19 @@ pub fn mark_pieces(
     // A roll may have a party in brackets after every name, and those aren't worth trying.
     is_note =
       pieces.last_items(2) is [name, bracket] and name.names_a_member() and bracket.key == "("
+    name = if is_note { at } else { marker.after_description(at) }
     if may_be_party(tokens[at].start)
         and not is_note
+        and name == at
         and marker.party_at(at) is some((party, after)) {
       pieces.push(party)
       at = after
       continue
     }
 
-    Found { kind, end } = marker.piece_at(at)
+    Found { kind, end } = marker.with_description(marker.piece_at(name))
     key = if kind is :name(:member(_) | :one_of(_)) {
-      (keys_of(tokens[at..marker.after_titles(at)]) + [any_name]).join(" ")
+      (keys_of(tokens[name..marker.after_titles(name)]) + [any_name]).join(" ")
     } else {
       keys_of(tokens[at..end]).join(" ")
     }
@@ -63,6 +66,7 @@ pub fn mark_pieces(
     at = end
   }
 
+  mark_slashes(edit pieces)
   mark_boycotts(edit pieces)
   mark_strangers(text, Clause { pieces })
 }
@@ -89,6 +93,14 @@ pub fn with_stock_names(text: Str, lexicon: Lexicon) -> Text {
 }
 
 fn keys_of(tokens: [Token]) -> List<Text> { tokens.map(token => token.key) }
+
+// "Tsai/Wu" is a list.
+fn mark_slashes(edit pieces: List<Piece>) {
+  for at in 1..pieces.size - 1 {
+    is_named = pieces[at - 1].is_name() or pieces[at - 1].key == ")"
+    if pieces[at].key == "/" and is_named and pieces[at + 1].is_name() { pieces[at].key = "," }
+  }
+}
 
 // A group's boycott is its walkout. One member's is only underlined.
 fn mark_boycotts(edit pieces: List<Piece>) {
@@ -142,6 +154,58 @@ fn Marker.party_at(self, at: Int) -> (Piece, Int)? {
     end,
   )
 }
+
+// A member's party is a part of their piece, so that a list goes on past it. Returns the place of
+// the name in "independent Councilor Huang" or "Hill Towns caucus leader Wu", or else `at`.
+fn Marker.after_description(self, at: Int) -> Int {
+  (party, end) = @affiliation_at(at) else return at
+  var name = end
+  while name < @tokens.size {
+    if may_belong(@piece_at(name).kind, party) { return name }
+    word = @key(name)
+    if not party_nouns.has(word) and not is_party_office(word) and word is not "'" | "s" { break }
+    name += 1
+  }
+
+  at
+}
+
+// Takes in the rest of "Wu of Hill Towns" or "Wu, leader of the Hill Towns caucus".
+fn Marker.with_description(self, take found: Found) -> Found {
+  if found.kind is not :name(:member(_) | :one_of(_)) { return found }
+
+  var link = if @key(found.end) == "," { found.end + 1 } else { found.end }
+  while @key(link) is "the" | "a" | "member" or is_party_office(@key(link)) { link += 1 }
+  if @key(link) is not "of" | "from" { return found }
+
+  (party, noun) = @affiliation_at(link + 1) else return found
+  var end = noun
+  while @key(end) is "caucus" | "party" | "bloc" { end += 1 }
+  if not may_belong(found.kind, party) or @capitalized_end(end) > end { return found }
+  Found { ..found, end }
+}
+
+// Finds a party's name, or "independent" for no party, and the place of the token after it.
+fn Marker.affiliation_at(self, at: Int) -> (Party?, Int)? {
+  first = if @key(at) == "the" and @lexicon.longest_party(@tokens[at..]) is none {
+    at + 1
+  } else {
+    at
+  }
+
+  if @lexicon.longest_party(@tokens[first..]) is some((party, size)) {
+    return (party, first + size)
+  }
+
+  if @key(first) == "independent" { (none, first + 1) } else { none }
+}
+
+fn may_belong(kind: Kind, party: Party?) -> Bool {
+  :name(who) = kind else return false
+  members_among([who]).any(member => party?.members.has(member) else true)
+}
+
+pub fn is_party_office(word: Str) -> Bool { word is "leader" | "whip" | "convener" }
 
 fn Marker.piece_at(self, at: Int) -> Found {
   if (@quantified_at(at) else @score_at(at) else @known_at(at)) is some(found) { return found }

@@ -216,10 +216,15 @@ fn is_heading(piece: Piece, has_bullet: Bool) -> Bool {
 fn Joined.is_wrapped_into(self, item: Item, lexicon: Lexicon) -> Bool {
   if @last.ends_with(" and") or item.text.starts_with("and ") { return true }
   if item.has_bullet { return false }
-  (item.text.starts_with("(") and item.text.contains("),"))
-    or mark_pieces("{@last} {item.text}", lexicon, may_be_party: _ => @takes_parties).any(
-      piece => piece.kind is :name(:member(_) | :party(_)) and piece.start < @last.size < piece.end
-    )
+  if item.text.starts_with("(") and item.text.contains("),") { return true }
+
+  joined = mark_pieces("{@last} {item.text}", lexicon, may_be_party: _ => @takes_parties)
+  broken = joined.first_where(piece => piece.start < @last.size < piece.end) else return false
+  if not broken.names_a_member() { return broken.party() is not none }
+
+  // A party's name over a member's is a heading, and no description.
+  not mark_pieces(@last, lexicon, may_be_party: _ => true).last_items(1)
+    .any(piece => piece.party() is not none or piece.is_group)
 }
 
 fn Joined.add(edit self, item: Item, is_wrapped: Bool) {

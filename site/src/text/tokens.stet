@@ -71,6 +71,8 @@ fn mark_key(mark: Char) -> Text {
     '’' => "'"
     '、' => ","
     '。' => "."
+    '[' => "("
+    ']' => ")"
     '&' => "and"
     else => unicode.nfkc("{mark}")
   }
