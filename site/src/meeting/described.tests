@@ -66,6 +66,18 @@ fn write_entries(entries: [Entry], descriptions: [Text], joint: Str) -> Text {
   written.join(joint).replace(",,", ",").replace(",;", ";")
 }
 
+// A sentence that began in lower case would be taken for a part of the one before.
+fn write_into(list: Str, names: Str) -> Text {
+  list.replace(
+    "@",
+    if list.starts_with("@") or list.contains(". @") {
+      names[..1].upper_ascii() + names[1..]
+    } else {
+      names
+    },
+  )
+}
+
 fn listed(entries: [Entry]) -> List<Int> {
   those(entries.map(entry => entry.description is not none))
 }
@@ -74,7 +86,7 @@ test "a member's party, or a note in brackets, changes nothing in a list" (entri
   if listed(entries).is_empty() { return }
 
   (list, letter) = each(lists)
-  business = list.replace("@", write_entries(entries, known_descriptions, each(" and ", "/")))
+  business = write_into(list, write_entries(entries, known_descriptions, each(" and ", "/")))
   rest = if letter == "N" { "?" } else { "y" }
   truth = entries.map(entry => if entry.description is none { "{rest}" } else { letter }).join("")
   expect (business, marked(party_meeting(business))) == (business, (truth, [], []))
@@ -92,12 +104,12 @@ test "whatever describes them, a member in a list has what it says, or else it's
     pick([" and ", ", ", "; ", ", and "], joint),
   )
   (list, letter) = each(lists)
-  business = list.replace("@", names).replace(",.", ".").replace(",,", ",")
+  business = write_into(list, names).replace(",.", ".").replace(",,", ",")
   (ballots, flags, _) = marked(party_meeting(business))
   is_flagged = flags.any(((severity, _)) => severity != :note)
   for member in listed(entries) {
     found = ballots[member..=member]
-    expect (business, found == letter or (found == "?" and is_flagged)) == (business, true)
+    if found != letter and not (found == "?" and is_flagged) { panic("dropped from {business}") }
   }
 }
 

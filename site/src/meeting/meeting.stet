@@ -13,7 +13,7 @@ import ../reading/reading { Passage, Reading, read_sentence }
 import ../reading/scope { is_for_one_vote, reaches_other_votes }
 import ../reading/statements { VoteFact }
 import ../reading/subjects { Subject }
-import ../reading/unread { unread_members }
+import ../reading/unread { may_be_entry, unread_members }
 import ../text/corrections { Correction, Meaning, meanings_by_number }
 import ../text/phrases { Phrasebook }
 import ../text/roster { Member }
@@ -387,7 +387,7 @@ fn Clerk.surroundings(self, original: Reading, uncorrected: [Vote]) -> Surroundi
 fn Clerk.take_down(edit self, reading: Reading) {
   for passage in reading.passages { @follow(reading, passage) }
   @look_back(reading)
-  @note_unread(unread_members(reading), reading.sentence.number)
+  @note_unread(reading)
 }
 
 fn Clerk.follow(edit self, reading: Reading, passage: Passage) {
@@ -565,8 +565,10 @@ fn voters_in(fact: VoteFact) -> List<Int> {
   }
 }
 
-// An underlined sentence also covers a vote in the sentence before it.
-fn Clerk.note_unread(edit self, members: [Int], sentence: Int) {
+// An underlined sentence also covers a vote in the sentence before it. If it may be the rest of
+// that vote's list, so may the next.
+fn Clerk.note_unread(edit self, reading: Reading) {
+  (members, sentence) = (unread_members(reading), reading.sentence.number)
   if members.is_empty() { return }
 
   @doorkeeper.lose_sight(:unread, members, sentence)
@@ -576,6 +578,8 @@ fn Clerk.note_unread(edit self, members: [Int], sentence: Int) {
       backdate(edit record, :unread, members, sentence)
     }
   }
+
+  if described is not none and may_be_entry(reading) { @teller.stay_on(sentence) }
 }
 
 // Events are taken in the order in which they're written. This deals with the sentences that say

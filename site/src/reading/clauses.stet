@@ -2,6 +2,7 @@
 import ./exceptions { exception_at }
 import ./papers { papers_in }
 import ./pieces { Clause, Piece }
+import ./reasons { is_entry, label_before }
 
 pub fn split_clauses(pieces: [Piece]) -> List<Clause> {
   sentence = Clause { pieces }
@@ -18,9 +19,14 @@ pub fn split_clauses(pieces: [Piece]) -> List<Clause> {
 
 fn starts_new_clause(sentence: Clause, start: Int, at: Int) -> Bool {
   match sentence.at(at).key {
-    // A semicolon with only names after it is a part of a list, and an exception needs what it
-    // follows.
+    // A semicolon with only names or a reason after it is a part of a list, and an exception needs
+    // what it follows.
     ";" => {
+      entry = sentence.skip(at, 1, piece => piece.key == "and")
+      if label_before(sentence, at) is some(label) and is_entry(sentence, entry, label) {
+        return false
+      }
+
       next = sentence.at(sentence.skip(at, 1, piece => piece.is_name() or piece.key is "," | "and"))
       (next.kind != :mark or next.key is ":" | "-" | "'") and exception_at(sentence, at + 1) is none
     }

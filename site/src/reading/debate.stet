@@ -90,7 +90,7 @@ fn leads_to_asker(piece: Piece) -> Bool {
 
 fn is_object_pronoun(piece: Piece) -> Bool { piece.key is "him" | "her" | "them" }
 
-fn is_adverb(piece: Piece) -> Bool {
+pub fn is_adverb(piece: Piece) -> Bool {
   piece.key is "then" | "also" | "later" | "again" | "both" | "each" | "soon" | "afterward"
       | "afterwards" | "thereafter"
     or piece.key.ends_with("ly")
@@ -116,7 +116,7 @@ fn is_agent(clause: Clause, name: Int) -> Bool {
 }
 
 // A member may also be thanked, questioned or answered, or have their motion spoken of.
-fn has_part_in_debate(clause: Clause, name: Int) -> Bool {
+pub fn has_part_in_debate(clause: Clause, name: Int) -> Bool {
   lead = clause.skip(name, -1, piece => is_in_list(piece) or leads_to_asker(piece))
   if answers_a_member(clause, lead) { return true }
   if clause.at(name + 1).key == "'" { return clause.at(name + 3).is_question() }

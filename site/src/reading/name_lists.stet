@@ -1,6 +1,7 @@
 // Puts a list that has a name on each line onto one line, so that it's read and cited as a whole.
 import unicode
 
+import ../text/cues { Cue }
 import ../text/parties { Party }
 import ../text/sentences { Sentence, has_final_stop, starts_in_lower_case }
 import ../text/tokens { Token, tokenize }
@@ -11,14 +12,16 @@ import ./lexicon { Lexicon }
 import ./marking { mark_pieces }
 import ./pieces { Clause, Piece, members_among }
 import ./reading { read_sentence }
+import ./reasons { is_entry, label_before, reason_end }
 
 // A line without its bullet or its number.
 type Item { text: Text, has_bullet: Bool, pieces: List<Piece> }
 
 // The `parts` make one line. `last` is the latest names in it, and is empty until there are some.
 // `takes_parties` says that a party counts as a name, and `may_have_party` that this may have
-// mattered.
+// mattered. `label` is there if a name may have a reason after it.
 type Joined {
+  label: Cue?,
   parts: List<Text>,
   last: Text,
   has_names_beside_label: Bool,
@@ -83,15 +86,17 @@ fn open_list(previous: Str, line: Str, lexicon: Lexicon, takes_parties: Bool) ->
     pieces: mark_pieces(names, lexicon, may_be_party: _ => takes_parties),
   }
 
-  is_empty = item.pieces is [] or (item.pieces is [only] and (only.count() else 0) > 0)
-  if not is_empty and not item.is_only_names() { return none }
-
   wrapped = if starts_in_lower_case(line) { previous } else { "" }
   label = Clause { pieces: mark_pieces("{wrapped} {line[..colon.end]}", lexicon) }
   is_roll = label.pieces.any(piece => piece.cue()?.topic is some(:attendance | :voting))
     or not find_exceptions(label).is_empty()
   if not is_roll and not lists_backers(label) { return none }
+
+  meaning = label_before(label, label.pieces.size)
+  is_empty = item.pieces is [] or (item.pieces is [only] and (only.count() else 0) > 0)
+  if not is_empty and not item.is_only_names() and not item.has_reason(meaning) { return none }
   Joined {
+    label: meaning,
     parts: ["{line}"],
     last: if is_empty { "" } else { names },
     has_names_beside_label: not is_empty,
@@ -114,7 +119,7 @@ fn Joined.take_lines(edit self, lines: [Text], lexicon: Lexicon) -> Int {
       or is_wrapped
       or item.has_bullet
       or item.pieces.any(piece => piece.is_name())
-    if item.is_only_names() and is_believed {
+    if (item.is_only_names() and is_believed) or item.has_reason(@label) {
       @add(item, is_wrapped)
       taken = at + 1
       continue
@@ -189,6 +194,17 @@ fn Item.is_only_names(self) -> Bool {
   }
 
   has_name and not is_in_brackets
+}
+
+// Finds "Wu, on sick leave". Among votes, "Wu on bus fares" is likelier to be a heading.
+fn Item.has_reason(self, label: Cue?) -> Bool {
+  meaning = label else return false
+  line = Clause { pieces: @pieces }
+  is_set_off = line.at(1).key is "," | "-"
+  line.at(0).names_a_member()
+    and is_entry(line, 0, meaning)
+    and @pieces[reason_end(line, 0)..].all(piece => piece.key is ";" | "and")
+    and if is_set_off { line.at(2).kind != :proper } else { meaning == :absent }
 }
 
 fn Item.has_party(self) -> Bool { @pieces.any(piece => piece.party() is not none) }

@@ -8,6 +8,7 @@ import ./business { read_proposal, read_reference, wording }
 import ./caucuses { voting_parties, whole_parties }
 import ./clauses { split_clauses, take_asides, take_quoted, take_talk }
 import ./committees { mark_committee_votes }
+import ./dropped { flag_dropped }
 import ./hearsay { read_hearsay, read_promises, speakers_in, speakers_of_sentence }
 import ./lexicon { Lexicon }
 import ./marking { mark_pieces }
@@ -116,6 +117,7 @@ fn read_pieces(take sentence: Sentence, take marked: List<Piece>, is_from_chair:
     for aside in asides { passages.push(read_aside(sentence.text, aside, is_on_roll)) }
   }
 
+  flag_dropped(edit passages, pieces)
   Reading { sentence, passages, announcement }
 }
 

@@ -1,6 +1,7 @@
 // Finds the people that a phrase such as "left" or "opposed" is about.
 import ./exceptions { is_excepted }
 import ./pieces { Clause, Piece, Who }
+import ./reasons { is_entry, label_before, reason_end }
 
 // A `labeled` list follows a colon, and so is meant to be complete. With an `unclear` one, the
 // phrase may not be about these people at all.
@@ -40,7 +41,7 @@ pub fn looks_like_verb(word: Str) -> Bool { word.ends_with("ed") or irregular_ve
 
 pub fn find_subject(clause: Clause, at: Int) -> Subject? {
   if colon_after(clause, at) is some(colon) {
-    return subject_of(clause, try list_from(clause, colon + 1), :labeled)
+    return subject_of(clause, past_reasons(clause, try list_from(clause, colon + 1)), :labeled)
   }
 
   // A phrase such as "absence of" comes before its names.
@@ -174,6 +175,18 @@ fn list_from(clause: Clause, from: Int) -> NameList? {
     if has_ended or not clause.at(next).is_name() { return NameList { first, last } }
     last = next
   }
+}
+
+fn past_reasons(clause: Clause, list: NameList) -> NameList {
+  label = label_before(clause, list.first) else return list
+  var last = list.last
+  while is_entry(clause, last, label) {
+    next = clause.skip(reason_end(clause, last) - 1, 1, is_separator)
+    if not is_separator(clause.at(next - 1)) or not is_entry(clause, next, label) { break }
+    last = next
+  }
+
+  NameList { ..list, last }
 }
 
 fn list_up_to(clause: Clause, last: Int) -> NameList? {

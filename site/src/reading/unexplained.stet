@@ -54,7 +54,7 @@ pub fn unexplained_names(clause: Clause, findings: [Finding], is_sequel: Bool) -
 }
 
 // Whether the name at this place is that of a mover, a seconder or someone who speaks.
-fn has_usual_part(clause: Clause, at: Int) -> Bool {
+pub fn has_usual_part(clause: Clause, at: Int) -> Bool {
   link = clause.skip(at, -1, piece => piece.is_name() or piece.key is "and" | ",")
   next = clause.skip(at, 1, piece => piece.is_name() or piece.key == "and")
   (clause.at(link).key is "by" | "of" | "from" and is_of_business(clause.at(link - 1)))

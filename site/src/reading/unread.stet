@@ -1,8 +1,10 @@
 // Finds the sentences that the page underlines: those that name a member and gave the reader
 // nothing. They may hide a departure or a vote.
+import ../text/sentences { has_final_stop }
 import ./debate { is_only_debate, is_reply_and_deed }
 import ./pieces { Clause, members_among }
 import ./reading { Reading, people_in }
+import ./subjects { is_helping_word, looks_like_verb }
 
 pub fn may_be_missed(reading: Reading) -> Bool {
   if reading.passages.any(passage => not passage.findings.is_empty()) { return false }
@@ -26,6 +28,16 @@ pub fn unread_members(reading: Reading) -> List<Int> {
   named =
     reading.passages.flat_map(passage => passage.clause.pieces.filter_map(piece => piece.who()))
   members_among(named.filter(who => not explained.has(who)))
+}
+
+// Whether this may be a stray entry of a list, since it has no verb or no full stop.
+pub fn may_be_entry(reading: Reading) -> Bool {
+  not has_final_stop(reading.words())
+    or reading.passages.all(
+      passage => not passage.clause.pieces.any(
+        piece => is_helping_word(piece) or looks_like_verb(piece.key)
+      )
+    )
 }
 
 fn is_passed_over(sentence: Clause) -> Bool {
