@@ -1,5 +1,5 @@
 // A party's vote doesn't go to a member whom the minutes give a reason of their own to be away.
-import ./five { answers }
+import ./five { answers, five, write_names }
 import ./party_votes { party_meeting, whole_meeting }
 
 const vote = "The motion passed 3-1, with Hill Towns opposed."
@@ -29,3 +29,68 @@ test "so is one who only arrives later" {
 expect answers(
   whole_meeting("Motion 1: Bus fares\nThe motion passed 3-2, with Hill Towns opposed.")
 ) == ("yyyNN", [])
+
+// `@` stands for the vote, and WHO for the member. NAMES are the other four.
+const ways_to_be_away: List<Text> = [
+  "All members were present. WHO slipped away. @",
+  "All members were present. @ WHO was not in the room for the vote.",
+  "All members were present. WHO slipped away. Hill Towns protested. @",
+  "All members were present. Hill Towns protested. WHO slipped away. @",
+  "All members were present. WHO slipped away. WHO seconded the motion. @",
+  "WHO slipped away. @",
+  "WHO sent word of an illness. All other members were present. @",
+  "Present: NAMES\n@",
+  "Present: NAMES\nHill Towns protested. @",
+  "NAMES were present. @",
+  "@\nPresent: NAMES",
+  "All members were present. The meeting recessed.\nPresent: NAMES\n@",
+  "@\nMotion 2: Parks\nWHO arrived.",
+  "Four members were present. @\nMotion 2: Parks\nThe Mayor spoke. WHO entered the chamber.",
+]
+
+const wordings: List<Text> = [
+  "Motion 1 passed 3-1, with Hill Towns opposed.",
+  "The Hill Towns caucus voted against. The motion passed 3-1.",
+  "Motion 1 passed 3-1.\nNoes: Hill Towns\n",
+  "Motion 1 passed 3-1, the Hill Towns members dissenting.",
+]
+
+fn write_minutes(pattern: Str, member: Int, party_vote: Str) -> Text {
+  pattern
+    .replace("@", party_vote)
+    .replace("WHO", write_names([member], true))
+    .replace("NAMES", write_names([0, 1, 2, 7 - member], false))
+}
+
+test "however a member was away, only the other has the vote, and a true tally is no contradiction" {
+  (member, ballots) = each((3, "????N"), (4, "???N?"))
+  minutes = write_minutes(each(ways_to_be_away), member, each(wordings))
+  meeting = whole_meeting(minutes)
+  expect (minutes, answers(meeting).0, meeting.votes[0].is_contradicted())
+    == (minutes, ballots, false)
+  expect meeting.votes[0].flags.any(
+    flag => flag.message(meeting.members).contains(five[member].name)
+  )
+}
+
+test "nor is a tally that has the whole party" {
+  party_vote = each(wordings).replace("3-1", "3-2")
+  minutes = write_minutes(each(ways_to_be_away), 4, party_vote)
+  expect (minutes, whole_meeting(minutes).votes[0].is_contradicted()) == (minutes, false)
+}
+
+test "a member who has been seen since has the vote" {
+  pattern = each(
+    "All members were present. WHO slipped away. WHO returned. @",
+    "All members were present. WHO slipped away. The Mayor spoke. All members were present. @",
+    "Present: NAMES\nWHO arrived. @",
+    "Present: NAMES\nPresent: WHO\n@",
+    "Present: NAMES\nAll other members were present. @",
+    "Present: NAMES\nThe amendment failed, with WHO in favor. @",
+    "@\nMotion 2: Parks\nWHO left. WHO returned.",
+    "@\nThe meeting was adjourned. The next one opened. WHO arrived.",
+    "Present: NAMES\nThe meeting was adjourned. @",
+  )
+  minutes = write_minutes(pattern, 4, each(wordings).replace("3-1", "3-2"))
+  expect (minutes, answers(whole_meeting(minutes)).0.ends_with("yyyNN")) == (minutes, true)
+}
