@@ -81,7 +81,8 @@ When the minutes say that a party voted for, voted against or abstained, as in "
 - **A member who is given a vote by name on the same question keeps that one,** whichever is written first. That includes "did not vote" and a recusal.
 - **It passes over a member who is absent, or who chairs without a vote.** They stay as they were, with no flag. If no member of the party could have cast its vote, that's flagged.
   - It also passes over one whom the minutes single out as perhaps not there or not voting, as in "with Wu absent due to illness" or "Wu said he would not vote". That takes a flag on that vote about them by name, or a hint that's theirs alone.
-  - A member who is only "no longer known" to be in the room gets it, and a note cites the doubt. There's also a note on one who was never mentioned, where others in the party were placed in the room. A party's vote places nobody, and ends no doubt.
+  - It passes over a member, with a note, who is left off a roll, first arrives later in the meeting, or is in doubt from an underlined sentence that names them or from an absence for one vote. A roll is a "Present:" list before the vote or directly under it, or an earlier sentence that names several members as present. If that leaves a list such as "Noes:" short, it's flagged as unclear, and not as a contradiction.
+  - With no roll, a member who was never mentioned gets it, with a note if others in the party were placed in the room. A party's vote places nobody, and ends no doubt.
 - **Part of a party gives nobody a vote,** as with "some", "most", "members of", a number, an exception or "the caucus leader". Nor does "the opposition", a party that isn't on the roster, or one that only describes a member, as in "Hill Towns Councilor Wu", "Wu (Hill Towns)" or "Noes: Wu, Hill Towns". Those are read by the rules above, and so are a party's walkout, its debate and its "did not vote".
 
 ## Correcting a sentence
@@ -138,7 +139,7 @@ Within those bounds, these rules hold for every vote, with corrections or withou
 - **Nobody who is counted as out of the room for a vote is credited with one,** even if they're named as voting. They're shown as absent unless they're so named, and nobody else is shown as absent.
 - **A member's vote is recorded exactly when they're named with it and no other,** and aren't absent. A chair who presides without a vote, and isn't named, is recorded as not voting.
 - **A party's vote goes only to members whom the roster lists in it.** A blank, "Independent" and "Independents" are no party.
-- **A party's vote overrules nobody.** It never goes to a member who has a vote by name, is absent or chairs without a vote, and they stay as they were. That the party's other members get it is only tested.
+- **A party's vote overrules nobody.** It never goes to a member who has a vote by name, is absent or chairs without a vote, and they stay as they were. Nor does it go to one who was found to be off the roll, a latecomer or in doubt by name. Finding those, and that the party's other members get it, is only tested.
 
 **Tallies and flags**
 

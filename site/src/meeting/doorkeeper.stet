@@ -13,8 +13,9 @@ pub data Movement { member: Int, change: Change, sentence: Int }
 type SilentChair { candidates: List<Int>, sentence: Int }
 
 // The sentences from `first` to `latest` have cast a doubt that a roll call would end: one from an
-// underlined sentence, a walkout or an absence for one vote. The member was at `before`.
-type Lapse { before: Place, first: Int, latest: Int }
+// underlined sentence, a walkout or an absence for one vote. The member was at `before`, and
+// `named_in` is the first of those sentences to name them.
+type Lapse { before: Place, first: Int, latest: Int, named_in: Int? }
 
 // An absence for one vote. `reference` is the question that its sentence names, and `question` is
 // the one that was on the floor, if it's that one's vote that's meant.
@@ -33,6 +34,8 @@ pub type Doorkeeper {
   silent_chair: SilentChair? = none,
   // The members whom a later roll left out, each with that roll's sentence.
   unlisted: Map<Int, Int> = Map(),
+  // The same for any roll, and whether or not they were thought to be in the room.
+  off_roll: Map<Int, Int> = Map(),
   // These are kept by member. A silent chair's has no effect until they're relieved.
   lapses: Map<Int, Lapse> = Map(),
   // A headcount or a roll may have some of the unconfirmed out, which no tally may then overrule.
@@ -92,6 +95,25 @@ pub fn Doorkeeper.note(edit self, change: Change, people: [Who], sentence: Int) 
       :outsider | :party(_) => {}
     }
   }
+
+  // "Lin, Chen and Wu were present" is a roll too.
+  if change == :present and sure_members(people).size > 1 { @note_off_roll(sentence) }
+}
+
+fn Doorkeeper.note_off_roll(edit self, sentence: Int) {
+  for member, place in @room.places {
+    if place.whereabouts == :unstated { _ = @off_roll.get_or_insert(member, sentence) }
+  }
+}
+
+// Returns the members who have a reason of their own to be thought away, each with its sentence.
+pub fn Doorkeeper.maybe_away(self) -> Map<Int, Int> {
+  var reasons = @off_roll
+  for member, lapse in @lapses {
+    if lapse.named_in is some(sentence) { reasons[member] = sentence }
+  }
+
+  reasons
 }
 
 fn Doorkeeper.relieve_chair(edit self) {
@@ -112,14 +134,15 @@ pub fn Doorkeeper.lose_sight(edit self, change: Change, members: [Int], sentence
   // Nobody whom an underlined sentence names is still known to be in the room with a vote.
   claim every member in members { @room.places[member].whereabouts != :inside }
 
+  named_in = if change == :unread { some(sentence) } else { none }
   for member in members {
     before = copy @room.places[member]
     earlier = copy @lapses.get(member)
     @move(change, [member], sentence)
     if earlier is some(lapse) {
-      @lapses[member] = Lapse { ..lapse, latest: sentence }
+      @lapses[member] = Lapse { ..lapse, latest: sentence, named_in: lapse.named_in else named_in }
     } else if before.whereabouts is not :outside | :in_question {
-      @lapses[member] = Lapse { before, first: sentence, latest: sentence }
+      @lapses[member] = Lapse { before, first: sentence, latest: sentence, named_in }
     }
   }
 }
@@ -165,7 +188,7 @@ pub fn Doorkeeper.end_excusal(edit self, member: Int, sentence: Int) {
 
   first = before.sentence else panic("an absence has a sentence")
   @move(:absence_ended, [member], first)
-  @lapses[member] = Lapse { before, first, latest: sentence }
+  @lapses[member] = Lapse { before, first, latest: sentence, named_in: first }
 }
 
 // Takes those who are named as voting in the vote that was taken in sentence `taken_in`. That says
@@ -177,6 +200,7 @@ pub fn Doorkeeper.hear_voters(edit self, voters: [Int], taken_in: Int, sentence:
       and @room.places[member].whereabouts != :in_question
   )
   @move(:voted, seen, sentence)
+  @off_roll.retain((member, roll) => roll >= taken_in or not voters.has(member))
 }
 
 // Returns where the minutes last put a member, whatever underlined sentences have come since.
@@ -196,6 +220,7 @@ pub fn Doorkeeper.hear_roll(edit self, people: [Who], sentence: Int) {
   is_fresh = @is_fresh_roll(people)
   @note(:present, people, sentence)
   @note(:maybe_left, listed_twice, sentence)
+  if not sure_members(people).is_empty() { @note_off_roll(sentence) }
   if is_fresh { @note_unlisted(people, sentence) }
 }
 
@@ -215,6 +240,7 @@ fn Doorkeeper.note_unlisted(edit self, people: [Who], sentence: Int) {
   var unconfirmed = List<Int>()
   for member, place in @room.places {
     if people.has(:member(member)) { continue }
+    if place.whereabouts is :inside | :unconfirmed { @off_roll[member] = sentence }
     if place.whereabouts == :inside { @unlisted[member] = sentence }
     if place.whereabouts == :unconfirmed { unconfirmed.push(member) }
   }
@@ -248,6 +274,10 @@ fn Doorkeeper.move(
   for member in members {
     if change is not :maybe_arrived | :unread | :voted { _ = @unlisted.swap_remove(member) }
     if change is not :maybe_arrived | :unread | :all_present { _ = @lapses.swap_remove(member) }
+    if change is not :maybe_arrived | :maybe_left | :unread | :voted {
+      _ = @off_roll.swap_remove(member)
+    }
+
     if change is :absent | :left { _ = @excusals.swap_remove(member) }
 
     before = copy @room.places[member]
@@ -307,6 +337,7 @@ pub fn Doorkeeper.clear_room(edit self) {
   @lasting_doubts.clear()
   (@chair, @silent_chair) = (none, none)
   @unlisted.clear()
+  @off_roll.clear()
   @lapses.clear()
   @excusals.clear()
   @uncounted = none

@@ -27,6 +27,7 @@ pub table Problem            | severity: Severity {
   partial_list(choice: Choice, named: Int, counted: Int) | :note
   unconfirmed(member: Int)   | :note
   only_by_party(member: Int) | :note
+  passed_over(member: Int, choice: Choice) | :note
   no_motion                  | :note
   no_result                  | :note
   lifted(Problem)            | :note
@@ -58,6 +59,7 @@ pub fn Flag.message(self, members: [Member]) -> Text {
       "The minutes name only {named} of the {counted} {choice.phrase}."
     :unconfirmed(member) => "Because of sentence {@sentence}, {members[member].name} isn’t known to have been in the room, and gets no vote from “unanimously”."
     :only_by_party(member) => "{members[member].name} isn’t known to have been in the room, and has this vote only through their party."
+    :passed_over(member, _) => "Because of sentence {@sentence}, {members[member].name} isn’t known to have been in the room, and doesn’t get their party’s vote."
     :no_motion => "There’s no undecided motion for this amendment to belong to."
     :no_result => "No result was found for this question."
     :lifted(problem) => "Without corrections, this would be a contradiction. {Flag { ..self, problem: copy problem }.message(members)}"

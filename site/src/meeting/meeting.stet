@@ -30,7 +30,9 @@ import ./record { Hint, LosingOrder, Record, Taken }
 import ./teller { Teller, add_fact, add_hints, hints_about, read_dissents }
 import ./timeline { Stamp, with_time_doubts }
 import ./votes { Vote, differs_only_by_notes, keeps_contradictions, settle }
-import ./written { has_room_doubts, is_as_written, is_in_doubt, is_out_of_order, parties_give_way }
+import ./written {
+  has_room_doubts, is_as_written, is_in_doubt, is_out_of_order, parties_give_way, parties_pass_over,
+}
 
 // `refusals` has the sentences whose corrections were refused, by their numbers. `counterparts` has
 // one for each vote, unless the minutes were read with no corrections.
@@ -104,6 +106,8 @@ type Clerk {
   afterword: List<Hint>? = none,
   stamps: List<Stamp> = [],
   sitting: Int = 0,
+  // The sentence that ended the meeting before this one.
+  adjourned_in: Int = 0,
 }
   claim every _, record in @teller.records { has_room_doubts(record) }
 
@@ -113,6 +117,7 @@ spec fn keeps_the_rules(meeting: Meeting, order: LosingOrder) -> Bool {
     vote.number == at + 1
       and is_as_written(vote.reckoning.tally, vote.record, order)
       and parties_give_way(vote.record.namings, vote.room.places)
+      and parties_pass_over(vote.record)
       // Nothing is deduced while it's unclear whether some member is in the room.
       and (not vote.room.is_in_question() or is_held_back(vote))
       // Nor in a vote whose time contradicts its written place among arrivals and departures.
@@ -416,7 +421,7 @@ fn Clerk.follow(edit self, reading: Reading, passage: Passage) {
         @doorkeeper.note(change, people, number)
       }
       :headcount(presence, count) => @doorkeeper.check_headcount(presence, count, number)
-      :adjourned => @adjourn()
+      :adjourned => @adjourn(number)
       :proposed(proposal) => {
         _ = @agenda.propose(proposal, number)
         @teller.move_on()
@@ -498,7 +503,8 @@ fn doubt_for_council(fact: VoteFact) -> VoteFact? {
   }
 }
 
-fn Clerk.adjourn(edit self) {
+fn Clerk.adjourn(edit self, sentence: Int) {
+  @adjourned_in = sentence
   @doorkeeper.clear_room()
   @agenda.close_all()
   @teller.early_dissents.clear()
@@ -506,8 +512,8 @@ fn Clerk.adjourn(edit self) {
   @teller.move_on()
 }
 
-// An underlined sentence may be the departure that a return follows, but it explains no other
-// arrival.
+// A member's first arrival keeps from them any vote that their party has had at this meeting. An
+// underlined sentence may be the departure that a return follows, but it explains no other arrival.
 fn Clerk.doubt_latecomers(edit self, people: [Who], verb: Piece, sentence: Int) {
   is_return = verb.key.starts_with("return") or verb.key.starts_with("rejoin")
   arrivals = sure_members(people).map(
@@ -516,7 +522,17 @@ fn Clerk.doubt_latecomers(edit self, people: [Who], verb: Piece, sentence: Int) 
       if is_return { @doorkeeper.room.places[member] } else { @doorkeeper.last_known(member) },
     )
   )
-  for _, edit record in @teller.records { doubt_early_presence(edit record, arrivals, sentence) }
+  doubted = @doorkeeper.maybe_away()
+  newcomers = arrivals.filter(
+    ((member, place)) => place.whereabouts == :unstated and not (is_return and doubted.has(member))
+  )
+  reasons = Map.of(newcomers, ((member, _)) => (member, sentence))
+  for _, edit record in @teller.records {
+    doubt_early_presence(edit record, arrivals, sentence)
+    voted_in = record.taken?.sentence
+      else record.namings.last_where(naming => naming.party is not none)?.sentence
+    if (voted_in else 0) > @adjourned_in { record.note_maybe_away(reasons) }
+  }
 }
 
 fn Clerk.note_vote(edit self, question: Int, fact: VoteFact, sentence: Int) {
@@ -543,6 +559,9 @@ fn Clerk.note_vote(edit self, question: Int, fact: VoteFact, sentence: Int) {
       record.hints.push(hint)
     }
   }
+
+  // A recusal may come long before the vote.
+  if fact is not :named(:no_vote, _) { record.note_maybe_away(@doorkeeper.maybe_away()) }
 
   voters = voters_in(fact)
   taken_in = if record.is_counted() { record.taken?.sentence else sentence } else { sentence }
@@ -576,6 +595,7 @@ fn Clerk.note_unread(edit self, reading: Reading) {
   for question, edit record in @teller.records {
     if described == question or record.sentences.has(sentence - 1) {
       backdate(edit record, :unread, members, sentence)
+      record.note_maybe_away(@doorkeeper.maybe_away())
     }
   }
 
@@ -601,6 +621,7 @@ fn Clerk.look_back(edit self, reading: Reading) {
       apply_hindsight(edit record, reading, passage, @doorkeeper.doubts())
       if lists_attendance(passage) {
         if @doorkeeper.take_uncounted() is some(hint) { record.hints.push(hint) }
+        record.note_maybe_away(@doorkeeper.maybe_away())
         @teller.stay_on(sentence)
       }
     }
@@ -671,7 +692,9 @@ fn settle_all(
     if is_out_of_order(stamps, vote.record.question) { is_in_doubt(vote.flags) }
   }
 
-  claim every vote in result { parties_give_way(vote.record.namings, vote.room.places) }
+  claim every vote in result {
+    parties_give_way(vote.record.namings, vote.room.places) and parties_pass_over(vote.record)
+  }
 
   var votes = List<Vote>()
   for record in records.sorted_by(record => record.taken?.sentence else 0) {

@@ -5,10 +5,10 @@ import ../reading/statements { Statement }
 import ./flags { Flag, Problem }
 import ./record { Hint, Naming, Record }
 import ./room { Room }
-import ./written { is_in_doubt, is_named_in_person, parties_give_way }
+import ./written { is_in_doubt, is_named_in_person, parties_give_way, parties_pass_over }
 
 pub fn with_party_votes_settled(take record: Record, room: Room, readings: [Reading]) -> Record {
-  claim parties_give_way(result.namings, room.places)
+  claim parties_give_way(result.namings, room.places) and parties_pass_over(result)
   claim result.question == old record.question
   claim is_in_doubt(result.doubts) == is_in_doubt(old record.doubts)
 
@@ -23,6 +23,7 @@ pub fn with_party_votes_settled(take record: Record, room: Room, readings: [Read
     every naming in old record.namings {
       result.namings.has(naming)
         or is_named_in_person(naming.member, old record.namings)
+        or (old record.maybe_away).has(naming.member)
         or room.places[naming.member].whereabouts is :outside | :chairing
     }
   }
@@ -37,8 +38,13 @@ pub fn with_party_votes_settled(take record: Record, room: Room, readings: [Read
   record.namings.retain(
     naming => naming.party is none
       or not (named.has(naming.member)
-        or doubted.has(naming.member)
         or room.places[naming.member].whereabouts is :outside | :chairing)
+  )
+
+  reasons = copy record.maybe_away
+  record.doubts += record.namings.filter_map(naming => note_passed_over(naming, reasons))
+  record.namings.retain(
+    naming => naming.party is none or not (doubted.has(naming.member) or reasons.has(naming.member))
   )
   record.hints += hints_for_lost(given, record.namings)
   record.doubts += record.namings.filter_map(naming => note_unplaced(naming, room))
@@ -80,12 +86,20 @@ fn hints_for_lost(given: [Naming], kept: [Naming]) -> List<Hint> {
   })).keys()
 }
 
-// Notes a member who is no longer known to be in the room, or whom a roll has left out.
+fn note_passed_over(naming: Naming, reasons: Map<Int, Int>) -> Flag? {
+  _ = try naming.party
+  Flag {
+    problem: :passed_over(naming.member, naming.choice),
+    sentence: try reasons.get(naming.member),
+  }
+}
+
+// Notes a member who isn't known to be in the room, though others in the party are, or they were.
 fn note_unplaced(naming: Naming, room: Room) -> Flag? {
   party = try naming.party
   place = room.places[naming.member]
-  is_off_roll = place.whereabouts == :unstated
+  is_unmentioned = place.whereabouts == :unstated
     and party.members.any(member => room.places[member].whereabouts == :inside)
-  if place.whereabouts != :unconfirmed and not is_off_roll { return none }
+  if place.whereabouts != :unconfirmed and not is_unmentioned { return none }
   Flag { problem: :only_by_party(naming.member), sentence: place.sentence else naming.sentence }
 }

@@ -153,14 +153,20 @@ test "nor is a member credited whom the minutes single out as perhaps away" {
 expect party_answers("Wu said he would not vote. It passed 4-1, with Hill Towns opposed.")
   == ("???N?", [(:no_room_for(:no_vote), 3)])
 
-test "a member who is no longer known to be there has the vote with a note, and stays in doubt" {
+test "a member who is no longer known to be there is passed over with a note, and stays in doubt" {
   business = "Wu applauded. It passed 3-2, with Hill Towns opposed.\nMotion 2 passed unanimously."
-  expect party_answers(business) == ("yyyNN yyyy?", [(:only_by_party(4), 3), (:unconfirmed(4), 3)])
+  expect party_answers(business)
+    == (
+      "???N? yyyy?",
+      [(:passed_over(4, :no), 3), (:unconfirmed(4), 3), (:partial_list(:no, 1, 2), 4)],
+    )
 }
 
-test "a member whom the roll leaves out has a note too, but there's none without a roll" {
+test "so is one whom the roll leaves out, but with no roll they have the vote" {
   (members, vote) = (parse_roster(two_parties).members, "It passed 3-2, with Hill Towns opposed.")
   expect answers(reconstruct("Present: Lin, Chen, Huang, Tsai\n{vote}", members))
+    == ("???N?", [(:passed_over(4, :no), 1), (:partial_list(:no, 1, 2), 2)])
+  expect answers(reconstruct("Tsai arrived. {vote}", members))
     == ("yyyNN", [(:only_by_party(4), 2)])
   expect answers(reconstruct(vote, members)) == ("yyyNN", [])
 }

@@ -86,7 +86,7 @@ test "a member who has been seen since has the vote" {
     "Present: NAMES\nWHO arrived. @",
     "Present: NAMES\nPresent: WHO\n@",
     "Present: NAMES\nAll other members were present. @",
-    "Present: NAMES\nThe amendment failed, with WHO in favor. @",
+    "Present: NAMES\nMotion 2 failed, with WHO in favor.\nMotion 1: Fares\n@",
     "@\nMotion 2: Parks\nWHO left. WHO returned.",
     "@\nThe meeting was adjourned. The next one opened. WHO arrived.",
     "Present: NAMES\nThe meeting was adjourned. @",

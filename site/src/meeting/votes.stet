@@ -129,7 +129,7 @@ fn check_lists(record: Record, seats: [Seat], tally: Tally) -> List<Flag> {
 
 fn check_list(record: Record, seats: [Seat], tally: Tally, choice: Choice) -> Flag? {
   claim if has_full_list(record, choice) and has_votes_to_give(seats, tally, choice) {
-    is_in_doubt(record.doubts) or result?.problem is some(:short_list(_, _, _))
+    is_in_doubt(record.doubts) or result?.problem is some(:short_list(_, _, _) | :unclear_voters)
   }
 
   namings = record.namings.filter(naming => naming.choice == choice)
@@ -152,10 +152,15 @@ fn check_list(record: Record, seats: [Seat], tally: Tally, choice: Choice) -> Fl
   )
   if namings.is_empty() or named >= counted or is_explained { return none }
 
-  problem: Problem = if is_full {
-    :short_list(choice, named, counted)
-  } else {
+  // The names that are lacking may be those whom their party's vote passed over.
+  passed_over =
+    record.doubts.count(doubt => doubt.problem is :passed_over(_, side) and side == choice)
+  problem: Problem = if not is_full {
     :partial_list(choice, named, counted)
+  } else if named + passed_over >= counted {
+    :unclear_voters
+  } else {
+    :short_list(choice, named, counted)
   }
 
   Flag { problem, sentence: namings[0].sentence }

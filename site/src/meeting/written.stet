@@ -108,6 +108,7 @@ pub spec fn is_in_doubt(flags: [Flag]) -> Bool {
     flag.problem is not :partial_list(_, _, _)
       | :unconfirmed(_)
       | :only_by_party(_)
+      | :passed_over(_, _)
       | :no_motion
       | :no_result
       | :lifted(_)
@@ -138,6 +139,11 @@ pub spec fn parties_give_way(namings: [Naming], places: [Place]) -> Bool {
       or (not is_named_in_person(naming.member, namings)
         and places.get(naming.member)?.whereabouts is not some(:outside | :chairing))
   }
+}
+
+// Nor does anyone who has a reason of their own to be thought away.
+pub spec fn parties_pass_over(record: Record) -> Bool {
+  every naming in record.namings { naming.party is none or not record.maybe_away.has(naming.member) }
 }
 
 // The minutes give a member a vote by naming them or their party, or else by saying that they chair
