@@ -1,5 +1,7 @@
 // A sentence that names a party, and gave the reader nothing, may have taken it out of the room.
 import ../correcting/desk { with_meanings }
+import ../reading/caucuses { parts }
+import ./debate { debate }
 import ./five { marked }
 import ./party_votes { party_meeting }
 
@@ -32,4 +34,85 @@ test "the party's vote is still its members', and ends the doubt" {
     Motion 2 passed unanimously.
     """
   expect marked(party_meeting(business)) == ("yyyNN yyyyy", [], [3])
+}
+
+const wholes: List<Text> = ["Hill Towns", "the Hill Towns caucus", "the Hill Towns members"]
+
+// `@` stands for the party, or for its two members.
+const doings: List<Text> = debate + [
+  "@ slipped away",
+  "@ protested and went home",
+  "@ spoke and exited",
+  "@ will not vote",
+  "@ said that fares were too high",
+  "@ thanked Councilor Lin",
+  "Councilor Lin thanked @",
+  "Councilor Lin thanked @, who then exited",
+  "Councilor Lin criticized @ for leaving",
+  "Councilor Lin and @ slipped away",
+  "The police removed @",
+  "@ sent word of a strike, and all other members were present",
+]
+
+test "a party is underlined and doubted on the same terms as its members" {
+  doing = each(doings)
+  sentence = if doing.starts_with("@") { "Then {doing}" } else { doing }
+  minutes = each("{sentence}. {unanimous}", "{unanimous} {sentence}.")
+  by_party = minutes.replace("@", each(wholes))
+  expect (by_party, marked(party_meeting(by_party)))
+    == (by_party, marked(party_meeting(minutes.replace("@", "Councilors Tsai and Wu"))))
+}
+
+test "any part of a party leaves all of it in doubt" {
+  business = "Then {each(parts)} slipped away. {unanimous}"
+  (ballots, _, underlined) = marked(party_meeting(business))
+  expect (business, ballots.ends_with("??"), underlined) == (business, true, [3])
+}
+
+test "a party that only describes a member leaves the rest of it alone" {
+  member = each(
+    "Hill Towns Councilor Wu",
+    "Hill Towns caucus leader Wu",
+    "Hill Towns' Wu",
+    "Wu (Hill Towns)",
+    "Wu, Hill Towns,",
+    "Wu - Hill Towns -",
+    "Wu of Hill Towns",
+    "Wu, leader of the Hill Towns caucus,",
+  )
+  business = "Then {member} slipped away. {unanimous}"
+  expect (business, marked(party_meeting(business))) == (business, ("yyyy?", [(:note, 3)], [3]))
+}
+
+test "a group's promise to stand aside is a hint" {
+  speaker = each(wholes + ["most of Hill Towns", "the Hill Towns caucus leader", "the opposition"])
+  promise =
+    each("it would abstain", "they would not vote", "that it will not take part in the vote")
+  business = "Then {speaker} said {promise}. {unanimous}"
+  expect (business, marked(party_meeting(business))) == (business, ("?????", [(:unclear, 3)], []))
+}
+
+test "and a party's is about its own members" {
+  promise = "Then {each(wholes)} said {each("it", "they")} would abstain."
+  expect marked(party_meeting("{promise} It passed unanimously, with Hill Towns abstaining."))
+    == ("yyyAA", [], [])
+  expect marked(party_meeting("{promise} It passed unanimously, with Huang abstaining.")).0
+    == "??A??"
+}
+
+test "the doubt lasts until its members are placed again, or the party votes" {
+  (between, ballots) = each(
+    ("The Mayor spoke.", "yyy??"),
+    ("Wu returned.", "yyy?y"),
+    ("The Hill Towns caucus spoke.", "yyy??"),
+    ("The Mayor spoke. All members were present.", "yyyyy"),
+    ("Motion 1 passed, with Tsai opposed.", "yyyy?"),
+    ("Motion 1 passed, with Hill Towns abstaining.", "yyyyy"),
+    ("Motion 1 passed, with Harbor Alliance in favor.", "yyy??"),
+    ("Motion 1 passed. Lin said that Hill Towns voted against.", "yyy??"),
+    ("Wu waved. Motion 1 passed, with Hill Towns opposed.", "yyyy?"),
+    ("Motion 1 passed. Hill Towns went home.\nNoes: Hill Towns\n", "yyy??"),
+  )
+  business = "Hill Towns stormed out. {between} Motion 2 passed unanimously."
+  expect (business, marked(party_meeting(business)).0.ends_with(ballots)) == (business, true)
 }
