@@ -13,11 +13,12 @@ It's written in Stet, whose pages are experimental.
 
 Clearing the minutes, opening a file, loading the sample or resetting the phrases offers **Undo** for ten seconds. If your roster was replaced, the offer stays until you dismiss it or reload, or until you type something and replace that too. An Undo that displaces later typing can itself be undone.
 
-The reader goes by phrases and a few rules of word order, and doesn't understand English. A departure in words that it doesn't know can lead to a wrong deduction, so it underlines the sentences that name a member and gave it nothing, unless they report speech or are only debate. Apart from the cases below, events are taken in the order in which they're written. An unknown or shared name, a wrong headcount or an unclear order of events holds back deduction until it's mended.
+The reader goes by phrases and a few rules of word order, and doesn't understand English. A departure in words that it doesn't know can lead to a wrong deduction, so it underlines the sentences that name a member or a party and gave it nothing, unless they report speech or are only debate. Apart from the cases below, events are taken in the order in which they're written. An unknown or shared name, a wrong headcount or an unclear order of events holds back deduction until it's mended.
 
 ## How it reads
 
 - **From an underlined sentence on, a member whom it names is no longer known to be in the room,** until the minutes place them again or name them as voting or abstaining. That covers a vote in the sentence just before it. "Unanimously" then gives them no vote, and a note cites the sentence. The others' votes are still deduced, and so is theirs where a tally leaves one possibility.
+  - A sentence that names a party on the roster, or a part of one, is underlined on the same terms, and puts all of its members in doubt. That ends for each as it would by name, or when the party votes. A party that only describes a member, as in "Hill Towns Councilor Wu stormed out", puts nobody else in doubt.
   - An absent member stays absent, and a silent chair stays silent. If that chair is relieved, the doubt takes effect.
   - Being named in a vote that was taken before the sentence doesn't end the doubt.
   - A headcount may have them in or out. If it has them out, or a second roll leaves them off, it's a hint on the vote beside it.
@@ -34,6 +35,7 @@ The reader goes by phrases and a few rules of word order, and doesn't understand
   - A member who is named in its sentence and given nothing, as in "In Wu's absence", is flagged. A mover or a seconder isn't.
 - **No vote is deduced against a hint.** A hint is a vote with no name ("the Speaker voted against", "an abstention", "one not voting"), a vote that's only spoken of ("The Speaker noted that Wu abstained"), or one on "all items" or "the next item". It records nothing, but the vote is flagged if it has no room for it. A word of standing aside before a vote lasts until the motion is decided, and one on other items is tried against every vote.
 - **A member who says that they will stand aside is a hint of someone not voting.** The words are "would" or "will" with "recuse", "not vote", "not be voting", or "not take part" or "not participate" in the vote. "Would not vote for it" and "would vote against it" are only opinions.
+  - A party's promise is a hint that one of its members stood aside. From a part of a party, or from "the opposition", it may be anyone.
   - Just after a vote, such a word or "would abstain" is tried against that vote. It goes on to later ones if the motion is still undecided, or if it gives the number of a motion that's to come.
 - **A sentence is read alike whichever member it names,** in full or by a family name that's theirs alone. The length of a name doesn't decide whether a line is taken for wrapped text.
 - **A few words are known without being listed under Phrases,** unless you give them another meaning there. They include the words of debate and of standing aside. "One absence" is "one member absent", a blank ballot is someone not voting, and "Chief Whip Wu" is the member. A group's boycott is its walkout, and also holds back a vote in the sentence before. One member's boycott is only underlined.
@@ -82,7 +84,7 @@ When the minutes say that a party voted for, voted against or abstained, as in "
 - **It passes over a member who is absent, or who chairs without a vote.** They stay as they were, with no flag. If no member of the party could have cast its vote, that's flagged.
   - It also passes over one whom the minutes single out as perhaps not there or not voting, as in "with Wu absent due to illness" or "Wu said he would not vote". That takes a flag on that vote about them by name, or a hint that's theirs alone.
   - It passes over a member, with a note, who is left off a roll, first arrives later in the meeting, or is in doubt from an underlined sentence that names them or from an absence for one vote. A roll is a "Present:" list before the vote or directly under it, or an earlier sentence that names several members as present. If that leaves a list such as "Noes:" short, it's flagged as unclear, and not as a contradiction.
-  - With no roll, a member who was never mentioned gets it, with a note if others in the party were placed in the room. A party's vote places nobody, and ends no doubt.
+  - With no roll, a member who was never mentioned gets it, with a note if others in the party were placed in the room. A party's vote ends the doubt from an underlined sentence about the party, and no other.
 - **Part of a party gives nobody a vote,** as with "some", "most", "members of", a number, an exception or "the caucus leader". Nor does "the opposition", a party that isn't on the roster, or one that only describes a member, as in "Hill Towns Councilor Wu", "Wu (Hill Towns)" or "Noes: Wu, Hill Towns". Those are read by the rules above, and so are a party's walkout, its debate and its "did not vote".
 
 ## Correcting a sentence

@@ -122,7 +122,13 @@ fn Doorkeeper.relieve_chair(edit self) {
 }
 
 // Casts a doubt that a roll call would end. It doesn't lighten a graver one.
-pub fn Doorkeeper.lose_sight(edit self, change: Change, members: [Int], sentence: Int) {
+pub fn Doorkeeper.lose_sight(
+  edit self,
+  change: Change,
+  members: [Int],
+  sentence: Int,
+  is_by_name: Bool = false,
+) {
   proved require change is :unread | :maybe_left
   claim @room.places.size == old @room.places.size
 
@@ -134,7 +140,7 @@ pub fn Doorkeeper.lose_sight(edit self, change: Change, members: [Int], sentence
   // Nobody whom an underlined sentence names is still known to be in the room with a vote.
   claim every member in members { @room.places[member].whereabouts != :inside }
 
-  named_in = if change == :unread { some(sentence) } else { none }
+  named_in = if is_by_name { some(sentence) } else { none }
   for member in members {
     before = copy @room.places[member]
     earlier = copy @lapses.get(member)

@@ -7,13 +7,13 @@ import ../reading/clock { is_result, movement_times, result_times }
 import ../reading/lexicon { Lexicon }
 import ../reading/marking { with_stock_names }
 import ../reading/name_lists { join_name_lists }
-import ../reading/pieces { Clause, Piece, Who, sure_members }
+import ../reading/pieces { Clause, Piece, Who, members_among, party_members, sure_members }
 import ../reading/promises { is_modal }
 import ../reading/reading { Passage, Reading, read_sentence }
 import ../reading/scope { is_for_one_vote, reaches_other_votes }
 import ../reading/statements { VoteFact }
 import ../reading/subjects { Subject }
-import ../reading/unread { may_be_entry, unread_members }
+import ../reading/unread { may_be_entry, unread_people }
 import ../text/corrections { Correction, Meaning, meanings_by_number }
 import ../text/phrases { Phrasebook }
 import ../text/roster { Member }
@@ -563,7 +563,9 @@ fn Clerk.note_vote(edit self, question: Int, fact: VoteFact, sentence: Int) {
   // A recusal may come long before the vote.
   if fact is not :named(:no_vote, _) { record.note_maybe_away(@doorkeeper.maybe_away()) }
 
-  voters = voters_in(fact)
+  people = voters_in(fact)
+  voters =
+    sure_members(people) + party_members(people).filter(member => not record.maybe_away.has(member))
   taken_in = if record.is_counted() { record.taken?.sentence else sentence } else { sentence }
   @doorkeeper.hear_voters(voters, taken_in, sentence)
   backdate(edit record, :voted, voters, sentence)
@@ -576,10 +578,10 @@ fn Clerk.note_vote(edit self, question: Int, fact: VoteFact, sentence: Int) {
 }
 
 // Whoever did not vote may not have been there.
-fn voters_in(fact: VoteFact) -> List<Int> {
+fn voters_in(fact: VoteFact) -> List<Who> {
   match fact {
     :named(choice, subject) | :dissent(:named(choice, subject))
-      if choice != :no_vote and subject.footing != :unclear => sure_members(subject.people)
+      if choice != :no_vote and subject.footing != :unclear => subject.people
     else => []
   }
 }
@@ -587,10 +589,12 @@ fn voters_in(fact: VoteFact) -> List<Int> {
 // An underlined sentence also covers a vote in the sentence before it. If it may be the rest of
 // that vote's list, so may the next.
 fn Clerk.note_unread(edit self, reading: Reading) {
-  (members, sentence) = (unread_members(reading), reading.sentence.number)
+  (people, sentence) = (unread_people(reading), reading.sentence.number)
+  members = members_among(people) + party_members(people)
   if members.is_empty() { return }
 
-  @doorkeeper.lose_sight(:unread, members, sentence)
+  @doorkeeper.lose_sight(:unread, members_among(people), sentence, is_by_name: true)
+  @doorkeeper.lose_sight(:unread, party_members(people), sentence)
   described = @teller.described_in(sentence - 1)
   for question, edit record in @teller.records {
     if described == question or record.sentences.has(sentence - 1) {

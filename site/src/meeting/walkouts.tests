@@ -64,7 +64,8 @@ test "a party is underlined and doubted on the same terms as its members" {
 }
 
 test "any part of a party leaves all of it in doubt" {
-  business = "Then {each(parts)} slipped away. {unanimous}"
+  part = each(parts)
+  business = "{each("Then {part}", part[..1].upper_ascii() + part[1..])} slipped away. {unanimous}"
   (ballots, _, underlined) = marked(party_meeting(business))
   expect (business, ballots.ends_with("??"), underlined) == (business, true, [3])
 }
@@ -78,6 +79,7 @@ test "a party that only describes a member leaves the rest of it alone" {
     "Wu, Hill Towns,",
     "Wu - Hill Towns -",
     "Wu of Hill Towns",
+    "Wu, a Hill Towns member,",
     "Wu, leader of the Hill Towns caucus,",
   )
   business = "Then {member} slipped away. {unanimous}"

@@ -7,19 +7,26 @@ import ./reading { Passage }
 import ./statements { Finding }
 import ./subjects { is_helping_word, looks_like_verb }
 
-// Returns those that are plainly said to vote for, vote against or abstain.
+// Returns those that are plainly said to vote for, vote against or abstain, or that say so
+// themselves.
 pub fn voting_parties(passages: [Passage]) -> List<Int> {
   var starts = Set<Int>()
   for passage in passages {
     for at, piece in passage.clause.pieces[..passage.quoted_at] {
       if piece.party() is not none
-          and passage.findings.any(finding => gives_vote(passage, finding, at)) {
+          and passage.findings.any(
+            finding => gives_vote(passage, finding, at) or is_own_word(finding, piece)
+          ) {
         _ = starts.add(piece.start)
       }
     }
   }
 
   starts.keys()
+}
+
+fn is_own_word(finding: Finding, speaker: Piece) -> Bool {
+  finding.statement is :hearsay(_, people) and speaker.kind is :name(who) and people.has(who)
 }
 
 fn gives_vote(passage: Passage, finding: Finding, at: Int) -> Bool {
@@ -59,6 +66,19 @@ pub fn whole_parties(sentence: Clause) -> List<Int> {
         and not has_exception(sentence, at) {
       starts.push(piece.start)
     }
+  }
+
+  starts
+}
+
+// Returns those that are named at all, in whole or in part, unless that's to describe a member.
+pub fn named_parties(sentence: Clause) -> List<Int> {
+  var starts = List<Int>()
+  for at, piece in sentence.pieces {
+    is_description = sentence.at(at - 2).names_a_member()
+      and sentence.at(at + 1).key != "and"
+      and describes_a_member(sentence, at)
+    if piece.party() is not none and not is_description { starts.push(piece.start) }
   }
 
   starts

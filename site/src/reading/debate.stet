@@ -1,6 +1,7 @@
 // Finds debate, and the everyday business of a meeting, which say nothing of where a member is. Its
 // words are in no list, so that they also reach a volunteer who has saved their own.
 import ./committees { is_article, is_council, is_preposition }
+import ./marking { is_party_office }
 import ./occasions { is_clock_time }
 import ./pieces { Clause, Piece }
 import ./promises { find_promises, is_modal }
@@ -10,7 +11,7 @@ import ./subjects { is_helping_word, looks_like_verb }
 pub fn is_only_debate(clause: Clause) -> Bool {
   if lists_backers(clause) { return true }
   has_debater(clause) and not has_other_deed(clause) and every at, piece in clause.pieces {
-    not piece.names_a_member() or has_part_in_debate(clause, at)
+    not piece.names_a_member_or_party() or has_part_in_debate(clause, at)
   }
 }
 
@@ -102,7 +103,7 @@ fn speaks(clause: Clause, name: Int) -> Bool {
   verb = clause.skip(
     name,
     1,
-    piece => is_in_list(piece) or is_adverb(piece) or piece.is_group or piece.key == "of",
+    piece => is_in_list(piece) or is_adverb(piece) or piece.is_group or piece.key == "of" or is_party_office(piece.key),
   )
   is_debating(clause, verb)
 }

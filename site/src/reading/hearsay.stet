@@ -56,13 +56,14 @@ fn voters_at(quoted: Clause, at: Int, speakers: [Who]) -> List<Who> {
   // "Wu asked to abstain" is about Wu, but "Wu argued that abstentions count" is not.
   subject = found else return if quoted.at(at).key == "abstentions" { [] } else { speakers }
   is_own = quoted.pieces[..at].last_where(piece => piece.is_name()) is some(name)
-    and name.key is "he" | "she"
+    and (name.key is "he" | "she" or (name.key == "they" and speakers is [:party(_)]))
   if is_own and not speakers.is_empty() { speakers } else { subject.people }
 }
 
 pub fn speakers_in(clause: Clause) -> List<Who> {
   verb = clause.pieces.find_where(piece => piece.cue() == :speech) else return []
-  find_subject(clause, verb)?.people else []
+  found = find_subject(clause, verb)
+  found?.people else if is_about_a_group(clause, verb, found) { [:someone] } else { [] }
 }
 
 // Returns none unless the sentence reports speech, or opens with "he" or "she" and may go on with

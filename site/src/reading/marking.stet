@@ -54,7 +54,7 @@ pub fn mark_pieces(
       continue
     }
 
-    Found { kind, end } = marker.with_description(marker.piece_at(name))
+    Found { kind, end } = marker.with_description(marker.before_party(name, may_be_party))
     key = if kind is :name(:member(_) | :one_of(_)) {
       (keys_of(tokens[name..marker.after_titles(name)]) + [any_name]).join(" ")
     } else {
@@ -155,6 +155,20 @@ fn Marker.party_at(self, at: Int) -> (Piece, Int)? {
   )
 }
 
+// The capitals of "Some Hill Towns members" would otherwise be one name.
+fn Marker.before_party(self, at: Int, may_be_party: fn(Int) -> Bool) -> Found {
+  found = @piece_at(at)
+  if found.kind is not :proper | :name(:stranger(_)) { return found }
+
+  for end in at + 1..found.end {
+    if may_be_party(@tokens[end].start) and @party_at(end) is not none {
+      return Found { kind: :proper, end }
+    }
+  }
+
+  found
+}
+
 // A member's party is a part of their piece, so that a list goes on past it. Returns the place of
 // the name in "independent Councilor Huang" or "Hill Towns caucus leader Wu", or else `at`.
 fn Marker.after_description(self, at: Int) -> Int {
@@ -170,17 +184,20 @@ fn Marker.after_description(self, at: Int) -> Int {
   at
 }
 
-// Takes in the rest of "Wu of Hill Towns" or "Wu, leader of the Hill Towns caucus".
+// Takes in the rest of "Wu of Hill Towns", "Wu, leader of the Hill Towns caucus" or "Wu, a Hill
+// Towns member".
 fn Marker.with_description(self, take found: Found) -> Found {
   if found.kind is not :name(:member(_) | :one_of(_)) { return found }
 
   var link = if @key(found.end) == "," { found.end + 1 } else { found.end }
-  while @key(link) is "the" | "a" | "member" or is_party_office(@key(link)) { link += 1 }
-  if @key(link) is not "of" | "from" { return found }
+  while @key(link) is "the" | "a" | "an" | "member" or is_party_office(@key(link)) { link += 1 }
+  is_one_of_them = @key(link - 1) is "a" | "an" and @key(link - 2) == ","
+  if @key(link) is not "of" | "from" and not is_one_of_them { return found }
 
-  (party, noun) = @affiliation_at(link + 1) else return found
+  (party, noun) = @affiliation_at(if is_one_of_them { link } else { link + 1 }) else return found
   var end = noun
   while @key(end) is "caucus" | "party" | "bloc" { end += 1 }
+  if is_one_of_them and @key(end) is "member" | "councilor" | "councillor" { end += 1 }
   if not may_belong(found.kind, party) or @capitalized_end(end) > end { return found }
   Found { ..found, end }
 }

@@ -4,7 +4,7 @@ import ../text/cues { Cue }
 import ../text/parties { Party }
 
 // `one_of` is a name that several members share, and `someone` is a word such as "she". A
-// `party` is only ever read as a voter.
+// `party` is only ever read as a voter, or as the subject of an underlined sentence.
 pub type Who =
   | member(Int)
   | one_of(List<Int>)
@@ -27,6 +27,10 @@ pub fn members_among(people: [Who]) -> List<Int> {
   }
 
   named
+}
+
+pub fn party_members(people: [Who]) -> List<Int> {
+  people.flat_map(who => if who is :party(party) { party.members } else { [] })
 }
 
 // Counts with no word to say which is which, as in "nine to two" or "9-2-1".
@@ -66,6 +70,7 @@ pub fn Piece.count(self) -> u16? {
 
 pub fn Piece.is_name(self) -> Bool { @kind is :name(_) }
 pub fn Piece.names_a_member(self) -> Bool { @kind is :name(:member(_) | :one_of(_)) }
+pub fn Piece.names_a_member_or_party(self) -> Bool { @names_a_member() or @party() is not none }
 pub fn Piece.is_question(self) -> Bool { @kind is :cue(:motion | :amendment) }
 pub fn Piece.is_outcome(self) -> Bool { @kind is :cue(:passed | :failed | :withdrawn) }
 pub fn Piece.is_tally(self) -> Bool { @kind is :score(_) | :cue(:unanimous) }

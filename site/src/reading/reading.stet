@@ -5,7 +5,7 @@ import ../meeting/agenda { Reference }
 import ./announcements { Announcement, find_announcement, take_as_stated }
 import ./attendance { read_attendance }
 import ./business { read_proposal, read_reference, wording }
-import ./caucuses { voting_parties, whole_parties }
+import ./caucuses { named_parties, voting_parties, whole_parties }
 import ./clauses { split_clauses, take_asides, take_quoted, take_talk }
 import ./committees { mark_committee_votes }
 import ./dropped { flag_dropped }
@@ -19,6 +19,7 @@ import ./scope { mark_other_votes }
 import ./statements { Finding, Statement }
 import ./subjects { colon_after }
 import ./unexplained { leavers, unexplained_companions, unexplained_exceptions, unexplained_names }
+import ./unread { may_cast_doubt }
 import ./voting { is_surely_a_vote, mark_dissents, read_voting }
 
 // A clause, and what was found in it, in the order in which that takes effect. Its pieces from
@@ -33,9 +34,11 @@ pub data Passage {
 }
 
 // `sentence` is always as it was pasted. If it has a `correction`, the rest was read from that.
+// If it names a party and may be underlined, `with_parties` has its clauses with that as a name.
 pub data Reading {
   sentence: Sentence,
   passages: List<Passage>,
+  with_parties: List<Clause> = [],
   announcement: Announcement?,
   correction: Meaning? = none,
 }
@@ -63,8 +66,8 @@ pub fn Passage.is_roll(self, finding: Finding) -> Bool {
 }
 
 // An announcement is only talk, unless `is_from_chair` says otherwise. Each party is tried as a
-// name, and goes back to being words unless that gives all of it a vote. The `next` sentence
-// only matters to a party's name that ends a line.
+// name, and goes back to being words unless that gives all of it a vote or a promise. The `next`
+// sentence only matters to a party's name that ends a line.
 pub fn read_sentence(
   take sentence: Sentence,
   lexicon: Lexicon,
@@ -75,6 +78,7 @@ pub fn read_sentence(
 
   var pieces = mark_pieces(sentence.text, lexicon, may_be_party: _ => true)
   var voters = whole_parties(Clause { pieces })
+  named = named_parties(Clause { pieces })
   if pieces.last() is some(last)
       and last.party() is some(party)
       and picks_from(party, next, lexicon) {
@@ -86,10 +90,20 @@ pub fn read_sentence(
       pieces = mark_pieces(sentence.text, lexicon, may_be_party: start => voters.has(start))
     }
 
-    reading = read_pieces(sentence, pieces, is_from_chair)
+    var reading = read_pieces(sentence, pieces, is_from_chair)
     confirmed = voting_parties(reading.passages)
-    if confirmed.size == voters.size { return reading }
-    voters = confirmed
+    if confirmed.size < voters.size {
+      voters = confirmed
+      continue
+    }
+
+    if not named.is_empty() and may_cast_doubt(reading) {
+      marked = mark_pieces(sentence.text, lexicon, may_be_party: start => named.has(start))
+      reading.with_parties =
+        read_pieces(sentence, marked, is_from_chair).passages.map(passage => passage.clause)
+    }
+
+    return reading
   }
 }
 

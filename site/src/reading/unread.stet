@@ -1,33 +1,48 @@
-// Finds the sentences that the page underlines: those that name a member and gave the reader
-// nothing. They may hide a departure or a vote.
+// Finds the sentences that the page underlines: those that name a member or a party, and gave the
+// reader nothing. They may hide a departure or a vote.
 import ../text/sentences { has_final_stop }
 import ./debate { is_only_debate, is_reply_and_deed }
-import ./pieces { Clause, members_among }
+import ./pieces { Clause, Who }
 import ./reading { Reading, people_in }
 import ./subjects { is_helping_word, looks_like_verb }
 
 pub fn may_be_missed(reading: Reading) -> Bool {
-  if reading.passages.any(passage => not passage.findings.is_empty()) { return false }
+  if not gave_nothing(reading) { return false }
 
-  sentence = Clause { pieces: reading.passages.flat_map(passage => passage.clause.pieces) }
-  sentence.pieces.any(piece => piece.names_a_member())
+  clauses = clauses_of(reading)
+  sentence = Clause { pieces: clauses.flat_map(clause => clause.pieces) }
+  sentence.pieces.any(piece => piece.names_a_member_or_party())
     and not is_passed_over(sentence)
-    and not reading.passages.all(
-      passage => is_only_debate(passage.clause) or gives_a_party(passage.clause)
-    )
+    and not clauses.all(clause => is_only_debate(clause) or gives_a_party(clause))
 }
 
-// Returns the members whom an underlined sentence names, with all who share a name that's in it.
-// The Wu of "Wu was ill, and all other members were present" is as little known.
-pub fn unread_members(reading: Reading) -> List<Int> {
-  statements = reading.statements()
-  is_of_others = statements.any(statement => statement is :attendance(:others_present, _))
-  if not is_of_others and not may_be_missed(reading) { return [] }
+// Returns those whom an underlined sentence names. The Wu of "Wu was ill, and all other members
+// were present" is as little known.
+pub fn unread_people(reading: Reading) -> List<Who> {
+  if not is_of_others(reading) and not may_be_missed(reading) { return [] }
 
-  explained = statements.flat_map(people_in)
-  named =
-    reading.passages.flat_map(passage => passage.clause.pieces.filter_map(piece => piece.who()))
-  members_among(named.filter(who => not explained.has(who)))
+  explained = reading.statements().flat_map(people_in)
+  clauses_of(reading)
+    .flat_map(clause => clause.pieces.filter_map(piece => piece.who()))
+    .filter(who => not explained.has(who))
+}
+
+pub fn may_cast_doubt(reading: Reading) -> Bool { gave_nothing(reading) or is_of_others(reading) }
+
+fn gave_nothing(reading: Reading) -> Bool {
+  reading.passages.all(passage => passage.findings.is_empty())
+}
+
+fn is_of_others(reading: Reading) -> Bool {
+  reading.statements().any(statement => statement is :attendance(:others_present, _))
+}
+
+fn clauses_of(reading: Reading) -> List<Clause> {
+  if reading.with_parties.is_empty() {
+    reading.passages.map(passage => passage.clause)
+  } else {
+    reading.with_parties
+  }
 }
 
 // Whether this may be a stray entry of a list, since it has no verb or no full stop.

@@ -40,7 +40,7 @@ view Missed() {
   if missed.is_empty() { return }
   <h2>"Worth a second look"</h2>
   <p class="muted">
-    "These sentences name a member, but nothing was taken from them, so that member is no longer known to be in the room. Mark a harmless one as meaning nothing, or click it in the minutes to correct it or teach its phrase."
+    "These sentences name a member or a party, but nothing was taken from them, so whoever they name is no longer known to be in the room. Mark a harmless one as meaning nothing, or click it in the minutes to correct it or teach its phrase."
   </p>
   for reading in missed key reading.sentence.number {
     number = reading.sentence.number
