@@ -30,6 +30,10 @@ The reader goes by phrases and a few rules of word order, and doesn't understand
   - A line lists a motion's proposers, sponsors, co-sponsors, co-signers or seconders after a colon. The names may be on lines of their own.
   - A deed after "criticized … for" is underlined, whoever did it, as in "for walking out" or "for her early exit". "For the delay" is debate.
   - What a member says in debate of who is there, as in "Lin inquired whether Wu was present", is hearsay. It places nobody, and a member whom it would move is flagged.
+- **What a member says in debate gives no vote and no result,** and a vote that's spoken of there is a hint, as after "said". A remark follows a verb of debate, "saying", "according to Lin", or any other verb of a member's with "that", as in "Lin claimed that". "Seconded", "presented", "put" and "called for a vote" open none, and nor do "announced", "declared", "confirmed", "reported" or "ruled".
+  - A topic, as in "criticized the plan", ends at the next comma or "and", unless "which" or "who" goes on with it. "Spoke for the motion, which passed 4-1" is still a result, and "which failed to cover students" is none.
+  - After "that", or once it tells of a vote or a result, a remark runs to a semicolon or the end of the sentence. So the result is lost in "Lin pointed out that fares were high, and the motion passed", and the motion is noted as having none. It's kept in "After Lin pointed out that fares were high, the motion passed".
+  - A remark ends where the speaker does something else, as in "and voted against it". That vote is flagged if it may be another member's, as in "Lin said that Wu objected and voted against".
 - **"Unanimously" is a tally.** It means that everyone known to be in the room voted alike, apart from those named as abstaining or not voting. "Without objection" counts nobody. If your council uses the word loosely, add it to "No vote was counted" under Phrases.
   - It's no tally in "almost unanimously", "did not pass unanimously" or "for lack of a unanimous vote". Beside a count, it only says that nobody was on the other side, but "with no abstentions" or "with none opposed" takes nothing from it.
   - A member who is named in its sentence and given nothing, as in "In Wu's absence", is flagged. A mover or a seconder isn't.
@@ -40,7 +44,7 @@ The reader goes by phrases and a few rules of word order, and doesn't understand
 - **A sentence is read alike whichever member it names,** in full or by a family name that's theirs alone. The length of a name doesn't decide whether a line is taken for wrapped text.
 - **A few words are known without being listed under Phrases,** unless you give them another meaning there. They include the words of debate and of standing aside. "One absence" is "one member absent", a blank ballot is someone not voting, and "Chief Whip Wu" is the member. A group's boycott is its walkout, and also holds back a vote in the sentence before. One member's boycott is only underlined.
 - **A tally may follow what was approved,** as in "approved the budget 3-2". There's none in "approved Article 3-2" or "for 2-3 years".
-- **A result that the chair "said" or "noted" is a result.** The chair is the member who last took the chair, or else "the Speaker" or "the Chair". From anyone else it's talk, and so is the chair's mention of a vote that's over.
+- **A result that the chair "said", "noted", "stated" or "pointed out" is a result.** The chair is the member who last took the chair, or else "the Speaker" or "the Chair". From anyone else it's talk, and so is the chair's mention of a vote that's over.
 - **A count is the part, and not the whole,** in "four of the five members". "At least three" is no count.
 - **Adopting the agenda or the minutes is a question of its own,** whether or not it's moved. It leaves the motion on the floor undecided, unless that motion's title names them.
 - **"Agreed to" passes a motion only if that's what was agreed to.** A vote to postpone or refer it is a procedural question of its own.

@@ -435,6 +435,7 @@ fn Clerk.follow(edit self, reading: Reading, passage: Passage) {
         hints_about(people, choice, number),
         @is_promised_for_later(passage.clause, finding.at),
       )
+      :remark => {}
       :other_votes(choice, people) => @teller.general += hints_about(people, choice, number)
       :vote(stated) => {
         fact = if is_committees { doubt_for_council(stated) else continue } else { stated }

@@ -44,6 +44,10 @@ const reports: List<Text> = [
   "Councilors Lin and Chen commented that @",
   "The Harbor Alliance caucus pointed out that @",
   "She pointed out that @",
+  "It was pointed out by Councilor Lin that @",
+  "As Councilor Lin pointed out, @",
+  "According to Councilor Lin, @",
+  "Councilor Lin, the mover, stated that @",
 ]
 
 const claims: List<Text> = [
@@ -122,6 +126,8 @@ test "what the minutes say in their own voice is still read" {
     "After Councilor Lin pointed out that fares were high, @.",
     "Councilor Lin pointed out that fares were high; @.",
     "As Councilor Lin suggested, @.",
+    "Speaker Lin called for a roll call: @.",
+    "Councilor Lin suggested a trial, which was approved 4-1, with Wu opposed.",
     "Speaker Lin put it to a vote, and @.",
     "Speaker Lin {each("pointed out", "stated", "announced")} that @.",
     "Councilor Lin presided. Councilor Lin stated that @.",

@@ -5,6 +5,7 @@ import ./business { read_reference }
 import ./committees { is_council }
 import ./occasions { is_clock_time }
 import ./pieces { Clause, Piece }
+import ./remarks { states_that }
 import ./statements { Statement }
 import ./subjects { is_helping_word }
 import ./voting { read_voting }
@@ -26,10 +27,8 @@ pub fn Announcement.is_by_chair(self, chair: Int?) -> Bool {
 }
 
 pub fn find_announcement(clause: Clause) -> Announcement? {
-  verb = try clause.pieces.find_where(piece => piece.cue() == :speech)
-  if clause.at(verb).key is not "said" | "noted" { return none }
-
-  start = clause.skip(verb, 1, piece => piece.key == "that" or piece.kind == :mark)
+  verb = try announcing_verb(clause)
+  start = clause.skip(verb, 1, piece => piece.key is "out" | "that" or piece.kind == :mark)
   words = Clause { pieces: clause.pieces[start..] }
   if not is_plainly_put(words) { return none }
 
@@ -48,9 +47,20 @@ pub fn find_announcement(clause: Clause) -> Announcement? {
   }
 }
 
+// Finds "said", "noted", "stated that" or "pointed out that".
+fn announcing_verb(clause: Clause) -> Int? {
+  for at, piece in clause.pieces {
+    if piece.cue() == :speech { return if piece.key is "said" | "noted" { at } else { none } }
+    is_stated = clause.at(clause.skip(at, 1, other => other.key == "out")).key == "that"
+    if is_stated and piece.kind == :word and (piece.key is "pointed" | "commented" or states_that(clause, at)) { return at }
+  }
+
+  none
+}
+
 // The words that follow are then read as they are after "announced", which quotes nothing.
 pub fn take_as_stated(edit clause: Clause) {
-  verb = clause.pieces.find_where(piece => piece.cue() == :speech) else return
+  verb = announcing_verb(clause) else return
   (clause.pieces[verb].kind, clause.pieces[verb].key) = (:word, "announced")
 
   // The comma of "The Speaker, Lin, said" would leave Lin unexplained.

@@ -4,6 +4,7 @@ import ./papers { papers_in }
 import ./pieces { Clause, Piece }
 import ./reasons { is_entry, label_before }
 
+// A result in a remark, as `pieces` have them marked, opens no new clause after it.
 pub fn split_clauses(pieces: [Piece]) -> List<Clause> {
   sentence = Clause { pieces }
   var clauses = List<Clause>(), start = 0
@@ -40,8 +41,9 @@ fn starts_new_clause(sentence: Clause, start: Int, at: Int) -> Bool {
         piece => piece.is_question() or piece.key is "it" | "which"
       )
       sentence.pieces[start..at].any(
-        piece => piece.cue() == :moved
-          or (piece.is_outcome() and (has_subject or not piece.is_committees))
+        piece => (piece.voice != :remark or sentence.at(at).voice != :remark)
+          and (piece.cue() == :moved
+            or (piece.is_outcome() and (has_subject or not piece.is_committees)))
       )
     }
     else => false
@@ -52,7 +54,7 @@ fn starts_new_clause(sentence: Clause, start: Int, at: Int) -> Bool {
 fn has_paper_after_result(sentence: Clause, start: Int, joint: Int) -> Bool {
   opening = Clause { pieces: sentence.pieces[joint + 1..].first_items(3) }
   not papers_in(opening).is_empty()
-    and sentence.pieces[start..joint].any(piece => piece.is_outcome())
+    and sentence.pieces[start..joint].any(piece => piece.is_outcome() and piece.voice != :remark)
     and sentence.pieces[joint..].any(piece => piece.is_outcome())
 }
 
@@ -96,7 +98,7 @@ pub fn take_quoted(edit clause: Clause, start: Int) -> Clause {
   quoted
 }
 
-fn resumes_action(clause: Clause, at: Int) -> Bool {
+pub fn resumes_action(clause: Clause, at: Int) -> Bool {
   next = clause.at(clause.skip(at, 1, piece => piece.key == "then"))
   is_action =
     next.key == "voted" or next.cue() is some(:left | :moved | :abstain | :no_vote | :withdrawn)

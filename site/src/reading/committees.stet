@@ -32,7 +32,7 @@ fn only_names_a_question(piece: Piece) -> Bool {
 }
 
 // A panel or a commission counts as one, but a commissioner doesn't.
-fn is_committee(piece: Piece) -> Bool {
+pub fn is_committee(piece: Piece) -> Bool {
   if piece.key.contains("committee") { return true }
   for word in piece.key.split(' ') {
     if word is "panel" | "panels" | "commission" | "commissions" { return true }

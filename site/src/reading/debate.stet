@@ -60,6 +60,18 @@ fn is_debating(clause: Clause, at: Int) -> Bool {
   }
 }
 
+// Whether this verb of debate has a topic. What's seconded, presented or put is the business itself.
+pub fn is_speaking(clause: Clause, at: Int) -> Bool {
+  word = clause.at(at).key
+  is_debating(clause, at)
+    and word is not "seconded" | "presented" | "put"
+    and (word != "called" or (clause.at(at + 1).key == "for" and not calls_for_vote(clause, at)))
+}
+
+fn calls_for_vote(clause: Clause, verb: Int) -> Bool {
+  clause.pieces[verb..].first_items(5).any(piece => piece.is_vote_word() or piece.key is "roll" | "rollcall")
+}
+
 // A member may be called to order too, and that's no debate.
 fn calls_to_order(clause: Clause, verb: Int) -> Bool {
   link = clause.skip(verb, 1, piece => piece.key != "to" and not piece.is_name())
@@ -207,7 +219,7 @@ pub fn is_reply_and_deed(clause: Clause, verb: Int) -> Bool {
     and has_other_deed(clause)
 }
 
-fn opens_remark(piece: Piece) -> Bool { piece.key is "that" | "whether" | "if" | "why" }
+pub fn opens_remark(piece: Piece) -> Bool { piece.key is "that" | "whether" | "if" | "why" }
 
 // Whether this phrase is a part of what was said in debate, as in "inquired whether Wu was present"
 // and "criticized the absence of Wu".

@@ -17,8 +17,8 @@ pub fn flag_dropped(edit passages: List<Passage>, pieces: [Piece]) {
   )
   if not pieces.any(piece => is_unexplained(piece, explained)) { return }
 
-  quoted = passages.flat_map(passage => passage.clause.pieces[passage.quoted_at..].list())
-  sentence = Clause { pieces: pieces.filter(piece => not piece.is_committees and not quoted.has(piece)) }
+  quoted = passages.flat_map(passage => passage.clause.pieces[passage.quoted_at..].map(piece => piece.start))
+  sentence = Clause { pieces: pieces.filter(piece => not piece.is_committees and not quoted.has(piece.start)) }
   for edit passage in passages {
     for at in 0..passage.quoted_at {
       if not has_list(passage, at) { continue }
@@ -52,7 +52,7 @@ fn has_list(passage: Passage, at: Int) -> Bool {
       and people_in(finding.statement).any(who => who != :outsider)
   )
   may_open_one = piece.cue() is some(:absent | :left) or (piece.choice() is not none and piece.key != "for")
-  is_of_members or (may_open_one and opens_list(passage.clause, at))
+  is_of_members or (may_open_one and piece.voice != :remark and opens_list(passage.clause, at))
 }
 
 // Finds "Absent:", "in the absence of", "voting against were" and "opposed by".

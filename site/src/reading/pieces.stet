@@ -39,6 +39,9 @@ pub data Score { first: u16, second: u16, third: u16? = none }
 // `proper` is for capitalized words that don't look like anyone's name.
 pub type Kind = name(Who) | cue(Cue) | count(u16) | score(Score) | proper | word | mark
 
+// Whose words a piece is: the minutes' own, a part of what someone said, or perhaps either.
+pub type Voice = minutes | remark | either
+
 // A member's `key` has their titles, and a party's has the words around it, but not the name.
 // `start` and `end` are bytes of the sentence. `is_group` is for a caucus, a party or the
 // opposition, and `is_committees` says that the piece tells of a committee's vote, and not the
@@ -50,6 +53,7 @@ pub data Piece {
   end: Int,
   is_group: Bool = false,
   is_committees: Bool = false,
+  voice: Voice = :minutes,
 }
 
 pub fn Piece.cue(self) -> Cue? {
@@ -111,6 +115,23 @@ pub fn Clause.without_committee(self) -> Clause? {
       piece
     }),
   }
+}
+
+// Returns the clause without a committee's vote, and with plain words for any vote, result or move
+// that's only spoken of. It's none if that changes nothing.
+pub fn Clause.as_record(self) -> Clause? {
+  councils = @without_committee()
+  if not @pieces.any(is_only_spoken_of) { return councils }
+  Clause {
+    pieces: (councils else self).pieces.map(
+      piece => if is_only_spoken_of(piece) { Piece { ..piece, kind: :word } } else { piece }
+    ),
+  }
+}
+
+fn is_only_spoken_of(piece: Piece) -> Bool {
+  piece.voice == :remark
+    and (piece.kind is :score(_) | :cue(:moved) or piece.cue()?.topic is some(:outcome | :voting))
 }
 
 // Returns the clause with each party as a group of people who aren't named, if it has any.

@@ -9,12 +9,13 @@ import ./caucuses { named_parties, voting_parties, whole_parties }
 import ./clauses { split_clauses, take_asides, take_quoted, take_talk }
 import ./committees { mark_committee_votes }
 import ./dropped { flag_dropped }
-import ./hearsay { read_hearsay, read_promises, speakers_in, speakers_of_sentence }
+import ./hearsay { read_hearsay, read_promises, read_remarks, speakers_in, speakers_of_sentence }
 import ./lexicon { Lexicon }
 import ./marking { mark_pieces }
 import ./name_lists { picks_from }
 import ./occasions { has_limit }
 import ./pieces { Clause, Piece, Who }
+import ./remarks { mark_remarks }
 import ./scope { mark_other_votes }
 import ./statements { Finding, Statement }
 import ./subjects { colon_after }
@@ -113,7 +114,7 @@ fn read_pieces(take sentence: Sentence, take marked: List<Piece>, is_from_chair:
   var passages = List<Passage>(), gone = List<Who>(), announcement: Announcement? = none
   pieces = mark_committee_votes(marked)
   promisers = speakers_of_sentence(Clause { pieces })
-  for whole in split_clauses(pieces) {
+  for whole in clauses_with_remarks(pieces, is_from_chair) {
     var clause = whole
     asides = take_asides(edit clause)
     if announcement is none {
@@ -135,6 +136,17 @@ fn read_pieces(take sentence: Sentence, take marked: List<Piece>, is_from_chair:
   Reading { sentence, passages, announcement }
 }
 
+// The chair's announcement is no remark. Any other ends with its clause.
+fn clauses_with_remarks(pieces: [Piece], is_from_chair: Bool) -> List<Clause> {
+  if is_from_chair { return split_clauses(pieces) }
+
+  var clauses = split_clauses(mark_remarks(Clause { pieces }).pieces)
+  if clauses.size == 1 { return clauses }
+  clauses.map(clause => mark_remarks(Clause {
+    pieces: clause.pieces.map(piece => Piece { ..piece, voice: :minutes }),
+  }))
+}
+
 // `gone` are those who left in the sentence's earlier clauses, and `is_sequel` says that one of
 // those had a unanimous vote. `promisers` are the speakers of a sentence that reports speech, in
 // which a promise may stand outside the words that follow "said".
@@ -149,12 +161,12 @@ fn read_clause(
   talk = take_talk(edit clause)
   speakers = speakers_in(clause)
   var findings = List<Finding>(), proposed_words = Clause { pieces: [] }
-  if read_proposal(text, clause.without_committee() else clause) is some(proposed) {
+  if read_proposal(text, clause.as_record() else clause) is some(proposed) {
     proposed_words = take_quoted(edit clause, proposed.wording_at)
     findings.push(Finding { statement: :proposed(proposed.proposal), at: proposed.at })
   }
 
-  blanked = clause.without_committee()
+  blanked = clause.as_record()
   councils = blanked else clause
   findings += read_attendance(clause, :narrative) + read_voting(councils) + committee_vote(clause)
   findings += unexplained_companions(clause, findings, gone)
@@ -165,6 +177,7 @@ fn read_clause(
   (reference, is_vote) = (read_reference(councils), is_surely_a_vote(councils, findings))
 
   quoted_at = clause.pieces.size
+  findings += read_remarks(clause.without_committee() else clause)
   if promisers is some(people) { findings += read_promises(clause, people) }
 
   // The first word of a title such as "Funds left over" is taken for a stranger's name.
@@ -191,8 +204,9 @@ fn put_back(edit clause: Clause, quoted: Clause, speakers: [Who]) -> List<Findin
 }
 
 fn read_aside(text: Str, take clause: Clause, is_on_roll: Bool) -> Passage {
-  var findings =
-    read_attendance(clause, :aside) + read_voting(clause.without_committee() else clause)
+  var findings = read_attendance(clause, :aside)
+    + read_voting(clause.as_record() else clause)
+    + read_remarks(clause)
 
   // This is "Wu (from 10:30)". Its "for" would otherwise be a Yes, in "(only for Motion 2)".
   if is_on_roll and has_limit(clause, 1) and clause.at(0).who() is some(who) {

@@ -30,6 +30,7 @@ pub type Statement =
   | hearsay(Choice, List<Who>)
   | other_votes(Choice, List<Who>)
   | committee_vote(has_tally: Bool)
+  | remark
 
 // `at` is the place in the clause of the phrase that gave the statement.
 pub data Finding { statement: Statement, at: Int }

@@ -183,7 +183,12 @@ fn choice_facts(clause: Clause, at: Int, choice: Choice) -> List<VoteFact> {
   found = find_subject(clause, at)
   if found is some(subject) and (count is none or subject.people != [:someone]) {
     var whole = with_companions(clause, at, subject)
-    if is_of_another_day(clause, at) or denies_a_side(clause, at) { whole.footing = :unclear }
+    if is_of_another_day(clause, at)
+        or denies_a_side(clause, at)
+        or clause.at(at).voice == :either {
+      whole.footing = :unclear
+    }
+
     facts.push(:named(choice, whole))
   }
 
@@ -252,8 +257,18 @@ fn outcome_at(clause: Clause, at: Int, has_tally: Bool) -> VoteFact? {
   }
 
   is_supposed = clause.pieces[..at].any(piece => piece.key is "if" | "unless" | "whether")
-  if is_supposed or is_qualified(clause, at) { return none }
+  if is_supposed or is_qualified(clause, at) or is_shortcoming(clause, at) { return none }
   if has_tally or is_said_of_a_question(clause, at) { fact } else { none }
+}
+
+// Tells "which failed to cover students" from "which failed to win a majority".
+fn is_shortcoming(clause: Clause, at: Int) -> Bool {
+  (clause.at(at - 1).key, clause.at(at).key, clause.at(at + 1).key) == ("which", "failed", "to")
+    and not clause.pieces[at..].any(
+      piece => piece.is_tally()
+        or piece.is_vote_word()
+        or piece.key is "pass" | "carry" | "majority" | "second" | "approval"
+    )
 }
 
 // Reads the last words of "voted 9-2 to approve" and of "voted 9-2 to postpone".

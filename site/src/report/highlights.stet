@@ -43,6 +43,6 @@ fn tone_of(statement: Statement) -> Tone {
     :vote(:named(:yes, _) | :counted(:yes, _)) => :yes
     :vote(:named(:no, _) | :counted(:no, _) | :dissent(_)) => :no
     :vote(_) => :tally
-    :hearsay(_, _) | :other_votes(_, _) => :doubtful
+    :hearsay(_, _) | :other_votes(_, _) | :remark => :doubtful
   }
 }

@@ -11,6 +11,7 @@ pub fn paraphrase(statement: Statement, members: [Member]) -> Text {
     :adjourned => "The meeting ends"
     :proposed(proposal) => "{proposal.kind.label}: {proposal.title}"
     :committee_vote(_) => "A committee’s vote, which isn’t the council’s"
+    :remark => "Only said in debate, so it’s no vote or result"
     :hearsay(choice, people) => "Only spoken of as {choice.phrase}: {list_people(people, members)}"
     :other_votes(choice, people) =>
       "In other votes, {choice.phrase}: {list_people(people, members)}"
