@@ -55,7 +55,7 @@ The reader goes by phrases and a few rules of word order, and doesn't understand
 - **A recusal from a motion** may cover its amendments, so a unanimous vote on one is flagged unless it accounts for that member.
 - **"Failed seven to four" is flagged** until you choose a reading under Phrases, since a motion that needs two thirds can fail with a majority.
 - **Too few names are a contradiction** in a list such as "Noes: …". That includes a unanimous vote whose "Ayes: …" leaves out someone in the room. In running text they're only a note.
-- **An absence that's written with a vote, or in the next sentence, counts for that vote,** unless it plainly begins later, as with "after the vote" or "for the rest of the meeting". If it's only hearsay, or its timing is unclear, it's flagged and nothing is deduced. Several such lines in a row all count. An absence from an earlier motion by its number, from "both votes", or after the adjournment is a hint on those votes. An absent member stays out until the minutes bring them back.
+- **An absence that's written with a vote, or in the next sentence, counts for that vote,** unless it plainly begins later, as with "after the vote" or "for the rest of the meeting". If it's only hearsay, or its timing is unclear, it's flagged and nothing is deduced. Several such lines in a row all count, and an empty one such as "Noes:", "Noes: -" or "Noes: N/A" is passed over. An absence from an earlier motion by its number, from "both votes", or after the adjournment is a hint on those votes. An absent member stays out until the minutes bring them back.
 - **"Absent for this vote" ends with that vote,** and so does "during the vote". "For this item" or "for Motion 2" ends with that motion's own vote. The member is then no longer known to be in the room, as after an underlined sentence. One who was already out stays out.
 - **A member who is both absent and present,** in one clause or on "Present:" directly under "Absent:", is flagged. So is a vote whose figures have an arrival or a departure between them.
 - **A later "All members were present" is a fresh roll call.** It ends the doubt from a group's walkout, an underlined sentence or an absence for one vote. A member who is recorded as absent by name stays absent, and one who is flagged by name stays flagged.

@@ -4,7 +4,7 @@ import ./flags { Severity }
 import ./party_votes { party_meeting }
 
 test "an absence under an empty line counts for the vote" {
-  lines = each("Noes:\nAbstain:", "Noes: -")
+  lines = each("Noes:\nAbstain:", "Noes: -", "Noes: (none)\nRecusals: None")
   expect graded(party_meeting("The motion passed unanimously.\n{lines}\nAbsent: Wu"))
     == ("yyyy-", [])
 }
@@ -16,7 +16,7 @@ const labels: List<Text> = [
   "Noes", "Abstain", "Abstentions", "Not voting", "Recusals", "Absent", "Excused", "Those against",
 ]
 
-const blanks: List<Text> = [":", ": -", ": —", ": N/A", ": (none)", ": ____", ":\n-", ":\n"]
+const blanks: List<Text> = [":", ": -", ": —", ": N/A", ": ____", ":\n-", ":\n"]
 
 // Each is a vote's first line, and then its others.
 const accounts: List<List<Text>> = [

@@ -6,7 +6,7 @@ import ../reading/business { read_reference }
 import ../reading/clock { is_result, movement_times, result_times }
 import ../reading/lexicon { Lexicon }
 import ../reading/marking { with_stock_names }
-import ../reading/name_lists { join_name_lists }
+import ../reading/name_lists { is_empty_list, join_name_lists }
 import ../reading/pieces { Clause, Piece, Who, members_among, party_members, sure_members }
 import ../reading/promises { is_modal }
 import ../reading/reading { Passage, Reading, read_sentence }
@@ -390,6 +390,8 @@ fn Clerk.surroundings(self, original: Reading, uncorrected: [Vote]) -> Surroundi
 }
 
 fn Clerk.take_down(edit self, reading: Reading) {
+  if is_empty_list(reading) { return @teller.pass_over(reading.sentence.number) }
+
   for passage in reading.passages { @follow(reading, passage) }
   @look_back(reading)
   @note_unread(reading)

@@ -45,6 +45,12 @@ pub fn Teller.stay_on(edit self, sentence: Int) {
   if edit @current is some(current) { current.sentence = sentence }
 }
 
+// Whatever vote was being described in the sentence before goes on past this one.
+pub fn Teller.pass_over(edit self, sentence: Int) {
+  if @described_in(sentence - 1) is not none { @stay_on(sentence) }
+  if edit @committee is some(vote) and vote.sentence == sentence - 1 { vote.sentence = sentence }
+}
+
 pub fn Teller.described_in(self, sentence: Int) -> Int? {
   if @current?.sentence == sentence { @current?.question } else { none }
 }

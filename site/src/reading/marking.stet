@@ -225,6 +225,10 @@ fn may_belong(kind: Kind, party: Party?) -> Bool {
 pub fn is_party_office(word: Str) -> Bool { word is "leader" | "whip" | "convener" }
 
 fn Marker.piece_at(self, at: Int) -> Found {
+  if @key(at) == "n" and (@key(at + 1), @key(at + 2)) == ("/", "a") {
+    return Found { kind: :mark, end: at + 3 }
+  }
+
   if (@quantified_at(at) else @score_at(at) else @known_at(at)) is some(found) { return found }
   if not @namesakes_at(at).is_empty() and @capitalized_at(at, has_title: false) is some(found) {
     return found

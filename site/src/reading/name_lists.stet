@@ -11,8 +11,9 @@ import ./exceptions { find_exceptions }
 import ./lexicon { Lexicon }
 import ./marking { mark_pieces }
 import ./pieces { Clause, Piece, members_among }
-import ./reading { read_sentence }
+import ./reading { Reading, read_sentence }
 import ./reasons { is_entry, label_before, reason_end }
+import ./subjects { is_helping_word, looks_like_verb }
 
 // A line without its bullet or its number.
 type Item { text: Text, has_bullet: Bool, pieces: List<Piece> }
@@ -76,6 +77,18 @@ pub fn picks_from(party: Party, line: Str, lexicon: Lexicon) -> Bool {
     and members_among([first]).any(member => party.members.has(member))
 }
 
+// Finds "Noes:" or "Abstain: -" with nobody after it.
+pub fn is_empty_list(reading: Reading) -> Bool {
+  [passage] = reading.passages else return false
+  pieces = passage.clause.pieces
+  colon = pieces.find_where(piece => piece.key == ":") else return false
+  passage.findings.is_empty()
+    and pieces[..colon].any(piece => is_roll_word(piece) or piece.key.starts_with("recusal"))
+    and pieces[colon..].all(piece => piece.kind is :mark | :count(0))
+}
+
+fn is_roll_word(piece: Piece) -> Bool { piece.cue()?.topic is some(:attendance | :voting) }
+
 // Finds a label such as "Noes:", which may have a count or the first names beside it.
 fn open_list(previous: Str, line: Str, lexicon: Lexicon, takes_parties: Bool) -> Joined? {
   colon = try tokenize(line).last_where(token => token.key == ":")
@@ -88,7 +101,7 @@ fn open_list(previous: Str, line: Str, lexicon: Lexicon, takes_parties: Bool) ->
 
   wrapped = if starts_in_lower_case(line) { previous } else { "" }
   label = Clause { pieces: mark_pieces("{wrapped} {line[..colon.end]}", lexicon) }
-  is_roll = label.pieces.any(piece => piece.cue()?.topic is some(:attendance | :voting))
+  is_roll = label.pieces.any(is_roll_word)
     or not find_exceptions(label).is_empty()
   if not is_roll and not lists_backers(label) { return none }
 
@@ -266,5 +279,9 @@ fn Joined.may_go_on(self, item: Item) -> Bool {
   has_own_verb = next.cue() is some(:speech | :moved)
     or next.key == "spoke"
     or (next.kind == :word and next.key.ends_with("ed") and next.key != "voted")
-  not has_own_verb and (@last.is_empty() or @last.ends_with(",") or next.key == ".")
+
+  // "Wu was absent" is no vote, even under an empty "Noes:".
+  is_other_news = @label is not (none | some(:absent))
+    and (next.cue() is not none or is_helping_word(next) or looks_like_verb(next.key))
+  not has_own_verb and not is_other_news and (@last.is_empty() or @last.ends_with(",") or next.key == ".")
 }
