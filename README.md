@@ -76,7 +76,7 @@ The reader goes by phrases and a few rules of word order, and doesn't understand
 - **A description or a reason drops nobody from a list** of absences, departures or votes. A member's own party is a part of their name, as in "independent Councilor Huang" or "Tsai, of Hill Towns". A note may be in round or square brackets, and a slash between names is a comma. After a label such as "Absent:" or "Noes:", each name may have a short reason, as in "Tsai, on sick leave; Wu, abroad".
   - Where a list can't be followed, as in "Tsai, a nurse, and Wu left", the member whom it lost is flagged. Under a label, that's any member who is given nothing and isn't debating or moving. In running text, it leaves out one who has a verb of their own, or is the object of another word.
   - Underlined lines with no verb or no full stop, one after another, all reach the vote above them, since they may be the rest of its list.
-- **A list with a name on each line reads as it would on one line,** and is shown and cited that way, without its bullets or numbers. It follows a colon, as in "Noes:", and ends at the first line that holds anything but names, or one name and its reason. A blank line or a note in brackets doesn't end it. Unknown capitalized words are flagged as a name that isn't on the roster, unless they look like a heading such as "New Business".
+- **A list with a name on each line reads as it would on one line,** and is shown and cited that way, without its bullets or numbers. It follows a colon, as in "Noes:", and ends at the first line that holds anything but names, or one name and its reason. A blank line or a note in brackets doesn't end it. After a blank line, a name with an office such as "Speaker" is a signature, which ends it and is underlined. That leaves out one with a bullet like the names above it, and the first name of a roll or of a double-spaced list. Unknown capitalized words are flagged as a name that isn't on the roster, unless they look like a heading such as "New Business".
 
 ## A party's vote
 

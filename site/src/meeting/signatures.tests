@@ -1,7 +1,7 @@
 // A signature under a list is no part of it.
 import ./five { marked }
 import ./name_lists { Layout, write_list }
-import ./party_votes { party_meeting }
+import ./party_votes { party_meeting, whole_meeting }
 
 test "the Speaker's signature doesn't vote" {
   noes = each("Noes: Tsai, Wu", "Noes:\nTsai\nWu")
@@ -57,3 +57,6 @@ test "names that an office has cut off from their list get no vote from “unani
   business = "It passed unanimously.\nAbsent:\n\nTsai\n\nSpeaker Lin\n\nWu"
   expect marked(party_meeting(business)) == ("?yy-?", [(:note, 5), (:note, 6)], [5, 6])
 }
+
+expect marked(whole_meeting("Present:\n\nSpeaker Lin\nChen\nHuang\nIt passed unanimously."))
+  == ("yyy??", [], [])

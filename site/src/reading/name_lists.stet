@@ -28,6 +28,7 @@ type Joined {
   has_names_beside_label: Bool,
   takes_parties: Bool,
   may_have_party: Bool,
+  has_bullets: Bool = false,
   line_count: Int = 1,
 }
 
@@ -125,6 +126,9 @@ fn Joined.take_lines(edit self, lines: [Text], lexicon: Lexicon) -> Int {
     if line.is_empty() { continue }
     item = read_item(line, lexicon, @takes_parties)
     is_wrapped = @is_wrapped_into(item, lexicon)
+    follows_blank = at > 0 and lines[at - 1].is_empty()
+    if follows_blank and not is_wrapped and @ends_at_signature(item, lines[at + 1..], lexicon) { break }
+
     @may_have_party = @may_have_party or is_wrapped or item.has_party()
 
     // After a list that began on its label's line, a few unknown words are likelier to be a title.
@@ -152,6 +156,26 @@ fn Joined.take_lines(edit self, lines: [Text], lexicon: Lexicon) -> Int {
 
   taken
 }
+
+// Whether this is a name with an office. One that's numbered like the names above it is in the list,
+// and so is one that heads it.
+fn Joined.ends_at_signature(self, item: Item, below: [Text], lexicon: Lexicon) -> Bool {
+  next = read_item(below.first_where(line => not line.is_empty()) else "", lexicon, false)
+  is_office_below = below.first() is some(line) and not line.is_empty() and next.count_members() == 0 and next.is_only_names()
+  held = item.count_offices() + if is_office_below { next.count_offices() } else { 0 }
+  if held < max(item.count_members(), 1) or (item.has_bullet and (@has_bullets or @last.is_empty())) { return false }
+
+  heads_list = @last.is_empty() and (below.first() == "" or @label is none) and next.is_only_names() and next.count_members() > next.count_offices()
+  not heads_list
+}
+
+const offices: List<Text> = [
+  "speaker", "chair", "chairperson", "chairman", "chairwoman", "president", "secretary", "secretarygeneral", "clerk", "recorder",
+]
+
+fn Item.count_offices(self) -> Int { @pieces.count(piece => piece.key.words().list().any(word => offices.has(word))) }
+
+fn Item.count_members(self) -> Int { @pieces.count(piece => piece.names_a_member()) }
 
 // Takes off "-", "•", "1.", "(2)" or "b)". The numbers of "2 members" and "2 (Lin, Wu)" are counts.
 fn read_item(line: Str, lexicon: Lexicon, takes_parties: Bool) -> Item {
@@ -265,7 +289,7 @@ fn Joined.add(edit self, item: Item, is_wrapped: Bool) {
   }
 
   @parts.push(" {item.text}")
-  @last = item.text
+  (@last, @has_bullets) = (item.text, item.has_bullet)
 }
 
 // Whether a line that isn't only names may be the rest of the list's sentence.
