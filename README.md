@@ -43,7 +43,7 @@ The reader goes by phrases and a few rules of word order, and doesn't understand
   - Just after a vote, such a word or "would abstain" is tried against that vote. It goes on to later ones if the motion is still undecided, or if it gives the number of a motion that's to come.
 - **A sentence is read alike whichever member it names,** in full or by a family name that's theirs alone. The length of a name doesn't decide whether a line is taken for wrapped text.
 - **A few words are known without being listed under Phrases,** unless you give them another meaning there. They include the words of debate and of standing aside. "One absence" is "one member absent", a blank ballot is someone not voting, and "Chief Whip Wu" is the member. A group's boycott is its walkout, and also holds back a vote in the sentence before. One member's boycott is only underlined.
-- **A tally may follow what was approved,** as in "approved the budget 3-2". There's none in "approved Article 3-2" or "for 2-3 years".
+- **A tally may follow what was approved,** as in "approved the budget 3-2". There's none in "approved Article 3-2" or "for 2-3 years". "Three votes against two" is three to two.
 - **A result that the chair "said", "noted", "stated" or "pointed out" is a result.** The chair is the member who last took the chair, or else "the Speaker" or "the Chair". From anyone else it's talk, and so is the chair's mention of a vote that's over.
 - **A count is the part, and not the whole,** in "four of the five members". "At least three" is no count.
 - **Adopting the agenda or the minutes is a question of its own,** whether or not it's moved. It leaves the motion on the floor undecided, unless that motion's title names them.
@@ -122,7 +122,7 @@ The first eight can give a member a wrong vote with no flag.
 - Other words for a whole party give nobody a vote, as in "the entire Hill Towns caucus", "all Hill Towns members" or a short form such as "DPP" that isn't the roster's. A correction mends these.
 - "Stated", "requested" and "announced" stay underlined, since what follows them is too often a departure.
 - Where a topic looks like a deed, as in "spoke on housing, parking and roads", the sentence may stay underlined.
-- A tally that was read wrongly can't be corrected, as in "three votes against two", which is read as three against. Mark its sentence as meaning nothing, or edit the minutes.
+- A tally that was read wrongly can't be corrected. Mark its sentence as meaning nothing, or edit the minutes.
 - A reload ends Undo.
 
 ## The rules that it keeps

@@ -398,7 +398,7 @@ fn Marker.count_at(self, at: Int) -> (u16, Int)? {
 
 fn Marker.score_at(self, at: Int) -> Found? {
   (first, first_end) = try @count_at(at)
-  (second, second_end) = try @joined_count_at(first_end)
+  (second, second_end) = try (@joined_count_at(first_end) else @opposing_count_at(at, first_end))
   third = @joined_count_at(second_end)
   Found { kind: :score(Score { first, second, third: third?.0 }), end: third?.1 else second_end }
 }
@@ -408,6 +408,23 @@ fn Marker.score_at(self, at: Int) -> Found? {
 fn Marker.joined_count_at(self, from: Int) -> (u16, Int)? {
   at = if @key(from) is "vote" | "votes" { from + 1 } else { from }
   if @key(at) is "to" | "-" { @count_at(at + 1) } else { none }
+}
+
+// Finds the "votes against two" of "three votes against two", whose first count is at `first`. In
+// "Ayes 3 against 2" and "3 against 2 in favor", each count has a side of its own.
+fn Marker.opposing_count_at(self, first: Int, from: Int) -> (u16, Int)? {
+  at = if @key(from) is "vote" | "votes" { from + 1 } else { from }
+  if @key(at) != "against" { return none }
+
+  (count, end) = try @count_at(at + 1)
+  label = if @key(first - 1) == ":" { first - 2 } else { first - 1 }
+  side = if @key(end) is "vote" | "votes" | "member" | "members" { end + 1 } else { end }
+  is_labeled = at == from and (@is_side(label) or @is_side(label - 1))
+  if is_labeled or @is_side(side) { none } else { (count, end) }
+}
+
+fn Marker.is_side(self, at: Int) -> Bool {
+  at >= 0 and @lexicon.longest_match(@tokens[at..]) is some((:cue(:yes | :abstain | :no_vote), _))
 }
 
 // Capitalized words are taken for a name if they stand where one would, so that a member who is

@@ -117,6 +117,7 @@ fn stands_as_tally(clause: Clause, at: Int) -> Bool {
     or previous.is_outcome()
     or previous.is_vote_word()
     or previous.key is "by" | "a" | "an" | "was" | "it"
+    or (previous.key == "with" and clause.at(at).key.contains("against"))
     or (previous.key == "of" and clause.at(at - 2).key is "vote" | "margin" | "majority" | "tally")
     or (previous.is_question() and clause.pieces[..at].any(piece => piece.is_outcome()))
     or is_after_object(clause, at)
