@@ -47,7 +47,10 @@ The reader goes by phrases and a few rules of word order, and doesn't understand
 - **A result that the chair "said", "noted", "stated" or "pointed out" is a result.** The chair is the member who last took the chair, or else "the Speaker" or "the Chair". From anyone else it's talk, and so is the chair's mention of a vote that's over.
 - **A count is the part, and not the whole,** in "four of the five members". "At least three" is no count.
 - **Adopting the agenda or the minutes is a question of its own,** whether or not it's moved. It leaves the motion on the floor undecided, unless that motion's title names them.
-- **"Agreed to" passes a motion only if that's what was agreed to.** A vote to postpone or refer it is a procedural question of its own.
+- **"Agreed to" passes a motion only if that's what was agreed to.** A vote to postpone or refer it is a procedural question of its own. So is a motion for a roll call or to withdraw the motion, and a request for any of these once "the request" has a result.
+- **A vote with no number is on the motion that has the floor.** A motion gets it from a heading such as "Motion 2: Roads" or "Motion 2 (Roads)", or when the council "took up", "turned to" or "returned to" it by number.
+  - The first move under a heading is that same motion, unless it has been referred or tabled. It's then a new one, unless it only moves "the motion" or "to adopt it". A motion that's referred or tabled is undecided, and keeps the floor until another gets it.
+  - A heading "Proposal 1" isn't the earlier "Item 1". Elsewhere a number means the question with the same noun, or else any with that number.
 - **What happened "last year" or "at the last meeting" is no record of this one.** Such a result is passed over, and such a presence, absence or vote is flagged. So is a presence elsewhere, or one with a limit, as in "Wu (from 10:30)". "All members of the caucus were present" places nobody.
 - **A vote whose time contradicts its place is flagged as unclear,** and events are never reordered. That takes a time in the result's sentence, and one on a member's arrival or departure at the same meeting. Without "a.m." or "p.m.", 1:00 to 6:59 is afternoon, and other times are as written. Equal times contradict nothing.
 - **Names that stand apart from a decided vote** stay with it, unless the next motion has no number. Then they may be under a heading that wasn't recognized, so both votes are flagged. To mend it, add a line such as "Motion 2". A decided motion can be named by its number.

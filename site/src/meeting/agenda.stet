@@ -11,10 +11,12 @@ pub table QuestionKind | label: Str {
 pub type Paper = agenda | minutes
 
 // How a sentence points to a question, as in "the motion", "Motion 2" or "Wu's amendment".
-// `is_main` rules out a procedural motion, which "the motion" could otherwise mean.
+// `is_main` rules out a procedural motion, which "the motion" could otherwise mean. `noun` is
+// the word before the number, such as "item".
 pub data Reference {
   kind: QuestionKind,
   number: Text? = none,
+  noun: Text? = none,
   mover: Int? = none,
   motion_number: Text? = none,
   is_main: Bool = false,
@@ -22,11 +24,13 @@ pub data Reference {
 }
 
 // `target` is what an amendment says that it amends. `paper` is what the question adopts, and
-// `may_adopt` has those that its title names.
+// `may_adopt` has those that its title names. `is_of_floor` says that what's moved is "the motion".
 pub data Proposal {
   kind: QuestionKind,
   title: Text,
   number: Text? = none,
+  noun: Text? = none,
+  is_of_floor: Bool = false,
   mover: Int? = none,
   target: Reference? = none,
   is_heading: Bool = false,
@@ -35,7 +39,8 @@ pub data Proposal {
 }
 
 // A question is known by its place in the agenda. `root` is the main motion that it comes under.
-// `floor` is the same, unless a paper is adopted while another motion is waiting to be decided.
+// `floor` is the same, unless a paper is adopted while another motion is waiting to be decided. One
+// that's been referred or tabled is still open.
 pub data Question {
   proposal: Proposal,
   sentence: Int,
@@ -43,6 +48,7 @@ pub data Question {
   root: Int,
   floor: Int,
   is_open: Bool = true,
+  is_put_aside: Bool = false,
 }
 
 pub fn Question.name(self) -> Text {
@@ -80,6 +86,7 @@ pub fn Agenda.propose(edit self, take proposal: Proposal, sentence: Int) -> Int 
   if @already_listed(proposal) is some(id) {
     if proposal.mover is not none { @questions[id].proposal.mover = proposal.mover }
     @questions[id].proposal.is_heading = proposal.is_heading
+    @questions[id].is_put_aside = false
     @floor = @questions[id].floor
     return id
   }
@@ -100,16 +107,30 @@ pub fn Agenda.propose(edit self, take proposal: Proposal, sentence: Int) -> Int 
   id
 }
 
-// A heading and the sentence that then moves it are the same question.
+// A heading and the sentence that then moves it are the same question, unless it was put aside in
+// between. A heading "Proposal 1" isn't the earlier "Item 1".
 fn Agenda.already_listed(self, proposal: Proposal) -> Int? {
   if proposal.number is not none {
-    return @find_open(Reference { kind: proposal.kind, number: proposal.number })
+    listed = try @find_open(Reference {
+      kind: proposal.kind,
+      number: proposal.number,
+      noun: proposal.noun,
+    })
+
+    is_other = proposal.is_heading
+      and proposal.kind == :motion
+      and @questions[listed].proposal.noun != proposal.noun
+    return if is_other { none } else { listed }
   }
 
   if proposal.paper is some(paper) { return @find_open(Reference { kind: proposal.kind, paper }) }
 
-  id = try @questions.find_last_where(question => question.floor == question.root)
+  id = try @questions.find_last_where(
+    question => question.floor == question.root and question.floor == @floor
+  )
   last = @questions[id]
+  if last.is_put_aside and not proposal.is_of_floor { return none }
+
   is_waiting = last.is_open and last.proposal.is_heading and last.proposal.kind == proposal.kind
   if is_waiting and not proposal.is_heading { id } else { none }
 }
@@ -146,12 +167,26 @@ pub fn Agenda.matches(self, question: Question, reference: Reference?) -> Bool {
   }
 
   if wanted.number is not none and wanted.number != question.proposal.number { return false }
+  if wanted.noun != question.proposal.noun and @has_heading(wanted) { return false }
   if (wanted.mover, question.proposal.mover) is (some(a), some(b)) and a != b { return false }
   if wanted.motion_number is not none {
     return wanted.motion_number == @questions[question.root].proposal.number
   }
 
   question.floor == @floor or (kind == :motion and wanted.number is not none)
+}
+
+// Whether some question has just this noun and number. If none has, "Motion 1" may be "Item 1".
+fn Agenda.has_heading(self, wanted: Reference) -> Bool {
+  wanted.kind == :motion
+    and wanted.noun is not none
+    and @questions.any(
+      other => other.proposal.noun == wanted.noun and other.proposal.number == wanted.number
+    )
+}
+
+pub fn Agenda.put_aside(edit self, reference: Reference?) {
+  if @find_open(reference) is some(id) { @questions[id].is_put_aside = true }
 }
 
 pub fn Agenda.close(edit self, id: Int) {

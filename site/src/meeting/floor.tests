@@ -89,6 +89,7 @@ const procedures: List<Text> = [
   "Councilor Wu moved to withdraw the motion. The motion failed 1-4.",
   "Councilor Wu moved that it be withdrawn. It failed 1-4.",
   "A motion for a roll call failed 1-4.",
+  "The council rejected the request to withdraw the motion 1-4.",
   "Councilor Wu's request for a recorded vote was rejected 1-4.",
   "The request that the motion be withdrawn was rejected 1-4.",
   "Councilor Wu asked to withdraw the motion. The request was rejected 1-4.",
@@ -145,6 +146,8 @@ test "words that only look like these leave the floor as it was" {
   business = each(
     "Councilor Wu requested a roll call.",
     "Councilor Wu asked to withdraw the motion.",
+    "The Speaker submitted the motion to a roll-call vote.",
+    "The Speaker moved to a roll call.",
     "Councilor Wu said that the council took up Motion 2 too late.",
     "Last week the council took up Motion 2.",
     "Motion 2 will be taken up in May.",
@@ -168,3 +171,10 @@ test "a number means the question with the same noun, if there is one" {
 expect marked(
   party_meeting("The motion was tabled and Wu stormed out. Motion 2 passed unanimously.")
 ).0 == "yyyy?"
+
+test "a vote that's taken by roll call is still the motion's" {
+  business =
+    each("At Wu's request for a roll call, it", "The Speaker put the motion to a roll call, and it")
+  expect questions(party_meeting("{business} passed 4-1, with Wu opposed."))
+    == ["Motion 1 (Bus fares) passed yyyyN"]
+}

@@ -8,6 +8,7 @@ import ../reading/lexicon { Lexicon }
 import ../reading/marking { with_stock_names }
 import ../reading/name_lists { is_empty_list, join_name_lists }
 import ../reading/pieces { Clause, Piece, Who, members_among, party_members, sure_members }
+import ../reading/procedures { as_vote_on_request, requests_procedure }
 import ../reading/promises { is_modal }
 import ../reading/reading { Passage, Reading, read_sentence }
 import ../reading/scope { is_for_one_vote, reaches_other_votes }
@@ -108,6 +109,8 @@ type Clerk {
   sitting: Int = 0,
   // The sentence that ended the meeting before this one.
   adjourned_in: Int = 0,
+  // Someone has asked for a procedure, which only becomes a question if "the request" is voted on.
+  has_request: Bool = false,
 }
   claim every _, record in @teller.records { has_room_doubts(record) }
 
@@ -392,7 +395,12 @@ fn Clerk.surroundings(self, original: Reading, uncorrected: [Vote]) -> Surroundi
 fn Clerk.take_down(edit self, reading: Reading) {
   if is_empty_list(reading) { return @teller.pass_over(reading.sentence.number) }
 
-  for passage in reading.passages { @follow(reading, passage) }
+  for passage in reading.passages {
+    on_request = if @has_request { as_vote_on_request(passage) } else { none }
+    @has_request = @has_request or requests_procedure(passage.clause)
+    @follow(reading, on_request else passage)
+  }
+
   @look_back(reading)
   @note_unread(reading)
 }
@@ -424,8 +432,10 @@ fn Clerk.follow(edit self, reading: Reading, passage: Passage) {
       }
       :headcount(presence, count) => @doorkeeper.check_headcount(presence, count, number)
       :adjourned => @adjourn(number)
-      :proposed(proposal) => {
+      :put_aside => @agenda.put_aside(passage.reference)
+      :proposed(proposal) | :taken_up(proposal) => {
         _ = @agenda.propose(proposal, number)
+        @has_request = false
         @teller.move_on()
       }
       :committee_vote(has_tally) => if not reading.statements()
@@ -575,6 +585,7 @@ fn Clerk.note_vote(edit self, question: Int, fact: VoteFact, sentence: Int) {
 
   if fact is :outcome(_) {
     @agenda.close(question)
+    @has_request = false
     decided = @agenda.questions[question]
     if decided.parent is none and decided.proposal.paper is none { @teller.finish_motion() }
   }

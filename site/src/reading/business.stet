@@ -5,6 +5,7 @@ import ../meeting/agenda { Proposal, QuestionKind, Reference }
 import ../text/numbers
 import ./papers { paper_decided, papers_in }
 import ./pieces { Clause, Piece }
+import ./procedures { is_part_of_procedure }
 
 // `at` is the phrase that proposes it, and its own wording runs from the piece `wording_at`.
 pub data Proposed { proposal: Proposal, at: Int, wording_at: Int }
@@ -13,9 +14,9 @@ pub fn read_proposal(text: Str, clause: Clause) -> Proposed? {
   read_heading(text, clause) else read_move(text, clause)
 }
 
-// Reads "Motion 2: Bus fares", or "Motion 2" alone. If a result follows the colon, there's nothing
-// new to propose.
-fn read_heading(text: Str, clause: Clause) -> Proposed? {
+// Reads "Motion 2: Bus fares", "Motion 2 (Bus fares)" or "Motion 2" alone. If a result follows the
+// colon, there's nothing new to propose.
+pub fn read_heading(text: Str, clause: Clause) -> Proposed? {
   at = heading_start(clause)
   if not clause.at(at).is_question() { return none }
 
@@ -34,13 +35,24 @@ fn read_heading(text: Str, clause: Clause) -> Proposed? {
     return Proposed { proposal, at, wording_at: mark }
   }
 
-  if clause.at(mark).key is not ":" | "." | "-" or clause.at(mark + 1).is_outcome() { return none }
+  close = clause.skip(mark, 1, piece => piece.key != ")")
+  is_bracketed = clause.at(mark).key == "("
+    and reference.number is not none
+    and clause.at(close + 1).key is "" | "." | ":"
+  if clause.at(mark).key is not ":" | "." | "-" and not is_bracketed { return none }
+  if clause.at(mark + 1).is_outcome() or (is_bracketed and clause.at(close + 2).is_outcome()) {
+    return none
+  }
 
   outcome = clause.skip(mark, 1, piece => not piece.is_outcome())
   if clause.at(outcome + 1).kind is :score(_) | :cue(:unanimous) { return none }
 
+  title_end = if is_bracketed { close } else { clause.pieces.size }
   proposal = Proposal {
-    ..implied_proposal(reference, wording(text, clause, mark + 1)),
+    ..implied_proposal(
+      reference,
+      wording(text, Clause { pieces: clause.pieces[..title_end] }, mark + 1),
+    ),
     is_heading: true,
     may_adopt: papers_in(Clause { pieces: clause.pieces[mark..] }),
   }
@@ -72,6 +84,8 @@ fn read_move(text: Str, clause: Clause) -> Proposed? {
     kind: if kind_at is some(place) { kind_of(clause.at(place)) } else { :motion },
     title: wording(text, clause, if wording_at + 1 < clause.pieces.size { wording_at } else { 0 }),
     number: named?.number,
+    noun: named?.noun,
+    is_of_floor: ends_with_motion(clause),
     mover: mover_in(opening),
     target: if kind_at is some(place) { target_after(clause, place) } else { none },
     paper: if kind_at is none and named?.number is none { paper_decided(clause) } else { none },
@@ -79,6 +93,13 @@ fn read_move(text: Str, clause: Clause) -> Proposed? {
   }
 
   Proposed { proposal, at, wording_at }
+}
+
+// Finds "moved the motion", "moved to adopt it" and "moved that the motion be adopted".
+fn ends_with_motion(clause: Clause) -> Bool {
+  last = clause.skip(clause.pieces.size, -1, piece => piece.is_outcome() or piece.key is "." | "be")
+  clause.at(last).key is "it" | "adoption" | "approval"
+    or (clause.at(last).is_question() and clause.at(last - 1).key is "the" | "this")
 }
 
 // "To amend the bylaws" is a motion of its own, but that can't be told from the words alone.
@@ -117,6 +138,7 @@ pub fn implied_proposal(reference: Reference, title: Str) -> Proposal {
     kind: reference.kind,
     title,
     number: reference.number,
+    noun: reference.noun,
     mover: reference.mover,
     target,
     paper: reference.paper,
@@ -160,12 +182,18 @@ fn is_modifier(clause: Clause, at: Int) -> Bool {
     clause.at(clause.skip(at, -1, piece => piece.key is "the" | "an" or piece.count() is not none))
   clause.at(at).key == "as amended"
     or previous.key is "to" | "with" | "without" | "including" | "amend"
-    or previous.cue() == :procedure
+    or is_part_of_procedure(clause, at)
 }
 
 fn reference_at(clause: Clause, at: Int) -> Reference {
   // A "motion to amend" is an amendment, and a "motion to postpone" is procedural.
-  next = clause.skip(at, 1, piece => piece.key == "to")
+  has_mover = clause.at(at + 1).key == "by" and clause.at(at + 3).cue() == :procedure
+  next = if has_mover {
+    at + 3
+  } else {
+    clause.skip(at, 1, piece => piece.key == "to" and piece.cue() is none)
+  }
+
   kind_at = if clause.at(next).key == "amend" or clause.at(next).cue() == :procedure {
     next
   } else {
@@ -174,9 +202,15 @@ fn reference_at(clause: Clause, at: Int) -> Reference {
 
   target_at = target_place(clause, kind_at)
   is_possessive = clause.at(at - 1).key == "s" and at >= 3
+  number = number_of(clause, at)
   Reference {
     kind: kind_of(clause.at(kind_at)),
-    number: number_of(clause, at),
+    number,
+    noun: if number is none or clause.at(kind_at).cue() != :motion {
+      none
+    } else {
+      clause.at(at).key
+    },
     mover: if is_possessive { mover_in(clause.pieces[at - 3..at]) } else { none },
     motion_number: if clause.at(target_at).cue() == :motion {
       number_of(clause, target_at)

@@ -5,14 +5,19 @@ fn clause_of(text: Str) -> Clause { Clause { pieces: mark_pieces(text, small_lex
 fn proposal(text: Str) -> Proposal? { read_proposal(text, clause_of(text))?.proposal }
 fn reference(text: Str) -> Reference? { read_reference(clause_of(text)) }
 
-expect proposal("Proposal No. 11203: bus fares.")
-  == Proposal { kind: :motion, title: "Bus fares", number: "11203", is_heading: true }
+expect proposal("Proposal No. 11203: bus fares.") == Proposal {
+  kind: :motion,
+  title: "Bus fares",
+  number: "11203",
+  noun: "proposal",
+  is_heading: true,
+}
 
 expect proposal("Wu moved that fares be cut.")
   == Proposal { kind: :motion, title: "That fares be cut", mover: 1 }
 
 expect proposal("Wu moved to amend Motion 2 by adding a route.")?.target
-  == Reference { kind: :motion, number: "2" }
+  == Reference { kind: :motion, number: "2", noun: "motion" }
 
 expect proposal(each("An amendment was moved by Wu.", "Wu moved that the motion be amended."))?.kind
   == :amendment

@@ -7,6 +7,7 @@ import ../text/roster { is_chinese }
 import ../text/tokens { Token, tokenize }
 import ./lexicon { Lexicon }
 import ./pieces { Clause, Kind, Piece, Score, Who, members_among }
+import ./procedures { mark_procedures }
 import ./subjects { looks_like_verb }
 
 // These have a capital only because they open a sentence, so they're no part of a name.
@@ -68,6 +69,7 @@ pub fn mark_pieces(
 
   mark_slashes(edit pieces)
   mark_boycotts(edit pieces)
+  mark_procedures(edit pieces)
   mark_strangers(text, Clause { pieces })
 }
 

@@ -9,6 +9,7 @@ import ./caucuses { named_parties, voting_parties, whole_parties }
 import ./clauses { split_clauses, take_asides, take_quoted, take_talk }
 import ./committees { mark_committee_votes }
 import ./dropped { flag_dropped }
+import ./floor { read_floor }
 import ./hearsay { read_hearsay, read_promises, read_remarks, speakers_in, speakers_of_sentence }
 import ./lexicon { Lexicon }
 import ./marking { mark_pieces }
@@ -172,6 +173,7 @@ fn read_clause(
   findings += unexplained_companions(clause, findings, gone)
   findings += unexplained_names(councils, findings, is_sequel)
   findings += unexplained_exceptions(councils, findings)
+  findings += read_floor(text, councils)
   findings.sort_by(finding => (not describes_the_room(finding.statement), finding.at))
 
   (reference, is_vote) = (read_reference(councils), is_surely_a_vote(councils, findings))

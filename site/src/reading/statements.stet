@@ -26,6 +26,8 @@ pub type Statement =
   | headcount(Presence, u16)
   | adjourned
   | proposed(Proposal)
+  | taken_up(Proposal)
+  | put_aside
   | vote(VoteFact)
   | hearsay(Choice, List<Who>)
   | other_votes(Choice, List<Who>)

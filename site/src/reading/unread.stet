@@ -29,8 +29,11 @@ pub fn unread_people(reading: Reading) -> List<Who> {
 
 pub fn may_cast_doubt(reading: Reading) -> Bool { gave_nothing(reading) or is_of_others(reading) }
 
+// That a motion was taken up or put aside says nothing of anyone in the sentence.
 fn gave_nothing(reading: Reading) -> Bool {
-  reading.passages.all(passage => passage.findings.is_empty())
+  reading.passages.all(
+    passage => passage.findings.all(finding => finding.statement is :taken_up(_) | :put_aside)
+  )
 }
 
 fn is_of_others(reading: Reading) -> Bool {

@@ -39,7 +39,7 @@ fn toned_pieces(passage: Passage) -> List<(Piece, Tone)> {
 fn tone_of(statement: Statement) -> Tone {
   match statement {
     :attendance(_, _) | :headcount(_, _) | :adjourned => :attendance
-    :proposed(_) | :committee_vote(_) => :business
+    :proposed(_) | :taken_up(_) | :put_aside | :committee_vote(_) => :business
     :vote(:named(:yes, _) | :counted(:yes, _)) => :yes
     :vote(:named(:no, _) | :counted(:no, _) | :dissent(_)) => :no
     :vote(_) => :tally

@@ -10,6 +10,8 @@ pub fn paraphrase(statement: Statement, members: [Member]) -> Text {
     :headcount(presence, count) => "Number {presence.name}: {count}"
     :adjourned => "The meeting ends"
     :proposed(proposal) => "{proposal.kind.label}: {proposal.title}"
+    :taken_up(proposal) => "Taken up: {proposal.title}"
+    :put_aside => "Referred or put aside, and still undecided"
     :committee_vote(_) => "A committee’s vote, which isn’t the council’s"
     :remark => "Only said in debate, so it’s no vote or result"
     :hearsay(choice, people) => "Only spoken of as {choice.phrase}: {list_people(people, members)}"

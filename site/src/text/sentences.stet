@@ -67,8 +67,10 @@ fn starts_with_label(line: Str) -> Bool {
   (rest is not none or line.ends_with(":")) and unicode.words(label).size <= 4
 }
 
+// Finds "Motion 2: Roads" and "Motion 2 (Roads)".
 fn is_numbered_heading(line: Str) -> Bool {
-  unicode.words(line).first_items(3).any(word => {
+  label = if line.ends_with(")") { line.replace(" (", ": ") } else { "{line}" }
+  unicode.words(label).first_items(3).any(word => {
     number = word.strip_suffix(":") else word.strip_suffix(".") else return false
     number.to_int() is not none
   })
