@@ -11,27 +11,27 @@ pub table Severity | label: Str {
   note             | "Note"
 }
 
-pub table Problem            | severity: Severity {
-  conflict(Conflict)         | :contradiction
+pub table Problem                          | severity: Severity {
+  conflict(Conflict)                       | :contradiction
   short_list(choice: Choice, named: Int, counted: Int) | :contradiction
-  two_tallies                | :contradiction
-  passed_without_majority    | :contradiction
+  two_tallies                              | :contradiction
+  passed_without_majority                  | :contradiction
   headcount(presence: Presence, stated: Int, tracked: Int) | :contradiction
-  unknown_name(Text)         | :unclear
-  shared_name(List<Int>)     | :unclear
-  unclear_attendance         | :unclear
-  unclear_voters             | :unclear
-  no_room_for(Choice)        | :unclear
-  unclear_timing             | :unclear
-  unclear_order(Score)       | :unclear
+  unknown_name(Text)                       | :unclear
+  shared_name(List<Int>)                   | :unclear
+  unclear_attendance                       | :unclear
+  unclear_voters                           | :unclear
+  no_room_for(Choice)                      | :unclear
+  unclear_timing                           | :unclear
+  unclear_order(Score)                     | :unclear
   partial_list(choice: Choice, named: Int, counted: Int) | :note
-  unconfirmed(member: Int)   | :note
-  only_by_party(member: Int) | :note
+  unconfirmed(member: Int)                 | :note
+  only_by_party(member: Int)               | :note
   passed_over(member: Int, choice: Choice) | :note
-  no_motion                  | :note
-  no_result                  | :note
-  lifted(Problem)            | :note
-  removed_vote               | :note
+  no_motion                                | :note
+  no_result                                | :note
+  lifted(Problem)                          | :note
+  removed_vote                             | :note
 }
 
 pub data Flag { problem: Problem, sentence: Int }

@@ -143,7 +143,9 @@ pub spec fn parties_give_way(namings: [Naming], places: [Place]) -> Bool {
 
 // Nor does anyone who has a reason of their own to be thought away.
 pub spec fn parties_pass_over(record: Record) -> Bool {
-  every naming in record.namings { naming.party is none or not record.maybe_away.has(naming.member) }
+  every naming in record.namings {
+    naming.party is none or not record.maybe_away.has(naming.member)
+  }
 }
 
 // The minutes give a member a vote by naming them or their party, or else by saying that they chair

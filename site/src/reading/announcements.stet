@@ -50,9 +50,16 @@ pub fn find_announcement(clause: Clause) -> Announcement? {
 // Finds "said", "noted", "stated that" or "pointed out that".
 fn announcing_verb(clause: Clause) -> Int? {
   for at, piece in clause.pieces {
-    if piece.cue() == :speech { return if piece.key is "said" | "noted" { at } else { none } }
+    if piece.cue() == :speech {
+      return if piece.key is "said" | "noted" { at } else { none }
+    }
+
     is_stated = clause.at(clause.skip(at, 1, other => other.key == "out")).key == "that"
-    if is_stated and piece.kind == :word and (piece.key is "pointed" | "commented" or states_that(clause, at)) { return at }
+    if is_stated
+        and piece.kind == :word
+        and (piece.key is "pointed" | "commented" or states_that(clause, at)) {
+      return at
+    }
   }
 
   none

@@ -60,7 +60,8 @@ fn is_debating(clause: Clause, at: Int) -> Bool {
   }
 }
 
-// Whether this verb of debate has a topic. What's seconded, presented or put is the business itself.
+// Whether this verb of debate has a topic. What's seconded, presented or put is the business
+// itself.
 pub fn is_speaking(clause: Clause, at: Int) -> Bool {
   word = clause.at(at).key
   is_debating(clause, at)
@@ -69,7 +70,8 @@ pub fn is_speaking(clause: Clause, at: Int) -> Bool {
 }
 
 fn calls_for_vote(clause: Clause, verb: Int) -> Bool {
-  clause.pieces[verb..].first_items(5).any(piece => piece.is_vote_word() or piece.key is "roll" | "rollcall")
+  clause.pieces[verb..].first_items(5)
+    .any(piece => piece.is_vote_word() or piece.key is "roll" | "rollcall")
 }
 
 // A member may be called to order too, and that's no debate.
@@ -115,7 +117,11 @@ fn speaks(clause: Clause, name: Int) -> Bool {
   verb = clause.skip(
     name,
     1,
-    piece => is_in_list(piece) or is_adverb(piece) or piece.is_group or piece.key == "of" or is_party_office(piece.key),
+    piece => is_in_list(piece)
+      or is_adverb(piece)
+      or piece.is_group
+      or piece.key == "of"
+      or is_party_office(piece.key),
   )
   is_debating(clause, verb)
 }

@@ -12,13 +12,17 @@ import ./voting { is_surely_a_vote }
 
 // `pieces` are the whole sentence's, since a list may run over semicolons and into brackets.
 pub fn flag_dropped(edit passages: List<Passage>, pieces: [Piece]) {
-  var explained = passages.flat_map(
-    passage => passage.findings.flat_map(finding => people_in(finding.statement))
-  )
+  var explained =
+    passages.flat_map(passage => passage.findings.flat_map(finding => people_in(finding.statement)))
   if not pieces.any(piece => is_unexplained(piece, explained)) { return }
 
-  quoted = passages.flat_map(passage => passage.clause.pieces[passage.quoted_at..].map(piece => piece.start))
-  sentence = Clause { pieces: pieces.filter(piece => not piece.is_committees and not quoted.has(piece.start)) }
+  quoted = passages.flat_map(
+    passage => passage.clause.pieces[passage.quoted_at..].map(piece => piece.start)
+  )
+  sentence = Clause {
+    pieces: pieces.filter(piece => not piece.is_committees and not quoted.has(piece.start)),
+  }
+
   for edit passage in passages {
     for at in 0..passage.quoted_at {
       if not has_list(passage, at) { continue }
@@ -48,10 +52,12 @@ fn has_list(passage: Passage, at: Int) -> Bool {
   piece = passage.clause.at(at)
   is_of_members = passage.findings.any(
     finding => finding.at == at
-      and finding.statement is :attendance(:absent | :left | :maybe_left | :all_present, _) | :vote(_)
+      and finding.statement is :attendance(:absent | :left | :maybe_left | :all_present, _)
+        | :vote(_)
       and people_in(finding.statement).any(who => who != :outsider)
   )
-  may_open_one = piece.cue() is some(:absent | :left) or (piece.choice() is not none and piece.key != "for")
+  may_open_one =
+    piece.cue() is some(:absent | :left) or (piece.choice() is not none and piece.key != "for")
   is_of_members or (may_open_one and piece.voice != :remark and opens_list(passage.clause, at))
 }
 
@@ -67,7 +73,9 @@ fn may_be_listed(sentence: Clause, name: Int, phrase: Int) -> Bool {
 
   // Whatever is written under a label is in its list, until the next label.
   if colon_after(sentence, phrase) is some(colon) {
-    return colon < name and every at in colon + 1..name { sentence.at(at).key != ":" or sentence.at(at + 1).kind == :word }
+    return colon < name and every at in colon + 1..name {
+      sentence.at(at).key != ":" or sentence.at(at + 1).kind == :word
+    }
   }
 
   is_of_all = sentence.at(phrase).cue() == :present
@@ -75,17 +83,23 @@ fn may_be_listed(sentence: Clause, name: Int, phrase: Int) -> Bool {
 
   first = sentence.skip(name, -1, piece => piece.names_a_member() or is_joint(piece)) + 1
   head = sentence.skip(first - 1, 1, is_joint)
-  if head == first and is_governed(sentence, head) and not is_excepted(sentence, head) { return false }
+  if head == first and is_governed(sentence, head) and not is_excepted(sentence, head) {
+    return false
+  }
+
   if sentence.at(name + 1).key == "'" or has_own_verb(sentence, name, phrase) { return false }
 
-  if name < phrase { return not sentence.pieces[name..phrase].any(piece => piece.is_outcome()) }
+  if name < phrase {
+    return not sentence.pieces[name..phrase].any(piece => piece.is_outcome())
+  }
 
   first < head or is_of_all or opens_list(sentence, phrase)
 }
 
 fn is_joint(piece: Piece) -> Bool { piece.key is "," | ";" | "and" }
 
-// Finds Tsai in "a word with Tsai" and "after consulting Tsai", but not in "and newly elected Tsai".
+// Finds Tsai in "a word with Tsai" and "after consulting Tsai", but not in "and newly elected
+// Tsai".
 fn is_governed(sentence: Clause, name: Int) -> Bool {
   word = sentence.at(name - 1).key
   if not word.ends_with("ed") and not word.ends_with("ing") {
@@ -101,7 +115,8 @@ fn is_governed(sentence: Clause, name: Int) -> Bool {
 
 // Finds "Lin spoke", "Lin and Chen stayed" and "Lin, the host, agreed", but not "Lin did too".
 fn has_own_verb(sentence: Clause, name: Int, phrase: Int) -> Bool {
-  last = sentence.skip(sentence.skip(name, 1, piece => piece.is_name() or is_joint(piece)), -1, is_joint)
+  last =
+    sentence.skip(sentence.skip(name, 1, piece => piece.is_name() or is_joint(piece)), -1, is_joint)
   note_end = match sentence.at(last + 1).key {
     "," => sentence.skip(last + 1, 1, piece => piece.key is not "," | ";")
     "(" => sentence.skip(last + 1, 1, piece => piece.key != ")")
@@ -118,8 +133,14 @@ fn has_own_verb(sentence: Clause, name: Int, phrase: Int) -> Bool {
 // The "read" of "Lin read the report" is known by its object.
 fn is_verb(sentence: Clause, at: Int) -> Bool {
   word = sentence.at(at)
-  if word.kind != :word { return word.cue() is some(:speech | :moved) or looks_like_verb(word.key) }
-  if is_preposition(word) or word.key is "who" | "and" or word.key.ends_with("ing") { return word.key == "having" }
+  if word.kind != :word {
+    return word.cue() is some(:speech | :moved) or looks_like_verb(word.key)
+  }
+
+  if is_preposition(word) or word.key is "who" | "and" or word.key.ends_with("ing") {
+    return word.key == "having"
+  }
+
   is_helping_word(word) or looks_like_verb(word.key) or is_article(sentence.at(at + 1))
 }
 

@@ -24,8 +24,9 @@ pub fn read_floor(text: Str, clause: Clause) -> List<Finding> {
 }
 
 fn has_happened(clause: Clause, verb: Int) -> Bool {
-  clause.at(clause.skip(verb, -1, piece => is_helping_word(piece) or piece.key == "yet")).key is not "not" | "never" | "be"
-    and not is_of_another_day(clause, verb)
+  clause.at(
+    clause.skip(verb, -1, piece => is_helping_word(piece) or piece.key == "yet")
+  ).key is not "not" | "never" | "be" and not is_of_another_day(clause, verb)
 }
 
 // Finds "the motion was tabled" and "referred it to a committee", but not "referred to the motion".
@@ -51,7 +52,9 @@ fn puts_aside(clause: Clause, verb: Int) -> Bool {
 // Reads "took up Motion 2" as that motion's heading. With a result, it has the floor anyway.
 fn taken_up(text: Str, clause: Clause, verb: Int) -> Proposal? {
   noun = try motion_taken_up(clause, verb)
-  if clause.at(noun).cue() != :motion or clause.pieces[verb..].any(piece => piece.is_outcome()) { return none }
+  if clause.at(noun).cue() != :motion or clause.pieces[verb..].any(piece => piece.is_outcome()) {
+    return none
+  }
 
   end = clause.skip(noun, 1, piece => piece.key != ".")
   number = clause.skip(noun, 1, piece => piece.key is "no ." | "#")
@@ -64,17 +67,26 @@ fn taken_up(text: Str, clause: Clause, verb: Int) -> Proposal? {
 
 // Returns the place where the motion would be.
 fn motion_taken_up(clause: Clause, verb: Int) -> Int? {
-  subject = clause.at(clause.skip(verb, -1, piece => is_helping_word(piece) or is_adverb(piece) or piece.key is "next" | "now"))
-  is_by_council = is_council(subject) or subject.key is "meeting" | "members" | "debate" | "discussion"
+  subject = clause.at(
+    clause.skip(
+      verb,
+      -1,
+      piece => is_helping_word(piece) or is_adverb(piece) or piece.key is "next" | "now",
+    )
+  )
+  is_by_council =
+    is_council(subject) or subject.key is "meeting" | "members" | "debate" | "discussion"
   object = clause.skip(
     verb,
     1,
-    piece => piece.key is "up" | "on" | "to" | "of" | "with" | "the" | "agenda" | "debate" | "discussion" | "consideration",
+    piece => piece.key is "up" | "on" | "to" | "of" | "with" | "the" | "agenda" | "debate"
+      | "discussion" | "consideration",
   )
   match (clause.at(verb).key, clause.at(verb + 1).key) {
     ("took", "up") => if is_committee(subject) { none } else { object }
     ("taken", "up") => clause.pieces[..verb].find_last_where(piece => piece.is_question())
-    ("turned" | "proceeded" | "moved" | "returned" | "resumed" | "considered", _) if is_by_council => object
+    ("turned" | "proceeded" | "moved" | "returned" | "resumed" | "considered", _)
+      if is_by_council => object
     else => none
   }
 }

@@ -12,7 +12,9 @@ import ./voting { is_denied, read_voting }
 
 // `speakers` are those whom "he" or "she" would mean.
 pub fn read_hearsay(quoted: Clause, speakers: [Who]) -> List<Finding> {
-  read_attendance(quoted, :talk) + read_promises(quoted, speakers) + read_spoken_votes(quoted, speakers)
+  read_attendance(quoted, :talk)
+    + read_promises(quoted, speakers)
+    + read_spoken_votes(quoted, speakers)
 }
 
 // Reads the votes and results in a clause's remarks. `councils` is without a committee's vote.
@@ -23,18 +25,17 @@ pub fn read_remarks(councils: Clause) -> List<Finding> {
   while start < councils.pieces.size {
     end = councils.skip(start, 1, piece => piece.voice == :remark)
     speakers = if start > 0 { find_subject(councils, start - 1)?.people else [] } else { [] }
-    findings += read_spoken_votes(Clause { pieces: councils.pieces[start..end] }, speakers)
+    findings += read_spoken_votes(Clause { pieces: copy councils.pieces[start..end] }, speakers)
       .map(finding => Finding { ..finding, at: start + finding.at })
     start = councils.skip(end - 1, 1, piece => piece.voice != :remark)
   }
 
-  // The rest is no hint, but it was understood, so the sentence isn't underlined.
-  unheeded = read_voting(councils).first_where(finding => councils.at(finding.at).voice == :remark)
-  if findings.is_empty() and unheeded is some(finding) {
-    findings.push(Finding { ..finding, statement: :remark })
-  }
+  if not findings.is_empty() { return findings }
 
-  findings
+  // The rest is no hint, but it was understood, so the sentence isn't underlined.
+  places = read_voting(councils).map(finding => finding.at)
+  at = places.first_where(place => councils.at(place).voice == :remark) else return []
+  [Finding { statement: :remark, at }]
 }
 
 fn read_spoken_votes(quoted: Clause, speakers: [Who]) -> List<Finding> {

@@ -69,8 +69,7 @@ pub fn mark_pieces(
 
   mark_slashes(edit pieces)
   mark_boycotts(edit pieces)
-  mark_procedures(edit pieces)
-  mark_strangers(text, Clause { pieces })
+  mark_strangers(text, mark_procedures(Clause { pieces }))
 }
 
 // Returns the text with the same whole name, or the same family name, for every member.

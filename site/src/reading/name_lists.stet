@@ -102,8 +102,7 @@ fn open_list(previous: Str, line: Str, lexicon: Lexicon, takes_parties: Bool) ->
 
   wrapped = if starts_in_lower_case(line) { previous } else { "" }
   label = Clause { pieces: mark_pieces("{wrapped} {line[..colon.end]}", lexicon) }
-  is_roll = label.pieces.any(is_roll_word)
-    or not find_exceptions(label).is_empty()
+  is_roll = label.pieces.any(is_roll_word) or not find_exceptions(label).is_empty()
   if not is_roll and not lists_backers(label) { return none }
 
   meaning = label_before(label, label.pieces.size)
@@ -127,7 +126,9 @@ fn Joined.take_lines(edit self, lines: [Text], lexicon: Lexicon) -> Int {
     item = read_item(line, lexicon, @takes_parties)
     is_wrapped = @is_wrapped_into(item, lexicon)
     follows_blank = at > 0 and lines[at - 1].is_empty()
-    if follows_blank and not is_wrapped and @ends_at_signature(item, lines[at + 1..], lexicon) { break }
+    if follows_blank and not is_wrapped and @ends_at_signature(item, lines[at + 1..], lexicon) {
+      break
+    }
 
     @may_have_party = @may_have_party or is_wrapped or item.has_party()
 
@@ -157,23 +158,35 @@ fn Joined.take_lines(edit self, lines: [Text], lexicon: Lexicon) -> Int {
   taken
 }
 
-// Whether this is a name with an office. One that's numbered like the names above it is in the list,
-// and so is one that heads it.
+// Whether this is a name with an office. One that's numbered like the names above it is in the
+// list, and so is one that heads it.
 fn Joined.ends_at_signature(self, item: Item, below: [Text], lexicon: Lexicon) -> Bool {
   next = read_item(below.first_where(line => not line.is_empty()) else "", lexicon, false)
-  is_office_below = below.first() is some(line) and not line.is_empty() and next.count_members() == 0 and next.is_only_names()
+  is_office_below = below.first() is some(line)
+    and not line.is_empty()
+    and next.count_members() == 0
+    and next.is_only_names()
   held = item.count_offices() + if is_office_below { next.count_offices() } else { 0 }
-  if held < max(item.count_members(), 1) or (item.has_bullet and (@has_bullets or @last.is_empty())) { return false }
+  if held < max(item.count_members(), 1)
+      or (item.has_bullet and (@has_bullets or @last.is_empty())) {
+    return false
+  }
 
-  heads_list = @last.is_empty() and (below.first() == "" or @label is none) and next.is_only_names() and next.count_members() > next.count_offices()
+  heads_list = @last.is_empty()
+    and (below.first() == "" or @label is none)
+    and next.is_only_names()
+    and next.count_members() > next.count_offices()
   not heads_list
 }
 
 const offices: List<Text> = [
-  "speaker", "chair", "chairperson", "chairman", "chairwoman", "president", "secretary", "secretarygeneral", "clerk", "recorder",
+  "speaker", "chair", "chairperson", "chairman", "chairwoman", "president", "secretary",
+  "secretarygeneral", "clerk", "recorder",
 ]
 
-fn Item.count_offices(self) -> Int { @pieces.count(piece => piece.key.words().list().any(word => offices.has(word))) }
+fn Item.count_offices(self) -> Int {
+  @pieces.count(piece => piece.key.words().list().any(word => offices.has(word)))
+}
 
 fn Item.count_members(self) -> Int { @pieces.count(piece => piece.names_a_member()) }
 
@@ -276,7 +289,8 @@ fn Joined.is_wrapped_into(self, item: Item, lexicon: Lexicon) -> Bool {
   if not broken.names_a_member() { return broken.party() is not none }
 
   // A party's name over a member's is a heading, and no description.
-  not mark_pieces(@last, lexicon, may_be_party: _ => true).last_items(1)
+  not mark_pieces(@last, lexicon, may_be_party: _ => true)
+    .last_items(1)
     .any(piece => piece.party() is not none or piece.is_group)
 }
 
@@ -307,5 +321,7 @@ fn Joined.may_go_on(self, item: Item) -> Bool {
   // "Wu was absent" is no vote, even under an empty "Noes:".
   is_other_news = @label is not (none | some(:absent))
     and (next.cue() is not none or is_helping_word(next) or looks_like_verb(next.key))
-  not has_own_verb and not is_other_news and (@last.is_empty() or @last.ends_with(",") or next.key == ".")
+  not has_own_verb
+    and not is_other_news
+    and (@last.is_empty() or @last.ends_with(",") or next.key == ".")
 }

@@ -123,9 +123,11 @@ pub fn Clause.as_record(self) -> Clause? {
   councils = @without_committee()
   if not @pieces.any(is_only_spoken_of) { return councils }
   Clause {
-    pieces: (councils else self).pieces.map(
-      piece => if is_only_spoken_of(piece) { Piece { ..piece, kind: :word } } else { piece }
-    ),
+    pieces: (councils else self).pieces.map(piece => if is_only_spoken_of(piece) {
+      Piece { ..piece, kind: :word }
+    } else {
+      piece
+    }),
   }
 }
 

@@ -7,54 +7,72 @@ import ./subjects { is_helping_word }
 
 // Marks the word that opens one, such as "for" or "that", as if it were "to postpone". A request
 // for any procedure is a motion, if it has a result.
-pub fn mark_procedures(edit pieces: List<Piece>) {
-  for at in 1..pieces.size {
-    if may_open_one(pieces, at) and names_one(Clause { pieces: pieces[at..] }) {
-      pieces[at].kind = :cue(:procedure)
+pub fn mark_procedures(take sentence: Clause) -> Clause {
+  for at in 1..sentence.pieces.size {
+    if may_open_one(sentence, at) and names_one(sentence, at) {
+      sentence.pieces[at].kind = :cue(:procedure)
     }
 
-    if pieces[at].cue() != :procedure { continue }
+    if sentence.at(at).cue() != :procedure { continue }
 
-    noun = before_mover(pieces, at)
-    if pieces[noun].key == "request" and has_result(Clause { pieces }, noun) { pieces[noun].kind = :cue(:motion) }
+    noun = before_mover(sentence, at)
+    if sentence.at(noun).key == "request" and has_result(sentence, noun) {
+      sentence.pieces[noun].kind = :cue(:motion)
+    }
   }
+
+  sentence
 }
 
 // Rules out "At Wu's request for a roll call, it passed" and "A request was made, and it passed".
 fn has_result(sentence: Clause, request: Int) -> Bool {
   lead = sentence.at(
-    sentence.skip(request, -1, piece => piece.is_name() or piece.key is "the" | "a" | "his" | "her" | "'" | "s")
+    sentence.skip(
+      request,
+      -1,
+      piece => piece.is_name() or piece.key is "the" | "a" | "his" | "her" | "'" | "s",
+    )
   )
-  ending = sentence.at(sentence.skip(request, 1, piece => not piece.is_outcome() and piece.key != "and"))
+  ending =
+    sentence.at(sentence.skip(request, 1, piece => not piece.is_outcome() and piece.key != "and"))
   lead.is_outcome() or ((lead.kind == :mark or lead.key is "and" | "but") and ending.is_outcome())
 }
 
 // Returns the place of "motion" in "a motion by Wu for", whose last word is at `link`.
-fn before_mover(pieces: [Piece], link: Int) -> Int {
-  if link >= 3 and pieces[link - 1].is_name() and pieces[link - 2].key is "by" | "of" | "from" { link - 3 } else { link - 1 }
+fn before_mover(sentence: Clause, link: Int) -> Int {
+  has_mover = sentence.at(link - 1).is_name() and sentence.at(link - 2).key is "by" | "of" | "from"
+  if has_mover { link - 3 } else { link - 1 }
 }
 
-fn may_open_one(pieces: [Piece], at: Int) -> Bool {
-  if pieces[at].key is not "to" | "for" | "that" | "a" { return false }
+fn may_open_one(sentence: Clause, at: Int) -> Bool {
+  link = sentence.at(at).key
+  if link is not "to" | "for" | "that" | "a" { return false }
 
   // "Put the motion to a roll call" moves nothing.
-  if pieces[at].key == "to" and pieces.get(at + 1)?.key is some("a" | "the" | "roll" | "rollcall" | "recorded") { return false }
+  if link == "to" and sentence.at(at + 1).key is "a" | "the" | "roll" | "rollcall" | "recorded" {
+    return false
+  }
 
-  lead = pieces[before_mover(pieces, at)]
-  lead.cue() is some(:moved | :motion) or is_request(lead) or (pieces[at].key == "to" and lead.is_tally())
+  lead = sentence.at(before_mover(sentence, at))
+  lead.cue() is some(:moved | :motion) or is_request(lead) or (link == "to" and lead.is_tally())
 }
 
 fn is_request(piece: Piece) -> Bool { piece.key is "request" | "requested" | "asked" | "demanded" }
 
-fn names_one(words: Clause) -> Bool {
-  at = words.skip(0, 1, is_in_procedure)
+fn names_one(words: Clause, link: Int) -> Bool {
+  at = words.skip(link, 1, is_in_procedure)
   (word, next) = (words.at(at), words.at(at + 1))
-  object = words.at(words.skip(at, 1, piece => piece.key is "of" | "the" | "his" | "her" | "their" | "its"))
+  object = words.at(
+    words.skip(at, 1, piece => piece.key is "of" | "the" | "his" | "her" | "their" | "its")
+  )
   match word.key {
     "rollcall" | "withdrawn" => true
     "roll" => next.key == "call"
     "recorded" => next.is_vote_word()
-    "withdraw" | "withdrawal" => object.is_question() or object.kind == :mark or object.is_outcome() or object.key is "it" | "was"
+    "withdraw" | "withdrawal" => object.is_question()
+      or object.kind == :mark
+      or object.is_outcome()
+      or object.key is "it" | "was"
     else => false
   }
 }
@@ -64,8 +82,9 @@ fn is_in_procedure(piece: Piece) -> Bool {
   piece.is_question()
     or piece.is_vote_word()
     or piece.count() is not none
-    or piece.key is "the" | "a" | "it" | "its" | "his" | "her" | "on" | "by" | "to" | "for" | "be" | "take" | "taken" | "hold"
-      | "held" | "have" | "put" | "decide" | "decided" | "conducted" | "leave" | "permission"
+    or piece.key is "the" | "a" | "it" | "its" | "his" | "her" | "on" | "by" | "to" | "for" | "be"
+      | "take" | "taken" | "hold" | "held" | "have" | "put" | "decide" | "decided" | "conducted"
+      | "leave" | "permission"
 }
 
 // Finds the motion in "to postpone the motion" and "for a roll call on the motion".
@@ -74,7 +93,8 @@ pub fn is_part_of_procedure(clause: Clause, noun: Int) -> Bool {
     noun,
     -1,
     piece => piece.cue() != :procedure
-      and (is_in_procedure(piece) or piece.key is "an" | "withdraw" | "withdrawal" | "of" | "roll" | "call" | "rollcall"),
+      and (is_in_procedure(piece)
+        or piece.key is "an" | "withdraw" | "withdrawal" | "of" | "roll" | "call" | "rollcall"),
   )
   clause.at(start).cue() == :procedure
 }

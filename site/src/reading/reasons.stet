@@ -22,11 +22,10 @@ pub fn is_entry(clause: Clause, name: Int, label: Cue) -> Bool {
   if clause.at(name).who() is none | some(:someone | :everyone | :outsider) { return false }
 
   next = clause.at(name + 1)
-  may_open_reason = next.key is "" | "." | "," | ";" | "-" | "(" | "and" | "due" | "because"
-    or is_preposition(next)
-  may_open_reason and every at in name + 1..reason_end(clause, name) {
-    is_in_reason(clause, name, at, label)
-  }
+  may_open_reason =
+    next.key is "" | "." | "," | ";" | "-" | "(" | "and" | "due" | "because" or is_preposition(next)
+  may_open_reason
+    and every at in name + 1..reason_end(clause, name) { is_in_reason(clause, name, at, label) }
 }
 
 pub fn reason_end(clause: Clause, name: Int) -> Int {
@@ -36,12 +35,17 @@ pub fn reason_end(clause: Clause, name: Int) -> Int {
 // The only verbs in a reason are those of "Wu, hospitalized" and "Wu, who was ill".
 fn is_in_reason(clause: Clause, name: Int, at: Int, label: Cue) -> Bool {
   piece = clause.at(at)
-  if piece.cue() is some(cue) { return cue == label or (piece.key == "for" and clause.at(at + 1).kind == :word) }
+  if piece.cue() is some(cue) {
+    return cue == label or (piece.key == "for" and clause.at(at + 1).kind == :word)
+  }
 
   // After a second comma, the name may be the subject of a sentence.
-  if piece.key == "," and at > name + 1 { return clause.at(at + 1).kind != :word or clause.at(at + 1).key == "and" }
+  if piece.key == "," and at > name + 1 {
+    return clause.at(at + 1).kind != :word or clause.at(at + 1).key == "and"
+  }
 
   is_verb = is_helping_word(piece) or looks_like_verb(piece.key) or piece.key == "spoke"
   is_relative = clause.at(name + 2).key == "who"
-  piece.key != ":" and (not is_verb or is_relative or (at == name + 2 and clause.at(name + 1).kind == :mark))
+  piece.key != ":"
+    and (not is_verb or is_relative or (at == name + 2 and clause.at(name + 1).kind == :mark))
 }

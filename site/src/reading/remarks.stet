@@ -49,8 +49,12 @@ fn is_saying(clause: Clause, verb: Int) -> Bool {
   speaker = speaker_before(clause, verb)
   if has_content(clause, verb) { return not is_committee(clause.at(speaker)) }
   lead = clause.at(clause.skip(speaker, -1, piece => piece.is_name()))
-  is_person = clause.at(speaker).is_name() or clause.at(speaker).is_group or clause.at(speaker).key == ")"
-  is_person and clause.at(verb + 1).key != "by" and not lead.is_question() and lead.key is not "that" | "which"
+  is_person =
+    clause.at(speaker).is_name() or clause.at(speaker).is_group or clause.at(speaker).key == ")"
+  is_person
+    and clause.at(verb + 1).key != "by"
+    and not lead.is_question()
+    and lead.key is not "that" | "which"
 }
 
 // Returns the place of the last word of the verb's subject. That's Lin in "Lin rose and spoke".
@@ -58,7 +62,9 @@ fn speaker_before(clause: Clause, verb: Int) -> Int {
   at = clause.skip(
     verb,
     -1,
-    piece => is_adverb(piece) or is_party_office(piece.key) or piece.key is "," | "who" | "had" | "further",
+    piece => is_adverb(piece)
+      or is_party_office(piece.key)
+      or piece.key is "," | "who" | "had" | "further",
   )
   if clause.at(at).key is "and" | "but" {
     return clause.pieces[..at].find_where(piece => piece.is_name() or piece.is_group) else at
@@ -71,7 +77,8 @@ fn speaker_before(clause: Clause, verb: Int) -> Int {
 
 // Whether "that" or "whether" follows the verb at once, or after "out" or "the council".
 fn has_content(clause: Clause, verb: Int) -> Bool {
-  has_hearer = clause.at(verb).key is "told" | "reminded" | "informed" | "assured" or clause.at(verb - 1).key == "was"
+  has_hearer = clause.at(verb).key is "told" | "reminded" | "informed" | "assured"
+    or clause.at(verb - 1).key == "was"
   next = clause.skip(
     verb,
     1,
@@ -93,9 +100,10 @@ pub fn states_that(clause: Clause, verb: Int) -> Bool {
 
 // Finds "Lin objected, saying that" and "Lin presented figures showing that".
 fn is_added_remark(clause: Clause, verb: Int) -> Bool {
-  clause.at(verb).key is "saying" | "arguing" | "noting" | "pointing" | "stating" | "claiming" | "adding"
-      | "explaining" | "recalling" | "showing"
-    and (clause.at(verb - 1).key is "" | "," or clause.pieces[..verb].any(piece => piece.key == "presented"))
+  clause.at(verb).key is "saying" | "arguing" | "noting" | "pointing" | "stating" | "claiming"
+      | "adding" | "explaining" | "recalling" | "showing"
+    and (clause.at(verb - 1).key is "" | ","
+      or clause.pieces[..verb].any(piece => piece.key == "presented"))
     and (clause.at(verb).key == "saying" or has_content(clause, verb))
     and clause.pieces.any(piece => piece.names_a_member_or_party() or piece.is_group)
 }
@@ -104,7 +112,8 @@ fn is_added_remark(clause: Clause, verb: Int) -> Bool {
 // after "that", it runs on until the speaker does something else.
 fn remark_end(clause: Clause, verb: Int) -> Int {
   is_talk = clause.at(verb).cue() == :speech
-  var is_report = clause.at(verb).key == "according" or (clause.at(verb).key, clause.at(verb + 2).key) == ("pointed", ",")
+  var is_report = clause.at(verb).key == "according"
+    or (clause.at(verb).key, clause.at(verb + 2).key) == ("pointed", ",")
   var is_relative = false
   for at in verb + 1..clause.pieces.size {
     piece = clause.at(at)
@@ -112,7 +121,12 @@ fn remark_end(clause: Clause, verb: Int) -> Int {
     if is_talk { continue }
 
     if is_joint(piece) and not is_among_names(clause, at) {
-      has_ended = if is_report { returns_to_minutes(clause, verb, at) } else { not goes_on(clause, verb, at, is_relative) }
+      has_ended = if is_report {
+        returns_to_minutes(clause, verb, at)
+      } else {
+        not goes_on(clause, verb, at, is_relative)
+      }
+
       if has_ended { return at }
     }
 
@@ -128,7 +142,9 @@ fn is_joint(piece: Piece) -> Bool {
 }
 
 fn is_verb(piece: Piece) -> Bool {
-  is_helping_word(piece) or looks_like_verb(piece.key) or (piece.cue() is not none and not piece.is_question())
+  is_helping_word(piece)
+    or looks_like_verb(piece.key)
+    or (piece.cue() is not none and not piece.is_question())
 }
 
 // It isn't in "thanked Tsai and Wu voted against".
@@ -142,7 +158,10 @@ fn is_among_names(clause: Clause, joint: Int) -> Bool {
 fn opens_report(clause: Clause, verb: Int, at: Int) -> Bool {
   (previous, piece) = (clause.at(at - 1), clause.at(at))
   if piece.key == "that" {
-    return at == verb + 1 or previous.is_name() or previous.key is "out" | "concern" | "concerns" | "order" or previous.key.ends_with("ing")
+    return at == verb + 1
+      or previous.is_name()
+      or previous.key is "out" | "concern" | "concerns" | "order"
+      or previous.key.ends_with("ing")
   }
 
   opens_remark(piece)
@@ -156,41 +175,64 @@ fn opens_report(clause: Clause, verb: Int, at: Int) -> Bool {
 // amended and passed".
 fn goes_on(clause: Clause, verb: Int, joint: Int, is_relative: Bool) -> Bool {
   next = clause.at(joint + 1)
-  if next.key == "which" { return clause.at(joint).key == "," and not gives_result(clause, verb, joint) }
-  if next.key is "who" | "because" | "since" | "\"" | "“" or is_added_remark(clause, joint + 1) { return true }
+  if next.key == "which" {
+    return clause.at(joint).key == "," and not gives_result(clause, verb, joint)
+  }
+
+  if next.key is "who" | "because" | "since" | "\"" | "“" or is_added_remark(clause, joint + 1) {
+    return true
+  }
+
   if is_relative and is_verb(next) { return true }
 
-  after_noun = clause.skip(joint, 1, piece => piece.key != "that" and piece.kind != :mark and not is_verb(piece))
+  after_noun = clause.skip(
+    joint,
+    1,
+    piece => piece.key != "that" and piece.kind != :mark and not is_verb(piece),
+  )
   is_ground = clause.at(after_noun).key == "for" and clause.at(after_noun + 1).key.ends_with("ing")
   clause.at(joint).key == "and" and (clause.at(after_noun).key == "that" or is_ground)
 }
 
-// Finds "the motion, which passed 4-1" and "suggested a trial, which failed". There's none in "the old motion, which passed" or "which
-// passed in 2019".
+// Finds "the motion, which passed 4-1" and "suggested a trial, which failed". There's none in "the
+// old motion, which passed" or "which passed in 2019".
 fn gives_result(clause: Clause, verb: Int, comma: Int) -> Bool {
   noun = clause.skip(comma, -1, piece => piece.count() is not none)
   is_pending = clause.at(verb).key is "suggested" | "recommended" | "called"
-    or (clause.at(noun).is_question() and (noun < comma - 1 or clause.at(noun - 1).key is "the" | "this" | "s"))
+    or (clause.at(noun).is_question()
+      and (noun < comma - 1 or clause.at(noun - 1).key is "the" | "this" | "s"))
   outcome = clause.skip(comma, 1, piece => not piece.is_outcome() and piece.key != ",")
   next = clause.at(clause.skip(outcome, 1, piece => piece.is_tally()))
   is_pending
     and clause.at(outcome).is_outcome()
     and (next.kind != :word or next.key is "by" | "with" | "on")
-    and not clause.pieces[comma..].any(piece => piece.key.size == 4 and piece.key.to_int() is not none)
+    and not clause.pieces[comma..].any(
+      piece => piece.key.size == 4 and piece.key.to_int() is not none
+    )
 }
 
-// Finds the comma of "After Lin pointed out that fares were high, the motion passed", of "Wu, saying
-// that it was unfair, voted against" and of "…, and Wu moved an amendment".
+// Finds the comma of "After Lin pointed out that fares were high, the motion passed", of "Wu,
+// saying that it was unfair, voted against" and of "…, and Wu moved an amendment".
 fn returns_to_minutes(clause: Clause, verb: Int, joint: Int) -> Bool {
   if clause.at(joint).key != "," { return false }
 
   next = clause.at(joint + 1)
-  if next.key == "and" { return clause.at(joint + 2).is_name() and clause.at(joint + 3).cue() == :moved }
-  if clause.at(verb - 1).key == "who" or (clause.at(verb).key.ends_with("ing") and clause.at(verb - 2).is_name()) {
+  if next.key == "and" {
+    return clause.at(joint + 2).is_name() and clause.at(joint + 3).cue() == :moved
+  }
+
+  if clause.at(verb - 1).key == "who"
+      or (clause.at(verb).key.ends_with("ing") and clause.at(verb - 2).is_name()) {
     return is_verb(next)
   }
 
-  lead = clause.at(clause.skip(speaker_before(clause, verb), -1, piece => piece.is_name() or piece.key is "the" | "and"))
+  lead = clause.at(
+    clause.skip(
+      speaker_before(clause, verb),
+      -1,
+      piece => piece.is_name() or piece.key is "the" | "and",
+    )
+  )
   subject = clause.at(clause.skip(joint, 1, piece => piece.key == "the"))
   if clause.at(joint - 1).key.to_int() is not none { return false }
   if verb == 0 { return next.is_name() and clause.at(verb).key != "according" }
