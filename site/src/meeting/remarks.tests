@@ -71,6 +71,8 @@ const topics: List<Text> = [
   "the motion, which failed to cover students",
   "the old motion, which passed 4-1, with Wu opposed",
   "the motion, which passed 4-1 in 2019",
+  "the motion, which was rejected by residents",
+  "the motion, which failed Yuelan",
   "the plan and the motion that failed 2-3",
   "Councilor Wu, who voted against the last fare rise",
   "Councilors Tsai and Wu for voting against",

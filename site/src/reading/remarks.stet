@@ -147,7 +147,6 @@ fn is_verb(piece: Piece) -> Bool {
     or (piece.cue() is not none and not piece.is_question())
 }
 
-// It isn't in "thanked Tsai and Wu voted against".
 fn is_among_names(clause: Clause, joint: Int) -> Bool {
   clause.at(joint).key is "," | "and"
     and (clause.at(joint - 1).is_name() or clause.at(joint - 1).key == ")")
@@ -195,7 +194,7 @@ fn goes_on(clause: Clause, verb: Int, joint: Int, is_relative: Bool) -> Bool {
 }
 
 // Finds "the motion, which passed 4-1" and "suggested a trial, which failed". There's none in "the
-// old motion, which passed" or "which passed in 2019".
+// old motion, which passed", "which passed in 2019" or "which was rejected by residents".
 fn gives_result(clause: Clause, verb: Int, comma: Int) -> Bool {
   noun = clause.skip(comma, -1, piece => piece.count() is not none)
   is_pending = clause.at(verb).key is "suggested" | "recommended" | "called"
@@ -203,9 +202,12 @@ fn gives_result(clause: Clause, verb: Int, comma: Int) -> Bool {
       and (noun < comma - 1 or clause.at(noun - 1).key is "the" | "this" | "s"))
   outcome = clause.skip(comma, 1, piece => not piece.is_outcome() and piece.key != ",")
   next = clause.at(clause.skip(outcome, 1, piece => piece.is_tally()))
+  is_counted = next.key is "by" | "with" | "on"
+    and clause.pieces[outcome..].first_items(7)
+      .any(piece => piece.is_tally() or piece.is_vote_word() or piece.choice() is not none)
   is_pending
     and clause.at(outcome).is_outcome()
-    and (next.kind != :word or next.key is "by" | "with" | "on")
+    and (next.kind is :mark | :cue(:consent) or is_counted)
     and not clause.pieces[comma..].any(
       piece => piece.key.size == 4 and piece.key.to_int() is not none
     )
