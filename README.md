@@ -13,7 +13,7 @@ It's written in Stet, whose pages are experimental.
 
 Clearing the minutes, opening a file, loading the sample or resetting the phrases offers **Undo** for ten seconds. If your roster was replaced, the offer stays until you dismiss it or reload, or until you type something and replace that too. An Undo that displaces later typing can itself be undone.
 
-The reader goes by phrases and a few rules of word order, and doesn't understand English. A departure in words that it doesn't know can lead to a wrong deduction, so it underlines the sentences that name a member or a party and gave it nothing, unless they report speech or are only debate. Apart from the cases below, events are taken in the order in which they're written. An unknown or shared name, a wrong headcount or an unclear order of events holds back deduction until it's mended.
+The reader goes by phrases and a few rules of word order, and doesn't understand English. A departure in words that it doesn't know can lead to a wrong deduction, so it underlines the sentences that name a member or a party and gave it nothing, unless they report speech or are only debate. Apart from the cases below, events are taken in the order in which they're written. Where it finds an unknown or shared name, a wrong headcount or an unclear order of events, it holds back deduction until that's mended. **Limits** has what it's known to get wrong, so read that before you publish.
 
 ## How it reads
 
@@ -57,19 +57,19 @@ The reader goes by phrases and a few rules of word order, and doesn't understand
 - **The chair votes** like any member, unless the minutes say something like "presided without a vote". If your chair never votes, add "presided" to "Chairs without voting". If such a chair isn't clearly named, as with "the Speaker", or has left and come back, each unanimous vote is flagged until a named member takes the chair, and so is a tally that has everyone voting.
 - **A recusal from a motion** may cover its amendments, so a unanimous vote on one is flagged unless it accounts for that member.
 - **"Failed seven to four" is flagged** until you choose a reading under Phrases, since a motion that needs two thirds can fail with a majority.
-- **Too few names are a contradiction** in a list such as "Noes: …". That includes a unanimous vote whose "Ayes: …" leaves out someone in the room. In running text they're only a note.
-- **An absence that's written with a vote, or in the next sentence, counts for that vote,** unless it plainly begins later, as with "after the vote" or "for the rest of the meeting". If it's only hearsay, or its timing is unclear, it's flagged and nothing is deduced. Several such lines in a row all count, and an empty one such as "Noes:", "Noes: -" or "Noes: N/A" is passed over. An absence from an earlier motion by its number, from "both votes", or after the adjournment is a hint on those votes. An absent member stays out until the minutes bring them back.
+- **Too few names are a contradiction** in a list such as "Noes: …". That takes a list from which some member gets their vote, and includes a unanimous vote whose "Ayes: …" leaves out someone in the room. In running text they're only a note.
+- **An absence that's written with a vote, or in the next sentence, counts for that vote,** unless it plainly begins later, as with "after the vote" or "for the rest of the meeting". If it's only hearsay, or its timing is unclear, it's flagged and nothing is deduced. Several such lines in a row all count, and an empty one such as "Noes:", "Noes: -" or "Noes: N/A" is passed over. An absence from an earlier motion by its number, from "both votes", or after the adjournment is a hint on those votes. An absent member stays out until the minutes bring them back, or the meeting is adjourned.
 - **"Absent for this vote" ends with that vote,** and so does "during the vote". "For this item" or "for Motion 2" ends with that motion's own vote. The member is then no longer known to be in the room, as after an underlined sentence. One who was already out stays out.
 - **A member who is both absent and present,** in one clause or on "Present:" directly under "Absent:", is flagged. So is a vote whose figures have an arrival or a departure between them.
 - **A later "All members were present" is a fresh roll call.** It ends the doubt from a group's walkout, an underlined sentence or an absence for one vote. A member who is recorded as absent by name stays absent, and one who is flagged by name stays flagged.
 - **"All other members were present" does the same,** and so places everyone who isn't recorded as absent. It leaves out those whom they're other than: whoever its own sentence or the one before put in doubt, as in "Wu sent word that he was ill" or "The opposition walked out".
 - **A second "Present:" list that leaves out someone in the room** holds back deduction until the minutes account for them. A list with only new names, such as a second party's, adds to the roll.
 - **The arrival of a member who was thought to be in the room** is flagged on each vote since they were placed there, because an opening roll often lists the latecomers too. To mend it, except them from that roll. An underlined sentence explains a later "returned" or "rejoined", but no other arrival.
-- **A member whom a sentence excepts is never given what it says of the rest.** After "All members were present", whoever follows "except", "with the exception of", "apart from", "other than" or the like is absent. An exception to a vote, as in "Everyone but Wu voted for it", is flagged as unclear. "Not all members were present" puts nobody in the room, and is flagged if everyone was thought to be there.
+- **A member who follows "except" isn't given what the sentence says of the rest.** After "All members were present", whoever follows "except", "with the exception of", "apart from", "other than" or the like is absent. An exception to a vote, as in "Everyone but Wu voted for it", is flagged as unclear. "Not all members were present" puts nobody in the room, and is flagged if everyone was thought to be there.
 - **A result that a sentence gives to a committee is no vote of the council,** and leaves the motion undecided. The council's own vote on a committee's report, or on a referral, counts. Names and figures that directly follow a committee's result are taken for the committee's, until the council or another result is mentioned. An abstention there might be from either vote, so it's flagged.
   - The sentence has to say "committee", "subcommittee", "panel" or "commission", and give it the result. "Was reviewed in committee and passed" counts as the council's.
   - In the minutes of a committee's own meeting, "The committee approved it" gives no vote, and the motion is noted as having no result. "The motion passed" counts there as anywhere. To get all of its votes, list its members as the roster, and replace "committee" with "council" in the text.
-- **Those who leave together are all absent,** as in "Wu left, followed by Tsai", "left with Tsai" or "as did Tsai". Arrivals, absences and named votes are read the same way. Any other member who is named after a departure in its sentence, as in "left after a word with Tsai", is flagged unless the sentence gives them something else to do. A departure by a caucus, a party or the opposition is flagged like one by two unnamed members, and so is its absence. An official's own departure changes nothing.
+- **Named members who leave together are all absent,** as in "Wu left, followed by Tsai", "left with Tsai" or "as did Tsai". Arrivals, absences and named votes are read the same way. Any other member who is named after a departure in its sentence, as in "left after a word with Tsai", is flagged unless the sentence gives them something else to do. A departure by a caucus, a party or the opposition is flagged like one by two unnamed members, and so is its absence. An official's own departure changes nothing.
   - A flagged member holds back deduction until the minutes place them again by name. After a group's departure that's every member, since the roster's parties aren't used to guess who went, but there a roll call will do.
   - A group is known by a word such as "caucus", "party", "bloc" or "the opposition", or by a party's name on the roster.
   - "Tsai followed" in a sentence of its own isn't read, and so is underlined.
@@ -92,7 +92,7 @@ When the minutes say that a party voted for, voted against or abstained, as in "
   - It also passes over one whom the minutes single out as perhaps not there or not voting, as in "with Wu absent due to illness" or "Wu said he would not vote". That takes a flag on that vote about them by name, or a hint that's theirs alone.
   - It passes over a member, with a note, who is left off a roll, first arrives later in the meeting, or is in doubt from an underlined sentence that names them or from an absence for one vote. A roll is a "Present:" list before the vote or directly under it, or an earlier sentence that names several members as present. If that leaves a list such as "Noes:" short, it's flagged as unclear, and not as a contradiction.
   - With no roll, a member who was never mentioned gets it, with a note if others in the party were placed in the room. A party's vote ends the doubt from an underlined sentence about the party, and no other.
-- **Part of a party gives nobody a vote,** as with "some", "most", "members of", a number, an exception or "the caucus leader". Nor does "the opposition", a party that isn't on the roster, or one that only describes a member, as in "Hill Towns Councilor Wu", "Wu (Hill Towns)" or "Noes: Wu, Hill Towns". Those are read by the rules above, and so are a party's walkout, its debate and its "did not vote".
+- **Part of a party gives nobody a vote,** as with "some", "most", "members of", a number, "except" or "the caucus leader". Nor does "the opposition", a party that isn't on the roster, or the party in "Hill Towns Councilor Wu", "Wu (Hill Towns)" or "Noes: Wu, Hill Towns". Those are read by the rules above, and so are a party's walkout, its debate and its "did not vote".
 
 ## Correcting a sentence
 
@@ -112,21 +112,50 @@ In a sentence's dialog, type one plain sentence to be read in its place, under a
 
 ## Limits
 
-The first eight can give a member a wrong vote with no flag.
+### These can give a wrong vote or result with no flag
 
-- "Mr. Wu" and "Dr. Wu" are the member Wu, so a resident with that name can put an absent member in the room.
-- A result in a quotation that runs over several sentences is taken for the council's.
-- Unknown words are only caught in a sentence that gave nothing else and reports no speech. "Wu said it was a farce and exited" isn't underlined. Nor does an underlined sentence reach a vote further back than the sentence before it.
-- A vote's time is only read from the sentence with its result or its tally.
-- Other words for standing aside aren't read, as in "Wu asked to recuse himself" or "Wu said he could not vote". A promise that directly follows a decided motion is only tried against that vote, unless it gives the next one's number. A correction mends these, as with "Wu recused himself from Motion 2."
-- A family name with no title can't always be told from a word. "He exited" at the start of a sentence is never the member He, and the "May" of a date may be taken for a member May. A correction mends these, as with "Councilor He left."
-- Only "criticized … for" is searched for a deed, so "Wu thanked Tsai for leaving" is debate. A correction mends it.
-- An exception to a party's vote is only seen in its own sentence. After "Hill Towns abstained. One of them broke ranks.", all of them abstained, unless a tally says otherwise. A correction mends it.
+A correction or an edit to the minutes mends most of them. REVIEWS.md has fuller examples of many.
+
+**Who was there**
+
+- Unknown words are only caught in a sentence that names a member or a party on the roster, gave nothing else and reports no speech. "Wu said it was a farce and exited", "Wu stormed out in protest against the motion", "The opposition stormed out" and "He exited" aren't underlined, and nor is "Wu (sick leave)" on a roll. An underlined sentence reaches no vote further back than the sentence before it.
+- A name that isn't quite the roster's is missed if its verb is unknown too, as in "Councilman Wu exited". A title can hide a member, as in "Caucus Secretary-General Wu left". Other spellings don't count when a family name is shared.
+- "Mr. Wu", "Dr. Wu" and "Former Councilor Wu" are the member Wu, and "arrived at the hospital" is an arrival, so each can put an absent member in the room. The "May" of a date may be taken for a member May.
+- Someone who is only mentioned just before the subject may share its deed, as in "After thanking Wu, Tsai left".
+- Unnamed members beside a named one are dropped, as in "Absent: Wu and two others" or "Wu et al."
+- A roll or a headcount marks nobody absent, so a tally of five after "Present (4): …" gives the fifth member a vote.
+- "Adjourned until 2 p.m." ends the meeting, and so forgets who is absent and who chairs without a vote.
+- An absence doesn't reach a vote if another sentence, or a page number, stands between them.
+- Events are taken in their written order, even in "When Wu returned, the motion had already passed". A vote's time is only read from the sentence with its result or its tally.
+- Only "criticized … for" is searched for a deed, so "Wu thanked Tsai for leaving" is debate.
+- Other words for standing aside aren't read, as in "Wu asked to recuse himself" or "Wu said he could not vote". A promise that directly follows a decided motion is only tried against that vote, unless it gives the next one's number.
+
+**Who voted, and how**
+
+- Speech is taken for the record if its verb comes after it, is "announced" or the like, or is missing, as in "Lin: Wu voted against". So is whatever follows a semicolon or a full stop in it, even inside quotation marks.
+- A party's vote goes to all of its members in spite of "but Wu supported it", "though not Wu", "in Wu's absence" or an exception in the next sentence. It does so after a part of the party has walked out, too.
+- A party gets a vote in "Hill Towns (HT) Councilor Wu abstained" and "Abstentions: Hill Towns (part)", and as a heading that follows a list of votes.
+- Members may be deduced onto a side whose list gives nobody a vote, such as "Ayes: the Speaker".
+- A tally is lost before some words, as in "4-1 without debate", and in "tied 2-2". Names that contradict it then aren't flagged.
+- A vote "to reject" a motion is shown as a vote on the motion, so its result and ballots are reversed. So is a ballot in "voted for its rejection" or "against postponing it".
+- On the roster, a spreadsheet's header row becomes a member unless it begins with "Name", and a row whose first cell is empty or like "1." is dropped. Two members with the same romanized name count as one.
+
+**Which question it was**
+
+- Two amendments can get each other's votes, unless they're named by number or as "Wu's amendment".
+- Other words don't move the floor or open a procedural question, as in "Motion 2, Roads", "took up the next motion" or "the roll-call motion". The vote is then shown on the motion before.
+- "Motion carried." after a result adds a vote that never took place. "Motions 1 and 2 passed" counts for Motion 2 alone, and "Proposal No. 113-05" is shown as Motion 113.
+
+### These lose a deduction, or mislead in other ways
+
 - Other words for a whole party give nobody a vote, as in "the entire Hill Towns caucus", "all Hill Towns members" or a short form such as "DPP" that isn't the roster's. A correction mends these.
+- "The Hill Towns caucus returned" places nobody. Correct it to name the members.
 - "Stated", "requested" and "announced" stay underlined, since what follows them is too often a departure.
 - Where a topic looks like a deed, as in "spoke on housing, parking and roads", the sentence may stay underlined.
+- A result is lost after a sentence that ends in "Plan B." or "Main St.", and its motion is noted as having none.
 - A tally that was read wrongly can't be corrected. Mark its sentence as meaning nothing, or edit the minutes.
-- A reload ends Undo.
+- Under Attendance, a narrow bar can cut "§119" to "§11".
+- A reload ends Undo, so work that "Load the sample" replaced is then gone.
 
 ## The rules that it keeps
 
@@ -161,7 +190,7 @@ Within those bounds, these rules hold for every vote, with corrections or withou
 
 - **Whoever is read as absent or leaving is put out of the room.** Neither an unclear arrival nor "all members were present" marks them present again.
 - **Nothing is deduced while a member's whereabouts are "Unclear".**
-- **An underlined sentence marks nobody absent,** and changes nothing for an absent member or a silent chair. Anyone else whom it names, and who was in the room, is then "No longer known", and gets no vote from "unanimously". Where that's all that costs them one, a note cites the sentence. Which sentences are underlined, and which votes they reach, is only tested.
+- **An underlined sentence marks nobody absent,** and changes nothing for an absent member or a silent chair. Anyone else whom it names, in person or by their party, and who was in the room, is then "No longer known", and gets no vote from "unanimously". Where that's all that costs them one, a note cites the sentence. Which sentences are underlined, whom they name and which votes they reach is only tested.
 - **An amendment is attached only to an earlier question.**
 
 **Citations and the export**
@@ -183,6 +212,7 @@ Within those bounds, these rules hold for every vote, with corrections or withou
 - **How long a doubt or an absence for one vote lasts.** meeting/whereabouts.tests draws underlined sentences, walkouts, roll calls and changes of chair among votes, and compares each ballot and flag with a plain account.
 - **That names don't matter, and that debate moves nobody.** meeting/renaming.tests reads the same minutes with plain names and with odd ones, and meeting/debate.tests reads them with and without each kind of debate. Both compare the ballots, flags and underlines.
 - **Parties:** telling a whole party from a part or a description, and that minutes which give no party a vote are read as they would be without that rule. meeting/party_names.tests compares a party's vote with its members' names typed out, and reading/reading.tests reads the other sentences both ways.
+- **That no listed member is dropped without a flag, that debate gives no vote or result, and that a party in doubt gets nothing from "unanimously".** In meeting/, described.tests draws lists with descriptions and reasons, remarks.tests tries each way of speaking with each thing said, and walkouts.tests compares a party's sentences with its members'. floor.tests compares each vote's question with a plain account.
 - **Corrections:** which words are refused, and so that plain words can't change a tally; that one which is neither lost nor refused takes effect; the note on a removed vote; the dialog's count; and the words of the two last columns. correcting/drawn.tests compares corrected minutes with the same minutes rewritten.
 - That no deduction is missed, by trying every way that a small council could vote.
 - When the other flags are raised, such as a wrong headcount, an unknown name or a pass with no majority.
