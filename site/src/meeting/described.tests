@@ -113,6 +113,21 @@ test "whatever describes them, a member in a list has what it says, or else it's
   }
 }
 
+test "a description that reports speech hides nobody" {
+  asker = "Tsai, who asked to go early,"
+  business = each(
+    "{asker} left. {unanimous}",
+    "{asker} and Wu left. Wu returned. {unanimous}",
+    "{asker} and Wu abstained. It passed unanimously, with Wu abstaining.",
+    "{unanimous}\nAbsent: {asker} and Wu",
+    "Absent were {asker} and Wu. {unanimous}",
+    "All members were present except {asker} and Wu. {unanimous}",
+  )
+  (ballots, flags, _) = marked(party_meeting(business))
+  expect (business, ballots[3..].has('y')) == (business, false)
+  expect ballots.ends_with("--") or flags.any(((severity, _)) => severity == :unclear)
+}
+
 const reasons: List<Text> = [
   "", ", on sick leave", ", on official business", " - abroad", ", who is ill", ", on leave",
   " on official business", ", for family reasons", ", hospitalized",

@@ -393,8 +393,6 @@ fn Clerk.surroundings(self, original: Reading, uncorrected: [Vote]) -> Surroundi
 }
 
 fn Clerk.take_down(edit self, reading: Reading) {
-  if is_empty_list(reading) { return @teller.pass_over(reading.sentence.number) }
-
   for passage in reading.passages {
     on_request = if @has_request { as_vote_on_request(passage) } else { none }
     @has_request = @has_request or requests_procedure(passage.clause)
@@ -403,6 +401,7 @@ fn Clerk.take_down(edit self, reading: Reading) {
 
   @look_back(reading)
   @note_unread(reading)
+  if is_empty_list(reading) { @teller.pass_over(reading.sentence.number) }
 }
 
 fn Clerk.follow(edit self, reading: Reading, passage: Passage) {

@@ -19,19 +19,21 @@ pub fn flag_dropped(edit passages: List<Passage>, pieces: [Piece]) {
   quoted = passages.flat_map(
     passage => passage.clause.pieces[passage.quoted_at..].map(piece => piece.start)
   )
-  sentence = Clause {
-    pieces: pieces.filter(piece => not piece.is_committees and not quoted.has(piece.start)),
-  }
-
+  sentence = Clause { pieces: pieces.filter(piece => not piece.is_committees) }
   for edit passage in passages {
-    for at in 0..passage.quoted_at {
+    for at in 0..passage.clause.pieces.size {
       if not has_list(passage, at) { continue }
 
       start = passage.clause.at(at).start
       phrase = sentence.pieces.find_where(piece => piece.start == start) else continue
       var lost = List<Who>()
       for name, piece in sentence.pieces {
-        if is_unexplained(piece, explained) and may_be_listed(sentence, name, phrase) {
+        // Speech runs to the end of its clause, and so takes in Wu in "Absent: Tsai, who asked for
+        // leave, and Wu".
+        is_only_spoken_of = quoted.has(piece.start) and not follows_a_comma(sentence, name)
+        if is_unexplained(piece, explained)
+            and not is_only_spoken_of
+            and may_be_listed(sentence, name, phrase) {
           lost.push(piece.who() else panic("it's a name"))
         }
       }
@@ -50,15 +52,30 @@ fn is_unexplained(piece: Piece, explained: [Who]) -> Bool {
 // excepted from "all were present" were away.
 fn has_list(passage: Passage, at: Int) -> Bool {
   piece = passage.clause.at(at)
+  may_have_one =
+    piece.cue() is some(:absent | :left) or (piece.choice() is not none and piece.key != "for")
+
+  // Speech only seems to take in the last word of "Wu, who asked to go early, left".
+  if at >= passage.quoted_at {
+    lead = passage.clause.at(
+      passage.clause.skip(
+        at,
+        -1,
+        other => is_helping_word(other) or other.is_name() or other.key == "and",
+      )
+    )
+    return may_have_one
+      and lead.key == ","
+      and passage.clause.at(passage.quoted_at - 2).key == "who"
+  }
+
   is_of_members = passage.findings.any(
     finding => finding.at == at
       and finding.statement is :attendance(:absent | :left | :maybe_left | :all_present, _)
         | :vote(_)
       and people_in(finding.statement).any(who => who != :outsider)
   )
-  may_open_one =
-    piece.cue() is some(:absent | :left) or (piece.choice() is not none and piece.key != "for")
-  is_of_members or (may_open_one and piece.voice != :remark and opens_list(passage.clause, at))
+  is_of_members or (may_have_one and piece.voice != :remark and opens_list(passage.clause, at))
 }
 
 // Finds "Absent:", "in the absence of", "voting against were" and "opposed by".
@@ -97,6 +114,12 @@ fn may_be_listed(sentence: Clause, name: Int, phrase: Int) -> Bool {
 }
 
 fn is_joint(piece: Piece) -> Bool { piece.key is "," | ";" | "and" }
+
+// Whether there's a comma between the last verb of speech and this name.
+fn follows_a_comma(sentence: Clause, name: Int) -> Bool {
+  speech = sentence.skip(name, -1, piece => piece.cue() is not some(:speech | :moved))
+  sentence.pieces[speech + 1..name].any(piece => piece.key == ",")
+}
 
 // Finds Tsai in "a word with Tsai" and "after consulting Tsai", but not in "and newly elected
 // Tsai".
