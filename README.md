@@ -91,6 +91,7 @@ When the minutes say that a party voted for, voted against or abstained, as in "
 - **It passes over a member who is absent, or who chairs without a vote.** They stay as they were, with no flag. If no member of the party could have cast its vote, that's flagged.
   - It also passes over one whom the minutes single out as perhaps not there or not voting, as in "with Wu absent due to illness" or "Wu said he would not vote". That takes a flag on that vote about them by name, or a hint that's theirs alone.
   - It passes over a member, with a note, who is left off a roll, first arrives later in the meeting, or is in doubt from an underlined sentence that names them or from an absence for one vote. A roll is a "Present:" list before the vote or directly under it, or an earlier sentence that names several members as present. If that leaves a list such as "Noes:" short, it's flagged as unclear, and not as a contradiction.
+  - A member who was left off a roll gets it again once they've been named as voting in a later vote, with a note that they have it only through their party. "Unanimously" still gives them no vote.
   - With no roll, a member who was never mentioned gets it, with a note if others in the party were placed in the room. A party's vote ends the doubt from an underlined sentence about the party, and no other.
 - **Part of a party gives nobody a vote,** as with "some", "most", "members of", a number, "except" or "the caucus leader". Nor does "the opposition", a party that isn't on the roster, or the party in "Hill Towns Councilor Wu", "Wu (Hill Towns)" or "Noes: Wu, Hill Towns". Those are read by the rules above, and so are a party's walkout, its debate and its "did not vote".
 
@@ -114,7 +115,7 @@ In a sentence's dialog, type one plain sentence to be read in its place, under a
 
 ### These can give a wrong vote or result with no flag
 
-A correction or an edit to the minutes mends most of them. REVIEWS.md has fuller examples of many.
+A correction or an edit to the minutes mends most of them.
 
 **Who was there**
 
@@ -133,6 +134,7 @@ A correction or an edit to the minutes mends most of them. REVIEWS.md has fuller
 **Who voted, and how**
 
 - Speech is taken for the record if its verb comes after it, is "announced" or the like, or is missing, as in "Lin: Wu voted against". So is whatever follows a semicolon or a full stop in it, even inside quotation marks.
+- What a member "stated" about who is there is taken for the record. "Lin stated that Wu had left" marks Wu absent, though with "said" or "pointed out" it's flagged.
 - A party's vote goes to all of its members in spite of "but Wu supported it", "though not Wu", "in Wu's absence" or an exception in the next sentence. It does so after a part of the party has walked out, too.
 - A party gets a vote in "Hill Towns (HT) Councilor Wu abstained" and "Abstentions: Hill Towns (part)", and as a heading that follows a list of votes.
 - Members may be deduced onto a side whose list gives nobody a vote, such as "Ayes: the Speaker".
@@ -149,6 +151,7 @@ A correction or an edit to the minutes mends most of them. REVIEWS.md has fuller
 ### These lose a deduction, or mislead in other ways
 
 - Other words for a whole party give nobody a vote, as in "the entire Hill Towns caucus", "all Hill Towns members" or a short form such as "DPP" that isn't the roster's. A correction mends these.
+- A party's move isn't read. "The Harbor Alliance caucus moved to cut fares" is underlined, and so puts its members in doubt.
 - "The Hill Towns caucus returned" places nobody. Correct it to name the members.
 - "Stated", "requested" and "announced" stay underlined, since what follows them is too often a departure.
 - Where a topic looks like a deed, as in "spoke on housing, parking and roads", the sentence may stay underlined.
