@@ -212,3 +212,14 @@ test "a party's name on a line of its own may be a heading" {
   expect meeting.readings.size == sentences
     and meeting.readings.any(reading => reading.sentence.text == "Hill Towns")
 }
+
+test "a correction to one member's departure leaves the party's vote with the other" {
+  uncorrected =
+    party_meeting("Councilor Wu exited. The motion passed 3-1, with Hill Towns opposed.")
+  meeting = with_meanings(uncorrected, [(3, :words("Wu left."))])
+  expect answers(meeting) == ("yyyN-", [])
+
+  rows = rows_of(meeting)
+  expect rows.map(row => row.uncorrected) == ["unknown", "unknown", "unknown", "", "unknown"]
+  expect rows.all(row => row.corrections == ["3: “Wu left.”"])
+}

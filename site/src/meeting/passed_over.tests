@@ -1,5 +1,5 @@
 // A party's vote doesn't go to a member whom the minutes give a reason of their own to be away.
-import ./five { answers, five, write_names }
+import ./five { answers, five, marked, write_names }
 import ./party_votes { party_meeting, whole_meeting }
 
 const vote = "The motion passed 3-1, with Hill Towns opposed."
@@ -93,4 +93,32 @@ test "a member who has been seen since has the vote" {
   )
   minutes = write_minutes(pattern, 4, each(wordings).replace("3-1", "3-2"))
   expect (minutes, answers(whole_meeting(minutes)).0.ends_with("yyyNN")) == (minutes, true)
+}
+
+test "a member who is off the roll has their party's vote once they've been named as voting" {
+  minutes = """
+    Present: Lin, Chen, Huang, Tsai
+    Motion 1: Bus fares
+    The motion passed 4-1, with Wu opposed.
+    Motion 2: Parks
+    The motion passed 3-2, with Hill Towns opposed.
+    Motion 3: Roads
+    The motion passed unanimously.
+    """
+  expect answers(whole_meeting(minutes)) == ("yyyyN yyyNN yyyy?", [(:only_by_party(4), 5)])
+}
+
+test "a party's vote passes over a member whose absence for one vote has ended" {
+  business = """
+    Councilor Wu was absent for this vote. The motion passed unanimously.
+    Motion 2: Parks
+    {vote}
+    """
+  expect answers(party_meeting(business)) == ("yyyy- ???N?", [(:passed_over(4, :no), 3)])
+}
+
+test "a list that's short only of a member who was passed over is unclear, and no contradiction" {
+  meeting = party_meeting("Councilor Wu stormed out. The motion passed 3-2.\nNoes: Hill Towns")
+  expect answers(meeting) == ("???N?", [(:unclear_voters, 5), (:passed_over(4, :no), 3)])
+  expect marked(meeting).2 == [3]
 }

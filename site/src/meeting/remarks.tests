@@ -1,7 +1,8 @@
 // What a member says in debate is no record of a vote or a result.
+import ./flags { Severity }
 import ../reading/statements { Outcome }
 import ./shorthand { letter }
-import ./five { marked }
+import ./five { answers, marked }
 import ./party_votes { party_meeting }
 
 // Each vote's letters and its result.
@@ -143,4 +144,28 @@ test "what the minutes say in their own voice is still read" {
     "Councilor Lin criticized the motion, and Councilor Wu voted against it. It passed 4-1.",
   ).replace("@", "the motion passed 4-1, with Wu opposed")
   expect (business, votes_in(business)) == (business, [("yyyyN", :passed)])
+}
+
+test "a vote that may be the speaker's or another member's is flagged" {
+  business =
+    "Councilor Lin said that Councilor Wu objected and voted against. The motion passed 4-1."
+  expect marked(party_meeting(business)) == ("?????", [(:unclear, 3)], [])
+}
+
+test "a remark with “that” takes in a result that follows it, and the motion is noted" {
+  business = "Councilor Lin pointed out that fares were high, and the motion passed 4-1."
+  expect answers(party_meeting(business)) == ("", [(:no_result, 2)])
+}
+
+fn after_word_of_departure(verb: Str) -> (Text, List<(Severity, Int)>, List<Int>) {
+  marked(
+    party_meeting("Councilor Lin {verb} that Councilor Wu had left. The motion passed unanimously.")
+  )
+}
+
+// The first is under Limits in README.md.
+test after_word_of_departure {
+  "stated"      => ("yyyy-", [], [])
+  "said"        => ("?????", [(:unclear, 3)], [])
+  "pointed out" => ("?????", [(:unclear, 3)], [])
 }

@@ -2,7 +2,7 @@
 import ../correcting/desk { with_meanings }
 import ../reading/caucuses { parts }
 import ./debate { debate }
-import ./five { marked }
+import ./five { answers, marked }
 import ./party_votes { party_meeting }
 
 const unanimous = "The motion passed unanimously."
@@ -117,4 +117,10 @@ test "the doubt lasts until its members are placed again, or the party votes" {
   )
   business = "Hill Towns stormed out. {between} Motion 2 passed unanimously."
   expect (business, marked(party_meeting(business)).0.ends_with(ballots)) == (business, true)
+}
+
+test "a party's move isn't read, and so puts its members in doubt" {
+  meeting = party_meeting("The Harbor Alliance caucus moved to cut fares. {unanimous}")
+  expect answers(meeting) == ("??yyy", [(:unconfirmed(0), 3), (:unconfirmed(1), 3)])
+  expect marked(meeting).2 == [3]
 }
