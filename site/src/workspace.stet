@@ -4,8 +4,9 @@ import storage
 import widgets/toasts
 
 import ./correcting/preview { Preview, preview }
+import ./correcting/rereading { reread }
 import ./correcting/standing { entries_of }
-import ./meeting/meeting { reconstruct, reread }
+import ./meeting/meeting { reconstruct }
 import ./meeting/record { LosingOrder }
 import ./sample
 import ./text/corrections { Anchor, Correction, with_correction }

@@ -1,10 +1,11 @@
 // Works out what a correction would do, before it's saved.
-import ../meeting/meeting { Meeting, reconstruct, reread }
+import ../meeting/meeting { Meeting, reconstruct }
 import ../meeting/record { LosingOrder }
 import ../reading/reading { Reading }
 import ../text/corrections { Anchor, Correction, with_correction }
 import ../text/phrases { Phrasebook }
 import ./comparison { Counterpart, pair_votes }
+import ./rereading { reread }
 
 // These are counted against the meeting as it's shown now, with the other corrections.
 pub data Preview { reading: Reading, changed_ballots: Int, removed_votes: Int }

@@ -1,6 +1,6 @@
 // Reads one sentence, without regard to those around it.
 import ../text/corrections { Meaning }
-import ../text/sentences { Sentence }
+import ../text/sentences { Sentence, split_sentences }
 import ../meeting/agenda { Reference }
 import ./announcements { Announcement, find_announcement, take_as_stated }
 import ./attendance { read_attendance }
@@ -12,8 +12,8 @@ import ./dropped { flag_dropped }
 import ./floor { read_floor }
 import ./hearsay { read_hearsay, read_promises, read_remarks, speakers_in, speakers_of_sentence }
 import ./lexicon { Lexicon }
-import ./marking { mark_pieces }
-import ./name_lists { picks_from }
+import ./marking { mark_pieces, with_stock_names }
+import ./name_lists { join_name_lists, picks_from }
 import ./occasions { has_limit }
 import ./pieces { Clause, Piece, Who }
 import ./remarks { mark_remarks }
@@ -65,6 +65,14 @@ pub fn Passage.has_word(self, words: [Text]) -> Bool {
 // Whether this is a list that follows "Present:".
 pub fn Passage.is_roll(self, finding: Finding) -> Bool {
   finding.statement is :attendance(:present, _) and colon_after(@clause, finding.at) is not none
+}
+
+// Splits the text as it's read and cited, with each list of names on one line.
+pub fn sentences_in(text: Str, lexicon: Lexicon) -> List<Sentence> {
+  split_sentences(
+    join_name_lists(text, lexicon),
+    with_stock_names: words => with_stock_names(words, lexicon),
+  )
 }
 
 // An announcement is only talk, unless `is_from_chair` says otherwise. Each party is tried as a

@@ -1,9 +1,8 @@
 // A correction is read in place of its sentence, under all the usual rules.
-import ../correcting/desk { applause, exit_and_two_votes, reworded, silenced, with_meanings }
-import ../correcting/refusals { Refusal }
+import ./desk { applause, exit_and_two_votes, reworded, silenced, with_meanings }
 import ../text/roster { parse_roster }
-import ./five { marked, meeting_on_fares }
-import ./meeting { reconstruct }
+import ../meeting/five { marked, meeting_on_fares }
+import ../meeting/meeting { reconstruct }
 
 test "plain words are read in place of a sentence, which stays as it was pasted" {
   meeting = reworded(exit_and_two_votes, 3, "  Wu   left. ")
