@@ -214,9 +214,9 @@ fn Clerk.doubt_latecomers(edit self, people: [Who], verb: Piece, sentence: Int) 
   }
 }
 
+// A vote is taken at its result or its first figure. Names may come long before that.
 fn Clerk.note_vote(edit self, question: Int, fact: VoteFact, sentence: Int) {
   @afterword = none
-  awaited = @teller.awaited + @teller.hints_for_paper(@agenda, question, sentence)
   edit record = @teller.records.get_or_insert(question, Record { question })
   was_counted = record.taken is not none and record.is_counted()
   add_fact(edit record, fact, sentence)
@@ -225,19 +225,41 @@ fn Clerk.note_vote(edit self, question: Int, fact: VoteFact, sentence: Int) {
       doubt_changed_room(edit record, @doorkeeper.room, sentence)
     }
   } else if fact is not :named(_, _) | :dissent(:named(_, _)) {
-    record.taken = Taken { sentence, room: @doorkeeper.room }
-    record.doubts += @doorkeeper.doubts() + replace(edit @teller.early_dissents, [])
-    add_hints(edit record, awaited)
-    if @doorkeeper.take_uncounted() is some(hint) { record.hints.push(hint) }
-    if @doorkeeper.hidden_chair() is some(hint) {
-      room = @doorkeeper.room
-      if hint.candidates(room.places.size).any(member => room.presence(member) == :present) {
-        record.nameless.push(hint.sentence)
-      }
-
-      record.hints.push(hint)
-    }
+    @take_room(question, sentence)
+    @gather_hints(question, sentence)
   }
+
+  @place_voters(question, fact, sentence)
+  if fact is :outcome(_) { @close_question(question) }
+}
+
+// The vote gets the room as it is now, with whatever makes that doubtful.
+fn Clerk.take_room(edit self, question: Int, sentence: Int) {
+  edit record = @teller.records[question]
+  record.taken = Taken { sentence, room: @doorkeeper.room }
+  record.doubts += @doorkeeper.doubts() + replace(edit @teller.early_dissents, [])
+}
+
+// Gives the vote the hints that were waiting for one to be taken.
+fn Clerk.gather_hints(edit self, question: Int, sentence: Int) {
+  awaited = @teller.awaited + @teller.hints_for_paper(@agenda, question, sentence)
+  edit record = @teller.records[question]
+  add_hints(edit record, awaited)
+  if @doorkeeper.take_uncounted() is some(hint) { record.hints.push(hint) }
+  if @doorkeeper.hidden_chair() is some(hint) {
+    room = @doorkeeper.room
+    if hint.candidates(room.places.size).any(member => room.presence(member) == :present) {
+      record.nameless.push(hint.sentence)
+    }
+
+    record.hints.push(hint)
+  }
+}
+
+// Whoever is named as voting was in the room for that vote, and so were the members of a party that
+// voted, apart from those who may be away.
+fn Clerk.place_voters(edit self, question: Int, fact: VoteFact, sentence: Int) {
+  edit record = @teller.records[question]
 
   // A recusal may come long before the vote.
   if fact is not :named(:no_vote, _) { record.note_maybe_away(@doorkeeper.maybe_away()) }
@@ -248,13 +270,13 @@ fn Clerk.note_vote(edit self, question: Int, fact: VoteFact, sentence: Int) {
   taken_in = if record.is_counted() { record.taken?.sentence else sentence } else { sentence }
   @doorkeeper.hear_voters(voters, taken_in, sentence)
   backdate(edit record, :voted, voters, sentence)
+}
 
-  if fact is :outcome(_) {
-    @agenda.close(question)
-    @has_request = false
-    decided = @agenda.questions[question]
-    if decided.parent is none and decided.proposal.paper is none { @teller.finish_motion() }
-  }
+fn Clerk.close_question(edit self, question: Int) {
+  @agenda.close(question)
+  @has_request = false
+  decided = @agenda.questions[question]
+  if decided.parent is none and decided.proposal.paper is none { @teller.finish_motion() }
 }
 
 // Whoever did not vote may not have been there.
