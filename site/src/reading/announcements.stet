@@ -6,6 +6,7 @@ import ./committees { is_council }
 import ./occasions { is_clock_time }
 import ./pieces { Clause, Piece }
 import ./remarks { states_that }
+import ./speech { opens_talk }
 import ./statements { Statement }
 import ./subjects { is_helping_word }
 import ./voting { read_voting }
@@ -50,7 +51,7 @@ pub fn find_announcement(clause: Clause) -> Announcement? {
 // Finds "said", "noted", "stated that" or "pointed out that".
 fn announcing_verb(clause: Clause) -> Int? {
   for at, piece in clause.pieces {
-    if piece.cue() == :speech {
+    if opens_talk(piece) {
       return if piece.key is "said" | "noted" { at } else { none }
     }
 
@@ -65,13 +66,18 @@ fn announcing_verb(clause: Clause) -> Int? {
   none
 }
 
-// The words that follow are then read as they are after "announced", which quotes nothing.
-pub fn take_as_stated(edit clause: Clause) {
-  verb = announcing_verb(clause) else return
-  (clause.pieces[verb].kind, clause.pieces[verb].key) = (:word, "announced")
+// The key for whichever verb the chair announces with. It opens no talk, remark or mention, and
+// like the key for a member's name, it keeps any rule from going by how the word was spelled.
+const any_announcing_verb = "announced"
+
+// Returns the clause as it's read when its announcement is the chair's.
+pub fn as_announced(take clause: Clause) -> Clause {
+  verb = announcing_verb(clause) else return clause
+  clause.pieces[verb] = Piece { ..clause.pieces[verb], kind: :word, key: any_announcing_verb }
 
   // The comma of "The Speaker, Lin, said" would leave Lin unexplained.
   if clause.at(verb - 1).key == "," { clause.pieces.remove(verb - 1) }
+  clause
 }
 
 fn is_chairing(piece: Piece) -> Bool { piece.cue() is some(:chair | :silent_chair) }

@@ -4,7 +4,6 @@ import ../text/cues { Cue }
 import ./committees { is_council }
 import ./companions { is_about_a_group, with_companions }
 import ./counts { count_before, is_about_some }
-import ./debate { is_in_remark }
 import ./exceptions { find_exceptions, stands_for_all }
 import ./occasions { has_limit, is_elsewhere, is_of_another_day }
 import ./pieces { Clause, Who }
@@ -36,9 +35,7 @@ pub fn read_attendance(whole: Clause, setting: Setting) -> List<Finding> {
     is_hearsay =
       (piece.is_committees and cue is not :arrived | :left) or is_of_another_day(clause, at)
     var statements = statements_at(clause, at, cue, if is_hearsay { :talk } else { setting })
-    if not statements.is_empty() and is_in_remark(clause, at) {
-      statements = statements.flat_map(as_remark)
-    }
+    if piece.is_mention { statements = statements.flat_map(as_mention) }
 
     for statement in statements { findings.push(Finding { statement, at }) }
   }
@@ -47,7 +44,7 @@ pub fn read_attendance(whole: Clause, setting: Setting) -> List<Finding> {
 }
 
 // What's said in debate places nobody, but it casts as much doubt as a record would.
-fn as_remark(statement: Statement) -> List<Statement> {
+fn as_mention(statement: Statement) -> List<Statement> {
   :attendance(change, people) = statement else return [statement]
   if change is :not_all_present | :maybe_left | :maybe_arrived | :untimed { return [statement] }
 

@@ -82,22 +82,7 @@ pub fn take_asides(edit clause: Clause) -> List<Clause> {
   asides
 }
 
-// Takes out and returns what someone only said, which is no record of what happened.
-pub fn take_talk(edit clause: Clause) -> Clause {
-  verb = clause.pieces.find_where(piece => piece.cue() == :speech) else return Clause { pieces: [] }
-  take_quoted(edit clause, verb + 1)
-}
-
-// Quoted words run to the end, or until the speaker does something else, as in "and walked out".
-pub fn take_quoted(edit clause: Clause, start: Int) -> Clause {
-  var end = start
-  while end < clause.pieces.size and not resumes_action(clause, end) { end += 1 }
-
-  quoted = Clause { pieces: clause.pieces[start..end] }
-  clause.pieces.remove_range(start, end)
-  quoted
-}
-
+// Whether a speaker goes on to do something else at this joint, which ends what they said.
 pub fn resumes_action(clause: Clause, at: Int) -> Bool {
   next = clause.at(clause.skip(at, 1, piece => piece.key == "then"))
   is_action =

@@ -28,9 +28,3 @@ test "brackets are lifted out of a list" {
   expect take_asides(edit clause).map(words) == ["wu on leave"]
   expect words(clause) == "wu , lin"
 }
-
-test "talk ends where the speaker acts" {
-  var clause = clause_of("Wu said it failed before and walked out")
-  expect words(take_talk(edit clause)) == "it failed before"
-  expect words(clause) == "wu said and walked out"
-}

@@ -1,10 +1,12 @@
-// Finds debate, and the everyday business of a meeting, which say nothing of where a member is. Its
-// words are in no list, so that they also reach a volunteer who has saved their own.
+// Finds debate, and the everyday business of a meeting, which say nothing of where a member is and
+// so aren't underlined. Its words are in no list, so that they also reach a volunteer who has saved
+// their own. What's said in debate is for speech.stet.
 import ./committees { is_article, is_council, is_preposition }
 import ./marking { is_party_office }
 import ./occasions { is_clock_time }
 import ./pieces { Clause, Piece }
 import ./promises { find_promises, is_modal }
+import ./remarks { opens_content }
 import ./subjects { is_helping_word, looks_like_verb }
 
 // Finds "Wu thanked the staff", and not "Wu thanked the staff and went home".
@@ -42,7 +44,7 @@ fn is_for_backers(piece: Piece) -> Bool {
 }
 
 // Whether this is the verb of some debate.
-fn is_debating(clause: Clause, at: Int) -> Bool {
+pub fn is_debating(clause: Clause, at: Int) -> Bool {
   next = clause.at(at + 1).key
   match clause.at(at).key {
     "spoke" | "thanked" | "questioned" | "presented" | "seconded" | "suggested" | "commented"
@@ -209,7 +211,7 @@ fn is_officials(clause: Clause, lead: Int) -> Bool {
 
   if clause.at(lead).who() is some(who) {
     return who == :outsider
-      and opens_remark(clause.at(clause.skip(lead, -1, piece => piece.key == "the")))
+      and opens_content(clause.at(clause.skip(lead, -1, piece => piece.key == "the")))
   }
 
   verb = clause.skip(lead + 1, -1, piece => piece.key is not "answered" | "replied" | "who")
@@ -223,27 +225,4 @@ pub fn is_reply_and_deed(clause: Clause, verb: Int) -> Bool {
   answers_a_member(clause, verb)
     and not clause.pieces[verb..].any(piece => piece.key is "that" | "saying" | ":" | "\"" | "“")
     and has_other_deed(clause)
-}
-
-pub fn opens_remark(piece: Piece) -> Bool { piece.key is "that" | "whether" | "if" | "why" }
-
-// Whether this phrase is a part of what was said in debate, as in "inquired whether Wu was present"
-// and "criticized the absence of Wu".
-pub fn is_in_remark(clause: Clause, phrase: Int) -> Bool {
-  var is_opened = clause.at(phrase).key.ends_with(" of") and clause.at(phrase - 2).key != "in"
-  for at in reverse 0..phrase {
-    if is_debating(clause, at) { return is_opened }
-
-    piece = clause.at(at)
-    is_among_names = clause.at(at - 1).is_name() and clause.at(at + 1).is_name()
-    if piece.key is "," | "and" | "but" | "then" | "before" | "after" and not is_among_names {
-      break
-    }
-
-    is_opened = is_opened
-      or opens_remark(piece)
-      or (piece.key is "out" | "about" | "concern" and clause.at(at + 1).is_name())
-  }
-
-  false
 }

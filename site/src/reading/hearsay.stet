@@ -1,20 +1,38 @@
-// Reads the words that follow "said" or "moved that". They record nothing, but they may tell of a
-// vote or a departure that a deduction mustn't overrule.
+// Reads the words that speech.stet has found to be someone's. They record nothing, but they may
+// tell of a vote or a departure that a deduction mustn't overrule.
 import ./attendance { read_attendance }
 import ./companions { is_about_a_group }
 import ./counts { count_before }
 import ./occasions { is_of_another_day }
 import ./pieces { Clause, Who }
 import ./promises { find_promises }
+import ./reading { people_in }
+import ./speech { DividedClause }
 import ./statements { Finding }
 import ./subjects { find_subject }
 import ./voting { is_denied, read_voting }
 
+// Reads the wording that's moved, and then the talk. Each finding has its place in the joined
+// clause.
+pub fn read_quotations(divided: DividedClause) -> List<Finding> {
+  moved_at = divided.own.pieces.size
+  talk_at = moved_at + divided.moved.pieces.size
+
+  // The first word of a title such as "Funds left over" is taken for a stranger's name.
+  in_wording = read_quoted(divided.moved, [])
+    .filter(finding => people_in(finding.statement).any(who => who is not :stranger(_)))
+  shifted(in_wording, moved_at) + shifted(read_quoted(divided.talk, divided.speakers), talk_at)
+}
+
 // `speakers` are those whom "he" or "she" would mean.
-pub fn read_hearsay(quoted: Clause, speakers: [Who]) -> List<Finding> {
+fn read_quoted(quoted: Clause, speakers: [Who]) -> List<Finding> {
   read_attendance(quoted, :talk)
     + read_promises(quoted, speakers)
     + read_spoken_votes(quoted, speakers)
+}
+
+fn shifted(findings: [Finding], start: Int) -> List<Finding> {
+  findings.map(finding => Finding { ..finding, at: start + finding.at })
 }
 
 // Reads the votes and results in a clause's remarks. `councils` is without a committee's vote.
@@ -25,8 +43,8 @@ pub fn read_remarks(councils: Clause) -> List<Finding> {
   while start < councils.pieces.size {
     end = councils.skip(start, 1, piece => piece.voice == :remark)
     speakers = if start > 0 { find_subject(councils, start - 1)?.people else [] } else { [] }
-    findings += read_spoken_votes(Clause { pieces: copy councils.pieces[start..end] }, speakers)
-      .map(finding => Finding { ..finding, at: start + finding.at })
+    remark = Clause { pieces: copy councils.pieces[start..end] }
+    findings += shifted(read_spoken_votes(remark, speakers), start)
     start = councils.skip(end - 1, 1, piece => piece.voice != :remark)
   }
 
@@ -85,18 +103,4 @@ fn voters_at(quoted: Clause, at: Int, speakers: [Who]) -> List<Who> {
   is_own = quoted.pieces[..at].last_where(piece => piece.is_name()) is some(name)
     and (name.key is "he" | "she" or (name.key == "they" and speakers is [:party(_)]))
   if is_own and not speakers.is_empty() { speakers } else { subject.people }
-}
-
-pub fn speakers_in(clause: Clause) -> List<Who> {
-  verb = clause.pieces.find_where(piece => piece.cue() == :speech) else return []
-  found = find_subject(clause, verb)
-  found?.people else if is_about_a_group(clause, verb, found) { [:someone] } else { [] }
-}
-
-// Returns none unless the sentence reports speech, or opens with "he" or "she" and may go on with
-// it.
-pub fn speakers_of_sentence(sentence: Clause) -> List<Who>? {
-  is_speech =
-    sentence.at(0).key is "he" | "she" or sentence.pieces.any(piece => piece.cue() == :speech)
-  if is_speech { speakers_in(sentence) } else { none }
 }

@@ -39,13 +39,13 @@ pub data Score { first: u16, second: u16, third: u16? = none }
 // `proper` is for capitalized words that don't look like anyone's name.
 pub type Kind = name(Who) | cue(Cue) | count(u16) | score(Score) | proper | word | mark
 
-// Whose words a piece is: the minutes' own, a part of what someone said, or perhaps either.
+// Whose words a piece is: the minutes' own, a part of someone's remark, or perhaps either.
 pub type Voice = minutes | remark | either
 
 // A member's `key` has their titles, and a party's has the words around it, but not the name.
 // `start` and `end` are bytes of the sentence. `is_group` is for a caucus, a party or the
 // opposition, and `is_committees` says that the piece tells of a committee's vote, and not the
-// council's.
+// council's. speech.stet explains `voice` and `is_mention`.
 pub data Piece {
   kind: Kind,
   key: Text,
@@ -54,6 +54,7 @@ pub data Piece {
   is_group: Bool = false,
   is_committees: Bool = false,
   voice: Voice = :minutes,
+  is_mention: Bool = false,
 }
 
 pub fn Piece.cue(self) -> Cue? {

@@ -2,22 +2,21 @@
 import ../text/corrections { Meaning }
 import ../text/sentences { Sentence, split_sentences }
 import ../meeting/agenda { Reference }
-import ./announcements { Announcement, find_announcement, take_as_stated }
+import ./announcements { Announcement }
 import ./attendance { read_attendance }
-import ./business { read_proposal, read_reference, wording }
+import ./business { read_reference, wording }
 import ./caucuses { named_parties, voting_parties, whole_parties }
-import ./clauses { split_clauses, take_asides, take_quoted, take_talk }
 import ./committees { mark_committee_votes }
 import ./dropped { flag_dropped }
 import ./floor { read_floor }
-import ./hearsay { read_hearsay, read_promises, read_remarks, speakers_in, speakers_of_sentence }
+import ./hearsay { read_promises, read_quotations, read_remarks }
 import ./lexicon { Lexicon }
 import ./marking { mark_pieces, with_stock_names }
 import ./name_lists { join_name_lists, picks_from }
 import ./occasions { has_limit }
 import ./pieces { Clause, Piece, Who }
-import ./remarks { mark_remarks }
 import ./scope { mark_other_votes }
+import ./speech { DividedClause, DividedSentence, divide_sentence, speakers_of_sentence }
 import ./statements { Finding, Statement }
 import ./subjects { colon_after }
 import ./unexplained { leavers, unexplained_companions, unexplained_exceptions, unexplained_names }
@@ -120,40 +119,23 @@ pub fn read_sentence(
 fn read_pieces(take sentence: Sentence, take marked: List<Piece>, is_from_chair: Bool) -> Reading {
   claim result.sentence == old sentence and result.correction is none
 
-  var passages = List<Passage>(), gone = List<Who>(), announcement: Announcement? = none
+  var passages = List<Passage>(), gone = List<Who>()
   pieces = mark_committee_votes(marked)
   promisers = speakers_of_sentence(Clause { pieces })
-  for whole in clauses_with_remarks(pieces, is_from_chair) {
-    var clause = whole
-    asides = take_asides(edit clause)
-    if announcement is none {
-      announcement = find_announcement(clause)
-      if announcement is not none and is_from_chair { take_as_stated(edit clause) }
-    }
-
+  DividedSentence { clauses, announcement } = divide_sentence(sentence.text, pieces, is_from_chair)
+  for divided in clauses {
     is_sequel = passages.any(
       earlier => earlier.findings.any(finding => finding.statement == :vote(:unanimous))
     )
-    passage = read_clause(sentence.text, clause, gone, is_sequel, promisers)
+    passage = read_clause(sentence.text, divided, gone, is_sequel, promisers)
     gone += leavers(passage.clause, passage.findings)
     is_on_roll = passage.findings.any(finding => finding.statement is :attendance(:present, _))
     passages.push(passage)
-    for aside in asides { passages.push(read_aside(sentence.text, aside, is_on_roll)) }
+    for aside in divided.asides { passages.push(read_aside(sentence.text, aside, is_on_roll)) }
   }
 
   flag_dropped(edit passages, pieces)
   Reading { sentence, passages, announcement }
-}
-
-// The chair's announcement is no remark. Any other ends with its clause.
-fn clauses_with_remarks(pieces: [Piece], is_from_chair: Bool) -> List<Clause> {
-  if is_from_chair { return split_clauses(pieces) }
-
-  var clauses = split_clauses(mark_remarks(Clause { pieces }).pieces)
-  if clauses.size == 1 { return clauses }
-  clauses.map(clause => mark_remarks(Clause {
-    pieces: clause.pieces.map(piece => Piece { ..piece, voice: :minutes }),
-  }))
 }
 
 // `gone` are those who left in the sentence's earlier clauses, and `is_sequel` says that one of
@@ -161,17 +143,14 @@ fn clauses_with_remarks(pieces: [Piece], is_from_chair: Bool) -> List<Clause> {
 // which a promise may stand outside the words that follow "said".
 fn read_clause(
   text: Str,
-  take clause: Clause,
+  divided: DividedClause,
   gone: [Who],
   is_sequel: Bool,
   promisers: List<Who>?,
 ) -> Passage {
-  whole_wording = wording(text, clause, 0)
-  talk = take_talk(edit clause)
-  speakers = speakers_in(clause)
-  var findings = List<Finding>(), proposed_words = Clause { pieces: [] }
-  if read_proposal(text, clause.as_record() else clause) is some(proposed) {
-    proposed_words = take_quoted(edit clause, proposed.wording_at)
+  clause = divided.own
+  var findings = List<Finding>()
+  if divided.proposed is some(proposed) {
     findings.push(Finding { statement: :proposed(proposed.proposal), at: proposed.at })
   }
 
@@ -186,31 +165,21 @@ fn read_clause(
 
   (reference, is_vote) = (read_reference(councils), is_surely_a_vote(councils, findings))
 
-  quoted_at = clause.pieces.size
   findings += read_remarks(clause.without_committee() else clause)
   if promisers is some(people) { findings += read_promises(clause, people) }
+  findings += read_quotations(divided)
 
-  // The first word of a title such as "Funds left over" is taken for a stranger's name.
-  findings += put_back(edit clause, proposed_words, [])
-    .filter(finding => people_in(finding.statement).any(who => who is not :stranger(_)))
-  findings += put_back(edit clause, talk, speakers)
-  mark_other_votes(clause, edit findings)
-  mark_dissents(clause, edit findings)
+  joined = divided.joined()
+  mark_other_votes(joined, edit findings)
+  mark_dissents(joined, edit findings)
   Passage {
-    clause,
-    quoted_at,
-    wording: whole_wording,
+    clause: joined,
+    quoted_at: clause.pieces.size,
+    wording: divided.wording,
     reference,
     findings,
     is_surely_a_vote: is_vote,
   }
-}
-
-// Quoted words go back at the end, so that what's found in them has a piece to point to.
-fn put_back(edit clause: Clause, quoted: Clause, speakers: [Who]) -> List<Finding> {
-  start = clause.pieces.size
-  clause.pieces += quoted.pieces
-  read_hearsay(quoted, speakers).map(finding => Finding { ..finding, at: start + finding.at })
 }
 
 fn read_aside(text: Str, take clause: Clause, is_on_roll: Bool) -> Passage {

@@ -1,16 +1,18 @@
-// Finds what a member says in debate, which is no record of a vote or a result.
+// Finds where each remark and each mention lies. speech.stet says what they are, and how they
+// differ.
 import ./clauses { resumes_action }
 import ./committees { is_committee }
-import ./debate { is_adverb, is_speaking, opens_remark }
+import ./debate { is_adverb, is_debating, is_speaking }
 import ./marking { is_party_office }
 import ./pieces { Clause, Piece }
+import ./speech { opens_talk }
 import ./subjects { is_helping_word, looks_like_verb }
 
-// Sets the voice of the pieces that follow each verb of saying.
+// Sets the voice of the pieces in each remark.
 pub fn mark_remarks(take clause: Clause) -> Clause {
   var verb = 0
   while verb < clause.pieces.size {
-    if not is_saying(clause, verb) {
+    if not opens_remark(clause, verb) {
       verb += 1
       continue
     }
@@ -29,6 +31,37 @@ pub fn mark_remarks(take clause: Clause) -> Clause {
   clause
 }
 
+// Sets `is_mention` on each phrase about who is there that's a part of what was said in debate.
+pub fn mark_mentions(edit clause: Clause) {
+  for at in 0..clause.pieces.size {
+    if clause.at(at).cue()?.topic == :attendance and is_mentioned(clause, at) {
+      clause.pieces[at].is_mention = true
+    }
+  }
+}
+
+// Finds the last words of "inquired whether Wu was present" and "criticized the absence of Wu".
+fn is_mentioned(clause: Clause, phrase: Int) -> Bool {
+  var is_opened = clause.at(phrase).key.ends_with(" of") and clause.at(phrase - 2).key != "in"
+  for at in reverse 0..phrase {
+    if is_debating(clause, at) { return is_opened }
+
+    piece = clause.at(at)
+    is_among_names = clause.at(at - 1).is_name() and clause.at(at + 1).is_name()
+    if piece.key is "," | "and" | "but" | "then" | "before" | "after" and not is_among_names {
+      break
+    }
+
+    is_opened = is_opened
+      or opens_content(piece)
+      or (piece.key is "out" | "about" | "concern" and clause.at(at + 1).is_name())
+  }
+
+  false
+}
+
+pub fn opens_content(piece: Piece) -> Bool { piece.key is "that" | "whether" | "if" | "why" }
+
 // In "Lin said that Wu objected and voted against", either may have voted.
 fn has_other_actor(clause: Clause, verb: Int, end: Int) -> Bool {
   any at in verb + 1..end {
@@ -38,8 +71,8 @@ fn has_other_actor(clause: Clause, verb: Int, end: Int) -> Bool {
   }
 }
 
-fn is_saying(clause: Clause, verb: Int) -> Bool {
-  if clause.at(verb).cue() == :speech { return true }
+fn opens_remark(clause: Clause, verb: Int) -> Bool {
+  if opens_talk(clause.at(verb)) { return true }
   if clause.at(verb).kind is not :word | :proper { return false }
   if clause.at(verb).key == "according" { return clause.at(verb + 2).names_a_member() }
   if is_added_remark(clause, verb) or states_that(clause, verb) { return true }
@@ -82,9 +115,10 @@ fn has_content(clause: Clause, verb: Int) -> Bool {
   next = clause.skip(
     verb,
     1,
-    piece => piece.key == "out" or (has_hearer and not opens_remark(piece) and not is_joint(piece)),
+    piece => piece.key == "out"
+      or (has_hearer and not opens_content(piece) and not is_joint(piece)),
   )
-  opens_remark(clause.at(next))
+  opens_content(clause.at(next))
 }
 
 // Finds "Lin stated that" and "Lin claimed that", whatever the verb, unless it's one by which a
@@ -111,7 +145,7 @@ fn is_added_remark(clause: Clause, verb: Int) -> Bool {
 // A topic, as in "criticized the plan", ends at the next comma or "and". Once there's a report, as
 // after "that", it runs on until the speaker does something else.
 fn remark_end(clause: Clause, verb: Int) -> Int {
-  is_talk = clause.at(verb).cue() == :speech
+  is_talk = opens_talk(clause.at(verb))
   var is_report = clause.at(verb).key == "according"
     or (clause.at(verb).key, clause.at(verb + 2).key) == ("pointed", ",")
   var is_relative = false
@@ -163,7 +197,7 @@ fn opens_report(clause: Clause, verb: Int, at: Int) -> Bool {
       or previous.key.ends_with("ing")
   }
 
-  opens_remark(piece)
+  opens_content(piece)
     or piece.key is ":" | "\"" | "“" | "voted" | "saying"
     or piece.is_outcome()
     or piece.is_tally()

@@ -4,6 +4,7 @@ import ../text/sentences { has_final_stop }
 import ./debate { is_only_debate, is_reply_and_deed }
 import ./pieces { Clause, Who }
 import ./reading { Reading, people_in }
+import ./speech { opens_talk }
 import ./subjects { is_helping_word, looks_like_verb }
 
 pub fn may_be_missed(reading: Reading) -> Bool {
@@ -60,7 +61,7 @@ pub fn may_be_entry(reading: Reading) -> Bool {
 
 fn is_passed_over(sentence: Clause) -> Bool {
   any at, piece in sentence.pieces {
-    piece.cue() == :ignored or (piece.cue() == :speech and not is_reply_and_deed(sentence, at))
+    piece.cue() == :ignored or (opens_talk(piece) and not is_reply_and_deed(sentence, at))
   }
 }
 
