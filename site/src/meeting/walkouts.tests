@@ -1,6 +1,6 @@
 // A sentence that names a party, and gave the reader nothing, may have taken it out of the room.
 import ../correcting/desk { with_meanings }
-import ../reading/caucuses { parts }
+import ../reading/party_roles { parts }
 import ./debate { debate }
 import ./five { answers, marked }
 import ./party_votes { party_meeting }

@@ -10,10 +10,8 @@ pub type Entry = members(List<Int>) | cue(Cue)
 pub type Lexicon {
   entries: Map<Text, Entry> = Map(),
   family_names: Map<Text, List<Int>> = Map(),
-  // These are all that the roster has as parties, and `caucuses` are those that can be given a
-  // vote.
-  parties: Set<Text> = Set(),
-  caucuses: Map<Text, Party> = Map(),
+  // All that's in the roster's party column, by key. One such as "Independent" has no party.
+  affiliations: Map<Text, Party?> = Map(),
   first_words: Set<Text> = Set(),
   longest_key: Int = 0,
 }
@@ -28,8 +26,12 @@ const fixed_phrases: List<(Text, Cue)> = [
 
 pub fn Lexicon.new(members: [Member], phrasebook: Phrasebook) -> Lexicon {
   var lexicon = Lexicon { family_names: index_members(members, member => member.short_keys()) }
-  lexicon.parties = Set.of(members.map(member => phrase_key(member.party)))
-  lexicon.caucuses = parties_of(members)
+  parties = parties_of(members)
+  for member in members {
+    key = phrase_key(member.party)
+    lexicon.affiliations[key] = parties.get(key)
+  }
+
   for (phrase, cue) in fixed_phrases { lexicon.add_phrase(phrase, cue) }
 
   for cue in Cue.all {
@@ -81,15 +83,15 @@ fn Lexicon.is_chance_match(self, entry: Entry, tokens: [Token]) -> Bool {
   }
 }
 
-pub fn Lexicon.is_party(self, key: Str) -> Bool { @parties.has(key) }
+pub fn Lexicon.is_affiliation(self, key: Str) -> Bool { @affiliations.has(key) }
 
 // Returns the party with the longest name that these tokens begin with, and how many it covers.
 pub fn Lexicon.longest_party(self, tokens: [Token]) -> (Party, Int)? {
   var key = "", longest: (Party, Int)? = none
   for at, token in tokens {
     key.add(token.key)
-    if not @caucuses.any((whole, _) => whole.starts_with(key)) { break }
-    if @caucuses.get(key) is some(party) { longest = (party, at + 1) }
+    if not @affiliations.any((whole, _) => whole.starts_with(key)) { break }
+    if @affiliations.get(key) is some(some(party)) { longest = (party, at + 1) }
   }
 
   longest

@@ -17,7 +17,8 @@ const openers: List<Text> = [
   "it", "vote", "votes", "voted", "voting", "in", "without", "despite", "over", "following",
 ]
 
-// This stands for a member's name in a piece's key, so that no rule can go by how it's spelled.
+// These stand for a member's or a party's name in a piece's key, so that no rule can go by how it's
+// spelled.
 const any_name = "<name>"
 const any_party = "<party>"
 
@@ -29,6 +30,9 @@ type Marker { text: Str, tokens: [Token], lexicon: read Lexicon }
 
 // What was found at some token, and the place of the token after it.
 type Found { kind: Kind, end: Int }
+
+// The name runs from the token `first` up to `end`.
+type PartyName { party: Party, first: Int, end: Int }
 
 pub fn nowhere(_start: Int) -> Bool { false }
 
@@ -129,16 +133,24 @@ fn Marker.is_group(self, at: Int, end: Int) -> Bool {
     "opposition" | "minority" =>
       @tokens[at].is_capitalized or @key(at - 1) is "the" | "whole" | "entire"
     else => @tokens[at].is_capitalized
-      and @lexicon.is_party(@tokens[at..end].map(token => token.key).join(""))
+      and @lexicon.is_affiliation(@tokens[at..end].map(token => token.key).join(""))
   }
+}
+
+// Finds "Hill Towns" or "the Hill Towns". A party's own name may begin with "The".
+fn Marker.party_name_at(self, at: Int) -> PartyName? {
+  if @lexicon.longest_party(@tokens[at..]) is some((party, size)) {
+    return PartyName { party, first: at, end: at + size }
+  }
+
+  if @key(at) != "the" { return none }
+  (party, size) = try @lexicon.longest_party(@tokens[at + 1..])
+  PartyName { party, first: at + 1, end: at + 1 + size }
 }
 
 // Finds "the Hill Towns caucus", and the place of the token after it.
 fn Marker.party_at(self, at: Int) -> (Piece, Int)? {
-  has_article = @key(at) == "the"
-  first = if has_article and @lexicon.longest_party(@tokens[at..]) is none { at + 1 } else { at }
-  (party, size) = try @lexicon.longest_party(@tokens[first..])
-  noun = first + size
+  PartyName { party, first, end: noun } = try @party_name_at(at)
   var end = noun
   while party_nouns.has(@key(end)) { end += 1 }
 
@@ -148,13 +160,18 @@ fn Marker.party_at(self, at: Int) -> (Piece, Int)? {
     or @lexicon.is_name_or_phrase(keys_of(@tokens[first..noun]).join(""))
   if is_word and end == noun { return none }
 
-  key = (if has_article { "the " } else { "" })
+  key = (if @key(at) == "the" { "the " } else { "" })
     + ([any_party] + keys_of(@tokens[noun..end])).join(" ")
   (
     Piece { kind: :name(:party(party)), key, start: @tokens[at].start, end: @tokens[end - 1].end },
     end,
   )
 }
+
+// These read the key that `party_at` gives, such as "the <party> members".
+pub fn has_article(party: Piece) -> Bool { party.key.starts_with("the ") }
+pub fn has_noun(party: Piece) -> Bool { not party.key.ends_with(any_party) }
+pub fn has_plural_noun(party: Piece) -> Bool { party.key.ends_with("s") }
 
 // The capitals of "Some Hill Towns members" would otherwise be one name.
 fn Marker.before_party(self, at: Int, may_be_party: fn(Int) -> Bool) -> Found {
@@ -205,17 +222,10 @@ fn Marker.with_description(self, take found: Found) -> Found {
 
 // Finds a party's name, or "independent" for no party, and the place of the token after it.
 fn Marker.affiliation_at(self, at: Int) -> (Party?, Int)? {
-  first = if @key(at) == "the" and @lexicon.longest_party(@tokens[at..]) is none {
-    at + 1
-  } else {
-    at
-  }
+  if @party_name_at(at) is some(name) { return (name.party, name.end) }
 
-  if @lexicon.longest_party(@tokens[first..]) is some((party, size)) {
-    return (party, first + size)
-  }
-
-  if @key(first) == "independent" { (none, first + 1) } else { none }
+  word = if @key(at) == "the" { at + 1 } else { at }
+  if @key(word) == "independent" { (none, word + 1) } else { none }
 }
 
 fn may_belong(kind: Kind, party: Party?) -> Bool {

@@ -5,7 +5,7 @@ import ../text/cues { Cue }
 import ../text/parties { Party }
 import ../text/sentences { Sentence, has_final_stop, starts_in_lower_case }
 import ../text/tokens { Token, tokenize }
-import ./caucuses { voting_parties }
+import ./party_roles { voting_parties }
 import ./debate { has_debater, lists_backers }
 import ./exceptions { find_exceptions }
 import ./lexicon { Lexicon }

@@ -5,7 +5,7 @@ import ../meeting/agenda { Reference }
 import ./announcements { Announcement }
 import ./attendance { read_attendance }
 import ./business { read_reference, wording }
-import ./caucuses { named_parties, voting_parties, whole_parties }
+import ./party_roles { named_parties, voting_parties, whole_parties }
 import ./committees { mark_committee_votes }
 import ./dropped { flag_dropped }
 import ./floor { read_floor }

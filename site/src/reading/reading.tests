@@ -2,7 +2,7 @@ import ../meeting/agenda { Proposal }
 import ../text/cues { Cue, usual_phrases }
 import ../text/phrases { Phrasebook }
 import ../text/roster { parse_roster }
-import ./caucuses { described, many_parties, parts }
+import ./party_roles { described, many_parties, parts }
 import ./council { small_lexicon }
 import ./subjects
 

@@ -1,6 +1,7 @@
 // Finds the parties that a sentence gives a vote to, and not a part of one, or one that only
 // describes a member. A party is known by where its piece starts in the sentence.
 import ./exceptions { find_exceptions }
+import ./marking { has_article, has_noun, has_plural_noun }
 import ./occasions { is_clock_time }
 import ./pieces { Clause, Piece, members_among }
 import ./reading { Passage }
@@ -84,9 +85,6 @@ pub fn named_parties(sentence: Clause) -> List<Int> {
   starts
 }
 
-fn has_article(party: Piece) -> Bool { party.key.starts_with("the ") }
-fn is_plural(party: Piece) -> Bool { party.key.ends_with("s") }
-fn is_bare(party: Piece) -> Bool { party.key.ends_with(">") }
 fn is_joint(piece: Piece) -> Bool { piece.key is "," | "and" }
 
 const leads: List<Text> = [
@@ -107,7 +105,7 @@ fn opens_whole(sentence: Clause, at: Int) -> Bool {
   leads.has(previous.key)
     or (ends_a_setting and has_article(party))
     or (is_clock_time(previous) and previous.key.has(':'))
-    or (previous.key == "both" and not is_plural(party))
+    or (previous.key == "both" and not has_plural_noun(party))
 }
 
 // Finds the second party in "some Harbor Alliance and Hill Towns members". `parts` are the places
@@ -116,8 +114,9 @@ fn shares_a_lead(sentence: Clause, at: Int, parts: [Int]) -> Bool {
   earlier = sentence.skip(at, -1, is_joint)
   if parts.has(earlier) and sentence.at(earlier - 1).key == "of" { return true }
   if has_article(sentence.at(at)) { return false }
-  (parts.has(earlier) and is_bare(sentence.at(earlier)))
-    or (is_plural(sentence.at(at)) and sentence.at(earlier).kind is :proper | :name(:stranger(_)))
+  (parts.has(earlier) and not has_noun(sentence.at(earlier)))
+    or (has_plural_noun(sentence.at(at))
+      and sentence.at(earlier).kind is :proper | :name(:stranger(_)))
 }
 
 // Rules out "the caucus leader", "Hill Towns Councilor Wu" and "the Hill Towns members who".
@@ -141,7 +140,7 @@ fn closes_whole(sentence: Clause, at: Int) -> Bool {
 // Tells "The Hill Towns members voting against left" from "with the Hill Towns members voting
 // against".
 fn picks_by_deed(sentence: Clause, at: Int) -> Bool {
-  is_plural(sentence.at(at))
+  has_plural_noun(sentence.at(at))
     and sentence.at(at + 1).key.ends_with("ing")
     and not sentence.pieces[..at].any(
       piece => piece.key == "with" or piece.is_outcome() or piece.is_tally()
@@ -151,13 +150,14 @@ fn picks_by_deed(sentence: Clause, at: Int) -> Bool {
 // Finds the first party in "the Harbor Alliance and Hill Towns leaders".
 fn shares_a_noun(sentence: Clause, at: Int) -> Bool {
   var last = at
-  while is_bare(sentence.at(last)) {
+  while not has_noun(sentence.at(last)) {
     next = sentence.skip(last, 1, is_joint)
     if sentence.at(next).party() is none or has_article(sentence.at(next)) { break }
     last = next
   }
 
-  is_shared = is_plural(sentence.at(last)) or sentence.at(last + 1).key.cut(' ').0.ends_with("s")
+  is_shared =
+    has_plural_noun(sentence.at(last)) or sentence.at(last + 1).key.cut(' ').0.ends_with("s")
   is_shared and not closes_whole(sentence, last)
 }
 
