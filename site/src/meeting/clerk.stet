@@ -11,7 +11,7 @@ import ../reading/reading { Passage, Reading, read_sentence }
 import ../reading/scope { is_for_one_vote, reaches_other_votes }
 import ../reading/statements { VoteFact }
 import ../reading/subjects { Subject }
-import ../reading/unread { may_be_entry, unread_people }
+import ../reading/unread { may_be_entry }
 import ../text/sentences { Sentence }
 import ./agenda { Agenda }
 import ./doorkeeper { Doorkeeper, Excusal }
@@ -291,7 +291,7 @@ fn voters_in(fact: VoteFact) -> List<Who> {
 // An underlined sentence also covers a vote in the sentence before it. If it may be the rest of
 // that vote's list, so may the next.
 fn Clerk.note_unread(edit self, reading: Reading) {
-  (people, sentence) = (unread_people(reading), reading.sentence.number)
+  (people, sentence) = (reading.unread_people, reading.sentence.number)
   members = members_among(people) + party_members(people)
   if members.is_empty() { return }
 

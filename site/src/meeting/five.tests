@@ -1,5 +1,4 @@
 // A council of five whose family names all differ, for tests that go from minutes to votes.
-import ../reading/unread { may_be_missed }
 import ../text/roster { parse_roster }
 import ./flags { Problem, Severity }
 import ./meeting { Meeting, reconstruct }
@@ -39,7 +38,13 @@ pub fn graded_on_fares(business: Str) -> (Text, List<(Severity, Int)>) {
 // The same, and then the sentences that are underlined.
 pub fn marked(meeting: Meeting) -> (Text, List<(Severity, Int)>, List<Int>) {
   (ballots, flags) = graded(meeting)
-  (ballots, flags, meeting.readings.filter(may_be_missed).map(reading => reading.sentence.number))
+  (
+    ballots,
+    flags,
+    meeting.readings
+      .filter(reading => reading.is_underlined)
+      .map(reading => reading.sentence.number),
+  )
 }
 
 pub fn marked_on_fares(business: Str) -> (Text, List<(Severity, Int)>, List<Int>) {

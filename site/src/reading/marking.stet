@@ -34,14 +34,19 @@ type Found { kind: Kind, end: Int }
 // The name runs from the token `first` up to `end`.
 type PartyName { party: Party, first: Int, end: Int }
 
-pub fn nowhere(_start: Int) -> Bool { false }
+// Which of a text's parties are marked as names. The others are only words. `only` has some of the
+// pieces that the same text gave with `every_party`.
+pub type Parties = no_party | every_party | only(List<Piece>)
 
-// A party's name is only words, unless `may_be_party` is true of the byte where it starts.
-pub fn mark_pieces(
-  text: Str,
-  lexicon: Lexicon,
-  may_be_party: fn(Int) -> Bool = nowhere,
-) -> List<Piece> {
+fn Parties.may_begin_at(self, token: Token) -> Bool {
+  match self {
+    :no_party => false
+    :every_party => true
+    :only(chosen) => chosen.any(party => party.start == token.start)
+  }
+}
+
+pub fn mark_pieces(text: Str, lexicon: Lexicon, parties: Parties = :no_party) -> List<Piece> {
   tokens = tokenize(text)
   marker = Marker { text, tokens, lexicon }
   var pieces = List<Piece>(), at = 0
@@ -50,7 +55,7 @@ pub fn mark_pieces(
     is_note =
       pieces.last_items(2) is [name, bracket] and name.names_a_member() and bracket.key == "("
     name = if is_note { at } else { marker.after_description(at) }
-    if may_be_party(tokens[at].start)
+    if parties.may_begin_at(tokens[at])
         and not is_note
         and name == at
         and marker.party_at(at) is some((party, after)) {
@@ -59,7 +64,7 @@ pub fn mark_pieces(
       continue
     }
 
-    Found { kind, end } = marker.with_description(marker.before_party(name, may_be_party))
+    Found { kind, end } = marker.with_description(marker.before_party(name, parties))
     key = if kind is :name(:member(_) | :one_of(_)) {
       (keys_of(tokens[name..marker.after_titles(name)]) + [any_name]).join(" ")
     } else {
@@ -174,12 +179,12 @@ pub fn has_noun(party: Piece) -> Bool { not party.key.ends_with(any_party) }
 pub fn has_plural_noun(party: Piece) -> Bool { party.key.ends_with("s") }
 
 // The capitals of "Some Hill Towns members" would otherwise be one name.
-fn Marker.before_party(self, at: Int, may_be_party: fn(Int) -> Bool) -> Found {
+fn Marker.before_party(self, at: Int, parties: Parties) -> Found {
   found = @piece_at(at)
   if found.kind is not :proper | :name(:stranger(_)) { return found }
 
   for end in at + 1..found.end {
-    if may_be_party(@tokens[end].start) and @party_at(end) is not none {
+    if parties.may_begin_at(@tokens[end]) and @party_at(end) is not none {
       return Found { kind: :proper, end }
     }
   }

@@ -9,7 +9,7 @@ import ./party_roles { voting_parties }
 import ./debate { has_debater, lists_backers }
 import ./exceptions { find_exceptions }
 import ./lexicon { Lexicon }
-import ./marking { mark_pieces }
+import ./marking { Parties, mark_pieces }
 import ./pieces { Clause, Piece, members_among }
 import ./reading { Reading, read_sentence }
 import ./reasons { is_entry, label_before, reason_end }
@@ -19,14 +19,14 @@ import ./subjects { is_helping_word, looks_like_verb }
 type Item { text: Text, has_bullet: Bool, pieces: List<Piece> }
 
 // The `parts` make one line. `last` is the latest names in it, and is empty until there are some.
-// `takes_parties` says that a party counts as a name, and `may_have_party` that this may have
+// `parties` says whether a party counts as a name, and `may_have_party` that this may have
 // mattered. `label` is there if a name may have a reason after it.
 type Joined {
   label: Cue?,
   parts: List<Text>,
   last: Text,
   has_names_beside_label: Bool,
-  takes_parties: Bool,
+  parties: Parties,
   may_have_party: Bool,
   has_bullets: Bool = false,
   line_count: Int = 1,
@@ -50,16 +50,16 @@ fn list_at(lines: [Text], at: Int, lexicon: Lexicon) -> (Text, Int)? {
   line = lines[at]
   if not (line.has(':') or line.contains("：")) or has_final_stop(line) { return none }
 
-  list = match join_list(lines, at, lexicon, takes_parties: true) {
+  list = match join_list(lines, at, lexicon, :every_party) {
     some(found) if not found.may_have_party or found.gives_a_party_a_vote(lexicon) => found
-    else => try join_list(lines, at, lexicon, takes_parties: false)
+    else => try join_list(lines, at, lexicon, :no_party)
   }
 
   (list.parts.join(""), at + list.line_count)
 }
 
-fn join_list(lines: [Text], at: Int, lexicon: Lexicon, takes_parties: Bool) -> Joined? {
-  var list = try open_list(lines.get(at - 1) else "", lines[at], lexicon, takes_parties)
+fn join_list(lines: [Text], at: Int, lexicon: Lexicon, parties: Parties) -> Joined? {
+  var list = try open_list(lines.get(at - 1) else "", lines[at], lexicon, parties)
   list.line_count += list.take_lines(lines[at + 1..], lexicon)
   list
 }
@@ -72,7 +72,7 @@ fn Joined.gives_a_party_a_vote(self, lexicon: Lexicon) -> Bool {
 // Whether this line has only names, the first of which is in the party, or is a note in brackets.
 // The party's name on the line before is then a heading, or has an exception.
 pub fn picks_from(party: Party, line: Str, lexicon: Lexicon) -> Bool {
-  item = read_item(line, lexicon, takes_parties: false)
+  item = read_item(line, lexicon, :no_party)
   first = item.pieces.first_where(piece => piece.is_name())?.who() else return false
   (item.is_only_names() or line.starts_with("("))
     and members_among([first]).any(member => party.members.has(member))
@@ -91,13 +91,13 @@ pub fn is_empty_list(reading: Reading) -> Bool {
 fn is_roll_word(piece: Piece) -> Bool { piece.cue()?.topic is some(:attendance | :voting) }
 
 // Finds a label such as "Noes:", which may have a count or the first names beside it.
-fn open_list(previous: Str, line: Str, lexicon: Lexicon, takes_parties: Bool) -> Joined? {
+fn open_list(previous: Str, line: Str, lexicon: Lexicon, parties: Parties) -> Joined? {
   colon = try tokenize(line).last_where(token => token.key == ":")
   names = unicode.trim(line[colon.end..])
   item = Item {
     text: names,
     has_bullet: false,
-    pieces: mark_pieces(names, lexicon, may_be_party: _ => takes_parties),
+    pieces: mark_pieces(names, lexicon, parties: parties),
   }
 
   wrapped = if starts_in_lower_case(line) { previous } else { "" }
@@ -113,7 +113,7 @@ fn open_list(previous: Str, line: Str, lexicon: Lexicon, takes_parties: Bool) ->
     parts: ["{line}"],
     last: if is_empty { "" } else { names },
     has_names_beside_label: not is_empty,
-    takes_parties,
+    parties,
     may_have_party: item.has_party(),
   }
 }
@@ -123,7 +123,7 @@ fn Joined.take_lines(edit self, lines: [Text], lexicon: Lexicon) -> Int {
   var taken = 0
   for at, line in lines {
     if line.is_empty() { continue }
-    item = read_item(line, lexicon, @takes_parties)
+    item = read_item(line, lexicon, @parties)
     is_wrapped = @is_wrapped_into(item, lexicon)
     follows_blank = at > 0 and lines[at - 1].is_empty()
     if follows_blank and not is_wrapped and @ends_at_signature(item, lines[at + 1..], lexicon) {
@@ -161,7 +161,7 @@ fn Joined.take_lines(edit self, lines: [Text], lexicon: Lexicon) -> Int {
 // Whether this is a name with an office. One that's numbered like the names above it is in the
 // list, and so is one that heads it.
 fn Joined.ends_at_signature(self, item: Item, below: [Text], lexicon: Lexicon) -> Bool {
-  next = read_item(below.first_where(line => not line.is_empty()) else "", lexicon, false)
+  next = read_item(below.first_where(line => not line.is_empty()) else "", lexicon, :no_party)
   is_office_below = below.first() is some(line)
     and not line.is_empty()
     and next.count_members() == 0
@@ -191,7 +191,7 @@ fn Item.count_offices(self) -> Int {
 fn Item.count_members(self) -> Int { @pieces.count(piece => piece.names_a_member()) }
 
 // Takes off "-", "•", "1.", "(2)" or "b)". The numbers of "2 members" and "2 (Lin, Wu)" are counts.
-fn read_item(line: Str, lexicon: Lexicon, takes_parties: Bool) -> Item {
+fn read_item(line: Str, lexicon: Lexicon, parties: Parties) -> Item {
   tokens = tokenize(line)
   var at = tokens.find_where(token => token.is_word) else tokens.size
   if tokens.get(at + 1) is some(next)
@@ -206,7 +206,7 @@ fn read_item(line: Str, lexicon: Lexicon, takes_parties: Bool) -> Item {
   Item {
     text,
     has_bullet: text.size < line.size,
-    pieces: mark_pieces(text, lexicon, may_be_party: _ => takes_parties),
+    pieces: mark_pieces(text, lexicon, parties: parties),
   }
 }
 
@@ -284,12 +284,12 @@ fn Joined.is_wrapped_into(self, item: Item, lexicon: Lexicon) -> Bool {
   if item.has_bullet { return false }
   if item.text.starts_with("(") and item.text.contains("),") { return true }
 
-  joined = mark_pieces("{@last} {item.text}", lexicon, may_be_party: _ => @takes_parties)
+  joined = mark_pieces("{@last} {item.text}", lexicon, parties: @parties)
   broken = joined.first_where(piece => piece.start < @last.size < piece.end) else return false
   if not broken.names_a_member() { return broken.party() is not none }
 
   // A party's name over a member's is a heading, and no description.
-  not mark_pieces(@last, lexicon, may_be_party: _ => true)
+  not mark_pieces(@last, lexicon, parties: :every_party)
     .last_items(1)
     .any(piece => piece.party() is not none or piece.is_group)
 }

@@ -1,7 +1,9 @@
-// Finds the parties that a sentence gives a vote to, and not a part of one, or one that only
-// describes a member. A party is known by where its piece starts in the sentence.
+// Finds what each party's name is doing in a sentence. It may stand for all of its members as
+// voters, be named without that, or only describe a member.
 import ./exceptions { find_exceptions }
+import ./lexicon { Lexicon }
 import ./marking { has_article, has_noun, has_plural_noun }
+import ./name_lists { picks_from }
 import ./occasions { is_clock_time }
 import ./pieces { Clause, Piece, members_among }
 import ./reading { Passage }
@@ -10,20 +12,21 @@ import ./subjects { is_helping_word, looks_like_verb }
 
 // Returns those that are plainly said to vote for, vote against or abstain, or that say so
 // themselves.
-pub fn voting_parties(passages: [Passage]) -> List<Int> {
-  var starts = Set<Int>()
+pub fn voting_parties(passages: [Passage]) -> List<Piece> {
+  var voters = List<Piece>()
   for passage in passages {
     for at, piece in passage.clause.pieces[..passage.quoted_at] {
-      if piece.party() is not none
-          and passage.findings.any(
-            finding => gives_vote(passage, finding, at) or is_own_word(finding, piece)
-          ) {
-        _ = starts.add(piece.start)
+      // A name that has brackets after it is in two passages.
+      if piece.party() is none or voters.any(voter => voter.start == piece.start) { continue }
+      if passage.findings.any(
+        finding => gives_vote(passage, finding, at) or is_own_word(finding, piece)
+      ) {
+        voters.push(piece)
       }
     }
   }
 
-  starts.keys()
+  voters
 }
 
 fn is_own_word(finding: Finding, speaker: Piece) -> Bool {
@@ -54,8 +57,19 @@ fn gives_vote(passage: Passage, finding: Finding, at: Int) -> Bool {
   not is_counted_in_part and (next.choice() is not none or not has_verb(clause, at))
 }
 
-pub fn whole_parties(sentence: Clause) -> List<Int> {
-  var starts = List<Int>(), parts = List<Int>()
+// Returns those that could be given a vote. One that ends the sentence is only a heading if the
+// `next` line picks out a member of it.
+pub fn possible_voters(sentence: Clause, next: Str, lexicon: Lexicon) -> List<Piece> {
+  whole_parties(sentence).filter(
+    piece => not (sentence.pieces.last() == piece
+      and piece.party() is some(party)
+      and picks_from(party, next, lexicon))
+  )
+}
+
+// Returns those that stand for all of their members.
+fn whole_parties(sentence: Clause) -> List<Piece> {
+  var wholes = List<Piece>(), parts = List<Int>()
   for at, piece in sentence.pieces {
     if piece.party() is none { continue }
     if not opens_whole(sentence, at) or shares_a_lead(sentence, at, parts) {
@@ -65,24 +79,24 @@ pub fn whole_parties(sentence: Clause) -> List<Int> {
         and not describes_a_member(sentence, at)
         and not is_narrowed(sentence, at)
         and not has_exception(sentence, at) {
-      starts.push(piece.start)
+      wholes.push(piece)
     }
   }
 
-  starts
+  wholes
 }
 
 // Returns those that are named at all, in whole or in part, unless that's to describe a member.
-pub fn named_parties(sentence: Clause) -> List<Int> {
-  var starts = List<Int>()
+pub fn named_parties(sentence: Clause) -> List<Piece> {
+  var named = List<Piece>()
   for at, piece in sentence.pieces {
     is_description = sentence.at(at - 2).names_a_member()
       and sentence.at(at + 1).key != "and"
       and describes_a_member(sentence, at)
-    if piece.party() is not none and not is_description { starts.push(piece.start) }
+    if piece.party() is not none and not is_description { named.push(piece) }
   }
 
-  starts
+  named
 }
 
 fn is_joint(piece: Piece) -> Bool { piece.key is "," | "and" }

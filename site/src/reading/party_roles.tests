@@ -16,9 +16,8 @@ pub const many_parties = """
 // Returns the words of each whole party.
 fn wholes(text: Str) -> List<Text> {
   lexicon = Lexicon(parse_roster(many_parties).members, Phrasebook())
-  pieces = mark_pieces(text, lexicon, may_be_party: _ => true)
-  starts = whole_parties(Clause { pieces })
-  pieces.filter(piece => starts.has(piece.start)).map(piece => "{text[piece.start..piece.end]}")
+  pieces = mark_pieces(text, lexicon, parties: :every_party)
+  whole_parties(Clause { pieces }).map(piece => "{text[piece.start..piece.end]}")
 }
 
 test "a party is known by its whole name, with the words around it" {

@@ -5,14 +5,14 @@ import ../meeting/agenda { Reference }
 import ./announcements { Announcement }
 import ./attendance { read_attendance }
 import ./business { read_reference, wording }
-import ./party_roles { named_parties, voting_parties, whole_parties }
+import ./party_roles { named_parties, possible_voters, voting_parties }
 import ./committees { mark_committee_votes }
 import ./dropped { flag_dropped }
 import ./floor { read_floor }
 import ./hearsay { read_promises, read_quotations, read_remarks }
 import ./lexicon { Lexicon }
 import ./marking { mark_pieces, with_stock_names }
-import ./name_lists { join_name_lists, picks_from }
+import ./name_lists { join_name_lists }
 import ./occasions { has_limit }
 import ./pieces { Clause, Piece, Who }
 import ./scope { mark_other_votes }
@@ -20,7 +20,7 @@ import ./speech { DividedClause, DividedSentence, divide_sentence, speakers_of_s
 import ./statements { Finding, Statement }
 import ./subjects { colon_after }
 import ./unexplained { leavers, unexplained_companions, unexplained_exceptions, unexplained_names }
-import ./unread { may_cast_doubt }
+import ./unread { mark_unread, may_cast_doubt }
 import ./voting { is_surely_a_vote, mark_dissents, read_voting }
 
 // A clause, and what was found in it, in the order in which that takes effect. Its pieces from
@@ -35,12 +35,13 @@ pub data Passage {
 }
 
 // `sentence` is always as it was pasted. If it has a `correction`, the rest was read from that.
-// If it names a party and may be underlined, `with_parties` has its clauses with that as a name.
+// `unread_people` are those whom it names and may have taken out of the room, unnoticed.
 pub data Reading {
   sentence: Sentence,
   passages: List<Passage>,
-  with_parties: List<Clause> = [],
   announcement: Announcement?,
+  is_underlined: Bool = false,
+  unread_people: List<Who> = [],
   correction: Meaning? = none,
 }
 
@@ -74,9 +75,8 @@ pub fn sentences_in(text: Str, lexicon: Lexicon) -> List<Sentence> {
   )
 }
 
-// An announcement is only talk, unless `is_from_chair` says otherwise. Each party is tried as a
-// name, and goes back to being words unless that gives all of it a vote or a promise. The `next`
-// sentence only matters to a party's name that ends a line.
+// An announcement is only talk, unless `is_from_chair` says otherwise. The `next` sentence only
+// matters to a party's name that ends a line.
 pub fn read_sentence(
   take sentence: Sentence,
   lexicon: Lexicon,
@@ -85,35 +85,51 @@ pub fn read_sentence(
 ) -> Reading {
   claim result.sentence == old sentence and result.correction is none
 
-  var pieces = mark_pieces(sentence.text, lexicon, may_be_party: _ => true)
-  var voters = whole_parties(Clause { pieces })
-  named = named_parties(Clause { pieces })
-  if pieces.last() is some(last)
-      and last.party() is some(party)
-      and picks_from(party, next, lexicon) {
-    voters.retain(start => start != last.start)
+  marked = Clause { pieces: mark_pieces(sentence.text, lexicon, parties: :every_party) }
+  (voters, named) = (possible_voters(marked, next, lexicon), named_parties(marked))
+  var reading = read_with_voters(sentence, marked.pieces, voters, lexicon, is_from_chair)
+
+  // A party that has no vote is only words to the reader, but it's underlined as a name would be.
+  if not named.is_empty() and may_cast_doubt(reading) {
+    mark_unread(edit reading, clauses_naming(named, reading.sentence.text, lexicon, is_from_chair))
   }
+
+  reading
+}
+
+// A party is a name only if the sentence then gives all of it a vote or a promise. The others go
+// back to being words, which may change what's said of the rest, so it's read until all have one.
+fn read_with_voters(
+  take sentence: Sentence,
+  take pieces: List<Piece>,
+  take voters: List<Piece>,
+  lexicon: Lexicon,
+  is_from_chair: Bool,
+) -> Reading {
+  claim result.sentence == old sentence and result.correction is none
 
   loop {
     if pieces.count(piece => piece.party() is not none) > voters.size {
-      pieces = mark_pieces(sentence.text, lexicon, may_be_party: start => voters.has(start))
+      pieces = mark_pieces(sentence.text, lexicon, parties: :only(copy voters))
     }
 
-    var reading = read_pieces(sentence, pieces, is_from_chair)
+    reading = read_pieces(sentence, pieces, is_from_chair)
     confirmed = voting_parties(reading.passages)
-    if confirmed.size < voters.size {
-      voters = confirmed
-      continue
-    }
-
-    if not named.is_empty() and may_cast_doubt(reading) {
-      marked = mark_pieces(sentence.text, lexicon, may_be_party: start => named.has(start))
-      reading.with_parties =
-        read_pieces(sentence, marked, is_from_chair).passages.map(passage => passage.clause)
-    }
-
-    return reading
+    if confirmed.size >= voters.size { return reading }
+    voters = confirmed
   }
+}
+
+// Returns the clauses that the passages would have with these parties as names, and reads none.
+fn clauses_naming(
+  take parties: List<Piece>,
+  text: Str,
+  lexicon: Lexicon,
+  is_from_chair: Bool,
+) -> List<Clause> {
+  pieces = mark_committee_votes(mark_pieces(text, lexicon, parties: :only(parties)))
+  divide_sentence(text, pieces, is_from_chair).clauses
+    .flat_map(divided => [divided.joined()] + divided.asides)
 }
 
 fn read_pieces(take sentence: Sentence, take marked: List<Piece>, is_from_chair: Bool) -> Reading {
@@ -135,7 +151,12 @@ fn read_pieces(take sentence: Sentence, take marked: List<Piece>, is_from_chair:
   }
 
   flag_dropped(edit passages, pieces)
-  Reading { sentence, passages, announcement }
+  var reading = Reading { sentence, passages, announcement }
+  if may_cast_doubt(reading) {
+    mark_unread(edit reading, reading.passages.map(passage => passage.clause))
+  }
+
+  reading
 }
 
 // `gone` are those who left in the sentence's earlier clauses, and `is_sequel` says that one of

@@ -2,15 +2,14 @@
 // settled here, before anything is read. The verb decides which of three rules governs the words
 // after it, and one verb may come under two.
 //
-// Talk follows a phrase such as "said", which a volunteer can change. It runs until the speaker
-// does
-//   something else, and records nothing at all, so it's set apart in `DividedClause.talk`. The
+// - Talk follows a phrase such as "said", which a volunteer can change. It runs until the speaker
+//   does something else, and records nothing at all, so it's set apart in `DividedClause.talk`. The
 //   wording of a motion is set apart in the same way.
-// A remark follows "pointed out", "criticized" or "stated that". It records no vote, result or
+// - A remark follows "pointed out", "criticized" or "stated that". It records no vote, result or
 //   move, but it may still say who is there. It stays in its clause, and has a `Piece.voice`. Talk
 //   is a remark too, which matters for where its clause ends and for the brackets in it.
-// A mention follows any verb of debate, even "seconded", but not "stated that". It's one phrase on
-//   who is there, before the next comma or "and", and it places nobody. It has `Piece.is_mention`.
+// - A mention follows any verb of debate, even "seconded", but not "stated that". It's one phrase
+//   on who is there, before the next comma or "and". It places nobody, and has `Piece.is_mention`.
 //
 // So "Lin stated that Wu had left" marks Wu absent, while "said" or "pointed out" only casts doubt.
 // None of the three governs a result that the chair announces.

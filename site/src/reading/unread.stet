@@ -2,33 +2,34 @@
 // reader nothing. They may hide a departure or a vote.
 import ../text/sentences { has_final_stop }
 import ./debate { is_only_debate, is_reply_and_deed }
-import ./pieces { Clause, Who }
+import ./pieces { Clause }
 import ./reading { Reading, people_in }
 import ./speech { opens_talk }
 import ./subjects { is_helping_word, looks_like_verb }
 
-pub fn may_be_missed(reading: Reading) -> Bool {
-  if not gave_nothing(reading) { return false }
+pub fn may_cast_doubt(reading: Reading) -> Bool { gave_nothing(reading) or is_of_others(reading) }
 
-  clauses = clauses_of(reading)
+// Sets `is_underlined` and `unread_people`, by the names in these clauses of the sentence.
+pub fn mark_unread(edit reading: Reading, clauses: [Clause]) {
+  reading.is_underlined = gave_nothing(reading) and may_hide_a_deed(clauses)
+
+  // The Wu of "Wu was ill, and all other members were present" is as little known.
+  reading.unread_people = if reading.is_underlined or is_of_others(reading) {
+    explained = reading.statements().flat_map(people_in)
+    clauses
+      .flat_map(clause => clause.pieces.filter_map(piece => piece.who()))
+      .filter(who => not explained.has(who))
+  } else {
+    []
+  }
+}
+
+fn may_hide_a_deed(clauses: [Clause]) -> Bool {
   sentence = Clause { pieces: clauses.flat_map(clause => clause.pieces) }
   sentence.pieces.any(piece => piece.names_a_member_or_party())
     and not is_passed_over(sentence)
     and not clauses.all(clause => is_only_debate(clause) or gives_a_party(clause))
 }
-
-// Returns those whom an underlined sentence names. The Wu of "Wu was ill, and all other members
-// were present" is as little known.
-pub fn unread_people(reading: Reading) -> List<Who> {
-  if not is_of_others(reading) and not may_be_missed(reading) { return [] }
-
-  explained = reading.statements().flat_map(people_in)
-  clauses_of(reading)
-    .flat_map(clause => clause.pieces.filter_map(piece => piece.who()))
-    .filter(who => not explained.has(who))
-}
-
-pub fn may_cast_doubt(reading: Reading) -> Bool { gave_nothing(reading) or is_of_others(reading) }
 
 // That a motion was taken up or put aside says nothing of anyone in the sentence.
 fn gave_nothing(reading: Reading) -> Bool {
@@ -39,14 +40,6 @@ fn gave_nothing(reading: Reading) -> Bool {
 
 fn is_of_others(reading: Reading) -> Bool {
   reading.statements().any(statement => statement is :attendance(:others_present, _))
-}
-
-fn clauses_of(reading: Reading) -> List<Clause> {
-  if reading.with_parties.is_empty() {
-    reading.passages.map(passage => passage.clause)
-  } else {
-    reading.with_parties
-  }
 }
 
 // Whether this may be a stray entry of a list, since it has no verb or no full stop.

@@ -3,7 +3,7 @@ import ./council { small_lexicon }
 import ./reading { read_sentence }
 
 fn is_underlined(text: Str) -> Bool {
-  may_be_missed(read_sentence(Sentence { number: 1, paragraph: 0, text }, small_lexicon()))
+  read_sentence(Sentence { number: 1, paragraph: 0, text }, small_lexicon()).is_underlined
 }
 
 const speeches: List<Text> = [

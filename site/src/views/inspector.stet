@@ -2,7 +2,6 @@
 import widgets/dialog
 
 import ../reading/reading { Reading }
-import ../reading/unread { may_be_missed }
 import ../report/paraphrase { paraphrase }
 import ../text/corrections { anchor_of }
 import ../text/cues { Cue, Topic }
@@ -31,7 +30,7 @@ pub view Inspector(reading: Reading, on.close) {
 pub view Meanings(reading: Reading, ...ul) {
   <ul ...>
     if reading.statements().is_empty() { <li>"Nothing was taken from this sentence."</li> }
-    if reading.correction is not none and may_be_missed(reading) {
+    if reading.correction is not none and reading.is_underlined {
       <li>"It’s underlined, so whoever it names is no longer known to be in the room."</li>
     }
     for i, statement in reading.statements() key i {

@@ -3,7 +3,6 @@ import icons { Icon }
 
 import ../navigation
 import ../reading/reading { Reading }
-import ../reading/unread { may_be_missed }
 import ../report/highlights { runs_of }
 import ../workspace
 import ./inspector { Inspector }
@@ -33,7 +32,7 @@ view MarkedSentence(reading: Reading, on.open) {
   <span
     class="sentence"
     class.cited={navigation.cited == number}
-    class.missed={may_be_missed(reading)}
+    class.missed={reading.is_underlined}
     class.has-flag={workspace.found.flags.any(flag => flag.sentence == number)}
     id="sentence-{number}"
     role="button"

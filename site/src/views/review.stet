@@ -1,5 +1,4 @@
 // Everything that's flagged, with a way to mend what can be mended here.
-import ../reading/unread { may_be_missed }
 import ../text/corrections { Correction, anchor_of }
 import ../workspace
 import ./marked_minutes { MarkedWords, ReadAs }
@@ -35,7 +34,7 @@ pub view Review() {
 }
 
 view Missed() {
-  missed = workspace.found.readings.filter(may_be_missed)
+  missed = workspace.found.readings.filter(reading => reading.is_underlined)
 
   if missed.is_empty() { return }
   <h2>"Worth a second look"</h2>
