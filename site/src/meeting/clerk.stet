@@ -14,6 +14,7 @@ import ../reading/subjects { Subject }
 import ../reading/unread { may_be_entry }
 import ../text/sentences { Sentence }
 import ./agenda { Agenda }
+import ./away { add_latecomers, add_suspects }
 import ./doorkeeper { Doorkeeper, Excusal }
 import ./flags { Flag }
 import ./hindsight {
@@ -191,8 +192,8 @@ fn Clerk.adjourn(edit self, sentence: Int) {
   @teller.move_on()
 }
 
-// A member's first arrival keeps from them any vote that their party has had at this meeting. An
-// underlined sentence may be the departure that a return follows, but it explains no other arrival.
+// An underlined sentence may be the departure that a return follows, but it explains no other
+// arrival.
 fn Clerk.doubt_latecomers(edit self, people: [Who], verb: Piece, sentence: Int) {
   is_return = verb.key.starts_with("return") or verb.key.starts_with("rejoin")
   arrivals = sure_members(people).map(
@@ -201,16 +202,16 @@ fn Clerk.doubt_latecomers(edit self, people: [Who], verb: Piece, sentence: Int) 
       if is_return { @doorkeeper.room.places[member] } else { @doorkeeper.last_known(member) },
     )
   )
-  doubted = @doorkeeper.maybe_away()
-  newcomers = arrivals.filter(
-    ((member, place)) => place.whereabouts == :unstated and not (is_return and doubted.has(member))
-  )
-  reasons = Map.of(newcomers, ((member, _)) => (member, sentence))
+  suspects = @doorkeeper.suspicions.suspects()
+  latecomers = arrivals
+    .filter(
+      ((member, place)) => place.whereabouts == :unstated
+        and not (is_return and suspects.has(member))
+    )
+    .map(((member, _)) => member)
   for _, edit record in @teller.records {
     doubt_early_presence(edit record, arrivals, sentence)
-    voted_in = record.taken?.sentence
-      else record.namings.last_where(naming => naming.party is not none)?.sentence
-    if (voted_in else 0) > @adjourned_in { record.note_maybe_away(reasons) }
+    add_latecomers(edit record, latecomers, sentence, @adjourned_in)
   }
 }
 
@@ -262,7 +263,7 @@ fn Clerk.place_voters(edit self, question: Int, fact: VoteFact, sentence: Int) {
   edit record = @teller.records[question]
 
   // A recusal may come long before the vote.
-  if fact is not :named(:no_vote, _) { record.note_maybe_away(@doorkeeper.maybe_away()) }
+  if fact is not :named(:no_vote, _) { add_suspects(edit record, @doorkeeper.suspicions) }
 
   people = voters_in(fact)
   voters =
@@ -301,7 +302,7 @@ fn Clerk.note_unread(edit self, reading: Reading) {
   for question, edit record in @teller.records {
     if described == question or record.sentences.has(sentence - 1) {
       backdate(edit record, :unread, members, sentence)
-      record.note_maybe_away(@doorkeeper.maybe_away())
+      add_suspects(edit record, @doorkeeper.suspicions)
     }
   }
 
@@ -327,7 +328,7 @@ fn Clerk.look_back(edit self, reading: Reading) {
       apply_hindsight(edit record, reading, passage, @doorkeeper.doubts())
       if lists_attendance(passage) {
         if @doorkeeper.take_uncounted() is some(hint) { record.hints.push(hint) }
-        record.note_maybe_away(@doorkeeper.maybe_away())
+        add_suspects(edit record, @doorkeeper.suspicions)
         @teller.stay_on(sentence)
       }
     }

@@ -2,6 +2,7 @@
 import ../counting/evidence { Presence }
 import ../reading/pieces { Who, members_among, sure_members }
 import ./agenda { Reference }
+import ./away { Suspicion, Suspicions, left_off }
 import ./flags { Flag, Problem }
 import ./record { Hint }
 import ./room { Change, Place, Room, uncertain }
@@ -11,11 +12,6 @@ pub data Movement { member: Int, change: Change, sentence: Int }
 
 // `sentence` says that one of the `candidates` chairs without a vote.
 type SilentChair { candidates: List<Int>, sentence: Int }
-
-// The sentences from `first` to `latest` have cast a doubt that a roll call would end: one from an
-// underlined sentence, a walkout or an absence for one vote. The member was at `before`, and
-// `named_in` is the first of those sentences to name them.
-type Lapse { before: Place, first: Int, latest: Int, named_in: Int? }
 
 // An absence for one vote. `reference` is the question that its sentence names, and `question` is
 // the one that was on the floor, if it's that one's vote that's meant.
@@ -28,16 +24,12 @@ pub type Doorkeeper {
   // The member in the chair, if they were named.
   pub readonly chair: Int? = none,
   pub readonly excusals: Map<Int, Excusal> = Map(),
+  // A silent chair who is out of sight stays in the chair until they're relieved.
+  pub readonly suspicions: Suspicions = Suspicions(),
   // An unknown name could be any member misspelled, and a wrong headcount could hide anyone's
   // coming or going. So these last until the meeting ends.
   lasting_doubts: List<Flag> = [],
   silent_chair: SilentChair? = none,
-  // The members whom a later roll left out, each with that roll's sentence.
-  unlisted: Map<Int, Int> = Map(),
-  // The same for any roll, and whether or not they were thought to be in the room.
-  off_roll: Map<Int, Int> = Map(),
-  // These are kept by member. A silent chair's has no effect until they're relieved.
-  lapses: Map<Int, Lapse> = Map(),
   // A headcount or a roll may have some of the unconfirmed out, which no tally may then overrule.
   uncounted: Hint? = none,
 }
@@ -51,7 +43,7 @@ pub type Doorkeeper {
   }
   // An absence is no doubt for a roll call to end.
   claim every member, place in @room.places {
-    if place.whereabouts == :outside { not @lapses.has(member) }
+    if place.whereabouts == :outside { not @suspicions.of(:out_of_sight).has(member) }
   }
 
 pub fn Doorkeeper.new(member_count: Size) -> Doorkeeper { Doorkeeper { room: Room(member_count) } }
@@ -67,7 +59,7 @@ pub fn Doorkeeper.note(edit self, change: Change, people: [Who], sentence: Int) 
     candidates = candidates_among(people, everyone)
     is_same = candidates is [only] and @room.places[only].whereabouts == :chairing
     @chair = if candidates is [only] { only } else { none }
-    if @chair is some(member) { _ = @lapses.swap_remove(member) }
+    if @chair is some(member) { _ = @suspicions.of(:out_of_sight).swap_remove(member) }
 
     // "Lin, presiding" is the same chair as before, and "the Speaker, presiding" may be.
     if change == :chair and is_same { return }
@@ -102,23 +94,17 @@ pub fn Doorkeeper.note(edit self, change: Change, people: [Who], sentence: Int) 
 
 fn Doorkeeper.note_off_roll(edit self, sentence: Int) {
   for member, place in @room.places {
-    if place.whereabouts == :unstated { _ = @off_roll.get_or_insert(member, sentence) }
+    if place.whereabouts == :unstated {
+      _ = @suspicions.of(:off_roll).get_or_insert(member, left_off(sentence, place))
+    }
   }
-}
-
-// Returns the members who have a reason of their own to be thought away, each with its sentence.
-pub fn Doorkeeper.maybe_away(self) -> Map<Int, Int> {
-  var reasons = @off_roll
-  for member, lapse in @lapses {
-    if lapse.named_in is some(sentence) { reasons[member] = sentence }
-  }
-
-  reasons
 }
 
 fn Doorkeeper.relieve_chair(edit self) {
   @room.relieve_chair()
-  for member, lapse in copy @lapses { @move(:unread, [member], lapse.first) }
+  for member, suspicion in copy @suspicions.of(:out_of_sight) {
+    @move(:unread, [member], suspicion.first)
+  }
 }
 
 // Casts a doubt that a roll call would end. It doesn't lighten a graver one.
@@ -143,12 +129,21 @@ pub fn Doorkeeper.lose_sight(
   named_in = if is_by_name { some(sentence) } else { none }
   for member in members {
     before = copy @room.places[member]
-    earlier = copy @lapses.get(member)
+    earlier = copy @suspicions.of(:out_of_sight).get(member)
     @move(change, [member], sentence)
-    if earlier is some(lapse) {
-      @lapses[member] = Lapse { ..lapse, latest: sentence, named_in: lapse.named_in else named_in }
+    if earlier is some(suspicion) {
+      @suspicions.of(:out_of_sight)[member] = Suspicion {
+        ..suspicion,
+        latest: sentence,
+        named_in: suspicion.named_in else named_in,
+      }
     } else if before.whereabouts is not :outside | :in_question {
-      @lapses[member] = Lapse { before, first: sentence, latest: sentence, named_in }
+      @suspicions.of(:out_of_sight)[member] = Suspicion {
+        before,
+        first: sentence,
+        latest: sentence,
+        named_in,
+      }
     }
   }
 }
@@ -163,14 +158,14 @@ fn Doorkeeper.call_roll(edit self, everyone: [Int], since: Int, sentence: Int) {
 
   @move(:all_present, everyone, sentence)
   for member in everyone {
-    lapse = copy @lapses.get(member) else continue
-    if lapse.latest >= since {
-      @move(:unread, [member], lapse.latest)
+    suspicion = copy @suspicions.of(:out_of_sight).get(member) else continue
+    if suspicion.latest >= since {
+      @move(:unread, [member], suspicion.latest)
       continue
     }
 
     @move(:present, [member], sentence)
-    if lapse.before.whereabouts == :chairing
+    if suspicion.before.whereabouts == :chairing
         and @silent_chair is some(chair)
         and chair.candidates == [member] {
       @room.apply(:silent_chair, member, chair.sentence)
@@ -194,26 +189,33 @@ pub fn Doorkeeper.end_excusal(edit self, member: Int, sentence: Int) {
 
   first = before.sentence else panic("an absence has a sentence")
   @move(:absence_ended, [member], first)
-  @lapses[member] = Lapse { before, first, latest: sentence, named_in: first }
+  @suspicions.of(:out_of_sight)[member] = Suspicion {
+    before,
+    first,
+    latest: sentence,
+    named_in: first,
+  }
 }
 
 // Takes those who are named as voting in the vote that was taken in sentence `taken_in`. That says
 // nothing against a doubt that arose later.
 pub fn Doorkeeper.hear_voters(edit self, voters: [Int], taken_in: Int, sentence: Int) {
   seen = voters.filter(
-    member => @lapses.get(member) is some(lapse)
-      and lapse.latest < taken_in
+    member => @suspicions.of(:out_of_sight).get(member) is some(suspicion)
+      and suspicion.latest < taken_in
       and @room.places[member].whereabouts != :in_question
   )
   @move(:voted, seen, sentence)
-  @off_roll.retain((member, roll) => roll >= taken_in or not voters.has(member))
+  @suspicions.of(:off_roll)
+    .retain((member, suspicion) => suspicion.latest >= taken_in or not voters.has(member))
 }
 
 // Returns where the minutes last put a member, whatever underlined sentences have come since.
 pub fn Doorkeeper.last_known(self, member: Int) -> Place {
   place = @room.places[member]
-  if place.whereabouts == :unconfirmed and @lapses.get(member) is some(lapse) {
-    lapse.before
+  if place.whereabouts == :unconfirmed
+      and @suspicions.of(:out_of_sight).get(member) is some(suspicion) {
+    suspicion.before
   } else {
     place
   }
@@ -237,8 +239,10 @@ fn Doorkeeper.was_just_absent(self, member: Int, sentence: Int) -> Bool {
 
 // A list that has someone who was already inside is a fresh roll, so the rest may have gone.
 fn Doorkeeper.is_fresh_roll(self, people: [Who]) -> Bool {
-  sure_members(people)
-    .any(member => @last_known(member).whereabouts == :inside and not @unlisted.has(member))
+  sure_members(people).any(
+    member => @last_known(member).whereabouts == :inside
+      and not @suspicions.of(:unlisted).has(member)
+  )
 }
 
 // They aren't flagged yet, since the next line may well account for them.
@@ -246,8 +250,14 @@ fn Doorkeeper.note_unlisted(edit self, people: [Who], sentence: Int) {
   var unconfirmed = List<Int>()
   for member, place in @room.places {
     if people.has(:member(member)) { continue }
-    if place.whereabouts is :inside | :unconfirmed { @off_roll[member] = sentence }
-    if place.whereabouts == :inside { @unlisted[member] = sentence }
+    if place.whereabouts is :inside | :unconfirmed {
+      @suspicions.of(:off_roll)[member] = left_off(sentence, place)
+    }
+
+    if place.whereabouts == :inside {
+      @suspicions.of(:unlisted)[member] = left_off(sentence, place)
+    }
+
     if place.whereabouts == :unconfirmed { unconfirmed.push(member) }
   }
 
@@ -278,12 +288,7 @@ fn Doorkeeper.move(
   proved require problem is :unclear_attendance | :shared_name(_)
 
   for member in members {
-    if change is not :maybe_arrived | :unread | :voted { _ = @unlisted.swap_remove(member) }
-    if change is not :maybe_arrived | :unread | :all_present { _ = @lapses.swap_remove(member) }
-    if change is not :maybe_arrived | :maybe_left | :unread | :voted {
-      _ = @off_roll.swap_remove(member)
-    }
-
+    @suspicions.end_on(change, member)
     if change is :absent | :left { _ = @excusals.swap_remove(member) }
 
     before = copy @room.places[member]
@@ -323,7 +328,8 @@ pub fn Doorkeeper.doubts(self) -> List<Flag> {
   unsettled = @room.places.filter(place => place.whereabouts == :in_question)
   @lasting_doubts
     + @flags.filter(flag => unsettled.any(place => place.sentence == flag.sentence))
-    + @unlisted.values().map(sentence => Flag { problem: :unclear_attendance, sentence })
+    + @suspicions.of(:unlisted)
+      .map((_, suspicion) => Flag { problem: :unclear_attendance, sentence: suspicion.first })
 }
 
 // Tells of a chair who doesn't vote, if the room may have them as a voter. They may have no clear
@@ -342,9 +348,7 @@ pub fn Doorkeeper.clear_room(edit self) {
   @room = Room(@room.places.size)
   @lasting_doubts.clear()
   (@chair, @silent_chair) = (none, none)
-  @unlisted.clear()
-  @off_roll.clear()
-  @lapses.clear()
+  @suspicions = Suspicions()
   @excusals.clear()
   @uncounted = none
 }

@@ -1,8 +1,7 @@
 // Decides which of a party's members keep its vote, once all the minutes have been read.
-import ../reading/pieces { members_among }
 import ../reading/reading { Reading }
-import ../reading/statements { Statement }
-import ./flags { Flag, Problem }
+import ./away { Ground, add_flagged }
+import ./flags { Flag }
 import ./record { Hint, Naming, Record }
 import ./room { Room }
 import ./written { is_in_doubt, is_named_in_person, parties_give_way, parties_pass_over }
@@ -34,44 +33,19 @@ pub fn with_party_votes_settled(take record: Record, room: Room, readings: [Read
   if given.is_empty() { return record }
 
   named = record.namings.filter(naming => naming.party is none).map(naming => naming.member)
-  doubted = singled_out(record, readings)
+  add_flagged(edit record, readings)
   record.namings.retain(
     naming => naming.party is none
       or not (named.has(naming.member)
         or room.places[naming.member].whereabouts is :outside | :chairing)
   )
 
-  reasons = copy record.maybe_away
-  record.doubts += record.namings.filter_map(naming => note_passed_over(naming, reasons))
-  record.namings.retain(
-    naming => naming.party is none or not (doubted.has(naming.member) or reasons.has(naming.member))
-  )
+  away = copy record.maybe_away
+  record.doubts += record.namings.filter_map(naming => note_passed_over(naming, away))
+  record.namings.retain(naming => naming.party is none or not away.has(naming.member))
   record.hints += hints_for_lost(given, record.namings)
   record.doubts += record.namings.filter_map(naming => note_unplaced(naming, room))
   record
-}
-
-// Returns the members of whom the minutes say by name that they may have been away, or have done
-// something else, as in "with Wu absent due to illness".
-fn singled_out(record: Record, readings: [Reading]) -> List<Int> {
-  hinted = record.hints.filter_map(
-    hint => if hint.choice == :no_vote and hint.among is some([only]) { only } else { none }
-  )
-  hinted + record.doubts.flat_map(
-    doubt => readings[doubt.sentence - 1].statements()
-      .flat_map(statement => doubted_by(doubt.problem, statement))
-  )
-}
-
-fn doubted_by(problem: Problem, statement: Statement) -> List<Int> {
-  match (problem, statement) {
-    (_, :attendance(:present | :chair, _)) => []
-    (:unclear_attendance | :unclear_timing, :attendance(_, people)) => members_among(people)
-    (:unclear_voters, :vote(:named(_, subject))) if subject.footing == :unclear =>
-      members_among(subject.people)
-    (:shared_name(sharers), _) => sharers
-    else => []
-  }
 }
 
 // A party's vote that none of its members kept still has to be one of theirs.
@@ -86,12 +60,10 @@ fn hints_for_lost(given: [Naming], kept: [Naming]) -> List<Hint> {
   })).keys()
 }
 
-fn note_passed_over(naming: Naming, reasons: Map<Int, Int>) -> Flag? {
+fn note_passed_over(naming: Naming, away: Map<Int, Ground>) -> Flag? {
   _ = try naming.party
-  Flag {
-    problem: :passed_over(naming.member, naming.choice),
-    sentence: try reasons.get(naming.member),
-  }
+  some(:sentence(sentence)) = away.get(naming.member) else return none
+  Flag { problem: :passed_over(naming.member, naming.choice), sentence }
 }
 
 // Notes a member who isn't known to be in the room, though others in the party are, or they were.

@@ -5,6 +5,7 @@ import ../counting/evidence { Choice, Counts, Tally }
 import ../reading/pieces { Score }
 import ../reading/statements { Outcome, VoteFact }
 import ../text/parties { Party }
+import ./away { Ground }
 import ./flags { Flag }
 import ./room { Room }
 import ./written { first_number_for, is_as_written, is_kept_or_flagged }
@@ -68,9 +69,9 @@ pub data Record {
   // by "the Speaker", or a recusal from the main motion.
   nameless: List<Int> = [],
   hints: List<Hint> = [],
-  // The members who have a reason of their own to be thought away from this vote, each with its
-  // sentence. Their party's vote passes over them.
-  maybe_away: Map<Int, Int> = Map(),
+  // The members who have a reason of their own to be thought away from this vote. Their party's
+  // vote passes over them.
+  maybe_away: Map<Int, Ground> = Map(),
   // What "dissenting" seems to say, and where. It waits here until the result is known.
   dissents: List<(VoteFact, Int)> = [],
   sentences: List<Int> = [],
@@ -80,10 +81,6 @@ pub data Record {
 // A recusal, or a word on how the vote will be taken, may come long before this.
 pub fn Record.is_counted(self) -> Bool {
   @outcome is not none or not @figures.is_empty() or not @dissents.is_empty()
-}
-
-pub fn Record.note_maybe_away(edit self, reasons: Map<Int, Int>) {
-  for member, sentence in reasons { _ = @maybe_away.get_or_insert(member, sentence) }
 }
 
 // Puts the figures together as they're written, and adds a flag for any that can't be.
