@@ -22,7 +22,7 @@ import ./hindsight {
   looks_ahead,
 }
 import ./record { Hint, Record, Taken }
-import ./teller { Teller, add_fact, add_hints, hints_about, read_dissents }
+import ./teller { Teller, add_fact, hints_about, read_dissents }
 import ./timeline { Stamp }
 import ./written { has_room_doubts }
 
@@ -245,16 +245,9 @@ fn Clerk.take_room(edit self, question: Int, sentence: Int) {
 fn Clerk.gather_hints(edit self, question: Int, sentence: Int) {
   awaited = @teller.awaited + @teller.hints_for_paper(@agenda, question, sentence)
   edit record = @teller.records[question]
-  add_hints(edit record, awaited)
+  record.hints.extend(awaited)
   if @doorkeeper.take_uncounted() is some(hint) { record.hints.push(hint) }
-  if @doorkeeper.hidden_chair() is some(hint) {
-    room = @doorkeeper.room
-    if hint.candidates(room.places.size).any(member => room.presence(member) == :present) {
-      record.nameless.push(hint.sentence)
-    }
-
-    record.hints.push(hint)
-  }
+  if @doorkeeper.hidden_chair() is some(hint) { record.hints.push(hint) }
 }
 
 // Whoever is named as voting was in the room for that vote, and so were the members of a party that
@@ -354,7 +347,7 @@ fn Clerk.recall_absences(edit self, passage: Passage, described: Int?, sentence:
     for question, edit record in @teller.records {
       if not record.is_counted() { continue }
       if is_about_all or (meant == question and described != question) {
-        add_hints(edit record, hints)
+        record.hints.extend(hints)
       }
 
       if is_for_one and meant == question {
@@ -369,7 +362,7 @@ pub fn Clerk.finish(edit self) {
   general = @teller.general + (@afterword else [])
   for _, edit record in @teller.records {
     read_dissents(edit record)
-    add_hints(edit record, general)
+    record.hints.extend(general)
   }
 
   for edit stamp in @stamps {

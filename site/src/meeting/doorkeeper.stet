@@ -341,7 +341,8 @@ pub fn Doorkeeper.hidden_chair(self) -> Hint? {
   if not may_be_voter { return none }
 
   among = chair.candidates.filter(member => @room.presence(member) != :absent)
-  Hint { choice: :no_vote, sentence: chair.sentence, among }
+  bars_unanimity = among.any(member => @room.presence(member) == :present)
+  Hint { choice: :no_vote, sentence: chair.sentence, among, bars_unanimity }
 }
 
 pub fn Doorkeeper.clear_room(edit self) {

@@ -44,8 +44,15 @@ pub fn party_namings(
 }
 
 // The minutes tell of `count` members who made this choice, but don't record it against a name.
-// They may be anyone, unless `among` narrows that down.
-pub data Hint { choice: Choice, sentence: Int, count: u16 = 1, among: List<Int>? = none }
+// They may be anyone, unless `among` narrows that down. One that `bars_unanimity` may set apart a
+// member who isn't named, as a vote by "the Speaker" does, so "unanimously" gives nobody a vote.
+pub data Hint {
+  choice: Choice,
+  sentence: Int,
+  count: u16 = 1,
+  among: List<Int>? = none,
+  bars_unanimity: Bool = false,
+}
 
 pub fn Hint.candidates(self, member_count: Size) -> List<Int> {
   @among else List.filled_by(member_count, member => member)
@@ -65,10 +72,10 @@ pub data Record {
   is_by_consent: Bool = false,
   figures: List<(Figure, Int)> = [],
   namings: List<Naming> = [],
-  // Sentences that may set a member apart in this vote without saying so by name, as with a vote
-  // by "the Speaker", or a recusal from the main motion.
-  nameless: List<Int> = [],
   hints: List<Hint> = [],
+  // The sentences in which members stood aside from the main motion, who aren't accounted for in
+  // this vote. They're no hints, since a tally in numbers needs no room for them.
+  earlier_recusals: List<Int> = [],
   // The members who have a reason of their own to be thought away from this vote. Their party's
   // vote passes over them.
   maybe_away: Map<Int, Ground> = Map(),

@@ -92,7 +92,7 @@ pub fn Teller.last_decided(self, agenda: Agenda, passage: Passage) -> Int? {
 pub fn Teller.hear_say(edit self, described: Int?, hints: [Hint], reaches_on: Bool) {
   if described is some(question) and edit @records.get(question) is some(record) {
     if record.is_counted() {
-      add_hints(edit record, hints)
+      record.hints.extend(hints)
       if not reaches_on { return }
     }
   }
@@ -120,14 +120,9 @@ pub fn hints_about(people: [Who], choice: Choice, sentence: Int) -> List<Hint> {
     :member(member) => some(Hint { choice, sentence, among: [member] })
     :one_of(members) => some(Hint { choice, sentence, among: members })
     :party(party) => some(Hint { choice, sentence, among: party.members })
-    :stranger(_) | :someone | :everyone => some(Hint { choice, sentence })
+    :stranger(_) | :someone | :everyone => some(Hint { choice, sentence, bars_unanimity: true })
     :outsider => none
   })
-}
-
-pub fn add_hints(edit record: Record, hints: [Hint]) {
-  record.hints.extend(hints)
-  record.nameless += hints.filter(hint => hint.among is none).map(hint => hint.sentence)
 }
 
 // Returns none if the passage is only debate.
@@ -273,7 +268,7 @@ pub fn Teller.carry_recusals(edit self, agenda: Agenda) {
       is_accounted_for = taken.room.presence(recusal.member) != :present
         or record.namings.any(naming => naming.member == recusal.member and naming.party is none)
       if recusal.sentence < taken.sentence and not is_accounted_for {
-        record.nameless.push(recusal.sentence)
+        record.earlier_recusals.push(recusal.sentence)
       }
     }
   }
@@ -352,7 +347,7 @@ fn add_names(edit record: Record, choice: Choice, subject: Subject, sentence: In
       :stranger(name) => record.doubts.push(Flag { problem: :unknown_name(name), sentence })
       :party(party) if choice != :no_vote =>
         record.namings += party_namings(party, choice, sentence, is_in_full_list)
-      :someone | :party(_) => add_hints(edit record, [Hint { choice, sentence }])
+      :someone | :party(_) => record.hints.push(Hint { choice, sentence, bars_unanimity: true })
       :everyone => record.hints.push(Hint { choice, sentence })
       :outsider => {}
     }

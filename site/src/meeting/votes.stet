@@ -6,7 +6,7 @@ import ./record { Hint, LosingOrder, Naming, Record, Taken }
 import ./room { Room }
 import ./written {
   has_full_list, has_lost_a_vote, is_as_written, is_contradiction, is_in_doubt, is_kept_or_flagged,
-  is_seat_of,
+  is_seat_of, may_have_stood_apart,
 }
 
 // Votes are numbered from 1, in the order in which they were taken. `sentence` has the tally.
@@ -43,7 +43,7 @@ pub type Vote {
     if has_full_list(@record, choice) { not @reckoning.ballots.has(:deduced(choice)) }
   }
   // "Unanimously" gives nobody a vote while someone unnamed may have stood apart.
-  claim if @reckoning.tally.unanimous_choice() is not none and not @record.nameless.is_empty() {
+  claim if @reckoning.tally.unanimous_choice() is not none and may_have_stood_apart(@record) {
     is_in_doubt(@flags)
   }
   // Where a doubt about one member is all that costs them a vote, a note cites its sentence.
@@ -167,12 +167,16 @@ fn check_list(record: Record, seats: [Seat], tally: Tally, choice: Choice) -> Fl
 }
 
 fn check_result(record: Record, tally: Tally, sentence: Int) -> List<Flag> {
-  claim if tally.unanimous_choice() is not none and not record.nameless.is_empty() {
+  claim if tally.unanimous_choice() is not none and may_have_stood_apart(record) {
     is_in_doubt(result)
   }
 
   if tally.unanimous_choice() is not none {
-    return record.nameless.map(cited => Flag { problem: :unclear_voters, sentence: cited })
+    barring = record.hints.filter(hint => hint.bars_unanimity).map(hint => hint.sentence)
+    return (barring + record.earlier_recusals).map(cited => Flag {
+      problem: :unclear_voters,
+      sentence: cited,
+    })
   }
 
   (some(yes), some(no)) = (tally.count(:yes), tally.count(:no)) else return []

@@ -177,6 +177,11 @@ pub spec fn has_full_list(record: Record, choice: Choice) -> Bool {
   any naming in record.namings { naming.choice == choice and naming.is_in_full_list }
 }
 
+// The minutes may set a member apart in this vote, without saying so by name.
+pub spec fn may_have_stood_apart(record: Record) -> Bool {
+  not record.earlier_recusals.is_empty() or any hint in record.hints { hint.bars_unanimity }
+}
+
 // "Unanimously" would have given this member a vote, were they still known to be in the room.
 pub spec fn has_lost_a_vote(member: Int, place: Place, record: Record, tally: Tally) -> Bool {
   side = tally.unanimous_choice() else return false
