@@ -6,12 +6,12 @@ import ../reading/lexicon { Lexicon }
 import ../reading/name_lists { is_empty_list }
 import ../reading/pieces { Clause, Piece, Who, members_among, party_members, sure_members }
 import ../reading/procedures { as_vote_on_request, requests_procedure }
-import ../reading/promises { is_modal }
 import ../reading/reading { Passage, Reading, read_sentence }
 import ../reading/scope { is_for_one_vote, reaches_other_votes }
 import ../reading/statements { VoteFact }
 import ../reading/subjects { Subject }
 import ../reading/unread { may_be_entry }
+import ../reading/words { is_modal }
 import ../text/sentences { Sentence }
 import ./agenda { Agenda }
 import ./away { add_latecomers, add_suspects }

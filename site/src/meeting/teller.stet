@@ -2,11 +2,11 @@
 import ../counting/evidence { Choice }
 import ../reading/announcements { Announcement }
 import ../reading/business { implied_proposal }
-import ../reading/committees { is_council }
 import ../reading/pieces { Who }
 import ../reading/reading { Passage }
 import ../reading/statements { Outcome, VoteFact }
 import ../reading/subjects { Subject }
+import ../reading/words { is_council }
 import ../text/sentences { Sentence }
 import ./agenda { Agenda, Paper, Proposal, Reference }
 import ./flags { Flag }

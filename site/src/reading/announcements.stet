@@ -2,14 +2,12 @@
 // it's talk.
 import ../meeting/agenda { Reference }
 import ./business { read_reference }
-import ./committees { is_council }
-import ./occasions { is_clock_time }
 import ./pieces { Clause, Piece }
 import ./remarks { states_that }
 import ./speech { opens_talk }
 import ./statements { Statement }
-import ./subjects { is_helping_word }
 import ./voting { read_voting }
+import ./words { is_clock_time, is_council, is_helping_word }
 
 // `member` is the speaker, if they're named. `is_called_chair` is for a title such as "Speaker",
 // and `is_presiding` says that this very sentence puts them in the chair.
@@ -85,7 +83,7 @@ fn is_chairing(piece: Piece) -> Bool { piece.cue() is some(:chair | :silent_chai
 // Finds "the Speaker" and "Chair Lin", and not "a speaker" or "Committee Chair Lin".
 fn is_chairs_title(clause: Clause, at: Int) -> Bool {
   previous = clause.at(at - 1)
-  clause.at(at).key.cut(' ').0 is "speaker" | "chair" | "chairperson" | "chairman" | "chairwoman"
+  clause.at(at).first_word() is "speaker" | "chair" | "chairperson" | "chairman" | "chairwoman"
     and (previous.kind == :mark
       or previous.key is "the" | "then" | "later"
       or is_clock_time(previous)

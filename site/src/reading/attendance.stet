@@ -1,14 +1,14 @@
 // Reads what a clause says about who is in the room.
 import ../meeting/room { Change, uncertain }
 import ../text/cues { Cue }
-import ./committees { is_council }
 import ./companions { is_about_a_group, with_companions }
 import ./counts { count_before, is_about_some }
-import ./exceptions { find_exceptions, stands_for_all }
+import ./exceptions { find_exceptions }
 import ./occasions { has_limit, is_elsewhere, is_of_another_day }
 import ./pieces { Clause, Who }
 import ./statements { Finding, Statement }
-import ./subjects { NameList, Subject, find_subject, has_other_object, is_helping_word }
+import ./subjects { NameList, Subject, find_subject, has_other_object }
+import ./words { is_council, is_helping_word, stands_for_all }
 
 // An aside is in brackets after a name, and talk is what someone said.
 pub type Setting = narrative | aside | talk

@@ -3,6 +3,7 @@ import unicode
 
 import ../meeting/agenda { Proposal, QuestionKind, Reference }
 import ../text/numbers
+import ../text/tokens { starts_with_digit }
 import ./papers { paper_decided, papers_in }
 import ./pieces { Clause, Piece }
 import ./procedures { is_part_of_procedure }
@@ -242,5 +243,5 @@ fn number_of(clause: Clause, at: Int) -> Text? {
 }
 
 fn is_number(piece: Piece) -> Bool {
-  piece.count() is not none or (piece.kind == :word and piece.key.get(0) is some('0'..='9'))
+  piece.count() is not none or (piece.kind == :word and starts_with_digit(piece.key))
 }

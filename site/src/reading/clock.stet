@@ -2,7 +2,7 @@
 import ./pieces { Clause, Piece }
 import ./reading { Passage, Reading }
 import ./statements { Finding }
-import ./subjects { is_helping_word }
+import ./words { is_helping_word }
 
 pub fn is_result(finding: Finding) -> Bool {
   finding.statement is :vote(:outcome(_) | :score(_) | :unanimous)
@@ -124,7 +124,7 @@ const clock_digits = ascii_set("0123456789:.")
 // written with no space before them.
 fn unit_after(clause: Clause, at: Int, joined: Str) -> Text {
   last = if joined.is_empty() { at + 1 } else { at }
-  word = if joined.is_empty() { clause.at(last).key.cut(' ').0 } else { joined }
+  word = if joined.is_empty() { clause.at(last).first_word() } else { joined }
   if (clause.at(last + 1).key, clause.at(last + 2).key) == (".", "m") { "{word}m" } else { word }
 }
 

@@ -1,6 +1,6 @@
 // Tells a committee's vote from the council's own. One sentence may give both.
 import ./pieces { Clause, Piece }
-import ./subjects { is_helping_word }
+import ./words { is_article, is_committee, is_council, is_helping_word, is_preposition }
 
 // The pieces from `start` up to `end` go with one `verb`, such as "approved" or "voted".
 type Part { start: Int, verb: Int, end: Int }
@@ -31,29 +31,10 @@ fn only_names_a_question(piece: Piece) -> Bool {
   piece.cue()?.topic is none | some(:business) and not piece.is_tally() and not is_committee(piece)
 }
 
-// A panel or a commission counts as one, but a commissioner doesn't.
-pub fn is_committee(piece: Piece) -> Bool {
-  if piece.key.contains("committee") { return true }
-  for word in piece.key.split(' ') {
-    if word is "panel" | "panels" | "commission" | "commissions" { return true }
-  }
-
-  false
-}
-
-pub fn is_council(piece: Piece) -> Bool {
-  piece.key.ends_with("council") or piece.key.starts_with("plenary")
-}
-
 fn is_contrast(piece: Piece) -> Bool { piece.key is ";" | "but" | "although" | "though" }
 
 fn is_joint(piece: Piece) -> Bool {
   is_contrast(piece) or piece.key is "," | "and" | "after" | "before" | "while" | "having" | "where"
-}
-
-pub fn is_preposition(piece: Piece) -> Bool {
-  piece.key is "in" | "at" | "during" | "within" | "by" | "of" | "to" | "from" | "with" | "on"
-    | "for"
 }
 
 fn is_auxiliary(piece: Piece) -> Bool { is_helping_word(piece) or piece.key.ends_with("ly") }
@@ -89,7 +70,7 @@ fn is_verb(sentence: Clause, last: Int, at: Int) -> Bool {
   }
 
   // The "opposed" of "passed, with Wu opposed" goes with "passed".
-  if piece.choice() is none or piece.key == "for" { return false }
+  if not piece.is_plain_choice() { return false }
   lead = sentence.skip(at, -1, other => not is_contrast(other) and other.key is not "with" | "who")
   if lead > last { sentence.at(lead).key != "with" } else { last < 0 or previous.key == "and" }
 }
@@ -135,8 +116,6 @@ fn before_name(sentence: Clause, last: Int) -> Int {
     and sentence.at(at - 1).key is "meeting" | "session" | "members" | "majority" | "vote"
   if is_of_it { before_name(sentence, at - 1) } else { at }
 }
-
-pub fn is_article(piece: Piece) -> Bool { piece.key is "the" | "a" | "an" | "its" | "this" }
 
 fn is_in_name(sentence: Clause, at: Int) -> Bool {
   piece = sentence.at(at)

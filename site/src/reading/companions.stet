@@ -1,8 +1,9 @@
 // Finds who else did what a phrase's subject did, as in "Wu left, followed by Tsai".
+import ../text/tokens { starts_with_digit }
 import ./exceptions { is_excepted }
-import ./marking { is_party_office }
 import ./pieces { Clause, Piece, Who }
-import ./subjects { NameList, Subject, is_helping_word, is_object, trailing_list }
+import ./subjects { NameList, Subject, is_object, trailing_list }
+import ./words { is_helping_word, is_party_office }
 
 // Adds those who plainly did the same as `subject`. A group is added as someone unnamed.
 pub fn with_companions(clause: Clause, verb: Int, subject: Subject) -> Subject {
@@ -110,7 +111,7 @@ fn is_determiner(piece: Piece) -> Bool {
 
 // The last few are the pieces of "a.m." and "p.m.".
 fn says_when(piece: Piece) -> Bool {
-  piece.key.get(0) is some('0'..='9')
+  starts_with_digit(piece.key)
     or piece.key is "at" | "noon" | "early" | "in" | "protest" | "a" | "p" | "m" | "."
 }
 

@@ -1,6 +1,6 @@
 // Finds how many members a phrase such as "in favor" or "absent" is about.
 import ./pieces { Clause, Piece }
-import ./subjects { is_helping_word }
+import ./words { is_helping_word }
 
 // Reads the two of "two members were absent" and of "two of the 13 members abstained". The 2 of
 // "Motion 2" is no count, and nor is a bound such as "at least two".

@@ -1,13 +1,12 @@
 // Finds debate, and the everyday business of a meeting, which say nothing of where a member is and
 // so aren't underlined. Its words are in no list, so that they also reach a volunteer who has saved
 // their own. What's said in debate is for speech.stet.
-import ./committees { is_article, is_council, is_preposition }
-import ./marking { is_party_office }
-import ./occasions { is_clock_time }
 import ./pieces { Clause, Piece }
-import ./promises { find_promises, is_modal }
-import ./remarks { opens_content }
-import ./subjects { is_helping_word, looks_like_verb }
+import ./promises { find_promises }
+import ./words {
+  is_adverb, is_article, is_clock_time, is_council, is_helping_word, is_modal, is_party_office,
+  is_preposition, looks_like_verb, opens_content,
+}
 
 // Finds "Wu thanked the staff", and not "Wu thanked the staff and went home".
 pub fn is_only_debate(clause: Clause) -> Bool {
@@ -38,9 +37,8 @@ pub fn lists_backers(clause: Clause) -> Bool {
 }
 
 fn is_for_backers(piece: Piece) -> Bool {
-  word = piece.key.cut_last(' ').1 else piece.key
-  word.trim_suffix("s") is "proposer" | "sponsor" | "cosponsor" | "cosigner" | "seconder"
-    | "seconded"
+  piece.last_word().trim_suffix("s") is "proposer" | "sponsor" | "cosponsor" | "cosigner"
+    | "seconder" | "seconded"
 }
 
 // Whether this is the verb of some debate.
@@ -107,12 +105,6 @@ fn leads_to_asker(piece: Piece) -> Bool {
 
 fn is_object_pronoun(piece: Piece) -> Bool { piece.key is "him" | "her" | "them" }
 
-pub fn is_adverb(piece: Piece) -> Bool {
-  piece.key is "then" | "also" | "later" | "again" | "both" | "each" | "soon" | "afterward"
-      | "afterwards" | "thereafter"
-    or piece.key.ends_with("ly")
-}
-
 fn is_in_list(piece: Piece) -> Bool { piece.is_name() or piece.key is "," | "and" | "the" }
 
 fn speaks(clause: Clause, name: Int) -> Bool {
@@ -166,7 +158,7 @@ fn is_other_deed(clause: Clause, at: Int) -> Bool {
   is_participle = lead.key is "" | "before" | "after" | "while" | "without" | "upon" | ","
     and piece.key.ends_with("ing")
     and piece.key is not "during" | "regarding" | "following" | "asking"
-  is_verb = looks_like_verb(piece.key.cut(' ').0)
+  is_verb = looks_like_verb(piece.first_word())
     or is_helping_word(piece)
     or is_modal(piece)
     or (lead.key is "he" | "she" and piece.kind == :word)
@@ -187,7 +179,7 @@ fn is_way_out(clause: Clause, at: Int) -> Bool {
 // Finds the deed in "criticized Tsai for walking out", "for not staying" and "for her early exit".
 // There's none in "for the delay" or "for the parking fees".
 fn is_criticized_deed(clause: Clause, at: Int) -> Bool {
-  word = clause.at(at).key.cut(' ').0
+  word = clause.at(at).first_word()
   is_leaving = word.trim_suffix("s") is "walkout" | "departure" | "exit" | "absence" | "boycott"
   if not is_leaving and not word.ends_with("ing") { return false }
 

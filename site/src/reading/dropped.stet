@@ -1,14 +1,17 @@
 // Finds the members who seem to be in a list of absences, departures or votes, but whom the reader
 // lost, as it does Tsai in "Tsai, a nurse, and Wu left". They're flagged.
-import ./committees { is_article, is_preposition }
-import ./debate { has_part_in_debate, is_adverb }
+import ../text/tokens { starts_with_digit }
+import ./debate { has_part_in_debate }
 import ./exceptions { find_exceptions, is_excepted }
 import ./pieces { Clause, Piece, Who }
 import ./reading { Passage, people_in }
 import ./statements { Finding, Statement }
-import ./subjects { NameList, Subject, colon_after, is_helping_word, is_object, looks_like_verb }
+import ./subjects { NameList, Subject, colon_after, is_object }
 import ./unexplained { has_usual_part }
 import ./voting { is_surely_a_vote }
+import ./words {
+  is_adverb, is_article, is_helping_word, is_preposition, is_verb_form, looks_like_verb,
+}
 
 // `pieces` are the whole sentence's, since a list may run over semicolons and into brackets.
 pub fn flag_dropped(edit passages: List<Passage>, pieces: [Piece]) {
@@ -52,8 +55,7 @@ fn is_unexplained(piece: Piece, explained: [Who]) -> Bool {
 // excepted from "all were present" were away.
 fn has_list(passage: Passage, at: Int) -> Bool {
   piece = passage.clause.at(at)
-  may_have_one =
-    piece.cue() is some(:absent | :left) or (piece.choice() is not none and piece.key != "for")
+  may_have_one = piece.cue() is some(:absent | :left) or piece.is_plain_choice()
 
   // Speech only seems to take in the last word of "Wu, who asked to go early, left".
   if at >= passage.quoted_at {
@@ -133,7 +135,7 @@ fn is_governed(sentence: Clause, name: Int) -> Bool {
   lead.kind != :mark
     and lead.key is not "and" | "the" | "was" | "were" | "with" | "except"
     and lead.cue() != :absent
-    and lead.key.get(0) is not some('0'..='9')
+    and not starts_with_digit(lead.key)
 }
 
 // Finds "Lin spoke", "Lin and Chen stayed" and "Lin, the host, agreed", but not "Lin did too".
@@ -164,7 +166,7 @@ fn is_verb(sentence: Clause, at: Int) -> Bool {
     return word.key == "having"
   }
 
-  is_helping_word(word) or looks_like_verb(word.key) or is_article(sentence.at(at + 1))
+  is_verb_form(word) or is_article(sentence.at(at + 1))
 }
 
 // The doubt takes effect with the rest of its list.

@@ -1,6 +1,7 @@
 // Finds the people whom a clause excepts, as in "all members other than Wu".
 import ./pieces { Clause, Piece, Who }
-import ./subjects { NameList, is_helping_word, trailing_list }
+import ./subjects { NameList, trailing_list }
+import ./words { is_helping_word, stands_for_all }
 
 // `at` is the word that makes the exception. There are no `names` in "except for the opposition".
 pub data Exception { at: Int, names: NameList? }
@@ -37,12 +38,6 @@ pub fn is_excepted(clause: Clause, at: Int) -> Bool {
     others = clause.skip(exception.at, -1, piece => piece.who() == :someone or piece.key == "else")
     names.first <= at <= names.last and clause.at(others).count() != 0
   })
-}
-
-pub fn stands_for_all(piece: Piece) -> Bool {
-  piece.who() == :everyone
-    or piece.key is "all" | "every" | "everyone" | "everybody" | "whole" | "entire" | "rest"
-      | "others"
 }
 
 pub fn exception_at(clause: Clause, at: Int) -> Exception? {

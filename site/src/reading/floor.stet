@@ -1,12 +1,10 @@
 // Finds the words by which a motion gets the floor or loses it, with no vote.
 import ../meeting/agenda { Proposal }
 import ./business { read_heading }
-import ./committees { is_committee, is_council }
-import ./debate { is_adverb }
 import ./occasions { is_of_another_day }
 import ./pieces { Clause }
 import ./statements { Finding }
-import ./subjects { is_helping_word }
+import ./words { is_adverb, is_committee, is_council, is_helping_word }
 
 pub fn read_floor(text: Str, clause: Clause) -> List<Finding> {
   var findings = List<Finding>()

@@ -4,11 +4,11 @@ import unicode
 import ../text/numbers
 import ../text/parties { Party }
 import ../text/roster { is_chinese }
-import ../text/tokens { Token, tokenize }
+import ../text/tokens { Token, starts_with_digit, tokenize }
 import ./lexicon { Lexicon }
 import ./pieces { Clause, Kind, Piece, Score, Who, members_among }
 import ./procedures { mark_procedures }
-import ./subjects { looks_like_verb }
+import ./words { is_party_office, looks_like_verb }
 
 // These have a capital only because they open a sentence, so they're no part of a name.
 const openers: List<Text> = [
@@ -238,8 +238,6 @@ fn may_belong(kind: Kind, party: Party?) -> Bool {
   members_among([who]).any(member => party?.members.has(member) else true)
 }
 
-pub fn is_party_office(word: Str) -> Bool { word is "leader" | "whip" | "convener" }
-
 fn Marker.piece_at(self, at: Int) -> Found {
   if @key(at) == "n" and (@key(at + 1), @key(at + 2)) == ("/", "a") {
     return Found { kind: :mark, end: at + 3 }
@@ -277,7 +275,7 @@ fn Marker.opens_sentence(self, at: Int) -> Bool {
   match @key(at - 1) {
     "\"" | "“" | "‘" => true
     ":" => @tokens.get(at + 1)?.is_word == true and @key(at + 1) != "and"
-    else => @tokens[..at].all(token => not token.is_word or token.key.get(0) is some('0'..='9'))
+    else => @tokens[..at].all(token => not token.is_word or starts_with_digit(token.key))
   }
 }
 
@@ -308,7 +306,7 @@ fn Marker.is_single_absence(self, at: Int) -> Bool {
 // The capitals of "10:00 AM" and "7:00 P.M." are no name.
 fn Marker.is_half_of_day(self, at: Int) -> Bool {
   match @key(at) {
-    "am" | "pm" => @key(at - 1).get(0) is some('0'..='9')
+    "am" | "pm" => starts_with_digit(@key(at - 1))
     "p" => (@key(at + 1), @key(at + 2)) == (".", "m")
     "m" => @key(at - 1) == "." and @key(at - 2) is "a" | "p"
     else => false

@@ -5,15 +5,15 @@ import ../text/cues { Cue }
 import ../text/parties { Party }
 import ../text/sentences { Sentence, has_final_stop, starts_in_lower_case }
 import ../text/tokens { Token, tokenize }
-import ./party_roles { voting_parties }
 import ./debate { has_debater, lists_backers }
 import ./exceptions { find_exceptions }
 import ./lexicon { Lexicon }
 import ./marking { Parties, mark_pieces }
+import ./party_roles { voting_parties }
 import ./pieces { Clause, Piece, members_among }
 import ./reading { Reading, read_sentence }
 import ./reasons { is_entry, label_before, reason_end }
-import ./subjects { is_helping_word, looks_like_verb }
+import ./words { is_verb_form }
 
 // A line without its bullet or its number.
 type Item { text: Text, has_bullet: Bool, pieces: List<Piece> }
@@ -271,7 +271,7 @@ const heading_words: List<Text> = [
 // Finds "Public Hearing", "Adjournment", "New Business" and "Bus Fares".
 fn is_heading(piece: Piece, has_bullet: Bool) -> Bool {
   if piece.kind is not :proper | :name(:stranger(_)) { return false }
-  word = piece.key.cut_last(' ').1 else piece.key
+  word = piece.last_word()
   stem = word.trim_suffix("s")
   heading_words.has(stem)
     or ["tion", "sion", "ment", "nes"].any(ending => stem.ends_with(ending))
@@ -319,8 +319,8 @@ fn Joined.may_go_on(self, item: Item) -> Bool {
     or (next.kind == :word and next.key.ends_with("ed") and next.key != "voted")
 
   // "Wu was absent" is no vote, even under an empty "Noes:".
-  is_other_news = @label is not (none | some(:absent))
-    and (next.cue() is not none or is_helping_word(next) or looks_like_verb(next.key))
+  is_other_news =
+    @label is not (none | some(:absent)) and (next.cue() is not none or is_verb_form(next))
   not has_own_verb
     and not is_other_news
     and (@last.is_empty() or @last.ends_with(",") or next.key == ".")

@@ -1,6 +1,6 @@
 // Finds the words that put a phrase on another day, in another place or in a part of the meeting.
-import ./committees { is_council }
 import ./pieces { Clause, Piece }
+import ./words { is_clock_time, is_council }
 
 // Finds "Last year, Wu abstained" and "Wu voted against the budget last year".
 pub fn is_of_another_day(clause: Clause, at: Int) -> Bool {
@@ -45,12 +45,11 @@ pub fn is_elsewhere(clause: Clause, at: Int) -> Bool {
 }
 
 fn is_of_this_meeting(piece: Piece) -> Bool {
-  last_word = piece.key.cut_last(' ').1 else piece.key
   is_clock_time(piece)
     or is_council(piece)
     or piece.is_vote_word()
-    or last_word is "meeting" | "session" | "hall" | "chamber" | "room" | "roll" | "call" | "start"
-      | "opening" | "time" | "person"
+    or piece.last_word() is "meeting" | "session" | "hall" | "chamber" | "room" | "roll" | "call"
+      | "start" | "opening" | "time" | "person"
 }
 
 // Finds "until noon", "from 10:30" and "late" among the pieces from `start` to the next comma.
@@ -61,8 +60,4 @@ pub fn has_limit(clause: Clause, start: Int) -> Bool {
     word is "until" | "till" | "late" | "only" | "part"
       or (word is "from" | "after" and (is_clock_time(next) or next.is_question()))
   }
-}
-
-pub fn is_clock_time(piece: Piece) -> Bool {
-  piece.key.get(0) is some('0'..='9') or piece.key == "noon"
 }

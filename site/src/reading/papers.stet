@@ -1,7 +1,7 @@
 // Finds the agenda and the minutes, whose adoption is a question of its own.
 import ../meeting/agenda { Paper }
-import ./committees { is_article, is_preposition }
 import ./pieces { Clause, Piece }
+import ./words { is_article, is_preposition }
 
 pub fn papers_in(clause: Clause) -> List<Paper> {
   List.filled_by(clause.pieces.size, at => paper_at(clause, at)).filter_map(paper => paper)

@@ -4,11 +4,10 @@ import ./exceptions { find_exceptions }
 import ./lexicon { Lexicon }
 import ./marking { has_article, has_noun, has_plural_noun }
 import ./name_lists { picks_from }
-import ./occasions { is_clock_time }
 import ./pieces { Clause, Piece, members_among }
 import ./reading { Passage }
 import ./statements { Finding }
-import ./subjects { is_helping_word, looks_like_verb }
+import ./words { is_clock_time, is_helping_word, is_verb_form }
 
 // Returns those that are plainly said to vote for, vote against or abstain, or that say so
 // themselves.
@@ -145,8 +144,7 @@ fn closes_whole(sentence: Clause, at: Int) -> Bool {
     )
     else => (next.choice() is not none
         or next.cue() is some(:speech | :moved | :left | :arrived)
-        or (next.kind == :word
-          and (is_helping_word(next) or looks_like_verb(next.key) or next.key == "spoke")))
+        or (next.kind == :word and (is_verb_form(next) or next.key == "spoke")))
       and not picks_by_deed(sentence, at)
   }
 }
@@ -171,7 +169,7 @@ fn shares_a_noun(sentence: Clause, at: Int) -> Bool {
   }
 
   is_shared =
-    has_plural_noun(sentence.at(last)) or sentence.at(last + 1).key.cut(' ').0.ends_with("s")
+    has_plural_noun(sentence.at(last)) or sentence.at(last + 1).first_word().ends_with("s")
   is_shared and not closes_whole(sentence, last)
 }
 
@@ -200,7 +198,7 @@ fn is_in_party(name: Piece, party: Piece) -> Bool {
 
 fn has_verb(sentence: Clause, subject: Int) -> Bool {
   next = sentence.at(subject + 1)
-  next.cue() is not none or is_helping_word(next) or looks_like_verb(next.key)
+  next.cue() is not none or is_verb_form(next)
 }
 
 // Finds "the caucus, in part, voted" and "voted against, or most of it did", but not "and most of

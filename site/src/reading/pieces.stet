@@ -73,6 +73,10 @@ pub fn Piece.count(self) -> u16? {
   if @kind is :count(count) { count } else { none }
 }
 
+// A key has several words if the piece is a phrase, a run of capitals or a name with a title.
+pub fn Piece.first_word(self) -> Str { @key.cut(' ').0 }
+pub fn Piece.last_word(self) -> Str { @key.cut_last(' ').1 else @key }
+
 pub fn Piece.is_name(self) -> Bool { @kind is :name(_) }
 pub fn Piece.names_a_member(self) -> Bool { @kind is :name(:member(_) | :one_of(_)) }
 pub fn Piece.names_a_member_or_party(self) -> Bool { @names_a_member() or @party() is not none }
@@ -96,6 +100,9 @@ pub fn Piece.choice(self) -> Choice? {
     else => none
   }
 }
+
+// "For" means Yes, but it has too many other uses to tell of a vote by itself.
+pub fn Piece.is_plain_choice(self) -> Bool { @choice() is not none and @key != "for" }
 
 const blank = Piece { kind: :mark, key: "", start: 0, end: 0 }
 

@@ -3,7 +3,7 @@
 import ../meeting/agenda { Reference }
 import ./pieces { Clause, Piece }
 import ./reading { Passage }
-import ./subjects { is_helping_word }
+import ./words { is_helping_word }
 
 // Marks the word that opens one, such as "for" or "that", as if it were "to postpone". A request
 // for any procedure is a motion, if it has a result.

@@ -1,8 +1,8 @@
 // Finds the words in which someone says that they will stand aside, as in "would recuse himself"
 // and "will not vote".
-import ./committees { is_council }
 import ./pieces { Clause, Piece }
 import ./voting { is_denied }
+import ./words { is_council, is_modal }
 
 // `modal` is the place of "would" or "will", and `at` that of "recuse" or "vote".
 pub data Promise { modal: Int, at: Int }
@@ -19,9 +19,6 @@ pub fn find_promises(words: Clause) -> List<Promise> {
 
   promises
 }
-
-// "Won't" is split into "wo" and "not".
-pub fn is_modal(piece: Piece) -> Bool { piece.key is "would" | "will" | "wo" }
 
 fn is_no_member(subject: Piece) -> Bool {
   is_council(subject) or subject.key is "committee" | "residents" | "voters" | "people" | "public"

@@ -1,8 +1,8 @@
 // Follows a list past the reasons in it, as in "Absent: Tsai, on sick leave; Wu, abroad".
 import ../text/cues { Cue }
-import ./committees { is_preposition }
 import ./pieces { Clause }
-import ./subjects { colon_after, is_helping_word, looks_like_verb }
+import ./subjects { colon_after }
+import ./words { is_preposition, is_verb_form }
 
 // Returns the meaning of the last label before this place, if its list may have reasons. A note
 // under "Present:" is too often a limit.
@@ -10,7 +10,7 @@ pub fn label_before(clause: Clause, end: Int) -> Cue? {
   colon = clause.skip(end, -1, piece => piece.key != ":")
   for at in 0..colon {
     piece = clause.at(at)
-    is_label = piece.cue() == :absent or (piece.choice() is not none and piece.key != "for")
+    is_label = piece.cue() == :absent or piece.is_plain_choice()
     if is_label and colon_after(clause, at) == colon { return piece.cue() }
   }
 
@@ -44,7 +44,7 @@ fn is_in_reason(clause: Clause, name: Int, at: Int, label: Cue) -> Bool {
     return clause.at(at + 1).kind != :word or clause.at(at + 1).key == "and"
   }
 
-  is_verb = is_helping_word(piece) or looks_like_verb(piece.key) or piece.key == "spoke"
+  is_verb = is_verb_form(piece) or piece.key == "spoke"
   is_relative = clause.at(name + 2).key == "who"
   piece.key != ":"
     and (not is_verb or is_relative or (at == name + 2 and clause.at(name + 1).kind == :mark))

@@ -1,12 +1,12 @@
 // Finds where each remark and each mention lies. speech.stet says what they are, and how they
 // differ.
 import ./clauses { resumes_action }
-import ./committees { is_committee }
-import ./debate { is_adverb, is_debating, is_speaking }
-import ./marking { is_party_office }
+import ./debate { is_debating, is_speaking }
 import ./pieces { Clause, Piece }
 import ./speech { opens_talk }
-import ./subjects { is_helping_word, looks_like_verb }
+import ./words {
+  is_adverb, is_committee, is_party_office, is_verb_form, looks_like_verb, opens_content,
+}
 
 // Sets the voice of the pieces in each remark.
 pub fn mark_remarks(take clause: Clause) -> Clause {
@@ -59,8 +59,6 @@ fn is_mentioned(clause: Clause, phrase: Int) -> Bool {
 
   false
 }
-
-pub fn opens_content(piece: Piece) -> Bool { piece.key is "that" | "whether" | "if" | "why" }
 
 // In "Lin said that Wu objected and voted against", either may have voted.
 fn has_other_actor(clause: Clause, verb: Int, end: Int) -> Bool {
@@ -176,9 +174,7 @@ fn is_joint(piece: Piece) -> Bool {
 }
 
 fn is_verb(piece: Piece) -> Bool {
-  is_helping_word(piece)
-    or looks_like_verb(piece.key)
-    or (piece.cue() is not none and not piece.is_question())
+  is_verb_form(piece) or (piece.cue() is not none and not piece.is_question())
 }
 
 fn is_among_names(clause: Clause, joint: Int) -> Bool {

@@ -2,6 +2,7 @@
 import ./exceptions { is_excepted }
 import ./pieces { Clause, Piece, Who }
 import ./reasons { is_entry, label_before, reason_end }
+import ./words { is_helping_word }
 
 // A `labeled` list follows a colon, and so is meant to be complete. With an `unclear` one, the
 // phrase may not be about these people at all.
@@ -16,28 +17,11 @@ pub fn NameList.people(self, clause: Clause) -> List<Who> {
   clause.pieces[@first..=@last].filter_map(piece => piece.who())
 }
 
-const helping_words: List<Text> = [
-  "was", "were", "is", "are", "had", "has", "been", "being", "having", "then", "also", "both",
-  "all", "each", "later", "who", "vote", "votes", "voted", "voting", "recorded", "as", "still",
-  "briefly", "already", "again", "remained",
-]
-
 const words_after_verb: List<Text> = [
   "at", "before", "after", "during", "early", "late", "earlier", "later", "shortly", "briefly",
   "again", "in", "on", "from", "with", "without", "when", "while", "because", "and", "but", "was",
   "were", "by", "vote", "votes", "followed", "accompanied", "together", "along", "over",
 ]
-
-const irregular_verbs: List<Text> = [
-  "became", "began", "broke", "came", "cast", "chose", "could", "crept", "did", "drove", "fell",
-  "felt", "fled", "flew", "gave", "got", "hung", "kept", "led", "left", "let", "lost", "made",
-  "put", "quit", "ran", "rode", "rose", "sat", "set", "slept", "slid", "snuck", "sought", "stole",
-  "stood", "strode", "swept", "threw", "took", "tore", "went", "withdrew", "withheld", "would",
-]
-
-pub fn is_helping_word(piece: Piece) -> Bool { helping_words.has(piece.key) }
-
-pub fn looks_like_verb(word: Str) -> Bool { word.ends_with("ed") or irregular_verbs.has(word) }
 
 pub fn find_subject(clause: Clause, at: Int) -> Subject? {
   if colon_after(clause, at) is some(colon) {

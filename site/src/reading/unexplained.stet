@@ -2,12 +2,13 @@
 // They're put in doubt, so that they aren't counted with everyone else.
 import ../counting/evidence { Choice }
 import ./companions { possible_companions }
-import ./exceptions { find_exceptions, stands_for_all }
+import ./exceptions { find_exceptions }
 import ./pieces { Clause, Piece, Who }
 import ./reading { people_in }
 import ./statements { Finding }
 import ./subjects { Subject }
 import ./voting { is_surely_a_vote }
+import ./words { stands_for_all }
 
 pub fn leavers(clause: Clause, findings: [Finding]) -> List<Who> {
   findings
@@ -86,9 +87,8 @@ pub fn unexplained_exceptions(clause: Clause, findings: [Finding]) -> List<Findi
 // Finds the vote in "All voted to approve it, except Wu", which names nobody as casting it.
 fn choice_of_all(clause: Clause) -> Int? {
   whole = try clause.pieces.find_where(stands_for_all)
-  distance = try clause.pieces[whole..].find_where(
-    piece => piece.key == "voted" or (piece.choice() is not none and piece.key != "for")
-  )
+  distance =
+    try clause.pieces[whole..].find_where(piece => piece.key == "voted" or piece.is_plain_choice())
   whole + distance
 }
 

@@ -5,7 +5,7 @@ import ./debate { is_only_debate, is_reply_and_deed }
 import ./pieces { Clause }
 import ./reading { Reading, people_in }
 import ./speech { opens_talk }
-import ./subjects { is_helping_word, looks_like_verb }
+import ./words { is_verb_form }
 
 pub fn may_cast_doubt(reading: Reading) -> Bool { gave_nothing(reading) or is_of_others(reading) }
 
@@ -45,11 +45,7 @@ fn is_of_others(reading: Reading) -> Bool {
 // Whether this may be a stray entry of a list, since it has no verb or no full stop.
 pub fn may_be_entry(reading: Reading) -> Bool {
   not has_final_stop(reading.words())
-    or reading.passages.all(
-      passage => not passage.clause.pieces.any(
-        piece => is_helping_word(piece) or looks_like_verb(piece.key)
-      )
-    )
+    or reading.passages.all(passage => not passage.clause.pieces.any(is_verb_form))
 }
 
 fn is_passed_over(sentence: Clause) -> Bool {

@@ -1,14 +1,14 @@
 // Reads what a clause says about a vote: its result, its tally and the members who are named.
 import ../counting/evidence { Choice }
 import ./business { procedure_decided }
-import ./committees { is_article, is_preposition }
 import ./companions { is_about_a_group, with_companions }
 import ./counts { count_before, is_about_some }
 import ./occasions { is_decided_on_another_day, is_of_another_day }
 import ./papers { paper_decided }
 import ./pieces { Clause, Piece }
 import ./statements { Finding, Outcome, VoteFact }
-import ./subjects { Subject, colon_after, find_subject, has_other_object, is_helping_word }
+import ./subjects { Subject, colon_after, find_subject, has_other_object }
+import ./words { is_article, is_helping_word, is_preposition }
 
 pub fn read_voting(clause: Clause) -> List<Finding> {
   if is_decided_on_another_day(clause) { return [] }
@@ -142,7 +142,7 @@ const numbered_things: List<Text> = [
 fn is_after_label(clause: Clause, at: Int) -> Bool {
   place = clause.skip(at, -1, piece => piece.key == ".")
   label = clause.at(place)
-  word = label.key.cut_last(' ').1 else label.key
+  word = label.last_word()
   labels.has(word)
     or (numbered_things.has(word) and (label.kind != :word or clause.at(place - 1).is_outcome()))
 }

@@ -80,3 +80,5 @@ fn mark_key(mark: Char) -> Text {
 
 // Returns the key of several words, which is the same for "Mei-hua", "Meihua" and "Mei Hua".
 pub fn phrase_key(text: Str) -> Text { tokenize(text).map(token => token.key).join("") }
+
+pub fn starts_with_digit(key: Str) -> Bool { key.get(0) is some('0'..='9') }
