@@ -2,7 +2,7 @@
 import ../meeting/room { Change, uncertain }
 import ../text/cues { Cue }
 import ./companions { is_about_a_group, with_companions }
-import ./counts { count_before, is_about_some }
+import ./counts { count_before, headcount_after, is_about_some }
 import ./exceptions { find_exceptions }
 import ./occasions { has_limit, is_elsewhere, is_of_another_day }
 import ./pieces { Clause, Who }
@@ -269,11 +269,6 @@ fn excepted_as_absent(clause: Clause, at: Int) -> List<Who>? {
 // Finds "Twelve members were present" and "Present (12)".
 fn headcount_at(clause: Clause, at: Int, change: Change) -> Statement? {
   if change is not :present | :absent { return none }
-  count = try (count_before(clause, at) else count_after(clause, at))
+  count = try (count_before(clause, at) else headcount_after(clause, at))
   :headcount(if change == :present { :present } else { :absent }, count)
-}
-
-fn count_after(clause: Clause, at: Int) -> u16? {
-  next = clause.skip(at, 1, piece => piece.key is "(" | ":")
-  if clause.at(next + 1).kind is :word | :proper { none } else { clause.at(next).count() }
 }

@@ -49,12 +49,13 @@ fn own_times(passage: Passage, at: Int) -> List<Int> {
       finding => start <= finding.at < end and (is_result(finding) or is_movement(clause, finding))
     )
     .map(finding => finding.at)
-  from = events.filter(other => other < at).max().map(other => joint_between(clause, other, at))
-  to = events.filter(other => other > at).min().map(other => joint_between(clause, at, other))
+  from = events.filter(other => other < at).max().map(other => end_of_event(clause, other, at))
+  to = events.filter(other => other > at).min().map(other => end_of_event(clause, at, other))
   times_between(clause, from else start, to else end)
 }
 
-fn joint_between(clause: Clause, first: Int, second: Int) -> Int {
+// Returns the place where the words of the event at `first` give way to those of the `second`.
+fn end_of_event(clause: Clause, first: Int, second: Int) -> Int {
   places = List.filled_by(second - first, step => first + step + 1)
   places.min_by(at => joint_rank(clause, at, second)) else second
 }

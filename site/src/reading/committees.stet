@@ -33,7 +33,7 @@ fn only_names_a_question(piece: Piece) -> Bool {
 
 fn is_contrast(piece: Piece) -> Bool { piece.key is ";" | "but" | "although" | "though" }
 
-fn is_joint(piece: Piece) -> Bool {
+fn may_part_verbs(piece: Piece) -> Bool {
   is_contrast(piece) or piece.key is "," | "and" | "after" | "before" | "while" | "having" | "where"
 }
 
@@ -43,9 +43,9 @@ fn split_parts(sentence: Clause) -> List<Part> {
   var parts = List<Part>()
   for verb in 0..sentence.pieces.size {
     last = parts.last()?.verb
-    if not is_verb(sentence, last else -1, verb) { continue }
+    if not is_verb_of_part(sentence, last else -1, verb) { continue }
 
-    start = if last is some(earlier) { joint_between(sentence, earlier, verb) } else { 0 }
+    start = if last is some(earlier) { start_of_part(sentence, earlier, verb) } else { 0 }
     if edit parts.last() is some(part) { part.end = start }
     parts.push(Part { start, verb, end: sentence.pieces.size })
   }
@@ -54,7 +54,7 @@ fn split_parts(sentence: Clause) -> List<Part> {
 }
 
 // `last` is the verb before this place, or -1.
-fn is_verb(sentence: Clause, last: Int, at: Int) -> Bool {
+fn is_verb_of_part(sentence: Clause, last: Int, at: Int) -> Bool {
   (previous, piece) = (sentence.at(at - 1), sentence.at(at))
   if piece.is_outcome() { return previous.key != "be" }
   if piece.cue() == :moved { return previous.is_name() }
@@ -75,14 +75,14 @@ fn is_verb(sentence: Clause, last: Int, at: Int) -> Bool {
   if lead > last { sentence.at(lead).key != "with" } else { last < 0 or previous.key == "and" }
 }
 
-// Returns the place of the strongest joint between two verbs.
-fn joint_between(sentence: Clause, earlier: Int, verb: Int) -> Int {
+// A verb's part starts at the strongest joint between it and the `earlier` verb.
+fn start_of_part(sentence: Clause, earlier: Int, verb: Int) -> Int {
   var joint: Int? = none, is_strong = false
   for at in earlier + 1..verb {
     piece = sentence.at(at)
     if is_contrast(piece) or (piece.key == "and" and sentence.at(at - 1).key == ",") {
       (joint, is_strong) = (at, true)
-    } else if is_joint(piece) and not is_strong {
+    } else if may_part_verbs(piece) and not is_strong {
       joint = at
     }
   }
@@ -119,8 +119,10 @@ fn before_name(sentence: Clause, last: Int) -> Int {
 
 fn is_in_name(sentence: Clause, at: Int) -> Bool {
   piece = sentence.at(at)
-  is_boundary =
-    is_article(piece) or is_preposition(piece) or is_joint(piece) or piece.key is "which" | "that"
+  is_boundary = is_article(piece)
+    or is_preposition(piece)
+    or may_part_verbs(piece)
+    or piece.key is "which" | "that"
   piece.key == "'"
     or (piece.kind is :word | :proper and not is_boundary)
     or joins_proper_words(sentence, at)
@@ -148,11 +150,11 @@ fn is_by_committee(sentence: Clause, part: Part) -> Bool {
 
   between = sentence.pieces[min(after_name(sentence, committee), part.verb)..part.verb]
   link = between.first_where(piece => piece.key != ",")?.key
-  if link == "where" { return between.count(is_joint) <= 2 }
+  if link == "where" { return between.count(may_part_verbs) <= 2 }
 
   lead = sentence.at(before_name(sentence, committee))
   is_subject = lead.kind is :mark | :proper | :cue(:speech)
-    or is_joint(lead)
+    or may_part_verbs(lead)
     or lead.key is "which" | "that" | "week" | "month" | "meeting" | "earlier" | "previously"
   if not has_object(sentence, part.verb) {
     return is_subject and is_own_result(sentence.at(committee), between, sentence.at(part.verb))
@@ -191,7 +193,7 @@ fn has_object(sentence: Clause, verb: Int) -> Bool {
 // Whether someone else has become the subject since the committee was named.
 fn has_new_subject(between: [Piece]) -> Bool {
   clause = Clause { pieces: between }
-  joint = between.find_last_where(is_joint) else return false
+  joint = between.find_last_where(may_part_verbs) else return false
   next = clause.at(joint + 1)
   (next.is_name() and clause.at(joint + 2).key != ")")
     or next.key is "the" | "which"
@@ -217,7 +219,7 @@ fn is_own_result(committee: Piece, between: [Piece], verb: Piece) -> Bool {
 // Finds "reported that the proposal had passed".
 fn is_reported(between: [Piece]) -> Bool {
   that = between.find_where(piece => piece.key == "that") else return false
-  that > 0 and between[that - 1].key.ends_with("ed") and not between[that..].any(is_joint)
+  that > 0 and between[that - 1].key.ends_with("ed") and not between[that..].any(may_part_verbs)
 }
 
 // Finds "passed in committee", "approved by the committee" and "In committee, it passed".
@@ -253,7 +255,7 @@ fn setting_at(sentence: Clause, at: Int) -> Int? {
 fn opens_with_setting(sentence: Clause, lead: Int) -> Bool {
   before = sentence.at(lead - 1)
   sentence.at(lead).key is "in" | "at" | "during" | "within"
-    and (before.kind == :mark or is_joint(before) or is_helping_word(before))
+    and (before.kind == :mark or may_part_verbs(before) or is_helping_word(before))
 }
 
 // In "passed after a debate in committee", it's only the debate that was there.

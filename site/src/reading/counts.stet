@@ -15,6 +15,23 @@ pub fn count_before(clause: Clause, at: Int) -> u16? {
   clause.at(place).count()
 }
 
+// Reads the number of "Present (12)" and "Absent: 2".
+pub fn headcount_after(clause: Clause, at: Int) -> u16? {
+  next = clause.skip(at, 1, piece => piece.key is "(" | ":")
+  if clause.at(next + 1).kind is :word | :proper { none } else { clause.at(next).count() }
+}
+
+// Reads the number of "Ayes 9", "Noes - 2" and "For: 9 votes".
+pub fn votes_after(clause: Clause, at: Int) -> u16? {
+  place = clause.skip(at, 1, piece => piece.key is ":" | "(" | "-")
+  next = clause.at(place + 1)
+  if next.kind == :word and next.key is not "vote" | "votes" | "and" {
+    none
+  } else {
+    clause.at(place).count()
+  }
+}
+
 // Whether the phrase is about people who have neither a name nor a number, as in "several left".
 pub fn is_about_some(clause: Clause, at: Int) -> Bool {
   clause.at(clause.skip(at, -1, is_helping_word)).key is "some" | "several" | "few" | "many"

@@ -158,12 +158,12 @@ fn is_other_deed(clause: Clause, at: Int) -> Bool {
   is_participle = lead.key is "" | "before" | "after" | "while" | "without" | "upon" | ","
     and piece.key.ends_with("ing")
     and piece.key is not "during" | "regarding" | "following" | "asking"
-  is_verb = looks_like_verb(piece.first_word())
+  is_finite = looks_like_verb(piece.first_word())
     or is_helping_word(piece)
     or is_modal(piece)
     or (lead.key is "he" | "she" and piece.kind == :word)
   is_joined = lead.key is "," | "-" | "." | "and" | "but" | "who" or clause.at(at - 1).key == "then"
-  (is_participle or (is_verb and (lead.is_name() or is_joined)))
+  (is_participle or (is_finite and (lead.is_name() or is_joined)))
     and not is_officials(clause, lead_at)
 }
 

@@ -100,8 +100,8 @@ fn may_be_listed(sentence: Clause, name: Int, phrase: Int) -> Bool {
   is_of_all = sentence.at(phrase).cue() == :present
   if is_of_all and find_exceptions(sentence).all(exception => exception.at > name) { return false }
 
-  first = sentence.skip(name, -1, piece => piece.names_a_member() or is_joint(piece)) + 1
-  head = sentence.skip(first - 1, 1, is_joint)
+  first = sentence.skip(name, -1, piece => piece.names_a_member() or is_list_mark(piece)) + 1
+  head = sentence.skip(first - 1, 1, is_list_mark)
   if head == first and is_governed(sentence, head) and not is_excepted(sentence, head) {
     return false
   }
@@ -115,7 +115,7 @@ fn may_be_listed(sentence: Clause, name: Int, phrase: Int) -> Bool {
   first < head or is_of_all or opens_list(sentence, phrase)
 }
 
-fn is_joint(piece: Piece) -> Bool { piece.key is "," | ";" | "and" }
+fn is_list_mark(piece: Piece) -> Bool { piece.key is "," | ";" | "and" }
 
 // Whether there's a comma between the last verb of speech and this name.
 fn follows_a_comma(sentence: Clause, name: Int) -> Bool {
@@ -140,8 +140,11 @@ fn is_governed(sentence: Clause, name: Int) -> Bool {
 
 // Finds "Lin spoke", "Lin and Chen stayed" and "Lin, the host, agreed", but not "Lin did too".
 fn has_own_verb(sentence: Clause, name: Int, phrase: Int) -> Bool {
-  last =
-    sentence.skip(sentence.skip(name, 1, piece => piece.is_name() or is_joint(piece)), -1, is_joint)
+  last = sentence.skip(
+    sentence.skip(name, 1, piece => piece.is_name() or is_list_mark(piece)),
+    -1,
+    is_list_mark,
+  )
   note_end = match sentence.at(last + 1).key {
     "," => sentence.skip(last + 1, 1, piece => piece.key is not "," | ";")
     "(" => sentence.skip(last + 1, 1, piece => piece.key != ")")
@@ -149,14 +152,14 @@ fn has_own_verb(sentence: Clause, name: Int, phrase: Int) -> Bool {
   }
 
   at = sentence.skip(note_end, 1, is_adverb)
-  is_verb(sentence, at)
+  may_be_own_verb(sentence, at)
     and sentence.skip(at - 1, 1, is_helping_word) != phrase
     and sentence.at(at).key is not "did" | "followed"
     and (note_end == last or not sentence.at(at + 1).is_name())
 }
 
 // The "read" of "Lin read the report" is known by its object.
-fn is_verb(sentence: Clause, at: Int) -> Bool {
+fn may_be_own_verb(sentence: Clause, at: Int) -> Bool {
   word = sentence.at(at)
   if word.kind != :word {
     return word.cue() is some(:speech | :moved) or looks_like_verb(word.key)

@@ -67,12 +67,13 @@ fn loose_exception_at(clause: Clause, at: Int) -> Exception? {
   between = clause.pieces[try clause.pieces[..at].find_last_where(stands_for_all)..at]
   (before, after) = (clause.at(at - 1), clause.at((names?.last else at + 1) + 1))
   is_in_subject = (before.key != "," or after.key == ",")
-    and (not between.any(is_verb) or between.any(piece => piece.key == "who"))
+    and (not between.any(ends_subject) or between.any(piece => piece.key == "who"))
   has_no_verb = after.kind == :mark and (before.key, after.key) != (",", ",")
   if is_in_subject or has_no_verb { Exception { at, names } } else { none }
 }
 
-fn is_verb(piece: Piece) -> Bool {
+// Any verb does, but not the "present" of "all members present".
+fn ends_subject(piece: Piece) -> Bool {
   if piece.cue() is some(cue) { return cue != :present }
   piece.key != "all" and (is_helping_word(piece) or piece.key.ends_with("ed"))
 }

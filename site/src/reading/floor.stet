@@ -29,7 +29,7 @@ fn has_happened(clause: Clause, verb: Int) -> Bool {
 
 // Finds "the motion was tabled" and "referred it to a committee", but not "referred to the motion".
 fn puts_aside(clause: Clause, verb: Int) -> Bool {
-  is_verb = match clause.at(verb).key {
+  is_shelving = match clause.at(verb).key {
     "referred" | "tabled" => true
     "laid" | "placed" => clause.pieces[verb..].any(piece => piece.key == "table")
     "sent" | "forwarded" => clause.pieces[verb..].any(is_committee)
@@ -37,7 +37,7 @@ fn puts_aside(clause: Clause, verb: Int) -> Bool {
     else => false
   }
 
-  if not is_verb { return false }
+  if not is_shelving { return false }
 
   object = clause.at(clause.skip(verb, 1, piece => piece.key == "the"))
   subject = clause.skip(verb, -1, piece => not piece.is_question() and piece.key != "it")

@@ -98,7 +98,7 @@ pub fn named_parties(sentence: Clause) -> List<Piece> {
   named
 }
 
-fn is_joint(piece: Piece) -> Bool { piece.key is "," | "and" }
+fn may_join_parties(piece: Piece) -> Bool { piece.key is "," | "and" }
 
 const leads: List<Text> = [
   "", ",", ";", ":", "(", "-", "\"", "“", "•", "*", ".", ")", "with", "and", "but", "while",
@@ -124,7 +124,7 @@ fn opens_whole(sentence: Clause, at: Int) -> Bool {
 // Finds the second party in "some Harbor Alliance and Hill Towns members". `parts` are the places
 // of the earlier ones that follow such a word.
 fn shares_a_lead(sentence: Clause, at: Int, parts: [Int]) -> Bool {
-  earlier = sentence.skip(at, -1, is_joint)
+  earlier = sentence.skip(at, -1, may_join_parties)
   if parts.has(earlier) and sentence.at(earlier - 1).key == "of" { return true }
   if has_article(sentence.at(at)) { return false }
   (parts.has(earlier) and not has_noun(sentence.at(earlier)))
@@ -163,7 +163,7 @@ fn picks_by_deed(sentence: Clause, at: Int) -> Bool {
 fn shares_a_noun(sentence: Clause, at: Int) -> Bool {
   var last = at
   while not has_noun(sentence.at(last)) {
-    next = sentence.skip(last, 1, is_joint)
+    next = sentence.skip(last, 1, may_join_parties)
     if sentence.at(next).party() is none or has_article(sentence.at(next)) { break }
     last = next
   }

@@ -44,8 +44,8 @@ fn is_in_reason(clause: Clause, name: Int, at: Int, label: Cue) -> Bool {
     return clause.at(at + 1).kind != :word or clause.at(at + 1).key == "and"
   }
 
-  is_verb = is_verb_form(piece) or piece.key == "spoke"
+  is_deed = is_verb_form(piece) or piece.key == "spoke"
   is_relative = clause.at(name + 2).key == "who"
   piece.key != ":"
-    and (not is_verb or is_relative or (at == name + 2 and clause.at(name + 1).kind == :mark))
+    and (not is_deed or is_relative or (at == name + 2 and clause.at(name + 1).kind == :mark))
 }

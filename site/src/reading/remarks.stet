@@ -20,7 +20,7 @@ pub fn mark_remarks(take clause: Clause) -> Clause {
     end = remark_end(clause, verb)
     for at in verb + 1..end { clause.pieces[at].voice = :remark }
     if resumes_action(clause, end) and has_other_actor(clause, verb, end) {
-      for at in end..clause.skip(end, 1, piece => not is_joint(piece) or piece.key == "then") {
+      for at in end..clause.skip(end, 1, piece => not may_end_topic(piece) or piece.key == "then") {
         clause.pieces[at].voice = :either
       }
     }
@@ -65,7 +65,8 @@ fn has_other_actor(clause: Clause, verb: Int, end: Int) -> Bool {
   any at in verb + 1..end {
     piece = clause.at(at)
     next = clause.at(at + 1)
-    (piece.names_a_member_or_party() or piece.is_group) and (is_verb(next) or is_adverb(next))
+    (piece.names_a_member_or_party() or piece.is_group)
+      and (is_verb_or_event(next) or is_adverb(next))
   }
 }
 
@@ -114,7 +115,7 @@ fn has_content(clause: Clause, verb: Int) -> Bool {
     verb,
     1,
     piece => piece.key == "out"
-      or (has_hearer and not opens_content(piece) and not is_joint(piece)),
+      or (has_hearer and not opens_content(piece) and not may_end_topic(piece)),
   )
   opens_content(clause.at(next))
 }
@@ -152,7 +153,7 @@ fn remark_end(clause: Clause, verb: Int) -> Int {
     if resumes_action(clause, at) or piece.key == ";" { return at }
     if is_talk { continue }
 
-    if is_joint(piece) and not is_among_names(clause, at) {
+    if may_end_topic(piece) and not is_among_names(clause, at) {
       has_ended = if is_report {
         returns_to_minutes(clause, verb, at)
       } else {
@@ -169,11 +170,11 @@ fn remark_end(clause: Clause, verb: Int) -> Int {
   clause.pieces.size
 }
 
-fn is_joint(piece: Piece) -> Bool {
+fn may_end_topic(piece: Piece) -> Bool {
   piece.key is "," | "and" | "but" | "then" | "before" | "after" | "while" | "whereupon"
 }
 
-fn is_verb(piece: Piece) -> Bool {
+fn is_verb_or_event(piece: Piece) -> Bool {
   is_verb_form(piece) or (piece.cue() is not none and not piece.is_question())
 }
 
@@ -212,12 +213,12 @@ fn goes_on(clause: Clause, verb: Int, joint: Int, is_relative: Bool) -> Bool {
     return true
   }
 
-  if is_relative and is_verb(next) { return true }
+  if is_relative and is_verb_or_event(next) { return true }
 
   after_noun = clause.skip(
     joint,
     1,
-    piece => piece.key != "that" and piece.kind != :mark and not is_verb(piece),
+    piece => piece.key != "that" and piece.kind != :mark and not is_verb_or_event(piece),
   )
   is_ground = clause.at(after_noun).key == "for" and clause.at(after_noun + 1).key.ends_with("ing")
   clause.at(joint).key == "and" and (clause.at(after_noun).key == "that" or is_ground)
@@ -255,7 +256,7 @@ fn returns_to_minutes(clause: Clause, verb: Int, joint: Int) -> Bool {
 
   if clause.at(verb - 1).key == "who"
       or (clause.at(verb).key.ends_with("ing") and clause.at(verb - 2).is_name()) {
-    return is_verb(next)
+    return is_verb_or_event(next)
   }
 
   lead = clause.at(

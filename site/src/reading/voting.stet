@@ -2,7 +2,7 @@
 import ../counting/evidence { Choice }
 import ./business { procedure_decided }
 import ./companions { is_about_a_group, with_companions }
-import ./counts { count_before, is_about_some }
+import ./counts { count_before, is_about_some, votes_after }
 import ./occasions { is_decided_on_another_day, is_of_another_day }
 import ./papers { paper_decided }
 import ./pieces { Clause, Piece }
@@ -174,7 +174,7 @@ fn choice_facts(clause: Clause, at: Int, choice: Choice) -> List<VoteFact> {
   if previous.key is "spoke" | "speaking" | "called" or previous.kind is :score(_) { return [] }
   if clause.at(at).key == "for" and previous.cue() is some(:present | :absent) { return [] }
 
-  count = if counts_follow(clause) { count_after(clause, at) } else { count_before(clause, at) }
+  count = if counts_follow(clause) { votes_after(clause, at) } else { count_before(clause, at) }
   is_among_counts = count is not none and clause.at(at + 1).count() is not none
   may_be_debate = choice is :yes | :no and not previous.is_vote_word() and not is_among_counts
   if may_be_debate and has_other_object(clause, at) { return [] }
@@ -233,20 +233,10 @@ fn counts_follow(clause: Clause) -> Bool {
   for at, piece in clause.pieces {
     if piece.choice() is none { continue }
     if count_before(clause, at) is not none { return false }
-    if count_after(clause, at) is not none { return true }
+    if votes_after(clause, at) is not none { return true }
   }
 
   false
-}
-
-fn count_after(clause: Clause, at: Int) -> u16? {
-  place = clause.skip(at, 1, piece => piece.key is ":" | "(" | "-")
-  next = clause.at(place + 1)
-  if next.kind == :word and next.key is not "vote" | "votes" | "and" {
-    none
-  } else {
-    clause.at(place).count()
-  }
 }
 
 fn outcome_at(clause: Clause, at: Int, has_tally: Bool) -> VoteFact? {
