@@ -88,6 +88,12 @@ pub fn add_latecomers(edit record: Record, members: [Int], sentence: Int, adjour
 // For a vote that has all of its flags and hints. These may say by name that a member was away or
 // did something else, as in "with Wu absent due to illness".
 pub fn add_flagged(edit record: Record, readings: [Reading]) {
+  claim identical(record, Record { ..old record, maybe_away: record.maybe_away })
+  claim every member, _ in old record.maybe_away { record.maybe_away.has(member) }
+  claim if record.doubts.is_empty() and record.hints.is_empty() {
+    identical(record.maybe_away, old record.maybe_away)
+  }
+
   hinted = record.hints.filter_map(
     hint => if hint.choice == :no_vote and hint.among is some([only]) { only } else { none }
   )

@@ -8,6 +8,7 @@ import ./written { is_in_doubt, is_named_in_person, parties_give_way, parties_pa
 
 pub fn with_party_votes_settled(take record: Record, room: Room, readings: [Reading]) -> Record {
   claim parties_give_way(result.namings, room.places) and parties_pass_over(result)
+  claim every member, _ in old record.maybe_away { result.maybe_away.has(member) }
   claim result.question == old record.question
   claim is_in_doubt(result.doubts) == is_in_doubt(old record.doubts)
 
