@@ -43,7 +43,7 @@ pub fn Suspicions.of(self, reason: Reason) -> edit Map<Int, Suspicion> { @by_rea
 
 pub fn Suspicions.end_on(edit self, change: Change, member: Int) {
   for reason in Reason.all {
-    if ends(change, reason) { _ = @of(reason).swap_remove(member) }
+    if not @of(reason).is_empty() and ends(change, reason) { _ = @of(reason).swap_remove(member) }
   }
 }
 

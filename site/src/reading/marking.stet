@@ -54,10 +54,16 @@ pub fn mark_pieces(text: Str, lexicon: Lexicon, parties: Parties = :no_party) ->
     // A roll may have a party in brackets after every name, and those aren't worth trying.
     is_note =
       pieces.last_items(2) is [name, bracket] and name.names_a_member() and bracket.key == "("
-    name = if is_note { at } else { marker.after_description(at) }
-    if parties.may_begin_at(tokens[at])
-        and not is_note
+    affiliation = if is_note { none } else { marker.affiliation_at(at) }
+    name = if affiliation is some((party, end)) {
+      marker.described_name(party, end) else at
+    } else {
+      at
+    }
+
+    if affiliation is not none
         and name == at
+        and parties.may_begin_at(tokens[at])
         and marker.party_at(at) is some((party, after)) {
       pieces.push(party)
       at = after
@@ -193,10 +199,10 @@ fn Marker.before_party(self, at: Int, parties: Parties) -> Found {
 }
 
 // A member's party is a part of their piece, so that a list goes on past it. Returns the place of
-// the name in "independent Councilor Huang" or "Hill Towns caucus leader Wu", or else `at`.
-fn Marker.after_description(self, at: Int) -> Int {
-  (party, end) = @affiliation_at(at) else return at
-  var name = end
+// the name in "independent Councilor Huang" or "Hill Towns caucus leader Wu", whose party ends at
+// `from`.
+fn Marker.described_name(self, party: Party?, from: Int) -> Int? {
+  var name = from
   while name < @tokens.size {
     if may_belong(@piece_at(name).kind, party) { return name }
     word = @key(name)
@@ -204,7 +210,7 @@ fn Marker.after_description(self, at: Int) -> Int {
     name += 1
   }
 
-  at
+  none
 }
 
 // Takes in the rest of "Wu of Hill Towns", "Wu, leader of the Hill Towns caucus" or "Wu, a Hill

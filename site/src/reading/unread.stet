@@ -39,7 +39,9 @@ fn gave_nothing(reading: Reading) -> Bool {
 }
 
 fn is_of_others(reading: Reading) -> Bool {
-  reading.statements().any(statement => statement is :attendance(:others_present, _))
+  reading.passages.any(
+    passage => passage.findings.any(finding => finding.statement is :attendance(:others_present, _))
+  )
 }
 
 // Whether this may be a stray entry of a list, since it has no verb or no full stop.
