@@ -1,7 +1,6 @@
 // Events are taken as they're written, but nothing is deduced where the clock says otherwise.
-import ./five { five, graded, graded_on_fares, pick }
+import ./five { graded, graded_on_fares, pick, whole_meeting }
 import ./flags { Severity }
-import ./meeting { reconstruct }
 
 fn after_late_arrival(time: Str) -> (Text, List<(Severity, Int)>) {
   minutes = """
@@ -10,7 +9,7 @@ fn after_late_arrival(time: Str) -> (Text, List<(Severity, Int)>) {
     Motion 1: Bus fares
     At {time} the motion passed unanimously.
     """
-  graded(reconstruct(minutes, five))
+  graded(whole_meeting(minutes))
 }
 
 test after_late_arrival {
@@ -84,7 +83,7 @@ test "a vote is flagged just if a time contradicts its place, and nothing is reo
     expected.push(others.repeat(4) + if is_wu_out { "-" } else { others })
   }
 
-  (ballots, flags) = graded(reconstruct(minutes, five))
+  (ballots, flags) = graded(whole_meeting(minutes))
   expect (minutes, ballots, flags.is_empty()) == (minutes, expected.join(" "), not ballots.has('?'))
 }
 

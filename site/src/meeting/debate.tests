@@ -1,7 +1,7 @@
 // The everyday business of a meeting costs nobody a vote, and places nobody.
 import ../text/cues { Cue }
 import ../text/phrases { Phrasebook }
-import ./five { five, marked, marked_on_fares, meeting_on_fares }
+import ./five { five, marked, marked_on_fares, meeting_on_fares, whole_meeting }
 import ./meeting { reconstruct }
 import ./name_lists { Layout, write_list }
 
@@ -24,7 +24,7 @@ test "an absent member may co-sign a motion" {
     Co-signers:{each(" Chen Kuan-yu, Wu Tsung-han", "\nChen Kuan-yu\nWu Tsung-han")}
     {unanimous}
     """
-  expect marked(reconstruct(minutes, five)) == ("yyyy-", [], [])
+  expect marked(whole_meeting(minutes)) == ("yyyy-", [], [])
 }
 
 test "any other deed still costs a vote, and debate doesn't bring it back" {
@@ -207,7 +207,7 @@ test "a list of a motion's backers is debate, however it's set out" (
         "Chen Kuan-yu",
         "Huang Chih-wei",
         "Councilor Tsai Ya-ting",
-        "Wu (Green Terrace)",
+        "Wu (Hill Towns)",
       ]
       business = "Wu left.\n{write_list(label, names, layout, is_one_line)}{unanimous}"
       expect (business, marked_on_fares(business)) == (business, ("yyyy-", [], []))

@@ -82,7 +82,7 @@ pub const groups: List<Text> = [
   "the Green Party",
   "the KMT caucus",
   "the Harbor Alliance",
-  "Green Terrace",
+  "Hill Towns",
   "most of the opposition",
   "both opposition parties",
 ]
@@ -149,6 +149,6 @@ expect answers_on_fares("{unanimous} The opposition left before the vote.")
   == ("?????", [(:unclear_attendance, 4)])
 
 test "a companion may be given a party" {
-  companion = each("the opposition Councilor Tsai", "Green Terrace Councilor Tsai")
+  companion = each("the opposition Councilor Tsai", "Hill Towns Councilor Tsai")
   expect answers_on_fares("Wu left with {companion}. {unanimous}") == ("yyy--", [])
 }

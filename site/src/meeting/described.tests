@@ -1,7 +1,5 @@
 // A description or a reason in a list of names drops nobody from it.
-import ../text/roster { parse_roster }
-import ./five { marked, pick, those, write_names }
-import ./party_votes { party_meeting, two_parties, whole_meeting }
+import ./five { five, marked, marked_on_fares, pick, those, whole_meeting, write_names }
 
 const unanimous = "The motion passed unanimously."
 
@@ -14,7 +12,7 @@ test "a list goes on past a description or a reason" {
     ("{unanimous}\nAbsent: Tsai/Wu", "yyy--"),
     ("{unanimous} Councilor Tsai, of Hill Towns, and Councilor Wu abstained.", "yyyAA"),
   )
-  expect (business, marked(party_meeting(business))) == (business, (ballots, [], []))
+  expect (business, marked_on_fares(business)) == (business, (ballots, [], []))
 }
 
 test "so do the exceptions to a roll" {
@@ -56,11 +54,10 @@ const other_descriptions: List<Text> = [
 type Entry { description: u8?, has_title: Bool }
 
 fn write_entries(entries: [Entry], descriptions: [Text], joint: Str) -> Text {
-  members = parse_roster(two_parties).members
   written = listed(entries).map(at => {
     pick(descriptions, entries[at].description else panic("they're listed"))
       .replace("@", write_names([at], entries[at].has_title))
-      .replace("PARTY", members[at].party)
+      .replace("PARTY", five[at].party)
   })
 
   written.join(joint).replace(",,", ",").replace(",;", ";")
@@ -89,7 +86,7 @@ test "a member's party, or a note in brackets, changes nothing in a list" (entri
   business = write_into(list, write_entries(entries, known_descriptions, each(" and ", "/")))
   rest = if letter == "N" { "?" } else { "y" }
   truth = entries.map(entry => if entry.description is none { "{rest}" } else { letter }).join("")
-  expect (business, marked(party_meeting(business))) == (business, (truth, [], []))
+  expect (business, marked_on_fares(business)) == (business, (truth, [], []))
 }
 
 test "whatever describes them, a member in a list has what it says, or else it's flagged" (
@@ -105,7 +102,7 @@ test "whatever describes them, a member in a list has what it says, or else it's
   )
   (list, letter) = each(lists)
   business = write_into(list, names).replace(",.", ".").replace(",,", ",")
-  (ballots, flags, _) = marked(party_meeting(business))
+  (ballots, flags, _) = marked_on_fares(business)
   is_flagged = flags.any(((severity, _)) => severity != :note)
   for member in listed(entries) {
     found = ballots[member..=member]
@@ -123,7 +120,7 @@ test "a description that reports speech hides nobody" {
     "Absent were {asker} and Wu. {unanimous}",
     "All members were present except {asker} and Wu. {unanimous}",
   )
-  (ballots, flags, _) = marked(party_meeting(business))
+  (ballots, flags, _) = marked_on_fares(business)
   expect (business, ballots[3..].has('y')) == (business, false)
   expect ballots.ends_with("--") or flags.any(((severity, _)) => severity == :unclear)
 }
@@ -141,5 +138,5 @@ test "each absence may have a reason, on one line or several" (drawn: [u8?; 5]) 
   (opening, joint) = each((" ", "; "), (" ", ", "), ("\n", "\n"), ("\n- ", "\n- "))
   business = "{unanimous}\nAbsent:{opening}{entries.join(joint)}"
   truth = drawn.map(reason => if reason is none { "y" } else { "-" }).join("")
-  expect (business, marked(party_meeting(business))) == (business, (truth, [], []))
+  expect (business, marked_on_fares(business)) == (business, (truth, [], []))
 }

@@ -1,15 +1,13 @@
 // A label with nobody after it doesn't part a vote from the lines under it.
-import ./five { graded, pick }
+import ./five { graded_on_fares, pick }
 import ./flags { Severity }
-import ./party_votes { party_meeting }
 
 test "an absence under an empty line counts for the vote" {
   lines = each("Noes:\nAbstain:", "Noes: -", "Noes: (none)\nRecusals: None")
-  expect graded(party_meeting("The motion passed unanimously.\n{lines}\nAbsent: Wu"))
-    == ("yyyy-", [])
+  expect graded_on_fares("The motion passed unanimously.\n{lines}\nAbsent: Wu") == ("yyyy-", [])
 }
 
-expect graded(party_meeting("The motion passed 4-1.\nNoes: Wu\nAbstain:\nAbsent: Tsai"))
+expect graded_on_fares("The motion passed 4-1.\nNoes: Wu\nAbstain:\nAbsent: Tsai")
   == ("???-N", [(:contradiction, 3)])
 
 const labels: List<Text> = [
@@ -36,7 +34,7 @@ const accounts: List<List<Text>> = [
 type EmptyLine { place: u8, label: u8, blank: u8 }
 
 fn ballots_and_severities(lines: [Text]) -> (Text, List<Severity>) {
-  (ballots, flags) = graded(party_meeting(lines.join("\n")))
+  (ballots, flags) = graded_on_fares(lines.join("\n"))
   (ballots, flags.map(((severity, _)) => severity))
 }
 
@@ -55,5 +53,5 @@ test "empty lines change no ballot and no flag" (empty_lines: [EmptyLine?; 3]) {
   expect (lines, ballots_and_severities(lines)) == (lines, ballots_and_severities(account))
 }
 
-expect graded(party_meeting("The motion passed unanimously.\nAfternoon session:\nAbsent: Wu"))
+expect graded_on_fares("The motion passed unanimously.\nAfternoon session:\nAbsent: Wu")
   == ("yyyyy", [])

@@ -1,11 +1,11 @@
 // A member whom a sentence excepts is never given what it says of the rest.
 import ../counting/evidence { Counts }
 import ../text/phrases { Phrasebook }
-import ./five { answers, answers_on_fares, five, pick, those, write_names }
+import ./five { answers, answers_on_fares, five, pick, those, whole_meeting, write_names }
 import ./meeting { Meeting, reconstruct }
 
 fn opened_with(opening: Str, business: Str) -> Meeting {
-  reconstruct("{opening}\nMotion 1: Bus fares\n{business}", five)
+  whole_meeting("{opening}\nMotion 1: Bus fares\n{business}")
 }
 
 test "a member who is excepted from those present is absent" {

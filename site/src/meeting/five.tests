@@ -4,18 +4,22 @@ import ./flags { Problem, Severity }
 import ./meeting { Meeting, reconstruct }
 import ./shorthand { letters }
 
-pub const five = parse_roster("""
+pub const five_roster = """
   Lin Mei-hua | Harbor Alliance
   Chen Kuan-yu | Harbor Alliance
-  Huang Chih-wei | Harbor Alliance
-  Tsai Ya-ting | Green Terrace
-  Wu Tsung-han | Green Terrace
-  """).members
+  Huang Chih-wei | Independent
+  Tsai Ya-ting | Hill Towns
+  Wu Tsung-han | Hill Towns
+  """
+
+pub const five = parse_roster(five_roster).members
+
+pub fn whole_meeting(minutes: Str) -> Meeting { reconstruct(minutes, five) }
+
+pub const opening_on_fares = "All members were present.\nMotion 1: Bus fares\n"
 
 // The business that's given begins at sentence 3.
-pub fn meeting_on_fares(business: Str) -> Meeting {
-  reconstruct("All members were present.\nMotion 1: Bus fares\n{business}", five)
-}
+pub fn meeting_on_fares(business: Str) -> Meeting { whole_meeting("{opening_on_fares}{business}") }
 
 // The letters of each vote, and each flag's problem and sentence.
 pub fn answers(meeting: Meeting) -> (Text, List<(Problem, Int)>) {

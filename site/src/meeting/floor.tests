@@ -1,7 +1,6 @@
 // Each vote is shown on the question that it was about.
-import ./five { marked, pick }
+import ./five { marked_on_fares, meeting_on_fares, pick, whole_meeting }
 import ./meeting { Meeting }
-import ./party_votes { party_meeting, whole_meeting }
 import ./shorthand { letters }
 
 const vote = "The motion passed 4-1, with Wu opposed."
@@ -31,7 +30,7 @@ test "a vote is on the motion that has the floor" {
       "Motion 1 (Bus fares)",
     ),
   )
-  expect questions(party_meeting("{business} {vote}")) == ["{question} passed yyyyN"]
+  expect questions(meeting_on_fares("{business} {vote}")) == ["{question} passed yyyyN"]
 }
 
 test "“Proposal 1” isn't the earlier “Item 1”" {
@@ -50,7 +49,7 @@ test "a roll call or a withdrawal is a procedural question" {
     "Councilor Wu moved that the vote be taken by roll call. The motion failed 1-4, with Wu in favor.",
     "The request to withdraw the motion was rejected 1-4, with Wu in favor.",
   )
-  expect questions(party_meeting("{business} Motion 1 passed unanimously."))
+  expect questions(meeting_on_fares("{business} Motion 1 passed unanimously."))
     == ["Procedural motion failed nnnnY", "Motion 1 (Bus fares) passed yyyyy"]
 }
 
@@ -158,7 +157,7 @@ test "words that only look like these leave the floor as it was" {
     "Councilor Lin moved to publish each roll call online.",
     "Motion 2: Roads\nThe council took up Motion 1. Councilor Lin moved to cut the fare.",
   )
-  found = questions(party_meeting("{business} {vote}"))
+  found = questions(meeting_on_fares("{business} {vote}"))
   expect (business, found) == (business, ["Motion 1 (Bus fares) passed yyyyN"])
 }
 
@@ -168,13 +167,12 @@ test "a number means the question with the same noun, if there is one" {
   expect questions(whole_meeting(minutes)) is [only] and only.contains(title)
 }
 
-expect marked(
-  party_meeting("The motion was tabled and Wu stormed out. Motion 2 passed unanimously.")
-).0 == "yyyy?"
+expect marked_on_fares("The motion was tabled and Wu stormed out. Motion 2 passed unanimously.").0
+  == "yyyy?"
 
 test "a vote that's taken by roll call is still the motion's" {
   business =
     each("At Wu's request for a roll call, it", "The Speaker put the motion to a roll call, and it")
-  expect questions(party_meeting("{business} passed 4-1, with Wu opposed."))
+  expect questions(meeting_on_fares("{business} passed 4-1, with Wu opposed."))
     == ["Motion 1 (Bus fares) passed yyyyN"]
 }

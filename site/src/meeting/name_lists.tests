@@ -1,6 +1,6 @@
 // A list of names gives the same votes and flags, whether it's on one line or several.
-import ./five { answers, five, meeting_on_fares, pick, those, write_names }
-import ./meeting { Meeting, reconstruct }
+import ./five { answers, five, meeting_on_fares, pick, those, whole_meeting, write_names }
+import ./meeting { Meeting }
 
 fn cites_name(meeting: Meeting, member: Int) -> Bool {
   meeting.sentence_text(meeting.votes[0].citations(member)[0]).contains(five[member].name)
@@ -31,7 +31,7 @@ test "a list ends at the first line that holds anything but names" {
     1. Tsai Ya-ting
     Councilor Lin thanked the staff.
     """
-  expect answers(reconstruct(minutes, five)) == ("yyyN-", [])
+  expect answers(whole_meeting(minutes)) == ("yyyN-", [])
 }
 
 type Standing = yes | no | abstain | absent
@@ -111,8 +111,8 @@ fn write_roll(roll: Roll, layout: Layout, is_one_line: Bool) -> Text {
 }
 
 test "a list reads the same on one line as on several" (roll: Roll, layout: Layout) {
-  meeting = reconstruct(write_roll(roll, layout, false), five)
-  expect answers(meeting) == answers(reconstruct(write_roll(roll, layout, true), five))
+  meeting = whole_meeting(write_roll(roll, layout, false))
+  expect answers(meeting) == answers(whole_meeting(write_roll(roll, layout, true)))
 
   truth = roll.standings.map(standing => ["Y", "N", "A", "-"][Int(standing)]).join("")
   expect answers(meeting).0 == truth
@@ -132,7 +132,7 @@ test "other ways to set out a list" {
     "\n1 Tsai.\n2 Wu.",
     "\ni. Ms. Tsai; and\nii. Mr. Wu",
     "\n一、Tsai\n二、Wu",
-    "\no Tsai (Green Terrace)\no Wu (Green Terrace)",
+    "\no Tsai (Hill Towns)\no Wu (Hill Towns)",
     "\n2 (Tsai, Wu)",
     "\nTsai\nWu\nBus Fares\nLin Mei-hua",
     "\n1. Tsai\n2. Wu\n3. Councilor Lin thanked the staff.",
@@ -145,7 +145,7 @@ test "wrapped text is still joined" {
     "\nTsai Ya-ting, Wu\nTsung-han",
     " Tsai Ya-ting, Wu Tsung-\nhan",
     " Tsai Ya-ting and\nWu Tsung-han. The meeting adjourned.",
-    " Councilor Tsai Ya-ting (of the Green Terrace party, ward 2)\nWu Tsung-han. It was noon.",
+    " Councilor Tsai Ya-ting (of the Hill Towns party, ward 2)\nWu Tsung-han. It was noon.",
   )
   expect answers(noes(lines)) == ("yyyNN", [])
 }
@@ -163,5 +163,5 @@ test "a number is no tally, even before a name that has more after it" {
 
 test "a list may be of exceptions" {
   minutes = "All members were present, apart from:\n- Wu\n- Tsai\nThe motion passed unanimously."
-  expect answers(reconstruct(minutes, five)) == ("yyy--", [])
+  expect answers(whole_meeting(minutes)) == ("yyy--", [])
 }

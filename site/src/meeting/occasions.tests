@@ -1,9 +1,8 @@
 // What was so on another day, or for only a part of the meeting, isn't so of this vote.
-import ./five { answers, answers_on_fares, five }
-import ./meeting { reconstruct }
+import ./five { answers, answers_on_fares, whole_meeting }
 
 fn after_roll(roll: Str) -> Text {
-  answers(reconstruct("{roll}\nMotion 1: Bus fares\nIt passed unanimously.", five)).0
+  answers(whole_meeting("{roll}\nMotion 1: Bus fares\nIt passed unanimously.")).0
 }
 
 const without_wu = "Present: Lin, Chen, Huang, Tsai\nAbsent: Wu"
@@ -51,7 +50,7 @@ test "a presence that has a limit gives no vote" {
     "All members were present. Wu was present {limit}.",
     "All members were present. Wu was not {each("yet present", "in attendance")}.",
     "{without_wu}\nWu was {each("present", "in attendance")} at {each("a funeral", "the ceremony")}.",
-    "All members of {each("Green Terrace", "the caucus", "the committee")} were present.",
+    "All members of {each("Hill Towns", "the caucus", "the committee")} were present.",
   )
   expect (roll, after_roll(roll).ends_with("y")) == (roll, false)
 }
@@ -60,7 +59,7 @@ test "words that only say more about this meeting change nothing" {
   roll = each(
     "All members of the {each("council", "City Council", "assembly")} were present.",
     "All members were present at the {each("regular meeting", "call to order", "County Hall")}.",
-    "Present: Lin, Chen, Huang, Tsai, Wu (from Green Terrace)",
+    "Present: Lin, Chen, Huang, Tsai, Wu (from Hill Towns)",
     "{without_wu}\nWu was present {each("at the meeting", "in person", "at 10:20", "for the vote")}.",
     "{without_wu}\nWu arrived during the previous item.",
   )

@@ -1,5 +1,5 @@
 // Adopting the agenda or the minutes is no vote on the motion on the floor.
-import ./five { answers, five, meeting_on_fares }
+import ./five { answers, five, meeting_on_fares, whole_meeting }
 import ./meeting { Meeting, reconstruct }
 
 const council_vote = "The motion passed 3-2, with Councilors Tsai and Wu opposed."
@@ -20,7 +20,7 @@ test "an item whose title names the minutes is decided by their approval" {
     Item 1: Approval of the minutes
     The minutes were approved unanimously.
     """
-  meeting = reconstruct(minutes, five)
+  meeting = whole_meeting(minutes)
   expect answers(meeting) == ("yyyyy", []) and questions(meeting) == ["Motion 1"]
 }
 
@@ -66,7 +66,7 @@ test "it's the vote on an item only if the item's title names that paper" {
     ("Bus fares (agenda item 3)", "the agenda", false),
   )
   minutes = "All members were present.\nItem 1: {title}\n{write_adoption(each(adoptions), paper)}"
-  meeting = reconstruct(minutes, five)
+  meeting = whole_meeting(minutes)
   expect (minutes, answers(meeting).0, meeting.vote_on(0) is not none)
     == (minutes, "yyyyy", is_named)
 }

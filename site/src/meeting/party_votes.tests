@@ -2,30 +2,8 @@
 import ../correcting/desk { marks, with_meanings }
 import ../report/rows { rows_of }
 import ../report/wording { explain_ballot }
-import ../text/roster { parse_roster }
-import ./five { answers, marked }
-import ./flags { Problem }
-import ./meeting { Meeting, reconstruct }
-
-pub const two_parties = """
-  Lin Mei-hua | Harbor Alliance
-  Chen Kuan-yu | Harbor Alliance
-  Huang Chih-wei | Independent
-  Tsai Ya-ting | Hill Towns
-  Wu Tsung-han | Hill Towns
-  """
-
-pub fn whole_meeting(minutes: Str) -> Meeting {
-  reconstruct(minutes, parse_roster(two_parties).members)
-}
-
-// The business that's given begins at sentence 3.
-pub fn party_meeting(business: Str) -> Meeting {
-  whole_meeting("All members were present.\nMotion 1: Bus fares\n{business}")
-}
-
-pub fn party_answers(business: Str) -> (Text, List<(Problem, Int)>) {
-  answers(party_meeting(business))
+import ./five {
+  answers, answers_on_fares, marked, marked_on_fares, meeting_on_fares, whole_meeting,
 }
 
 test "a party's members have its vote, and the rest are deduced" {
@@ -34,7 +12,7 @@ test "a party's members have its vote, and the rest are deduced" {
     ("The motion passed 3-2. Hill Towns voted against.", 4),
     ("The motion passed 3-2. The Hill Towns members voted against.", 4),
   )
-  meeting = party_meeting(business)
+  meeting = meeting_on_fares(business)
   expect marked(meeting) == ("yyyNN", [], [])
   member = each(3, 4)
   expect meeting.votes[0].citations(member) == [sentence]
@@ -58,33 +36,33 @@ test "a party stands wherever a name would" {
     ("The Speaker said that the motion passed 3-2, with Hill Towns opposed.", "yyyNN"),
     ("Hill Towns voted against. Wu's motion passed 3-2.", "yyyNN"),
   )
-  expect (business, marked(party_meeting(business))) == (business, (ballots, [], []))
+  expect (business, marked_on_fares(business)) == (business, (ballots, [], []))
 }
 
 test "a vote by name is kept, whichever is written first" {
   (own, ballots) =
     each(("Councilor Wu abstained.", "yyyNA"), ("Councilor Wu recused himself.", "yyyNX"))
   party = "The Hill Towns caucus voted against."
-  meeting = party_meeting("The motion passed 3-1. {each("{party} {own}", "{own} {party}")}")
+  meeting = meeting_on_fares("The motion passed 3-1. {each("{party} {own}", "{own} {party}")}")
   expect answers(meeting) == (ballots, [])
   expect explain_ballot(meeting.votes[0], 4) == "The minutes say so by name."
 }
 
-expect party_answers("It passed 4-1.\nAyes: Harbor Alliance, Huang, Wu\nNoes: Hill Towns")
+expect answers_on_fares("It passed 4-1.\nAyes: Harbor Alliance, Huang, Wu\nNoes: Hill Towns")
   == ("YYYNY", [])
 
 test "a member who is absent, or chairs without a vote, is passed over" {
   vote = "It passed 3-1, with Hill Towns opposed."
-  expect party_answers(each("Wu left. {vote}", "{vote}\nAbsent: Wu")) == ("yyyN-", [])
-  expect party_answers("Wu presided without a vote. {vote}") == ("yyyNX", [])
+  expect answers_on_fares(each("Wu left. {vote}", "{vote}\nAbsent: Wu")) == ("yyyN-", [])
+  expect answers_on_fares("Wu presided without a vote. {vote}") == ("yyyNX", [])
 }
 
 test "a party's vote is flagged if it can't be so" {
-  expect party_answers("It passed 4-1, with Hill Towns opposed.").1
+  expect answers_on_fares("It passed 4-1, with Hill Towns opposed.").1
     == [(:conflict(:too_many_named(:no, 2, 1)), 3), (:conflict(:too_few_members(4, 3)), 3)]
-  expect party_answers("Wu and Tsai left. It passed 3-0. Hill Towns abstained.")
+  expect answers_on_fares("Wu and Tsai left. It passed 3-0. Hill Towns abstained.")
     == ("???--", [(:no_room_for(:abstain), 5)])
-  expect party_answers("It passed 3-2. Hill Towns voted against. Hill Towns abstained.").0
+  expect answers_on_fares("It passed 3-2. Hill Towns voted against. Hill Towns abstained.").0
     == "?????"
 }
 
@@ -99,7 +77,7 @@ test "a part of a party gives nobody a vote" {
     "The Hill Towns members opposed were Wu.",
     "Hill Towns did not vote.",
   )
-  expect (sentence, party_answers("The motion passed 4-1. {sentence}").0) == (sentence, "?????")
+  expect (sentence, answers_on_fares("The motion passed 4-1. {sentence}").0) == (sentence, "?????")
 }
 
 test "a member's party gives no vote to the others in it" {
@@ -107,15 +85,15 @@ test "a member's party gives no vote to the others in it" {
     "The motion passed 4-1, with Hill Towns Councilor Wu opposed.",
     "The motion passed 4-1, with Councilor Wu (Hill Towns) opposed.",
   )
-  expect (business, party_answers(business).0) == (business, "yyyyN")
+  expect (business, answers_on_fares(business).0) == (business, "yyyyN")
 }
 
-expect party_answers(
+expect answers_on_fares(
   "The Finance Committee approved it 2-1, with the Hill Towns caucus opposed. The motion passed unanimously."
 ) == ("yyyyy", [])
 
 test "a correction may name a party" {
-  uncorrected = party_meeting("The motion passed 3-2. The opposition voted against.")
+  uncorrected = meeting_on_fares("The motion passed 3-2. The opposition voted against.")
   expect answers(uncorrected).0 == "?????"
   meeting = with_meanings(uncorrected, [(4, :words("Hill Towns voted against."))])
   expect answers(meeting) == ("yyyNN", []) and marks(meeting) == "?????"
@@ -127,11 +105,11 @@ test "a count may give way to a party of just as many" {
     ("It passed 3-2. Two members voted against.", false),
     ("It passed 4-1. One member voted against.", true),
   )
-  meeting = with_meanings(party_meeting(business), [(4, :words("Hill Towns voted against."))])
+  meeting = with_meanings(meeting_on_fares(business), [(4, :words("Hill Towns voted against."))])
   expect meeting.refusals.has(4) == is_refused
 }
 
-expect party_answers(
+expect answers_on_fares(
   "It passed 3-2. Hill Towns voted against and walked out.\nMotion 2 passed 3-0."
 ) == ("yyyNN ?????", [(:unclear_attendance, 4)])
 
@@ -147,15 +125,15 @@ test "nor is a member credited whom the minutes single out as perhaps away" {
     "{vote}.\nMotion 2 was withdrawn. Wu was absent for Motion 1.",
     "{vote}. The meeting was adjourned.\nAbsent: Wu",
   )
-  expect (business, party_answers(business).0) == (business, "???N?")
+  expect (business, answers_on_fares(business).0) == (business, "???N?")
 }
 
-expect party_answers("Wu said he would not vote. It passed 4-1, with Hill Towns opposed.")
+expect answers_on_fares("Wu said he would not vote. It passed 4-1, with Hill Towns opposed.")
   == ("???N?", [(:no_room_for(:no_vote), 3)])
 
 test "a member who is no longer known to be there is passed over with a note, and stays in doubt" {
   business = "Wu applauded. It passed 3-2, with Hill Towns opposed.\nMotion 2 passed unanimously."
-  expect party_answers(business)
+  expect answers_on_fares(business)
     == (
       "???N? yyyy?",
       [(:passed_over(4, :no), 3), (:unconfirmed(4), 3), (:partial_list(:no, 1, 2), 4)],
@@ -163,20 +141,19 @@ test "a member who is no longer known to be there is passed over with a note, an
 }
 
 test "so is one whom the roll leaves out, but with no roll they have the vote" {
-  (members, vote) = (parse_roster(two_parties).members, "It passed 3-2, with Hill Towns opposed.")
-  expect answers(reconstruct("Present: Lin, Chen, Huang, Tsai\n{vote}", members))
+  vote = "It passed 3-2, with Hill Towns opposed."
+  expect answers(whole_meeting("Present: Lin, Chen, Huang, Tsai\n{vote}"))
     == ("???N?", [(:passed_over(4, :no), 1), (:partial_list(:no, 1, 2), 2)])
-  expect answers(reconstruct("Tsai arrived. {vote}", members))
-    == ("yyyNN", [(:only_by_party(4), 2)])
-  expect answers(reconstruct(vote, members)) == ("yyyNN", [])
+  expect answers(whole_meeting("Tsai arrived. {vote}")) == ("yyyNN", [(:only_by_party(4), 2)])
+  expect answers(whole_meeting(vote)) == ("yyyNN", [])
 }
 
-expect party_answers(
+expect answers_on_fares(
   "The Hill Towns caucus walked out. It passed 3-0.\nAyes: Harbor Alliance, Huang"
 ) == ("YYY??", [(:unclear_attendance, 3)])
 
 test "a party's vote doesn't account for a member who stood aside from the main motion" {
-  (_, flags) = party_answers(
+  (_, flags) = answers_on_fares(
     "Wu recused himself. Lin moved an amendment. It passed unanimously, with Hill Towns abstaining. The motion passed 4-0."
   )
   expect flags == [(:unclear_voters, 3)]
@@ -191,16 +168,17 @@ test "a list may have a party on a line of its own" {
     " {party}\nHuang",
     " Huang\n{party}",
   )
-  meeting = party_meeting("It failed 2-3.\nNoes:{noes}\nAyes:\nHarbor Alliance\nThe Mayor spoke.")
+  meeting =
+    meeting_on_fares("It failed 2-3.\nNoes:{noes}\nAyes:\nHarbor Alliance\nThe Mayor spoke.")
   expect (noes, marked(meeting)) == (noes, ("YYNNN", [], []))
   expect [0, 2, 3].map(member => meeting.votes[0].citations(member)) == [[5], [4], [4]]
 }
 
-expect party_answers("It passed 3-2.\nAyes: Huang, Harbor\nAlliance") == ("YYYnn", [])
+expect answers_on_fares("It passed 3-2.\nAyes: Huang, Harbor\nAlliance") == ("YYYnn", [])
 
 test "a party's name over some of its members gives the others no vote" {
   noes = "Noes:{each(" ", "\n")}Hill Towns\n{each("Wu", "- Councilor Wu", "(except Tsai)")}"
-  expect party_answers("It passed 4-1.\n{noes}") == ("?????", [(:unknown_name("Hill Towns"), 4)])
+  expect answers_on_fares("It passed 4-1.\n{noes}") == ("?????", [(:unknown_name("Hill Towns"), 4)])
 }
 
 test "a party's name on a line of its own may be a heading" {
@@ -208,14 +186,14 @@ test "a party's name on a line of its own may be a heading" {
     ("Present: Lin, Chen, Huang\nHill Towns\nTsai", 5),
     ("It passed 4-1.\nNoes: Wu\nHill Towns\n\nThe Mayor spoke.", 6),
   )
-  meeting = party_meeting(business)
+  meeting = meeting_on_fares(business)
   expect meeting.readings.size == sentences
     and meeting.readings.any(reading => reading.sentence.text == "Hill Towns")
 }
 
 test "a correction to one member's departure leaves the party's vote with the other" {
   uncorrected =
-    party_meeting("Councilor Wu exited. The motion passed 3-1, with Hill Towns opposed.")
+    meeting_on_fares("Councilor Wu exited. The motion passed 3-1, with Hill Towns opposed.")
   meeting = with_meanings(uncorrected, [(3, :words("Wu left."))])
   expect answers(meeting) == ("yyyN-", [])
 

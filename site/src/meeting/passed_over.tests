@@ -1,12 +1,13 @@
 // A party's vote doesn't go to a member whom the minutes give a reason of their own to be away.
-import ./five { answers, five, marked, write_names }
-import ./party_votes { party_meeting, whole_meeting }
+import ./five {
+  answers, answers_on_fares, five, marked, meeting_on_fares, whole_meeting, write_names,
+}
 
 const vote = "The motion passed 3-1, with Hill Towns opposed."
 
 test "a member who is underlined by name, or left off the roll, is passed over with a note" {
   meeting = each(
-    party_meeting("Councilor Wu stormed out. {vote}"),
+    meeting_on_fares("Councilor Wu stormed out. {vote}"),
     whole_meeting("Present: Lin, Chen, Huang, Tsai\nMotion 1: Bus fares\n{vote}"),
   )
   expect answers(meeting).0 == "???N?"
@@ -114,11 +115,11 @@ test "a party's vote passes over a member whose absence for one vote has ended" 
     Motion 2: Parks
     {vote}
     """
-  expect answers(party_meeting(business)) == ("yyyy- ???N?", [(:passed_over(4, :no), 3)])
+  expect answers_on_fares(business) == ("yyyy- ???N?", [(:passed_over(4, :no), 3)])
 }
 
 test "a list that's short only of a member who was passed over is unclear, and no contradiction" {
-  meeting = party_meeting("Councilor Wu stormed out. The motion passed 3-2.\nNoes: Hill Towns")
+  meeting = meeting_on_fares("Councilor Wu stormed out. The motion passed 3-2.\nNoes: Hill Towns")
   expect answers(meeting) == ("???N?", [(:unclear_voters, 5), (:passed_over(4, :no), 3)])
   expect marked(meeting).2 == [3]
 }

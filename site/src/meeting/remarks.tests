@@ -1,13 +1,12 @@
 // What a member says in debate is no record of a vote or a result.
-import ./flags { Severity }
 import ../reading/statements { Outcome }
+import ./five { answers_on_fares, marked_on_fares, meeting_on_fares }
+import ./flags { Severity }
 import ./shorthand { letter }
-import ./five { answers, marked }
-import ./party_votes { party_meeting }
 
 // Each vote's letters and its result.
 fn votes_in(business: Str) -> List<(Text, Outcome?)> {
-  party_meeting(business).votes
+  meeting_on_fares(business).votes
     .map(vote => (vote.reckoning.ballots.map(letter).join(""), vote.record.outcome))
 }
 
@@ -81,7 +80,7 @@ const topics: List<Text> = [
 
 // The result that follows has no tally, so any ballot or figure would be from the debate.
 fn gives_nothing(debate: Str) -> Bool {
-  meeting = party_meeting(each("{debate}. The motion passed.", "The motion passed. {debate}."))
+  meeting = meeting_on_fares(each("{debate}. The motion passed.", "The motion passed. {debate}."))
   meeting.votes is [vote]
     and vote.record.outcome == :passed
     and vote.record.namings.is_empty()
@@ -116,8 +115,8 @@ test "a vote that's spoken of is a hint, as it is after “said”" {
   minutes =
     each("Lin @ that {words}. It passed unanimously.", "It passed unanimously. Lin @ that {words}.")
   business = minutes.replace("@", each("pointed out", "commented", "suggested"))
-  expect (business, marked(party_meeting(business)))
-    == (business, marked(party_meeting(minutes.replace("@", "said"))))
+  expect (business, marked_on_fares(business))
+    == (business, marked_on_fares(minutes.replace("@", "said")))
 }
 
 test "what the minutes say in their own voice is still read" {
@@ -149,18 +148,16 @@ test "what the minutes say in their own voice is still read" {
 test "a vote that may be the speaker's or another member's is flagged" {
   business =
     "Councilor Lin said that Councilor Wu objected and voted against. The motion passed 4-1."
-  expect marked(party_meeting(business)) == ("?????", [(:unclear, 3)], [])
+  expect marked_on_fares(business) == ("?????", [(:unclear, 3)], [])
 }
 
 test "a remark with “that” takes in a result that follows it, and the motion is noted" {
   business = "Councilor Lin pointed out that fares were high, and the motion passed 4-1."
-  expect answers(party_meeting(business)) == ("", [(:no_result, 2)])
+  expect answers_on_fares(business) == ("", [(:no_result, 2)])
 }
 
 fn after_word_of_departure(verb: Str) -> (Text, List<(Severity, Int)>, List<Int>) {
-  marked(
-    party_meeting("Councilor Lin {verb} that Councilor Wu had left. The motion passed unanimously.")
-  )
+  marked_on_fares("Councilor Lin {verb} that Councilor Wu had left. The motion passed unanimously.")
 }
 
 // The first is under Limits in README.md.

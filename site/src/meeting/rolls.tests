@@ -1,6 +1,5 @@
 // "All members were present" and "all other members were present" are roll calls.
-import ./five { five, graded, graded_on_fares }
-import ./meeting { reconstruct }
+import ./five { graded, graded_on_fares, whole_meeting }
 
 const unanimous = "The motion passed unanimously."
 
@@ -15,7 +14,7 @@ test "the other members are placed, and a later roll call ends a walkout" {
     Motion 3: Roads
     {unanimous}
     """
-  expect graded(reconstruct(minutes, five)) == ("yyyy- ????- yyyy-", [(:unclear, 6)])
+  expect graded(whole_meeting(minutes)) == ("yyyy- ????- yyyy-", [(:unclear, 6)])
 }
 
 test "it ends the doubt from an underlined sentence, or from an absence for one vote" {
@@ -25,7 +24,7 @@ test "it ends the doubt from an underlined sentence, or from an absence for one 
 }
 
 fn after_roll(roll: Str) -> Text {
-  graded(reconstruct("{roll}\nMotion 1: Bus fares\n{unanimous}", five)).0
+  graded(whole_meeting("{roll}\nMotion 1: Bus fares\n{unanimous}")).0
 }
 
 const others: List<Text> = [
@@ -58,7 +57,7 @@ test "whoever they're other than isn't placed with them" {
     ("The opposition walked out", "?????"),
   )
   minutes = roll + each("{apart}. A{words}.", "{apart}; a{words}.", "{apart}, and a{words}.")
-  (found, flags) = graded(reconstruct("{minutes} {unanimous}", five))
+  (found, flags) = graded(whole_meeting("{minutes} {unanimous}"))
   expect (minutes, found, flags.is_empty()) == (minutes, ballots, false)
 }
 

@@ -1,11 +1,10 @@
 // "Three votes against two" gives both sides.
 import ../report/wording { tally_text }
-import ./five { answers }
+import ./five { answers, meeting_on_fares }
 import ./flags { Problem }
-import ./party_votes { party_meeting }
 
 fn counted(business: Str) -> (Text, Text, List<Problem>) {
-  meeting = party_meeting(business)
+  meeting = meeting_on_fares(business)
   (ballots, flags) = answers(meeting)
   (tally_text(meeting.votes[0]), ballots, flags.map(((problem, _)) => problem))
 }

@@ -1,12 +1,10 @@
 // A signature under a list is no part of it.
-import ./five { marked }
+import ./five { marked, marked_on_fares, whole_meeting }
 import ./name_lists { Layout, write_list }
-import ./party_votes { party_meeting, whole_meeting }
 
 test "the Speaker's signature doesn't vote" {
   noes = each("Noes: Tsai, Wu", "Noes:\nTsai\nWu")
-  expect marked(party_meeting("The motion passed.\n{noes}\n\nSpeaker Lin Mei-hua"))
-    == ("???NN", [], [5])
+  expect marked_on_fares("The motion passed.\n{noes}\n\nSpeaker Lin Mei-hua") == ("???NN", [], [5])
 }
 
 const signatures: List<Text> = [
@@ -37,7 +35,7 @@ test "however a list is set out, a signature adds nobody to it" (
   }
 
   business = "The motion passed.\n{list}\n{each(signatures)}"
-  (ballots, flags, _) = marked(party_meeting(business))
+  (ballots, flags, _) = marked_on_fares(business)
   expect (business, ballots, flags)
     == (business, if has_names { "???{letters}" } else { "?????" }, [])
 }
@@ -50,12 +48,12 @@ test "an officer who is plainly in the list stays in it" {
     "Noes:\n\nSpeaker Lin\n\nCouncilor Wu",
     "Noes:\n\nSpeaker Lin, Councilor Wu",
   )
-  expect (noes, marked(party_meeting("It passed 3-2.\n{noes}"))) == (noes, ("NyyyN", [], []))
+  expect (noes, marked_on_fares("It passed 3-2.\n{noes}")) == (noes, ("NyyyN", [], []))
 }
 
 test "names that an office has cut off from their list get no vote from “unanimously”" {
   business = "It passed unanimously.\nAbsent:\n\nTsai\n\nSpeaker Lin\n\nWu"
-  expect marked(party_meeting(business)) == ("?yy-?", [(:note, 5), (:note, 6)], [5, 6])
+  expect marked_on_fares(business) == ("?yy-?", [(:note, 5), (:note, 6)], [5, 6])
 }
 
 expect marked(whole_meeting("Present:\n\nSpeaker Lin\nChen\nHuang\nIt passed unanimously."))

@@ -58,7 +58,7 @@ test "a group's boycott is its walkout" {
 }
 
 test "a chief whip is a member" {
-  title = each("Chief Whip", "Deputy Chief Whip", "Green Terrace Chief Whip", "The chief whip")
+  title = each("Chief Whip", "Deputy Chief Whip", "Hill Towns Chief Whip", "The chief whip")
   name = each("Tsai", "Tsai Ya-ting")
   pattern = each(
     "@ left. It passed TALLY.",

@@ -2,7 +2,7 @@
 import ../counting/evidence { Choice }
 import ../reading/council { small_roster }
 import ../text/roster { parse_roster }
-import ./five { answers, answers_on_fares, five }
+import ./five { answers, answers_on_fares, whole_meeting }
 import ./meeting { reconstruct }
 
 test "nobody is added to the roll of a unanimous vote" {
@@ -51,7 +51,7 @@ test "nor does the chair of an earlier meeting" {
     The Speaker presided without a vote. The meeting adjourned.
     All members were present. It passed unanimously.
     """
-  expect answers(reconstruct(minutes, five)) == ("yyyyy", [])
+  expect answers(whole_meeting(minutes)) == ("yyyyy", [])
 }
 
 const amended = "Lin moved an amendment to cut them. The amendment passed unanimously"

@@ -38,8 +38,8 @@ test "whoever is said to have stood aside, not everyone gets a Yes" {
 
   // A party on the roster isn't unnamed, so only the others get one.
   if deed == "abstained" and business.contains("Harbor Alliance") {
-    expect ballots == if business.contains("Wu") { "AAAyA" } else { "AAAyy" }
-  } else if deed == "abstained" and business.contains("Green Terrace") {
+    expect ballots == if business.contains("Wu") { "AAyyA" } else { "AAyyy" }
+  } else if deed == "abstained" and business.contains("Hill Towns") {
     expect ballots == "yyyAA"
   } else {
     expect (business, ballots.has('y')) == (business, false)

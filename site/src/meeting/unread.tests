@@ -28,7 +28,7 @@ expect graded_on_fares(three_motions("Councilor Wu thanked the staff."))
   == ("yyyyy yyyyN yyyyy", [])
 
 test "a member's party is no more than debate" {
-  speaker = each("Wu (Green Terrace)", "Wu, of Green Terrace,")
+  speaker = each("Wu (Hill Towns)", "Wu, of Hill Towns,")
   expect graded_on_fares("{speaker} spoke. {unanimous}") == ("yyyyy", [])
 }
 

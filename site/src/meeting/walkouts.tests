@@ -2,8 +2,7 @@
 import ../correcting/desk { with_meanings }
 import ../reading/party_roles { parts }
 import ./debate { debate }
-import ./five { answers, marked }
-import ./party_votes { party_meeting }
+import ./five { answers, marked, marked_on_fares, meeting_on_fares }
 
 const unanimous = "The motion passed unanimously."
 
@@ -14,18 +13,18 @@ test "“unanimously” gives no vote to a caucus that may have walked out" {
     "The Hill Towns caucus withdrew from the meeting.",
     "Some Hill Towns members stormed out.",
   )
-  meeting = party_meeting("{sentence} {unanimous}")
+  meeting = meeting_on_fares("{sentence} {unanimous}")
   expect marked(meeting) == ("yyy??", [(:note, 3), (:note, 3)], [3])
   expect marked(with_meanings(meeting, [(3, :nothing)])) == ("yyyyy", [], [])
 }
 
-expect marked(party_meeting("The Hill Towns caucus spoke against the motion. {unanimous}"))
+expect marked_on_fares("The Hill Towns caucus spoke against the motion. {unanimous}")
   == ("yyyyy", [], [])
 
-expect marked(party_meeting("Hill Towns Councilor Wu stormed out. {unanimous}"))
+expect marked_on_fares("Hill Towns Councilor Wu stormed out. {unanimous}")
   == ("yyyy?", [(:note, 3)], [3])
 
-expect marked(party_meeting("The Hill Towns caucus said it would abstain. {unanimous}"))
+expect marked_on_fares("The Hill Towns caucus said it would abstain. {unanimous}")
   == ("?????", [(:unclear, 3)], [])
 
 test "the party's vote is still its members', and ends the doubt" {
@@ -33,7 +32,7 @@ test "the party's vote is still its members', and ends the doubt" {
     The Hill Towns caucus protested. The motion passed 3-2, with Hill Towns opposed.
     Motion 2 passed unanimously.
     """
-  expect marked(party_meeting(business)) == ("yyyNN yyyyy", [], [3])
+  expect marked_on_fares(business) == ("yyyNN yyyyy", [], [3])
 }
 
 const wholes: List<Text> = ["Hill Towns", "the Hill Towns caucus", "the Hill Towns members"]
@@ -59,14 +58,14 @@ test "a party is underlined and doubted on the same terms as its members" {
   sentence = if doing.starts_with("@") { "Then {doing}" } else { doing }
   minutes = each("{sentence}. {unanimous}", "{unanimous} {sentence}.")
   by_party = minutes.replace("@", each(wholes))
-  expect (by_party, marked(party_meeting(by_party)))
-    == (by_party, marked(party_meeting(minutes.replace("@", "Councilors Tsai and Wu"))))
+  expect (by_party, marked_on_fares(by_party))
+    == (by_party, marked_on_fares(minutes.replace("@", "Councilors Tsai and Wu")))
 }
 
 test "any part of a party leaves all of it in doubt" {
   part = each(parts)
   business = "{each("Then {part}", part[..1].upper_ascii() + part[1..])} slipped away. {unanimous}"
-  (ballots, _, underlined) = marked(party_meeting(business))
+  (ballots, _, underlined) = marked_on_fares(business)
   expect (business, ballots.ends_with("??"), underlined) == (business, true, [3])
 }
 
@@ -83,7 +82,7 @@ test "a party that only describes a member leaves the rest of it alone" {
     "Wu, leader of the Hill Towns caucus,",
   )
   business = "Then {member} slipped away. {unanimous}"
-  expect (business, marked(party_meeting(business))) == (business, ("yyyy?", [(:note, 3)], [3]))
+  expect (business, marked_on_fares(business)) == (business, ("yyyy?", [(:note, 3)], [3]))
 }
 
 test "a group's promise to stand aside is a hint" {
@@ -91,15 +90,14 @@ test "a group's promise to stand aside is a hint" {
   promise =
     each("it would abstain", "they would not vote", "that it will not take part in the vote")
   business = "Then {speaker} said {promise}. {unanimous}"
-  expect (business, marked(party_meeting(business))) == (business, ("?????", [(:unclear, 3)], []))
+  expect (business, marked_on_fares(business)) == (business, ("?????", [(:unclear, 3)], []))
 }
 
 test "and a party's is about its own members" {
   promise = "Then {each(wholes)} said {each("it", "they")} would abstain."
-  expect marked(party_meeting("{promise} It passed unanimously, with Hill Towns abstaining."))
+  expect marked_on_fares("{promise} It passed unanimously, with Hill Towns abstaining.")
     == ("yyyAA", [], [])
-  expect marked(party_meeting("{promise} It passed unanimously, with Huang abstaining.")).0
-    == "??A??"
+  expect marked_on_fares("{promise} It passed unanimously, with Huang abstaining.").0 == "??A??"
 }
 
 test "the doubt lasts until its members are placed again, or the party votes" {
@@ -116,11 +114,11 @@ test "the doubt lasts until its members are placed again, or the party votes" {
     ("Motion 1 passed. Hill Towns went home.\nNoes: Hill Towns\n", "yyy??"),
   )
   business = "Hill Towns stormed out. {between} Motion 2 passed unanimously."
-  expect (business, marked(party_meeting(business)).0.ends_with(ballots)) == (business, true)
+  expect (business, marked_on_fares(business).0.ends_with(ballots)) == (business, true)
 }
 
 test "a party's move isn't read, and so puts its members in doubt" {
-  meeting = party_meeting("The Harbor Alliance caucus moved to cut fares. {unanimous}")
+  meeting = meeting_on_fares("The Harbor Alliance caucus moved to cut fares. {unanimous}")
   expect answers(meeting) == ("??yyy", [(:unconfirmed(0), 3), (:unconfirmed(1), 3)])
   expect marked(meeting).2 == [3]
 }

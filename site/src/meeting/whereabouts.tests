@@ -1,9 +1,8 @@
 // Draws runs of comings, goings, doubts and votes, and compares them with a plain account of who is
 // known to be in the room. The account is written from README.md.
 import ./debate { debate }
-import ./five { five, graded, pick, write_names }
+import ./five { graded, pick, whole_meeting, write_names }
 import ./flags { Severity }
-import ./meeting { reconstruct }
 
 type MemberId = Int where 0 <= it < 5
 
@@ -179,6 +178,6 @@ test "a member has a vote from “unanimously” just while they're known to be 
   minutes = account.lines.join("\n")
   ballots =
     account.divisions.map(division => List.filled_by(5, member => division.letter(member)).join(""))
-  expect (minutes, graded(reconstruct(minutes, five)))
+  expect (minutes, graded(whole_meeting(minutes)))
     == (minutes, (ballots.join(" "), account.flags()))
 }

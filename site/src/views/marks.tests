@@ -2,7 +2,7 @@
 import test_tabs { BrowserTab, css }
 
 import ../correcting/desk { applause, exit_and_two_votes }
-import ../meeting/party_votes { two_parties }
+import ../meeting/five { five_roster }
 import ./correction_form { open_meeting, reword }
 
 with test_tabs
@@ -100,7 +100,7 @@ test "a party's vote is marked in the minutes, and its evidence says whom they n
   sentence = "The motion passed 3-2, with the Hill Towns caucus opposed."
   tab = open_meeting(sentence)
   tab.click("Roster")
-  tab.type("Members, one to a line", two_parties)
+  tab.type("Members, one to a line", five_roster)
   tab.click("Minutes")
   expect tab.texts(css("#sentence-3 mark")) == ["passed", "3-2", "the Hill Towns caucus", "opposed"]
   tab.click(css("#sentence-3"))

@@ -1,6 +1,6 @@
 import test_tabs { BrowserTab, css, open_tab }
 
-import ../meeting/party_votes { two_parties }
+import ../meeting/five { five_roster }
 import ./correction_form { edit_minutes, opening }
 
 with test_tabs
@@ -15,7 +15,7 @@ const business = """
 fn open_walkout() -> BrowserTab {
   tab = open_tab("/")
   tab.click("Roster")
-  tab.type("Members, one to a line", two_parties)
+  tab.type("Members, one to a line", five_roster)
   edit_minutes(tab, "{opening}{business}")
   tab
 }

@@ -3,8 +3,7 @@ import csv
 import json
 
 import ../../report/rows { Row, rows_of, to_csv, to_json }
-import ../five { five }
-import ../meeting { reconstruct }
+import ../five { five, whole_meeting }
 import ./accounts { Account }
 import ./whole_meetings { Plan }
 
@@ -37,7 +36,7 @@ fn chief_sentence(account: Account, member: Int, letter: Str) -> Int? {
 
 test "each exported row has its member's vote, and the sentences behind it" (plan: Plan) {
   (minutes, accounts) = plan.write()
-  meeting = reconstruct(minutes, five)
+  meeting = whole_meeting(minutes)
   rows = json.decode<List<Row>>(to_json(rows_of(meeting)))
   expect rows.size == accounts.size * five.size
 
@@ -68,7 +67,7 @@ test "each exported row has its member's vote, and the sentences behind it" (pla
 }
 
 test "the CSV file says what the JSON file does" (plan: Plan) {
-  rows = rows_of(reconstruct(plan.write().0, five))
+  rows = rows_of(whole_meeting(plan.write().0))
   lines = csv.rows(to_csv(rows), ',')
   expect lines.size == rows.size + 1
   for at, row in rows {

@@ -1,8 +1,7 @@
 // Invents whole meetings, writes their minutes, and compares all that's read with what was meant.
 import ../../counting/evidence { Counts, Tally }
 import ../committee_votes { Drawn, write_committee_result }
-import ../five { five }
-import ../meeting { reconstruct }
+import ../five { whole_meeting }
 import ../shorthand { letters }
 import ./accounts { Account }
 import ./divisions { Division }
@@ -82,7 +81,7 @@ pub fn Plan.write(self) -> (Text, List<Account>) {
 
 test "a whole meeting gives just the votes and the flags that its minutes call for" (plan: Plan) {
   (minutes, accounts) = plan.write()
-  meeting = reconstruct(minutes, five)
+  meeting = whole_meeting(minutes)
   expect (minutes, letters(meeting)) == (minutes, accounts.map(account => account.letters()))
 
   for at, vote in meeting.votes {
@@ -114,7 +113,7 @@ fn written_tally(account: Account) -> Tally {
 
 test "where the minutes make no slip, whatever is said of a member is true" (plan: Plan) {
   (minutes, accounts) = plan.write()
-  for at, vote in reconstruct(minutes, five).votes {
+  for at, vote in whole_meeting(minutes).votes {
     if accounts[at].has_slip { continue }
     for member, truth in accounts[at].truth {
       ballot = vote.ballot(member)
