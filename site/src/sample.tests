@@ -1,5 +1,5 @@
 import ./meeting/meeting { reconstruct }
-import ./meeting/shorthand { letters }
+import ./testing/shorthand { letters }
 import ./text/roster { parse_roster }
 
 test "the sample's votes, worked out by hand" {

@@ -1,5 +1,6 @@
-import ../meeting/five { answers, five, graded, marked, meeting_on_fares }
-import ./desk { applause, exit_and_two_votes, marks, reworded, silenced, with_meanings }
+import ../testing/desk { applause, exit_and_two_votes, marks, reworded, silenced }
+import ../testing/five { five, meeting_on_fares }
+import ../testing/shorthand { answers, graded, marked }
 
 fn shown(meeting: Meeting) -> (Text, Text) { (answers(meeting).0, marks(meeting)) }
 

@@ -1,10 +1,12 @@
 // Draws minutes and corrections from a few lines, and checks the ticket's rules on each pair.
-import ../meeting/five { answers, five, marked, pick }
 import ../meeting/meeting { Meeting, reconstruct }
 import ../report/highlights { runs_of }
 import ../report/rows { rows_of }
+import ../testing/desk { with_meanings }
+import ../testing/five { five }
+import ../testing/shorthand { answers, marked }
+import ../testing/wordings { pick }
 import ../text/corrections { Meaning }
-import ./desk { with_meanings }
 
 const lines: List<Text> = [
   "Wu left.",

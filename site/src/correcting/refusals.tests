@@ -1,7 +1,8 @@
-import ../meeting/five { five, marked, meeting_on_fares }
 import ../meeting/meeting { reconstruct }
+import ../testing/desk { reworded, silenced, with_meanings }
+import ../testing/five { five, meeting_on_fares }
+import ../testing/shorthand { marked }
 import ../text/corrections { Meaning }
-import ./desk { reworded, silenced, with_meanings }
 
 fn refusal_of(original: Str, words: Str) -> Refusal? {
   reworded(original, 3, words).refusals.get(3)

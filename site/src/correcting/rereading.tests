@@ -1,8 +1,9 @@
 // A correction is read in place of its sentence, under all the usual rules.
-import ./desk { applause, exit_and_two_votes, reworded, silenced, with_meanings }
-import ../text/roster { parse_roster }
-import ../meeting/five { marked, meeting_on_fares }
 import ../meeting/meeting { reconstruct }
+import ../testing/desk { applause, exit_and_two_votes, reworded, silenced, with_meanings }
+import ../testing/five { meeting_on_fares }
+import ../testing/shorthand { marked }
+import ../text/roster { parse_roster }
 
 test "plain words are read in place of a sentence, which stays as it was pasted" {
   meeting = reworded(exit_and_two_votes, 3, "  Wu   left. ")

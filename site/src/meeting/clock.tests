@@ -1,5 +1,7 @@
 // Events are taken as they're written, but nothing is deduced where the clock says otherwise.
-import ./five { graded, graded_on_fares, pick, whole_meeting }
+import ../testing/five { ballots_on_fares, graded_on_fares, whole_meeting }
+import ../testing/shorthand { graded }
+import ../testing/wordings { pick }
 import ./flags { Severity }
 
 fn after_late_arrival(time: Str) -> (Text, List<(Severity, Int)>) {
@@ -37,7 +39,7 @@ const times: List<(Text, Int)> = [
 ]
 
 // Those with a star are results. Nobody who is named is ever in the room already.
-const wordings: List<Text> = [
+const timed_events: List<Text> = [
   "*At TIME the next motion passed unanimously.",
   "*At TIME, it passed unanimously.",
   "*It passed unanimously at TIME.",
@@ -50,12 +52,12 @@ const wordings: List<Text> = [
 
 data Event { wording: u8, time: u8? }
 
-fn Event.is_vote(self) -> Bool { pick(wordings, @wording).starts_with("*") }
+fn Event.is_vote(self) -> Bool { pick(timed_events, @wording).starts_with("*") }
 fn Event.minute(self) -> Int? { times[Int(try @time) % times.size].1 }
 
 fn Event.text(self) -> Text {
   drawn = @time else return if @is_vote() { "It passed unanimously." } else { "Wu left." }
-  pick(wordings, @wording)
+  pick(timed_events, @wording)
     .replace("*", "")
     .replace("TIME", times[Int(drawn) % times.size].0)
     .replace("..", ".")
@@ -87,10 +89,8 @@ test "a vote is flagged just if a time contradicts its place, and nothing is reo
   expect (minutes, ballots, flags.is_empty()) == (minutes, expected.join(" "), not ballots.has('?'))
 }
 
-fn ballots(business: Str) -> Text { graded_on_fares(business).0 }
-
 // Each time goes with its own event.
-test ballots {
+test ballots_on_fares {
   "Wu left at 9:00, and at 10:00 it passed unanimously."                       => "yyyy-"
   "Wu left at 11:00, and at 10:00 it passed unanimously."                      => "????-"
   "At 11:00 Wu left and at 10:00 it passed unanimously."                       => "????-"
@@ -106,7 +106,7 @@ test ballots {
 }
 
 // These aren't the times of a member's movement and a vote in one meeting.
-test ballots {
+test ballots_on_fares {
   "At 9:00 AM, Wu left. At 7:00 P.M., Tsai left. It passed 3-0."                    => "yyy--"
   "The Mayor arrived at 11:00. It passed 5-0 at 10:00."                             => "yyyyy"
   "Wu left at 9:00 for a 2:00 flight. It passed 4-0 at 10:00."                      => "yyyy-"

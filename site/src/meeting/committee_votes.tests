@@ -1,11 +1,9 @@
 // Nobody is credited with a vote that the council didn't take.
-import ./five { answers, answers_on_fares, meeting_on_fares, pick }
-import ./meeting { Meeting }
-
-const council_vote = "The motion passed 3-2, with Councilors Tsai and Wu opposed."
-
-fn questions(meeting: Meeting) -> List<Text> {
-  meeting.votes.map(vote => meeting.agenda.full_name(vote.record.question))
+import ../testing/five { answers_on_fares, meeting_on_fares }
+import ../testing/shorthand { answers, questions }
+import ../testing/wordings {
+  CommitteeWords, as_sentence, committee_results, committee_voters, council_vote, fill_committee,
+  pick,
 }
 
 test "a committee's result leaves the motion for the council to decide" {
@@ -30,56 +28,10 @@ test "the council's vote on a committee's report, or on a referral, counts" {
   expect answers_on_fares(business).0 == "yyyNN"
 }
 
-const committees: List<Text> = [
-  "the committee", "the Finance Committee", "the Committee on Ways and Means", "a subcommittee",
-  "the standing finance committee", "the council's Public Works Committee", "the panel",
-  "the Planning Commission", "the Commission on Ways and Means", "a review panel",
-]
-
-// Each is filled with a committee, a verb and a tally.
-const committee_results: List<Text> = [
-  "COMMITTEE VERB the proposal TALLY",
-  "on Monday COMMITTEE VERB it TALLY",
-  "COMMITTEE had already VERB the motion TALLY",
-  "COMMITTEE met last week and VERB the proposal TALLY",
-  "COMMITTEE, chaired by Councilor Lin, VERB the proposal TALLY",
-  "COMMITTEE VERB the amendment, and VERB the motion TALLY",
-  "COMMITTEE reported that the proposal had been VERB TALLY",
-  "members of COMMITTEE voted TALLY to approve the proposal",
-  "the proposal was referred to COMMITTEE, which VERB it TALLY",
-  "the proposal went to COMMITTEE, where it was VERB TALLY",
-  "the proposal was VERB TALLY by COMMITTEE",
-  "the proposal was VERB by COMMITTEE TALLY",
-  "the proposal was VERB TALLY in committee",
-  "the proposal was VERB TALLY at a meeting of COMMITTEE",
-  "in COMMITTEE, the proposal was VERB TALLY",
-  "at the committee stage the proposal was VERB TALLY",
-]
-
-const committee_voters: List<Text> = [
-  "",
-  ", with Councilor Lin opposed",
-  ", with Councilors Chen and Wu abstaining",
-  "; Councilor Huang voted against",
-]
-
-pub data Drawn { committee: u8, verb: u8, tally: u8, voters: u8 }
-
-fn fill(pattern: Str, drawn: Drawn) -> Text {
-  pattern
-    .replace("COMMITTEE", pick(committees, drawn.committee))
-    .replace("VERB", pick(["approved", "passed", "rejected", "adopted"], drawn.verb))
-    .replace("TALLY", pick(["unanimously", "2-1", "by a vote of three to one"], drawn.tally))
-}
-
-fn as_sentence(words: Str) -> Text { "{words[..1].upper_ascii()}{words[1..]}." }
-
-pub fn write_committee_result(pattern: u8, drawn: Drawn) -> Text {
-  as_sentence(fill(pick(committee_results, pattern), drawn) + pick(committee_voters, drawn.voters))
-}
-
-test "the council's votes are the same with a committee's result as without it" (drawn: Drawn) {
-  result = fill(each(committee_results), drawn)
+test "the council's votes are the same with a committee's result as without it" (
+  drawn: CommitteeWords,
+) {
+  result = fill_committee(each(committee_results), drawn)
   sentence = as_sentence(result + pick(committee_voters, drawn.voters))
   for business in [
     "{sentence} {council_vote}",
@@ -109,8 +61,11 @@ const council_results: List<Text> = [
   "after COMMITTEE VERB the amendment TALLY, the motion passed",
 ]
 
-test "the council's vote counts, whatever its sentence says of a committee" (drawn: Drawn) {
-  business = as_sentence("{fill(each(council_results), drawn)} 3-2, with Tsai and Wu opposed")
+test "the council's vote counts, whatever its sentence says of a committee" (
+  drawn: CommitteeWords,
+) {
+  business =
+    as_sentence("{fill_committee(each(council_results), drawn)} 3-2, with Tsai and Wu opposed")
   meeting = meeting_on_fares(business)
   expect (answers(meeting), questions(meeting)) == (("yyyNN", []), ["Motion 1"])
 }

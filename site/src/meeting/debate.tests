@@ -1,11 +1,10 @@
 // The everyday business of a meeting costs nobody a vote, and places nobody.
+import ../testing/five { ballots_on_fares, five, marked_on_fares, meeting_on_fares, whole_meeting }
+import ../testing/shorthand { marked }
+import ../testing/wordings { Layout, debate, debate_deeds, unanimous, write_list }
 import ../text/cues { Cue }
 import ../text/phrases { Phrasebook }
-import ./five { five, marked, marked_on_fares, meeting_on_fares, whole_meeting }
 import ./meeting { reconstruct }
-import ./name_lists { Layout, write_list }
-
-const unanimous = "The motion passed unanimously."
 
 test "everyday business isn't underlined" {
   business = """
@@ -38,42 +37,6 @@ test "any other deed still costs a vote, and debate doesn't bring it back" {
   expect (ballots, flags) == ("yyyy?", [(:note, 3)])
 }
 
-const deeds: List<Text> = [
-  "spoke",
-  "seconded the motion",
-  "seconded",
-  "suggested a trial period",
-  "commented on the fares",
-  "criticized the plan",
-  "criticised the Mayor",
-  "recommended that fares be cut",
-  "inquired about the cost",
-  "interpellated the Mayor",
-  "pointed out that the Mayor had promised it",
-  "called for a review",
-  "expressed concern about staffing",
-  "expressed serious concerns",
-  "raised a point of order",
-  "called the meeting to order",
-  "put the motion to a vote",
-  "then put it to the vote",
-  "put the amendment to a roll-call vote",
-]
-
-// `@` stands for the members.
-pub const debate: List<Text> = deeds.map(deed => "@ {deed}") + [
-  "Seconded by @",
-  "The motion was seconded by @",
-  "The meeting was called to order at 9:00 by @",
-  "The Mayor answered @",
-  "Mayor Ko Wen-ming answered @ and promised a review",
-  "Staff answered questions from @",
-  "The Mayor replied to @",
-  "The Mayor replied to @ that it was costed and funded",
-  "Proposer: @",
-  "Co-signers: @",
-]
-
 test "debate changes no ballot and moves nobody, wherever its members were" {
   before =
     each("", "Wu left.", "Wu exited.", "Wu left a note.", "Wu presided without a vote.", "Absent:")
@@ -105,9 +68,9 @@ test "what a member says in debate of who is there places nobody" {
   expect marked_on_fares("Lin {lead} Wu {each("was absent", "had left")}. {unanimous}").0 == "?????"
 }
 
-fn ballots(business: Str) -> Text { marked_on_fares("{business} {unanimous}").0 }
+fn before_unanimous(business: Str) -> Text { ballots_on_fares("{business} {unanimous}") }
 
-test ballots {
+test before_unanimous {
   "Lin expressed concern about Wu being absent."        => "?????"
   "Lin pointed out that two members were absent."       => "?????"
   "Lin pointed out that the opposition had walked out." => "?????"
@@ -119,7 +82,7 @@ test ballots {
 }
 
 test "a sentence in which a member also does something else is underlined" {
-  deed = each(deeds + ["answered Lin", "replied to Lin"])
+  deed = each(debate_deeds + ["answered Lin", "replied to Lin"])
   more = each(
     " and exited",
     ", then went home",

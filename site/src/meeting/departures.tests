@@ -1,8 +1,9 @@
 // Nobody who walked out, or who may have, is given a vote.
-import ./five { answers, answers_on_fares, meeting_on_fares, pick, those, write_names }
+import ../testing/five { answers_on_fares, meeting_on_fares }
+import ../testing/shorthand { answers }
+import ../testing/wordings { followings, groups, leavings, pick, those, unanimous, write_names }
 import ./flags { Problem }
 
-const unanimous = "The motion passed unanimously."
 const held_back: List<(Problem, Int)> = [(Problem.unclear_attendance, 3)]
 
 test "a member who leaves with another is absent too" {
@@ -25,20 +26,6 @@ test "a caucus's departure is flagged, and an official's changes nothing" {
     == ("?????", held_back)
   expect answers_on_fares("The Mayor left the chamber. {unanimous}") == ("yyyyy", [])
 }
-
-pub const leavings: List<Text> = [
-  "left",
-  "left the chamber",
-  "walked out",
-  "walked out in protest",
-  "left the meeting at 10:20",
-  "left before the vote",
-]
-
-pub const followings: List<Text> = [
-  ", followed by", " followed by", ", followed shortly by", " with", " together with",
-  ", along with", ", accompanied by", ", as did", ", and so did",
-]
 
 test "all who are said to leave together are absent, and the rest vote" (
   follows: [Bool; 5],
@@ -74,18 +61,6 @@ test "a member who is named after a departure is absent, or else it's flagged" (
   (ballots, flags) = answers_on_fares("{departure} {unanimous}")
   expect (ballots, flags) == ("yyy--", []) or (not ballots.has('y') and flags == held_back)
 }
-
-pub const groups: List<Text> = [
-  "the opposition",
-  "the opposition caucus",
-  "the ruling party",
-  "the Green Party",
-  "the KMT caucus",
-  "the Harbor Alliance",
-  "Hill Towns",
-  "most of the opposition",
-  "both opposition parties",
-]
 
 const group_departures: List<Text> = [
   "At noon GROUP LEFT.",

@@ -1,7 +1,7 @@
 // A description or a reason in a list of names drops nobody from it.
-import ./five { five, marked, marked_on_fares, pick, those, whole_meeting, write_names }
-
-const unanimous = "The motion passed unanimously."
+import ../testing/five { five, marked_on_fares, whole_meeting }
+import ../testing/shorthand { marked }
+import ../testing/wordings { pick, those, unanimous, write_names }
 
 test "a list goes on past a description or a reason" {
   (business, ballots) = each(

@@ -1,7 +1,9 @@
 // Clerks use "dissenting" for either side of a question that failed.
 import ../counting/evidence { Counts }
+import ../testing/five { answers_on_fares, five, meeting_on_fares }
+import ../testing/shorthand { answers }
+import ../testing/wordings { those, write_names }
 import ../text/phrases { Phrasebook }
-import ./five { answers, answers_on_fares, five, meeting_on_fares, those, write_names }
 import ./meeting { reconstruct }
 
 test "a dissent from a failed question records no vote" {

@@ -1,4 +1,5 @@
-import ./five { answers_on_fares, those, write_names }
+import ../testing/five { answers_on_fares }
+import ../testing/wordings { those, write_names }
 
 const short_roll = "Present: Lin, Chen, Huang"
 

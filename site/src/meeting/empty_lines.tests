@@ -1,5 +1,6 @@
 // A label with nobody after it doesn't part a vote from the lines under it.
-import ./five { graded_on_fares, pick }
+import ../testing/five { graded_on_fares }
+import ../testing/wordings { pick }
 import ./flags { Severity }
 
 test "an absence under an empty line counts for the vote" {

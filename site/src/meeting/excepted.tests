@@ -1,7 +1,9 @@
 // A member whom a sentence excepts is never given what it says of the rest.
 import ../counting/evidence { Counts }
+import ../testing/five { answers_on_fares, five, whole_meeting }
+import ../testing/shorthand { answers }
+import ../testing/wordings { Position, pick, those, write_exception, write_names }
 import ../text/phrases { Phrasebook }
-import ./five { answers, answers_on_fares, five, pick, those, whole_meeting, write_names }
 import ./meeting { Meeting, reconstruct }
 
 fn opened_with(opening: Str, business: Str) -> Meeting {
@@ -41,28 +43,6 @@ test "an exception to a vote is unclear" {
     "All members voted in favor, with one exception.",
   )
   expect answers_on_fares("The motion passed 4-1. {sentence}") == ("?????", [(:unclear_voters, 4)])
-}
-
-// These can stand anywhere in a sentence, and the last few only after those they except from.
-const free_words: List<Text> = [
-  "except", "except for", "excepting", "with the exception of", "with the sole exception of",
-  "apart from", "aside from", "other than", "excluding", "save for", "not counting",
-]
-
-const all_words = free_words + ["but", "but not", "save", "besides"]
-
-pub type Position = opening | middle | closing | closing_after_comma
-
-pub fn write_exception(whole: Str, names: Str, deed: Str, position: Position, words: u8) -> Text {
-  match position {
-    :opening => {
-      opener = pick(free_words, words)
-      "{opener[..1].upper_ascii()}{opener[1..]} {names}, {whole.lower_ascii()} {deed}."
-    }
-    :middle => "{whole} {pick(all_words, words)} {names} {deed}."
-    :closing => "{whole} {deed} {pick(all_words, words)} {names}."
-    :closing_after_comma => "{whole} {deed}, {pick(all_words, words)} {names}."
-  }
 }
 
 test "whoever is excepted from those present is absent, and the rest vote" (

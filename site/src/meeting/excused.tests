@@ -1,7 +1,7 @@
 // An absence for one vote says nothing of the votes after it.
-import ./five { graded_on_fares }
+import ../testing/five { graded_on_fares }
+import ../testing/wordings { unanimous }
 
-const unanimous = "The motion passed unanimously."
 const first_motion = "Councilor Wu was absent for this vote. {unanimous}\nMotion 2: Parks"
 
 test "a member who is absent for one vote is unknown in the next" {

@@ -1,12 +1,13 @@
 // Each vote is shown on the question that it was about.
-import ./five { marked_on_fares, meeting_on_fares, pick, whole_meeting }
+import ../testing/five { marked_on_fares, meeting_on_fares, whole_meeting }
+import ../testing/shorthand { letters }
+import ../testing/wordings { pick }
 import ./meeting { Meeting }
-import ./shorthand { letters }
 
 const vote = "The motion passed 4-1, with Wu opposed."
 
 // Each vote's question, with its result and its letters.
-fn questions(meeting: Meeting) -> List<Text> {
+fn votes_in_full(meeting: Meeting) -> List<Text> {
   ballots = letters(meeting)
   meeting.votes.map(taken => {
     question = meeting.agenda.questions[taken.record.question]
@@ -30,7 +31,7 @@ test "a vote is on the motion that has the floor" {
       "Motion 1 (Bus fares)",
     ),
   )
-  expect questions(meeting_on_fares("{business} {vote}")) == ["{question} passed yyyyN"]
+  expect votes_in_full(meeting_on_fares("{business} {vote}")) == ["{question} passed yyyyN"]
 }
 
 test "“Proposal 1” isn't the earlier “Item 1”" {
@@ -41,7 +42,7 @@ test "“Proposal 1” isn't the earlier “Item 1”" {
     Proposal 1: Bus fares
     {vote}
     """
-  expect questions(whole_meeting(minutes)) == ["Motion 1 (Bus fares) passed yyyyN"]
+  expect votes_in_full(whole_meeting(minutes)) == ["Motion 1 (Bus fares) passed yyyyN"]
 }
 
 test "a roll call or a withdrawal is a procedural question" {
@@ -49,7 +50,7 @@ test "a roll call or a withdrawal is a procedural question" {
     "Councilor Wu moved that the vote be taken by roll call. The motion failed 1-4, with Wu in favor.",
     "The request to withdraw the motion was rejected 1-4, with Wu in favor.",
   )
-  expect questions(meeting_on_fares("{business} Motion 1 passed unanimously."))
+  expect votes_in_full(meeting_on_fares("{business} Motion 1 passed unanimously."))
     == ["Procedural motion failed nnnnY", "Motion 1 (Bus fares) passed yyyyy"]
 }
 
@@ -157,14 +158,14 @@ test "words that only look like these leave the floor as it was" {
     "Councilor Lin moved to publish each roll call online.",
     "Motion 2: Roads\nThe council took up Motion 1. Councilor Lin moved to cut the fare.",
   )
-  found = questions(meeting_on_fares("{business} {vote}"))
+  found = votes_in_full(meeting_on_fares("{business} {vote}"))
   expect (business, found) == (business, ["Motion 1 (Bus fares) passed yyyyN"])
 }
 
 test "a number means the question with the same noun, if there is one" {
   (result, title) = each(("Item 1", "Report"), ("Proposal 1", "Fares"), ("Motion 2", "Roads"))
   minutes = "Item 1: Report\nProposal 1: Fares\nItem 2: Roads\n{result} passed."
-  expect questions(whole_meeting(minutes)) is [only] and only.contains(title)
+  expect votes_in_full(whole_meeting(minutes)) is [only] and only.contains(title)
 }
 
 expect marked_on_fares("The motion was tabled and Wu stormed out. Motion 2 passed unanimously.").0
@@ -173,6 +174,6 @@ expect marked_on_fares("The motion was tabled and Wu stormed out. Motion 2 passe
 test "a vote that's taken by roll call is still the motion's" {
   business =
     each("At Wu's request for a roll call, it", "The Speaker put the motion to a roll call, and it")
-  expect questions(meeting_on_fares("{business} passed 4-1, with Wu opposed."))
+  expect votes_in_full(meeting_on_fares("{business} passed 4-1, with Wu opposed."))
     == ["Motion 1 (Bus fares) passed yyyyN"]
 }

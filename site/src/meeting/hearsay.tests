@@ -1,5 +1,5 @@
 // What follows "said" or "moved that" is no record, but it may show that a deduction is unsafe.
-import ./five { answers_on_fares }
+import ../testing/five { answers_on_fares }
 
 test "a member who is said to have stood aside isn't given a Yes" {
   business = each(

@@ -1,4 +1,5 @@
-import ./five { answers_on_fares, five, pick }
+import ../testing/five { answers_on_fares, five }
+import ../testing/wordings { pick }
 
 test "an absence that's unsure holds back the vote that it's written with" {
   (business, sentence) = each(

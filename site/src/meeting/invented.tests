@@ -1,7 +1,7 @@
 // Invents meetings whose true votes are known, writes their minutes, and reads them back.
 import ../counting/evidence { Choice }
-import ../reading/council { small_roster }
 import ../report/rows { rows_of }
+import ../testing/small_council { small_roster }
 import ../text/cues { Cue, usual_phrases }
 import ../text/phrases { Phrasebook }
 import ../text/roster { parse_roster }

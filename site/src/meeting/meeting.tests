@@ -1,34 +1,34 @@
-import ../reading/council { small_roster }
+import ../testing/shorthand { letters }
+import ../testing/small_council { small_roster }
 import ../text/roster { parse_roster }
 import ./flags { Problem }
-import ./shorthand { letters }
 
 // The members are Lin, Wu, Chen Li-fen, Chen Kuan-yu and Kao.
 fn meeting_of(business: Str) -> Meeting {
   reconstruct("All members were present.\n{business}", parse_roster(small_roster).members)
 }
 
-fn ballots(business: Str) -> List<Text> { letters(meeting_of(business)) }
+fn votes_of(business: Str) -> List<Text> { letters(meeting_of(business)) }
 fn problems(business: Str) -> List<Problem> { meeting_of(business).flags.map(flag => flag.problem) }
 
-expect ballots("The motion passed three to two, with Lin and Wu opposed.") == ["NNyyy"]
-expect ballots("The motion passed three to one, with Lin opposed.") == ["N????"]
-expect ballots("The motion passed without objection.") == ["?????"]
-expect ballots("The motion was rejected unanimously, with Wu abstaining.") == ["nAnnn"]
-expect ballots("Ayes: Lin, Wu. The vote was 2 to 3. The motion failed.") == ["YYnnn"]
+expect votes_of("The motion passed three to two, with Lin and Wu opposed.") == ["NNyyy"]
+expect votes_of("The motion passed three to one, with Lin opposed.") == ["N????"]
+expect votes_of("The motion passed without objection.") == ["?????"]
+expect votes_of("The motion was rejected unanimously, with Wu abstaining.") == ["nAnnn"]
+expect votes_of("Ayes: Lin, Wu. The vote was 2 to 3. The motion failed.") == ["YYnnn"]
 
-expect ballots("It passed 4-1. Wu opposed the motion. The Speaker declared it adopted.")
+expect votes_of("It passed 4-1. Wu opposed the motion. The Speaker declared it adopted.")
   == ["yNyyy"]
 
-expect ballots("Motion 1: Fares. Wu opposed the motion. It passed 4-1.") == ["?????"]
+expect votes_of("Motion 1: Fares. Wu opposed the motion. It passed 4-1.") == ["?????"]
 
-expect ballots("Wu left. Motion 1 passed 4-0. Wu returned. Motion 2 passed 5-0.")
+expect votes_of("Wu left. Motion 1 passed 4-0. Wu returned. Motion 2 passed 5-0.")
   == ["y-yyy", "yyyyy"]
 
-expect ballots("Neither Lin nor Wu was present. It passed unanimously.") == ["--yyy"]
-expect ballots("The council voted 4-1 to approve it, with Wu dissenting.") == ["yNyyy"]
-expect ballots("Motion 1: The fare plan passed 4-1, with Wu opposed.") == ["yNyyy"]
-expect ballots("The meeting adjourned. The motion passed unanimously.") == ["?????"]
+expect votes_of("Neither Lin nor Wu was present. It passed unanimously.") == ["--yyy"]
+expect votes_of("The council voted 4-1 to approve it, with Wu dissenting.") == ["yNyyy"]
+expect votes_of("Motion 1: The fare plan passed 4-1, with Wu opposed.") == ["yNyyy"]
+expect votes_of("The meeting adjourned. The motion passed unanimously.") == ["?????"]
 
 test "an absence counts for the vote wherever it's written" {
   business = each(
@@ -41,7 +41,7 @@ test "an absence counts for the vote wherever it's written" {
     "The motion passed unanimously. Wu left before the vote.",
     "Wu said it was a farce and walked out. The motion passed unanimously.",
   )
-  expect ballots(business) == ["y-yyy"] and problems(business) == []
+  expect votes_of(business) == ["y-yyy"] and problems(business) == []
 }
 
 test "nothing is deduced while it's unclear who was there" {
@@ -58,12 +58,12 @@ test "nothing is deduced while it's unclear who was there" {
     ("It passed unanimously, with one member absent.", Problem.headcount(:absent, 1, 0)),
     ("It passed unanimously. Four members were present.", Problem.headcount(:present, 4, 5)),
   )
-  expect ballots(business) == ["?????"] and problems(business) == [problem]
+  expect votes_of(business) == ["?????"] and problems(business) == [problem]
 }
 
 test "a member who has left gets no vote, even by name" {
   business = "Wu left the chamber. The motion passed 4-1, with Wu opposed."
-  expect ballots(business) == ["?????"]
+  expect votes_of(business) == ["?????"]
     and problems(business) == [:conflict(:named_while_absent(1))]
 }
 
@@ -73,7 +73,7 @@ test "a silent chair can break a tie, and votes once someone else presides" {
     Motion 2 passed 3-2, with Lin and Wu opposed and Kao voting in favor.
     Lin took the chair. Motion 3 passed 5-0.
     """
-  expect ballots(business) == ["yyyyX", "NNyyY", "yyyyy"]
+  expect votes_of(business) == ["yyyyX", "NNyyY", "yyyyy"]
 }
 
 test "names go to the amendment or the motion that they're written with" {
@@ -141,12 +141,12 @@ test "a vote on putting a motion off is no vote on the motion" {
 }
 
 test "a contraction keeps its “not”" {
-  expect ballots("Wu wasn't present. It passed unanimously.") == ["y-yyy"]
-  expect ballots("Wu didn’t vote. It passed unanimously.") == ["yXyyy"]
+  expect votes_of("Wu wasn't present. It passed unanimously.") == ["y-yyy"]
+  expect votes_of("Wu didn’t vote. It passed unanimously.") == ["yXyyy"]
   expect meeting_of("The motion wasn't adopted.").votes[0].record.outcome == :failed
 }
 
-expect ballots("It passed 3-2. Lin voted No. Wu voted No. Kao left.") == ["NNyyy"]
+expect votes_of("It passed 3-2. Lin voted No. Wu voted No. Kao left.") == ["NNyyy"]
 
 test "a vote reads the same with a capital as without" {
   word = each("Yes", "No", "Aye", "Nay")
@@ -159,4 +159,4 @@ test "a vote reads the same with a capital as without" {
   expect meeting.votes[0].ballot(1) == :recorded(if word is "Yes" | "Aye" { :yes } else { :no })
 }
 
-expect ballots("{each("Mr.", "Dr.")} Wu left. It passed unanimously.") == ["y-yyy"]
+expect votes_of("{each("Mr.", "Dr.")} Wu left. It passed unanimously.") == ["y-yyy"]

@@ -1,5 +1,7 @@
 // A list of names gives the same votes and flags, whether it's on one line or several.
-import ./five { answers, five, meeting_on_fares, pick, those, whole_meeting, write_names }
+import ../testing/five { five, meeting_on_fares, whole_meeting }
+import ../testing/shorthand { answers }
+import ../testing/wordings { Layout, pick, those, write_list, write_names }
 import ./meeting { Meeting }
 
 fn cites_name(meeting: Meeting, member: Int) -> Bool {
@@ -35,45 +37,6 @@ test "a list ends at the first line that holds anything but names" {
 }
 
 type Standing = yes | no | abstain | absent
-pub type Bullet = bare | dash | dot | number | bracket | letter
-
-pub data Layout {
-  bullet: Bullet,
-  has_titles: Bool,
-  starts_beside_label: Bool,
-  is_double_spaced: Bool,
-  ending: u8,
-}
-
-fn write_bullet(bullet: Bullet, place: Int) -> Text {
-  match bullet {
-    :bare => ""
-    :dash => "- "
-    :dot => "  •\t"
-    :number => "{place + 1}. "
-    :bracket => "({place + 1}) "
-    :letter => "{"abcdef"[place..=place]}) "
-  }
-}
-
-pub fn write_list(label: Str, names: [Text], layout: Layout, is_one_line: Bool) -> Text {
-  if names.is_empty() { return "" }
-  if is_one_line { return "{label} {names.join(", ")}\n" }
-
-  var text = "{label}"
-  for place, name in names {
-    if place == 0 and layout.starts_beside_label {
-      text.add(" {name}")
-      continue
-    }
-
-    text.add(if layout.is_double_spaced { "\n\n" } else { "\n" })
-    text.add(write_bullet(layout.bullet, place) + name)
-    if place + 1 < names.size { text.add(pick(["", "", ",", ";"], layout.ending)) }
-  }
-
-  "{text}\n"
-}
 
 // `stranger` is where a name that isn't on the roster is listed, and `miscount` spoils the tally.
 data Roll { standings: [Standing; 5], stranger: Standing?, miscount: Bool, afterword: u8 }

@@ -1,6 +1,7 @@
 // A vote that has no name to it still has to be somebody's.
 import ../counting/evidence { Choice }
-import ./five { answers_on_fares, those, write_names }
+import ../testing/five { answers_on_fares }
+import ../testing/wordings { those, write_names }
 
 test "nobody gets a Yes from a tally that has no room for the Speaker's No" {
   expect answers_on_fares("It passed 5-0. The Speaker voted against.")

@@ -1,5 +1,6 @@
 // What was so on another day, or for only a part of the meeting, isn't so of this vote.
-import ./five { answers, answers_on_fares, whole_meeting }
+import ../testing/five { answers_on_fares, whole_meeting }
+import ../testing/shorthand { answers }
 
 fn after_roll(roll: Str) -> Text {
   answers(whole_meeting("{roll}\nMotion 1: Bus fares\nIt passed unanimously.")).0

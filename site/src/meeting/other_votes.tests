@@ -1,25 +1,25 @@
 // A sentence isn't always about the vote that it stands beside.
-import ./five { answers_on_fares }
+import ../testing/five { answers_on_fares }
 
-const unanimous = "It passed unanimously."
+const it_passed = "It passed unanimously."
 
 test "an abstention under the next heading isn't put on the last vote" {
-  business = "{unanimous}\nItem 2\nWu abstained.\n{unanimous}"
+  business = "{it_passed}\nItem 2\nWu abstained.\n{it_passed}"
   expect answers_on_fares(business) == ("yyyyy yyyyA", [])
 }
 
 test "nor is a recusal under a heading that isn't known" {
-  business = "{unanimous}\n2. Parks budget\nWu recused himself.\n{unanimous}"
+  business = "{it_passed}\n2. Parks budget\nWu recused himself.\n{it_passed}"
   expect answers_on_fares(business) == ("????? ?????", [(:unclear_voters, 5)])
 }
 
 test "a name goes to the decided motion that it's given for" {
-  business = "{unanimous}\nMotion 2: Parks\n{unanimous} Wu abstained on Motion 1."
+  business = "{it_passed}\nMotion 2: Parks\n{it_passed} Wu abstained on Motion 1."
   expect answers_on_fares(business) == ("yyyyA yyyyy", [])
 }
 
 test "a recusal from several motions holds back each" {
-  business = "Wu recused himself from Motions 1 and 2. {unanimous} Motion 2 passed unanimously."
+  business = "Wu recused himself from Motions 1 and 2. {it_passed} Motion 2 passed unanimously."
   expect not answers_on_fares(business).0.has('y')
 }
 
@@ -49,11 +49,11 @@ test "wherever it's written, standing aside is neither lost nor put on another v
   if after.contains("Motion 2") and not is_numbered { return }
 
   business = """
-    {unanimous} {before}
+    {it_passed} {before}
     {heading}
-    {inside} {moved} {unanimous}
+    {inside} {moved} {it_passed}
     Motion 3: Roads
-    {unanimous} {after}
+    {it_passed} {after}
     """
   (ballots, flags) = answers_on_fares(business)
   wu = ballots.words().list().map(letters => letters[4])

@@ -1,12 +1,8 @@
 // Adopting the agenda or the minutes is no vote on the motion on the floor.
-import ./five { answers, five, meeting_on_fares, whole_meeting }
-import ./meeting { Meeting, reconstruct }
-
-const council_vote = "The motion passed 3-2, with Councilors Tsai and Wu opposed."
-
-fn questions(meeting: Meeting) -> List<Text> {
-  meeting.votes.map(vote => meeting.agenda.full_name(vote.record.question))
-}
+import ../testing/five { ballots_on_fares, five, meeting_on_fares, whole_meeting }
+import ../testing/shorthand { answers, questions }
+import ../testing/wordings { council_vote }
+import ./meeting { reconstruct }
 
 test "the agenda is a question of its own" {
   meeting = meeting_on_fares("The agenda was adopted unanimously. {council_vote}")
@@ -86,10 +82,8 @@ test "a result that only mentions them is the motion's" {
   expect (business, answers(meeting), questions(meeting)) == (business, ("yyyyy", []), ["Motion 1"])
 }
 
-fn ballots(business: Str) -> Text { answers(meeting_on_fares(business)).0 }
-
 // Names stay with their own vote, and none is overruled.
-test ballots {
+test ballots_on_fares {
   "The agenda was adopted 4-1. Wu voted against. It passed 5-0."             => "yyyyN yyyyy"
   "Lin moved to adopt the agenda. It passed 4-1. Wu opposed the motion."     => "yyyyN"
   "Wu recused himself. The agenda was adopted 5-0. It passed 4-0."           => "yyyyy yyyyX"

@@ -1,7 +1,9 @@
 // A party's vote comes to the same as its members' names, typed out by hand.
 import ../report/wording { explain_ballot }
+import ../testing/five { five }
+import ../testing/shorthand { graded }
+import ../testing/wordings { pick, those, write_names }
 import ../text/roster { Member }
-import ./five { five, graded, pick, those, write_names }
 import ./meeting { reconstruct }
 
 table Side | verb: Str        | state: Str   | label: Str {

@@ -1,10 +1,9 @@
 // A party's vote is its members' vote.
-import ../correcting/desk { marks, with_meanings }
 import ../report/rows { rows_of }
 import ../report/wording { explain_ballot }
-import ./five {
-  answers, answers_on_fares, marked, marked_on_fares, meeting_on_fares, whole_meeting,
-}
+import ../testing/desk { marks, with_meanings }
+import ../testing/five { answers_on_fares, marked_on_fares, meeting_on_fares, whole_meeting }
+import ../testing/shorthand { answers, marked }
 
 test "a party's members have its vote, and the rest are deduced" {
   (business, sentence) = each(

@@ -1,7 +1,7 @@
 // A party's vote doesn't go to a member whom the minutes give a reason of their own to be away.
-import ./five {
-  answers, answers_on_fares, five, marked, meeting_on_fares, whole_meeting, write_names,
-}
+import ../testing/five { answers_on_fares, five, meeting_on_fares, whole_meeting }
+import ../testing/shorthand { answers, marked }
+import ../testing/wordings { write_names }
 
 const vote = "The motion passed 3-1, with Hill Towns opposed."
 
@@ -49,7 +49,7 @@ const ways_to_be_away: List<Text> = [
   "Four members were present. @\nMotion 2: Parks\nThe Mayor spoke. WHO entered the chamber.",
 ]
 
-const wordings: List<Text> = [
+const party_votes: List<Text> = [
   "Motion 1 passed 3-1, with Hill Towns opposed.",
   "The Hill Towns caucus voted against. The motion passed 3-1.",
   "Motion 1 passed 3-1.\nNoes: Hill Towns\n",
@@ -65,7 +65,7 @@ fn write_minutes(pattern: Str, member: Int, party_vote: Str) -> Text {
 
 test "however a member was away, only the other has the vote, and a true tally is no contradiction" {
   (member, ballots) = each((3, "????N"), (4, "???N?"))
-  minutes = write_minutes(each(ways_to_be_away), member, each(wordings))
+  minutes = write_minutes(each(ways_to_be_away), member, each(party_votes))
   meeting = whole_meeting(minutes)
   expect (minutes, answers(meeting).0, meeting.votes[0].is_contradicted())
     == (minutes, ballots, false)
@@ -75,7 +75,7 @@ test "however a member was away, only the other has the vote, and a true tally i
 }
 
 test "nor is a tally that has the whole party" {
-  party_vote = each(wordings).replace("3-1", "3-2")
+  party_vote = each(party_votes).replace("3-1", "3-2")
   minutes = write_minutes(each(ways_to_be_away), 4, party_vote)
   expect (minutes, whole_meeting(minutes).votes[0].is_contradicted()) == (minutes, false)
 }
@@ -92,7 +92,7 @@ test "a member who has been seen since has the vote" {
     "@\nThe meeting was adjourned. The next one opened. WHO arrived.",
     "Present: NAMES\nThe meeting was adjourned. @",
   )
-  minutes = write_minutes(pattern, 4, each(wordings).replace("3-1", "3-2"))
+  minutes = write_minutes(pattern, 4, each(party_votes).replace("3-1", "3-2"))
   expect (minutes, answers(whole_meeting(minutes)).0.ends_with("yyyNN")) == (minutes, true)
 }
 

@@ -1,5 +1,5 @@
 // A result or a tally that's plainly written isn't lost.
-import ./five { answers_on_fares }
+import ../testing/five { answers_on_fares, ballots_on_fares }
 
 const opposed = "with Councilors Tsai and Wu opposed"
 
@@ -133,10 +133,8 @@ test "and so is the rest of what the chair says" {
   expect (words, answers_on_fares("The Speaker {words}.")) == (words, ("", [(:no_result, 2)]))
 }
 
-fn ballots(business: Str) -> Text { answers_on_fares(business).0 }
-
 // A result that the chair repeats is no second vote.
-test ballots {
+test ballots_on_fares {
   "It passed. The Speaker said that the motion passed 5-0."                       => "yyyyy"
   "It passed 5-0. Time passed. The Speaker noted that the motion had passed 5-0." => "yyyyy"
   "It passed 5-0.\nMotion 2: Parks\nThe Speaker noted that Motion 1 had passed. It failed 0-5." => "yyyyy nnnnn"

@@ -1,8 +1,7 @@
 // A member who says that they will stand aside gets no vote against their word.
-import ./five { answers_on_fares, graded_on_fares }
+import ../testing/five { answers_on_fares, graded_on_fares }
+import ../testing/wordings { unanimous }
 import ./flags { Severity }
-
-const unanimous = "The motion passed unanimously."
 
 test "a member who says that they will stand aside isn't given a Yes" {
   promise = each(

@@ -1,8 +1,8 @@
 // What a member says in debate is no record of a vote or a result.
 import ../reading/statements { Outcome }
-import ./five { answers_on_fares, marked_on_fares, meeting_on_fares }
+import ../testing/five { answers_on_fares, marked_on_fares, meeting_on_fares }
+import ../testing/shorthand { letter }
 import ./flags { Severity }
-import ./shorthand { letter }
 
 // Each vote's letters and its result.
 fn votes_in(business: Str) -> List<(Text, Outcome?)> {

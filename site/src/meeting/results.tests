@@ -1,6 +1,6 @@
 // "Passed", "agreed to" and "unanimously" don't always say how the council decided the motion.
 import ../reading/statements { Outcome }
-import ./five { answers_on_fares, meeting_on_fares }
+import ../testing/five { answers_on_fares, meeting_on_fares }
 
 test "a motion that falls short of unanimity isn't rejected by everyone" {
   business =

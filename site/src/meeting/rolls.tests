@@ -1,7 +1,7 @@
 // "All members were present" and "all other members were present" are roll calls.
-import ./five { graded, graded_on_fares, whole_meeting }
-
-const unanimous = "The motion passed unanimously."
+import ../testing/five { graded_on_fares, whole_meeting }
+import ../testing/shorthand { graded }
+import ../testing/wordings { unanimous }
 
 test "the other members are placed, and a later roll call ends a walkout" {
   minutes = """

@@ -1,6 +1,7 @@
 // "Three votes against two" gives both sides.
 import ../report/wording { tally_text }
-import ./five { answers, meeting_on_fares }
+import ../testing/five { meeting_on_fares }
+import ../testing/shorthand { answers }
 import ./flags { Problem }
 
 fn counted(business: Str) -> (Text, Text, List<Problem>) {

@@ -1,6 +1,7 @@
 // A signature under a list is no part of it.
-import ./five { marked, marked_on_fares, whole_meeting }
-import ./name_lists { Layout, write_list }
+import ../testing/five { marked_on_fares, whole_meeting }
+import ../testing/shorthand { marked }
+import ../testing/wordings { Layout, write_list }
 
 test "the Speaker's signature doesn't vote" {
   noes = each("Noes: Tsai, Wu", "Noes:\nTsai\nWu")

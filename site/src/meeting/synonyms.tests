@@ -1,23 +1,22 @@
 // Some words mean just what a phrase does, whichever phrases a volunteer has saved.
+import ../testing/five { answers_on_fares, ballots_on_fares, five, graded_on_fares }
+import ../testing/shorthand { answers }
+import ../testing/wordings { groups, unanimous }
 import ../text/cues { Cue }
 import ../text/phrases { Phrasebook }
-import ./departures { groups }
-import ./five { answers, answers_on_fares, five, graded_on_fares }
 import ./meeting { reconstruct }
-
-const unanimous = "The motion passed unanimously"
 
 test "an absence, a blank ballot or a boycott holds back a unanimous vote" {
   business = each(
-    "{unanimous}, with one absence.",
-    "{unanimous}, with a blank ballot.",
-    "The opposition boycotted the vote. {unanimous}.",
+    "The motion passed unanimously, with one absence.",
+    "The motion passed unanimously, with a blank ballot.",
+    "The opposition boycotted the vote. {unanimous}",
   )
   (ballots, flags) = graded_on_fares(business)
   expect (business, ballots, flags.size) == (business, "?????", 1)
 }
 
-expect answers_on_fares("Chief Whip Wu left the chamber. {unanimous}.") == ("yyyy-", [])
+expect answers_on_fares("Chief Whip Wu left the chamber. {unanimous}") == ("yyyy-", [])
 
 // Has the same answers with the words as with the plain ones, wherever they stand for `@`.
 fn expect_alike(pattern: Str, words: Str, plain: Str) {
@@ -68,9 +67,7 @@ test "a chief whip is a member" {
   expect_alike(pattern, "{title} {name}", "Councilor {name}")
 }
 
-fn ballots(business: Str) -> Text { answers_on_fares(business).0 }
-
-test ballots {
+test ballots_on_fares {
   "It passed unanimously. The opposition boycotted the vote."                => "?????"
   "It passed unanimously, despite the opposition's boycott."                 => "?????"
   "It passed unanimously. The opposition boycotted the rest of the meeting." => "yyyyy"
@@ -91,7 +88,7 @@ test "they're known to a volunteer who has changed the lists, and who may teach 
     phrasebook.teach(cue, "odd {cue.name}")
   }
 
-  minutes = "All members were present. Chief Whip Wu left. {unanimous}. Lin cast a blank ballot."
+  minutes = "All members were present. Chief Whip Wu left. {unanimous} Lin cast a blank ballot."
   expect answers(reconstruct(minutes, five, phrasebook)) == ("Xyyy-", [])
   phrasebook.teach(:abstain, "blank ballot")
   expect answers(reconstruct(minutes, five, phrasebook)) == ("Ayyy-", [])
@@ -100,6 +97,6 @@ test "they're known to a volunteer who has changed the lists, and who may teach 
 test "a boycott that a volunteer has taught is that of whoever is named" {
   var phrasebook = Phrasebook()
   phrasebook.teach(:left, "boycotted the vote")
-  minutes = "All members were present. Wu boycotted the vote. {unanimous}."
+  minutes = "All members were present. Wu boycotted the vote. {unanimous}"
   expect answers(reconstruct(minutes, five, phrasebook)) == ("yyyy-", [])
 }

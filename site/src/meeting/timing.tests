@@ -1,5 +1,5 @@
 // A vote is taken at its tally or its result, whatever was said of it earlier.
-import ./five { answers_on_fares }
+import ../testing/five { answers_on_fares }
 
 test "a member who left before the count gets no vote" {
   business = "There was no objection to a roll call vote. Wu left. It passed 4-1, with Lin opposed."

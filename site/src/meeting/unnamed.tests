@@ -1,6 +1,6 @@
 // A departure or an abstention counts even if the minutes don't say whose it was.
-import ./departures { groups }
-import ./five { answers_on_fares }
+import ../testing/five { answers_on_fares }
+import ../testing/wordings { groups }
 
 test "an abstention with no name holds back a unanimous vote" {
   business = each(

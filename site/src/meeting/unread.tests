@@ -1,12 +1,12 @@
 // A sentence that names a member, and gave the reader nothing, may have taken them out of the room.
-import ../reading/council { small_roster }
 import ../report/rows { rows_of }
+import ../testing/five { graded_on_fares, meeting_on_fares }
+import ../testing/shorthand { graded }
+import ../testing/small_council { small_roster }
+import ../testing/wordings { unanimous }
 import ../text/roster { parse_roster }
-import ./five { graded, graded_on_fares, meeting_on_fares }
 import ./flags { Severity }
 import ./meeting { reconstruct }
-
-const unanimous = "The motion passed unanimously."
 
 fn three_motions(opening: Str) -> Text {
   """

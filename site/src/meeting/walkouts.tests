@@ -1,10 +1,8 @@
 // A sentence that names a party, and gave the reader nothing, may have taken it out of the room.
-import ../correcting/desk { with_meanings }
-import ../reading/party_roles { parts }
-import ./debate { debate }
-import ./five { answers, marked, marked_on_fares, meeting_on_fares }
-
-const unanimous = "The motion passed unanimously."
+import ../testing/desk { with_meanings }
+import ../testing/five { marked_on_fares, meeting_on_fares }
+import ../testing/shorthand { answers, marked }
+import ../testing/wordings { debate, party_parts, unanimous }
 
 test "“unanimously” gives no vote to a caucus that may have walked out" {
   sentence = each(
@@ -63,7 +61,7 @@ test "a party is underlined and doubted on the same terms as its members" {
 }
 
 test "any part of a party leaves all of it in doubt" {
-  part = each(parts)
+  part = each(party_parts)
   business = "{each("Then {part}", part[..1].upper_ascii() + part[1..])} slipped away. {unanimous}"
   (ballots, _, underlined) = marked_on_fares(business)
   expect (business, ballots.ends_with("??"), underlined) == (business, true, [3])

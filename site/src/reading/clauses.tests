@@ -1,4 +1,4 @@
-import ./council { small_lexicon }
+import ../testing/small_council { small_lexicon }
 import ./marking { mark_pieces }
 
 fn clause_of(text: Str) -> Clause { Clause { pieces: mark_pieces(text, small_lexicon()) } }

@@ -1,4 +1,4 @@
-import ./council { small_lexicon }
+import ../testing/small_council { small_lexicon }
 
 fn kinds(text: Str) -> List<Kind> { mark_pieces(text, small_lexicon()).map(piece => piece.kind) }
 

@@ -1,17 +1,8 @@
+import ../testing/wordings { many_parties, party_descriptions, party_parts }
 import ../text/phrases { Phrasebook }
 import ../text/roster { parse_roster }
 import ./lexicon { Lexicon }
 import ./marking { mark_pieces }
-
-pub const many_parties = """
-  Lin Mei-hua | Harbor Alliance
-  Huang Chih-wei | Independent
-  Tsai Ya-ting | Hill Towns
-  Wu Tsung-han | Hill Towns
-  Ho An-an | Hill Towns Union
-  Su Wei | Left Alliance for One People's Island
-  Kao Shu-chen (Speaker)
-  """
 
 // Returns the words of each whole party.
 fn wholes(text: Str) -> List<Text> {
@@ -41,57 +32,8 @@ test "no other name is a party" {
   expect wholes("{name} abstained.") == [] and wholes("{other} abstained.") == []
 }
 
-pub const parts: List<Text> = [
-  "one Hill Towns member",
-  "two Hill Towns members",
-  "the two Hill Towns councilors",
-  "two the Hill Towns members",
-  "some Hill Towns members",
-  "most of Hill Towns",
-  "most of the Hill Towns caucus",
-  "half the Hill Towns caucus",
-  "members of the Hill Towns caucus",
-  "no Hill Towns members",
-  "not all the Hill Towns members",
-  "the other Hill Towns members",
-  "a Hill Towns bloc",
-  "some among the Hill Towns caucus",
-  "the Hill Towns caucus leader",
-  "Hill Towns' whip",
-  "the leader of the Hill Towns caucus",
-  "a councilor representing the Hill Towns caucus",
-  "the Hill Towns members who spoke",
-  "the Hill Towns caucus, except Wu,",
-  "the Hill Towns caucus other than Wu",
-  "Hill Towns (except Wu)",
-  "Hill Towns, save Wu,",
-  "Hill Towns, but not Wu,",
-  "the Hill Towns caucus, with one exception,",
-  "the Hill Towns caucus, in part,",
-  "the Hill Towns members, most of them,",
-  "Hill Towns (1)",
-  "Hill Towns (most)",
-  "some Harbor Alliance and Hill Towns members",
-  "the Harbor Alliance and Hill Towns leaders",
-  "members of the Harbor Alliance caucus and the Hill Towns caucus",
-]
-
-pub const described: List<Text> = [
-  "Hill Towns Councilor Wu",
-  "Councilor Wu (Hill Towns)",
-  "Wu, Hill Towns,",
-  "Wu of Hill Towns",
-  "Wu, of the Hill Towns caucus,",
-  "Wu - Hill Towns",
-  "Hill Towns' Wu",
-  "Hill Towns (Wu)",
-  "the Hill Towns members, Tsai and Wu,",
-  "Harbor Alliance and Hill Towns Councilors Lin and Wu",
-  "one member (Hill Towns)",
-]
-
 test "a part of a party, or a member's party, is no whole" {
-  who = each(parts + described)
+  who = each(party_parts + party_descriptions)
   text = each("Then {who} voted against.", "Then {who} protested and abstained.", "Noes: {who}")
   expect (text, wholes(text)) == (text, [])
 }

@@ -1,9 +1,9 @@
 import ../meeting/agenda { Proposal }
+import ../testing/small_council { small_lexicon }
+import ../testing/wordings { many_parties, party_descriptions, party_parts }
 import ../text/cues { Cue, usual_phrases }
 import ../text/phrases { Phrasebook }
 import ../text/roster { parse_roster }
-import ./party_roles { described, many_parties, parts }
-import ./council { small_lexicon }
 import ./subjects
 
 fn said(text: Str) -> List<Statement> {
@@ -48,8 +48,8 @@ const hill_towns: List<Text> = ["Hill Towns", "the Hill Towns caucus", "the Hill
 
 test "a sentence that gives no party a vote is read as if a party couldn't be a name" {
   text = each(
-    "It passed 4-1, with {each(parts + described)} opposed.",
-    "Noes: {each(parts + described)}",
+    "It passed 4-1, with {each(party_parts + party_descriptions)} opposed.",
+    "Noes: {each(party_parts + party_descriptions)}",
     "Then {each(hill_towns)} walked out.",
     "Then {each(hill_towns)} moved an amendment.",
     "Then {each(hill_towns)} spoke against it, and Lin left.",

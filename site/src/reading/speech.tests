@@ -1,4 +1,4 @@
-import ./council { small_lexicon }
+import ../testing/small_council { small_lexicon }
 import ./marking { mark_pieces }
 
 fn divided(text: Str, is_from_chair: Bool = false) -> DividedClause {

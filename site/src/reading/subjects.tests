@@ -1,4 +1,4 @@
-import ./council { small_lexicon }
+import ../testing/small_council { small_lexicon }
 import ./marking { mark_pieces }
 
 // Returns the subject of the last phrase in the text.

@@ -1,5 +1,5 @@
+import ../testing/small_council { small_lexicon }
 import ../text/sentences { Sentence }
-import ./council { small_lexicon }
 import ./reading { read_sentence }
 
 fn is_underlined(text: Str) -> Bool {

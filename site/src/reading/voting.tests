@@ -1,4 +1,4 @@
-import ./council { small_lexicon }
+import ../testing/small_council { small_lexicon }
 import ./marking { mark_pieces }
 import ./pieces { Score }
 import ./subjects { Subject }

@@ -1,6 +1,6 @@
-import ../correcting/desk { applause, exit_and_two_votes, reworded, silenced, with_meanings }
-import ../meeting/five { meeting_on_fares }
 import ../meeting/meeting { reconstruct }
+import ../testing/desk { applause, exit_and_two_votes, reworded, silenced, with_meanings }
+import ../testing/five { meeting_on_fares }
 import ../text/roster { parse_roster }
 
 fn exported(minutes: Str) -> List<Row> {

@@ -1,4 +1,4 @@
-import ../meeting/five { meeting_on_fares }
+import ../testing/five { meeting_on_fares }
 
 fn explained(business: Str, member: Int) -> Text {
   explain_ballot(meeting_on_fares(business).votes[0], member)

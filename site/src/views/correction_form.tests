@@ -1,38 +1,10 @@
 import test_tabs { BrowserTab, css, open_tab }
 
-import ../correcting/desk { applause, exit_and_two_votes }
+import ../testing/desk { applause, exit_and_two_votes }
+import ../testing/five { opening_on_fares }
+import ../testing/page { edit_minutes, open_meeting, plain_words, reword }
 
 with test_tabs
-
-pub const opening = "All members were present.\nMotion 1: Bus fares\n"
-
-// The business that's given begins at sentence 3.
-pub fn open_meeting(business: Str) -> BrowserTab {
-  tab = open_tab("/")
-  tab.click("Roster")
-  tab.type(
-    "Members, one to a line",
-    "Lin Mei-hua\nChen Kuan-yu\nHuang Chih-wei\nTsai Ya-ting\nWu Tsung-han",
-  )
-  edit_minutes(tab, "{opening}{business}")
-  tab
-}
-
-pub fn edit_minutes(tab: BrowserTab, minutes: Str) {
-  tab.click("Minutes")
-  tab.click("Edit")
-  tab.type("Text of the minutes", minutes)
-  tab.click("Done")
-}
-
-pub const plain_words = "One plain sentence to read in its place"
-
-pub fn reword(tab: BrowserTab, number: Int, words: Str) {
-  tab.click(css("#sentence-{number}"))
-  tab.type(plain_words, words)
-  tab.click("Save the correction")
-  tab.click("Close")
-}
 
 test "the dialog shows what a correction would do, and nothing changes until it's saved" {
   tab = open_meeting(exit_and_two_votes)
@@ -125,7 +97,7 @@ test "words that are being typed don't pass to another sentence when another tab
   tab = open_meeting(exit_and_two_votes)
   tab.click(css("#sentence-3"))
   tab.type(plain_words, "Wu left.")
-  edit_minutes(open_tab("/"), "Yuelan County Council\n{opening}{exit_and_two_votes}")
+  edit_minutes(open_tab("/"), "Yuelan County Council\n{opening_on_fares}{exit_and_two_votes}")
   expect tab.texts(css("dialog blockquote")) == ["Motion 1: Bus fares"]
   expect tab.value(plain_words) == ""
 }

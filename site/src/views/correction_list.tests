@@ -1,11 +1,12 @@
 import test_tabs { BrowserTab, css, open_tab }
 
-import ../correcting/desk { applause, exit_and_two_votes }
-import ./correction_form { edit_minutes, open_meeting, opening, plain_words, reword }
+import ../testing/desk { applause, exit_and_two_votes }
+import ../testing/five { opening_on_fares }
+import ../testing/page { edit_minutes, open_meeting, plain_words, reword }
 
 with test_tabs
 
-const minutes = "{opening}{exit_and_two_votes}"
+const minutes = "{opening_on_fares}{exit_and_two_votes}"
 const corrected: List<Text> = ["Yes, deduced (3)", "No, recorded (1)", "Absent (1)"]
 const uncorrected: List<Text> = ["No, recorded (1)", "Unknown (4)"]
 

@@ -1,9 +1,9 @@
 // A reader can tell the council's record from the volunteer's judgment, at every stage.
 import test_tabs { BrowserTab, css }
 
-import ../correcting/desk { applause, exit_and_two_votes }
-import ../meeting/five { five_roster }
-import ./correction_form { open_meeting, reword }
+import ../testing/desk { applause, exit_and_two_votes }
+import ../testing/five { five_roster }
+import ../testing/page { open_meeting, reword }
 
 with test_tabs
 

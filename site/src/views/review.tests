@@ -1,7 +1,7 @@
 import test_tabs { BrowserTab, css, open_tab }
 
-import ../meeting/five { five_roster }
-import ./correction_form { edit_minutes, opening }
+import ../testing/five { five_roster, opening_on_fares }
+import ../testing/page { edit_minutes }
 
 with test_tabs
 
@@ -16,7 +16,7 @@ fn open_walkout() -> BrowserTab {
   tab = open_tab("/")
   tab.click("Roster")
   tab.type("Members, one to a line", five_roster)
-  edit_minutes(tab, "{opening}{business}")
+  edit_minutes(tab, "{opening_on_fares}{business}")
   tab
 }
 

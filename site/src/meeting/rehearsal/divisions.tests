@@ -1,6 +1,6 @@
 // Takes a vote in an invented meeting, and writes it up.
 import ../../counting/evidence { Choice }
-import ../five { pick, those }
+import ../../testing/wordings { pick, those }
 import ./accounts { Account, Named }
 import ./scribe { MemberId, Scribe }
 

@@ -3,7 +3,7 @@ import csv
 import json
 
 import ../../report/rows { Row, rows_of, to_csv, to_json }
-import ../five { five, whole_meeting }
+import ../../testing/five { five, whole_meeting }
 import ./accounts { Account }
 import ./whole_meetings { Plan }
 

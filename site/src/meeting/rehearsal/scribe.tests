@@ -1,8 +1,8 @@
 // Writes the minutes of an invented meeting, and keeps track of who really is in the room.
-import ../departures { followings, groups, leavings }
-import ../excepted { Position, write_exception }
-import ../five { pick, those, write_names }
-import ../name_lists { Layout, write_list }
+import ../../testing/wordings {
+  Layout, Position, followings, groups, leavings, pick, those, write_exception, write_list,
+  write_names,
+}
 
 pub type MemberId = Int where 0 <= it < 5
 

@@ -1,8 +1,8 @@
 // Invents whole meetings, writes their minutes, and compares all that's read with what was meant.
 import ../../counting/evidence { Counts, Tally }
-import ../committee_votes { Drawn, write_committee_result }
-import ../five { whole_meeting }
-import ../shorthand { letters }
+import ../../testing/five { whole_meeting }
+import ../../testing/shorthand { letters }
+import ../../testing/wordings { CommitteeWords, write_committee_result }
 import ./accounts { Account }
 import ./divisions { Division }
 import ./scribe { Door, Habits, MemberId, Person, Roll, Scribe }
@@ -10,7 +10,7 @@ import ./scribe { Door, Habits, MemberId, Person, Roll, Scribe }
 // These may come at any point in the business.
 type Aside =
   | door(Door)
-  | committee(pattern: u8, Drawn)
+  | committee(pattern: u8, CommitteeWords)
   | walkout(leaves: [Bool; 5], group: u8)
   | roll_call
 

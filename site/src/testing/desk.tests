@@ -1,11 +1,11 @@
 // Corrects the minutes of the council of five.
-import ../meeting/five { meeting_on_fares }
+import ../correcting/rereading { reread }
 import ../meeting/meeting { Meeting }
 import ../meeting/record { LosingOrder }
-import ../meeting/shorthand { letter }
 import ../text/corrections { Correction, Meaning, anchor_of }
 import ../text/phrases { Phrasebook }
-import ./rereading { reread }
+import ./five { meeting_on_fares }
+import ./shorthand { letter }
 
 // Each entry has a sentence's number.
 pub fn with_meanings(

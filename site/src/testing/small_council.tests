@@ -1,7 +1,7 @@
-// A small council for the tests of reading. Its members are numbered from 0.
+// A council with no parties, in which two members share a family name. They're numbered from 0.
 import ../text/phrases { Phrasebook }
 import ../text/roster { parse_roster }
-import ./lexicon { Lexicon }
+import ../reading/lexicon { Lexicon }
 
 pub const small_roster =
   "Lin Mei-hua (林美華)\nWu Tsung-han\nChen Li-fen\nChen Kuan-yu\nKao Shu-chen"
