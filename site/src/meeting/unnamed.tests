@@ -1,6 +1,6 @@
-// A departure or an abstention counts even if the minutes don't say whose it was.
+// An abstention counts even if the minutes don't say whose it was.
 import ../testing/five { answers_on_fares }
-import ../testing/wordings { groups }
+import ../testing/wordings { crowds, groups }
 
 test "an abstention with no name holds back a unanimous vote" {
   business = each(
@@ -9,24 +9,6 @@ test "an abstention with no name holds back a unanimous vote" {
   )
   expect answers_on_fares(business) == ("?????", [(:unclear_voters, 3)])
 }
-
-test "so does a departure" {
-  departure = each("Two of them left.", "Two members left the building.", "All members left.")
-  expect answers_on_fares("{departure} It passed unanimously.")
-    == ("?????", [(:unclear_attendance, 3)])
-}
-
-const crowds: List<Text> = groups + [
-  "two",
-  "two of them",
-  "some",
-  "several",
-  "others",
-  "a few",
-  "some of the members",
-  "two members",
-  "all members",
-]
 
 test "whoever is said to have stood aside, not everyone gets a Yes" {
   deed = each("abstained", "did not vote", "voted against")
@@ -46,12 +28,6 @@ test "whoever is said to have stood aside, not everyone gets a Yes" {
   }
 }
 
-test "nor does everyone after an unnamed departure" {
-  deed = each("left", "walked out", "left the building", "were absent due to illness")
-  business = "At noon {each(crowds)} {deed}. It passed unanimously."
-  expect (business, answers_on_fares(business).0.has('y')) == (business, false)
-}
-
 test "words that deny an abstention, or that aren't about members, hold back nothing" {
   sequel = each(
     ", without abstentions.",
@@ -68,6 +44,3 @@ test "words that deny an abstention, or that aren't about members, hold back not
 // That's no abstention, but it's underlined, since it doesn't say what Wu did.
 expect answers_on_fares("It passed unanimously. Wu did not abstain.")
   == ("yyyy?", [(:unconfirmed(4), 4)])
-
-expect answers_on_fares("The members absent were Wu and Tsai. It passed unanimously.")
-  == ("yyy--", [])

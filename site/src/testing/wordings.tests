@@ -47,6 +47,19 @@ pub const groups: List<Text> = [
   "both opposition parties",
 ]
 
+// None of these is a member by name.
+pub const crowds: List<Text> = groups + [
+  "two",
+  "two of them",
+  "some",
+  "several",
+  "others",
+  "a few",
+  "some of the members",
+  "two members",
+  "all members",
+]
+
 pub const many_parties = """
   Lin Mei-hua | Harbor Alliance
   Huang Chih-wei | Independent

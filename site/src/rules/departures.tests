@@ -1,8 +1,10 @@
 // Nobody who walked out, or who may have, is given a vote.
+import ../meeting/flags { Problem }
 import ../testing/five { answers_on_fares, meeting_on_fares }
 import ../testing/shorthand { answers }
-import ../testing/wordings { followings, groups, leavings, pick, those, unanimous, write_names }
-import ./flags { Problem }
+import ../testing/wordings {
+  crowds, followings, groups, leavings, pick, those, unanimous, write_names,
+}
 
 const held_back: List<(Problem, Int)> = [(Problem.unclear_attendance, 3)]
 
@@ -127,3 +129,20 @@ test "a companion may be given a party" {
   companion = each("the opposition Councilor Tsai", "Hill Towns Councilor Tsai")
   expect answers_on_fares("Wu left with {companion}. {unanimous}") == ("yyy--", [])
 }
+
+// A departure counts even if the minutes don't say whose it was.
+
+test "so does a departure" {
+  departure = each("Two of them left.", "Two members left the building.", "All members left.")
+  expect answers_on_fares("{departure} It passed unanimously.")
+    == ("?????", [(:unclear_attendance, 3)])
+}
+
+test "nor does everyone after an unnamed departure" {
+  deed = each("left", "walked out", "left the building", "were absent due to illness")
+  business = "At noon {each(crowds)} {deed}. It passed unanimously."
+  expect (business, answers_on_fares(business).0.has('y')) == (business, false)
+}
+
+expect answers_on_fares("The members absent were Wu and Tsai. It passed unanimously.")
+  == ("yyy--", [])

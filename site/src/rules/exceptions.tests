@@ -1,10 +1,10 @@
 // A member whom a sentence excepts is never given what it says of the rest.
 import ../counting/evidence { Counts }
+import ../meeting/meeting { Meeting, reconstruct }
 import ../testing/five { answers_on_fares, five, whole_meeting }
 import ../testing/shorthand { answers }
 import ../testing/wordings { Position, pick, those, write_exception, write_names }
 import ../text/phrases { Phrasebook }
-import ./meeting { Meeting, reconstruct }
 
 fn opened_with(opening: Str, business: Str) -> Meeting {
   whole_meeting("{opening}\nMotion 1: Bus fares\n{business}")

@@ -1,10 +1,10 @@
 // The everyday business of a meeting costs nobody a vote, and places nobody.
+import ../meeting/meeting { reconstruct }
 import ../testing/five { ballots_on_fares, five, marked_on_fares, meeting_on_fares, whole_meeting }
 import ../testing/shorthand { marked }
 import ../testing/wordings { Layout, debate, debate_deeds, unanimous, write_list }
 import ../text/cues { Cue }
 import ../text/phrases { Phrasebook }
-import ./meeting { reconstruct }
 
 test "everyday business isn't underlined" {
   business = """

@@ -1,7 +1,7 @@
-// "All members were present" and "all other members were present" are roll calls.
-import ../testing/five { graded_on_fares, whole_meeting }
+// Roll calls: "All members were present", "all other members", and a "Present:" list.
+import ../testing/five { answers_on_fares, graded_on_fares, whole_meeting }
 import ../testing/shorthand { graded }
-import ../testing/wordings { unanimous }
+import ../testing/wordings { those, unanimous, write_names }
 
 test "the other members are placed, and a later roll call ends a walkout" {
   minutes = """
@@ -72,4 +72,60 @@ test after_roll {
   "Wu was absent. Not all other members were present."                           => "????-"
   "The opposition left. All members were present except Wu."                     => "yyyy-"
   "Two members left. All members were present."                                  => "yyyyy"
+}
+
+// A list of those present may disagree with the room, or with the list of those absent.
+
+const short_roll = "Present: Lin, Chen, Huang"
+
+test "a second roll that leaves members out holds back the votes beside it" {
+  (business, sentence) = each(
+    ("{short_roll}\nIt passed unanimously.", 3),
+    ("It passed unanimously.\n{short_roll}", 4),
+    ("{short_roll}\nAbsent: Wu\nIt passed 4-0.", 3),
+  )
+  (ballots, flags) = answers_on_fares(business)
+  expect ballots.starts_with("????") and flags == [(:unclear_attendance, sentence)]
+}
+
+test "that ends once they're all accounted for" {
+  (sequel, ballots) = each(
+    ("Absent: Tsai, Wu", "yyy--"),
+    ("Also present: Tsai, Wu", "yyyyy"),
+    ("Tsai left. Wu returned.", "yyy-y"),
+    ("All members were present.", "yyyyy"),
+  )
+  expect answers_on_fares("{short_roll}\n{sequel}\nIt passed unanimously.") == (ballots, [])
+}
+
+test "a list that adds to the roll, or a remark on one member, is no second roll" {
+  business = each("Wu left.\nPresent: Wu", "Staff present: Director Kao", "Wu was present.")
+  expect answers_on_fares("{business}\nIt passed unanimously.") == ("yyyyy", [])
+}
+
+test "a member who is put both in and out of the room gets no vote" {
+  roll = each(
+    "Absent was Wu, and Lin, Chen, Huang and Tsai were present.",
+    "Absent: Wu, Lin presiding",
+    "Absent: Wu\nPresent: Lin, Chen, Huang, Tsai, Wu",
+  )
+  (ballots, flags) = answers_on_fares("{roll}\nIt passed unanimously.")
+  expect ballots == "?????" and not flags.is_empty()
+}
+
+test "however the two lists are joined, nobody ends up on the wrong side" (is_out: [Bool; 5]) {
+  (absent, present) = (those(is_out), those(is_out.map(out => not out)))
+  if absent.is_empty() or present.is_empty() { return }
+
+  (out, inside) = (write_names(absent, false), write_names(present, false))
+  halves: List<Text> = [
+    each("Absent: {out}", "Absent were {out}", "{out} were absent"),
+    each("Present: {inside}", "Present were {inside}", "{inside} were present"),
+  ]
+  roll = each(halves, halves.reversed()).join(each(", ", ", and ", " and ", "; ", ". "))
+  (ballots, flags) = answers_on_fares("{roll}. It passed unanimously.")
+  for member, letter in ballots.bytes {
+    is_right = letter == if is_out[member] { '-' } else { 'y' }
+    expect (roll, is_right or (letter == '?' and not flags.is_empty())) == (roll, true)
+  }
 }
