@@ -102,7 +102,7 @@ pub fn Scribe.open_door(edit self, door: Door) {
 }
 
 // The minutes don't say who is in the group. A chair would have to be seated again afterward, so
-// unanimity.tests has that case.
+// rules/unanimity.tests has that case.
 pub fn Scribe.walk_out(edit self, leaves: [Bool; 5], group: u8) {
   if @people.any(person => person.told == :chairing) { return }
   @say("At noon {pick(groups, group)} walked out.")

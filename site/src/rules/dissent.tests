@@ -1,10 +1,10 @@
 // Clerks use "dissenting" for either side of a question that failed.
 import ../counting/evidence { Counts }
+import ../meeting/meeting { reconstruct }
 import ../testing/five { answers_on_fares, five, meeting_on_fares }
 import ../testing/shorthand { answers }
 import ../testing/wordings { those, write_names }
 import ../text/phrases { Phrasebook }
-import ./meeting { reconstruct }
 
 test "a dissent from a failed question records no vote" {
   meeting = meeting_on_fares("The motion failed 1-4, with Councilor Wu dissenting.")

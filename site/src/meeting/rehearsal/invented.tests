@@ -1,11 +1,12 @@
-// Invents meetings whose true votes are known, writes their minutes, and reads them back.
-import ../counting/evidence { Choice }
-import ../report/rows { rows_of }
-import ../testing/small_council { small_roster }
-import ../text/cues { Cue, usual_phrases }
-import ../text/phrases { Phrasebook }
-import ../text/roster { parse_roster }
-import ./meeting { Meeting, reconstruct }
+// Invents meetings whose true votes are known, writes their minutes, and reads them back. It also
+// tries jumbles of words, which only have to be read without a panic.
+import ../../counting/evidence { Choice }
+import ../../report/rows { rows_of }
+import ../../testing/small_council { small_roster }
+import ../../text/cues { Cue, usual_phrases }
+import ../../text/phrases { Phrasebook }
+import ../../text/roster { parse_roster }
+import ../meeting { Meeting, reconstruct }
 
 type MemberId = Int where 0 <= it < 5
 type Style = Int where 0 <= it < 3

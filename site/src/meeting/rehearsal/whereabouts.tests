@@ -1,9 +1,9 @@
 // Draws runs of comings, goings, doubts and votes, and compares them with a plain account of who is
 // known to be in the room. The account is written from README.md.
-import ../testing/five { whole_meeting }
-import ../testing/shorthand { graded }
-import ../testing/wordings { debate, pick, write_names }
-import ./flags { Severity }
+import ../../testing/five { whole_meeting }
+import ../../testing/shorthand { graded }
+import ../../testing/wordings { debate, pick, write_names }
+import ../flags { Severity }
 
 type MemberId = Int where 0 <= it < 5
 

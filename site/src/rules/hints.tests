@@ -1,7 +1,102 @@
-// A member who says that they will stand aside gets no vote against their word.
+// No vote is deduced against a hint, which is a vote that's mentioned but recorded for nobody.
+import ../counting/evidence { Choice }
+import ../meeting/flags { Severity }
 import ../testing/five { answers_on_fares, graded_on_fares }
-import ../testing/wordings { unanimous }
-import ./flags { Severity }
+import ../testing/wordings { crowds, groups, those, unanimous, write_names }
+
+// A vote that has no name to it still has to be somebody's.
+
+test "nobody gets a Yes from a tally that has no room for the Speaker's No" {
+  expect answers_on_fares("It passed 5-0. The Speaker voted against.")
+    == ("?????", [(:no_room_for(:no), 4)])
+}
+
+test "nor from one that has no room for a member who didn't vote" {
+  business = each(
+    "It passed 5-0, with one member not voting.",
+    "The Speaker presided without a vote. It passed 5-0.",
+  )
+  expect answers_on_fares(business) == ("?????", [(:no_room_for(:no_vote), 3)])
+}
+
+expect answers_on_fares("It passed 5-0. None of the members opposed.") == ("yyyyy", [])
+expect answers_on_fares("Wu left. It passed 4-0, with one member not voting.") == ("yyyy-", [])
+
+expect answers_on_fares("Wu left. The Speaker presided without a vote. It passed 4-0.")
+  == ("????-", [(:no_room_for(:no_vote), 4)])
+
+table verb_for(choice: Choice) -> Text {
+  :yes     => "voted in favor"
+  :no      => "voted against"
+  :abstain => "abstained"
+  :no_vote => "did not vote"
+}
+
+// All but the Ayes are named, so the Ayes are deduced unless something is wrong.
+test "a nameless vote holds back deduction exactly when nobody could have cast it" (
+  others: [Choice; 2],
+  told: Choice,
+) {
+  truth: List<Choice> = [:yes, :yes, :yes, others[0], others[1]]
+  var business = "It passed {truth.count(one => one == :yes)}-{truth.count(one => one == :no)}."
+  for side in [Choice.no, Choice.abstain, Choice.no_vote] {
+    members = those(truth.map(one => one == side))
+    if not members.is_empty() {
+      business.add(" {write_names(members, true)} {verb_for(side)}.")
+    }
+  }
+
+  voter = each("The Speaker", "She", "A councilor", "All members")
+  (ballots, flags) = answers_on_fares("{business} {voter} {verb_for(told)}.")
+  expect (ballots.starts_with("yyy"), flags.is_empty()) == (truth.has(told), truth.has(told))
+}
+
+// An abstention counts even if the minutes don't say whose it was.
+
+test "an abstention with no name holds back a unanimous vote" {
+  business = each(
+    "It passed unanimously, with an abstention.",
+    "It passed unanimously, with the opposition abstaining.",
+  )
+  expect answers_on_fares(business) == ("?????", [(:unclear_voters, 3)])
+}
+
+test "whoever is said to have stood aside, not everyone gets a Yes" {
+  deed = each("abstained", "did not vote", "voted against")
+  business = each(
+    "It passed unanimously, though {each(crowds)} {deed}.",
+    "It passed unanimously. Then {each(groups)} and Wu {deed}.",
+  )
+  (ballots, _) = answers_on_fares(business)
+
+  // A party on the roster isn't unnamed, so only the others get one.
+  if deed == "abstained" and business.contains("Harbor Alliance") {
+    expect ballots == if business.contains("Wu") { "AAyyA" } else { "AAyyy" }
+  } else if deed == "abstained" and business.contains("Hill Towns") {
+    expect ballots == "yyyAA"
+  } else {
+    expect (business, ballots.has('y')) == (business, false)
+  }
+}
+
+test "words that deny an abstention, or that aren't about members, hold back nothing" {
+  sequel = each(
+    ", without abstentions.",
+    ", without any abstention.",
+    ", with no recorded abstentions.",
+    ". The Speaker did not abstain.",
+    ". There was a call for abstentions.",
+    ".\nAbstaining:",
+    ". Two reporters left.",
+  )
+  expect answers_on_fares("Motion 1 passed unanimously{sequel}").0 == "yyyyy"
+}
+
+// That's no abstention, but it's underlined, since it doesn't say what Wu did.
+expect answers_on_fares("It passed unanimously. Wu did not abstain.")
+  == ("yyyy?", [(:unconfirmed(4), 4)])
+
+// A member who says that they will stand aside gets no vote against their word.
 
 test "a member who says that they will stand aside isn't given a Yes" {
   promise = each(

@@ -1,8 +1,85 @@
-// What a member says in debate is no record of a vote or a result.
+// What someone says is no record, unless it's a result that the chair announces.
+import ../meeting/flags { Severity }
 import ../reading/statements { Outcome }
-import ../testing/five { answers_on_fares, marked_on_fares, meeting_on_fares }
+import ../testing/five { answers_on_fares, ballots_on_fares, marked_on_fares, meeting_on_fares }
 import ../testing/shorthand { letter }
-import ./flags { Severity }
+
+// What follows "said" or "moved that" is no record, but it may show that a deduction is unsafe.
+
+test "a member who is said to have stood aside isn't given a Yes" {
+  business = each(
+    "It passed unanimously. The Speaker noted that Wu abstained.",
+    "It passed unanimously. Wu asked to be recorded as opposed.",
+    "Wu, who argued against it, abstained. It passed unanimously.",
+    "Lin said the plan was sound, and Wu recused himself. It passed unanimously.",
+  )
+  expect answers_on_fares(business).0 == "?????"
+}
+
+test "nor is one who left in the sentence that moves the question" {
+  business = "Lin moved that fares be cut, after which Wu left. It passed unanimously."
+  expect answers_on_fares(business) == ("?????", [(:unclear_attendance, 3)])
+}
+
+expect answers_on_fares("The Mayor replied, and the opposition walked out. It passed unanimously.")
+  == ("?????", [(:unclear_attendance, 3)])
+
+const lead_ins: List<Text> = [
+  "The Speaker noted that",
+  "Lin said the plan was sound, and",
+  "After the Mayor replied,",
+  "Lin said it was not sound and",
+  "Lin moved that fares be cut, after which",
+  "Lin moved that fares be cut and",
+]
+
+test "whatever leads up to it, a member who stood aside or left gets no Yes" {
+  deed = each("abstained", "recused himself", "did not vote", "left", "walked out")
+  (who, tally) = (each("Councilor Wu", "two members", "the opposition"), each("unanimously", "5-0"))
+  business = "{each(lead_ins)} {who} {deed}. It passed {tally}."
+  (ballots, flags) = answers_on_fares(business)
+  expect (business, ballots.ends_with("y"), flags.is_empty()) == (business, false, false)
+}
+
+test "a member's own account of a vote is never overruled by a deduction" {
+  account = each("said he had", "explained that she", "asked that it be noted that he")
+  deed = each("abstained", "voted against", "did not vote")
+  business = "Lin left. It passed 3-1, with Tsai opposed. Wu {account} {deed}."
+  expect (business, answers_on_fares(business).0) == (business, "-??N?")
+}
+
+test "talk that agrees with the record, or is only debate, holds back nothing" {
+  (business, ballots) = each(
+    ("It passed 4-1, with Wu opposed. Wu said he had voted against it.", "yyyyN"),
+    ("It passed unanimously, with Wu abstaining. Wu explained that he abstained.", "yyyyA"),
+    ("Wu said he opposed the motion. It passed unanimously.", "yyyyy"),
+    ("Wu said he would vote against it. It passed unanimously.", "yyyyy"),
+    ("It passed unanimously. Wu said he had been opposed.", "yyyyy"),
+    ("Wu asked whether there were any abstentions. It passed unanimously.", "yyyyy"),
+    ("Wu said he left it to the Mayor. It passed unanimously.", "yyyyy"),
+  )
+  expect answers_on_fares(business) == (ballots, [])
+}
+
+test "a word of standing aside lasts through the amendments, and ends with the motion" {
+  business = """
+    Wu said he would abstain. Lin moved an amendment. It passed unanimously.
+    The motion passed unanimously. Motion 2 passed unanimously.
+    """
+  expect answers_on_fares(business) == ("????? ????? yyyyy", [(:no_room_for(:abstain), 3)])
+}
+
+expect answers_on_fares(
+  "It passed 5-0.\nMotion 2: Plant trees (Wu recused)\nIt passed unanimously."
+) == ("yyyyy ?????", [(:no_room_for(:no_vote), 4)])
+
+test "a title that has a phrase in it holds back nothing" {
+  title = each("Funds left over", "Students absent with flu", "Deposits returned to the market")
+  expect answers_on_fares("It passed 5-0.\nMotion 2: {title}\nIt passed 5-0.")
+    == ("yyyyy yyyyy", [])
+}
+
+// What a member says in debate is no record of a vote or a result.
 
 // Each vote's letters and its result.
 fn votes_in(business: Str) -> List<(Text, Outcome?)> {
@@ -165,4 +242,87 @@ test after_word_of_departure {
   "stated"      => ("yyyy-", [], [])
   "said"        => ("?????", [(:unclear, 3)], [])
   "pointed out" => ("?????", [(:unclear, 3)], [])
+}
+
+// The chair's announcement is a record.
+
+test "the chair may say or note a result" {
+  words = each("said that the motion passed", "noted that the motion had passed")
+  expect answers_on_fares("The Speaker {words} 3-2, with Councilors Tsai and Wu opposed.")
+    == ("yyyNN", [])
+  expect answers_on_fares("Councilor Lin {words} 3-2, with Councilors Tsai and Wu opposed.")
+    == ("", [(:no_result, 2)])
+}
+
+// Each has what comes first, and who then speaks.
+const chairs: List<(Text, Text)> = [
+  ("", "The Speaker"),
+  ("", "The chair then"),
+  ("", "Speaker Lin"),
+  ("", "The Council Speaker"),
+  ("", "Lin, presiding,"),
+  ("", "The Speaker, Councilor Lin,"),
+  ("", "At 10:00 Speaker Lin"),
+  ("Lin presided.", "Councilor Lin"),
+  ("Lin presided.", "The Speaker"),
+  ("Lin presided. Chen took the chair.", "Deputy Speaker Chen"),
+]
+
+const others: List<(Text, Text)> = [
+  ("", "Councilor Lin"),
+  ("", "The Mayor"),
+  ("", "A speaker"),
+  ("", "The next speaker"),
+  ("", "The Deputy Speaker"),
+  ("", "Committee Chair Lin"),
+  ("", "The chair of the panel"),
+  ("Lin presided.", "Chen"),
+  ("Lin presided. Chen took the chair.", "Speaker Lin"),
+]
+
+const results: List<Text> = [
+  "the motion passed 3-2, with Tsai and Wu opposed",
+  "it had been rejected unanimously",
+  "Motion 1 carried 5-0",
+  "the agenda was adopted unanimously",
+  "the budget had passed unanimously, with Wu abstaining",
+  "the motion to cut fares was adopted",
+]
+
+test "from the chair, it's the same as a result that's stated" {
+  (opening, speaker) = each(chairs)
+  result = each(results)
+  business = "{opening} {speaker} {each("said", "noted", "said that", "noted that")} {result}."
+  expect (business, answers_on_fares(business))
+    == (business, answers_on_fares("{opening} Then, {result}."))
+}
+
+test "from anyone else, it's talk" {
+  (opening, speaker) = each(others)
+  business = "{opening} {speaker} {each("said", "noted")} that {each(results)}."
+  expect (business, answers_on_fares(business)) == (business, ("", [(:no_result, 2)]))
+}
+
+test "and so is the rest of what the chair says" {
+  words = each(
+    "recalled that the motion passed 5-0",
+    "said that a similar motion passed 5-0",
+    "said that the motion would have passed 5-0",
+    "said that he hoped the motion passed 5-0",
+    "said that if the motion passed 5-0, fares would fall",
+    "said that the motion passed 5-0 last year",
+    "noted that the committee had approved it 5-0",
+    "said that the motion had not yet passed 5-0",
+  )
+  expect (words, answers_on_fares("The Speaker {words}.")) == (words, ("", [(:no_result, 2)]))
+}
+
+// A result that the chair repeats is no second vote.
+test ballots_on_fares {
+  "It passed. The Speaker said that the motion passed 5-0."                       => "yyyyy"
+  "It passed 5-0. Time passed. The Speaker noted that the motion had passed 5-0." => "yyyyy"
+  "It passed 5-0.\nMotion 2: Parks\nThe Speaker noted that Motion 1 had passed. It failed 0-5." => "yyyyy nnnnn"
+  "It passed 5-0. Parks came next. The Speaker said that the motion failed 0-5."  => "yyyyy nnnnn"
+  "The Speaker said, “The motion passed 5-0.”"                                    => "yyyyy"
+  "The agenda was adopted 5-0. The Speaker said that the motion failed 0-5."      => "yyyyy nnnnn"
 }

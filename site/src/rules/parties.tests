@@ -1,9 +1,12 @@
 // A party's vote is its members' vote.
+import ../meeting/meeting { reconstruct }
 import ../report/rows { rows_of }
 import ../report/wording { explain_ballot }
 import ../testing/desk { marks, with_meanings }
-import ../testing/five { answers_on_fares, marked_on_fares, meeting_on_fares, whole_meeting }
-import ../testing/shorthand { answers, marked }
+import ../testing/five { answers_on_fares, five, marked_on_fares, meeting_on_fares, whole_meeting }
+import ../testing/shorthand { answers, graded, marked }
+import ../testing/wordings { pick, those, write_names }
+import ../text/roster { Member }
 
 test "a party's members have its vote, and the rest are deduced" {
   (business, sentence) = each(
@@ -199,4 +202,223 @@ test "a correction to one member's departure leaves the party's vote with the ot
   rows = rows_of(meeting)
   expect rows.map(row => row.uncorrected) == ["unknown", "unknown", "unknown", "", "unknown"]
   expect rows.all(row => row.corrections == ["3: “Wu left.”"])
+}
+
+// A party's vote doesn't go to a member whom the minutes give a reason of their own to be away.
+
+const three_to_one = "The motion passed 3-1, with Hill Towns opposed."
+
+test "a member who is underlined by name, or left off the roll, is passed over with a note" {
+  meeting = each(
+    meeting_on_fares("Councilor Wu stormed out. {three_to_one}"),
+    whole_meeting("Present: Lin, Chen, Huang, Tsai\nMotion 1: Bus fares\n{three_to_one}"),
+  )
+  expect answers(meeting).0 == "???N?"
+  expect meeting.flags is [flag]
+    and flag.problem.severity == :note
+    and flag.message(meeting.members).contains("Wu Tsung-han")
+}
+
+test "so is one who only arrives later" {
+  minutes = """
+    Four members were present.
+    Motion 1: Bus fares
+    The motion passed, with Hill Towns opposed.
+    Motion 2: Parks
+    Councilor Wu arrived late.
+    """
+  expect answers(whole_meeting(minutes)).0 == "???N?"
+}
+
+expect answers(
+  whole_meeting("Motion 1: Bus fares\nThe motion passed 3-2, with Hill Towns opposed.")
+) == ("yyyNN", [])
+
+// `@` stands for the vote, and WHO for the member. NAMES are the other four.
+const ways_to_be_away: List<Text> = [
+  "All members were present. WHO slipped away. @",
+  "All members were present. @ WHO was not in the room for the vote.",
+  "All members were present. WHO slipped away. Hill Towns protested. @",
+  "All members were present. Hill Towns protested. WHO slipped away. @",
+  "All members were present. WHO slipped away. WHO seconded the motion. @",
+  "WHO slipped away. @",
+  "WHO sent word of an illness. All other members were present. @",
+  "Present: NAMES\n@",
+  "Present: NAMES\nHill Towns protested. @",
+  "NAMES were present. @",
+  "@\nPresent: NAMES",
+  "All members were present. The meeting recessed.\nPresent: NAMES\n@",
+  "@\nMotion 2: Parks\nWHO arrived.",
+  "Four members were present. @\nMotion 2: Parks\nThe Mayor spoke. WHO entered the chamber.",
+]
+
+const party_votes: List<Text> = [
+  "Motion 1 passed 3-1, with Hill Towns opposed.",
+  "The Hill Towns caucus voted against. The motion passed 3-1.",
+  "Motion 1 passed 3-1.\nNoes: Hill Towns\n",
+  "Motion 1 passed 3-1, the Hill Towns members dissenting.",
+]
+
+fn write_minutes(pattern: Str, member: Int, party_vote: Str) -> Text {
+  pattern
+    .replace("@", party_vote)
+    .replace("WHO", write_names([member], true))
+    .replace("NAMES", write_names([0, 1, 2, 7 - member], false))
+}
+
+test "however a member was away, only the other has the vote, and a true tally is no contradiction" {
+  (member, ballots) = each((3, "????N"), (4, "???N?"))
+  minutes = write_minutes(each(ways_to_be_away), member, each(party_votes))
+  meeting = whole_meeting(minutes)
+  expect (minutes, answers(meeting).0, meeting.votes[0].is_contradicted())
+    == (minutes, ballots, false)
+  expect meeting.votes[0].flags.any(
+    flag => flag.message(meeting.members).contains(five[member].name)
+  )
+}
+
+test "nor is a tally that has the whole party" {
+  party_vote = each(party_votes).replace("3-1", "3-2")
+  minutes = write_minutes(each(ways_to_be_away), 4, party_vote)
+  expect (minutes, whole_meeting(minutes).votes[0].is_contradicted()) == (minutes, false)
+}
+
+test "a member who has been seen since has the vote" {
+  pattern = each(
+    "All members were present. WHO slipped away. WHO returned. @",
+    "All members were present. WHO slipped away. The Mayor spoke. All members were present. @",
+    "Present: NAMES\nWHO arrived. @",
+    "Present: NAMES\nPresent: WHO\n@",
+    "Present: NAMES\nAll other members were present. @",
+    "Present: NAMES\nMotion 2 failed, with WHO in favor.\nMotion 1: Fares\n@",
+    "@\nMotion 2: Parks\nWHO left. WHO returned.",
+    "@\nThe meeting was adjourned. The next one opened. WHO arrived.",
+    "Present: NAMES\nThe meeting was adjourned. @",
+  )
+  minutes = write_minutes(pattern, 4, each(party_votes).replace("3-1", "3-2"))
+  expect (minutes, answers(whole_meeting(minutes)).0.ends_with("yyyNN")) == (minutes, true)
+}
+
+test "a member who is off the roll has their party's vote once they've been named as voting" {
+  minutes = """
+    Present: Lin, Chen, Huang, Tsai
+    Motion 1: Bus fares
+    The motion passed 4-1, with Wu opposed.
+    Motion 2: Parks
+    The motion passed 3-2, with Hill Towns opposed.
+    Motion 3: Roads
+    The motion passed unanimously.
+    """
+  expect answers(whole_meeting(minutes)) == ("yyyyN yyyNN yyyy?", [(:only_by_party(4), 5)])
+}
+
+test "a party's vote passes over a member whose absence for one vote has ended" {
+  business = """
+    Councilor Wu was absent for this vote. The motion passed unanimously.
+    Motion 2: Parks
+    {three_to_one}
+    """
+  expect answers_on_fares(business) == ("yyyy- ???N?", [(:passed_over(4, :no), 3)])
+}
+
+test "a list that's short only of a member who was passed over is unclear, and no contradiction" {
+  meeting = meeting_on_fares("Councilor Wu stormed out. The motion passed 3-2.\nNoes: Hill Towns")
+  expect answers(meeting) == ("???N?", [(:unclear_voters, 5), (:passed_over(4, :no), 3)])
+  expect marked(meeting).2 == [3]
+}
+
+// A party's vote comes to the same as its members' names, typed out by hand.
+
+table Side | verb: Str        | state: Str   | label: Str {
+  yes      | "voted in favor" | "in favor"   | "Ayes"
+  no       | "voted against"  | "opposed"    | "Noes"
+  abstain  | "abstained"      | "abstaining" | "Abstaining"
+}
+
+type Allegiance = first | second | independent
+type Part = follows | strays(Side) | absent | chairs
+type Councilor { allegiance: Allegiance, part: Part }
+type Caucus { side: Side, noun: u8, has_article: Bool, style: u8 }
+
+const party_names: List<(Text, Text)> = [
+  ("Harbor Alliance", "Hill Towns"),
+  ("Hill Towns", "Hill Towns United"),
+  ("Left Alliance for Progress", "Taiwan People's Party"),
+  ("KMT", "One Island Committee"),
+  ("民進黨", "Wu Valley League"),
+]
+
+fn write_vote(voters: Str, side: Side, style: u8) -> Text {
+  pick(
+    [
+      "Then {voters} {side.verb}.",
+      "The vote was taken, with {voters} {side.state}.",
+      "{side.label}: {voters}",
+      "{side.label}:\n- {voters}",
+    ],
+    style,
+  )
+}
+
+test "a party's vote is that of each member who could cast it and has none by name" (
+  councilors: [Councilor; 5],
+  caucuses: [Caucus; 2],
+  names: u8,
+  are_names_first: Bool,
+  miscount: Bool,
+) {
+  (first, second) = party_names[Int(names) % party_names.size]
+  parties: List<Text> = [first, second, "Independent"]
+  members =
+    List.filled_by(5, at => Member { ..five[at], party: parties[Int(councilors[at].allegiance)] })
+
+  var opening = "All members were present.", own = "", cast = List<Side>()
+  var follows = List.filled(5, false)
+  chair = councilors.find_where(councilor => councilor.part == :chairs)
+  for at, Councilor { allegiance, part } in councilors {
+    name = write_names([at], true)
+    if part == :absent {
+      opening.add(" {name} left.")
+    } else if chair == at {
+      opening.add(" {name} presided without a vote.")
+    } else if part is :strays(side) {
+      own.add("{name} {side.verb}.\n")
+      cast.push(side)
+    } else {
+      follows[at] = true
+      cast.push(caucuses.get(Int(allegiance))?.side else :yes)
+    }
+  }
+
+  var by_party = "", by_name = "", party_of = Map<Int, Text>()
+  for party, caucus in caucuses {
+    voters = those(List.filled_by(5, at => follows[at] and Int(councilors[at].allegiance) == party))
+    if voters.is_empty() { continue }
+    noun = pick(["", " caucus", " party", " bloc", " members", " councilors"], caucus.noun)
+    words = "{if caucus.has_article { "the " } else { "" }}{parties[party]}{noun}"
+    by_party.add("{write_vote(words, caucus.side, caucus.style)}\n")
+    by_name.add("{write_vote(write_names(voters, true), caucus.side, caucus.style)}\n")
+    for voter in voters { party_of[voter] = parties[party] }
+  }
+
+  yes = cast.count(side => side == :yes) + if miscount { 1 } else { 0 }
+  no = cast.count(side => side == :no)
+  start =
+    "{opening}\nMotion 1: Bus fares\nIt {if yes > no { "passed" } else { "failed" }} {yes}-{no}.\n"
+  (before, after) = if are_names_first { (start + own, "") } else { (start, own) }
+  minutes = before + by_party + after
+  meeting = reconstruct(minutes, members)
+  expect (minutes, graded(meeting))
+    == (minutes, graded(reconstruct(before + by_name + after, members)))
+
+  [vote] = meeting.votes else panic("there's one vote")
+  for member in 0..5 {
+    evidence = explain_ballot(vote, member)
+    if party_of.get(member) is some(party) {
+      expect evidence == "The minutes name {party}, their party, and not them."
+      expect meeting.sentence_text(vote.citations(member)[0]).contains(party)
+    } else {
+      expect not evidence.contains("party")
+    }
+  }
 }

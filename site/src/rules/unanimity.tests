@@ -1,10 +1,10 @@
 // "Unanimously" gives a vote to everyone in the room, so it's the easiest tally to misuse.
 import ../counting/evidence { Choice }
+import ../meeting/meeting { reconstruct }
 import ../testing/five { answers_on_fares, whole_meeting }
 import ../testing/shorthand { answers }
 import ../testing/small_council { small_roster }
 import ../text/roster { parse_roster }
-import ./meeting { reconstruct }
 
 test "nobody is added to the roll of a unanimous vote" {
   (business, ballots, side) = each(

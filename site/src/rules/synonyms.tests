@@ -1,10 +1,10 @@
 // Some words mean just what a phrase does, whichever phrases a volunteer has saved.
+import ../meeting/meeting { reconstruct }
 import ../testing/five { answers_on_fares, ballots_on_fares, five, graded_on_fares }
 import ../testing/shorthand { answers }
 import ../testing/wordings { groups, unanimous }
 import ../text/cues { Cue }
 import ../text/phrases { Phrasebook }
-import ./meeting { reconstruct }
 
 test "an absence, a blank ballot or a boycott holds back a unanimous vote" {
   business = each(

@@ -1,10 +1,10 @@
 // A sentence is read alike whichever member it names.
+import ../meeting/flags { Severity }
+import ../meeting/meeting { reconstruct }
 import ../testing/five { marked_on_fares }
 import ../testing/shorthand { marked }
 import ../testing/wordings { pick, unanimous }
 import ../text/roster { parse_roster }
-import ./flags { Severity }
-import ./meeting { reconstruct }
 
 test "a name in full is no deed" {
   expect marked_on_fares("Councilor Tsai Ya-ting thanked the staff. {unanimous}")
