@@ -48,7 +48,7 @@ test "a contradiction that's removed stays as a note, which doesn't stop deducti
   ]
 }
 
-test "one that's still there isn't noted too" {
+test "a contradiction that's still there isn't noted as removed" {
   business = "Wu left. Tsai applauded. It passed 3-1. Wu voted against. Wu voted no."
   expect answers(silenced(business, 4)).1 == [(:conflict(:named_while_absent(4)), 7)]
   expect answers(silenced(business, 7)).1 == [(:conflict(:named_while_absent(4)), 6)]
@@ -91,7 +91,7 @@ test "the results of one sentence are each compared with their own" {
   expect shown(meeting) == ("nnnnn yyyyy", "***** .....")
 }
 
-test "so are those of two motions" {
+test "the results of two motions in one sentence are each compared with their own" {
   business = "Motion 1 fell, 0:5, and Motion 2 passed 5-0."
   meeting = reworded(business, 3, "Motion 1 failed 0-5 and Motion 2 passed 5-0.")
   expect shown(meeting) == ("nnnnn yyyyy", "***** .....")

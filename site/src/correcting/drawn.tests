@@ -1,4 +1,5 @@
-// Draws minutes and corrections from a few lines, and checks the ticket's rules on each pair.
+// Draws minutes and corrections from a few lines. A correction has to read as a rewrite would, keep
+// each quotation and tally, and mark just the ballots that it changes.
 import ../meeting/meeting { Meeting, reconstruct }
 import ../report/highlights { runs_of }
 import ../report/rows { rows_of }

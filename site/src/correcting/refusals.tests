@@ -113,7 +113,7 @@ test "a count that only repeats the tally may give way to just as many names" {
     == (result, count, words, refusal)
 }
 
-test "the tally that it repeats may be a corrected one" {
+test "a count may give way to names if the tally that it repeats is a corrected one" {
   meeting = with_meanings(meeting_on_fares("The motion passed 4:1. One member voted against."), [
     (3, :words("The motion passed 4-1.")),
     (4, :words("Wu voted against.")),
@@ -131,7 +131,7 @@ test "a new result can't turn a score round" {
   expect with_meanings(open, [(1, words)], :larger_is_against).refusals.is_empty()
 }
 
-test "nor can a tally be changed by first changing who has the chair" {
+test "a tally can't be changed by first changing who has the chair" {
   (opening, meaning) = each(
     ("Lin took the chair.", Meaning.nothing),
     ("Lin took the gavel.", :words("Lin took the chair.")),

@@ -55,7 +55,7 @@ test "a count settles a vote exactly when one possibility is left" (
   compare_with_search(seats, :counted(Counts { yes, no, abstain }))
 }
 
-test "so does a count with several unnamed members" (
+test "a count with several unnamed members settles a vote exactly when one possibility is left" (
   open: Few,
   other: Seat,
   yes: Few?,
@@ -66,7 +66,10 @@ test "so does a count with several unnamed members" (
   compare_with_search(seats, :counted(Counts { yes, no, abstain }))
 }
 
-test "so does a unanimous vote" (seats: SmallCouncil, has_passed: Bool) {
+test "“unanimously” settles a vote exactly when one possibility is left" (
+  seats: SmallCouncil,
+  has_passed: Bool,
+) {
   compare_with_search(seats, if has_passed { :all_in_favor } else { :all_against })
   compare_with_search(seats, :none_abstaining(has_passed))
 }

@@ -31,7 +31,7 @@ test "debate isn't underlined" {
   expect (text, is_underlined(text)) == (text, false)
 }
 
-test "a sentence that says more than that is underlined" {
+test "a sentence that has more than debate is underlined" {
   more = each(
     " and exited the chamber",
     ", then went home",

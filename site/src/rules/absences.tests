@@ -44,7 +44,7 @@ test "the arrival of a member who was thought to be there puts the earlier votes
   expect answers_on_fares(business) == ("????? ????? yyyyy", [(:unclear_timing, 6)])
 }
 
-test "that doubt goes back only to where the member was last placed" {
+test "an unexplained arrival casts doubt only back to where the member was last placed" {
   business = "Wu left. It passed 4-0. Wu returned. Motion 2 passed 5-0. Wu arrived."
   expect answers_on_fares(business) == ("yyyy- ?????", [(:unclear_timing, 7)])
 }
@@ -117,7 +117,7 @@ test "a member who is absent for one vote is unknown in the next" {
   expect graded_on_fares("{first_motion}\n{unanimous}") == ("yyyy- yyyy?", [(:note, 3)])
 }
 
-test "and may be named in it" {
+test "a member who is absent for one vote may be named in the next" {
   expect graded_on_fares("{first_motion}\nThe motion passed 4-1, with Councilor Wu opposed.")
     == ("yyyy- yyyyN", [])
 }

@@ -16,7 +16,7 @@ test "a committee's result leaves the motion for the council to decide" {
   expect answers_on_fares(result) == ("", [(:no_result, 2)])
 }
 
-test "so does a panel's or a commission's" {
+test "a panel's or a commission's result leaves the motion for the council to decide" {
   body = each("The Planning Commission", "The review panel")
   meeting = meeting_on_fares("{body} approved the proposal unanimously. {council_vote}")
   expect answers(meeting) == ("yyyNN", []) and questions(meeting) == ["Motion 1"]
@@ -100,7 +100,7 @@ test "an abstention or an absence beside a committee's result may be the council
 expect questions(meeting_on_fares("Wu's amendment, which the committee rejected, passed 5-0."))
   == ["Amendment 1 to Motion 1"]
 
-test "those words have other uses" {
+test "a solar panel, a commissioner or “to commission” is no committee" {
   subject = each(
     "The motion to install solar panels",
     "The solar panel subsidy",

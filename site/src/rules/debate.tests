@@ -26,7 +26,7 @@ test "an absent member may co-sign a motion" {
   expect marked(whole_meeting(minutes)) == ("yyyy-", [], [])
 }
 
-test "any other deed still costs a vote, and debate doesn't bring it back" {
+test "a deed that isn't debate costs a vote, and debate doesn't bring it back" {
   business = each(
     "Councilor Wu criticized the plan and exited.",
     "Councilor Wu requested leave.",
@@ -109,7 +109,7 @@ test "a sentence in which a member also does something else is underlined" {
   }
 }
 
-test "so is one that only looks like debate" {
+test "a sentence that only looks like debate is underlined" {
   sentence = each(
     "Councilor Wu announced a trip.",
     "Councilor Wu answered a call.",
@@ -154,7 +154,7 @@ test "a deed that a member is criticized for is underlined" {
     == (sentence, ("yyy??", [(:note, 3), (:note, 3)], [3]))
 }
 
-test "any other ground for criticism is debate" {
+test "criticism for something that's no deed is debate" {
   ground = each("the delay", "the parking fees", "her views on housing", "nothing", "it")
   sentence = "Councilor Wu criticized Councilor Tsai for {ground}."
   expect (sentence, marked_on_fares("{sentence} {unanimous}")) == (sentence, ("yyyyy", [], []))
@@ -178,19 +178,19 @@ test "a list of a motion's backers is debate, however it's set out" (
   }
 }
 
-test "one line may have several such lists" {
+test "one line may have several lists of backers" {
   line = "Proposer: Lin{each(";", ",", ".", "\n")} {each("Seconder", "seconded by")}: Wu"
   expect (line, marked_on_fares("{line}\n{unanimous}")) == (line, ("yyyyy", [], []))
 }
 
-test "the words are known to a volunteer who has saved every list" {
+test "the words of debate are known to a volunteer who has saved every list" {
   var phrasebook = Phrasebook()
   for cue in Cue.all { phrasebook.teach(cue, "odd {cue.name}") }
   minutes = "All members were present. {each(debate).replace("@", "Wu")}. {unanimous}"
   expect marked(reconstruct(minutes, five, phrasebook)) == ("yyyyy", [], [])
 }
 
-test "and they can be retaught" {
+test "the words of debate can be taught another meaning" {
   (phrase, sentence) = each(
     ("seconded", "Wu seconded."),
     ("raised a point of order", "Wu raised a point of order."),

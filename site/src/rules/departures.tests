@@ -132,13 +132,13 @@ test "a companion may be given a party" {
 
 // A departure counts even if the minutes don't say whose it was.
 
-test "so does a departure" {
+test "a departure with no name holds back a unanimous vote" {
   departure = each("Two of them left.", "Two members left the building.", "All members left.")
   expect answers_on_fares("{departure} It passed unanimously.")
     == ("?????", [(:unclear_attendance, 3)])
 }
 
-test "nor does everyone after an unnamed departure" {
+test "nobody gets a Yes from “unanimously” after an unnamed departure" {
   deed = each("left", "walked out", "left the building", "were absent due to illness")
   business = "At noon {each(crowds)} {deed}. It passed unanimously."
   expect (business, answers_on_fares(business).0.has('y')) == (business, false)

@@ -61,7 +61,7 @@ test "“opposed” and “against” mean No when a question fails" (is_in_favo
   expect answers_on_fares(business) == (truth, [])
 }
 
-test "the result may come later, or show only in the tally" {
+test "a dissent goes by a result that comes later, or that shows only in the tally" {
   expect answers_on_fares("The vote was 1-4, with Wu dissenting. The motion failed.")
     == ("?????", [(:unclear_voters, 3)])
   expect answers_on_fares("The vote was 1-4, with Wu dissenting.").0 == "?????"
@@ -73,7 +73,7 @@ test "a dissent holds back deduction, and leaves the other names as they are" {
   expect answers_on_fares(business) == ("NNNN?", [(:unclear_voters, 3)])
 }
 
-test "the rule holds for a volunteer who has changed the phrases for No" {
+test "a dissent from a failed question is unclear though the phrases for No were changed" {
   var phrasebook = Phrasebook()
   phrasebook.teach(:no, "in dissent")
   minutes = "The motion failed 1-4, with Wu {each("dissenting", "in dissent")}."
@@ -108,7 +108,7 @@ test "wherever a dissent stands ahead of a vote, it flags that vote and no other
     == (business, "????? yyyyy", [(:unclear_voters, 3)])
 }
 
-test "one that can only be about the last vote flags that" {
+test "a dissent that can only be about the last vote flags that vote" {
   business = "It passed 5-0. The Mayor spoke. {each(dissents)}\nMotion 2: Parks\nIt passed 5-0."
   expect (business, answers_on_fares(business))
     == (business, ("????? yyyyy", [(:unclear_voters, 5)]))

@@ -11,7 +11,7 @@ test "nobody gets a Yes from a tally that has no room for the Speaker's No" {
     == ("?????", [(:no_room_for(:no), 4)])
 }
 
-test "nor from one that has no room for a member who didn't vote" {
+test "nobody gets a Yes from a tally that has no room for a member who didn't vote" {
   business = each(
     "It passed 5-0, with one member not voting.",
     "The Speaker presided without a vote. It passed 5-0.",

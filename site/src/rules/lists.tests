@@ -90,7 +90,7 @@ test "a list reads the same on one line as on several" (roll: Roll, layout: Layo
 
 fn noes(lines: Str) -> Meeting { meeting_on_fares("The motion passed 3-2.\nNoes:{lines}") }
 
-test "other ways to set out a list" {
+test "a list may have a count, other kinds of number or a heading after it" {
   lines = each(
     "\nTsai\nWu",
     " 2\nTsai\nWu",
@@ -145,7 +145,7 @@ test "a list goes on past a description or a reason" {
   expect (business, marked_on_fares(business)) == (business, (ballots, [], []))
 }
 
-test "so do the exceptions to a roll" {
+test "the exceptions to a roll go on past a description" {
   opening = "All members were present except Councilor Tsai of Hill Towns and Councilor Wu."
   expect marked(whole_meeting("{opening}\nMotion 1: Bus fares\n{unanimous}")) == ("yyy--", [], [])
 }

@@ -13,7 +13,7 @@ test "a name in full is no deed" {
     == ("yyy?y", [(:note, 3)], [3])
 }
 
-test "nor is one that's spelled like a verb" {
+test "a name that's spelled like a verb is no deed" {
   roster = parse_roster("Lin Mei-ling\nChen Chih-ming\nHung Chih-wei\nTsai Ya-ting\nTed Wu")
   minutes = """
     All members were present.

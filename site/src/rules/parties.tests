@@ -115,7 +115,7 @@ expect answers_on_fares(
   "It passed 3-2. Hill Towns voted against and walked out.\nMotion 2 passed 3-0."
 ) == ("yyyNN ?????", [(:unclear_attendance, 4)])
 
-test "nor is a member credited whom the minutes single out as perhaps away" {
+test "a party's vote passes over a member whom a flag or a hint singles out as perhaps away" {
   vote = "It passed 3-1, with Hill Towns opposed"
   business = each(
     "{vote} and Wu absent due to illness.",
@@ -142,7 +142,7 @@ test "a member who is no longer known to be there is passed over with a note, an
     )
 }
 
-test "so is one whom the roll leaves out, but with no roll they have the vote" {
+test "a party's vote passes over a member whom the roll leaves out, but with no roll they have it" {
   vote = "It passed 3-2, with Hill Towns opposed."
   expect answers(whole_meeting("Present: Lin, Chen, Huang, Tsai\n{vote}"))
     == ("???N?", [(:passed_over(4, :no), 1), (:partial_list(:no, 1, 2), 2)])
@@ -219,7 +219,7 @@ test "a member who is underlined by name, or left off the roll, is passed over w
     and flag.message(meeting.members).contains("Wu Tsung-han")
 }
 
-test "so is one who only arrives later" {
+test "a party's vote passes over a member who only arrives later" {
   minutes = """
     Four members were present.
     Motion 1: Bus fares
@@ -277,13 +277,13 @@ test "however a member was away, only the other has the vote, and a true tally i
   )
 }
 
-test "nor is a tally that has the whole party" {
+test "however a member was away, a tally that has their whole party is no contradiction" {
   party_vote = each(party_votes).replace("3-1", "3-2")
   minutes = write_minutes(each(ways_to_be_away), 4, party_vote)
   expect (minutes, whole_meeting(minutes).votes[0].is_contradicted()) == (minutes, false)
 }
 
-test "a member who has been seen since has the vote" {
+test "a member who has been seen since they were away has their party's vote" {
   pattern = each(
     "All members were present. WHO slipped away. WHO returned. @",
     "All members were present. WHO slipped away. The Mayor spoke. All members were present. @",

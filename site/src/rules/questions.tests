@@ -147,7 +147,7 @@ test "every vote is on the question that a plain account has on the floor" (step
   expect (minutes, found) == (minutes, expected)
 }
 
-test "words that only look like these leave the floor as it was" {
+test "words that only look like a procedure or a change of motion leave the floor as it was" {
   business = each(
     "Councilor Wu requested a roll call.",
     "Councilor Wu asked to withdraw the motion.",
@@ -225,7 +225,7 @@ fn write_adoption(pattern: Str, paper: Str) -> Text {
   pattern.replace("PAPER", paper).replace("TALLY", each("unanimously", "5-0"))
 }
 
-test "the motion's votes are the same with such a vote before them as without it" {
+test "a motion's votes are the same after the agenda or the minutes are adopted as without that" {
   adoption = write_adoption(each(adoptions), each(papers))
   business = "{adoption} Wu moved that fares be cut. Lin moved an amendment. The amendment failed 0-5. {council_vote}"
   meeting = meeting_on_fares(business)
@@ -233,7 +233,7 @@ test "the motion's votes are the same with such a vote before them as without it
     == (business, ("yyyyy nnnnn yyyNN", []), ["Amendment 1 to Motion 1", "Motion 1"])
 }
 
-test "it's the vote on an item only if the item's title names that paper" {
+test "adopting the agenda or the minutes decides an item only if its title names them" {
   (title, paper, is_named) = each(
     ("Adoption of the agenda", "the agenda", true),
     ("Minutes of the last meeting", "the minutes", true),
@@ -248,7 +248,7 @@ test "it's the vote on an item only if the item's title names that paper" {
     == (minutes, "yyyyy", is_named)
 }
 
-test "a result that only mentions them is the motion's" {
+test "a result that only mentions the agenda or the minutes is the motion's" {
   business = each(
     "After ten minutes of debate, it RESULT.",
     "Minutes later, the budget RESULT.",
@@ -289,7 +289,7 @@ test "an abstention under the next heading isn't put on the last vote" {
   expect answers_on_fares(business) == ("yyyyy yyyyA", [])
 }
 
-test "nor is a recusal under a heading that isn't known" {
+test "a recusal under a heading that isn't known flags the votes on both sides of it" {
   business = "{it_passed}\n2. Parks budget\nWu recused himself.\n{it_passed}"
   expect answers_on_fares(business) == ("????? ?????", [(:unclear_voters, 5)])
 }

@@ -17,7 +17,7 @@ test "the other members are placed, and a later roll call ends a walkout" {
   expect graded(whole_meeting(minutes)) == ("yyyy- ????- yyyy-", [(:unclear, 6)])
 }
 
-test "it ends the doubt from an underlined sentence, or from an absence for one vote" {
+test "a roll call ends the doubt from an underlined sentence, or from an absence for one vote" {
   (doubt, first) = each(("Wu exited.", "yyyy?"), ("Wu was absent for this vote.", "yyyy-"))
   business = "{doubt} {unanimous} All members were present.\nMotion 2: Parks\n{unanimous}"
   expect graded_on_fares(business).0 == "{first} yyyyy"
@@ -48,7 +48,7 @@ test "the others are placed, wherever the absence is written" {
   expect (roll, after_roll(roll)) == (roll, "yyyy-")
 }
 
-test "whoever they're other than isn't placed with them" {
+test "“all other members” doesn't place whoever they're other than" {
   (roll, words) = (each("", "All members were present. "), each(others))
   (apart, ballots) = each(
     ("Wu sent word that he was ill", "yyyy?"),
@@ -88,7 +88,7 @@ test "a second roll that leaves members out holds back the votes beside it" {
   expect ballots.starts_with("????") and flags == [(:unclear_attendance, sentence)]
 }
 
-test "that ends once they're all accounted for" {
+test "a second roll holds back nothing once all whom it left out are accounted for" {
   (sequel, ballots) = each(
     ("Absent: Tsai, Wu", "yyy--"),
     ("Also present: Tsai, Wu", "yyyyy"),

@@ -16,7 +16,7 @@ test "a member who is said to have stood aside isn't given a Yes" {
   expect answers_on_fares(business).0 == "?????"
 }
 
-test "nor is one who left in the sentence that moves the question" {
+test "a member who left in the sentence that moves the question isn't given a Yes" {
   business = "Lin moved that fares be cut, after which Wu left. It passed unanimously."
   expect answers_on_fares(business) == ("?????", [(:unclear_attendance, 3)])
 }
@@ -170,7 +170,7 @@ test "nothing that a member reports is recorded" {
   expect (debate, gives_nothing(debate)) == (debate, true)
 }
 
-test "nor is anything in the topic that they speak on" {
+test "nothing in the topic that a member speaks on is recorded" {
   verb = each(
     "criticized",
     "questioned",
@@ -289,7 +289,7 @@ const results: List<Text> = [
   "the motion to cut fares was adopted",
 ]
 
-test "from the chair, it's the same as a result that's stated" {
+test "a result that the chair says or notes is the same as one that's stated" {
   (opening, speaker) = each(chairs)
   result = each(results)
   business = "{opening} {speaker} {each("said", "noted", "said that", "noted that")} {result}."
@@ -297,13 +297,13 @@ test "from the chair, it's the same as a result that's stated" {
     == (business, answers_on_fares("{opening} Then, {result}."))
 }
 
-test "from anyone else, it's talk" {
+test "a result that anyone but the chair says or notes is talk" {
   (opening, speaker) = each(others)
   business = "{opening} {speaker} {each("said", "noted")} that {each(results)}."
   expect (business, answers_on_fares(business)) == (business, ("", [(:no_result, 2)]))
 }
 
-test "and so is the rest of what the chair says" {
+test "whatever the chair says that's no plain result is talk" {
   words = each(
     "recalled that the motion passed 5-0",
     "said that a similar motion passed 5-0",

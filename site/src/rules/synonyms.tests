@@ -82,7 +82,7 @@ test ballots_on_fares {
   "Police Chief Wu left. It passed unanimously."                             => "yyyyy"
 }
 
-test "they're known to a volunteer who has changed the lists, and who may teach them otherwise" {
+test "the unlisted words are known to a volunteer who has changed the lists, and can be retaught" {
   var phrasebook = Phrasebook()
   for cue in [Cue.absent, Cue.left, Cue.no_vote, Cue.title] {
     phrasebook.teach(cue, "odd {cue.name}")

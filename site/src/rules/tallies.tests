@@ -144,7 +144,7 @@ test "figures after the object are the tally just if they count votes" {
   expect (business, answers_on_fares(business).0) == (business, ballots)
 }
 
-test "such a tally may be another day's, or a committee's" {
+test "a tally after what was approved may be another day's, or a committee's" {
   business = each(
     "The council approved the budget 5-0 at the last meeting.",
     "The committee approved the budget 5-0.",

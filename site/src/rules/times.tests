@@ -171,7 +171,7 @@ test "an absent member gets no vote by having been somewhere else" {
   expect not after_roll("{without_wu}{remark}").ends_with("y")
 }
 
-test "nor does one who was there for only a part of the meeting" {
+test "a member who was there for only a part of the meeting gets no vote" {
   expect after_roll("Present: Lin, Chen, Huang, Tsai, Wu (from 10:30)") == "?????"
 }
 
@@ -195,7 +195,7 @@ test "nothing that happened on another day says where a member is, or how they v
   expect (business, answers_on_fares(business).0 is "yyyyy" | "?????") == (business, true)
 }
 
-test "nor does it decide the motion" {
+test "a result on another day doesn't decide the motion" {
   result = each("a similar motion passed unanimously", "the proposal was rejected 0-5")
   business = "{each(other_days).replace("DEED", result)} The motion passed 3-2."
   expect (business, answers_on_fares(business)) == (business, ("?????", []))

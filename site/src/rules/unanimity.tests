@@ -14,7 +14,7 @@ test "nobody is added to the roll of a unanimous vote" {
   expect answers_on_fares(business) == (ballots, [(:short_list(side, 3, 5), 4)])
 }
 
-test "that roll needn't have those who are accounted for" {
+test "the roll of a unanimous vote needn't have those who are accounted for" {
   business = "Wu left. It passed unanimously.\nAyes: Lin, Chen, Huang\nAbstaining: Tsai"
   expect answers_on_fares(business) == ("YYYA-", [])
 }
@@ -30,7 +30,7 @@ test "a chair who doesn't vote, but who isn't identified, holds back a unanimous
   expect answers_on_fares("{chair} It passed unanimously.") == ("?????", [(:unclear_voters, 3)])
 }
 
-test "so does one who shares a family name" {
+test "a silent chair who shares a family name holds back a unanimous vote" {
   minutes = "All members were present. Chen presided without a vote. It passed unanimously."
   expect answers(reconstruct(minutes, parse_roster(small_roster).members))
     == ("?????", [(:unclear_voters, 2)])
@@ -47,7 +47,7 @@ test "a chair who is named, out of the room or relieved holds back nothing" {
   expect answers_on_fares("{chair} Motion 1 passed unanimously.") == (ballots, [])
 }
 
-test "nor does the chair of an earlier meeting" {
+test "the silent chair of an earlier meeting holds back nothing" {
   minutes = """
     The Speaker presided without a vote. The meeting adjourned.
     All members were present. It passed unanimously.
@@ -62,7 +62,7 @@ test "a recusal from a motion may cover its amendment" {
     == ("????? yyyyX", [(:unclear_voters, 3)])
 }
 
-test "that's no doubt if the member is accounted for, or stood aside only later" {
+test "a recusal casts no doubt on an amendment if the member is accounted for, or it came later" {
   (business, ballots) = each(
     ("Wu recused himself and left. {amended}.", "yyyy- yyyy-"),
     ("Wu recused himself. {amended}, with Wu not voting.", "yyyyX yyyyX"),
@@ -161,12 +161,12 @@ test "whoever is in the room, the votes are the same with a count of nobody as w
   expect (business, answers_on_fares(business)) == (business, answers_on_fares("{result}."))
 }
 
-test "that count is still compared with the names" {
+test "a count of nobody beside “unanimously” is still compared with the names" {
   expect answers_on_fares("It passed unanimously, with no abstentions. Wu abstained.")
     == ("????A", [(:conflict(:too_many_named(:abstain, 1, 0)), 3)])
 }
 
-test "any other count leaves “unanimously” saying only that nobody was on the other side" {
+test "beside a count of somebody, “unanimously” only says that nobody was on the other side" {
   business = each(
     "It passed unanimously, with one abstention and none opposed.",
     "It passed unanimously, with none opposed and one member not voting.",

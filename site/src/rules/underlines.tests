@@ -33,17 +33,17 @@ test "a member's party is no more than debate" {
   expect graded_on_fares("{speaker} spoke. {unanimous}") == ("yyyyy", [])
 }
 
-test "the doubt covers the vote in the sentence before" {
+test "an underlined sentence casts doubt on the vote in the sentence before" {
   expect graded_on_fares("{unanimous} Councilor Wu was not in the room for the vote.")
     == ("yyyy?", [(:note, 4)])
 }
 
-test "a tally that leaves one possibility still gives them a vote" {
+test "a tally that leaves one possibility still gives an underlined member a vote" {
   business = "Councilor Wu exited the chamber. The motion passed 4-1, with Councilor Tsai opposed."
   expect graded_on_fares(business) == ("yyyNy", [])
 }
 
-test "each exported row of that vote has the note, with its sentence" {
+test "each exported row of a vote that an underline cost has the note, with its sentence" {
   rows = rows_of(meeting_on_fares("Councilor Wu exited the chamber. {unanimous}"))
   expect rows[each(0..5)].flags == [
     "Note: Because of sentence 3, Wu Tsung-han isn’t known to have been in the room, and gets no vote from “unanimously”.",
@@ -57,7 +57,7 @@ test "a shared name casts doubt on all who have it" {
     == ("yy??y", [(:note, 2), (:note, 2)])
 }
 
-test "the doubt reaches every vote that was being described, and no other" {
+test "an underlined sentence reaches every vote that was being described, and no other" {
   (business, ballots) = each(
     ("The amendment failed unanimously, and it passed unanimously. Wu exited.", "nnnn? yyyy?"),
     ("{unanimous}\nAbsent: Tsai\nWu declined to vote.", "yyy-?"),
@@ -68,7 +68,7 @@ test "the doubt reaches every vote that was being described, and no other" {
   expect (business, graded_on_fares(business).0) == (business, ballots)
 }
 
-test "the doubt outlasts whatever doesn't show that the member was there since" {
+test "an underline's doubt outlasts whatever doesn't show that the member was there since" {
   business = each(
     "Wu exited. It passed 4-0, with Wu not voting.",
     "Wu exited. Wu spoke. Wu opposed the motion. It passed.",
@@ -140,7 +140,7 @@ expect marked_on_fares("Hill Towns Councilor Wu stormed out. {unanimous}")
 expect marked_on_fares("The Hill Towns caucus said it would abstain. {unanimous}")
   == ("?????", [(:unclear, 3)], [])
 
-test "the party's vote is still its members', and ends the doubt" {
+test "an underlined party's vote is still its members', and ends the doubt" {
   business = """
     The Hill Towns caucus protested. The motion passed 3-2, with Hill Towns opposed.
     Motion 2 passed unanimously.
@@ -206,14 +206,14 @@ test "a group's promise to stand aside is a hint" {
   expect (business, marked_on_fares(business)) == (business, ("?????", [(:unclear, 3)], []))
 }
 
-test "and a party's is about its own members" {
+test "a party's promise to stand aside is about its own members" {
   promise = "Then {each(wholes)} said {each("it", "they")} would abstain."
   expect marked_on_fares("{promise} It passed unanimously, with Hill Towns abstaining.")
     == ("yyyAA", [], [])
   expect marked_on_fares("{promise} It passed unanimously, with Huang abstaining.").0 == "??A??"
 }
 
-test "the doubt lasts until its members are placed again, or the party votes" {
+test "the doubt on a party lasts until its members are placed again, or it votes" {
   (between, ballots) = each(
     ("The Mayor spoke.", "yyy??"),
     ("Wu returned.", "yyy?y"),

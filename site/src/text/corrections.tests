@@ -16,7 +16,7 @@ test "identical sentences are told apart by their order" {
   expect (follow(before, 1, after), follow(before, 3, after)) == (2, 3)
 }
 
-test "it's lost if its sentence is changed or deleted" {
+test "a correction is lost if its sentence is changed or deleted" {
   after = each("Wu crossed.", "Wu exited!", "WU exited.", "")
   expect follow("Wu exited.", 1, after) fails Lost.gone
 }

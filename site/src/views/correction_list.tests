@@ -53,7 +53,7 @@ test "a correction follows its sentence, and is set aside until a change to that
   expect listed(tab) == in_effect(3)
 }
 
-test "it's set aside while a phrase would have it refused" {
+test "a correction is set aside while a phrase would have it refused" {
   set_time_limit(120s)
   tab = open_meeting("The motion won the day unanimously.")
   reword(tab, 3, "The motion passed unanimously.")
@@ -88,7 +88,7 @@ test "each correction can be changed or removed in the list" {
   expect tab.is_visible("There are no corrections")
 }
 
-test "so can one that's set aside, under the same refusals" {
+test "a correction that's set aside can be changed or removed, under the same refusals" {
   tab = open_corrected()
   edit_minutes(tab, minutes.replace("exited", "crossed"))
   tab.click("Corrections 1")
@@ -124,7 +124,7 @@ test "new minutes clear the corrections, and Undo brings them back" {
   expect listed(tab) == in_effect(3)
 }
 
-test "they're cleared even if the minutes were deleted by hand, or are the sample's" {
+test "corrections are cleared even if the minutes were deleted by hand, or are the sample's" {
   tab = open_tab("/")
   reword(tab, 1, "Wu left.")
   tab.click("Load the sample")

@@ -32,7 +32,7 @@ test "Motions marks just the ballots that differ" {
     == ["1 recorded", "7 deduced", "0 unknown", "2 absent", "5 corrected"]
 }
 
-test "so does the Voting table, whose evidence says what each would have been" {
+test "the Voting table marks just the ballots that differ, and says what each would have been" {
   set_time_limit(120s)
   tab = open_meeting(exit_and_two_votes)
   reword(tab, 3, "Wu left.")
