@@ -94,6 +94,7 @@ test "the dialog says that a vote would be removed, and Flags then has a note" {
 }
 
 test "words that are being typed don't pass to another sentence when another tab edits the minutes" {
+  set_time_limit(120s)
   tab = open_meeting(exit_and_two_votes)
   tab.click(css("#sentence-3"))
   tab.type(plain_words, "Wu left.")

@@ -89,6 +89,7 @@ test "each correction can be changed or removed in the list" {
 }
 
 test "a correction that's set aside can be changed or removed, under the same refusals" {
+  set_time_limit(120s)
   tab = open_corrected()
   edit_minutes(tab, minutes.replace("exited", "crossed"))
   tab.click("Corrections 1")

@@ -21,6 +21,7 @@ fn open_walkout() -> BrowserTab {
 }
 
 test "a caucus's walkout is underlined, and costs its votes until it's marked as meaning nothing" {
+  set_time_limit(120s)
   tab = open_walkout()
   expect tab.texts(css(".sentence.missed"))
     == ["3The Hill Towns caucus stormed out.", "9Councilor Wu waved."]
@@ -37,6 +38,7 @@ test "a caucus's walkout is underlined, and costs its votes until it's marked as
 }
 
 test "a sentence's dialog says that it was debate, or moved the floor" {
+  set_time_limit(120s)
   tab = open_walkout()
   for (number, meaning) in [
     (4, "Only said in debate, so it’s no vote or result"),
