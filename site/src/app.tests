@@ -1,6 +1,51 @@
+import json
 import test_tabs { css, open_tab }
 
+import ./report/rows { Row }
+
 with test_tabs
+
+test "README.md's example gives the export that it shows" {
+  set_time_limit(120s)
+  minutes = """
+    All members were present.
+    Motion 1: Bus fares
+    The motion passed 4-1, with Councilor Wu opposed.
+    Motion 2: Parks
+    Councilor Tsai left the chamber.
+    The motion passed 2-1, with Councilor Huang opposed.
+    """
+  roster = """
+    Lin Mei-hua | Harbor Alliance
+    Chen Kuan-yu | Harbor Alliance
+    Huang Chih-wei | Independent
+    Tsai Ya-ting | Hill Towns
+    Wu Tsung-han | Hill Towns
+    """
+  tab = open_tab("/")
+  tab.click("Paste new minutes")
+  tab.type("Text of the minutes", minutes)
+  tab.click("Done")
+  tab.click("Roster")
+  tab.type("Members, one to a line", roster)
+  tab.click("Export")
+  tab.click("Download JSON")
+
+  exported = json.decode<List<Row>>(tab.downloads()[0].text())
+  expect exported.all(row => row.flags.is_empty())
+  expect exported.map(row => "{row.question}, {row.member}: {row.vote}, {row.basis}") == [
+    "Motion 1, Lin Mei-hua: yes, deduced",
+    "Motion 1, Chen Kuan-yu: yes, deduced",
+    "Motion 1, Huang Chih-wei: yes, deduced",
+    "Motion 1, Tsai Ya-ting: yes, deduced",
+    "Motion 1, Wu Tsung-han: no, recorded",
+    "Motion 2, Lin Mei-hua: unknown, unknown",
+    "Motion 2, Chen Kuan-yu: unknown, unknown",
+    "Motion 2, Huang Chih-wei: no, recorded",
+    "Motion 2, Tsai Ya-ting: absent, recorded",
+    "Motion 2, Wu Tsung-han: unknown, unknown",
+  ]
+}
 
 test "the words that were used are marked, and talk is not" {
   tab = open_tab("/")
